@@ -1,0 +1,234 @@
+// Splits an equation into tokens. This is where a count is told from a charge.
+//
+// It works on bytes, so that text which isn't UTF-8 is refused like any other unknown character.
+
+import ./flaws { Flaw }
+import ./notation { Mark, Span, Symbol, Token, spellings }
+
+const capitals = ascii_set_where(c => c is 'A'..='Z')
+const small_letters = ascii_set_where(c => c is 'a'..='z')
+
+// Text that's pasted from a textbook often has no-break and thin spaces.
+const blanks: List<Text> = [" ", "\t", "\r", "\n", "\u{a0}", "\u{2009}", "\u{202f}"]
+
+// The ways to write digits and signs at one height on the line. A digit's position is its value.
+type Script { digits: List<Text>, plus: List<Text> = [], minus: List<Text> = [] }
+
+const plain = Script {
+  digits: ["0", "1", "2", "3", "4", "5", "6", "7", "8", "9"],
+  plus: ["+"],
+  minus: ["-", "−", "–"],
+}
+
+const raised = Script {
+  digits: ["⁰", "¹", "²", "³", "⁴", "⁵", "⁶", "⁷", "⁸", "⁹"],
+  plus: ["⁺"],
+  minus: ["⁻"],
+}
+
+const lowered = Script { digits: ["₀", "₁", "₂", "₃", "₄", "₅", "₆", "₇", "₈", "₉"] }
+
+pub fn tokenize(text: [u8]) -> List<Token> {
+  var tokens = List<Token>(), at = skip_blanks(text, 0)
+  while at < text.size {
+    touches_formula = tokens.last() is some(last)
+      and last.source.end == at
+      and last.symbol.role() is :element | :electron | :count | :close
+    (symbol, end) = read_symbol(text, at, touches_formula)
+    tokens.push(Token { symbol, source: Span { start: at, end } })
+    at = skip_blanks(text, end)
+  }
+
+  tokens
+}
+
+// Returns the symbol that begins at `at`, and where it ends. A plain digit or sign is a count or a
+// charge only if it touches the formula before it.
+fn read_symbol(text: [u8], at: Size, touches_formula: Bool) -> (Symbol, Size) {
+  require at < text.size
+
+  if capitals.has(text[at]) {
+    end = text.skip(at + 1, small_letters)
+    return (Symbol { subject: :element(text[at..end].utf8_lossy()) }, end)
+  }
+
+  if text[at].is_digit() {
+    return if touches_formula { read_plain_count(text, at) } else { read_coefficient(text, at) }
+  }
+
+  if is_at(text, at, lowered.digits) { return read_number(text, at, at, lowered, :count) }
+  if text[at] == '/' and is_at(text, at + 1, plain.digits) {
+    return read_number(text, at, at + 1, plain, :over)
+  }
+
+  if text[at] == '^' { return read_caret_charge(text, at) }
+  if is_at(text, at, raised.digits) or read_sign(text, at, raised) is not none {
+    return read_charge(text, at, at, raised)
+  }
+
+  if touches_formula and is_bare_charge(text, at) { return read_bare_charge(text, at) }
+  if touches_formula and is_bond(text, at) { fail Flaw.bond.at(at, character_end(text, at)) }
+
+  (mark, end) = read_mark(text, at) else fail Flaw.unknown_character.at(at, character_end(text, at))
+  (Symbol { subject: :mark(mark) }, end)
+}
+
+// `Fe3+` and `NH4+` have the same shape and mean different things, so neither is guessed at.
+fn read_plain_count(text: [u8], at: Size) -> (Symbol, Size) {
+  require at < text.size
+
+  (symbol, end) = read_number(text, at, at, plain, :count)
+  if is_bare_charge(text, end) or read_sign(text, end, raised) is not none {
+    fail Flaw.count_or_charge.at(at, character_end(text, end))
+  }
+
+  (symbol, end)
+}
+
+fn read_coefficient(text: [u8], at: Size) -> (Symbol, Size) {
+  require at < text.size
+
+  (whole, point) = read_digits(text, at, plain)
+  if text.get(point) != '.' or not is_at(text, point + 1, plain.digits) {
+    return read_number(text, at, at, plain, :coefficient)
+  }
+
+  (fraction, end) = read_digits(text, point + 1, plain)
+  if whole.starts_with("0") and (whole != "0" or fraction.bytes.all(digit => digit == '0')) {
+    fail Flaw.bad_number.at(at, end)
+  }
+
+  (Symbol { subject: :mark(:coefficient), digits: "{whole}.{fraction}" }, end)
+}
+
+// A leading zero is refused because it's usually a mistyped letter, as in `C02`.
+fn read_number(text: [u8], start: Size, at: Size, script: Script, mark: Mark) -> (Symbol, Size) {
+  require at <= text.size
+
+  (digits, end) = read_digits(text, at, script)
+  if digits.is_empty() or digits.starts_with("0") { fail Flaw.bad_number.at(start, end) }
+  (Symbol { subject: :mark(mark), digits }, end)
+}
+
+// Reads `^2-` or `^{2-}`.
+fn read_caret_charge(text: [u8], at: Size) -> (Symbol, Size) {
+  require at < text.size
+
+  if text.get(at + 1) != '{' { return read_charge(text, at, at + 1, plain) }
+
+  (symbol, end) = read_charge(text, at, at + 2, plain)
+  if text.get(end) != '}' { fail Flaw.bad_charge.at(at, end) }
+  (symbol, end + 1)
+}
+
+// Reads the sign in `Na+`. In `Ca++` and `Cl-->`, there's no telling how many are the charge's.
+fn read_bare_charge(text: [u8], at: Size) -> (Symbol, Size) {
+  require at < text.size
+
+  (symbol, end) = read_charge(text, at, at, plain)
+  if read_sign(text, end, plain) is some((next, next_end)) and symbol.is_mark(next) {
+    fail Flaw.bad_charge.at(at, next_end)
+  }
+
+  (symbol, end)
+}
+
+// Reads a number and then a sign, from `at`. A sign alone is a charge of 1.
+fn read_charge(text: [u8], start: Size, at: Size, script: Script) -> (Symbol, Size) {
+  require at <= text.size
+
+  (digits, sign_at) = read_digits(text, at, script)
+  (sign, end) = read_sign(text, sign_at, script) else fail Flaw.bad_charge.at(start, sign_at)
+  if digits.starts_with("0") { fail Flaw.bad_number.at(start, end) }
+  (Symbol { subject: :mark(sign), digits: if digits.is_empty() { "1" } else { digits } }, end)
+}
+
+// Whether there's a plain sign here that doesn't join two formulas or begin an arrow.
+fn is_bare_charge(text: [u8], at: Size) -> Bool {
+  require at <= text.size
+
+  (_, end) = read_sign(text, at, plain) else return false
+  text.get(end) != '>' and not begins_term(text, end)
+}
+
+// Whether there's a dash or an equals sign here that's not part of a longer arrow.
+fn is_bond(text: [u8], at: Size) -> Bool {
+  require at < text.size
+
+  text[at] == '=' or (is_at(text, at, plain.minus) and not text[at..].starts_with("->"))
+}
+
+fn begins_term(text: [u8], at: Size) -> Bool {
+  first = text.get(at) else return false
+  if capitals.has(first) or first.is_digit() { return true }
+  read_mark(text, at) is some((mark, _)) and mark.role is :open | :electron
+}
+
+fn read_mark(text: [u8], at: Size) -> (Mark, Size)? {
+  require at <= text.size
+
+  for (spelling, mark) in spellings {
+    if end_of(text, at, spelling) is some(end) { return (mark, end) }
+  }
+
+  none
+}
+
+fn read_sign(text: [u8], at: Size, script: Script) -> (Mark, Size)? {
+  require at <= text.size
+
+  if read_any(text, at, script.plus) is some((_, end)) { return (:positive, end) }
+  (_, end) = try read_any(text, at, script.minus)
+  (:negative, end)
+}
+
+// Returns a run of digits as plain ones, and where it ends. It may be empty.
+fn read_digits(text: [u8], at: Size, script: Script) -> (Text, Size) {
+  require at <= text.size
+
+  var digits = "", end = at
+  while read_any(text, end, script.digits) is some((value, next)) {
+    digits.add_int(value)
+    end = next
+  }
+
+  (digits, end)
+}
+
+fn skip_blanks(text: [u8], at: Size) -> Size {
+  require at <= text.size
+
+  var end = at
+  while read_any(text, end, blanks) is some((_, next)) { end = next }
+  end
+}
+
+fn is_at(text: [u8], at: Size, choices: [Text]) -> Bool {
+  require at <= text.size
+
+  read_any(text, at, choices) is not none
+}
+
+// Returns which of the choices is written at `at`, and where it ends.
+fn read_any(text: [u8], at: Size, choices: [Text]) -> (Size, Size)? {
+  require at <= text.size
+
+  for index, choice in choices {
+    if end_of(text, at, choice) is some(end) { return (index, end) }
+  }
+
+  none
+}
+
+fn end_of(text: [u8], at: Size, spelling: Str) -> Size? {
+  require at <= text.size
+
+  if spelling.is_empty() or not text[at..].starts_with(spelling) { return none }
+  at + spelling.size
+}
+
+// A byte that isn't valid UTF-8 counts as a character of its own.
+fn character_end(text: [u8], at: Size) -> Size {
+  (_, size) = text.decode_char(at) else return at + 1
+  at + size
+}

@@ -1,0 +1,103 @@
+// The symbols that equations are made of, and the ways that each can be written.
+
+// A stretch of the caller's text, in UTF-8 bytes, from `start` up to but not including `end`.
+pub data Span { start: Size, end: Size }
+
+// The job that a symbol does in an equation.
+pub type Role =
+  | element
+  | electron
+  | count
+  | charge
+  | open
+  | close
+  | coefficient
+  | over
+  | dot
+  | state
+  | plus
+  | arrow
+
+// Every symbol that isn't an element.
+pub table Mark | role: Role {
+  count        | :count
+  positive     | :charge
+  negative     | :charge
+  coefficient  | :coefficient
+  over         | :over
+  electron     | :electron
+  dot          | :dot
+  plus         | :plus
+  open_round   | :open
+  close_round  | :close
+  open_square  | :open
+  close_square | :close
+  open_curly   | :open
+  close_curly  | :close
+  solid        | :state
+  liquid       | :state
+  gas          | :state
+  aqueous      | :state
+  forward      | :arrow
+  backward     | :arrow
+  equilibrium  | :arrow
+  both_ways    | :arrow
+  resonance    | :arrow
+  equals       | :arrow
+}
+
+// What a symbol stands for, apart from its number. Each subject has words of its own.
+pub type Subject = element(Text) | mark(Mark)
+
+// A symbol is the same however it was written, so `^2-` and `²⁻` are equal. Only counts, charges,
+// coefficients and denominators have digits. Those are only ever spoken and compared, so they stay
+// as text, and can be of any length.
+pub data Symbol { subject: Subject, digits: Text = "" }
+
+pub fn Symbol.role(self) -> Role {
+  match @subject {
+    :element(_) => :element
+    :mark(mark) => mark.role
+  }
+}
+
+pub fn Symbol.is_mark(self, mark: Mark) -> Bool { @subject == :mark(mark) }
+
+pub data Token { symbol: Symbol, source: Span }
+
+// The marks that have fixed spellings. A spelling comes before any other that it begins with.
+pub const spellings: List<(Text, Mark)> = [
+  ("(s)", :solid),
+  ("(l)", :liquid),
+  ("(g)", :gas),
+  ("(aq)", :aqueous),
+  ("(", :open_round),
+  (")", :close_round),
+  ("[", :open_square),
+  ("]", :close_square),
+  ("\{", :open_curly),
+  ("}", :close_curly),
+  ("+", :plus),
+  ("e", :electron),
+  ("·", :dot),
+  ("⋅", :dot),
+  ("•", :dot),
+  ("∙", :dot),
+  ("*", :dot),
+  ("->", :forward),
+  ("-->", :forward),
+  ("→", :forward),
+  ("⟶", :forward),
+  ("<->", :resonance),
+  ("↔", :resonance),
+  ("⟷", :resonance),
+  ("<-", :backward),
+  ("←", :backward),
+  ("⟵", :backward),
+  ("<=>", :equilibrium),
+  ("⇌", :equilibrium),
+  ("⇋", :equilibrium),
+  ("⇄", :both_ways),
+  ("⇆", :both_ways),
+  ("=", :equals),
+]
