@@ -8,11 +8,20 @@ pub table Flaw      | message: Str {
   bad_charge        | "a charge needs one plus or minus sign, with any number before it"
   bad_number        | "a number can't be zero or begin with zero"
   bond              | "this looks like a bond, and bonds can't be read"
+  empty             | "there's nothing to read"
+  out_of_place      | "this can't follow what comes before it"
+  stray_space       | "a formula can't have a space in it, and two formulas need a plus between them"
+  unfinished        | "a formula is missing after this"
+  unclosed_bracket  | "this bracket is never closed"
+  unopened_bracket  | "this bracket was never opened"
+  wrong_bracket     | "this bracket is of another shape than the one that it closes"
 }
 
 // `source` is what's wrong, and `message` is the words to say about it.
 pub data EquationError { flaw: Flaw, source: Span, message: Text }
 
-pub fn Flaw.at(self, start: Size, end: Size) -> EquationError {
-  EquationError { flaw: self, source: Span { start, end }, message: @message }
+pub fn Flaw.at(self, start: Size, end: Size) -> EquationError { @of(Span { start, end }) }
+
+pub fn Flaw.of(self, source: Span) -> EquationError {
+  EquationError { flaw: self, source, message: @message }
 }

@@ -1,0 +1,99 @@
+// Checks that tokens make an equation, and pairs up their brackets.
+//
+//     equation = term ((plus | arrow) term)*
+//     term     = species (dot species)* state?
+//     species  = (coefficient over?)? (formula | electron charge?)
+//     formula  = unit+ charge?
+//     unit     = (element | open formula close) count?
+//
+// An equation stays a flat list, so brackets can nest to any depth without using the host's stack.
+
+import ./flaws { Flaw }
+import ./lexer
+import ./notation { Mark, Role, Span, Symbol, Token }
+
+pub type Equation {
+  pub readonly tokens: List<Token>,
+  // For a bracket, the position of its other half. For any other token, its own position.
+  pub readonly partners: List<Size>,
+}
+
+pub fn parse(text: [u8]) -> Equation {
+  tokens = lexer.tokenize(text)
+  last = tokens.last() else fail Flaw.empty.at(0, text.size)
+
+  var partners = List<Size>(), unclosed = List<Size>()
+  for at, token in tokens {
+    check_order(tokens[..at], token)
+    partners.push(at)
+
+    role = token.symbol.role()
+    if role is :open {
+      unclosed.push(at)
+    } else if role is :close {
+      open = unclosed.pop() else fail Flaw.unopened_bracket.of(token.source)
+      if not are_a_pair(tokens[open].symbol, token.symbol) {
+        fail Flaw.wrong_bracket.of(token.source)
+      }
+
+      partners[open] = at
+      partners[at] = open
+    } else if not is_in_formula(role) and unclosed.last() is some(open) {
+      fail Flaw.unclosed_bracket.of(tokens[open].source)
+    }
+  }
+
+  if unclosed.last() is some(open) { fail Flaw.unclosed_bracket.of(tokens[open].source) }
+  if not may_follow(last.symbol.role(), :plus) { fail Flaw.unfinished.of(last.source) }
+  Equation { tokens, partners }
+}
+
+fn check_order(before: [Token], token: Token) {
+  role = token.symbol.role()
+  previous = before.last() else {
+    if not may_follow(:plus, role) { fail Flaw.out_of_place.of(token.source) }
+    return
+  }
+
+  // `Fe 3+` and `H2 O` could each be one formula or the start of two.
+  is_spaced = previous.source.end < token.source.start
+  if is_spaced and is_in_formula(previous.symbol.role()) and is_in_formula(role) {
+    fail Flaw.stray_space.at(previous.source.start, token.source.end)
+  }
+
+  if not may_follow(previous.symbol.role(), role) { fail Flaw.out_of_place.of(token.source) }
+}
+
+fn is_in_formula(role: Role) -> Bool {
+  role is :element | :electron | :count | :charge | :open | :close
+}
+
+// An equation begins and ends as if there were a plus on each side of it.
+fn may_follow(previous: Role, next: Role) -> Bool {
+  ends_unit = previous is :element | :close | :count
+  begins_species = previous is :plus | :arrow | :dot
+  is_amount = previous is :coefficient | :over
+  ends_formula = ends_unit or previous is :charge | :electron
+
+  match next {
+    :coefficient => begins_species
+    :over => previous is :coefficient
+    :electron => begins_species or is_amount
+    :element | :open => begins_species or is_amount or ends_unit or previous is :open
+    :count => previous is :element | :close
+    :charge => ends_unit or previous is :electron
+    :close => ends_unit or previous is :charge
+    :dot | :state => ends_formula
+    :plus | :arrow => ends_formula or previous is :state
+  }
+}
+
+const bracket_pairs: List<(Mark, Mark)> = [
+  (:open_round, :close_round),
+  (:open_square, :close_square),
+  (:open_curly, :close_curly),
+]
+
+fn are_a_pair(open: Symbol, close: Symbol) -> Bool {
+  bracket_pairs.any(((left, right)) => open.is_mark(left) and close.is_mark(right))
+}
