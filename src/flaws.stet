@@ -15,6 +15,7 @@ pub table Flaw      | message: Str {
   unclosed_bracket  | "this bracket is never closed"
   unopened_bracket  | "this bracket was never opened"
   wrong_bracket     | "this bracket is of another shape than the one that it closes"
+  unknown_element   | "this isn't the symbol of an element"
 }
 
 // `source` is what's wrong, and `message` is the words to say about it.
