@@ -5,15 +5,18 @@
 
 import ./src/flaws { EquationError }
 import ./src/grammar
-import ./src/rules { Rules, Style }
+import ./src/mistakes { RuleError }
+import ./src/rules { Rules }
+import ./src/wording { Style }
 import ./src/speech { Script, Speech }
 
 // An equation that's ready to be spoken. It doesn't refer to the text or the rules that it was
 // made from.
 pub type Reading { script: Script }
 
-// Returns the built-in words.
-export fn built_in_rules() -> Rules { Rules.built_in() }
+// Compiles the contents of a rule file. Whatever it doesn't mention keeps its built-in words, so
+// an empty file will do.
+export fn compile(file: [u8]) -> Rules fails RuleError { Rules.compile(file) }
 
 // Reads one formula or equation.
 export fn read(rules: Rules, text: [u8]) -> Reading fails EquationError {

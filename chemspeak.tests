@@ -1,8 +1,8 @@
 import ./src/built_in
 import ./src/notation { Span }
 
-fn brief(text: Str) -> Text { read(built_in_rules(), text).speak(:brief).words }
-fn detailed(text: Str) -> Text { read(built_in_rules(), text).speak(:detailed).words }
+fn brief(text: Str) -> Text { read(compile(""), text).speak(:brief).words }
+fn detailed(text: Str) -> Text { read(compile(""), text).speak(:detailed).words }
 
 test brief {
   "CO + Co"              => "carbon oxygen plus cobalt"
@@ -24,13 +24,13 @@ test detailed {
 
 test "each phrase points at the characters that it came from" {
   text = " 2 Fe₂^\{3+} ⇌ Cl−"
-  phrases = read(built_in_rules(), text).speak(each(Style.all)).phrases
+  phrases = read(compile(""), text).speak(each(Style.all)).phrases
   expect phrases.map(phrase => copy text[phrase.source.start..phrase.source.end])
     == ["2", "Fe", "₂", "^\{3+}", "⇌", "Cl", "−"]
 }
 
 test "an unknown element is refused" {
-  expect read(built_in_rules(), "NaCL") fails EquationError {
+  expect read(compile(""), "NaCL") fails EquationError {
     flaw: :unknown_element,
     source: Span { start: 3, end: 4 },
     ..,
@@ -40,4 +40,13 @@ test "an unknown element is refused" {
 test "every element has a name" {
   expect built_in.element_names.size == 118
   expect brief("HKAgWOg") == "hydrogen potassium silver tungsten oganesson"
+}
+
+const tutor_rules: [u8] = embed "examples/tutor.rules"
+
+test "a tutor's words replace the built-in ones, in every spelling" {
+  reading = read(compile(tutor_rules), "R(O)2 {each("->", "→")} Fe")
+  expect reading.speak(:brief).words == "R open O close 2 makes iron"
+  expect reading.speak(:detailed).words
+    == "R group, open parenthesis, oxygen, close parenthesis count 2, reacts to make, iron"
 }

@@ -1,24 +1,27 @@
 // The words to say for each symbol.
 
 import ./built_in
-import ./notation { Mark, Subject }
+import ./mistakes { Mistake }
+import ./notation { Subject }
+import ./rule_file
+import ./wording { Wording }
 
-pub type Style = brief | detailed
-
-// A brief count or coefficient may be just its number, and then its `brief` words are empty.
-pub data Wording { brief: Text, detailed: Text }
-
-pub fn Wording.in_style(self, style: Style) -> Str {
-  match style {
-    :brief => @brief
-    :detailed => @detailed
-  }
-}
-
-// A tutor's speaking rules, ready to use.
+// A tutor's speaking rules, checked and ready to use.
 pub type Rules { wordings: Map<Subject, Wording> }
 
-pub fn Rules.built_in() -> Rules { Rules { wordings: Map() } }
+pub fn Rules.compile(file: [u8]) -> Rules {
+  var wordings = Map<Subject, Wording>(), lines = Map<Subject, Size>()
+  for rule in rule_file.parse(file) {
+    if lines.get(rule.subject) is some(earlier) {
+      fail Mistake.repeated.with_detail(rule.line, "see line {earlier}")
+    }
+
+    lines[rule.subject] = rule.line
+    wordings[rule.subject] = rule.wording
+  }
+
+  Rules { wordings }
+}
 
 // Returns none only for an element that has no name.
 pub fn Rules.wording(self, subject: Subject) -> Wording? {

@@ -3,7 +3,8 @@
 import ./flaws { Flaw }
 import ./grammar { Equation }
 import ./notation { Role, Span, Token }
-import ./rules { Rules, Style, Wording }
+import ./rules { Rules }
+import ./wording { Style, Wording }
 
 // Some words, and the characters of the equation that they came from. A voice can use `role` to
 // change its pitch for a count or a charge.

@@ -1,0 +1,93 @@
+// Reads a tutor's rule file, which has a rule on each line:
+//
+//     KIND SUBJECT: words for both styles
+//     KIND SUBJECT: brief words | detailed words
+
+import unicode
+
+import ./lexer
+import ./mistakes { Mistake }
+import ./notation { Mark, Role, Subject }
+import ./wording { Wording, find_number, find_unspeakable, heard }
+
+pub data Rule { line: Size, subject: Subject, wording: Wording }
+
+// Some editors begin a file with a byte order mark.
+const byte_order_mark = "\u{feff}"
+
+pub fn parse(file: [u8]) -> List<Rule> {
+  var rules = List<Rule>()
+  for index, bytes in (file.strip_prefix(byte_order_mark) else file).split('\n').list() {
+    line = index + 1
+    text = bytes.utf8() else fail Mistake.not_utf8.on(line)
+    (before_comment, _) = text.cut('#')
+    if not unicode.trim(before_comment).is_empty() { rules.push(parse_rule(before_comment, line)) }
+  }
+
+  rules
+}
+
+fn parse_rule(text: Str, line: Size) -> Rule {
+  (heading, some(words)) = text.cut(':') else fail Mistake.bad_layout.on(line)
+  [kind, name] = unicode.words(heading) else fail Mistake.bad_layout.on(line)
+  subject = parse_subject(kind, name, line)
+  wording = parse_wording(words, line)
+
+  is_number = subject is :mark(:count | :coefficient)
+  if wording.detailed.is_empty() or (wording.brief.is_empty() and not is_number) {
+    fail Mistake.no_words.on(line)
+  }
+
+  Rule { line, subject, wording }
+}
+
+fn parse_subject(kind: Str, name: Str, line: Size) -> Subject {
+  subject = match kind {
+    "element" => written_subject(name, [:element])
+    "bracket" => written_subject(name, [:open, :close])
+    "arrow" => written_subject(name, [:arrow])
+    "state" => written_subject(name, [:state])
+    "word" => named_subject(name)
+    else => fail Mistake.unknown_kind.on(line)
+  }
+
+  subject else fail Mistake.unknown_subject.with_detail(line, name)
+}
+
+// A subject is written as it would be in an equation, and one spelling stands for all of them.
+fn written_subject(text: Str, roles: [Role]) -> Subject? {
+  tokens = lexer.tokenize(text) catch _ { return none }
+  [token] = tokens else return none
+  if roles.has(token.symbol.role()) { token.symbol.subject } else { none }
+}
+
+fn named_subject(name: Str) -> Subject? {
+  mark = try Mark.from_name(name)
+  if mark.role is :open | :close | :arrow | :state { none } else { :mark(mark) }
+}
+
+fn parse_wording(text: Str, line: Size) -> Wording {
+  match text.split('|').list() {
+    [both] => Wording { brief: parse_words(both, line), detailed: parse_words(both, line) }
+    [brief, detailed] => Wording {
+      brief: parse_words(brief, line),
+      detailed: parse_words(detailed, line),
+    }
+    else => fail Mistake.bad_layout.on(line)
+  }
+}
+
+fn parse_words(text: Str, line: Size) -> Text {
+  words = unicode.words(text).join(" ")
+  if find_unspeakable(words) is some(c) {
+    fail Mistake.not_words.with_detail(line, "remove {described(c)}")
+  }
+
+  if find_number(words) is some(word) { fail Mistake.number_in_words.with_detail(line, word) }
+  if heard(words).is_empty() { "" } else { words }
+}
+
+fn described(c: Char) -> Text {
+  is_visible = unicode.is_printable(c) and not unicode.is_default_ignorable(c)
+  if is_visible { "the {c}" } else { "the hidden character U+{Int(c).hex(4).upper_ascii()}" }
+}

@@ -1,0 +1,51 @@
+import ./mistakes { RuleError }
+
+fn verdict(file: Str) -> Text {
+  _ = Rules.compile(file) catch e { return "{e.mistake.name} on {e.line}" }
+  "accepted"
+}
+
+fn message(file: Str) -> Text {
+  _ = Rules.compile(file) catch e { return e.message }
+  "accepted"
+}
+
+test verdict {
+  ""                               => "accepted"
+  "word count: | subscript"        => "accepted"
+  "word coefficient: | amount\nword positive: cation charge" => "accepted"
+  "element H: हाइड्रोजन | l’hydrogène, léger-gaz" => "accepted"
+  "\n# A note\nelement H hydrogen" => "bad_layout on 3"
+  "H: hydrogen"                    => "bad_layout on 1"
+  "element H He: hydrogen"         => "bad_layout on 1"
+  "element H: a | b | c"           => "bad_layout on 1"
+  "elephant H: hydrogen"           => "unknown_kind on 1"
+  "element NA: sodium"             => "unknown_subject on 1"
+  "element ->: gives"              => "unknown_subject on 1"
+  "arrow ~>: gives"                => "unknown_subject on 1"
+  "word forward: gives"            => "unknown_subject on 1"
+  "element H:"                     => "no_words on 1"
+  "bracket (: | open"              => "no_words on 1"
+  "bracket ): close | - ,"         => "no_words on 1"
+  "word negative: | minus"         => "no_words on 1"
+  "word count:"                    => "no_words on 1"
+  "element Fe: iron 3"             => "not_words on 1"
+  "element Fe: iron Ⅲ"             => "not_words on 1"
+  "element Fe: iron III"           => "number_in_words on 1"
+}
+
+test message {
+  "arrow ->: makes\narrow →: gives" => "this already has a rule: see line 1"
+  "element D: hydrogen-Two"         => "a number in these words would be heard as a count: two"
+  "element D: H+"                   => "words can have only letters, hyphens, apostrophes and commas: remove the +"
+  "element D: a\u{200b}"            => "words can have only letters, hyphens, apostrophes and commas: remove the hidden character U+200B"
+}
+
+test "a file from a Windows editor is read" {
+  rules = Rules.compile("\u{feff}element\u{a0}H :\tlight  gas|hydrogen # A note\r\n\r\n")
+  expect rules.wording(:element("H")) == Wording { brief: "light gas", detailed: "hydrogen" }
+}
+
+test "a line that isn't UTF-8 is named" {
+  expect Rules.compile([u8('\n'), 0xe9]) fails RuleError { mistake: :not_utf8, line: 2, .. }
+}

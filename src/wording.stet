@@ -1,0 +1,50 @@
+// A rule's words, and what a listener hears of them.
+
+import unicode
+
+pub type Style = brief | detailed
+
+// A brief count or coefficient may be just its number, and then its `brief` words are empty.
+pub data Wording { brief: Text, detailed: Text }
+
+pub fn Wording.in_style(self, style: Style) -> Str {
+  match style {
+    :brief => @brief
+    :detailed => @detailed
+  }
+}
+
+// Returns the words without what can't be heard, which is case and punctuation.
+pub fn heard(words: Str) -> List<Text> {
+  var plain = ""
+  for c in unicode.nfkc(unicode.fold_full(words)).chars {
+    if c is '-' | ',' { plain.push(' ') } else if not is_apostrophe(c) { plain.push_char(c) }
+  }
+
+  unicode.words(plain).map(word => copy word)
+}
+
+// Returns the first character that isn't part of a word. One voice would skip it, and another
+// would say something that no rule accounts for.
+pub fn find_unspeakable(words: Str) -> Char? {
+  words.chars.first_where(c => not (is_in_word(c) or is_apostrophe(c) or c is ' ' | '-' | ','))
+}
+
+// Many scripts write vowels and accents as marks on a letter.
+fn is_in_word(c: Char) -> Bool {
+  unicode.category(c).label.bytes.first() is some('L' | 'M') and not unicode.is_default_ignorable(c)
+}
+
+fn is_apostrophe(c: Char) -> Bool { c is '\'' | '’' }
+
+// Voices read Roman numerals as numbers too, apart from those that are a single letter.
+const number_words = """
+  zero one two three four five six seven eight nine ten eleven twelve thirteen fourteen fifteen
+  sixteen seventeen eighteen nineteen twenty thirty forty fifty sixty seventy eighty ninety
+  hundred thousand million ii iii iv vi vii viii
+  """
+
+// Returns the first word that sounds like a number.
+pub fn find_number(words: Str) -> Text? {
+  heard(words).first_where(word => number_words.words().has(word))
+}
