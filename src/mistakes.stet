@@ -9,6 +9,7 @@ pub table Mistake | message: Str {
   no_words        | "only a brief count or coefficient can go without words"
   not_words       | "words can have only letters, hyphens, apostrophes and commas"
   number_in_words | "a number in these words would be heard as a count"
+  sounds_alike    | "two different things would sound the same"
 }
 
 // `line` counts from 1, and `message` says what's wrong with it.

@@ -49,6 +49,14 @@ pub table Mark | role: Role {
 // What a symbol stands for, apart from its number. Each subject has words of its own.
 pub type Subject = element(Text) | mark(Mark)
 
+// What to call a subject in a message.
+pub fn Subject.title(self) -> Text {
+  match self {
+    :element(symbol) => symbol
+    :mark(mark) => mark.name.replace("_", " ")
+  }
+}
+
 // A symbol is the same however it was written, so `^2-` and `²⁻` are equal. Only counts, charges,
 // coefficients and denominators have digits. Those are only ever spoken and compared, so they stay
 // as text, and can be of any length.

@@ -1,10 +1,11 @@
 // The words to say for each symbol.
 
+import ./ambiguity
 import ./built_in
 import ./mistakes { Mistake }
-import ./notation { Subject }
+import ./notation { Mark, Subject }
 import ./rule_file
-import ./wording { Wording }
+import ./wording { Style, Wording, heard }
 
 // A tutor's speaking rules, checked and ready to use.
 pub type Rules { wordings: Map<Subject, Wording> }
@@ -20,7 +21,9 @@ pub fn Rules.compile(file: [u8]) -> Rules {
     wordings[rule.subject] = rule.wording
   }
 
-  Rules { wordings }
+  rules = Rules { wordings }
+  for style in Style.all { check_sounds(rules.vocabulary(style, lines), style) }
+  rules
 }
 
 // Returns none only for an element that has no name.
@@ -37,4 +40,39 @@ pub fn Rules.wording(self, subject: Subject) -> Wording? {
       Wording { brief: name, detailed: name }
     }
   }
+}
+
+// Something that can be said in one style. `line` is 0 if its words are built in.
+type Entry { words: Text, meaning: Text, line: Size }
+
+// Lists every phrase that a style can say, leaving out the numbers.
+fn Rules.vocabulary(self, style: Style, lines: Map<Subject, Size>) -> List<Entry> {
+  var subjects = Set.of(@wordings.keys())
+  for mark in Mark.all { subjects.add(:mark(mark)) }
+  for symbol, _ in built_in.element_names { subjects.add(:element(symbol)) }
+
+  var entries = List<Entry>()
+  for subject in subjects {
+    if @wording(subject) is some(wording) and not wording.in_style(style).is_empty() {
+      line = lines.get(subject) else 0
+      entries.push(Entry { words: wording.in_style(style), meaning: subject.title(), line })
+    }
+  }
+
+  entries
+}
+
+// Speech is these phrases and numbers, and no phrase has a number in it. So if the phrases can
+// always be told apart, a listener can always work out which symbols were spoken.
+fn check_sounds(entries: [Entry], style: Style) {
+  clash = ambiguity.find_clash(entries.map(entry => heard(entry.words))) else return
+
+  var line: Size = 0
+  for at in clash.first + clash.second { line = max(line, entries[at].line) }
+  (first, second) = (listed(entries, clash.first), listed(entries, clash.second))
+  fail Mistake.sounds_alike.with_detail(line, "in the {style.name} style, {first} and {second}")
+}
+
+fn listed(entries: [Entry], positions: [Size]) -> Text {
+  positions.map(at => "\"{entries[at].words}\" for {entries[at].meaning}").join(" then ")
 }

@@ -49,3 +49,29 @@ test "a file from a Windows editor is read" {
 test "a line that isn't UTF-8 is named" {
   expect Rules.compile([u8('\n'), 0xe9]) fails RuleError { mistake: :not_utf8, line: 2, .. }
 }
+
+test "words that could be misheard are refused, at the last rule that's involved" {
+  (file, line) = each(
+    ("element Co: Carbon | cobalt", 1),
+    ("element Co: cobalt | carbon, oxygen", 1),
+    ("element Co: C-O\nelement C: c\nelement O: o\nelement H: h", 3),
+    ("word positive: plus | positive charge", 1),
+    ("word count: | positive charge", 1),
+    ("bracket [: open | open square bracket", 1),
+    ("element Q: square", 1),
+    ("element Q: é\nelement R: E\u{301}", 2),
+  )
+
+  expect verdict(file) == "sounds_alike on {line}"
+}
+
+test "a clash is explained" {
+  expect message("element C: C\nelement O: O\nelement Co: C O")
+    == "two different things would sound the same: in the brief style, "
+      + `"C O" for Co and "C" for C then "O" for O`
+}
+
+test "words are free once their symbol has others, or if they're in the other style" {
+  expect verdict(each("element Q: tin\nelement Sn: stannum", "element Q: count | open"))
+    == "accepted"
+}
