@@ -97,3 +97,23 @@ const bracket_pairs: List<(Mark, Mark)> = [
 fn are_a_pair(open: Symbol, close: Symbol) -> Bool {
   bracket_pairs.any(((left, right)) => open.is_mark(left) and close.is_mark(right))
 }
+
+// Returns none before the first token and after the last.
+pub fn Equation.role_at(self, at: Int) -> Role? { (try @tokens.get(at)).symbol.role() }
+
+// If an element or a bracketed group begins at `first`, returns where it ends, after its count.
+pub fn Equation.unit_end(self, first: Int) -> Size? {
+  if @role_at(first) is not some(:element | :open) { return none }
+  end = @partners[first] + 1
+  if @role_at(end) == :count { end + 1 } else { end }
+}
+
+// If an element or a bracketed group ends at `end`, after its count, returns where it begins.
+pub fn Equation.unit_start(self, end: Size) -> Size? {
+  last = if @role_at(end - 1) == :count { end - 2 } else { end - 1 }
+  if @role_at(last) is some(:element | :close) { @partners[last] } else { none }
+}
+
+pub fn Equation.charge_at(self, at: Size) -> Symbol? {
+  if @role_at(at) == :charge { @tokens[at].symbol } else { none }
+}

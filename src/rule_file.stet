@@ -5,12 +5,16 @@
 
 import unicode
 
+import ./grammar
 import ./lexer
 import ./mistakes { Mistake }
-import ./notation { Mark, Role, Subject }
+import ./notation { Mark, Role, Subject, Symbol }
 import ./wording { Wording, find_number, find_unspeakable, heard }
 
-pub data Rule { line: Size, subject: Subject, wording: Wording }
+// What a rule gives words to. A group has its atoms, and its charge if it's an ion.
+pub type Target = symbol(Subject) | group(List<Symbol>, Symbol?)
+
+pub data Rule { line: Size, target: Target, wording: Wording }
 
 // Some editors begin a file with a byte order mark.
 const byte_order_mark = "\u{feff}"
@@ -30,19 +34,20 @@ pub fn parse(file: [u8]) -> List<Rule> {
 fn parse_rule(text: Str, line: Size) -> Rule {
   (heading, some(words)) = text.cut(':') else fail Mistake.bad_layout.on(line)
   [kind, name] = unicode.words(heading) else fail Mistake.bad_layout.on(line)
-  subject = parse_subject(kind, name, line)
+  target = parse_target(kind, name, line)
   wording = parse_wording(words, line)
 
-  is_number = subject is :mark(:count | :coefficient)
+  is_number = target is :symbol(:mark(:count | :coefficient))
   if wording.detailed.is_empty() or (wording.brief.is_empty() and not is_number) {
     fail Mistake.no_words.on(line)
   }
 
-  Rule { line, subject, wording }
+  Rule { line, target, wording }
 }
 
-fn parse_subject(kind: Str, name: Str, line: Size) -> Subject {
+fn parse_target(kind: Str, name: Str, line: Size) -> Target {
   subject = match kind {
+    "ion" | "group" => return parse_group(name, kind == "ion", line)
     "element" => written_subject(name, [:element])
     "bracket" => written_subject(name, [:open, :close])
     "arrow" => written_subject(name, [:arrow])
@@ -51,7 +56,23 @@ fn parse_subject(kind: Str, name: Str, line: Size) -> Subject {
     else => fail Mistake.unknown_kind.on(line)
   }
 
-  subject else fail Mistake.unknown_subject.with_detail(line, name)
+  :symbol(subject else fail Mistake.unknown_subject.with_detail(line, name))
+}
+
+fn parse_group(text: Str, is_ion: Bool, line: Size) -> Target {
+  formula = grammar.parse(text) catch e { fail Mistake.bad_formula.with_detail(line, e.message) }
+  var atoms = formula.tokens.map(token => token.symbol)
+  if atoms.any(atom => atom.role() is not :element | :count | :open | :close | :charge) {
+    fail Mistake.bad_formula.with_detail(line, "give only its atoms and its charge")
+  }
+
+  has_charge = atoms.last() is some(last) and last.role() is :charge
+  if has_charge != is_ion {
+    fail Mistake.bad_formula.with_detail(line, "an ion has a charge, and a group has none")
+  }
+
+  charge = if has_charge { atoms.pop() } else { none }
+  :group(atoms, charge)
 }
 
 // A subject is written as it would be in an equation, and one spelling stands for all of them.

@@ -2,28 +2,42 @@
 
 import ./ambiguity
 import ./built_in
+import ./familiar { Group }
 import ./mistakes { Mistake }
 import ./notation { Mark, Subject }
-import ./rule_file
+import ./rule_file { Target }
 import ./wording { Style, Wording, heard }
 
 // A tutor's speaking rules, checked and ready to use.
-pub type Rules { wordings: Map<Subject, Wording> }
+pub type Rules { wordings: Map<Subject, Wording>, pub readonly groups: List<Group> }
 
 pub fn Rules.compile(file: [u8]) -> Rules {
-  var wordings = Map<Subject, Wording>(), lines = Map<Subject, Size>()
+  var rules = Rules { wordings: Map(), groups: [] }, lines = Map<Target, Size>()
   for rule in rule_file.parse(file) {
-    if lines.get(rule.subject) is some(earlier) {
+    if lines.get(rule.target) is some(earlier) {
       fail Mistake.repeated.with_detail(rule.line, "see line {earlier}")
     }
 
-    lines[rule.subject] = rule.line
-    wordings[rule.subject] = rule.wording
+    lines[rule.target] = rule.line
+    match rule.target {
+      :symbol(subject) => rules.wordings[subject] = rule.wording
+      :group(atoms, charge) => rules.groups.push(Group { atoms, charge, wording: rule.wording })
+    }
   }
 
-  rules = Rules { wordings }
+  rules.check_elements(lines)
   for style in Style.all { check_sounds(rules.vocabulary(style, lines), style) }
   rules
+}
+
+// A group with a mistyped element would silently never match.
+fn Rules.check_elements(self, lines: Map<Target, Size>) {
+  for target, line in lines {
+    :group(atoms, _) = target else continue
+    if atoms.first_where(atom => @wording(atom.subject) is none) is some(atom) {
+      fail Mistake.bad_formula.with_detail(line, "{atom.subject.title()} isn't an element")
+    }
+  }
 }
 
 // Returns none only for an element that has no name.
@@ -46,7 +60,7 @@ pub fn Rules.wording(self, subject: Subject) -> Wording? {
 type Entry { words: Text, meaning: Text, line: Size }
 
 // Lists every phrase that a style can say, leaving out the numbers.
-fn Rules.vocabulary(self, style: Style, lines: Map<Subject, Size>) -> List<Entry> {
+fn Rules.vocabulary(self, style: Style, lines: Map<Target, Size>) -> List<Entry> {
   var subjects = Set.of(@wordings.keys())
   for mark in Mark.all { subjects.add(:mark(mark)) }
   for symbol, _ in built_in.element_names { subjects.add(:element(symbol)) }
@@ -54,7 +68,7 @@ fn Rules.vocabulary(self, style: Style, lines: Map<Subject, Size>) -> List<Entry
   var entries = List<Entry>()
   for subject in subjects {
     if @wording(subject) is some(wording) and not wording.in_style(style).is_empty() {
-      line = lines.get(subject) else 0
+      line = lines.get(:symbol(subject)) else 0
       entries.push(Entry { words: wording.in_style(style), meaning: subject.title(), line })
     }
   }

@@ -75,3 +75,12 @@ test "words are free once their symbol has others, or if they're in the other st
   expect verdict(each("element Q: tin\nelement Sn: stannum", "element Q: count | open"))
     == "accepted"
 }
+
+test "a group's formula is checked" {
+  heading =
+    each("ion SO42-", "ion SO4", "group OH-", "ion Na+Cl-", "group 2H2O", "ion e-", "group Xx2")
+  expect verdict("{heading}: name") == "bad_formula on 1"
+}
+
+expect verdict("ion SO4^2-: sulfate\nion SO₄²⁻: sulphate") == "repeated on 2"
+expect verdict("group ROH: alcohol\nelement R: R") == "accepted"

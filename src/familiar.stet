@@ -1,0 +1,115 @@
+// Finds the places in an equation where a familiar group's name can be used.
+//
+// The same symbols in the same order aren't enough. The `SO3` in sulfur trioxide isn't sulfite, and
+// the `H2O` in `CH2O` isn't water. Where there's doubt, the atoms are spoken and the name isn't.
+
+import ./grammar { Equation }
+import ./notation { Mark, Symbol }
+import ./wording { Wording }
+
+// An ion has a charge, and any other group has none. `atoms` has the counts and brackets too.
+pub data Group { atoms: List<Symbol>, charge: Symbol?, wording: Wording }
+
+// The tokens from `first` up to `end` are the atoms of the group that has this wording.
+pub data Match { first: Size, end: Size, wording: Wording }
+
+// Returns matches in order. They don't overlap, so there are no names inside a named group.
+pub fn find_matches(equation: Equation, groups: [Group]) -> List<Match> {
+  var matches = List<Match>(), at: Size = 0
+  while at < equation.tokens.size {
+    if best_match(equation, groups, at) is some(found) {
+      at = found.end
+      matches.push(found)
+    } else {
+      at += 1
+    }
+  }
+
+  matches
+}
+
+// Returns the longest group that fits at `first`, unless another fits just as well. That happens
+// when two differ only in a charge that isn't written, as permanganate and manganate do.
+fn best_match(equation: Equation, groups: [Group], first: Size) -> Match? {
+  var best: Match? = none, is_tied = false
+  for group in groups {
+    if not group.is_written_at(equation, first) { continue }
+    end = first + group.atoms.size
+    if not fits(equation, groups, group, first, end) { continue }
+
+    best_end = best?.end else first
+    if end == best_end { is_tied = true }
+    if end > best_end {
+      (best, is_tied) = (Match { first, end, wording: group.wording }, false)
+    }
+  }
+
+  if is_tied { none } else { best }
+}
+
+// A count after the last atom would make it another group, as in `OH2`.
+fn Group.is_written_at(self, equation: Equation, first: Int) -> Bool {
+  if not 0 <= first <= equation.tokens.size - @atoms.size { return false }
+  for offset, atom in @atoms {
+    if equation.tokens[first + offset].symbol != atom { return false }
+  }
+
+  equation.role_at(first + @atoms.size) != :count
+}
+
+// A group has to be a whole formula, which may be in brackets, or else one half of a salt.
+fn fits(equation: Equation, groups: [Group], group: Group, first: Size, end: Size) -> Bool {
+  match (equation.unit_start(first), equation.unit_end(end)) {
+    (none, none) => fits_whole(equation, group, first, end)
+    (none, some(next_end)) => group.can_be_half(:positive)
+      and (ends_salt(equation, next_end) or is_anion_at(equation, groups, end))
+    (some(previous), none) => group.can_be_half(:negative)
+      and ends_salt(equation, end)
+      and (equation.unit_start(previous) is none or is_cation_before(equation, groups, first))
+    (some(_), some(_)) => false
+  }
+}
+
+fn fits_whole(equation: Equation, group: Group, first: Size, end: Size) -> Bool {
+  charge = equation.charge_at(end)
+  if charge is not none or equation.role_at(first - 1) != :open { return group.charge == charge }
+
+  // Brackets that stand alone, as in `[NO2]^+`, have the group's charge after them.
+  open = first - 1
+  brackets_end = equation.unit_end(open) else return false
+  if equation.unit_start(open) is none and equation.unit_end(brackets_end) is none {
+    has_count = equation.role_at(brackets_end - 1) == :count
+    return group.charge == if has_count { none } else { equation.charge_at(brackets_end) }
+  }
+
+  group.charge is none or group.has_several_elements()
+}
+
+// An ion of one element is known only by its charge. The `O2` in `CO2` isn't peroxide.
+fn Group.has_several_elements(self) -> Bool { @atoms.count(atom => atom.role() is :element) > 1 }
+
+fn Group.can_be_half(self, sign: Mark) -> Bool {
+  @charge is some(charge) and charge.is_mark(sign) and @has_several_elements()
+}
+
+// A salt as a whole has no charge.
+fn ends_salt(equation: Equation, end: Size) -> Bool {
+  equation.unit_end(end) is none and equation.charge_at(end) is none
+}
+
+fn is_anion_at(equation: Equation, groups: [Group], first: Size) -> Bool {
+  groups.any(
+    group => group.can_be_half(:negative)
+      and group.is_written_at(equation, first)
+      and ends_salt(equation, first + group.atoms.size)
+  )
+}
+
+fn is_cation_before(equation: Equation, groups: [Group], end: Size) -> Bool {
+  groups.any(group => {
+    first = end - group.atoms.size
+    group.can_be_half(:positive)
+      and group.is_written_at(equation, first)
+      and equation.unit_start(first) is none
+  })
+}
