@@ -3,6 +3,7 @@
 ## Open questions
 - **Is `Fe3+` a count or a charge?** SPEC.md gives no notation, and `Fe3+` and `NH4+` have the same shape. We refuse both, and ask for `Fe^3+`, `NH4^+` or raised and lowered digits, since a guess is the very mistake that this library is for.
 - **Does the brief style have to be unambiguous too?** We take it that it does. It leaves out words, but nothing that tells two formulas apart.
+- **Is an exact match enough for a name?** SPEC.md only says that it's needed. We ask for more, as README.md lists, so that `SO3` isn't called sulfite. But a salt doesn't show its ions' charges, and we don't work them out. So `K2MnO4` is called permanganate if the tutor has a rule for that and none for manganate.
 
 ## Rules that must always hold
 1. I never hear a count as a charge, or a charge as a count. If the writing could mean either, I'm told so.

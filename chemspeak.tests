@@ -24,9 +24,7 @@ test detailed {
 
 test "each phrase points at the characters that it came from" {
   text = " 2 Fe₂^\{3+} ⇌ Cl−"
-  phrases = read(compile(""), text).speak(each(Style.all)).phrases
-  expect phrases.map(phrase => copy text[phrase.source.start..phrase.source.end])
-    == ["2", "Fe", "₂", "^\{3+}", "⇌", "Cl", "−"]
+  expect sources(text, each(Style.all)) == ["2", "Fe", "₂", "^\{3+}", "⇌", "Cl", "−"]
 }
 
 test "an unknown element is refused" {
@@ -49,4 +47,28 @@ test "a tutor's words replace the built-in ones, in every spelling" {
   expect reading.speak(:brief).words == "R open O close 2 makes iron"
   expect reading.speak(:detailed).words
     == "R group, open parenthesis, oxygen, close parenthesis count 2, reacts to make, iron"
+}
+
+fn tutored(text: Str, style: Style) -> Text { read(compile(tutor_rules), text).speak(style).words }
+
+test tutored {
+  "NH4NO3", :brief       => "ammonium nitrate"
+  "SO4^2- + SO3", :brief => "sulfate charge minus 2 plus S O 3"
+  "Ca(OH)2", :brief      => "calcium hydroxide 2"
+  "Ca(OH)", :brief       => "calcium open hydroxide close"
+  "Ca[OH]2", :brief      => "calcium open square hydroxide close square 2"
+  "Ca(OH^-)2", :brief    => "calcium open hydroxide charge minus 1 close 2"
+  "(NH4NO3)2", :brief    => "open ammonium nitrate close 2"
+  "HCO3^-", :detailed    => "start hydrogen carbonate, hydrogen, carbon, oxygen count 3, end hydrogen carbonate, negative charge 1"
+  "Ca(OH)2", :detailed   => "calcium, open parenthesis, start hydroxide, oxygen, hydrogen, end hydroxide, close parenthesis count 2"
+}
+
+fn sources(text: Str, style: Style) -> List<Text> {
+  phrases = read(compile(tutor_rules), text).speak(style).phrases
+  phrases.map(phrase => copy text[phrase.source.start..phrase.source.end])
+}
+
+test "a name points at all the characters that it stands for" {
+  expect sources("(NH₄)₂SO₄", :brief) == ["(NH₄)", "₂", "SO₄"]
+  expect sources("K₂SO₄", :detailed) == ["K", "₂", "SO₄", "S", "O", "₄", "SO₄"]
 }

@@ -18,3 +18,21 @@ arrow ->: makes | reacts to make
 arrow <=>: in balance with | is in equilibrium with
 
 state (aq): aqueous | dissolved in water
+
+ion NH4^+: ammonium
+ion H3O^+: hydronium
+ion OH^-: hydroxide
+ion CN^-: cyanide
+ion NO2^-: nitrite
+ion NO3^-: nitrate
+ion SO3^2-: sulfite
+ion SO4^2-: sulfate
+ion CO3^2-: carbonate
+ion HCO3^-: bicarbonate | hydrogen carbonate
+ion PO4^3-: phosphate
+ion MnO4^-: permanganate
+ion Cr2O7^2-: dichromate
+
+group H2O: water
+group CO2: carbon dioxide
+group NH3: ammonia

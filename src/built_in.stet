@@ -28,6 +28,8 @@ pub table words_for_mark(mark: Mark) -> (Str, Str) {
   :both_ways    => ("to and from", "gives and is formed from")
   :resonance    => ("resonates with", "is in resonance with")
   :equals       => ("equals", "is equal to")
+  :start        => ("start", "start")
+  :end          => ("end", "end")
 }
 
 // IUPAC's English names, in order of atomic number.

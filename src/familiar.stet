@@ -7,8 +7,9 @@ import ./grammar { Equation }
 import ./notation { Mark, Symbol }
 import ./wording { Wording }
 
-// An ion has a charge, and any other group has none. `atoms` has the counts and brackets too.
-pub data Group { atoms: List<Symbol>, charge: Symbol?, wording: Wording }
+// An ion has a charge, and any other group has none. `atoms` has the counts and brackets too, and
+// `line` is where the tutor gave the rule.
+pub data Group { atoms: List<Symbol>, charge: Symbol?, wording: Wording, line: Size }
 
 // The tokens from `first` up to `end` are the atoms of the group that has this wording.
 pub data Match { first: Size, end: Size, wording: Wording }

@@ -85,6 +85,7 @@ fn may_follow(previous: Role, next: Role) -> Bool {
     :close => ends_unit or previous is :charge
     :dot | :state => ends_formula
     :plus | :arrow => ends_formula or previous is :state
+    :name => false
   }
 }
 

@@ -3,7 +3,7 @@
 // A stretch of the caller's text, in UTF-8 bytes, from `start` up to but not including `end`.
 pub data Span { start: Size, end: Size }
 
-// The job that a symbol does in an equation.
+// The job that a symbol does in an equation. `name` is for a familiar group's name.
 pub type Role =
   | element
   | electron
@@ -17,8 +17,10 @@ pub type Role =
   | state
   | plus
   | arrow
+  | name
 
-// Every symbol that isn't an element.
+// Every symbol that isn't an element. `start` and `end` are never written, but the detailed style
+// says them on each side of a familiar group.
 pub table Mark | role: Role {
   count        | :count
   positive     | :charge
@@ -44,6 +46,8 @@ pub table Mark | role: Role {
   both_ways    | :arrow
   resonance    | :arrow
   equals       | :arrow
+  start        | :name
+  end          | :name
 }
 
 // What a symbol stands for, apart from its number. Each subject has words of its own.

@@ -21,7 +21,8 @@ pub fn Rules.compile(file: [u8]) -> Rules {
     lines[rule.target] = rule.line
     match rule.target {
       :symbol(subject) => rules.wordings[subject] = rule.wording
-      :group(atoms, charge) => rules.groups.push(Group { atoms, charge, wording: rule.wording })
+      :group(atoms, charge) =>
+        rules.groups.push(Group { atoms, charge, wording: rule.wording, line: rule.line })
     }
   }
 
@@ -42,17 +43,31 @@ fn Rules.check_elements(self, lines: Map<Target, Size>) {
 
 // Returns none only for an element that has no name.
 pub fn Rules.wording(self, subject: Subject) -> Wording? {
-  if @wordings.get(subject) is some(wording) { return wording }
-
   match subject {
-    :mark(mark) => {
-      (brief, detailed) = built_in.words_for_mark(mark)
-      Wording { brief, detailed }
-    }
+    :mark(mark) => @mark_wording(mark)
     :element(symbol) => {
+      if @wordings.get(subject) is some(wording) { return wording }
       name = try built_in.element_names.get(symbol)
       Wording { brief: name, detailed: name }
     }
+  }
+}
+
+fn Rules.mark_wording(self, mark: Mark) -> Wording {
+  if @wordings.get(:mark(mark)) is some(wording) { return wording }
+  (brief, detailed) = built_in.words_for_mark(mark)
+  Wording { brief, detailed }
+}
+
+// The brief style says a group's name in place of its atoms. The detailed style keeps the atoms,
+// and says `opening` and `closing` around them.
+pub data Naming { brief: Text, opening: Text, closing: Text }
+
+pub fn Rules.naming(self, name: Wording) -> Naming {
+  Naming {
+    brief: name.brief,
+    opening: "{@mark_wording(:start).detailed} {name.detailed}",
+    closing: "{@mark_wording(:end).detailed} {name.detailed}",
   }
 }
 
@@ -67,10 +82,23 @@ fn Rules.vocabulary(self, style: Style, lines: Map<Target, Size>) -> List<Entry>
 
   var entries = List<Entry>()
   for subject in subjects {
+    if subject is :mark(:start | :end) { continue }  // These are only said along with a name.
     if @wording(subject) is some(wording) and not wording.in_style(style).is_empty() {
       line = lines.get(:symbol(subject)) else 0
       entries.push(Entry { words: wording.in_style(style), meaning: subject.title(), line })
     }
+  }
+
+  for group in @groups {
+    (naming, line) = (@naming(group.wording), group.line)
+    meaning = "the group on line {line}"
+    phrases: List<Text> = if style is :brief {
+      [naming.brief]
+    } else {
+      [naming.opening, naming.closing]
+    }
+
+    for words in phrases { entries.push(Entry { words, meaning, line }) }
   }
 
   entries

@@ -84,3 +84,13 @@ test "a group's formula is checked" {
 
 expect verdict("ion SO4^2-: sulfate\nion SO₄²⁻: sulphate") == "repeated on 2"
 expect verdict("group ROH: alcohol\nelement R: R") == "accepted"
+
+test "a name can't sound like other words" {
+  // Briefly, `Ca(HCO3)2` and `CaH(CO3)2` would both be "calcium hydrogen carbonate 2".
+  expect verdict("ion CO3^2-: carbonate\nion HCO3^-: hydrogen carbonate") == "sounds_alike on 2"
+  expect verdict("ion CO3^2-: carbonate\nion HCO3^-: bicarbonate | hydrogen carbonate")
+    == "accepted"
+  expect verdict("group H2: hydrogen") == "sounds_alike on 1"
+  expect verdict("group H2O: water | ice\ngroup H4O2: dimer | ice") == "sounds_alike on 2"
+  expect verdict("word end: start\ngroup H2O: water") == "sounds_alike on 2"
+}

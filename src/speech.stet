@@ -1,9 +1,10 @@
 // Turns an equation into words.
 
+import ./familiar
 import ./flaws { Flaw }
 import ./grammar { Equation }
 import ./notation { Role, Span, Token }
-import ./rules { Rules }
+import ./rules { Naming, Rules }
 import ./wording { Style, Wording }
 
 // Some words, and the characters of the equation that they came from. A voice can use `role` to
@@ -13,16 +14,22 @@ pub data Phrase { words: Text, source: Span, role: Role }
 // `words` is all the phrases in one text, with commas where the voice should pause.
 pub data Speech { words: Text, phrases: List<Phrase> }
 
-// One token's words in both styles, including its number.
-type Cue { wording: Wording, source: Span, role: Role }
+// A token, and its words in both styles, including its number.
+type Cue { token: Token, wording: Wording }
+
+// The cues from `first` up to `end` are a familiar group.
+type Name { first: Size, end: Size, naming: Naming }
 
 // All that can be said about one equation, with a cue for each of its tokens.
-pub type Script { cues: List<Cue> }
+pub type Script { cues: List<Cue>, names: List<Name> }
 
 pub fn Script.new(equation: Equation, rules: Rules) -> Script {
   var cues = List<Cue>()
   for token in equation.tokens { cues.push(cue_for(token, rules)) }
-  Script { cues }
+
+  names = familiar.find_matches(equation, rules.groups)
+    .map(found => Name { first: found.first, end: found.end, naming: rules.naming(found.wording) })
+  Script { cues, names }
 }
 
 fn cue_for(token: Token, rules: Rules) -> Cue {
@@ -33,7 +40,7 @@ fn cue_for(token: Token, rules: Rules) -> Cue {
     detailed: joined(plain.detailed, symbol.digits),
   }
 
-  Cue { wording, source: token.source, role: symbol.role() }
+  Cue { token, wording }
 }
 
 fn joined(first: Str, second: Str) -> Text {
@@ -41,12 +48,65 @@ fn joined(first: Str, second: Str) -> Text {
 }
 
 pub fn Script.speak(self, style: Style) -> Speech {
-  phrases = @cues.map(cue => cue.phrase(style))
+  phrases = match style {
+    :brief => @brief_phrases()
+    :detailed => @detailed_phrases()
+  }
+
   Speech { words: sentence(phrases, style), phrases }
 }
 
+fn Script.detailed_phrases(self) -> List<Phrase> {
+  var phrases = List<Phrase>(), at: Size = 0
+  for name in @names {
+    atoms = @cues[name.first..name.end]
+    add_cues(edit phrases, @cues[at..name.first], :detailed)
+    phrases.push(name_phrase(name.naming.opening, atoms))
+    add_cues(edit phrases, atoms, :detailed)
+    phrases.push(name_phrase(name.naming.closing, atoms))
+    at = name.end
+  }
+
+  add_cues(edit phrases, @cues[at..], :detailed)
+  phrases
+}
+
+fn Script.brief_phrases(self) -> List<Phrase> {
+  var phrases = List<Phrase>(), at: Size = 0
+  for name in @names {
+    // `(OH)2` is just "hydroxide 2". That loses nothing, since no other name has a count after it.
+    margin = if is_counted_group(@cues[at..name.first], @cues[name.end..]) { 1 } else { 0 }
+    add_cues(edit phrases, @cues[at..name.first - margin], :brief)
+    phrases.push(name_phrase(name.naming.brief, @cues[name.first - margin..name.end + margin]))
+    at = name.end + margin
+  }
+
+  add_cues(edit phrases, @cues[at..], :brief)
+  phrases
+}
+
+// Whether what's between these cues has round brackets of its own, and then a count.
+fn is_counted_group(before: [Cue], after: [Cue]) -> Bool {
+  [close, count, ..] = after else return false
+  before.last() is some(open)
+    and open.token.symbol.is_mark(:open_round)
+    and close.token.symbol.is_mark(:close_round)
+    and count.token.symbol.is_mark(:count)
+}
+
+fn add_cues(edit phrases: List<Phrase>, cues: [Cue], style: Style) {
+  for cue in cues { phrases.push(cue.phrase(style)) }
+}
+
 fn Cue.phrase(self, style: Style) -> Phrase {
-  Phrase { words: @wording.in_style(style), source: @source, role: @role }
+  Phrase { words: @wording.in_style(style), source: @token.source, role: @token.symbol.role() }
+}
+
+fn name_phrase(words: Str, cues: [Cue]) -> Phrase {
+  require not cues.is_empty()
+
+  source = Span { start: cues[0].token.source.start, end: cues[cues.size - 1].token.source.end }
+  Phrase { words, source, role: :name }
 }
 
 // The detailed style pauses between phrases, but keeps a count with the thing that it counts.

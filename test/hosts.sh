@@ -25,8 +25,8 @@ exit 1
 END
 
 check examples/tutor.rules '2H2 + O2 -> 2H2O' <<END
-2 H 2 plus O 2 makes 2 H 2 O
-coefficient 2, hydrogen count 2, plus, oxygen count 2, reacts to make, coefficient 2, hydrogen count 2, oxygen
+2 H 2 plus O 2 makes 2 water
+coefficient 2, hydrogen count 2, plus, oxygen count 2, reacts to make, coefficient 2, start water, hydrogen count 2, oxygen, end water
 exit 0
 END
 
