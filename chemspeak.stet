@@ -4,7 +4,11 @@
 // have to check it first, or be aborted.
 
 import ./src/flaws { EquationError }
+import ./src/familiar
 import ./src/grammar
+import ./src/notation { Span }
+import ./src/outline { PartKind }
+import ./src/tree { Move, Tree }
 import ./src/mistakes { RuleError }
 import ./src/rules { Rules }
 import ./src/wording { Style }
@@ -12,7 +16,13 @@ import ./src/speech { Script, Speech }
 
 // An equation that's ready to be spoken. It doesn't refer to the text or the rules that it was
 // made from.
-pub type Reading { script: Script }
+pub type Reading { script: Script, tree: Tree }
+
+// A reading's parts are numbered in reading order, and this one is all of it.
+export const whole = 0
+
+// `label` is words that say what the part is and where, as in "formula, 1 of 2, with 3 parts".
+pub data Part { kind: PartKind, label: Text, source: Span }
 
 // Compiles the contents of a rule file. Whatever it doesn't mention keeps its built-in words, so
 // an empty file will do.
@@ -20,8 +30,32 @@ export fn compile(file: [u8]) -> Rules fails RuleError { Rules.compile(file) }
 
 // Reads one formula or equation.
 export fn read(rules: Rules, text: [u8]) -> Reading fails EquationError {
-  Reading { script: Script(grammar.parse(text), rules) }
+  equation = grammar.parse(text)
+  matches = familiar.find_matches(equation, rules.groups)
+  Reading {
+    script: Script(equation, matches, rules),
+    tree: Tree(outline.sections(equation, matches)),
+  }
 }
 
-// Returns the words for the equation, and where each phrase came from.
-export fn Reading.speak(self, style: Style) -> Speech { @script.speak(style) }
+// Returns the words for a part, and where each phrase came from, or none if there's no such part.
+export fn Reading.speak(self, part: Int, style: Style) -> Speech? {
+  node = try @tree.nodes.get(part)
+  @script.speak(node.section.first, node.section.end, style, uses_names: not node.is_inside_name)
+}
+
+// Returns none if there's no such part.
+export fn Reading.describe(self, part: Int) -> Part? {
+  section = (try @tree.nodes.get(part)).section
+  Part {
+    kind: section.kind,
+    label: @tree.label(part),
+    source: @script.source(section.first, section.end),
+  }
+}
+
+// Returns the part that a move leads to, or none if it leads nowhere. Moving inward reaches the
+// first part inside this one, and the next and previous parts are those that are beside it.
+export fn Reading.step(self, part: Int, move: Move) -> Size? {
+  if 0 <= part < @tree.nodes.size { @tree.step(part, move) } else { none }
+}

@@ -1,8 +1,12 @@
 import ./src/built_in
 import ./src/notation { Span }
 
-fn brief(text: Str) -> Text { read(compile(""), text).speak(:brief).words }
-fn detailed(text: Str) -> Text { read(compile(""), text).speak(:detailed).words }
+fn Reading.all(self, style: Style) -> Speech {
+  @speak(whole, style) else panic("every reading has a whole")
+}
+
+fn brief(text: Str) -> Text { read(compile(""), text).all(:brief).words }
+fn detailed(text: Str) -> Text { read(compile(""), text).all(:detailed).words }
 
 test brief {
   "CO + Co"              => "carbon oxygen plus cobalt"
@@ -44,12 +48,12 @@ const tutor_rules: [u8] = embed "examples/tutor.rules"
 
 test "a tutor's words replace the built-in ones, in every spelling" {
   reading = read(compile(tutor_rules), "R(O)2 {each("->", "→")} Fe")
-  expect reading.speak(:brief).words == "R open O close 2 makes iron"
-  expect reading.speak(:detailed).words
+  expect reading.all(:brief).words == "R open O close 2 makes iron"
+  expect reading.all(:detailed).words
     == "R group, open parenthesis, oxygen, close parenthesis count 2, reacts to make, iron"
 }
 
-fn tutored(text: Str, style: Style) -> Text { read(compile(tutor_rules), text).speak(style).words }
+fn tutored(text: Str, style: Style) -> Text { read(compile(tutor_rules), text).all(style).words }
 
 test tutored {
   "NH4NO3", :brief       => "ammonium nitrate"
@@ -64,11 +68,84 @@ test tutored {
 }
 
 fn sources(text: Str, style: Style) -> List<Text> {
-  phrases = read(compile(tutor_rules), text).speak(style).phrases
+  phrases = read(compile(tutor_rules), text).all(style).phrases
   phrases.map(phrase => copy text[phrase.source.start..phrase.source.end])
 }
 
 test "a name points at all the characters that it stands for" {
   expect sources("(NH₄)₂SO₄", :brief) == ["(NH₄)", "₂", "SO₄"]
   expect sources("K₂SO₄", :detailed) == ["K", "₂", "SO₄", "S", "O", "₄", "SO₄"]
+}
+
+// Lists each part's label, characters and brief words, as found by moving inward and along.
+fn explored(reading: Reading, text: Str, part: Size, indent: Str) -> List<Text> {
+  (some(about), some(speech)) =
+    (reading.describe(part), reading.speak(part, :brief)) else panic("no such part")
+  var lines: List<Text> = [
+    "{indent}{about.label} | {text[about.source.start..about.source.end]} | {speech.words}",
+  ]
+  var child = reading.step(part, :inward)
+  while child is some(id) {
+    lines.append(explored(reading, text, id, "{indent}  "))
+    child = reading.step(id, :next)
+  }
+
+  lines
+}
+
+fn tree_of(text: Str) -> Text {
+  explored(read(compile(tutor_rules), text), text, whole, "").join("\n")
+}
+
+test "an equation is explored by sides, formulas, groups and atoms" {
+  expect tree_of("Ca(OH)2(s) -> Ca^2+ + 2OH-") == """
+    equation, with 3 parts | Ca(OH)2(s) -> Ca^2+ + 2OH- | calcium hydroxide 2 solid makes calcium charge plus 2 plus 2 hydroxide charge minus 1
+      left side, 1 of 3, with 1 part | Ca(OH)2(s) | calcium hydroxide 2 solid
+        formula, 1 of 1, with 3 parts | Ca(OH)2(s) | calcium hydroxide 2 solid
+          atom, 1 of 3 | Ca | calcium
+          bracketed group, 2 of 3, with 1 part | (OH)2 | hydroxide 2
+            familiar group, 1 of 1, with 2 parts | OH | hydroxide
+              atom, 1 of 2 | O | O
+              atom, 2 of 2 | H | H
+          state, 3 of 3 | (s) | solid
+      arrow, 2 of 3 | -> | makes
+      right side, 3 of 3, with 2 parts | Ca^2+ + 2OH- | calcium charge plus 2 plus 2 hydroxide charge minus 1
+        formula, 1 of 2, with 2 parts | Ca^2+ | calcium charge plus 2
+          atom, 1 of 2 | Ca | calcium
+          charge, 2 of 2 | ^2+ | charge plus 2
+        formula, 2 of 2, with 3 parts | 2OH- | 2 hydroxide charge minus 1
+          coefficient, 1 of 3 | 2 | 2
+          familiar group, 2 of 3, with 2 parts | OH | hydroxide
+            atom, 1 of 2 | O | O
+            atom, 2 of 2 | H | H
+          charge, 3 of 3 | - | charge minus 1
+    """
+}
+
+test "a formula that stands alone is its own root" {
+  expect tree_of(" K·1/2F2 ") == """
+    formula, with 2 parts | K·1/2F2 | potassium dot 1 over 2 fluorine 2
+      atom, 1 of 2 | K | potassium
+      attached formula, 2 of 2, with 2 parts | ·1/2F2 | dot 1 over 2 fluorine 2
+        coefficient, 1 of 2 | 1/2 | 1 over 2
+        atom, 2 of 2 | F2 | fluorine 2
+    """
+}
+
+test "a chain of reactions has a middle" {
+  reading = read(compile(""), "C -> e -> O")
+  kinds = [1, 4, 5, 7, 8, 9].filter_map(part => reading.describe(part)?.kind)
+  expect kinds == [:left_side, :arrow, :middle, :electron, :arrow, :right_side]
+}
+
+test "inside a name, the atoms are spoken even if they're all of it" {
+  reading = read(compile("group O3: ozone"), "O3")
+  expect reading.speak(1, :brief)?.words == "ozone"
+    and reading.speak(2, :brief)?.words == "oxygen 3"
+}
+
+test "a part that doesn't exist has nothing" {
+  (reading, part) = (read(compile(""), "H"), each(-1, 2, Int.max_value()))
+  expect reading.speak(part, :brief) is none and reading.describe(part) is none
+  expect reading.step(part, each(Move.all)) is none
 }

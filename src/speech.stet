@@ -1,6 +1,6 @@
 // Turns an equation into words.
 
-import ./familiar
+import ./familiar { Match }
 import ./flaws { Flaw }
 import ./grammar { Equation }
 import ./notation { Role, Span, Token }
@@ -15,15 +15,15 @@ pub data Phrase { words: Text, source: Span, role: Role }
 pub data Speech { words: Text, phrases: List<Phrase> }
 
 // A token, and its words in both styles, including its number.
-type Cue { token: Token, wording: Wording }
+pub data Cue { token: Token, wording: Wording }
 
 // The cues from `first` up to `end` are a familiar group.
 type Name { first: Size, end: Size, naming: Naming }
 
 // All that can be said about one equation, with a cue for each of its tokens.
-pub type Script { cues: List<Cue>, names: List<Name> }
+pub type Script { pub readonly cues: List<Cue>, names: List<Name> }
 
-pub fn Script.new(equation: Equation, rules: Rules) -> Script {
+pub fn Script.new(equation: Equation, matches: [Match], rules: Rules) -> Script {
   var cues = List<Cue>()
   for token in equation.tokens { cues.push(cue_for(token, rules)) }
 
@@ -47,41 +47,57 @@ fn joined(first: Str, second: Str) -> Text {
   if first.is_empty() or second.is_empty() { "{first}{second}" } else { "{first} {second}" }
 }
 
-pub fn Script.speak(self, style: Style) -> Speech {
+// Speaks the tokens from `first` up to `end`.
+pub fn Script.speak(self, first: Size, end: Size, style: Style, uses_names: Bool) -> Speech {
+  require first <= end <= @cues.size
+
+  names = if uses_names { @names_within(first, end) } else { @names[..0] }
   phrases = match style {
-    :brief => @brief_phrases()
-    :detailed => @detailed_phrases()
+    :brief => brief_phrases(@cues[..end], first, names)
+    :detailed => detailed_phrases(@cues[..end], first, names)
   }
 
   Speech { words: sentence(phrases, style), phrases }
 }
 
-fn Script.detailed_phrases(self) -> List<Phrase> {
-  var phrases = List<Phrase>(), at: Size = 0
-  for name in @names {
-    atoms = @cues[name.first..name.end]
-    add_cues(edit phrases, @cues[at..name.first], :detailed)
+// The characters that the tokens from `first` up to `end` came from.
+pub fn Script.source(self, first: Size, end: Size) -> Span {
+  require first < end <= @cues.size
+
+  source_of(@cues[first..end])
+}
+
+fn Script.names_within(self, first: Size, end: Size) -> [Name] {
+  later = @names[@names.partition_point(name => name.first < first)..]
+  later[..later.partition_point(name => name.end <= end)]
+}
+
+fn detailed_phrases(cues: [Cue], first: Size, names: [Name]) -> List<Phrase> {
+  var phrases = List<Phrase>(), at = first
+  for name in names {
+    atoms = cues[name.first..name.end]
+    add_cues(edit phrases, cues[at..name.first], :detailed)
     phrases.push(name_phrase(name.naming.opening, atoms))
     add_cues(edit phrases, atoms, :detailed)
     phrases.push(name_phrase(name.naming.closing, atoms))
     at = name.end
   }
 
-  add_cues(edit phrases, @cues[at..], :detailed)
+  add_cues(edit phrases, cues[at..], :detailed)
   phrases
 }
 
-fn Script.brief_phrases(self) -> List<Phrase> {
-  var phrases = List<Phrase>(), at: Size = 0
-  for name in @names {
+fn brief_phrases(cues: [Cue], first: Size, names: [Name]) -> List<Phrase> {
+  var phrases = List<Phrase>(), at = first
+  for name in names {
     // `(OH)2` is just "hydroxide 2". That loses nothing, since no other name has a count after it.
-    margin = if is_counted_group(@cues[at..name.first], @cues[name.end..]) { 1 } else { 0 }
-    add_cues(edit phrases, @cues[at..name.first - margin], :brief)
-    phrases.push(name_phrase(name.naming.brief, @cues[name.first - margin..name.end + margin]))
+    margin = if is_counted_group(cues[at..name.first], cues[name.end..]) { 1 } else { 0 }
+    add_cues(edit phrases, cues[at..name.first - margin], :brief)
+    phrases.push(name_phrase(name.naming.brief, cues[name.first - margin..name.end + margin]))
     at = name.end + margin
   }
 
-  add_cues(edit phrases, @cues[at..], :brief)
+  add_cues(edit phrases, cues[at..], :brief)
   phrases
 }
 
@@ -105,8 +121,13 @@ fn Cue.phrase(self, style: Style) -> Phrase {
 fn name_phrase(words: Str, cues: [Cue]) -> Phrase {
   require not cues.is_empty()
 
-  source = Span { start: cues[0].token.source.start, end: cues[cues.size - 1].token.source.end }
-  Phrase { words, source, role: :name }
+  Phrase { words, source: source_of(cues), role: :name }
+}
+
+fn source_of(cues: [Cue]) -> Span {
+  require not cues.is_empty()
+
+  Span { start: cues[0].token.source.start, end: cues[cues.size - 1].token.source.end }
 }
 
 // The detailed style pauses between phrases, but keeps a count with the thing that it counts.

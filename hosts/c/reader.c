@@ -9,7 +9,7 @@
 static void say(chemspeak_Text text) { fwrite(text.data, 1, text.size, stdout); }
 
 static void say_equation(const chemspeak_Reading *reading, chemspeak_Style style) {
-  chemspeak_Speech speech = chemspeak_Reading_speak(reading, style);
+  chemspeak_Speech speech = chemspeak_Reading_speak(reading, chemspeak_whole, style).value;
   say(speech.words);
   putchar('\n');
   chemspeak_drop_Speech(&speech);

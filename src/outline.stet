@@ -1,0 +1,105 @@
+// Divides an equation into the parts that a student can explore.
+
+import ./familiar { Match }
+import ./grammar { Equation }
+import ./notation { Role }
+
+// An atom or a bracketed group includes its count. An adduct is what a dot adds to a formula, such
+// as a crystal's water.
+pub table PartKind | title: Str {
+  equation         | "equation"
+  left_side        | "left side"
+  middle           | "middle"
+  right_side       | "right side"
+  arrow            | "arrow"
+  term             | "formula"
+  coefficient      | "coefficient"
+  familiar_group   | "familiar group"
+  bracketed_group  | "bracketed group"
+  atom             | "atom"
+  electron         | "electron"
+  charge           | "charge"
+  adduct           | "attached formula"
+  state            | "state"
+}
+
+// A part that's made of the tokens from `first` up to `end`.
+pub data Section { kind: PartKind, first: Size, end: Size }
+
+// Lists the sections in reading order, each before those inside it. The first is the whole text.
+pub fn sections(equation: Equation, matches: [Match]) -> List<Section> {
+  size = equation.tokens.size
+  has_arrow = find_role(equation, 0, [:arrow]) < size
+
+  var found = List<Section>(), next_match: Size = 0
+  if find_role(equation, 0, [:plus, :arrow]) < size {
+    found.push(Section { kind: :equation, first: 0, end: size })
+  }
+
+  for first in 0..size {
+    previous = equation.role_at(first - 1)
+    if has_arrow and previous is none | some(:arrow) { found.push(side_at(equation, first)) }
+    if previous is none | some(:plus | :arrow) {
+      found.push(Section {
+        kind: :term,
+        first,
+        end: find_role(equation, first + 1, [:plus, :arrow]),
+      })
+    }
+
+    if matches.get(next_match) is some(group) and group.first == first {
+      found.push(Section { kind: :familiar_group, first, end: group.end })
+      next_match += 1
+    }
+
+    if piece_at(equation, first) is some(piece) { found.push(piece) }
+  }
+
+  found
+}
+
+fn side_at(equation: Equation, first: Size) -> Section {
+  require first < equation.tokens.size
+
+  end = find_role(equation, first + 1, [:arrow])
+  kind: PartKind = if first == 0 {
+    :left_side
+  } else if end == equation.tokens.size {
+    :right_side
+  } else {
+    :middle
+  }
+
+  Section { kind, first, end }
+}
+
+// Returns the smallest section that begins with this token, if any does.
+fn piece_at(equation: Equation, first: Size) -> Section? {
+  require first < equation.tokens.size
+
+  next = first + 1
+  (kind, end): (PartKind, Size) = match equation.tokens[first].symbol.role() {
+    :element => (:atom, try equation.unit_end(first))
+    :open => (:bracketed_group, try equation.unit_end(first))
+    :coefficient => (:coefficient, if equation.role_at(next) == :over { next + 1 } else { next })
+    :dot => (:adduct, find_role(equation, next, [:dot, :state, :plus, :arrow]))
+    :electron => (:electron, next)
+    :charge => (:charge, next)
+    :state => (:state, next)
+    :arrow => (:arrow, next)
+    :count | :close | :over | :plus | :name => return none
+  }
+
+  Section { kind, first, end }
+}
+
+// Returns the first position from `start` on that has one of these roles, or else the end.
+fn find_role(equation: Equation, start: Size, roles: [Role]) -> Size {
+  require start <= equation.tokens.size
+
+  for at in start..equation.tokens.size {
+    if roles.has(equation.tokens[at].symbol.role()) { return at }
+  }
+
+  equation.tokens.size
+}

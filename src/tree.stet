@@ -1,0 +1,71 @@
+// Links an equation's sections into a tree, and moves around it.
+
+import ./outline { Section }
+
+pub type Move = inward | outward | next | previous
+
+// `position` is the node's place among its parent's children. The root is its own parent.
+pub data Node {
+  section: Section,
+  parent: Size,
+  position: Size,
+  children: List<Size>,
+  is_inside_name: Bool,
+}
+
+// Nodes are numbered in reading order, so the root is 0.
+pub type Tree { pub readonly nodes: List<Node> }
+
+pub fn Tree.new(sections: [Section]) -> Tree {
+  require not sections.is_empty()
+
+  var nodes: List<Node> = [
+    Node { section: sections[0], parent: 0, position: 0, children: [], is_inside_name: false },
+  ]
+  for section in sections[1..] {
+    // The parent is the innermost section that hasn't ended yet.
+    var parent = nodes.size - 1
+    while parent > 0 and nodes[parent].section.end <= section.first {
+      parent = nodes[parent].parent
+    }
+
+    is_inside_name = nodes[parent].is_inside_name or nodes[parent].section.kind is :familiar_group
+    (id, position) = (nodes.size, nodes[parent].children.size)
+    nodes[parent].children.push(id)
+    nodes.push(Node { section, parent, position, children: [], is_inside_name })
+  }
+
+  Tree { nodes }
+}
+
+// Returns none if there's nothing in that direction.
+pub fn Tree.step(self, id: Size, move: Move) -> Size? {
+  require id < @nodes.size
+
+  node = @nodes[id]
+  if id == 0 and move is not :inward { return none }
+  siblings = @nodes[node.parent].children
+  match move {
+    :inward => node.children.first()
+    :outward => node.parent
+    :next => siblings.get(node.position + 1)
+    :previous => siblings.get(node.position - 1)
+  }
+}
+
+// Says what a node is and where, as in "formula, 1 of 2, with 3 parts".
+pub fn Tree.label(self, id: Size) -> Text {
+  require id < @nodes.size
+
+  node = @nodes[id]
+  var label = copy node.section.kind.title
+  if id > 0 {
+    label.add(", {node.position + 1} of {@nodes[node.parent].children.size}")
+  }
+
+  if not node.children.is_empty() {
+    label.add(", with {node.children.size.with_noun("part", "parts")}")
+  }
+
+  label
+}
