@@ -1,37 +1,75 @@
 #!/bin/sh
-# Builds the library for C, and runs the reading program against it.
+# Builds the library for C, and presses keys in the reading program.
 set -eu
 
 stet build --lib c chemspeak.stet -o dist/c
-cc -O2 -Wall -Wextra -Werror -iquote dist/c hosts/c/reader.c dist/c/libchemspeak.a -o dist/reader
 
-# Runs the reader with the given arguments, and compares what it says with standard input.
+# The sanitizer fails a run that leaks a result or uses one after it's freed.
+cc -g -fsanitize=address,undefined -fno-sanitize-recover=all -Wall -Wextra -Werror -iquote dist/c \
+  hosts/c/reader.c dist/c/libchemspeak.a -o dist/checked_reader
+
+# check RULE-FILE EQUATION KEYS compares what the reader says with standard input.
 check() {
   status=0
-  dist/reader "$@" > dist/said.txt || status=$?
+  printf "$3" | dist/checked_reader "$1" "$2" > dist/said.txt 2>&1 || status=$?
   echo "exit $status" >> dist/said.txt
   diff -u - dist/said.txt
 }
 
-check /dev/null 'SO₄²⁻' <<END
-sulfur oxygen 4 charge minus 2
-sulfur, oxygen count 4, negative charge 2
+check /dev/null 'SO₄²⁻' 'sw' <<END
+formula, with 3 parts: sulfur oxygen 4 charge minus 2
+formula, with 3 parts: sulfur, oxygen count 4, negative charge 2
+sulfur, written S
+oxygen, written O
+count 4, written ₄
+negative charge 2, written ²⁻
 exit 0
 END
 
-check /dev/null 'H₂O + Fe3+' <<END
+check examples/tutor.rules '2H2 + O2 -> 2H2O' 'oipnnniinswqi' <<END
+equation, with 3 parts: 2 H 2 plus O 2 makes 2 water
+nothing outside
+left side, 1 of 3, with 2 parts: 2 H 2 plus O 2
+no previous part
+arrow, 2 of 3: makes
+right side, 3 of 3, with 1 part: 2 water
+no next part
+formula, 1 of 1, with 2 parts: 2 water
+coefficient, 1 of 2: 2
+familiar group, 2 of 2, with 2 parts: water
+familiar group, 2 of 2, with 2 parts: start water, hydrogen count 2, oxygen, end water
+start water, written H2O
+hydrogen, written H
+count 2, written 2
+oxygen, written O
+end water, written H2O
+exit 0
+END
+
+# These are the arrow keys down, down, right, left and up, and then Delete.
+check examples/tutor.rules 'NaCl' '\033[B\033[B\033OC\033[D\033[A\033[3~' <<END
+formula, with 2 parts: sodium chlorine
+atom, 1 of 2: sodium
+nothing inside
+atom, 2 of 2: chlorine
+atom, 1 of 2: sodium
+formula, with 2 parts: sodium chlorine
+down or i goes in, up or o goes out, right or n is next, left or p is previous, s switches the style, w gives each phrase with its writing, and q quits
+exit 0
+END
+
+check /dev/null 'H₂O + Fe3+' '' <<END
 at character 9, this could be a count or a charge, so put a caret where the charge begins
 exit 1
 END
 
-check examples/tutor.rules '2H2 + O2 -> 2H2O' <<END
-2 H 2 plus O 2 makes 2 water
-coefficient 2, hydrogen count 2, plus, oxygen count 2, reacts to make, coefficient 2, start water, hydrogen count 2, oxygen, end water
-exit 0
+check /dev/null "$(printf 'H\377')" '' <<END
+at character 2, this character isn't part of a formula
+exit 1
 END
 
 printf '# Sodium\nelement na: sodium\n' > dist/bad.rules
-check dist/bad.rules 'H2O' <<END
+check dist/bad.rules 'H2O' '' <<END
 rules, line 2: there's no such symbol or word for this kind of rule: na
 exit 1
 END
