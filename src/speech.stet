@@ -27,8 +27,12 @@ pub fn Script.new(equation: Equation, matches: [Match], rules: Rules) -> Script 
   var cues = List<Cue>()
   for token in equation.tokens { cues.push(cue_for(token, rules)) }
 
-  names = familiar.find_matches(equation, rules.groups)
-    .map(found => Name { first: found.first, end: found.end, naming: rules.naming(found.wording) })
+  names = matches.map(found => Name {
+    first: found.first,
+    end: found.end,
+    naming: rules.naming(found.wording),
+  })
+
   Script { cues, names }
 }
 
