@@ -3,20 +3,24 @@
 // Text comes in as bytes, so that text which isn't UTF-8 is an ordinary failure. C would otherwise
 // have to check it first, or be aborted.
 
-import ./src/flaws { EquationError }
+// A panic would abort the student's reading program.
+must not panic
+
 import ./src/familiar
+import ./src/flaws { EquationError }
 import ./src/grammar
+import ./src/mistakes { RuleError }
 import ./src/notation { Span }
 import ./src/outline { PartKind }
-import ./src/tree { Move, Tree }
-import ./src/mistakes { RuleError }
 import ./src/rules { Rules }
-import ./src/wording { Style }
 import ./src/speech { Script, Speech }
+import ./src/tree { Move, Tree }
+import ./src/wording { Style }
 
 // An equation that's ready to be spoken. It doesn't refer to the text or the rules that it was
 // made from.
 pub type Reading { script: Script, tree: Tree }
+  claim every node in @tree.nodes { node.section.first < node.section.end <= @script.cues.size }
 
 // A reading's parts are numbered in reading order, and this one is all of it.
 export const whole = 0

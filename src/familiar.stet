@@ -14,10 +14,20 @@ pub data Group { atoms: List<Symbol>, charge: Symbol?, wording: Wording, line: S
 // The tokens from `first` up to `end` are the atoms of the group that has this wording.
 pub data Match { first: Size, end: Size, wording: Wording }
 
+// Whether the matches are in order, and all among the first `size` tokens.
+pub spec fn are_in_order(matches: [Match], size: Int) -> Bool {
+  (every found in matches { found.first < found.end <= size })
+    and every i in 0..matches.size, j in i + 1..matches.size { matches[i].end <= matches[j].first }
+}
+
 // Returns matches in order. They don't overlap, so there are no names inside a named group.
 pub fn find_matches(equation: Equation, groups: [Group]) -> List<Match> {
+  claim are_in_order(result, equation.tokens.size)
+
   var matches = List<Match>(), at: Size = 0
   while at < equation.tokens.size {
+    invariant at <= equation.tokens.size and are_in_order(matches, at)
+
     if best_match(equation, groups, at) is some(found) {
       at = found.end
       matches.push(found)
@@ -32,6 +42,8 @@ pub fn find_matches(equation: Equation, groups: [Group]) -> List<Match> {
 // Returns the longest group that fits at `first`, unless another fits just as well. That happens
 // when two differ only in a charge that isn't written, as permanganate and manganate do.
 fn best_match(equation: Equation, groups: [Group], first: Size) -> Match? {
+  claim if result is some(found) { first == found.first < found.end <= equation.tokens.size }
+
   var best: Match? = none, is_tied = false
   for group in groups {
     if not group.is_written_at(equation, first) { continue }

@@ -17,6 +17,10 @@ pub type Equation {
   // For a bracket, the position of its other half. For any other token, its own position.
   pub readonly partners: List<Size>,
 }
+  claim @partners.size == @tokens.size and @tokens.size > 0
+  claim every at, partner in @partners {
+    partner < @tokens.size and (at <= partner or @tokens[at].symbol.role() is :close)
+  }
 
 pub fn parse(text: [u8]) -> Equation {
   tokens = lexer.tokenize(text)
@@ -104,6 +108,8 @@ pub fn Equation.role_at(self, at: Int) -> Role? { (try @tokens.get(at)).symbol.r
 
 // If an element or a bracketed group begins at `first`, returns where it ends, after its count.
 pub fn Equation.unit_end(self, first: Int) -> Size? {
+  claim if result is some(end) { first < end <= @tokens.size }
+
   if @role_at(first) is not some(:element | :open) { return none }
   end = @partners[first] + 1
   if @role_at(end) == :count { end + 1 } else { end }

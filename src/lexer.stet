@@ -46,6 +46,7 @@ pub fn tokenize(text: [u8]) -> List<Token> {
 // charge only if it touches the formula before it.
 fn read_symbol(text: [u8], at: Size, touches_formula: Bool) -> (Symbol, Size) {
   require at < text.size
+  claim if succeeds { at < result.1 <= text.size }
 
   if capitals.has(text[at]) {
     end = text.skip(at + 1, small_letters)
@@ -229,6 +230,8 @@ fn end_of(text: [u8], at: Size, spelling: Str) -> Size? {
 
 // A byte that isn't valid UTF-8 counts as a character of its own.
 fn character_end(text: [u8], at: Size) -> Size {
+  require at <= text.size
+
   (_, size) = text.decode_char(at) else return at + 1
   at + size
 }

@@ -1,6 +1,6 @@
 // Divides an equation into the parts that a student can explore.
 
-import ./familiar { Match }
+import ./familiar { Match, are_in_order }
 import ./grammar { Equation }
 import ./notation { Role }
 
@@ -28,6 +28,10 @@ pub data Section { kind: PartKind, first: Size, end: Size }
 
 // Lists the sections in reading order, each before those inside it. The first is the whole text.
 pub fn sections(equation: Equation, matches: [Match]) -> List<Section> {
+  proved require are_in_order(matches, equation.tokens.size)
+  claim not result.is_empty()
+  claim every section in result { section.first < section.end <= equation.tokens.size }
+
   size = equation.tokens.size
   has_arrow = find_role(equation, 0, [:arrow]) < size
 
@@ -37,6 +41,8 @@ pub fn sections(equation: Equation, matches: [Match]) -> List<Section> {
   }
 
   for first in 0..size {
+    invariant first == 0 or not found.is_empty()
+
     previous = equation.role_at(first - 1)
     if has_arrow and previous is none | some(:arrow) { found.push(side_at(equation, first)) }
     if previous is none | some(:plus | :arrow) {

@@ -116,5 +116,7 @@ fn check_sounds(entries: [Entry], style: Style) {
 }
 
 fn listed(entries: [Entry], positions: [Size]) -> Text {
+  proved require every at in positions { at < entries.size }
+
   positions.map(at => "\"{entries[at].words}\" for {entries[at].meaning}").join(" then ")
 }

@@ -1,6 +1,6 @@
 // Turns an equation into words.
 
-import ./familiar { Match }
+import ./familiar { Match, are_in_order }
 import ./flaws { Flaw }
 import ./grammar { Equation }
 import ./notation { Role, Span, Token }
@@ -22,8 +22,17 @@ type Name { first: Size, end: Size, naming: Naming }
 
 // All that can be said about one equation, with a cue for each of its tokens.
 pub type Script { pub readonly cues: List<Cue>, names: List<Name> }
+  claim lie_in_order(@names, 0, @cues.size)
+
+spec fn lie_in_order(names: [Name], first: Int, end: Int) -> Bool {
+  (every name in names { first <= name.first < name.end <= end })
+    and every i in 0..names.size, j in i + 1..names.size { names[i].end <= names[j].first }
+}
 
 pub fn Script.new(equation: Equation, matches: [Match], rules: Rules) -> Script {
+  proved require are_in_order(matches, equation.tokens.size)
+  claim if succeeds { result.cues.size == equation.tokens.size }
+
   var cues = List<Cue>()
   for token in equation.tokens { cues.push(cue_for(token, rules)) }
 
@@ -72,11 +81,15 @@ pub fn Script.source(self, first: Size, end: Size) -> Span {
 }
 
 fn Script.names_within(self, first: Size, end: Size) -> [Name] {
+  claim lie_in_order(result, first, end)
+
   later = @names[@names.partition_point(name => name.first < first)..]
   later[..later.partition_point(name => name.end <= end)]
 }
 
 fn detailed_phrases(cues: [Cue], first: Size, names: [Name]) -> List<Phrase> {
+  proved require first <= cues.size and lie_in_order(names, first, cues.size)
+
   var phrases = List<Phrase>(), at = first
   for name in names {
     atoms = cues[name.first..name.end]
@@ -92,10 +105,13 @@ fn detailed_phrases(cues: [Cue], first: Size, names: [Name]) -> List<Phrase> {
 }
 
 fn brief_phrases(cues: [Cue], first: Size, names: [Name]) -> List<Phrase> {
+  proved require first <= cues.size and lie_in_order(names, first, cues.size)
+
   var phrases = List<Phrase>(), at = first
-  for name in names {
+  for index, name in names {
     // `(OH)2` is just "hydroxide 2". That loses nothing, since no other name has a count after it.
-    margin = if is_counted_group(cues[at..name.first], cues[name.end..]) { 1 } else { 0 }
+    next = names.get(index + 1)?.first else cues.size
+    margin = if is_counted_group(cues[at..name.first], cues[name.end..next]) { 1 } else { 0 }
     add_cues(edit phrases, cues[at..name.first - margin], :brief)
     phrases.push(name_phrase(name.naming.brief, cues[name.first - margin..name.end + margin]))
     at = name.end + margin

@@ -15,9 +15,12 @@ pub data Node {
 
 // Nodes are numbered in reading order, so the root is 0.
 pub type Tree { pub readonly nodes: List<Node> }
+  claim every node in @nodes { node.parent < @nodes.size }
 
 pub fn Tree.new(sections: [Section]) -> Tree {
   require not sections.is_empty()
+  claim result.nodes.size == sections.size
+  claim every id, node in result.nodes { node.section == sections[id] }
 
   var nodes: List<Node> = [
     Node { section: sections[0], parent: 0, position: 0, children: [], is_inside_name: false },
