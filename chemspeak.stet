@@ -6,14 +6,15 @@
 // A panic would abort the student's reading program.
 must not panic
 
-import ./src/familiar
+import ./src/familiar { is_exactly }
 import ./src/flaws { EquationError }
 import ./src/grammar
+import ./src/lexer
 import ./src/mistakes { RuleError }
-import ./src/notation { Span }
+import ./src/notation { Span, lie_in_order }
 import ./src/outline { PartKind }
 import ./src/rules { Rules }
-import ./src/speech { Script, Speech }
+import ./src/speech { Script, Speech, names_only, says_all }
 import ./src/tree { Move, Tree }
 import ./src/wording { Style }
 
@@ -21,6 +22,9 @@ import ./src/wording { Style }
 // made from.
 pub type Reading { script: Script, tree: Tree }
   claim every node in @tree.nodes { node.section.first < node.section.end <= @script.cues.size }
+  claim @tree.nodes.get(whole) is some(root)
+    and root.section.first == 0
+    and root.section.end == @script.cues.size
 
 // A reading's parts are numbered in reading order, and this one is all of it.
 export const whole = 0
@@ -34,6 +38,25 @@ export fn compile(file: [u8]) -> Rules fails RuleError { Rules.compile(file) }
 
 // Reads one formula or equation.
 export fn read(rules: Rules, text: [u8]) -> Reading fails EquationError {
+  // Every symbol is kept, with its own characters and the words that the rules give it.
+  claim if succeeds {
+    tokens = lexer.tokenize(text)
+    lie_in_order(tokens, text.size)
+      and result.script.cues.size == tokens.size
+      and every at, cue in result.script.cues { cue.token == tokens[at] and cue.follows(rules) }
+  }
+
+  // Every name belongs to a rule that its atoms match exactly.
+  claim if succeeds {
+    tokens = lexer.tokenize(text)
+    every name in result.script.names {
+      any group in rules.groups {
+        name.naming == rules.naming(group.wording)
+          and is_exactly(group, tokens, name.first, name.end)
+      }
+    }
+  }
+
   equation = grammar.parse(text)
   matches = familiar.find_matches(equation, rules.groups)
   Reading {
@@ -44,6 +67,13 @@ export fn read(rules: Rules, text: [u8]) -> Reading fails EquationError {
 
 // Returns the words for a part, and where each phrase came from, or none if there's no such part.
 export fn Reading.speak(self, part: Int, style: Style) -> Speech? {
+  claim (result is not none) == (0 <= part < @tree.nodes.size)
+  claim if result is some(said) { names_only(said.phrases, @script.names, @script.cues, style) }
+  claim if result is some(said) and style is :detailed {
+    section = @tree.nodes[part].section
+    says_all(said.phrases, @script.cues[section.first..section.end])
+  }
+
   node = try @tree.nodes.get(part)
   @script.speak(node.section.first, node.section.end, style, uses_names: not node.is_inside_name)
 }

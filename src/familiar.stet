@@ -4,7 +4,7 @@
 // the `H2O` in `CH2O` isn't water. Where there's doubt, the atoms are spoken and the name isn't.
 
 import ./grammar { Equation }
-import ./notation { Mark, Symbol }
+import ./notation { Mark, Symbol, Token }
 import ./wording { Wording }
 
 // An ion has a charge, and any other group has none. `atoms` has the counts and brackets too, and
@@ -20,13 +20,33 @@ pub spec fn are_in_order(matches: [Match], size: Int) -> Bool {
     and every i in 0..matches.size, j in i + 1..matches.size { matches[i].end <= matches[j].first }
 }
 
+// Whether the tokens from `first` up to `end` are the group's atoms, counts and brackets in the
+// same order, with no further count after them, and no charge but the group's own.
+pub spec fn is_exactly(group: Group, tokens: [Token], first: Int, end: Int) -> Bool {
+  0 <= first < end <= tokens.size
+    and end - first == group.atoms.size
+    and (every offset, atom in group.atoms { tokens[first + offset].symbol == atom })
+    and if tokens.get(end) is some(next) {
+      next.symbol.subject is not :mark(:count)
+        and if next.symbol.subject is :mark(:positive | :negative) { group.charge == next.symbol }
+    }
+}
+
+pub spec fn Match.is_exact(self, tokens: [Token], groups: [Group]) -> Bool {
+  any group in groups {
+    group.wording == @wording and is_exactly(group, tokens, @first, @end)
+  }
+}
+
 // Returns matches in order. They don't overlap, so there are no names inside a named group.
 pub fn find_matches(equation: Equation, groups: [Group]) -> List<Match> {
   claim are_in_order(result, equation.tokens.size)
+  claim every found in result { found.is_exact(equation.tokens, groups) }
 
   var matches = List<Match>(), at: Size = 0
   while at < equation.tokens.size {
     invariant at <= equation.tokens.size and are_in_order(matches, at)
+    invariant every found in matches { found.is_exact(equation.tokens, groups) }
 
     if best_match(equation, groups, at) is some(found) {
       at = found.end
@@ -43,9 +63,12 @@ pub fn find_matches(equation: Equation, groups: [Group]) -> List<Match> {
 // when two differ only in a charge that isn't written, as permanganate and manganate do.
 fn best_match(equation: Equation, groups: [Group], first: Size) -> Match? {
   claim if result is some(found) { first == found.first < found.end <= equation.tokens.size }
+  claim if result is some(found) { found.is_exact(equation.tokens, groups) }
 
   var best: Match? = none, is_tied = false
   for group in groups {
+    invariant if best is some(found) { found.is_exact(equation.tokens, groups) }
+
     if not group.is_written_at(equation, first) { continue }
     end = first + group.atoms.size
     if not fits(equation, groups, group, first, end) { continue }

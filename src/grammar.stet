@@ -18,11 +18,14 @@ pub type Equation {
   pub readonly partners: List<Size>,
 }
   claim @partners.size == @tokens.size and @tokens.size > 0
+  claim every token in @tokens { token.symbol.role() is not :name }
   claim every at, partner in @partners {
     partner < @tokens.size and (at <= partner or @tokens[at].symbol.role() is :close)
   }
 
 pub fn parse(text: [u8]) -> Equation {
+  claim if succeeds { result.tokens == lexer.tokenize(text) }
+
   tokens = lexer.tokenize(text)
   last = tokens.last() else fail Flaw.empty.at(0, text.size)
 

@@ -3,7 +3,7 @@
 // It works on bytes, so that text which isn't UTF-8 is refused like any other unknown character.
 
 import ./flaws { Flaw }
-import ./notation { Mark, Span, Symbol, Token, spellings }
+import ./notation { Mark, Span, Symbol, Token, lie_in_order, spellings }
 
 const capitals = ascii_set_where(c => c is 'A'..='Z')
 const small_letters = ascii_set_where(c => c is 'a'..='z')
@@ -29,8 +29,12 @@ const raised = Script {
 const lowered = Script { digits: ["₀", "₁", "₂", "₃", "₄", "₅", "₆", "₇", "₈", "₉"] }
 
 pub fn tokenize(text: [u8]) -> List<Token> {
+  claim if succeeds { lie_in_order(result, text.size) }
+
   var tokens = List<Token>(), at = skip_blanks(text, 0)
   while at < text.size {
+    invariant at <= text.size and lie_in_order(tokens, at)
+
     touches_formula = tokens.last() is some(last)
       and last.source.end == at
       and last.symbol.role() is :element | :electron | :count | :close

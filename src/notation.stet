@@ -77,6 +77,12 @@ pub fn Symbol.is_mark(self, mark: Mark) -> Bool { @subject == :mark(mark) }
 
 pub data Token { symbol: Symbol, source: Span }
 
+// Whether each token has characters of its own, in order, among the first `size` bytes.
+pub spec fn lie_in_order(tokens: [Token], size: Int) -> Bool {
+  (every token in tokens { token.source.start < token.source.end <= size })
+    and every i in 1..tokens.size { tokens[i - 1].source.end <= tokens[i].source.start }
+}
+
 // The marks that have fixed spellings. A spelling comes before any other that it begins with.
 pub const spellings: List<(Text, Mark)> = [
   ("(s)", :solid),

@@ -29,7 +29,7 @@ pub data Section { kind: PartKind, first: Size, end: Size }
 // Lists the sections in reading order, each before those inside it. The first is the whole text.
 pub fn sections(equation: Equation, matches: [Match]) -> List<Section> {
   proved require are_in_order(matches, equation.tokens.size)
-  claim not result.is_empty()
+  claim result.first() is some(all) and all.first == 0 and all.end == equation.tokens.size
   claim every section in result { section.first < section.end <= equation.tokens.size }
 
   size = equation.tokens.size
@@ -41,7 +41,11 @@ pub fn sections(equation: Equation, matches: [Match]) -> List<Section> {
   }
 
   for first in 0..size {
-    invariant first == 0 or not found.is_empty()
+    invariant if found.first() is some(all) {
+      all.first == 0 and all.end == size
+    } else {
+      first == 0 and not has_arrow and find_role(equation, 0, [:plus, :arrow]) == size
+    }
 
     previous = equation.role_at(first - 1)
     if has_arrow and previous is none | some(:arrow) { found.push(side_at(equation, first)) }
@@ -102,6 +106,9 @@ fn piece_at(equation: Equation, first: Size) -> Section? {
 // Returns the first position from `start` on that has one of these roles, or else the end.
 fn find_role(equation: Equation, start: Size, roles: [Role]) -> Size {
   require start <= equation.tokens.size
+  claim start <= result <= equation.tokens.size
+  claim every at in start..result { not roles.has(equation.tokens[at].symbol.role()) }
+  claim if equation.tokens.get(result) is some(token) { roles.has(token.symbol.role()) }
 
   for at in start..equation.tokens.size {
     if roles.has(equation.tokens[at].symbol.role()) { return at }

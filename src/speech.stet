@@ -18,20 +18,47 @@ pub data Speech { words: Text, phrases: List<Phrase> }
 pub data Cue { token: Token, wording: Wording }
 
 // The cues from `first` up to `end` are a familiar group.
-type Name { first: Size, end: Size, naming: Naming }
+pub data Name { first: Size, end: Size, naming: Naming }
 
 // All that can be said about one equation, with a cue for each of its tokens.
-pub type Script { pub readonly cues: List<Cue>, names: List<Name> }
-  claim lie_in_order(@names, 0, @cues.size)
+pub type Script { pub readonly cues: List<Cue>, pub readonly names: List<Name> }
+  claim every cue in @cues { cue.token.symbol.role() is not :name }
+  claim are_apart(@names, 0, @cues.size)
 
-spec fn lie_in_order(names: [Name], first: Int, end: Int) -> Bool {
+spec fn are_apart(names: [Name], first: Int, end: Int) -> Bool {
   (every name in names { first <= name.first < name.end <= end })
     and every i in 0..names.size, j in i + 1..names.size { names[i].end <= names[j].first }
 }
 
+// Whether a cue has the words that the rules give its symbol, and then all of its number.
+pub spec fn Cue.follows(self, rules: Rules) -> Bool {
+  digits = @token.symbol.digits
+  rules.wording(@token.symbol.subject) is some(given)
+    and is_said(@wording.brief, given.brief, digits)
+    and is_said(@wording.detailed, given.detailed, digits)
+}
+
+spec fn is_said(said: [u8], words: [u8], digits: [u8]) -> Bool {
+  said == if words.size > 0 and digits.size > 0 { words + [' '] + digits } else { words + digits }
+}
+
 pub fn Script.new(equation: Equation, matches: [Match], rules: Rules) -> Script {
   proved require are_in_order(matches, equation.tokens.size)
-  claim if succeeds { result.cues.size == equation.tokens.size }
+  claim if succeeds {
+    result.cues.size == equation.tokens.size and result.names.size == matches.size
+  }
+
+  claim if succeeds {
+    every at, cue in result.cues { cue.token == equation.tokens[at] and cue.follows(rules) }
+  }
+
+  claim if succeeds {
+    every at, name in result.names {
+      name.first == matches[at].first
+        and name.end == matches[at].end
+        and name.naming == rules.naming(matches[at].wording)
+    }
+  }
 
   var cues = List<Cue>()
   for token in equation.tokens { cues.push(cue_for(token, rules)) }
@@ -46,6 +73,8 @@ pub fn Script.new(equation: Equation, matches: [Match], rules: Rules) -> Script 
 }
 
 fn cue_for(token: Token, rules: Rules) -> Cue {
+  claim if succeeds { result.token == token and result.follows(rules) }
+
   symbol = token.symbol
   plain = rules.wording(symbol.subject) else fail Flaw.unknown_element.of(token.source)
   wording = Wording {
@@ -60,9 +89,53 @@ fn joined(first: Str, second: Str) -> Text {
   if first.is_empty() or second.is_empty() { "{first}{second}" } else { "{first} {second}" }
 }
 
+// Whether the phrases, apart from names, are the cues' detailed words and characters, in order.
+pub spec fn says_all(phrases: [Phrase], cues: [Cue]) -> Bool {
+  without_names(phrases) == in_detail(cues)
+}
+
+spec fn without_names(phrases: [Phrase]) -> [Phrase] {
+  phrases.filter(phrase => phrase.role is not :name)
+}
+
+spec fn in_detail(cues: [Cue]) -> [Phrase] {
+  cues.map(cue => Phrase {
+    words: cue.wording.detailed,
+    source: cue.token.source,
+    role: cue.token.symbol.role(),
+  })
+}
+
+// Whether a phrase is this name, and points at its atoms. A brief one may include their brackets.
+pub spec fn Phrase.is_name_of(self, name: Name, cues: [Cue], style: Style) -> Bool {
+  match style {
+    :brief => @words == name.naming.brief
+      and (@covers(cues, name.first, name.end) or @covers(cues, name.first - 1, name.end + 1))
+    :detailed => (@words == name.naming.opening or @words == name.naming.closing)
+      and @covers(cues, name.first, name.end)
+  }
+}
+
+spec fn Phrase.covers(self, cues: [Cue], first: Int, end: Int) -> Bool {
+  0 <= first < end <= cues.size
+    and @source.start == cues[first].token.source.start
+    and @source.end == cues[end - 1].token.source.end
+}
+
+// Whether every name that's spoken is one of these.
+pub spec fn names_only(phrases: [Phrase], names: [Name], cues: [Cue], style: Style) -> Bool {
+  every phrase in phrases {
+    if phrase.role is :name {
+      any name in names { phrase.is_name_of(name, cues, style) }
+    }
+  }
+}
+
 // Speaks the tokens from `first` up to `end`.
 pub fn Script.speak(self, first: Size, end: Size, style: Style, uses_names: Bool) -> Speech {
   require first <= end <= @cues.size
+  claim if style is :detailed { says_all(result.phrases, @cues[first..end]) }
+  claim names_only(result.phrases, @names, @cues, style)
 
   names = if uses_names { @names_within(first, end) } else { @names[..0] }
   phrases = match style {
@@ -81,34 +154,48 @@ pub fn Script.source(self, first: Size, end: Size) -> Span {
 }
 
 fn Script.names_within(self, first: Size, end: Size) -> [Name] {
-  claim lie_in_order(result, first, end)
+  claim are_apart(result, first, end)
+  claim every name in result { @names.has(name) }
 
   later = @names[@names.partition_point(name => name.first < first)..]
   later[..later.partition_point(name => name.end <= end)]
 }
 
 fn detailed_phrases(cues: [Cue], first: Size, names: [Name]) -> List<Phrase> {
-  proved require first <= cues.size and lie_in_order(names, first, cues.size)
+  proved require first <= cues.size and are_apart(names, first, cues.size)
+  proved require every cue in cues { cue.token.symbol.role() is not :name }
+  claim says_all(result, cues[first..])
+  claim names_only(result, names, cues, :detailed)
 
   var phrases = List<Phrase>(), at = first
   for name in names {
+    invariant first <= at <= cues.size and says_all(phrases, cues[first..at])
+    invariant names_only(phrases, names, cues, :detailed)
+
     atoms = cues[name.first..name.end]
     add_cues(edit phrases, cues[at..name.first], :detailed)
     phrases.push(name_phrase(name.naming.opening, atoms))
     add_cues(edit phrases, atoms, :detailed)
     phrases.push(name_phrase(name.naming.closing, atoms))
+    prove in_detail(cues[first..name.end])
+      == in_detail(cues[first..at]) + in_detail(cues[at..name.first]) + in_detail(atoms)
     at = name.end
   }
 
+  prove in_detail(cues[first..]) == in_detail(cues[first..at]) + in_detail(cues[at..])
   add_cues(edit phrases, cues[at..], :detailed)
   phrases
 }
 
 fn brief_phrases(cues: [Cue], first: Size, names: [Name]) -> List<Phrase> {
-  proved require first <= cues.size and lie_in_order(names, first, cues.size)
+  proved require first <= cues.size and are_apart(names, first, cues.size)
+  proved require every cue in cues { cue.token.symbol.role() is not :name }
+  claim names_only(result, names, cues, :brief)
 
   var phrases = List<Phrase>(), at = first
   for index, name in names {
+    invariant names_only(phrases, names, cues, :brief)
+
     // `(OH)2` is just "hydroxide 2". That loses nothing, since no other name has a count after it.
     next = names.get(index + 1)?.first else cues.size
     margin = if is_counted_group(cues[at..name.first], cues[name.end..next]) { 1 } else { 0 }
@@ -131,6 +218,14 @@ fn is_counted_group(before: [Cue], after: [Cue]) -> Bool {
 }
 
 fn add_cues(edit phrases: List<Phrase>, cues: [Cue], style: Style) {
+  proved require every cue in cues { cue.token.symbol.role() is not :name }
+  claim phrases == old phrases + cues.map(cue => cue.phrase(style))
+  claim if style is :detailed {
+    without_names(phrases) == without_names(old phrases) + in_detail(cues)
+  }
+
+  claim every phrase in phrases { phrase.role is not :name or (old phrases).has(phrase) }
+
   for cue in cues { phrases.push(cue.phrase(style)) }
 }
 
