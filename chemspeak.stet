@@ -93,3 +93,29 @@ export fn Reading.describe(self, part: Int) -> Part? {
 export fn Reading.step(self, part: Int, move: Move) -> Size? {
   if 0 <= part < @tree.nodes.size { @tree.step(part, move) } else { none }
 }
+
+// A student can't get lost. Every move leads to a part that exists, and the opposite move leads
+// back.
+pub proof fn moves_can_be_undone(reading: Reading, part: Int) {
+  claim every move: Move {
+    if reading.step(part, move) is some(to) { to < reading.tree.nodes.size }
+  }
+
+  claim if reading.step(part, :inward) is some(to) { reading.step(to, :outward) == part }
+  claim if reading.step(part, :next) is some(to) { reading.step(to, :previous) == part }
+  claim if reading.step(part, :previous) is some(to) { reading.step(to, :next) == part }
+}
+
+// Every part but the whole is one move inward or onward from an earlier part, so all of them can be
+// reached. Moving outward leads to an earlier part too, so it always ends at the whole.
+pub proof fn every_part_is_connected(reading: Reading, part: Int) {
+  require whole < part < reading.tree.nodes.size
+
+  claim reading.step(part, :outward) is some(outer)
+    and outer < part
+    and if reading.step(part, :previous) is some(before) {
+      before < part and reading.step(before, :next) == part
+    } else {
+      reading.step(outer, :inward) == part
+    }
+}

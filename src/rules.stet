@@ -10,6 +10,7 @@ import ./wording { Style, Wording, heard }
 
 // A tutor's speaking rules, checked and ready to use.
 pub type Rules { wordings: Map<Subject, Wording>, pub readonly groups: List<Group> }
+  claim every _, wording in @wordings { not wording.detailed.is_empty() }
 
 pub fn Rules.compile(file: [u8]) -> Rules {
   var rules = Rules { wordings: Map(), groups: [] }, lines = Map<Target, Size>()
@@ -43,6 +44,9 @@ fn Rules.check_elements(self, lines: Map<Target, Size>) {
 
 // Returns none only for an element that has no name.
 pub fn Rules.wording(self, subject: Subject) -> Wording? {
+  // No rule can silence a count, a charge or a bracket in the detailed style.
+  claim if subject is :mark(_) { result is some(wording) and not wording.detailed.is_empty() }
+
   match subject {
     :mark(mark) => @mark_wording(mark)
     :element(symbol) => {

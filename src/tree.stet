@@ -15,7 +15,25 @@ pub data Node {
 
 // Nodes are numbered in reading order, so the root is 0.
 pub type Tree { pub readonly nodes: List<Node> }
-  claim every node in @nodes { node.parent < @nodes.size }
+  claim are_linked(@nodes)
+
+// Whether each node but the root is a child of an earlier one, and the two agree about it. So
+// moving outward always ends at the root, and every node can be reached from there.
+spec fn are_linked(nodes: [Node]) -> Bool {
+  nodes.size > 0
+    and nodes[0].parent == 0
+    and (every id in 1..nodes.size {
+      nodes[id].parent < id and nodes[nodes[id].parent].children.get(nodes[id].position) == id
+    })
+    and every id, node in nodes {
+      every position, child in node.children {
+        id < child < nodes.size
+          and nodes[child].parent == id
+          and nodes[child].position == position
+          and (position == 0 or node.children[position - 1] < child)
+      }
+    }
+}
 
 pub fn Tree.new(sections: [Section]) -> Tree {
   require not sections.is_empty()
@@ -26,6 +44,8 @@ pub fn Tree.new(sections: [Section]) -> Tree {
     Node { section: sections[0], parent: 0, position: 0, children: [], is_inside_name: false },
   ]
   for section in sections[1..] {
+    invariant are_linked(nodes)
+
     // The parent is the innermost section that hasn't ended yet.
     var parent = nodes.size - 1
     while parent > 0 and nodes[parent].section.end <= section.first {
