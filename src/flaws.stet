@@ -8,6 +8,7 @@ pub table Flaw      | message: Str {
   bad_charge        | "a charge needs one plus or minus sign, with any number before it"
   bad_number        | "a number can't be zero or begin with zero"
   bond              | "this looks like a bond, and bonds can't be read"
+  oxidation_state   | "this looks like an oxidation state, and those can't be read"
   empty             | "there's nothing to read"
   out_of_place      | "this can't follow what comes before it"
   stray_space       | "a formula can't have a space in it, and two formulas need a plus between them"

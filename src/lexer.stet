@@ -71,8 +71,10 @@ fn read_symbol(text: [u8], at: Size, touches_formula: Bool) -> (Symbol, Size) {
     return read_charge(text, at, at, raised)
   }
 
-  if touches_formula and is_bare_charge(text, at) { return read_bare_charge(text, at) }
-  if touches_formula and is_bond(text, at) { fail Flaw.bond.at(at, character_end(text, at)) }
+  if touches_formula {
+    if is_bare_charge(text, at) { return read_bare_charge(text, at) }
+    refuse_other_notations(text, at)
+  }
 
   (mark, end) = read_mark(text, at) else fail Flaw.unknown_character.at(at, character_end(text, at))
   (Symbol { subject: :mark(mark) }, end)
@@ -156,11 +158,25 @@ fn is_bare_charge(text: [u8], at: Size) -> Bool {
   text.get(end) != '>' and not begins_term(text, end)
 }
 
-// Whether there's a dash or an equals sign here that's not part of a longer arrow.
-fn is_bond(text: [u8], at: Size) -> Bool {
+const oxidation_states: List<Text> = [
+  "(I)", "(II)", "(III)", "(IV)", "(V)", "(VI)", "(VII)", "(VIII)",
+]
+
+// Refuses what chemists write straight after an atom, but that would be misread here. `Fe(III)`
+// would have three iodines, and `CH2=CH2` would be an equation.
+fn refuse_other_notations(text: [u8], at: Size) {
   require at < text.size
 
-  text[at] == '=' or (is_at(text, at, plain.minus) and not text[at..].starts_with("->"))
+  if read_any(text, at, oxidation_states) is some((_, end)) {
+    has_count = is_at(text, end, plain.digits) or is_at(text, end, lowered.digits)
+    if not has_count { fail Flaw.oxidation_state.at(at, end) }
+  }
+
+  if text[at] == '=' { fail Flaw.bond.at(at, at + 1) }
+  if read_any(text, at, plain.minus) is some((_, end)) and not text[at..].starts_with("->") {
+    (digits, digits_end) = read_digits(text, end, plain)
+    fail if digits.is_empty() { Flaw.bond.at(at, end) } else { Flaw.bad_charge.at(at, digits_end) }
+  }
 }
 
 fn begins_term(text: [u8], at: Size) -> Bool {

@@ -48,6 +48,10 @@ test lexed {
   "¹⁴C"            => "bad_charge at ¹⁴"
   "Ca++"           => "bad_charge at ++"
   "Cl-->Cl"        => "bad_charge at --"
+  "SO4-2"          => "bad_charge at -2"
+  "Fe(III)"        => "oxidation_state at (III)"
+  "Cu(I)Cl"        => "oxidation_state at (I)"
+  "Pb(I)2"         => "Pb open_round I close_round count2"
   "CH3-CH3"        => "bond at -"
   "CH2=CH2"        => "bond at ="
   "CuSO4.5H2O"     => "unknown_character at ."
