@@ -108,11 +108,13 @@ fn fits(equation: Equation, groups: [Group], group: Group, first: Size, end: Siz
 
 fn fits_whole(equation: Equation, group: Group, first: Size, end: Size) -> Bool {
   charge = equation.charge_at(end)
-  if charge is not none or equation.role_at(first - 1) != :open { return group.charge == charge }
+  if charge is not none { return group.charge == charge }
+
+  // A formula with no charge and no brackets around it is neutral.
+  open = first - 1
+  brackets_end = equation.unit_end(open) else return group.charge is none
 
   // Brackets that stand alone, as in `[NO2]^+`, have the group's charge after them.
-  open = first - 1
-  brackets_end = equation.unit_end(open) else return false
   if equation.unit_start(open) is none and equation.unit_end(brackets_end) is none {
     has_count = equation.role_at(brackets_end - 1) == :count
     return group.charge == if has_count { none } else { equation.charge_at(brackets_end) }
