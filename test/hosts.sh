@@ -73,3 +73,19 @@ check dist/bad.rules 'H2O' '' <<END
 rules, line 2: there's no such symbol or word for this kind of rule: na
 exit 1
 END
+
+# Equations as long as a command's argument can be, one deep and one wide, on a small stack.
+repeat() { awk -v text="$1" -v count="$2" 'BEGIN { while (count--) printf "%s", text }'; }
+ulimit -s 1024
+
+check examples/tutor.rules "$(repeat '(' 60000)OH$(repeat ')' 60000)" '' <<END
+formula, with 1 part: $(repeat 'open ' 60000)O H$(repeat ' close' 60000)
+exit 0
+END
+
+check examples/tutor.rules "$(repeat 'Ca(OH)2+' 15000)H2O" "i$(repeat n 15000)" <<END
+equation, with 15,001 parts: $(repeat 'calcium hydroxide 2 plus ' 15000)water
+$(seq 15000 | sed 's/.*/formula, & of 15001, with 2 parts: calcium hydroxide 2/')
+formula, 15001 of 15001, with 1 part: water
+exit 0
+END
