@@ -13,3 +13,18 @@
 5. Two different equations never get the same words, in either style, whatever rules my tutor writes.
 6. I can reach every part of an equation by exploring, and always get back.
 7. No equation or rule file, however broken, crashes my reading program.
+
+## Other rules that a user would notice
+- A plus that touches the start of another formula joins the two, so `H2+O2` is a sum, and so is `Fe3+e-`. Any other sign that touches a formula is a charge.
+- `Ca++` and `SO4-2` are refused. A charge has one sign, after its number.
+- A charge is always spoken with its number, so `Na+` is "charge plus 1". A count of 1 is spoken only if it's written.
+- A written charge is spoken after a familiar name too, even in the brief style.
+- A number can't be zero or have a leading zero, apart from a coefficient such as `0.5`. That catches `C02`.
+- A formula can't have spaces in it. A period is never a hydrate's dot, since it could be a decimal point.
+- Numbers are given as digits, for the voice to say in its own language. Parts' labels and error messages are always in English, and so are the number words that a rule can't use.
+- The longest name that fits is used, and there are no names inside it. If two of the same length fit, neither is used.
+- The brief style leaves out round brackets that hold just a name and have a count.
+- A symbol or a group can have only one rule, and a rule for one spelling of an arrow covers all of them.
+- Rules are refused if any two strings of phrases sound the same, even ones that no equation would produce. Case and punctuation don't count as a difference.
+- Only the first mistake in an equation or a rule file is reported.
+- Plus signs and counts aren't parts of their own. They're spoken with the side, atom or group that they belong to.
