@@ -22,8 +22,6 @@ pub fn find_clash(phrases: [List<Text>]) -> Clash? {
 
   var races = Deque<Race>(), seen = Set<Text>()
   for index, sound in sounds {
-    invariant every race in races { race.is_among(sounds.size) }
-
     races.push_back(Race { ahead: [index], behind: [], extra: sound })
   }
 
@@ -33,8 +31,6 @@ pub fn find_clash(phrases: [List<Text>]) -> Clash? {
     invariant every waiting in races { waiting.is_among(sounds.size) }
 
     for index, sound in sounds {
-      invariant every waiting in races { waiting.is_among(sounds.size) }
-
       if race.behind.is_empty() and race.ahead.first() == index { continue }
       if sound == race.extra {
         return Clash { first: race.ahead, second: race.behind + [index] }

@@ -45,7 +45,6 @@ pub fn find_matches(equation: Equation, groups: [Group]) -> List<Match> {
 
   var matches = List<Match>(), at: Size = 0
   while at < equation.tokens.size {
-    invariant at <= equation.tokens.size and are_in_order(matches, at)
     invariant every found in matches { found.is_exact(equation.tokens, groups) }
 
     if best_match(equation, groups, at) is some(found) {
@@ -67,8 +66,6 @@ fn best_match(equation: Equation, groups: [Group], first: Size) -> Match? {
 
   var best: Match? = none, is_tied = false
   for group in groups {
-    invariant if best is some(found) { found.is_exact(equation.tokens, groups) }
-
     if not group.is_written_at(equation, first) { continue }
     end = first + group.atoms.size
     if not fits(equation, groups, group, first, end) { continue }

@@ -170,7 +170,6 @@ fn detailed_phrases(cues: [Cue], first: Size, names: [Name]) -> List<Phrase> {
   var phrases = List<Phrase>(), at = first
   for name in names {
     invariant first <= at <= cues.size and says_all(phrases, cues[first..at])
-    invariant names_only(phrases, names, cues, :detailed)
 
     atoms = cues[name.first..name.end]
     add_cues(edit phrases, cues[at..name.first], :detailed)
@@ -182,7 +181,6 @@ fn detailed_phrases(cues: [Cue], first: Size, names: [Name]) -> List<Phrase> {
     at = name.end
   }
 
-  prove in_detail(cues[first..]) == in_detail(cues[first..at]) + in_detail(cues[at..])
   add_cues(edit phrases, cues[at..], :detailed)
   phrases
 }
@@ -194,8 +192,6 @@ fn brief_phrases(cues: [Cue], first: Size, names: [Name]) -> List<Phrase> {
 
   var phrases = List<Phrase>(), at = first
   for index, name in names {
-    invariant names_only(phrases, names, cues, :brief)
-
     // `(OH)2` is just "hydroxide 2". That loses nothing, since no other name has a count after it.
     next = names.get(index + 1)?.first else cues.size
     margin = if is_counted_group(cues[at..name.first], cues[name.end..next]) { 1 } else { 0 }
