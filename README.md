@@ -75,12 +75,12 @@ A familiar name needs the rule's atoms, counts and brackets, in the rule's order
 ## How sure is it?
 **Proved, for every equation and rule file:**
 - In the detailed style, each symbol that was found is spoken once, in order, and points at the characters where it was found. That holds for the whole and for any part. Counts and charges are spoken with their digits, and no rule can take away the words for a count, a charge or a bracket.
-- In either style, a familiar name is only ever spoken for the exact atoms, counts and brackets of its rule, with no further count or other charge straight after them. It points at those atoms, or at them and one symbol on each side, which is meant for their brackets.
+- In either style, a phrase whose role is `name` is only ever given for the exact atoms, counts and brackets of its rule, with no further count or other charge straight after them. It points at those atoms, or at them and one symbol on each side, which is meant for their brackets.
 - Every part can be reached. Moving in or along can be undone, and moving out ends at the whole.
 - The library never panics. C still has to pass valid pointers and enum values, and running out of memory aborts it.
 
 **Only tested:**
-- Finding the symbols in the text, which includes telling a count from a charge, and reading the rule file.
+- Which equations are accepted, and finding the symbols in their text, which includes telling a count from a charge. So are reading the rule file, and looking up a symbol's words in it.
 - That different equations get different words. Compiling checks each rule file for that, and the tests try every small equation and many generated rule files. The check compares spellings, so it can't know that "sea" sounds like "C".
 - The rest of the brief style, the other conditions on names, where parts begin and end, joining the phrases into one text, and the C reader.
 
