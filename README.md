@@ -80,7 +80,7 @@ A familiar name needs the rule's atoms, counts and brackets, in the rule's order
 - The library never panics. C still has to pass valid pointers and enum values, and running out of memory aborts it.
 
 **Only tested:**
-- Which equations are accepted, and finding the symbols in their text, which includes telling a count from a charge. So are reading the rule file, and looking up a symbol's words in it.
+- Which equations are accepted, and finding the symbols in their text, which includes telling a count from a charge. So are reading the rule file, looking up a symbol's words in it, and putting a name's words together.
 - That different equations get different words. Compiling checks each rule file for that, and the tests try every small equation and many generated rule files. The check compares spellings, so it can't know that "sea" sounds like "C".
 - The rest of the brief style, the other conditions on names, where parts begin and end, joining the phrases into one text, and the C reader.
 
