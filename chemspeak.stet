@@ -3,8 +3,9 @@
 // Text comes in as bytes, so that text which isn't UTF-8 is an ordinary failure. C would otherwise
 // have to check it first, or be aborted.
 
-// A panic would abort the student's reading program.
+// A panic would abort the student's reading program, and an endless loop would silence it.
 must not panic
+must terminate
 
 import ./src/familiar { is_exactly }
 import ./src/flaws { EquationError }

@@ -4,11 +4,23 @@
 // Two different sequences of phrases, given by their positions, that have the same words.
 pub data Clash { first: List<Size>, second: List<Size> }
 
-// Two sequences that agree until `behind` runs out, which leaves `ahead` with `extra` words.
-type Race { ahead: List<Size>, behind: List<Size>, extra: Text }
+// Two sequences agree until one runs out. The other's lead is the rest of its last phrase, from
+// the byte `start` on. A copy of each lead would take memory by the square of a phrase's length.
+type Lead { phrase: Size, start: Size }
 
-spec fn Race.is_among(self, count: Int) -> Bool {
-  (every at in @ahead { at < count }) and every at in @behind { at < count }
+spec fn Lead.is_among(self, sounds: [Text]) -> Bool {
+  @phrase < sounds.size and @start <= sounds[@phrase].size
+}
+
+// How a lead came about: the sequence that was behind in an `earlier` race got the phrase `added`.
+type Race { lead: Lead, added: Size, earlier: Size? }
+
+spec fn are_linked(races: [Race], sounds: [Text]) -> Bool {
+  every at, race in races {
+    race.lead.is_among(sounds)
+      and race.added < sounds.size
+      and if race.earlier is some(earlier) { earlier < at }
+  }
 }
 
 // Each phrase is a list of words, and isn't empty.
@@ -20,37 +32,70 @@ pub fn find_clash(phrases: [List<Text>]) -> Clash? {
   // With a space after every word, one text can begin with another only by whole words.
   sounds = phrases.map(words => words.join(" ") + " ")
 
-  var races = Deque<Race>(), seen = Set<Text>()
-  for index, sound in sounds {
-    races.push_back(Race { ahead: [index], behind: [], extra: sound })
-  }
+  var races = List.filled_by(sounds.size, phrase => Race {
+    lead: Lead { phrase, start: 0 },
+    added: phrase,
+    earlier: none,
+  })
 
-  // Only `extra` decides how a race can go on, and that's always the end of some phrase. So there
-  // are few to try.
-  while races.pop_front() is some(race) {
-    invariant every waiting in races { waiting.is_among(sounds.size) }
+  // Only its lead decides how a race can go on, so each lead is tried once.
+  var untried = sounds.map(sound => List.filled(sound.size + 1, true)), at: Size = 0
+  while at < races.size {
+    invariant are_linked(races, sounds)
+    invariant untried.size == sounds.size
+    invariant every phrase, starts in untried { starts.size == sounds[phrase].size + 1 }
 
-    for index, sound in sounds {
-      if race.behind.is_empty() and race.ahead.first() == index { continue }
-      if sound == race.extra {
-        return Clash { first: race.ahead, second: race.behind + [index] }
-      }
+    spec work = races.size + untried.sum(starts => starts.count_of(true))
 
-      if race.extended(index, sound) is some(next) and seen.add(next.extra) {
-        races.push_back(next)
+    decreases work - at
+
+    lead = races[at].lead
+    for added, sound in sounds {
+      invariant races.size + untried.sum(starts => starts.count_of(true)) == work
+
+      if lead.start == 0 and lead.phrase == added { continue }
+      if sound.bytes == lead.bytes(sounds) { return retraced(races, at, added, sounds) }
+      if lead.after(added, sounds) is some(next) and untried[next.phrase][next.start] {
+        untried[next.phrase][next.start] = false
+        races.push(Race { lead: next, added, earlier: at })
       }
     }
+
+    at += 1
   }
 
   none
 }
 
-// Adds a phrase to the sequence that's behind, unless the two would then disagree.
-fn Race.extended(self, index: Size, sound: Str) -> Race? {
-  if @extra.strip_prefix(sound) is some(extra) {
-    return Race { ahead: @ahead, behind: @behind + [index], extra }
-  }
+fn Lead.bytes(self, sounds: [Text]) -> [u8] {
+  require @phrase < sounds.size and @start <= sounds[@phrase].size
 
-  extra = try sound.strip_prefix(@extra)
-  Race { ahead: @behind + [index], behind: @ahead, extra }
+  sounds[@phrase].bytes[@start..]
+}
+
+// Adds a phrase to the sequence that's behind, unless the two would then disagree.
+fn Lead.after(self, added: Size, sounds: [Text]) -> Lead? {
+  proved require @is_among(sounds) and added < sounds.size
+
+  (extra, sound) = (@bytes(sounds), sounds[added].bytes)
+  if extra.starts_with(sound) { return Lead { phrase: @phrase, start: @start + sound.size } }
+  if sound.starts_with(extra) { Lead { phrase: added, start: extra.size } } else { none }
+}
+
+// Lists the two sequences of a race that the phrase `equalizer` has tied, working backward.
+fn retraced(races: [Race], last: Size, equalizer: Size, sounds: [Text]) -> Clash {
+  proved require are_linked(races, sounds) and last < races.size and equalizer < sounds.size
+  claim every phrase in result.first + result.second { phrase < sounds.size }
+
+  var first = List<Size>(), second: List<Size> = [equalizer], is_first_ahead = true, at = last
+  loop {
+    decreases at
+
+    race = races[at]
+    gap = if race.earlier is some(earlier) { races[earlier].lead.bytes(sounds).size } else { 0 }
+    took_lead = sounds[race.added].size > gap
+    if took_lead == is_first_ahead { first.push(race.added) } else { second.push(race.added) }
+    if took_lead { is_first_ahead = not is_first_ahead }
+    at = race.earlier else return Clash { first: first.reversed(), second: second.reversed() }
+  }
 }

@@ -8,10 +8,11 @@ stet build --lib c chemspeak.stet -o dist/c
 cc -g -fsanitize=address,undefined -fno-sanitize-recover=all -Wall -Wextra -Werror -iquote dist/c \
   hosts/c/reader.c dist/c/libchemspeak.a -o dist/checked_reader
 
-# check RULE-FILE EQUATION KEYS compares what the reader says with standard input.
+# check RULE-FILE EQUATION KEYS compares what the reader says with standard input. Each run
+# takes a few seconds at most, so one that's stopped has hung.
 check() {
   status=0
-  printf "$3" | dist/checked_reader "$1" "$2" > dist/said.txt 2>&1 || status=$?
+  printf "$3" | timeout 60 dist/checked_reader "$1" "$2" > dist/said.txt 2>&1 || status=$?
   echo "exit $status" >> dist/said.txt
   diff -u - dist/said.txt
 }
@@ -87,5 +88,12 @@ check examples/tutor.rules "$(repeat 'Ca(OH)2+' 15000)H2O" "i$(repeat n 15000)" 
 equation, with 15,001 parts: $(repeat 'calcium hydroxide 2 plus ' 15000)water
 $(seq 15000 | sed 's/.*/formula, & of 15001, with 2 parts: calcium hydroxide 2/')
 formula, 15001 of 15001, with 1 part: water
+exit 0
+END
+
+# One rule's words are another's, over and over, so they only differ at the very end.
+printf 'element H: a\nelement O: %s b\n' "$(repeat 'a ' 200000)" > dist/long.rules
+check dist/long.rules 'H' '' <<END
+formula, with 1 part: a
 exit 0
 END
