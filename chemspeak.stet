@@ -18,6 +18,7 @@ import ./src/rules { Rules }
 import ./src/speech { Script, Speech, names_only, says_all }
 import ./src/tree { Move, Tree }
 import ./src/wording { Style }
+import ./src/writing { skip_only_blanks }
 
 // An equation that's ready to be spoken. It doesn't refer to the text or the rules that it was
 // made from.
@@ -46,6 +47,9 @@ export fn read(rules: Rules, text: [u8]) -> Reading fails EquationError {
       and result.script.cues.size == tokens.size
       and every at, cue in result.script.cues { cue.token == tokens[at] and cue.follows(rules) }
   }
+
+  // Nothing but blanks is left out.
+  claim if succeeds { skip_only_blanks(lexer.tokenize(text), text, text.size) }
 
   // Every name belongs to a rule that its atoms match exactly.
   claim if succeeds {

@@ -4,6 +4,7 @@
 
 import ./flaws { Flaw }
 import ./notation { Mark, Span, Symbol, Token, lie_in_order, spellings }
+import ./writing { is_blank, is_one_blank, skip_only_blanks }
 
 const capitals = ascii_set_where(c => c is 'A'..='Z')
 const small_letters = ascii_set_where(c => c is 'a'..='z')
@@ -30,10 +31,12 @@ const lowered = Script { digits: ["₀", "₁", "₂", "₃", "₄", "₅", "₆
 
 pub fn tokenize(text: [u8]) -> List<Token> {
   claim if succeeds { lie_in_order(result, text.size) }
+  claim if succeeds { skip_only_blanks(result, text, text.size) }
 
   var tokens = List<Token>(), at = skip_blanks(text, 0)
   while at < text.size {
     invariant at <= text.size and lie_in_order(tokens, at)
+    invariant skip_only_blanks(tokens, text, at)
 
     touches_formula = tokens.last() is some(last)
       and last.source.end == at
@@ -218,9 +221,16 @@ fn read_digits(text: [u8], at: Size, script: Script) -> (Text, Size) {
 
 fn skip_blanks(text: [u8], at: Size) -> Size {
   require at <= text.size
+  claim at <= result <= text.size and is_blank(text, at, result)
 
   var end = at
-  while read_any(text, end, blanks) is some((_, next)) { end = next }
+  while read_any(text, end, blanks) is some((_, next)) {
+    invariant at <= end <= text.size and is_blank(text, at, end)
+
+    prove is_one_blank(text[end..next])
+    end = next
+  }
+
   end
 }
 
@@ -233,6 +243,9 @@ fn is_at(text: [u8], at: Size, choices: [Text]) -> Bool {
 // Returns which of the choices is written at `at`, and where it ends.
 fn read_any(text: [u8], at: Size, choices: [Text]) -> (Size, Size)? {
   require at <= text.size
+  claim if result is some((index, end)) {
+    index < choices.size and at < end <= text.size and text[at..end] == choices[index]
+  }
 
   for index, choice in choices {
     if end_of(text, at, choice) is some(end) { return (index, end) }

@@ -74,3 +74,8 @@ test "a byte that isn't UTF-8 is an unknown character" {
     ..,
   }
 }
+
+test "every kind of blank is skipped" {
+  blank = each(" ", "\t", "\r", "\n", "\u{a0}", "\u{2009}", "\u{202f}")
+  expect lexed("{blank}H{blank}{blank}+{blank}O{blank}") == "H plus O"
+}
