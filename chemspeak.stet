@@ -18,7 +18,7 @@ import ./src/rules { Rules }
 import ./src/speech { Script, Speech, names_only, says_all }
 import ./src/tree { Move, Tree }
 import ./src/wording { Style }
-import ./src/writing { skip_only_blanks }
+import ./src/writing { is_spelled, skip_only_blanks }
 
 // An equation that's ready to be spoken. It doesn't refer to the text or the rules that it was
 // made from.
@@ -50,6 +50,11 @@ export fn read(rules: Rules, text: [u8]) -> Reading fails EquationError {
 
   // Nothing but blanks is left out.
   claim if succeeds { skip_only_blanks(lexer.tokenize(text), text, text.size) }
+
+  // Each symbol is what its characters spell, so a count or a charge has their digits and sign.
+  claim if succeeds {
+    every token in lexer.tokenize(text) { is_spelled(token, text) }
+  }
 
   // Every name belongs to a rule that its atoms match exactly.
   claim if succeeds {

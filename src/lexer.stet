@@ -4,7 +4,10 @@
 
 import ./flaws { Flaw }
 import ./notation { Mark, Span, Symbol, Token, lie_in_order, spellings }
-import ./writing { is_blank, is_one_blank, skip_only_blanks }
+import ./writing {
+  Height, are_digits, at_height, glyph, is_blank, is_number, is_one_blank, is_sign, is_signed,
+  is_spelled, skip_only_blanks, spells,
+}
 
 const capitals = ascii_set_where(c => c is 'A'..='Z')
 const small_letters = ascii_set_where(c => c is 'a'..='z')
@@ -13,30 +16,43 @@ const small_letters = ascii_set_where(c => c is 'a'..='z')
 const blanks: List<Text> = [" ", "\t", "\r", "\n", "\u{a0}", "\u{2009}", "\u{202f}"]
 
 // The ways to write digits and signs at one height on the line. A digit's position is its value.
-type Script { digits: List<Text>, plus: List<Text> = [], minus: List<Text> = [] }
+type Script { height: Height, digits: List<Text>, plus: List<Text> = [], minus: List<Text> = [] }
+  claim @digits.size == 10
+    and every value in 0..10 { @digits[value] == glyph(u8('0' + value), @height) }
+  claim every sign in @plus { is_sign(sign, :positive, @height) }
+  claim every sign in @minus { is_sign(sign, :negative, @height) }
 
 const plain = Script {
+  height: :plain,
   digits: ["0", "1", "2", "3", "4", "5", "6", "7", "8", "9"],
   plus: ["+"],
   minus: ["-", "−", "–"],
 }
 
 const raised = Script {
+  height: :raised,
   digits: ["⁰", "¹", "²", "³", "⁴", "⁵", "⁶", "⁷", "⁸", "⁹"],
   plus: ["⁺"],
   minus: ["⁻"],
 }
 
-const lowered = Script { digits: ["₀", "₁", "₂", "₃", "₄", "₅", "₆", "₇", "₈", "₉"] }
+const lowered = Script {
+  height: :lowered,
+  digits: ["₀", "₁", "₂", "₃", "₄", "₅", "₆", "₇", "₈", "₉"],
+}
 
 pub fn tokenize(text: [u8]) -> List<Token> {
   claim if succeeds { lie_in_order(result, text.size) }
   claim if succeeds { skip_only_blanks(result, text, text.size) }
+  claim if succeeds {
+    every token in result { is_spelled(token, text) }
+  }
 
   var tokens = List<Token>(), at = skip_blanks(text, 0)
   while at < text.size {
     invariant at <= text.size and lie_in_order(tokens, at)
     invariant skip_only_blanks(tokens, text, at)
+    invariant every token in tokens { is_spelled(token, text) }
 
     touches_formula = tokens.last() is some(last)
       and last.source.end == at
@@ -54,6 +70,7 @@ pub fn tokenize(text: [u8]) -> List<Token> {
 fn read_symbol(text: [u8], at: Size, touches_formula: Bool) -> (Symbol, Size) {
   require at < text.size
   claim if succeeds { at < result.1 <= text.size }
+  claim if succeeds { spells(text[at..result.1], result.0) }
 
   if capitals.has(text[at]) {
     end = text.skip(at + 1, small_letters)
@@ -86,6 +103,9 @@ fn read_symbol(text: [u8], at: Size, touches_formula: Bool) -> (Symbol, Size) {
 // `Fe3+` and `NH4+` have the same shape and mean different things, so neither is guessed at.
 fn read_plain_count(text: [u8], at: Size) -> (Symbol, Size) {
   require at < text.size
+  claim if succeeds {
+    at < result.1 <= text.size and spells(text[at..result.1], result.0)
+  }
 
   (symbol, end) = read_number(text, at, at, plain, :count)
   if is_bare_charge(text, end) or read_sign(text, end, raised) is not none {
@@ -97,6 +117,9 @@ fn read_plain_count(text: [u8], at: Size) -> (Symbol, Size) {
 
 fn read_coefficient(text: [u8], at: Size) -> (Symbol, Size) {
   require at < text.size
+  claim if succeeds {
+    at < result.1 <= text.size and spells(text[at..result.1], result.0)
+  }
 
   (whole, point) = read_digits(text, at, plain)
   if text.get(point) != '.' or not is_at(text, point + 1, plain.digits) {
@@ -114,6 +137,13 @@ fn read_coefficient(text: [u8], at: Size) -> (Symbol, Size) {
 // A leading zero is refused because it's usually a mistyped letter, as in `C02`.
 fn read_number(text: [u8], start: Size, at: Size, script: Script, mark: Mark) -> (Symbol, Size) {
   require at <= text.size
+  claim if succeeds {
+    (symbol, end) = result
+    at < end <= text.size
+      and symbol.subject == :mark(mark)
+      and is_number(symbol.digits)
+      and text[at..end] == at_height(symbol.digits, script.height)
+  }
 
   (digits, end) = read_digits(text, at, script)
   if digits.is_empty() or digits.starts_with("0") { fail Flaw.bad_number.at(start, end) }
@@ -123,6 +153,10 @@ fn read_number(text: [u8], start: Size, at: Size, script: Script, mark: Mark) ->
 // Reads `^2-` or `^{2-}`.
 fn read_caret_charge(text: [u8], at: Size) -> (Symbol, Size) {
   require at < text.size
+  proved require text[at] == '^'
+  claim if succeeds {
+    at < result.1 <= text.size and spells(text[at..result.1], result.0)
+  }
 
   if text.get(at + 1) != '{' { return read_charge(text, at, at + 1, plain) }
 
@@ -134,6 +168,10 @@ fn read_caret_charge(text: [u8], at: Size) -> (Symbol, Size) {
 // Reads the sign in `Na+`. In `Ca++` and `Cl-->`, there's no telling how many are the charge's.
 fn read_bare_charge(text: [u8], at: Size) -> (Symbol, Size) {
   require at < text.size
+  proved require is_bare_charge(text, at)
+  claim if succeeds {
+    at < result.1 <= text.size and spells(text[at..result.1], result.0)
+  }
 
   (symbol, end) = read_charge(text, at, at, plain)
   if read_sign(text, end, plain) is some((next, next_end)) and symbol.is_mark(next) {
@@ -146,6 +184,12 @@ fn read_bare_charge(text: [u8], at: Size) -> (Symbol, Size) {
 // Reads a number and then a sign, from `at`. A sign alone is a charge of 1.
 fn read_charge(text: [u8], start: Size, at: Size, script: Script) -> (Symbol, Size) {
   require at <= text.size
+  claim if succeeds {
+    (symbol, end) = result
+    at < end <= text.size
+      and symbol.subject is :mark(sign)
+      and is_signed(text[at..end], symbol.digits, sign, script.height)
+  }
 
   (digits, sign_at) = read_digits(text, at, script)
   (sign, end) = read_sign(text, sign_at, script) else fail Flaw.bad_charge.at(start, sign_at)
@@ -190,6 +234,10 @@ fn begins_term(text: [u8], at: Size) -> Bool {
 
 fn read_mark(text: [u8], at: Size) -> (Mark, Size)? {
   require at <= text.size
+  claim if result is some((mark, end)) {
+    at < end <= text.size
+      and any spelling in spellings { text[at..end] == spelling.0 and mark == spelling.1 }
+  }
 
   for (spelling, mark) in spellings {
     if end_of(text, at, spelling) is some(end) { return (mark, end) }
@@ -200,6 +248,9 @@ fn read_mark(text: [u8], at: Size) -> (Mark, Size)? {
 
 fn read_sign(text: [u8], at: Size, script: Script) -> (Mark, Size)? {
   require at <= text.size
+  claim if result is some((sign, end)) {
+    at < end <= text.size and is_sign(text[at..end], sign, script.height)
+  }
 
   if read_any(text, at, script.plus) is some((_, end)) { return (:positive, end) }
   (_, end) = try read_any(text, at, script.minus)
@@ -209,10 +260,19 @@ fn read_sign(text: [u8], at: Size, script: Script) -> (Mark, Size)? {
 // Returns a run of digits as plain ones, and where it ends. It may be empty.
 fn read_digits(text: [u8], at: Size, script: Script) -> (Text, Size) {
   require at <= text.size
+  claim at <= result.1 <= text.size
+  claim are_digits(result.0) and text[at..result.1] == at_height(result.0, script.height)
 
   var digits = "", end = at
   while read_any(text, end, script.digits) is some((value, next)) {
+    invariant at <= end <= text.size
+    invariant are_digits(digits) and text[at..end] == at_height(digits, script.height)
+
+    spec before = digits.bytes
     digits.add_int(value)
+    prove digits == before + [u8('0' + value)]
+    prove text[end..next] == glyph(u8('0' + value), script.height)
+    prove text[at..next] == text[at..end] + text[end..next]
     end = next
   }
 

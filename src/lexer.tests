@@ -62,6 +62,35 @@ test "every spelling is read whole" {
   for (spelling, mark) in spellings { expect lexed(spelling) == mark.name }
 }
 
+// The claims take `spellings` on trust, so it's checked against this list.
+test "each mark has just these spellings" {
+  mark = each(Mark.all)
+  expected = match mark {
+    :electron => "e"
+    :dot => "· ⋅ • ∙ *"
+    :plus => "+"
+    :open_round => "("
+    :close_round => ")"
+    :open_square => "["
+    :close_square => "]"
+    :open_curly => "\{"
+    :close_curly => "}"
+    :solid => "(s)"
+    :liquid => "(l)"
+    :gas => "(g)"
+    :aqueous => "(aq)"
+    :forward => "-> --> → ⟶"
+    :backward => "<- ← ⟵"
+    :equilibrium => "<=> ⇌ ⇋"
+    :both_ways => "⇄ ⇆"
+    :resonance => "<-> ↔ ⟷"
+    :equals => "="
+    :count | :positive | :negative | :coefficient | :over | :start | :end => ""
+  }
+
+  expect spellings.filter(entry => entry.1 == mark).map(entry => entry.0).join(" ") == expected
+}
+
 test "a number can have any length" {
   digits = "9".repeat(40)
   expect lexed("H{digits}") == "H count{digits}"

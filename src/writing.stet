@@ -37,3 +37,92 @@ pub spec fn skip_only_blanks(tokens: [Token], text: [u8], size: Int) -> Bool {
 }
 
 spec fn end_before(tokens: [Token], at: Int) -> Int { tokens.get(at - 1)?.source.end else 0 }
+
+// Whether these characters, and no more or fewer, are a way to write the symbol.
+pub spec fn spells(written: [u8], symbol: Symbol) -> Bool {
+  digits = symbol.digits.bytes
+  match symbol.subject {
+    :element(letters) => written == letters and is_element(written) and digits.size == 0
+    :mark(:count) => is_number(digits)
+      and (written == at_height(digits, :plain) or written == at_height(digits, :lowered))
+    :mark(:positive) => spells_charge(written, digits, :positive)
+    :mark(:negative) => spells_charge(written, digits, :negative)
+    :mark(:coefficient) => written == digits
+      and digits.size > 0
+      and every digit in digits { digit is '0'..='9' | '.' }
+    :mark(:over) => is_number(digits) and written == ['/'] + digits
+    :mark(mark) => digits.size == 0
+      and any spelling in spellings { written == spelling.0 and mark == spelling.1 }
+  }
+}
+
+spec fn is_element(written: [u8]) -> Bool {
+  written.first() is some('A'..='Z') and every at in 1..written.size { written[at] is 'a'..='z' }
+}
+
+pub spec fn are_digits(digits: [u8]) -> Bool {
+  every digit in digits { digit is '0'..='9' }
+}
+
+pub spec fn is_number(digits: [u8]) -> Bool {
+  digits.first() is some('1'..='9') and are_digits(digits)
+}
+
+// A charge is raised, or follows a caret, or is a sign alone. Plain `3+` isn't one.
+spec fn spells_charge(written: [u8], digits: [u8], sign: Mark) -> Bool {
+  size = written.size
+  is_signed(written, digits, sign, :raised)
+    or (digits == "1" and is_sign(written, sign, :plain))
+    or (size > 1 and written[0] == '^' and is_signed(written[1..], digits, sign, :plain))
+    or (size > 3
+      and written[0] == '^'
+      and written[1] == '{'
+      and written[size - 1] == '}'
+      and is_signed(written[2..size - 1], digits, sign, :plain))
+}
+
+// Whether this is the number and then the sign. A 1 may be left out.
+pub spec fn is_signed(written: [u8], digits: [u8], sign: Mark, height: Height) -> Bool {
+  number = at_height(digits, height)
+  (digits == "1" and is_sign(written, sign, height))
+    or (is_number(digits)
+      and number.is_prefix_of(written)
+      and is_sign(written[number.size..], sign, height))
+}
+
+pub spec fn is_sign(written: [u8], sign: Mark, height: Height) -> Bool {
+  match (sign, height) {
+    (:positive, :plain) => written == "+"
+    (:negative, :plain) => written == "-" or written == "\u{2212}" or written == "\u{2013}"
+    (:positive, :raised) => written == "\u{207a}"
+    (:negative, :raised) => written == "\u{207b}"
+    else => false
+  }
+}
+
+// Writes plain digits at a height.
+pub spec fn at_height(digits: [u8], height: Height) -> [u8] {
+  claim if height is :plain { result == digits }
+
+  last = digits.last() else return []
+  at_height(digits[..digits.size - 1], height) + glyph(last, height)
+}
+
+// Unicode has the lowered digits in order from U+2080, and the raised ones from U+2070, apart from
+// the three that Latin-1 already had.
+pub spec fn glyph(digit: u8, height: Height) -> [u8] {
+  value = digit % 16
+  match (height, digit) {
+    (:plain, _) => [digit]
+    (:lowered, _) => [0xe2, 0x82, 0x80 + value]
+    (:raised, '1') => [0xc2, 0xb9]
+    (:raised, '2' | '3') => [0xc2, 0xb0 + value]
+    (:raised, _) => [0xe2, 0x81, 0xb0 + value]
+  }
+}
+
+// Whether the characters that a token points at spell its symbol.
+pub spec fn is_spelled(token: Token, text: [u8]) -> Bool {
+  token.source.start < token.source.end <= text.size
+    and spells(text[token.source.start..token.source.end], token.symbol)
+}
