@@ -18,7 +18,7 @@ import ./src/rules { Rules }
 import ./src/speech { Script, Speech, names_only, says_all }
 import ./src/tree { Move, Tree }
 import ./src/wording { Style }
-import ./src/writing { is_spelled, skip_only_blanks }
+import ./src/writing { is_spelled, leave_no_doubt, skip_only_blanks, suit_their_places }
 
 // An equation that's ready to be spoken. It doesn't refer to the text or the rules that it was
 // made from.
@@ -54,6 +54,12 @@ export fn read(rules: Rules, text: [u8]) -> Reading fails EquationError {
   // Each symbol is what its characters spell, so a count or a charge has their digits and sign.
   claim if succeeds {
     every token in lexer.tokenize(text) { is_spelled(token, text) }
+  }
+
+  // Plain digits and signs are read by what they touch, and `Fe3+` is never guessed at.
+  claim if succeeds {
+    tokens = lexer.tokenize(text)
+    suit_their_places(tokens, text) and leave_no_doubt(tokens, text)
   }
 
   // Every name belongs to a rule that its atoms match exactly.

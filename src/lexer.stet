@@ -5,8 +5,9 @@
 import ./flaws { Flaw }
 import ./notation { Mark, Span, Symbol, Token, lie_in_order, spellings }
 import ./writing {
-  Height, are_digits, at_height, glyph, is_blank, is_number, is_one_blank, is_sign, is_signed,
-  is_spelled, skip_only_blanks, spells,
+  Height, are_digits, leave_no_doubt, is_plain_count, is_lone_charge, has_digit, leads_on,
+  is_lone_sign, suits_its_place, suit_their_places, at_height, glyph, is_blank, is_number,
+  is_one_blank, is_sign, is_signed, is_spelled, skip_only_blanks, spells,
 }
 
 const capitals = ascii_set_where(c => c is 'A'..='Z')
@@ -48,11 +49,20 @@ pub fn tokenize(text: [u8]) -> List<Token> {
     every token in result { is_spelled(token, text) }
   }
 
+  claim if succeeds {
+    suit_their_places(result, text) and leave_no_doubt(result, text)
+  }
+
   var tokens = List<Token>(), at = skip_blanks(text, 0)
   while at < text.size {
     invariant at <= text.size and lie_in_order(tokens, at)
     invariant skip_only_blanks(tokens, text, at)
     invariant every token in tokens { is_spelled(token, text) }
+    invariant suit_their_places(tokens, text) and leave_no_doubt(tokens, text)
+    invariant if tokens.last() is some(last)
+        and is_plain_count(last.symbol, text, last.source.start) {
+      not has_lone_charge(text, last.source.end)
+    }
 
     touches_formula = tokens.last() is some(last)
       and last.source.end == at
@@ -71,6 +81,12 @@ fn read_symbol(text: [u8], at: Size, touches_formula: Bool) -> (Symbol, Size) {
   require at < text.size
   claim if succeeds { at < result.1 <= text.size }
   claim if succeeds { spells(text[at..result.1], result.0) }
+  claim if succeeds {
+    suits_its_place(result.0, text, at, result.1, touches_formula)
+  }
+
+  claim if succeeds and is_plain_count(result.0, text, at) { not has_lone_charge(text, result.1) }
+  claim if succeeds and is_lone_charge(result.0, text, at, result.1) { has_lone_charge(text, at) }
 
   if capitals.has(text[at]) {
     end = text.skip(at + 1, small_letters)
@@ -107,10 +123,14 @@ fn read_plain_count(text: [u8], at: Size) -> (Symbol, Size) {
     at < result.1 <= text.size and spells(text[at..result.1], result.0)
   }
 
-  (symbol, end) = read_number(text, at, at, plain, :count)
-  if is_bare_charge(text, end) or read_sign(text, end, raised) is not none {
-    fail Flaw.count_or_charge.at(at, character_end(text, end))
+  claim if succeeds {
+    result.0.subject is :mark(:count) and not has_digit(text, result.1, :plain)
   }
+
+  claim if succeeds { not has_lone_charge(text, result.1) }
+
+  (symbol, end) = read_number(text, at, at, plain, :count)
+  if has_lone_charge(text, end) { fail Flaw.count_or_charge.at(at, character_end(text, end)) }
 
   (symbol, end)
 }
@@ -119,6 +139,10 @@ fn read_coefficient(text: [u8], at: Size) -> (Symbol, Size) {
   require at < text.size
   claim if succeeds {
     at < result.1 <= text.size and spells(text[at..result.1], result.0)
+  }
+
+  claim if succeeds {
+    result.0.subject is :mark(:coefficient) and not has_digit(text, result.1, :plain)
   }
 
   (whole, point) = read_digits(text, at, plain)
@@ -144,6 +168,8 @@ fn read_number(text: [u8], start: Size, at: Size, script: Script, mark: Mark) ->
       and is_number(symbol.digits)
       and text[at..end] == at_height(symbol.digits, script.height)
   }
+
+  claim if succeeds { not has_digit(text, result.1, script.height) }
 
   (digits, end) = read_digits(text, at, script)
   if digits.is_empty() or digits.starts_with("0") { fail Flaw.bad_number.at(start, end) }
@@ -173,6 +199,10 @@ fn read_bare_charge(text: [u8], at: Size) -> (Symbol, Size) {
     at < result.1 <= text.size and spells(text[at..result.1], result.0)
   }
 
+  claim if succeeds {
+    result.0.subject is :mark(:positive | :negative) and not leads_on(text, result.1)
+  }
+
   (symbol, end) = read_charge(text, at, at, plain)
   if read_sign(text, end, plain) is some((next, next_end)) and symbol.is_mark(next) {
     fail Flaw.bad_charge.at(at, next_end)
@@ -195,6 +225,13 @@ fn read_charge(text: [u8], start: Size, at: Size, script: Script) -> (Symbol, Si
   (sign, end) = read_sign(text, sign_at, script) else fail Flaw.bad_charge.at(start, sign_at)
   if digits.starts_with("0") { fail Flaw.bad_number.at(start, end) }
   (Symbol { subject: :mark(sign), digits: if digits.is_empty() { "1" } else { digits } }, end)
+}
+
+// Whether there's a charge here that's just a sign.
+fn has_lone_charge(text: [u8], at: Size) -> Bool {
+  require at <= text.size
+
+  is_bare_charge(text, at) or read_sign(text, at, raised) is not none
 }
 
 // Whether there's a plain sign here that doesn't join two formulas or begin an arrow.
@@ -227,6 +264,8 @@ fn refuse_other_notations(text: [u8], at: Size) {
 }
 
 fn begins_term(text: [u8], at: Size) -> Bool {
+  claim (result or text.get(at) == '>') == leads_on(text, at)
+
   first = text.get(at) else return false
   if capitals.has(first) or first.is_digit() { return true }
   read_mark(text, at) is some((mark, _)) and mark.role is :open | :electron
@@ -262,6 +301,7 @@ fn read_digits(text: [u8], at: Size, script: Script) -> (Text, Size) {
   require at <= text.size
   claim at <= result.1 <= text.size
   claim are_digits(result.0) and text[at..result.1] == at_height(result.0, script.height)
+  claim not has_digit(text, result.1, script.height)
 
   var digits = "", end = at
   while read_any(text, end, script.digits) is some((value, next)) {
@@ -305,6 +345,10 @@ fn read_any(text: [u8], at: Size, choices: [Text]) -> (Size, Size)? {
   require at <= text.size
   claim if result is some((index, end)) {
     index < choices.size and at < end <= text.size and text[at..end] == choices[index]
+  }
+
+  claim if result is none {
+    every choice in choices { choice.is_empty() or not appears_at(text, choice, at) }
   }
 
   for index, choice in choices {

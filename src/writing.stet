@@ -126,3 +126,81 @@ pub spec fn is_spelled(token: Token, text: [u8]) -> Bool {
   token.source.start < token.source.end <= text.size
     and spells(text[token.source.start..token.source.end], token.symbol)
 }
+
+// Whether a symbol that comes straight after this one would be attached to a formula.
+pub spec fn ends_formula(symbol: Symbol) -> Bool {
+  symbol.subject is :element(_)
+    | :mark(:electron | :count | :close_round | :close_square | :close_curly)
+}
+
+// Whether each token that could be read in two ways is read as its neighbors say.
+pub spec fn suit_their_places(tokens: [Token], text: [u8]) -> Bool {
+  every at, token in tokens {
+    touches_formula = tokens.get(at - 1) is some(before)
+      and before.source.end == token.source.start
+      and ends_formula(before.symbol)
+    suits_its_place(token.symbol, text, token.source.start, token.source.end, touches_formula)
+  }
+}
+
+// Plain digits are a count if they touch a formula, and otherwise a coefficient. A plain sign is a
+// charge if it touches a formula and leads nowhere. No number or element is cut short.
+pub spec fn suits_its_place(
+  symbol: Symbol,
+  text: [u8],
+  start: Int,
+  end: Int,
+  touches_formula: Bool,
+) -> Bool {
+  match (symbol.subject, text.get(start)) {
+    (:element(_), _) => text.get(end) is not some('a'..='z')
+    (:mark(:count), some('0'..='9')) => touches_formula and not has_digit(text, end, :plain)
+    (:mark(:count), _) => not has_digit(text, end, :lowered)
+    (:mark(:coefficient), _) => not touches_formula and not has_digit(text, end, :plain)
+    (:mark(:over), _) => not has_digit(text, end, :plain)
+    (:mark(:plus), _) => not touches_formula or leads_on(text, end)
+    (:mark(:positive | :negative), _) => if is_lone_sign(text, start, end, :plain) {
+      touches_formula and not leads_on(text, end)
+    }
+    else => true
+  }
+}
+
+pub spec fn has_digit(text: [u8], at: Int, height: Height) -> Bool {
+  any value in 0..10 { appears_at(text, glyph(u8('0' + value), height), at) }
+}
+
+// Whether a formula begins here, or the head of an arrow.
+pub spec fn leads_on(text: [u8], at: Int) -> Bool {
+  is_state = appears_at(text, "(s)", at)
+    or appears_at(text, "(l)", at)
+    or appears_at(text, "(g)", at)
+    or appears_at(text, "(aq)", at)
+  text.get(at) is some('A'..='Z' | '0'..='9' | 'e' | '(' | '[' | '{' | '>') and not is_state
+}
+
+pub spec fn is_lone_sign(text: [u8], start: Int, end: Int, height: Height) -> Bool {
+  0 <= start < end <= text.size
+    and (is_sign(text[start..end], :positive, height)
+      or is_sign(text[start..end], :negative, height))
+}
+
+// Whether no count in plain digits runs into a charge that's just a sign, as it would in `Fe3+`.
+pub spec fn leave_no_doubt(tokens: [Token], text: [u8]) -> Bool {
+  every at in 1..tokens.size {
+    (before, token) = (tokens[at - 1], tokens[at])
+    if before.source.end == token.source.start
+        and is_plain_count(before.symbol, text, before.source.start) {
+      not is_lone_charge(token.symbol, text, token.source.start, token.source.end)
+    }
+  }
+}
+
+pub spec fn is_plain_count(symbol: Symbol, text: [u8], start: Int) -> Bool {
+  symbol.subject is :mark(:count) and text.get(start) is some('0'..='9')
+}
+
+pub spec fn is_lone_charge(symbol: Symbol, text: [u8], start: Int, end: Int) -> Bool {
+  symbol.subject is :mark(:positive | :negative)
+    and (is_lone_sign(text, start, end, :plain) or is_lone_sign(text, start, end, :raised))
+}
