@@ -2,6 +2,7 @@
 // that with what the library says. The expected words are written out here, and not looked up.
 
 import ../chemspeak { Reading, compile, read, whole }
+import ../src/flaws { Flaw }
 import ../src/notation { Span }
 import ../src/wording { Style }
 
@@ -25,11 +26,37 @@ table Shape | left: Str | right: Str {
   curly     | "\{"      | "}"
 }
 
-table Joint | spelling: Str | words: Str {
-  plus      | "+"           | "plus"
-  dot       | "·"           | "combined with"
-  arrow     | "->"          | "reacts to give"
-  balance   | "⇌"           | "is in equilibrium with"
+table Joint     | spelling: Str | words: Str {
+  plus          | "+"           | "plus"
+  dot           | "·"           | "combined with"
+  arrow         | "->"          | "reacts to give"
+  long_arrow    | "-->"         | "reacts to give"
+  backward      | "<-"          | "is formed from"
+  resonance     | "<->"         | "is in resonance with"
+  typed_balance | "<=>"         | "is in equilibrium with"
+  equals        | "="           | "is equal to"
+  balance       | "⇌"           | "is in equilibrium with"
+}
+
+table Gap  | spelling: Str {
+  tight    | ""
+  space    | " "
+  no_break | "\u{a0}"
+}
+
+// How the text before a joint ends. A formula is `closed` by a state, or a charge that isn't bare.
+type Ending = atom | plain_count | bare_plus | bare_minus | closed
+
+// Why a joint can't touch the formula before it, by the rules in NOTES.md and README.md.
+table flaw_if_touching(ending: Ending, joint: Joint, after: Gap) -> Flaw? {
+  :plain_count          | :plus                 | :space or :no_break => :count_or_charge
+  :atom                 | :plus                 | :space or :no_break => :stray_space
+  :bare_plus            | :plus                 | _                   => :bad_charge
+  :plain_count          | :long_arrow           | _                   => :count_or_charge
+  :atom                 | :long_arrow           | _                   => :bad_charge
+  :bare_minus           | :arrow or :long_arrow | _                   => :bad_charge
+  :atom or :plain_count | :equals               | _                   => :bond
+  _                     | _                     | _                   => none
 }
 
 type Number = Int where 1 <= it <= 12
@@ -40,14 +67,25 @@ type Count { size: Number, is_lowered: Bool }
 // An atom, with any brackets that open before it and close after it.
 type Unit { opens: Shape?, element: Element, count: Count?, closes: Bool, group_count: Count? }
 type Units = List<Unit> where 1 <= it.size <= 5
-type Term { joint: Joint, coefficient: Number?, units: Units, charge: Charge?, is_gas: Bool }
+
+type Term {
+  before: Gap,
+  joint: Joint,
+  after: Gap,
+  coefficient: Number?,
+  units: Units,
+  charge: Charge?,
+  is_gas: Bool,
+}
+
 type Terms = List<Term> where 1 <= it.size <= 3
 
-type Writer { text: Text = "", expected: List<(Text, Span)> = [] }
+type Writer { text: Text = "", expected: List<(Text, Span)> = [], ending: Ending = :closed }
 
-fn Writer.write(edit self, spelling: Str, words: Str) {
+fn Writer.write(edit self, spelling: Str, words: Str, ending: Ending = :atom) {
   @expected.push((words, Span { start: @text.size, end: @text.size + spelling.size }))
   @text.add(spelling)
+  @ending = ending
 }
 
 fn in_digits(number: Number, digits: Str) -> Text {
@@ -56,14 +94,17 @@ fn in_digits(number: Number, digits: Str) -> Text {
 
 fn Writer.write_count(edit self, count: Count?) {
   Count { size, is_lowered } = count else return
-  @write(in_digits(size, if is_lowered { "₀₁₂₃₄₅₆₇₈₉" } else { "0123456789" }), "count {size}")
+  if is_lowered {
+    @write(in_digits(size, "₀₁₂₃₄₅₆₇₈₉"), "count {size}")
+  } else {
+    @write("{size}", "count {size}", :plain_count)
+  }
 }
 
 fn Writer.write_charge(edit self, charge: Charge) {
   (sign, raised_sign) = if charge.is_positive { ("+", "⁺") } else { ("-", "⁻") }
-  follows_digit = @text.bytes.last() is some('0'..='9')
   spelling = match charge.form {
-    :bare if charge.size == 1 and not follows_digit => "{sign}"
+    :bare if charge.size == 1 and @ending is not :plain_count => "{sign}"
     :raised => "{in_digits(charge.size, "⁰¹²³⁴⁵⁶⁷⁸⁹")}{raised_sign}"
     :braces => "^\{{charge.size}{sign}}"
     else => "^{charge.size}{sign}"
@@ -72,6 +113,11 @@ fn Writer.write_charge(edit self, charge: Charge) {
   @write(
     spelling,
     "{if charge.is_positive { "positive" } else { "negative" }} charge {charge.size}",
+    match spelling {
+      "+" => :bare_plus
+      "-" => :bare_minus
+      else => :closed
+    },
   )
 }
 
@@ -94,19 +140,26 @@ fn Writer.write_formula(edit self, units: [Unit]) {
   for shape in reverse unclosed { @write(shape.right, "close {shape.name} bracket") }
 }
 
+fn Writer.write_joint(edit self, before: Gap, joint: Joint, after: Gap) {
+  @text.add(before.spelling)
+  @write(joint.spelling, joint.words)
+  @text.add(after.spelling)
+}
+
+// Puts a space before a joint that would be refused without one. The refusals have their own test.
 fn written(terms: [Term]) -> Writer {
   var writer = Writer {}
   for at, term in terms {
     if at > 0 {
-      writer.text.add(" ")
-      writer.write(term.joint.spelling, term.joint.words)
-      writer.text.add("\u{a0}")
+      may_touch = flaw_if_touching(writer.ending, term.joint, term.after) is none
+      before = if term.before is :tight and not may_touch { :space } else { term.before }
+      writer.write_joint(before, term.joint, term.after)
     }
 
     if term.coefficient is some(number) { writer.write("{number}", "coefficient {number}") }
     writer.write_formula(term.units)
     if term.charge is some(charge) { writer.write_charge(charge) }
-    if term.is_gas and terms.get(at + 1)?.joint != :dot { writer.write("(g)", "as a gas") }
+    if term.is_gas and terms.get(at + 1)?.joint != :dot { writer.write("(g)", "as a gas", :closed) }
   }
 
   writer
@@ -151,6 +204,83 @@ test "the detailed style says just what was written, for the whole and for each 
     source = source_of(reading, part)
     expect symbols_spoken(reading, part, :detailed)
       == writer.expected.filter(((_, span)) => is_within(span, source))
+  }
+}
+
+// Every way that a formula can end.
+fn endings() -> List<Writer> {
+  var atom = Writer {}, group = Writer {}, electron = Writer {}
+  atom.write("Co", "cobalt")
+  group.write_formula([
+    Unit { opens: :square, element: :oxygen, count: none, closes: true, group_count: none },
+  ])
+  electron.write("e", "electron")
+
+  var neutral: List<Writer> = [atom, group, electron]
+  for uncounted in [atom, group] {
+    for is_lowered in [false, true] {
+      var counted = copy uncounted
+      counted.write_count(Count { size: 3, is_lowered })
+      neutral.push(counted)
+    }
+  }
+
+  var all = copy neutral
+  for formula in neutral {
+    var gas = copy formula
+    gas.write("(g)", "as a gas", :closed)
+    all.push(gas)
+    for form in ChargeForm.all {
+      for is_positive in [false, true] {
+        var ion = copy formula
+        ion.write_charge(Charge { size: 1, is_positive, form })
+        all.push(ion)
+      }
+    }
+  }
+
+  all
+}
+
+// Every way that a formula can begin, as spellings and their words.
+const beginnings: List<List<(Text, Text)>> = [
+  [("O", "oxygen")],
+  [("e", "electron"), ("-", "negative charge 1")],
+  [("2", "coefficient 2"), ("O", "oxygen")],
+  [("0.5", "coefficient 0.5"), ("O", "oxygen")],
+  [("1", "coefficient 1"), ("/2", "over 2"), ("O", "oxygen")],
+  [("(", "open round bracket"), ("O", "oxygen"), (")", "close round bracket")],
+  [("[", "open square bracket"), ("O", "oxygen"), ("]", "close square bracket")],
+  [("\{", "open curly bracket"), ("O", "oxygen"), ("}", "close curly bracket")],
+]
+
+test "however a plus or an arrow is spaced, it's read as it was meant or else refused" {
+  (before, joint, after) = (each(Gap.all), each(Joint.all), each(Gap.all))
+  for left in endings() {
+    // A state ends its formula, so no dot can follow it.
+    flaw = if joint is :dot and left.text.ends_with("(g)") {
+      Flaw.out_of_place
+    } else if before is :tight {
+      flaw_if_touching(left.ending, joint, after)
+    } else {
+      none
+    }
+
+    for right in beginnings {
+      var writer = copy left
+      writer.write_joint(before, joint, after)
+      for (spelling, words) in right { writer.write(spelling, words) }
+
+      reading = read(rules, writer.text) catch e {
+        // In `Co+ 2O`, the space is fine, but a coefficient can't follow a charge.
+        is_misplaced = flaw == :stray_space and right[0].1.starts_with("coefficient")
+        expect e.flaw == if is_misplaced { :out_of_place } else { flaw }
+        continue
+      }
+
+      expect flaw is none
+      expect symbols_spoken(reading, whole, :detailed) == writer.expected
+    }
   }
 }
 
