@@ -15,7 +15,7 @@ import ./src/mistakes { RuleError }
 import ./src/notation { Span, lie_in_order }
 import ./src/outline { PartKind }
 import ./src/rules { Rules }
-import ./src/speech { Script, Speech, names_only, says_all }
+import ./src/speech { Script, Speech, keeps_numbers, names_only, says_all, says_briefly }
 import ./src/tree { Move, Tree }
 import ./src/wording { Style }
 import ./src/writing { is_spelled, leave_no_doubt, skip_only_blanks, suit_their_places }
@@ -88,6 +88,18 @@ export fn Reading.speak(self, part: Int, style: Style) -> Speech? {
   claim if result is some(said) and style is :detailed {
     section = @tree.nodes[part].section
     says_all(said.phrases, @script.cues[section.first..section.end])
+  }
+
+  // The brief style leaves out only what a name stands for, so it never drops a count or a charge.
+  claim if result is some(said) and style is :brief {
+    section = @tree.nodes[part].section
+    says_briefly(
+      said.phrases,
+      @script.names,
+      @script.cues[..section.end],
+      section.first,
+      section.end,
+    ) and keeps_numbers(said.phrases, @script.names, @script.cues, section.first, section.end)
   }
 
   node = try @tree.nodes.get(part)

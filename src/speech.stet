@@ -1,5 +1,7 @@
 // Turns an equation into words.
 
+part proofs/speech
+
 import ./familiar { Match, are_in_order }
 import ./flaws { Flaw }
 import ./grammar { Equation }
@@ -131,16 +133,80 @@ pub spec fn names_only(phrases: [Phrase], names: [Name], cues: [Cue], style: Sty
   }
 }
 
+// Whether the phrases account for the cues from `first` up to `end`, each once and in order. A
+// phrase is one cue's brief words, or else a name in place of its atoms.
+pub spec fn says_briefly(
+  phrases: [Phrase],
+  names: [Name],
+  cues: [Cue],
+  first: Int,
+  end: Int,
+) -> Bool {
+  last = phrases.last() else return first == end
+  earlier = phrases[..phrases.size - 1]
+  any start in first..end {
+    last.stands_for(names, cues, start, end) and says_briefly(earlier, names, cues, first, start)
+  }
+}
+
+// Besides its atoms, a name only takes in round brackets that hold nothing else and have a count.
+spec fn Phrase.stands_for(self, names: [Name], cues: [Cue], first: Int, end: Int) -> Bool {
+  if not @covers(cues, first, end) { return false }
+  if @role is not :name { return end == first + 1 and self == cues[first].in_brief() }
+
+  is_counted = cues[first].token.symbol.subject is :mark(:open_round)
+    and cues[end - 1].token.symbol.subject is :mark(:close_round)
+    and cues.get(end) is some(next)
+    and next.token.symbol.subject is :mark(:count)
+  any name in names {
+    @words == name.naming.brief
+      and ((name.first == first and name.end == end)
+        or (is_counted and name.first == first + 1 and name.end == end - 1))
+  }
+}
+
+spec fn Cue.in_brief(self) -> Phrase {
+  Phrase { words: @wording.brief, source: @token.source, role: @token.symbol.role() }
+}
+
+// Whether each count and charge from `first` up to `end` is spoken, unless it's part of a name.
+pub spec fn keeps_numbers(
+  phrases: [Phrase],
+  names: [Name],
+  cues: [Cue],
+  first: Int,
+  end: Int,
+) -> Bool {
+  every at, cue in cues {
+    if first <= at < end and cue.token.symbol.subject is :mark(:count | :positive | :negative) {
+      phrases.has(cue.in_brief()) or any name in names { name.first <= at < name.end }
+    }
+  }
+}
+
 // Speaks the tokens from `first` up to `end`.
 pub fn Script.speak(self, first: Size, end: Size, style: Style, uses_names: Bool) -> Speech {
   require first <= end <= @cues.size
   claim if style is :detailed { says_all(result.phrases, @cues[first..end]) }
   claim names_only(result.phrases, @names, @cues, style)
+  claim if style is :brief {
+    says_briefly(result.phrases, @names, @cues[..end], first, end)
+  }
+
+  claim if style is :brief { keeps_numbers(result.phrases, @names, @cues, first, end) }
 
   names = if uses_names { @names_within(first, end) } else { @names[..0] }
   phrases = match style {
     :brief => brief_phrases(@cues[..end], first, names)
     :detailed => detailed_phrases(@cues[..end], first, names)
+  }
+
+  prove if style is :brief { says_briefly(phrases, @names, @cues[..end], first, end) } by {
+    holds_with_more_names(phrases, names, @names, @cues[..end], first, end)
+  }
+
+  prove if style is :brief { keeps_numbers(phrases, @names, @cues[..end], first, end) } by {
+    loses_no_number(phrases, @names, @cues[..end], first, end)
   }
 
   Speech { words: sentence(phrases, style), phrases }
@@ -189,17 +255,25 @@ fn brief_phrases(cues: [Cue], first: Size, names: [Name]) -> List<Phrase> {
   proved require first <= cues.size and are_apart(names, first, cues.size)
   proved require every cue in cues { cue.token.symbol.role() is not :name }
   claim names_only(result, names, cues, :brief)
+  claim says_briefly(result, names, cues, first, cues.size)
 
   var phrases = List<Phrase>(), at = first
   for index, name in names {
+    invariant first <= at <= (names.get(index)?.first else cues.size)
+    invariant says_briefly(phrases, names, cues, first, at)
+
     // `(OH)2` is just "hydroxide 2". That loses nothing, since no other name has a count after it.
     next = names.get(index + 1)?.first else cues.size
     margin = if is_counted_group(cues[at..name.first], cues[name.end..next]) { 1 } else { 0 }
+    proof goes_on_with_cues(phrases, names, cues, first, at, name.first - margin)
     add_cues(edit phrases, cues[at..name.first - margin], :brief)
-    phrases.push(name_phrase(name.naming.brief, cues[name.first - margin..name.end + margin]))
+    phrase = name_phrase(name.naming.brief, cues[name.first - margin..name.end + margin])
+    proof goes_on(phrases, phrase, names, cues, first, name.first - margin, name.end + margin)
+    phrases.push(phrase)
     at = name.end + margin
   }
 
+  proof goes_on_with_cues(phrases, names, cues, first, at, cues.size)
   add_cues(edit phrases, cues[at..], :brief)
   phrases
 }
@@ -216,6 +290,7 @@ fn is_counted_group(before: [Cue], after: [Cue]) -> Bool {
 fn add_cues(edit phrases: List<Phrase>, cues: [Cue], style: Style) {
   proved require every cue in cues { cue.token.symbol.role() is not :name }
   claim phrases == old phrases + cues.map(cue => cue.phrase(style))
+  claim if style is :brief { phrases == old phrases + cues.map(cue => cue.in_brief()) }
   claim if style is :detailed {
     without_names(phrases) == without_names(old phrases) + in_detail(cues)
   }

@@ -4,6 +4,7 @@
 import ../chemspeak { Reading, compile, read, whole }
 import ../src/flaws { Flaw }
 import ../src/notation { Span }
+import ../src/speech { Phrase }
 import ../src/wording { Style }
 
 const rule_text = """
@@ -167,8 +168,8 @@ fn written(terms: [Term]) -> Writer {
 
 // The words and source of each phrase, apart from familiar names.
 fn symbols_spoken(reading: Reading, part: Size, style: Style) -> List<(Text, Span)> {
-  speech = reading.speak(part, style) else panic("no such part")
-  speech.phrases
+  said = reading.speak(part, style) else panic("no such part")
+  said.phrases
     .filter(phrase => phrase.role is not :name)
     .map(phrase => (phrase.words, phrase.source))
 }
@@ -286,10 +287,113 @@ test "however a plus or an arrow is spaced, it's read as it was meant or else re
 
 test "in the brief style, each thing written is in exactly one phrase" (terms: Terms) {
   writer = written(terms)
-  speech = read(rules, writer.text).speak(whole, :brief) else panic("no whole")
+  said = read(rules, writer.text).speak(whole, :brief) else panic("no whole")
   for (_, span) in writer.expected {
-    expect speech.phrases.count(phrase => is_within(span, phrase.source)) == 1
+    expect said.phrases.count(phrase => is_within(span, phrase.source)) == 1
   }
+}
+
+// How a detailed phrase begins, and what the brief style says in place of that.
+const shortenings: List<(Text, Text)> = [
+  ("count ", ""),
+  ("coefficient ", ""),
+  ("positive charge", "charge plus"),
+  ("negative charge", "charge minus"),
+  ("open round bracket", "open"),
+  ("close round bracket", "close"),
+  ("open square bracket", "open square"),
+  ("close square bracket", "close square"),
+  ("open curly bracket", "open curly"),
+  ("close curly bracket", "close curly"),
+  ("as a gas", "gas"),
+  ("combined with", "dot"),
+  ("reacts to give", "gives"),
+  ("is formed from", "from"),
+  ("is in resonance with", "resonates with"),
+  ("is in equilibrium with", "in equilibrium with"),
+  ("is equal to", "equals"),
+]
+
+fn shortened(detailed: Str) -> Text {
+  for (long, short) in shortenings {
+    if detailed.strip_prefix(long) is some(number) { return short + number }
+  }
+
+  detailed
+}
+
+table Name  | atoms: Str {
+  hydroxide | "oxygen, hydrogen"
+  cation    | "hydrogen, oxygen, count 2"
+  carbonyl  | "carbon, oxygen"
+  pink      | "cobalt, open round bracket, oxygen, hydrogen, close round bracket, count 2"
+}
+
+// Expects the phrases to use up what was written, a symbol or a name at a time.
+fn check_brief(phrases: [Phrase], expected: [(Text, Span)]) {
+  var at: Size = 0
+  for phrase in phrases {
+    pieces = expected[at..].filter(((_, span)) => is_within(span, phrase.source))
+    expect phrase.source == Span { start: expected[at].1.start, end: pieces[pieces.size - 1].1.end }
+    at += pieces.size
+
+    detailed = pieces.map(piece => piece.0).join(", ")
+    if Name.from_name(phrase.words) is some(name) {
+      is_counted = expected.get(at) is some((next, _)) and next.starts_with("count")
+      expect detailed
+        == if is_counted {
+          "open round bracket, {name.atoms}, close round bracket"
+        } else {
+          "{name.atoms}"
+        }
+    } else {
+      expect pieces.size == 1 and phrase.words == shortened(detailed)
+    }
+  }
+
+  expect at == expected.size
+}
+
+fn check_brief_parts(writer: Writer) {
+  reading = read(rules, writer.text)
+  for part in parts_from(reading, whole) {
+    said = reading.speak(part, :brief) else panic("no such part")
+    source = source_of(reading, part)
+    check_brief(said.phrases, writer.expected.filter(((_, span)) => is_within(span, source)))
+  }
+}
+
+test "the brief style says just what was written, for the whole and for each part" (terms: Terms) {
+  check_brief_parts(written(terms))
+}
+
+// Generated equations seldom have a name, so this puts one among every kind of neighbor.
+test "the brief style keeps the counts, charges and brackets around a name" {
+  two = Count { size: 2, is_lowered: false }
+  atom = Unit { opens: none, element: :carbon, count: none, closes: false, group_count: none }
+  var writer = Writer {}
+  writer.write_formula([
+    Unit {
+      ..atom,
+      opens: each(none, Shape.round),
+      element: each(Element.carbon, :cobalt),
+      count: each(none, two),
+    },
+    Unit { ..atom, opens: each(none, Shape.round, Shape.square), element: :oxygen },
+    Unit {
+      ..atom,
+      element: :hydrogen,
+      count: each(none, two),
+      closes: true,
+      group_count: each(none, two),
+    },
+  ])
+
+  if each(false, true) {
+    writer.write_charge(Charge { size: 2, is_positive: false, form: :caret })
+  }
+
+  check_brief_parts(writer)
 }
 
 test "exploring reaches every part once, and every atom, and each move can be undone" (

@@ -1,0 +1,82 @@
+// Lemmas for the claims about the brief style.
+
+part of speech
+
+proof fn goes_on(
+  phrases: [Phrase],
+  next: Phrase,
+  names: [Name],
+  cues: [Cue],
+  first: Int,
+  at: Int,
+  end: Int,
+) {
+  require first <= at < end and says_briefly(phrases, names, cues, first, at)
+  require next.stands_for(names, cues, at, end)
+  claim says_briefly(phrases + [next], names, cues, first, end)
+
+  prove (phrases + [next])[..phrases.size] == phrases
+}
+
+proof fn goes_on_with_cues(
+  phrases: [Phrase],
+  names: [Name],
+  cues: [Cue],
+  first: Int,
+  at: Int,
+  end: Int,
+) {
+  require 0 <= first <= at <= end <= cues.size and says_briefly(phrases, names, cues, first, at)
+  require every cue in cues { cue.token.symbol.role() is not :name }
+  claim says_briefly(phrases + cues[at..end].map(cue => cue.in_brief()), names, cues, first, end)
+  decreases end
+
+  if at < end {
+    earlier = phrases + cues[at..end - 1].map(cue => cue.in_brief())
+    goes_on_with_cues(phrases, names, cues, first, at, end - 1)
+    goes_on(earlier, cues[end - 1].in_brief(), names, cues, first, end - 1, end)
+    prove phrases + cues[at..end].map(cue => cue.in_brief()) == earlier + [cues[end - 1].in_brief()]
+  }
+}
+
+proof fn holds_with_more_names(
+  phrases: [Phrase],
+  names: [Name],
+  more: [Name],
+  cues: [Cue],
+  first: Int,
+  end: Int,
+) {
+  require says_briefly(phrases, names, cues, first, end)
+  require every name in names { more.has(name) }
+  claim says_briefly(phrases, more, cues, first, end)
+
+  if phrases.last() is some(last) {
+    earlier = phrases[..phrases.size - 1]
+    prove every start in first..end {
+      if last.stands_for(names, cues, start, end)
+          and says_briefly(earlier, names, cues, first, start) {
+        last.stands_for(more, cues, start, end) and says_briefly(earlier, more, cues, first, start)
+      }
+    } by {
+      holds_with_more_names(earlier, names, more, cues, first, start)
+    }
+  }
+}
+
+proof fn loses_no_number(phrases: [Phrase], names: [Name], cues: [Cue], first: Int, end: Int) {
+  require says_briefly(phrases, names, cues, first, end)
+  claim keeps_numbers(phrases, names, cues, first, end)
+
+  if phrases.last() is some(last) {
+    earlier = phrases[..phrases.size - 1]
+    prove every start in first..end {
+      if last.stands_for(names, cues, start, end)
+          and says_briefly(earlier, names, cues, first, start) {
+        keeps_numbers(phrases, names, cues, first, end)
+      }
+    } by {
+      loses_no_number(earlier, names, cues, first, start)
+    }
+  }
+}
