@@ -15,7 +15,9 @@ import ./src/mistakes { RuleError }
 import ./src/notation { Span, lie_in_order }
 import ./src/outline { PartKind }
 import ./src/rules { Rules }
-import ./src/speech { Script, Speech, keeps_numbers, names_only, says_all, says_briefly }
+import ./src/speech {
+  Script, Speech, keeps_numbers, names_only, run_together, says_all, says_briefly,
+}
 import ./src/tree { Move, Tree }
 import ./src/wording { Style }
 import ./src/writing { is_spelled, leave_no_doubt, skip_only_blanks, suit_their_places }
@@ -101,6 +103,9 @@ export fn Reading.speak(self, part: Int, style: Style) -> Speech? {
       section.end,
     ) and keeps_numbers(said.phrases, @script.names, @script.cues, section.first, section.end)
   }
+
+  // The voice is given just what the phrases say.
+  claim if result is some(said) { said.words == run_together(said.phrases, style) }
 
   node = try @tree.nodes.get(part)
   @script.speak(node.section.first, node.section.end, style, uses_names: not node.is_inside_name)

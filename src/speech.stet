@@ -184,11 +184,24 @@ pub spec fn keeps_numbers(
   }
 }
 
+// The phrases' words in order, with nothing between them but a space, and a comma for a pause.
+pub spec fn run_together(phrases: [Phrase], style: Style) -> [u8] {
+  last = phrases.last() else return []
+  if phrases.size == 1 { return last.words.bytes }
+
+  earlier = run_together(phrases[..phrases.size - 1], style)
+  match (style, last.role) {
+    (:brief, _) | (_, :count | :over) => earlier + [' '] + last.words.bytes
+    else => earlier + [',', ' '] + last.words.bytes
+  }
+}
+
 // Speaks the tokens from `first` up to `end`.
 pub fn Script.speak(self, first: Size, end: Size, style: Style, uses_names: Bool) -> Speech {
   require first <= end <= @cues.size
   claim if style is :detailed { says_all(result.phrases, @cues[first..end]) }
   claim names_only(result.phrases, @names, @cues, style)
+  claim result.words == run_together(result.phrases, style)
   claim if style is :brief {
     says_briefly(result.phrases, @names, @cues[..end], first, end)
   }
@@ -318,8 +331,12 @@ fn source_of(cues: [Cue]) -> Span {
 
 // The detailed style pauses between phrases, but keeps a count with the thing that it counts.
 fn sentence(phrases: [Phrase], style: Style) -> Text {
+  claim result == run_together(phrases, style)
+
   var words = ""
   for at, phrase in phrases {
+    invariant words == run_together(phrases[..at], style)
+
     has_pause = style is :detailed and phrase.role is not :count | :over
     if at > 0 {
       words.add(if has_pause { ", " } else { " " })

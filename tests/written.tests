@@ -193,6 +193,7 @@ fn source_of(reading: Reading, part: Size) -> Span {
 }
 
 const rules = compile(rule_text)
+const no_rules = compile("")
 
 test "the detailed style says just what was written, for the whole and for each part" (
   terms: Terms,
@@ -394,6 +395,15 @@ test "the brief style keeps the counts, charges and brackets around a name" {
   }
 
   check_brief_parts(writer)
+}
+
+test "the voice gets the words for all that was written, and no others" (terms: Terms) {
+  writer = written(terms)
+  reading = read(no_rules, writer.text)
+  expect reading.speak(whole, :brief)?.words
+    == writer.expected.map(piece => shortened(piece.0)).join(" ")
+  expect reading.speak(whole, :detailed)?.words.replace(",", "")
+    == writer.expected.map(piece => piece.0).join(" ")
 }
 
 test "exploring reaches every part once, and every atom, and each move can be undone" (
