@@ -67,6 +67,11 @@ pub fn Subject.title(self) -> Text {
 pub data Symbol { subject: Subject, digits: Text = "" }
 
 pub fn Symbol.role(self) -> Role {
+  // A voice may tell a count from a charge by its role, and other claims go by it too.
+  claim (result is :count) == (@subject is :mark(:count))
+  claim (result is :charge) == (@subject is :mark(:positive | :negative))
+  claim (result is :name) == (@subject is :mark(:start | :end))
+
   match @subject {
     :element(_) => :element
     :mark(mark) => mark.role

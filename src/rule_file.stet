@@ -14,7 +14,9 @@ import ./wording { Wording, find_number, find_unspeakable, heard }
 // What a rule gives words to. A group has its atoms, and its charge if it's an ion.
 pub type Target = symbol(Subject) | group(List<Symbol>, Symbol?)
 
-pub data Rule { line: Size, target: Target, wording: Wording } where not wording.detailed.is_empty()
+pub data Rule { line: Size, target: Target, wording: Wording }
+  where not wording.detailed.is_empty()
+    and (not wording.brief.is_empty() or target is :symbol(:mark(:count | :coefficient)))
 
 // Some editors begin a file with a byte order mark.
 const byte_order_mark = "\u{feff}"

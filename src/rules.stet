@@ -11,6 +11,9 @@ import ./wording { Style, Wording, heard }
 // A tutor's speaking rules, checked and ready to use.
 pub type Rules { wordings: Map<Subject, Wording>, pub readonly groups: List<Group> }
   claim every _, wording in @wordings { not wording.detailed.is_empty() }
+  claim every subject, wording in @wordings {
+    not wording.brief.is_empty() or subject is :mark(:count | :coefficient)
+  }
 
 pub fn Rules.compile(file: [u8]) -> Rules {
   var rules = Rules { wordings: Map(), groups: [] }, lines = Map<Target, Size>()
@@ -47,6 +50,11 @@ pub fn Rules.wording(self, subject: Subject) -> Wording? {
   // No rule can silence a count, a charge or a bracket in the detailed style.
   claim if subject is :mark(_) { result is some(wording) and not wording.detailed.is_empty() }
 
+  // Nor can one leave a brief charge as a bare number, which would be heard as a count.
+  claim if subject is :mark(mark) and mark is not :count | :coefficient {
+    result is some(wording) and not wording.brief.is_empty()
+  }
+
   match subject {
     :mark(mark) => @mark_wording(mark)
     :element(symbol) => {
@@ -68,6 +76,11 @@ fn Rules.mark_wording(self, mark: Mark) -> Wording {
 pub data Naming { brief: Text, opening: Text, closing: Text }
 
 pub fn Rules.naming(self, name: Wording) -> Naming {
+  claim result.brief == name.brief
+  claim @wording(:mark(:start)) is some(start)
+    and result.opening == start.detailed + " " + name.detailed
+  claim @wording(:mark(:end)) is some(end) and result.closing == end.detailed + " " + name.detailed
+
   Naming {
     brief: name.brief,
     opening: "{@mark_wording(:start).detailed} {name.detailed}",
