@@ -121,7 +121,10 @@ fn fits_whole(equation: Equation, group: Group, first: Size, end: Size) -> Bool 
 }
 
 // An ion of one element is known only by its charge. The `O2` in `CO2` isn't peroxide.
-fn Group.has_several_elements(self) -> Bool { @atoms.count(atom => atom.role() is :element) > 1 }
+fn Group.has_several_elements(self) -> Bool {
+  first = @atoms.first_where(atom => atom.role() is :element) else return false
+  @atoms.any(atom => atom.role() is :element and atom != first)
+}
 
 fn Group.can_be_half(self, sign: Mark) -> Bool {
   @charge is some(charge) and charge.is_mark(sign) and @has_several_elements()

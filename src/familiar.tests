@@ -12,6 +12,7 @@ const rule_text = """
   ion CO3^2-: carbonate
   ion HCO3^-: bicarbonate
   ion O2^2-: peroxide
+  ion NNN^-: azide
   ion Fe^3+: ferric
   ion MnO4^-: permanganate
   ion MnO4^2-: manganate
@@ -93,6 +94,10 @@ test "a group with another charge gets no name" {
 test "a run of atoms that's neither a whole formula nor half of a salt gets no name" {
   text = each("CH2O", "CH3OH", "CH3COOH", "CH3NO2", "NO2Cl", "ClNH4", "CO2", "FeCl2", "Ba(O2)")
   expect named(text) == text
+}
+
+test "an ion of one element needs its charge, even if that element is written several times" {
+  expect named("NNN^- + ClNNN + Pb(NNN)2") == "<azide>^- + ClNNN + Pb(NNN)2"
 }
 
 test "two ions that differ only in an unwritten charge get no name" {

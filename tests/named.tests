@@ -1,0 +1,193 @@
+// Compares where names are used with a plain model of README.md's conditions. The model takes a
+// formula's text apart by itself, one pair of brackets at a time, and shares no code with the
+// library.
+
+import ../chemspeak { compile, read, whole }
+
+// These overlap in every way: one begins or ends another, two differ only in their charge, some
+// have brackets, and some have only one element.
+table Name      | atoms: Str | charge: Str {
+  cation        | "NH"       | "^+"
+  long_cation   | "NHO"      | "^+"
+  anion         | "OH"       | "^-"
+  long_anion    | "HOH"      | "^-"
+  counted_anion | "NO2"      | "^-"
+  single        | "KO"       | "^-"
+  double        | "KO"       | "^2-"
+  complex       | "K(OH)2"   | "^-"
+  boxed         | "[NO]"     | "^+"
+  metal         | "K"        | "^+"
+  peroxide      | "O2"       | "^2-"
+  chain         | "OO"       | "^-"
+  radical       | "HO"       | ""
+  salt          | "NHK"      | ""
+}
+
+const rules = compile(
+  Name.all
+    .map(name => {
+      kind = if name.charge.is_empty() { "group" } else { "ion" }
+      "{kind} {name.atoms}{name.charge}: {name.word()}\n"
+    })
+    .join("")
+)
+
+fn Name.word(self) -> Text { @name.replace("_", "") }
+
+fn Name.has_several_elements(self) -> Bool {
+  Set.of(@atoms.bytes.filter(letter => letter is 'A'..='Z')).size > 1
+}
+
+// Splits a formula into its elements and bracketed groups, each with its count, and its charge.
+fn taken_apart(formula: Str) -> (List<Text>, Text) {
+  var units = List<Text>(), depth = 0
+  for at, letter in formula.bytes {
+    if depth == 0 and letter == '^' { return (units, formula[at..]) }
+    if depth == 0 and not letter.is_digit() { units.push("") }
+    units[units.size - 1].add(formula[at..at + 1])
+    if letter is '(' | '[' { depth += 1 }
+    if letter is ')' | ']' { depth -= 1 }
+  }
+
+  (units, "")
+}
+
+// Where a formula stands: in brackets beside something else, or alone, with any charge that's
+// straight after its brackets.
+type Place = beside | alone(Text)
+
+fn Name.is_whole(self, units: [Text], charge: Str, place: Place) -> Bool {
+  if units.join("") != @atoms { return false }
+  if not charge.is_empty() { return @charge == charge }
+  match place {
+    :alone(outer_charge) => @charge == outer_charge
+    :beside => @charge.is_empty() or @has_several_elements()
+  }
+}
+
+fn ions_for(units: [Text], sign: Str) -> List<Name> {
+  atoms = units.join("")
+  Name.all.filter(
+    name => name.atoms == atoms and name.charge.ends_with(sign) and name.has_several_elements()
+  )
+}
+
+// A name that the units from `first` up to `end` could have.
+type Fit { first: Size, end: Size, name: Name }
+
+fn all_fits(units: [Text], charge: Str, place: Place) -> List<Fit> {
+  var fits = Name.all
+    .filter(name => name.is_whole(units, charge, place))
+    .map(name => Fit { first: 0, end: units.size, name })
+  if not charge.is_empty() { return fits }
+
+  // Try each way to cut it into the halves of a salt.
+  for cut in 1..units.size {
+    (cations, anions) = (ions_for(units[..cut], "+"), ions_for(units[cut..], "-"))
+    if (cut > 1 and cations.is_empty()) or (cut < units.size - 1 and anions.is_empty()) { continue }
+    for name in cations { fits.push(Fit { first: 0, end: cut, name }) }
+    for name in anions { fits.push(Fit { first: cut, end: units.size, name }) }
+  }
+
+  fits
+}
+
+// Returns the formula with each name in place of its atoms, between angle brackets.
+fn modeled(formula: Str, place: Place) -> Text {
+  (units, charge) = taken_apart(formula)
+  fits = all_fits(units, charge, place)
+
+  var marked = "", at: Size = 0
+  while at < units.size {
+    here = fits.filter(fit => fit.first == at)
+    if here.filter(fit => here.all(other => other.end <= fit.end)) is [longest] {
+      marked.add("<{longest.name.word()}>")
+      at = longest.end
+    } else {
+      marked.add(modeled_unit(units[at], if units.size > 1 { :beside } else { :alone(charge) }))
+      at += 1
+    }
+  }
+
+  marked + charge
+}
+
+fn modeled_unit(unit: Str, place: Place) -> Text {
+  close = unit.bytes.find_last_where(letter => letter is ')' | ']') else return unit
+
+  // After a count, as in `(OH)2^-`, a charge isn't that of the group.
+  has_count = close < unit.size - 1
+  inner = modeled(unit[1..close], if has_count and place is :alone(_) { :alone("") } else { place })
+  "{unit[..1]}{inner}{unit[close..]}"
+}
+
+// The same, by what the detailed style says.
+fn named(text: Str) -> Text {
+  said = read(rules, text).speak(whole, :detailed) else panic("no whole")
+  var marked = copy text
+  for phrase in reverse said.phrases {
+    if phrase.words.strip_prefix("start ") is some(name) {
+      marked.replace_range(phrase.source.start, phrase.source.end, "<{name}>")
+    }
+  }
+
+  marked
+}
+
+fn check(formula: Str) { expect named(formula) == modeled(formula, :alone("")) }
+
+// Lists every run of up to `size` units.
+fn runs(units: [Str], size: Size) -> List<Text> {
+  var found = List<Text>(), latest: List<Text> = [""]
+  for _ in 0..size {
+    latest = latest.flat_map(run => units.map(unit => run + unit))
+    found.extend(latest)
+  }
+
+  found
+}
+
+expect modeled("NHOH", :alone("")) == "<longcation>H"
+expect modeled("K2[(NH)2NO2]", :alone("")) == "K2[(<cation>)2<countedanion>]"
+
+test "names are used as the model says, in every short formula" {
+  set_time_limit(120s)
+  charge = each("", "^-")
+  for run in runs(["K", "N", "H", "O", "O2"], 5) { check(run + charge) }
+  for run in runs(["K", "NH", "OH", "(OH)", "(OH)2", "[NO]", "[NO]2", "(NH^+)"], 3) {
+    check(run + charge)
+  }
+}
+
+test "names are used as the model says, in brackets of every kind" {
+  set_time_limit(120s)
+  setting = each(
+    "_",
+    "(_)",
+    "(_)2",
+    "[_]^+",
+    "[_]^-",
+    "(_)2^-",
+    "K(_)",
+    "K(_)2",
+    "(_)2K",
+    "H(_)H",
+    "K(_)^+",
+    "NH(_)",
+    "(_)OH",
+    "[(_)]^-",
+    "K[(_)2]",
+    "[K(_)2]^-",
+  )
+  for run in runs(["K", "N", "H", "O", "O2", "(OH)2", "[NO]"], 3) {
+    for charge in ["", "^+", "^-", "^2-"] { check(setting.replace("_", run + charge)) }
+  }
+}
+
+test "a formula gets the same names whatever stands beside it in an equation" {
+  set_time_limit(120s)
+  setting = each("2_", "1/2_(g)", "K2+_+K", "H^+ + _->K", "K·_·2K", "(K)⇌_ + e-")
+  for run in runs(["K", "N", "H", "O", "O2", "(OH)2", "[NO]"], 3) {
+    expect named(setting.replace("_", run)) == setting.replace("_", modeled(run, :alone("")))
+  }
+}
