@@ -7,7 +7,7 @@
 must not panic
 must terminate
 
-import ./src/familiar { is_exactly }
+import ./src/familiar { is_exactly, is_well_placed }
 import ./src/flaws { EquationError }
 import ./src/grammar
 import ./src/lexer
@@ -64,13 +64,14 @@ export fn read(rules: Rules, text: [u8]) -> Reading fails EquationError {
     suit_their_places(tokens, text) and leave_no_doubt(tokens, text)
   }
 
-  // Every name belongs to a rule that its atoms match exactly.
+  // Every name belongs to a rule that its atoms match exactly, and stands where such a group can.
   claim if succeeds {
     tokens = lexer.tokenize(text)
     every name in result.script.names {
       any group in rules.groups {
         name.naming == rules.naming(group.wording)
           and is_exactly(group, tokens, name.first, name.end)
+          and is_well_placed(group, tokens, name.first, name.end)
       }
     }
   }

@@ -32,9 +32,25 @@ pub spec fn is_exactly(group: Group, tokens: [Token], first: Int, end: Int) -> B
     }
 }
 
+// Whether naming these tokens avoids the worst mistakes. No name is cut from the middle of a
+// formula, only a positive ion from its start, and only a negative one from its end. An ion's name
+// isn't given to a whole formula that has neither a charge nor brackets around it.
+pub spec fn is_well_placed(group: Group, tokens: [Token], first: Int, end: Int) -> Bool {
+  (before, after) = (tokens.get(first - 1)?.symbol.role(), tokens.get(end)?.symbol.role())
+  sign = group.charge?.subject
+  match (before is some(:element | :count | :close), after is some(:element | :open)) {
+    (true, true) => false
+    (false, true) => sign is some(:mark(:positive))
+    (true, false) => sign is some(:mark(:negative)) and after is not some(:charge)
+    (false, false) => sign is none or after is some(:charge) or before is some(:open)
+  }
+}
+
 pub spec fn Match.is_exact(self, tokens: [Token], groups: [Group]) -> Bool {
   any group in groups {
-    group.wording == @wording and is_exactly(group, tokens, @first, @end)
+    group.wording == @wording
+      and is_exactly(group, tokens, @first, @end)
+      and is_well_placed(group, tokens, @first, @end)
   }
 }
 
@@ -92,6 +108,8 @@ fn Group.is_written_at(self, equation: Equation, first: Int) -> Bool {
 
 // A group has to be a whole formula, which may be in brackets, or else one half of a salt.
 fn fits(equation: Equation, groups: [Group], group: Group, first: Size, end: Size) -> Bool {
+  claim if result { is_well_placed(group, equation.tokens, first, end) }
+
   match (equation.unit_start(first), equation.unit_end(end)) {
     (none, none) => fits_whole(equation, group, first, end)
     (none, some(next_end)) => group.can_be_half(:positive)

@@ -19,9 +19,18 @@ pub type Equation {
 }
   claim @partners.size == @tokens.size and @tokens.size > 0
   claim every token in @tokens { token.symbol.role() is not :name }
+  claim counts_follow_units(@tokens)
   claim every at, partner in @partners {
     partner < @tokens.size and (at <= partner or @tokens[at].symbol.role() is :close)
   }
+
+spec fn counts_follow_units(tokens: [Token]) -> Bool {
+  every at, token in tokens {
+    if token.symbol.role() is :count {
+      at > 0 and tokens[at - 1].symbol.role() is :element | :close
+    }
+  }
+}
 
 pub fn parse(text: [u8]) -> Equation {
   claim if succeeds { result.tokens == lexer.tokenize(text) }
@@ -31,6 +40,8 @@ pub fn parse(text: [u8]) -> Equation {
 
   var partners = List<Size>(), unclosed = List<Size>()
   for at, token in tokens {
+    invariant counts_follow_units(tokens[..at])
+
     check_order(tokens[..at], token)
     partners.push(at)
 
