@@ -1,6 +1,7 @@
 // Two different equations never get the same words. These tests try every small one.
 
 import ../chemspeak { compile, read, whole }
+import ../src/mistakes { RuleError }
 import ../src/rules { Rules }
 import ../src/wording { Style }
 
@@ -51,6 +52,79 @@ test "no two small equations sound the same" {
   expect find_twins(texts, rules, each(Style.all)) is none
 }
 
+test "nor do any with dots, fractions, states, electrons, arrows or other brackets" {
+  set_time_limit(120s)
+  rules = compile("ion OH^2-: hydroxide\ngroup O2: dioxygen\ngroup [H]: boxed\ngroup O: radical")
+  (pieces, size, count): (List<Str>, Size, Size) = each(
+    (["O", "₂", "^2-", " 2", " 2.2", "/2", "e", "·", "(g)", " + ", " -> "], 6, 3895),
+    (["H", "OH", "₂", "^2-", "(", ")", "[", "]", "\{", "}"], 5, 700),
+    (
+      [
+        "O", "e", "^+", "^-", "·", "(s)", "(l)", "(g)", "(aq)", " + ", " → ", " ← ", " ⇌ ", " ⇄ ",
+        " ↔ ", " = ",
+      ],
+      4,
+      485,
+    ),
+  )
+
+  texts = equations(pieces, size, rules)
+  expect texts.size == count  // That was worked out from the grammar, without the library.
+  for style in Style.all { expect find_twins(texts, rules, style) is none }
+}
+
+// One of each kind of thing that a rule can give words to, and every mark.
+const all_headings: List<Text> = [
+  "element H",
+  "element R",
+  "group HO",
+  "ion OH^-",
+  "bracket (",
+  "bracket )",
+  "bracket [",
+  "bracket ]",
+  "bracket \{",
+  "bracket }",
+  "state (s)",
+  "state (l)",
+  "state (g)",
+  "state (aq)",
+  "arrow ->",
+  "arrow <-",
+  "arrow <=>",
+  "arrow ⇄",
+  "arrow <->",
+  "arrow =",
+  "word count",
+  "word coefficient",
+  "word over",
+  "word positive",
+  "word negative",
+  "word plus",
+  "word dot",
+  "word electron",
+]
+
+test "no two things can have the same words, in either style" {
+  set_time_limit(120s)
+  at = each(1..all_headings.size)
+  for other in all_headings[..at] {
+    file = "{other}: red | green\n{all_headings[at]}:"
+    expect compile("{file} red | pink") fails RuleError { mistake: :sounds_alike, line: 2, .. }
+
+    // A group's detailed words always come after the word for its start or its end.
+    is_group = [other, all_headings[at]].map(heading => heading is "group HO" | "ion OH^-")
+    for word in ["start", "end"] {
+      words = is_group.map(has_word => if has_word { "green" } else { "{word} green" })
+      expect compile(
+        "{other}: red | {words[0]}\n{all_headings[at]}: blue | {words[1]}"
+      ) fails RuleError { mistake: :sounds_alike, line: 2, .. }
+    }
+
+    expect compile("{file} blue | pink") succeeds
+  }
+}
+
 // With so few words, a careless tutor's rules often overlap.
 type Word = red | green | blue | gold
 type Words = List<Word> where 1 <= it.size <= 3
@@ -78,4 +152,32 @@ test "no rules that compile make two equations sound the same" (choices: [Choice
   }
 
   for style in Style.all { expect find_twins(small_equations, rules, style) is none }
+}
+
+const joint_headings: List<Text> = [
+  "element O", "word electron", "word coefficient", "word over", "word dot", "word plus",
+  "word positive", "state (g)", "arrow ->",
+]
+
+const small_reactions =
+  equations(["O", "₂", "^2+", " 2", "/2", "e", "·", "(g)", " + ", " -> "], 4, compile(""))
+
+// A rule that's refused is left out, so that every run ends with rules to try.
+test "nor do any for dots, fractions, states, electrons and arrows" (choices: [(Words, Words); 9]) {
+  set_time_limit(120s)
+  var file = ""
+  for at, (brief, detailed) in choices {
+    wording = [brief, detailed].map(words => words.map(word => word.name).join(" ")).join(" | ")
+    longer = "{file}{joint_headings[at]}: {wording}\n"
+    _ = compile(longer) catch e {
+      expect e.mistake == :sounds_alike
+      continue
+    }
+
+    file = longer
+  }
+
+  for style in Style.all {
+    expect find_twins(small_reactions, compile(file), style) is none
+  }
 }
