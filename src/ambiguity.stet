@@ -1,6 +1,8 @@
 // Finds two ways to string phrases together that sound the same. It's the Sardinas-Patterson test,
 // which finds such a pair whenever there is one, however long.
 
+part proofs/ambiguity
+
 // Two different sequences of phrases, given by their positions, that have the same words.
 pub data Clash { first: List<Size>, second: List<Size> }
 
@@ -23,14 +25,36 @@ spec fn are_linked(races: [Race], sounds: [Text]) -> Bool {
   }
 }
 
-// Each phrase is a list of words, and isn't empty.
-pub fn find_clash(phrases: [List<Text>]) -> Clash? {
-  claim if result is some(clash) {
-    every at in clash.first + clash.second { at < phrases.size }
-  }
+// With a space after every word, one sound can begin with another only by whole words.
+pub fn sound_of(words: [Text]) -> Text { words.join(" ") + " " }
 
-  // With a space after every word, one text can begin with another only by whole words.
-  sounds = phrases.map(words => words.join(" ") + " ")
+// What's heard when the phrases at these positions are said one after another.
+spec fn strung(sounds: [Text], phrases: [Size]) -> [u8] {
+  phrase = phrases.first() else return []
+  sound = sounds.get(phrase) else return []
+  sound.bytes + strung(sounds, phrases[1..])
+}
+
+spec fn are_among(phrases: [Size], sounds: [Text]) -> Bool {
+  every phrase in phrases { phrase < sounds.size }
+}
+
+// Whether two sequences of these phrases, however long, sound the same only if they are the same.
+pub spec fn can_be_told_apart(sounds: [Text]) -> Bool {
+  every first: List<Size>, second: List<Size> {
+    if are_among(first, sounds) and are_among(second, sounds) and first != second {
+      strung(sounds, first) != strung(sounds, second)
+    }
+  }
+}
+
+// Takes the `sound_of` each phrase.
+pub fn find_clash(sounds: [Text]) -> Clash? {
+  proved require every sound in sounds { sound.size > 0 }
+  claim if result is none { can_be_told_apart(sounds) }
+  claim if result is some(clash) {
+    every at in clash.first + clash.second { at < sounds.size }
+  }
 
   var races = List.filled_by(sounds.size, phrase => Race {
     lead: Lead { phrase, start: 0 },
@@ -45,6 +69,9 @@ pub fn find_clash(phrases: [List<Text>]) -> Clash? {
     invariant untried.size == sounds.size
     invariant every phrase, starts in untried { starts.size == sounds[phrase].size + 1 }
 
+    invariant at <= races.size and are_entered(races, untried)
+    invariant are_settled(races, sounds, at)
+
     spec work = races.size + untried.sum(starts => starts.count_of(true))
 
     decreases work - at
@@ -52,11 +79,15 @@ pub fn find_clash(phrases: [List<Text>]) -> Clash? {
     lead = races[at].lead
     for added, sound in sounds {
       invariant races.size + untried.sum(starts => starts.count_of(true)) == work
+      invariant at < races.size and races[at].lead == lead
+      invariant are_entered(races, untried) and are_settled(races, sounds, at)
+      invariant every tried in 0..added { is_settled(races, sounds, lead, tried) }
 
       if lead.start == 0 and lead.phrase == added { continue }
       if sound.bytes == lead.bytes(sounds) { return retraced(races, at, added, sounds) }
       if lead.after(added, sounds) is some(next) and untried[next.phrase][next.start] {
         untried[next.phrase][next.start] = false
+        proof keeps_leads(races, Race { lead: next, added, earlier: at })
         races.push(Race { lead: next, added, earlier: at })
       }
     }
@@ -64,6 +95,7 @@ pub fn find_clash(phrases: [List<Text>]) -> Clash? {
     at += 1
   }
 
+  proof no_clash_is_missed(races, sounds)
   none
 }
 

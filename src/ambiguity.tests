@@ -1,5 +1,5 @@
 fn clash_among(phrases: [Str]) -> Clash? {
-  find_clash(phrases.map(phrase => phrase.words().map(word => copy word)))
+  find_clash(phrases.map(phrase => sound_of(phrase.words().map(word => copy word))))
 }
 
 expect clash_among(["tin", "lead", "tin"]) == Clash { first: [0], second: [2] }
@@ -33,7 +33,8 @@ fn has_short_clash(phrases: [Phrase]) -> Bool {
 }
 
 test "every clash that's found is real, and none is missed" (phrases: Phrases) {
-  if find_clash(phrases.map(phrase => phrase.map(word => copy word.name))) is some(clash) {
+  if find_clash(phrases.map(phrase => sound_of(phrase.map(word => copy word.name))))
+      is some(clash) {
     expect clash.first != clash.second
     expect clash.first.flat_map(at => phrases[at]) == clash.second.flat_map(at => phrases[at])
   } else {

@@ -124,7 +124,8 @@ fn Rules.vocabulary(self, style: Style, lines: Map<Target, Size>) -> List<Entry>
 // Speech is these phrases and numbers, and no phrase has a number in it. So if the phrases can
 // always be told apart, a listener can always work out which symbols were spoken.
 fn check_sounds(entries: [Entry], style: Style) {
-  clash = ambiguity.find_clash(entries.map(entry => heard(entry.words))) else return
+  clash =
+    ambiguity.find_clash(entries.map(entry => ambiguity.sound_of(heard(entry.words)))) else return
 
   var line: Size = 0
   for at in clash.first + clash.second { line = max(line, entries[at].line) }
