@@ -19,6 +19,15 @@ test "a count is never taken for a charge" {
   expect lexed(each("Fe3^+", "Fe₃⁺", "Fe₃+", "Fe3^1+")) == "Fe count3 positive1"
 }
 
+// The claims would allow any of these to be refused.
+test "every digit and sign is accepted, at every height" {
+  expect lexed(each("H1234567890^1234567890-", "H₁₂₃₄₅₆₇₈₉₀¹²³⁴⁵⁶⁷⁸⁹⁰⁻"))
+    == "H count1234567890 negative1234567890"
+  for (sign, mark) in [("+", "positive"), ("-", "negative"), ("−", "negative"), ("–", "negative")] {
+    expect lexed("H{sign} H^{sign} H^\{{sign}}") == "H {mark}1 H {mark}1 H {mark}1"
+  }
+}
+
 test "a plain number before a bare sign is refused" {
   number = each("3", "42")
   sign = each("+", "-", "−", "⁺", "⁻")
