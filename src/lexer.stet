@@ -6,8 +6,8 @@ import ./flaws { Flaw }
 import ./notation { Mark, Span, Symbol, Token, lie_in_order, spellings }
 import ./writing {
   Height, are_digits, leave_no_doubt, is_plain_count, is_lone_charge, has_digit, leads_on,
-  is_lone_sign, suits_its_place, suit_their_places, at_height, glyph, is_blank, is_number,
-  is_one_blank, is_sign, is_signed, is_spelled, skip_only_blanks, spells,
+  is_lone_sign, suits_its_place, suit_their_places, at_height, glyph, is_blank, is_number, is_sign,
+  is_signed, is_spelled, skip_only_blanks, spells,
 }
 
 const capitals = ascii_set_where(c => c is 'A'..='Z')
@@ -56,8 +56,6 @@ pub fn tokenize(text: [u8]) -> List<Token> {
   var tokens = List<Token>(), at = skip_blanks(text, 0)
   while at < text.size {
     invariant at <= text.size and lie_in_order(tokens, at)
-    invariant skip_only_blanks(tokens, text, at)
-    invariant every token in tokens { is_spelled(token, text) }
     invariant suit_their_places(tokens, text) and leave_no_doubt(tokens, text)
     invariant if tokens.last() is some(last)
         and is_plain_count(last.symbol, text, last.source.start) {
@@ -305,14 +303,10 @@ fn read_digits(text: [u8], at: Size, script: Script) -> (Text, Size) {
 
   var digits = "", end = at
   while read_any(text, end, script.digits) is some((value, next)) {
-    invariant at <= end <= text.size
-    invariant are_digits(digits) and text[at..end] == at_height(digits, script.height)
+    // Writing the digits back at their height gives the characters that were read.
+    invariant at <= end <= text.size and text[at..end] == at_height(digits, script.height)
 
-    spec before = digits.bytes
     digits.add_int(value)
-    prove digits == before + [u8('0' + value)]
-    prove text[end..next] == glyph(u8('0' + value), script.height)
-    prove text[at..next] == text[at..end] + text[end..next]
     end = next
   }
 
@@ -324,12 +318,7 @@ fn skip_blanks(text: [u8], at: Size) -> Size {
   claim at <= result <= text.size and is_blank(text, at, result)
 
   var end = at
-  while read_any(text, end, blanks) is some((_, next)) {
-    invariant at <= end <= text.size and is_blank(text, at, end)
-
-    prove is_one_blank(text[end..next])
-    end = next
-  }
+  while read_any(text, end, blanks) is some((_, next)) { end = next }
 
   end
 }

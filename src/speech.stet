@@ -272,7 +272,7 @@ fn brief_phrases(cues: [Cue], first: Size, names: [Name]) -> List<Phrase> {
 
   var phrases = List<Phrase>(), at = first
   for index, name in names {
-    invariant first <= at <= (names.get(index)?.first else cues.size)
+    // The phrases account for every cue before `at`.
     invariant says_briefly(phrases, names, cues, first, at)
 
     // `(OH)2` is just "hydroxide 2". That loses nothing, since no other name has a count after it.
@@ -280,9 +280,7 @@ fn brief_phrases(cues: [Cue], first: Size, names: [Name]) -> List<Phrase> {
     margin = if is_counted_group(cues[at..name.first], cues[name.end..next]) { 1 } else { 0 }
     proof goes_on_with_cues(phrases, names, cues, first, at, name.first - margin)
     add_cues(edit phrases, cues[at..name.first - margin], :brief)
-    phrase = name_phrase(name.naming.brief, cues[name.first - margin..name.end + margin])
-    proof goes_on(phrases, phrase, names, cues, first, name.first - margin, name.end + margin)
-    phrases.push(phrase)
+    phrases.push(name_phrase(name.naming.brief, cues[name.first - margin..name.end + margin]))
     at = name.end + margin
   }
 
@@ -335,8 +333,6 @@ fn sentence(phrases: [Phrase], style: Style) -> Text {
 
   var words = ""
   for at, phrase in phrases {
-    invariant words == run_together(phrases[..at], style)
-
     has_pause = style is :detailed and phrase.role is not :count | :over
     if at > 0 {
       words.add(if has_pause { ", " } else { " " })

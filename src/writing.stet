@@ -20,7 +20,7 @@ pub spec fn is_blank(text: [u8], start: Int, end: Int) -> Bool {
   }
 }
 
-pub spec fn is_one_blank(written: [u8]) -> Bool {
+spec fn is_one_blank(written: [u8]) -> Bool {
   written == " "
     or written == "\t"
     or written == "\r"
@@ -128,7 +128,7 @@ pub spec fn is_spelled(token: Token, text: [u8]) -> Bool {
 }
 
 // Whether a symbol that comes straight after this one would be attached to a formula.
-pub spec fn ends_formula(symbol: Symbol) -> Bool {
+spec fn ends_formula(symbol: Symbol) -> Bool {
   symbol.subject is :element(_)
     | :mark(:electron | :count | :close_round | :close_square | :close_curly)
 }

@@ -70,14 +70,7 @@ proof fn sound_different(races: [Race], sounds: [Text], first: [Size], second: [
 
   if first.size > 0 and second.size > 0 {
     if first[0] == second[0] {
-      prove first == [first[0]] + first[1..] and second == [second[0]] + second[1..]
       sound_different(races, sounds, first[1..], second[1..])
-      overhang(
-        sounds[first[0]].bytes,
-        strung(sounds, first[1..]),
-        sounds[first[0]].bytes,
-        strung(sounds, second[1..]),
-      )
     } else {
       never_tie(races, sounds, first[0], 0, first[1..], second)
     }
@@ -103,27 +96,12 @@ proof fn never_tie(
   if behind.size > 0 {
     (added, rest) = (behind[0], behind[1..])
     (extra, sound) = (sounds[phrase].bytes[start..], sounds[added].bytes)
-    prove sound != extra
     if sound.size <= extra.size {
-      overhang(sound, strung(sounds, rest), extra, strung(sounds, ahead))
       if sound.is_prefix_of(extra) {
         never_tie(races, sounds, phrase, start + sound.size, ahead, rest)
       }
     } else {
-      overhang(extra, strung(sounds, ahead), sound, strung(sounds, rest))
       if extra.is_prefix_of(sound) { never_tie(races, sounds, added, extra.size, rest, ahead) }
     }
   }
-}
-
-proof fn overhang(short: [u8], after_short: [u8], long: [u8], after_long: [u8]) {
-  require short.size <= long.size
-  claim if short + after_short == long + after_long {
-    short.is_prefix_of(long) and after_short == long[short.size..] + after_long
-  }
-
-  prove (short + after_short)[..short.size] == short
-    and (short + after_short)[short.size..] == after_short
-  prove (long + after_long)[..short.size] == long[..short.size]
-  prove (long + after_long)[short.size..] == long[short.size..] + after_long
 }

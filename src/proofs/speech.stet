@@ -2,22 +2,6 @@
 
 part of speech
 
-proof fn goes_on(
-  phrases: [Phrase],
-  next: Phrase,
-  names: [Name],
-  cues: [Cue],
-  first: Int,
-  at: Int,
-  end: Int,
-) {
-  require first <= at < end and says_briefly(phrases, names, cues, first, at)
-  require next.stands_for(names, cues, at, end)
-  claim says_briefly(phrases + [next], names, cues, first, end)
-
-  prove (phrases + [next])[..phrases.size] == phrases
-}
-
 proof fn goes_on_with_cues(
   phrases: [Phrase],
   names: [Name],
@@ -31,12 +15,7 @@ proof fn goes_on_with_cues(
   claim says_briefly(phrases + cues[at..end].map(cue => cue.in_brief()), names, cues, first, end)
   decreases end
 
-  if at < end {
-    earlier = phrases + cues[at..end - 1].map(cue => cue.in_brief())
-    goes_on_with_cues(phrases, names, cues, first, at, end - 1)
-    goes_on(earlier, cues[end - 1].in_brief(), names, cues, first, end - 1, end)
-    prove phrases + cues[at..end].map(cue => cue.in_brief()) == earlier + [cues[end - 1].in_brief()]
-  }
+  if at < end { goes_on_with_cues(phrases, names, cues, first, at, end - 1) }
 }
 
 proof fn holds_with_more_names(
