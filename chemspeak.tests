@@ -26,6 +26,17 @@ test detailed {
   "KF·2H2O"    => "potassium, fluorine, combined with, coefficient 2, hydrogen count 2, oxygen"
 }
 
+test "each state and arrow has its own built-in words" {
+  text = "H(s) -> H(l) <- H(g) <=> H(aq) ⇄ H <-> H = H"
+  expect brief(text).replace("hydrogen", "H")
+    == "H solid gives H liquid from H gas in equilibrium with H aqueous to and from H "
+      + "resonates with H equals H"
+  expect detailed(text).replace("hydrogen", "H")
+    == "H, as a solid, reacts to give, H, as a liquid, is formed from, H, as a gas, "
+      + "is in equilibrium with, H, in aqueous solution, gives and is formed from, H, "
+      + "is in resonance with, H, is equal to, H"
+}
+
 test "each phrase points at the characters that it came from" {
   text = " 2 Fe₂^\{3+} ⇌ Cl−"
   expect sources(text, each(Style.all)) == ["2", "Fe", "₂", "^\{3+}", "⇌", "Cl", "−"]
@@ -130,6 +141,14 @@ test "a formula that stands alone is its own root" {
         coefficient, 1 of 2 | 1/2 | 1 over 2
         atom, 2 of 2 | F2 | fluorine 2
     """
+}
+
+test "an attached formula ends at the next dot, state, plus or arrow" {
+  text = "K·2H₂O{each("·O", "(s)", " + O", " -> O")}"
+  reading = read(compile(""), text)
+  parts = List.filled_by(8, id => id).filter_map(id => reading.describe(id))
+  expect parts.first_where(part => part.kind is :adduct) is some(about)
+    and text[about.source.start..about.source.end] == "·2H₂O"
 }
 
 test "a chain of reactions has a middle" {

@@ -4,7 +4,7 @@
 
 import ../chemspeak { compile, read, whole }
 
-// These overlap in every way: one begins or ends another, two differ only in their charge, some
+// These overlap in every way: one begins or ends another, some differ only in their charge, some
 // have brackets, and some have only one element.
 table Name      | atoms: Str | charge: Str {
   cation        | "NH"       | "^+"
@@ -14,6 +14,9 @@ table Name      | atoms: Str | charge: Str {
   counted_anion | "NO2"      | "^-"
   single        | "KO"       | "^-"
   double        | "KO"       | "^2-"
+  lower         | "ON"       | "^+"
+  higher        | "ON"       | "^2+"
+  longer        | "ONK"      | ""
   complex       | "K(OH)2"   | "^-"
   boxed         | "[NO]"     | "^+"
   metal         | "K"        | "^+"
