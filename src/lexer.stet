@@ -5,9 +5,9 @@
 import ./flaws { Flaw }
 import ./notation { Mark, Span, Symbol, Token, lie_in_order, spellings }
 import ./writing {
-  Height, are_digits, leave_no_doubt, is_plain_count, is_lone_charge, has_digit, leads_on,
-  is_lone_sign, suits_its_place, suit_their_places, at_height, glyph, is_blank, is_number, is_sign,
-  is_signed, is_spelled, skip_only_blanks, spells,
+  Height, are_digits, at_height, glyph, has_digit, is_blank, is_lone_charge, is_lone_sign,
+  is_number, is_plain_count, is_sign, is_signed, is_spelled, leads_on, leave_no_doubt,
+  skip_only_blanks, spells, suit_their_places, suits_its_place,
 }
 
 const capitals = ascii_set_where(c => c is 'A'..='Z')
