@@ -4,6 +4,7 @@
 - **Is `Fe3+` a count or a charge?** SPEC.md gives no notation, and `Fe3+` and `NH4+` have the same shape. We refuse both, and ask for `Fe^3+`, `NH4^+` or raised and lowered digits, since a guess is the very mistake that this library is for.
 - **Does the brief style have to be unambiguous too?** We take it that it does. It leaves out words, but nothing that tells two formulas apart.
 - **Is an exact match enough for a name?** SPEC.md only says that it's needed. We ask for more, as README.md lists, so that `SO3` isn't called sulfite. But a salt doesn't show its ions' charges, and we don't work them out. So `K2MnO4` is called permanganate if the tutor has a rule for that and none for manganate.
+- **Should a charge outside a salt's brackets stop its halves being named?** `HSO4^-` has no sulfate, since a salt has no charge. But only a charge straight after the salt counts, so `[HSO4]^-` has sulfate, and `[FeOH]^2+` has hydroxide. The atoms match exactly and the charge is still spoken, so we left it.
 
 ## Rules that must always hold
 1. I never hear a count as a charge, or a charge as a count. If the writing could mean either, I'm told so.
@@ -23,6 +24,7 @@
 - A formula can't have spaces in it. A period is never a hydrate's dot, since it could be a decimal point.
 - Numbers are given as digits, for the voice to say in its own language. Parts' labels and error messages are always in English, and so are the number words that a rule can't use.
 - The longest name that fits is used, and there are no names inside it. If two of the same length fit, neither is used.
+- An ion of one element needs its charge to be named, even if its rule writes that element several times, as in `NNN^-`.
 - The brief style leaves out round brackets that hold just a name and have a count.
 - A symbol or a group can have only one rule, and a rule for one spelling of an arrow covers all of them.
 - Rules are refused if any two strings of phrases sound the same, even ones that no equation would produce. Case and punctuation don't count as a difference.

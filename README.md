@@ -70,18 +70,27 @@ Rules that could be misheard don't compile. If `C` is "C" and `O` is "O", then `
 A familiar name needs the rule's atoms, counts and brackets, in the rule's order, and:
 - A `group` is named when it's a whole formula or all that's in a pair of brackets, and has no charge.
 - An `ion` is named in those places when it has the rule's charge, so `SO3` and `NO2^+` aren't sulfite and nitrite.
-- An ion of several elements is also named without its charge, in brackets that stand beside something else, as in `Al2(SO4)3`, or as half of a salt. A salt is a positive half and then a negative one, each of which is one such ion, one element or one bracketed group. So `NaOH` has hydroxide, and `CH3OH` doesn't.
+- An ion of several elements is also named without its charge, in brackets that stand beside something else, as in `Al2(SO4)3`, or as half of a salt. A salt is a positive half and then a negative one, each of which is one such ion, one element or one bracketed group. No charge may come straight after it. So `NaOH` has hydroxide, but `CH3OH` doesn't, and `HSO4^-` has no sulfate.
 
 ## How sure is it?
-**Proved, for every equation and rule file:**
-- In the detailed style, each symbol that was found is spoken once, in order, and points at the characters where it was found. That holds for the whole and for any part. Counts and charges are spoken with their digits, and no rule can take away the words for a count, a charge or a bracket.
-- In either style, a phrase whose role is `name` is only ever given for the exact atoms, counts and brackets of its rule, with no further count or other charge straight after them. It points at those atoms, or at them and one symbol on each side, which is meant for their brackets.
+**Proved, for every equation and rule file that's accepted:**
+- Reading skips nothing but blanks. Every other character belongs to one symbol, which is what its characters spell. So a count or a charge has just the digits and the sign that are written, and a sign alone is a charge of 1. src/writing.stet says what each spelling means.
+- Plain digits are read as a count only if they touch a formula, and as a coefficient only if they don't. A bare sign is read as a charge only if it touches a formula, and no other formula or `>` comes straight after it. A plus in that place is never read as a sum. A plain count never runs into a charge that's just a sign, so `Fe3+` is never guessed at.
+- In the detailed style, each symbol is spoken once, in order, and points at its own characters. Counts and charges are spoken with their digits, and no rule can leave a count, a charge or a bracket without words.
+- The brief style speaks each symbol once and in order too, apart from those that a spoken name stands for. Those are the name's atoms, and any round brackets that hold just them and have a count. So every count and charge outside a name is spoken with its digits, and no rule can leave a charge as a bare number.
+- The text for the voice is the phrases' words in order, with only a space, or a comma and a space, between them. This and the last two hold for the whole and for any part.
+- A name is only ever given for the exact atoms, counts and brackets of its rule, with no further count or other charge straight after them, and it points at what it stands for. It's never cut from the middle of a formula. Only a positive ion is cut from the start, and only a negative one from the end, with no charge after it. An ion's name is never given to a whole formula that has neither a charge nor brackets around it.
+- Compiling searches a list of phrases for two strings of them that have the same words. That search misses no such pair, however long.
 - Every part can be reached. Moving in or along can be undone, and moving out ends at the whole.
-- The library never panics. C still has to pass valid pointers and enum values, and running out of memory aborts it.
+
+**Proved, for any input at all:** every call ends, and none panics. C still has to pass valid pointers and enum values, and running out of memory aborts it. No limit on time or memory is proved.
 
 **Only tested:**
-- Which equations are accepted, and finding the symbols in their text, which includes telling a count from a charge. So are reading the rule file, looking up a symbol's words in it, and putting a name's words together.
-- That different equations get different words. Compiling checks each rule file for that, and the tests try every small equation and many generated rule files. The check compares spellings, so it can't know that "sea" sounds like "C".
-- The rest of the brief style, the other conditions on names, where parts begin and end, joining the phrases into one text, and the C reader.
+- Which equations are accepted, and which message a refused one gets. The tests try each kind of ending and beginning that a formula can have, around a plus, a dot and each typed arrow, with and without spaces.
+- The table of spellings for brackets, states, dots, arrows, the plus and the electron, and the built-in words. The proofs take those as they are.
+- Reading the rule file, and looking up a symbol's words in it.
+- That a name is used wherever it should be, and the other conditions on names, such as what the other half of a salt may be and when an ion is named in brackets. Those are compared with a separate model, on over 30,000 formulas.
+- That different equations get different words. The search above is proved, but not that it's given every phrase, or that the phrases settle the equation. The tests try every small equation from sets of symbols that cover every kind, each pair of kinds of rule with the same words, and generated rule files. The search compares spellings, so it can't know that "sea" sounds like "C".
+- Where parts begin and end, their labels, and the C reader.
 
-With the sample rules, an equation of 120,000 characters is read in about 0.2 s. Compiling takes a few milliseconds for those, 0.04 s for 1,000 rules and 3 s for 10,000.
+With the sample rules, an equation of 120,000 characters is read in about 0.2 s. That grows with the number of rules for ions and groups, to about 10 s with 10,000. Compiling takes a few milliseconds for the sample, 0.04 s for 1,000 rules and 3 s for 10,000.
