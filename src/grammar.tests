@@ -50,6 +50,17 @@ test verdict {
   "[Fe(CN]6)" => "wrong_bracket [Fe(CN|]|6)"
 }
 
+test "a plus that could be the charge in a salt is refused" {
+  expect verdict("Mg2+(Cl-)2") == "charge_or_sum Mg2|+|(Cl-)2"
+  expect verdict("H2+Na+Cl-") == "charge_or_sum H2+Na|+|Cl-"
+  expect verdict("[Mg]2+2[Cl]-") == "charge_or_sum [Mg]2|+|2[Cl]-"
+}
+
+test "a plus that can't be the charge in a salt is a sum" {
+  text = each("Cl2 + 2Br-", "Cl2 +2Br-", "Cl2+2e-", "H2O+H+", "H2+O2+H2O + OH-", "Na+Cl2->Cl-")
+  expect verdict(text) == "accepted"
+}
+
 expect parse("[Fe(CN)6]").partners == [7, 1, 5, 3, 4, 2, 6, 0]
 
 test "brackets nest to any depth" {
