@@ -1,0 +1,55 @@
+// Chemists write things that the library has no notation for, and some of them look like things
+// that it has. These tests start from what was meant, and expect it to be spoken or else refused.
+
+import ../chemspeak { compile, read, whole }
+import ../src/speech { Phrase }
+
+const rules = compile("")
+
+// Returns none if the text is refused.
+fn spoken(text: Str) -> List<Phrase>? {
+  reading = read(rules, text) catch _ { return none }
+  reading.speak(whole, :detailed)?.phrases else panic("no whole")
+}
+
+// A charge's size, and each way that people write it, with `_` for the ion's atoms.
+const positive_forms: List<(Int, Text)> = [
+  (1, "_+"),
+  (1, "_^+"),
+  (1, "_⁺"),
+  (1, "[_]+"),
+  (2, "_2+"),
+  (2, "_^2+"),
+  (2, "_^\{2+}"),
+  (2, "_²⁺"),
+  (2, "[_]2+"),
+  (2, "[_]^2+"),
+]
+
+const negative_forms: List<(Int, Text)> = [
+  (1, "_-"),
+  (1, "_−"),
+  (1, "_⁻"),
+  (1, "[_]-"),
+  (2, "_2-"),
+  (2, "_^2-"),
+  (2, "[_]²⁻"),
+]
+
+test "each charge in a salt is heard as a charge, or else the salt is refused" {
+  set_time_limit(120s)
+  (positive, cation_form) = each(positive_forms)
+  (negative, anion_form) = each(negative_forms)
+  cation = cation_form.replace("_", each("K", "NH4", "NH₄", "Co(NH3)"))
+  anion = anion_form.replace("_", each("Cl", "NO3", "Al(OH)₄"))
+
+  for salt in ["{cation}{anion}", "{cation}2{anion}", "{cation}({anion})2", "({cation})({anion})"] {
+    for text in [salt, "2{salt}(s)", "{salt}·2H2O", "H2+{salt} -> H2", "H2 -> {salt} + O2"] {
+      phrases = spoken(text) else continue
+      expect phrases.filter(phrase => phrase.role is :charge).map(phrase => phrase.words)
+        == ["positive charge {positive}", "negative charge {negative}"]
+    }
+  }
+}
+
+expect spoken("(Mg^2+)(Cl-)2") is not none
