@@ -17,6 +17,7 @@ pub table Flaw      | message: Str {
   unopened_bracket  | "this bracket was never opened"
   wrong_bracket     | "this bracket is of another shape than the one that it closes"
   unknown_element   | "this isn't the symbol of an element"
+  charge_or_sum     | "this plus could be a charge, so put spaces around it for a sum, or brackets around each ion"
 }
 
 // `source` is what's wrong, and `message` is the words to say about it.

@@ -63,7 +63,26 @@ pub fn parse(text: [u8]) -> Equation {
 
   if unclosed.last() is some(open) { fail Flaw.unclosed_bracket.of(tokens[open].source) }
   if not may_follow(last.symbol.role(), :plus) { fail Flaw.unfinished.of(last.source) }
+  check_pluses(tokens)
   Equation { tokens, partners }
+}
+
+// `Mg2+2Cl-` is a salt and `Cl2+2Br-` is a sum. They have the same shape, so neither is guessed at.
+fn check_pluses(tokens: [Token]) {
+  // The plus before this formula, if it's where a charge could be.
+  var doubtful: Span? = none
+  for at in 1..tokens.size {
+    (previous, token) = (tokens[at - 1], tokens[at])
+    if token.symbol.role() is :plus | :arrow | :dot {
+      could_be_charge = token.symbol.is_mark(:plus)
+        and previous.source.end == token.source.start
+        and may_follow(previous.symbol.role(), :charge)
+      doubtful = if could_be_charge { token.source } else { none }
+    }
+
+    is_anion = token.symbol.is_mark(:negative) and previous.symbol.role() is not :electron
+    if is_anion and doubtful is some(plus) { fail Flaw.charge_or_sum.of(plus) }
+  }
 }
 
 fn check_order(before: [Token], token: Token) {

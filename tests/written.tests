@@ -152,7 +152,11 @@ fn written(terms: [Term]) -> Writer {
   var writer = Writer {}
   for at, term in terms {
     if at > 0 {
-      may_touch = flaw_if_touching(writer.ending, term.joint, term.after) is none
+      is_like_salt = writer.ending is :atom | :plain_count
+        and term.joint is :plus
+        and term.charge?.is_positive == false
+      may_touch =
+        flaw_if_touching(writer.ending, term.joint, term.after) is none and not is_like_salt
       before = if term.before is :tight and not may_touch { :space } else { term.before }
       writer.write_joint(before, term.joint, term.after)
     }
