@@ -61,6 +61,9 @@ test lexed {
   "Fe(III)"        => "oxidation_state at (III)"
   "Cu(I)Cl"        => "oxidation_state at (I)"
   "Pb(I)2"         => "Pb open_round I close_round count2"
+  "Fe(III)2(SO4)3" => "oxidation_state at (III)"
+  "Cu(I)₂O"        => "oxidation_state at (I)"
+  "Ir(IX)O4"       => "oxidation_state at (IX)"
   "CH3-CH3"        => "bond at -"
   "CH2=CH2"        => "bond at ="
   "CuSO4.5H2O"     => "unknown_character at ."
