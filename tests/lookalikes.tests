@@ -2,6 +2,7 @@
 // that it has. These tests start from what was meant, and expect it to be spoken or else refused.
 
 import ../chemspeak { compile, read, whole }
+import ../src/flaws { EquationError }
 import ../src/speech { Phrase }
 
 const rules = compile("")
@@ -53,3 +54,16 @@ test "each charge in a salt is heard as a charge, or else the salt is refused" {
 }
 
 expect spoken("(Mg^2+)(Cl-)2") is not none
+
+// Oxidation states go up to 9.
+const numerals: List<Text> = ["I", "II", "III", "IV", "V", "VI", "VII", "VIII", "IX"]
+
+test "an oxidation state is never heard as atoms, wherever it stands" {
+  atom = "{each("Cu", "Cu2", "Cu₂")}({each(numerals)}){each("", "2", "₂")}"
+  for setting in ["_", "_O", "_(SO4)3", "_^2+", "K4[_(CN)6]", "[_]^2+", "2_(aq) + O2", "H -> _"] {
+    expect read(rules, setting.replace("_", atom)) fails EquationError {
+      flaw: :oxidation_state,
+      ..,
+    }
+  }
+}
