@@ -18,6 +18,7 @@
 ## Other rules that a user would notice
 - A plus that touches the start of another formula joins the two, so `H2+O2` is a sum, and so is `Fe3+e-`. But it's refused between an uncharged formula and a negative ion, since the sum `Cl2+2Br-` has the shape of the salt `Mg2+2Cl-`. Any other plus that touches a formula is a charge.
 - `Ca++` and `SO4-2` are refused. A charge has one sign, after its number.
+- A Roman numeral in round brackets that touches a formula is always taken for an oxidation state. So `Pb(I)2` is refused like `Cu(I)2O`, and has to be written `PbI2`.
 - A charge is always spoken with its number, so `Na+` is "charge plus 1". A count of 1 is spoken only if it's written.
 - A written charge is spoken after a familiar name too, even in the brief style.
 - A number can't be zero or have a leading zero, apart from a coefficient such as `0.5`. That catches `C02`.

@@ -241,7 +241,7 @@ fn is_bare_charge(text: [u8], at: Size) -> Bool {
 }
 
 const oxidation_states: List<Text> = [
-  "(I)", "(II)", "(III)", "(IV)", "(V)", "(VI)", "(VII)", "(VIII)",
+  "(I)", "(II)", "(III)", "(IV)", "(V)", "(VI)", "(VII)", "(VIII)", "(IX)",
 ]
 
 // Refuses what chemists write straight after an atom, but that would be misread here. `Fe(III)`
@@ -250,8 +250,7 @@ fn refuse_other_notations(text: [u8], at: Size) {
   require at < text.size
 
   if read_any(text, at, oxidation_states) is some((_, end)) {
-    has_count = is_at(text, end, plain.digits) or is_at(text, end, lowered.digits)
-    if not has_count { fail Flaw.oxidation_state.at(at, end) }
+    fail Flaw.oxidation_state.at(at, end)
   }
 
   if text[at] == '=' { fail Flaw.bond.at(at, at + 1) }

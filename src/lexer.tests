@@ -60,7 +60,7 @@ test lexed {
   "SO4-2"          => "bad_charge at -2"
   "Fe(III)"        => "oxidation_state at (III)"
   "Cu(I)Cl"        => "oxidation_state at (I)"
-  "Pb(I)2"         => "Pb open_round I close_round count2"
+  "Pb(I)2"         => "oxidation_state at (I)"
   "Fe(III)2(SO4)3" => "oxidation_state at (III)"
   "Cu(I)₂O"        => "oxidation_state at (I)"
   "Ir(IX)O4"       => "oxidation_state at (IX)"
