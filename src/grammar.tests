@@ -50,6 +50,11 @@ test verdict {
   "[Fe(CN]6)" => "wrong_bracket [Fe(CN|]|6)"
 }
 
+test "a double bond after a charged atom is refused" {
+  expect verdict("H₂N⁺=CH₂") == "bond H₂N⁺|=|CH₂"
+  expect verdict("N-=N+=N-") == "bond N-|=|N+=N-"
+}
+
 test "a plus that could be the charge in a salt is refused" {
   expect verdict("Mg2+(Cl-)2") == "charge_or_sum Mg2|+|(Cl-)2"
   expect verdict("H2+Na+Cl-") == "charge_or_sum H2+Na|+|Cl-"
