@@ -67,3 +67,14 @@ test "an oxidation state is never heard as atoms, wherever it stands" {
     }
   }
 }
+
+test "a bond is never heard as an arrow or a charge, whatever it joins" {
+  atoms = each("N", "NH2", "NH₂", "N(CH3)", "N(CH3)2")
+  bond = each("-", "−", "–", "=", "≡")
+  forms = positive_forms + negative_forms
+  for left in [copy atoms] + forms.map(((_, form)) => form.replace("_", atoms)) {
+    for right in ["O", "O⁻", "CH2", "(CH2)2", "[N]"] {
+      expect spoken("{left}{bond}{right}") is none
+    }
+  }
+}
