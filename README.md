@@ -48,7 +48,7 @@ Each of `speech.phrases` has its words and their `source`, which counts UTF-8 by
 | Brackets | `( )`, `[ ]` and `{ }`, to any depth |
 | Coefficients | `2H2O`, `1/2 O2`, `0.5 O2` |
 | Hydrates, states and electrons | `CuSO4·5H2O` or `CuSO4*5H2O`; `(s)`, `(l)`, `(g)`, `(aq)`; `e-` |
-| Arrows | `->` or `→`, `<-` or `←`, `<=>` or `⇌`, `⇄`, `<->` or `↔`, and `=` after a space |
+| Arrows | `->` or `→`, `<-` or `←`, `<=>` or `⇌`, `⇄`, `<->` or `↔`, and `=` after a space or a state |
 
 `Fe3+` and `NH4+` are refused, since the number could be a count or a charge. Write `Fe^3+` and `NH4^+`. `Na+Cl-` is refused too, since it could be a sum or a salt. Write `Na + Cl-` or `(Na+)(Cl-)`. Bonds, isotopes and oxidation states are refused too, and there's no way to write a condition over an arrow.
 

@@ -98,6 +98,11 @@ fn check_order(before: [Token], token: Token) {
     fail Flaw.stray_space.at(previous.source.start, token.source.end)
   }
 
+  // `CH2=CH2` and `H2N^+=CH2` would be heard as equations.
+  if not is_spaced and is_in_formula(previous.symbol.role()) and token.symbol.is_mark(:equals) {
+    fail Flaw.bond.of(token.source)
+  }
+
   if not may_follow(previous.symbol.role(), role) { fail Flaw.out_of_place.of(token.source) }
 }
 

@@ -42,6 +42,7 @@ test verdict {
   "H2 O"      => "stray_space H|2 O|"
   "Na+ Cl-"   => "stray_space Na|+ Cl|-"
   "Fe ^3+"    => "stray_space |Fe ^3+|"
+  "CH2=CH2"   => "bond CH2|=|CH2"
   "Fe+3"      => "unfinished Fe+|3|"
   "H2 ->"     => "unfinished H2 |->|"
   "Ca(OH"     => "unclosed_bracket Ca|(|OH"

@@ -245,7 +245,7 @@ const oxidation_states: List<Text> = [
 ]
 
 // Refuses what chemists write straight after an atom, but that would be misread here. `Fe(III)`
-// would have three iodines, and `CH2=CH2` would be an equation.
+// would have three iodines, and the dash in `CH3-CH3` is no charge.
 fn refuse_other_notations(text: [u8], at: Size) {
   require at < text.size
 
@@ -253,7 +253,6 @@ fn refuse_other_notations(text: [u8], at: Size) {
     fail Flaw.oxidation_state.at(at, end)
   }
 
-  if text[at] == '=' { fail Flaw.bond.at(at, at + 1) }
   if read_any(text, at, plain.minus) is some((_, end)) and not text[at..].starts_with("->") {
     (digits, digits_end) = read_digits(text, end, plain)
     fail if digits.is_empty() { Flaw.bond.at(at, end) } else { Flaw.bad_charge.at(at, digits_end) }

@@ -65,7 +65,6 @@ test lexed {
   "Cu(I)₂O"        => "oxidation_state at (I)"
   "Ir(IX)O4"       => "oxidation_state at (IX)"
   "CH3-CH3"        => "bond at -"
-  "CH2=CH2"        => "bond at ="
   "CuSO4.5H2O"     => "unknown_character at ."
   "H2Ö"            => "unknown_character at Ö"
 }

@@ -45,19 +45,20 @@ table Gap  | spelling: Str {
   no_break | "\u{a0}"
 }
 
-// How the text before a joint ends. A formula is `closed` by a state, or a charge that isn't bare.
-type Ending = atom | plain_count | bare_plus | bare_minus | closed
+// How the text before a joint ends. A formula is `closed` by a charge that isn't bare.
+type Ending = atom | plain_count | bare_plus | bare_minus | closed | state
 
 // Why a joint can't touch the formula before it, by the rules in NOTES.md and README.md.
 table flaw_if_touching(ending: Ending, joint: Joint, after: Gap) -> Flaw? {
-  :plain_count          | :plus                 | :space or :no_break => :count_or_charge
-  :atom                 | :plus                 | :space or :no_break => :stray_space
-  :bare_plus            | :plus                 | _                   => :bad_charge
-  :plain_count          | :long_arrow           | _                   => :count_or_charge
-  :atom                 | :long_arrow           | _                   => :bad_charge
-  :bare_minus           | :arrow or :long_arrow | _                   => :bad_charge
-  :atom or :plain_count | :equals               | _                   => :bond
-  _                     | _                     | _                   => none
+  :plain_count | :plus                 | :space or :no_break => :count_or_charge
+  :atom        | :plus                 | :space or :no_break => :stray_space
+  :bare_plus   | :plus                 | _                   => :bad_charge
+  :plain_count | :long_arrow           | _                   => :count_or_charge
+  :atom        | :long_arrow           | _                   => :bad_charge
+  :bare_minus  | :arrow or :long_arrow | _                   => :bad_charge
+  :state       | _                     | _                   => none
+  _            | :equals               | _                   => :bond
+  _            | _                     | _                   => none
 }
 
 type Number = Int where 1 <= it <= 12
@@ -164,7 +165,7 @@ fn written(terms: [Term]) -> Writer {
     if term.coefficient is some(number) { writer.write("{number}", "coefficient {number}") }
     writer.write_formula(term.units)
     if term.charge is some(charge) { writer.write_charge(charge) }
-    if term.is_gas and terms.get(at + 1)?.joint != :dot { writer.write("(g)", "as a gas", :closed) }
+    if term.is_gas and terms.get(at + 1)?.joint != :dot { writer.write("(g)", "as a gas", :state) }
   }
 
   writer
@@ -234,7 +235,7 @@ fn endings() -> List<Writer> {
   var all = copy neutral
   for formula in neutral {
     var gas = copy formula
-    gas.write("(g)", "as a gas", :closed)
+    gas.write("(g)", "as a gas", :state)
     all.push(gas)
     for form in ChargeForm.all {
       for is_positive in [false, true] {
