@@ -46,6 +46,14 @@ test "a file from a Windows editor is read" {
   expect rules.wording(:element("H")) == Wording { brief: "light gas", detailed: "hydrogen" }
 }
 
+test "words that a voice makes a number of are refused" {
+  // Briefly, `H -> O` would be "hydrogen to oxygen", and `H2O` is "hydrogen 2 oxygen".
+  expect verdict("arrow ->: to") == "number_in_words on 1"
+  expect verdict("element Ir: iridium IX") == "number_in_words on 1"
+  expect verdict("element Fe: iron 𝐈𝐈𝐈") == "number_in_words on 1"
+  expect verdict("arrow ->: goes to | reacts to make") == "accepted"
+}
+
 test "a line that isn't UTF-8 is named" {
   expect Rules.compile([u8('\n'), 0xe9]) fails RuleError { mistake: :not_utf8, line: 2, .. }
 }
