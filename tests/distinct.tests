@@ -181,3 +181,30 @@ test "nor do any for dots, fractions, states, electrons and arrows" (choices: [(
     expect find_twins(small_reactions, compile(file), style) is none
   }
 }
+
+// What an English voice says for a count or a coefficient, or says just like one.
+const heard_as_numbers = """
+  zero one two three four five six seven eight nine ten eleven twelve thirteen fourteen fifteen
+  sixteen seventeen eighteen nineteen twenty thirty forty fifty sixty seventy eighty ninety
+  hundred thousand million billion trillion II III IV VI VII VIII IX won to too for fore ate
+  """
+
+// Unicode has a second alphabet of bold capitals, which voices read as the plain ones.
+fn in_bold(word: Str) -> Text {
+  Text.from_chars(
+    word.upper_ascii().bytes
+      .map(letter => Char.of(0x1d400 + u32(letter - 'A')) else panic("no letter"))
+  )
+}
+
+test "nothing can be given words that sound like a number, in either style" {
+  set_time_limit(120s)
+  heading = each(all_headings)
+  for word in heard_as_numbers.words() {
+    for number in [copy word, word.upper_ascii(), "{word},", in_bold(word)] {
+      for wording in ["{number} | red", "red | {number}"] {
+        expect compile("{heading}: {wording}") fails RuleError { mistake: :number_in_words, .. }
+      }
+    }
+  }
+}
