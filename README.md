@@ -65,7 +65,7 @@ word count: | subscript
 ```
 `word` is for `count`, `coefficient`, `over`, `positive`, `negative`, `plus`, `dot`, `electron`, and the `start` and `end` around a name. Only a brief count or coefficient can go without words. `element` can also add a symbol, such as `R`.
 
-Rules that could be misheard don't compile. If `C` is "C" and `O` is "O", then `Co` can't be "C O". Words can't have numbers in them, since "iron three" would sound like a count.
+Rules that could be misheard don't compile. If `C` is "C" and `O` is "O", then `Co` can't be "C O". Words can't have numbers in them, since "iron three" would sound like a count. Nor can they be just a word that sounds like one, so an arrow can be "goes to" but not "to".
 
 A familiar name needs the rule's atoms, counts and brackets, in the rule's order, and:
 - A `group` is named when it's a whole formula or all that's in a pair of brackets, and has no charge.

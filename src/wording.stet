@@ -17,7 +17,9 @@ pub fn Wording.in_style(self, style: Style) -> Str {
 // Returns the words without what can't be heard, which is case and punctuation.
 pub fn heard(words: Str) -> List<Text> {
   var plain = ""
-  for c in unicode.nfkc(unicode.fold_full(words)).chars {
+
+  // A bold or italic capital has no small letter until it's made plain.
+  for c in unicode.nfkc(unicode.fold_full(unicode.nfkc(words))).chars {
     if c is '-' | ',' { plain.push(' ') } else if not is_apostrophe(c) { plain.push_char(c) }
   }
 
@@ -41,10 +43,15 @@ fn is_apostrophe(c: Char) -> Bool { c is '\'' | '’' }
 const number_words = """
   zero one two three four five six seven eight nine ten eleven twelve thirteen fourteen fifteen
   sixteen seventeen eighteen nineteen twenty thirty forty fifty sixty seventy eighty ninety
-  hundred thousand million ii iii iv vi vii viii
+  hundred thousand million billion trillion ii iii iv vi vii viii ix
   """
+
+// These are fine among other words, as in "reacts to give", but alone they're heard as numbers.
+const number_sounds = "won to too for fore ate"
 
 // Returns the first word that sounds like a number.
 pub fn find_number(words: Str) -> Text? {
-  heard(words).first_where(word => number_words.words().has(word))
+  sounds = heard(words)
+  if sounds.all(word => number_sounds.words().has(word)) { return sounds.first() }
+  sounds.first_where(word => number_words.words().has(word))
 }
