@@ -54,6 +54,11 @@ test "words that a voice makes a number of are refused" {
   expect verdict("arrow ->: goes to | reacts to make") == "accepted"
 }
 
+test "a comment ends at a carriage return" {
+  rules = Rules.compile("# My rules\relement H: H\rgroup H2O: water\r")
+  expect rules.wording(:element("H"))?.brief == "H" and rules.groups.size == 1
+}
+
 test "a line that isn't UTF-8 is named" {
   expect Rules.compile([u8('\n'), 0xe9]) fails RuleError { mistake: :not_utf8, line: 2, .. }
 }
