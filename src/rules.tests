@@ -59,6 +59,14 @@ test "a comment ends at a carriage return" {
   expect rules.wording(:element("H"))?.brief == "H" and rules.groups.size == 1
 }
 
+// These are all of Unicode's mandatory line breaks.
+test "a file means the same however its lines end" {
+  end = each("\n", "\r\n", "\r", "\u{b}", "\u{c}", "\u{85}", "\u{2028}", "\u{2029}")
+  file = "# My rules\n\nelement H: H # A note\ngroup H2O: water\n"
+  expect Rules.compile(file.replace("\n", end)) == Rules.compile(file)
+  expect verdict("{file}element H: again".replace("\n", end)) == "repeated on 5"
+}
+
 test "a line that isn't UTF-8 is named" {
   expect Rules.compile([u8('\n'), 0xe9]) fails RuleError { mistake: :not_utf8, line: 2, .. }
 }
