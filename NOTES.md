@@ -27,6 +27,7 @@
 - The longest name that fits is used, and there are no names inside it. If two of the same length fit, neither is used.
 - An ion of one element needs its charge to be named, even if its rule writes that element several times, as in `NNN^-`.
 - The brief style leaves out round brackets that hold just a name and have a count.
+- A line of a rule file ends at any of Unicode's line breaks, including a carriage return alone.
 - A symbol or a group can have only one rule, and a rule for one spelling of an arrow covers all of them.
 - Rules are refused if any two strings of phrases sound the same, even ones that no equation would produce. Case and punctuation don't count as a difference.
 - Only the first mistake in an equation or a rule file is reported.

@@ -21,9 +21,23 @@ pub data Rule { line: Size, target: Target, wording: Wording }
 // Some editors begin a file with a byte order mark.
 const byte_order_mark = "\u{feff}"
 
+// A comment would swallow the rules after any of these that wasn't taken to end its line.
+const other_line_ends: List<Text> = [
+  "\r\n",
+  "\r",
+  "\u{b}",
+  "\u{c}",
+  "\u{85}",
+  "\u{2028}",
+  "\u{2029}",
+]
+
 pub fn parse(file: [u8]) -> List<Rule> {
+  var contents = copy (file.strip_prefix(byte_order_mark) else file)
+  for line_end in other_line_ends { contents = contents.replace(line_end, "\n") }
+
   var rules = List<Rule>()
-  for index, bytes in (file.strip_prefix(byte_order_mark) else file).split('\n').list() {
+  for index, bytes in contents.split('\n').list() {
     line = index + 1
     text = bytes.utf8() else fail Mistake.not_utf8.on(line)
     (before_comment, _) = text.cut('#')
