@@ -54,6 +54,12 @@ test "words that a voice makes a number of are refused" {
   expect verdict("arrow ->: goes to | reacts to make") == "accepted"
 }
 
+test "an accent or an apostrophe isn't a word" {
+  expect verdict("word positive: \u{301}") == "no_words on 1"
+  expect verdict("word positive: ʼ") == "no_words on 1"
+  expect verdict("element Co: carbonʼ") == "sounds_alike on 1"
+}
+
 test "a comment ends at a carriage return" {
   rules = Rules.compile("# My rules\relement H: H\rgroup H2O: water\r")
   expect rules.wording(:element("H"))?.brief == "H" and rules.groups.size == 1
