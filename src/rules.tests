@@ -60,6 +60,16 @@ test "an accent or an apostrophe isn't a word" {
   expect verdict("element Co: carbonʼ") == "sounds_alike on 1"
 }
 
+// These are Unicode's blocks of accents, primes and tone marks, and the Arabic letter stretcher.
+test "marks that no voice says can't be a charge's words, or tell two things apart" {
+  (first, end) = each((0x2b9, 0x2e0), (0x2e5, 0x370), (0x640, 0x641), (0x20d0, 0x20f1))
+  for code in first..end {
+    mark = Char.of(u32(code)) else panic("no character")
+    expect verdict("word positive: {mark}") is "no_words on 1" | "not_words on 1"
+    expect verdict("element Co: carbon {mark}") is "sounds_alike on 1" | "not_words on 1"
+  }
+}
+
 test "a comment ends at a carriage return" {
   rules = Rules.compile("# My rules\relement H: H\rgroup H2O: water\r")
   expect rules.wording(:element("H"))?.brief == "H" and rules.groups.size == 1
