@@ -29,6 +29,6 @@
 - The brief style leaves out round brackets that hold just a name and have a count.
 - A line of a rule file ends at any of Unicode's line breaks, including a carriage return alone.
 - A symbol or a group can have only one rule, and a rule for one spelling of an arrow covers all of them.
-- Rules are refused if any two strings of phrases sound the same, even ones that no equation would produce. Case and punctuation don't count as a difference.
+- Rules are refused if any two strings of phrases sound the same, even ones that no equation would produce. Case, punctuation and marks that have no letter don't count as a difference.
 - Only the first mistake in an equation or a rule file is reported.
 - Plus signs and counts aren't parts of their own. They're spoken with the side, atom or group that they belong to.

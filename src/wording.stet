@@ -14,16 +14,23 @@ pub fn Wording.in_style(self, style: Style) -> Str {
   }
 }
 
-// Returns the words without what can't be heard, which is case and punctuation.
+// Returns the words without what can't be heard, which is case, punctuation and marks that have no
+// letter.
 pub fn heard(words: Str) -> List<Text> {
   var plain = ""
-
-  // A bold or italic capital has no small letter until it's made plain.
-  for c in unicode.nfkc(unicode.fold_full(unicode.nfkc(words))).chars {
+  for c in unicode.nfkc(words).chars {
     if c is '-' | ',' { plain.push(' ') } else if not is_apostrophe(c) { plain.push_char(c) }
   }
 
-  unicode.words(plain).map(word => copy word)
+  // Case is dropped last, since a bold or italic capital has no small letter until it's made plain.
+  unicode.words(plain)
+    .filter(word => word.chars.any(is_sounded))
+    .map(word => unicode.nfkc(unicode.fold_full(word)))
+}
+
+// Unicode counts primes and tone marks as letters, but they have no sound of their own.
+fn is_sounded(c: Char) -> Bool {
+  unicode.is_letter(c) and unicode.category(c) is not :modifier_letter
 }
 
 // Returns the first character that isn't part of a word. One voice would skip it, and another
@@ -37,7 +44,7 @@ fn is_in_word(c: Char) -> Bool {
   unicode.category(c).label.bytes.first() is some('L' | 'M') and not unicode.is_default_ignorable(c)
 }
 
-fn is_apostrophe(c: Char) -> Bool { c is '\'' | '’' }
+fn is_apostrophe(c: Char) -> Bool { c is '\'' | '’' | 'ʼ' }
 
 // Voices read Roman numerals as numbers too, apart from those that are a single letter.
 const number_words = """
