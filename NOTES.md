@@ -2,9 +2,11 @@
 
 ## Open questions
 - **Is `Fe3+` a count or a charge?** SPEC.md gives no notation, and `Fe3+` and `NH4+` have the same shape. We refuse both, and ask for `Fe^3+`, `NH4^+` or raised and lowered digits, since a guess is the very mistake that this library is for.
+- **Should `H2+O2` be refused too?** A plus that touches two formulas is read as a sum, unless the second is a negative ion. So `Fe3+(H2O)6`, `Fe2+Fe3+2O4` and `Fe3+e-` are spoken as sums, with "iron 3", though their writers may have meant a charge. That's a hole in rule 1. Closing it would make everyone put a space before every such plus.
+- **Should oxidation states and isotopes that have lost their height be refused?** `FeIII` and `Fe[III]` are spoken with three iodines, `14C` with a coefficient and `U235` with a count. `CuI`, `VI3` and `2H` can't be told from such writing, so we read all of them as they stand.
 - **Does the brief style have to be unambiguous too?** We take it that it does. It leaves out words, but nothing that tells two formulas apart.
-- **Is an exact match enough for a name?** SPEC.md only says that it's needed. We ask for more, as README.md lists, so that `SO3` isn't called sulfite. But a salt doesn't show its ions' charges, and we don't work them out. So `K2MnO4` is called permanganate if the tutor has a rule for that and none for manganate.
-- **Should a charge outside a salt's brackets stop its halves being named?** `HSO4^-` has no sulfate, since a salt has no charge. But only a charge straight after the salt counts, so `[HSO4]^-` has sulfate, and `[FeOH]^2+` has hydroxide. The atoms match exactly and the charge is still spoken, so we left it.
+- **Is an exact match enough for a name?** SPEC.md only says that it's needed. We ask for more, as README.md lists, so that `SO3` isn't called sulfite. But a salt doesn't show its ions' charges, and we don't work them out. So `K2MnO4` is called permanganate if the tutor has a rule for that and none for manganate. Nor do we know how atoms are bonded, so with the sample rules `CH3CH(OH)CH3` has hydroxide, `C6H4(NO2)2` has nitrite, and `Fe(SCN)3` has cyanide. Avoiding that would take a list of the metals, or rules that say where a name applies.
+- **Should a charge outside a salt's brackets stop its halves being named?** `HSO4^-` has no sulfate, since a salt has no charge. But only a charge straight after the salt counts, so `[HSO4]^-` has sulfate, `[SCN]^-` has cyanide, and `[FeOH]^2+` has hydroxide. The atoms match exactly and the charge is still spoken, so we left it.
 
 ## Rules that must always hold
 1. I never hear a count as a charge, or a charge as a count. If the writing could mean either, I'm told so.
@@ -30,5 +32,5 @@
 - A line of a rule file ends at any of Unicode's line breaks, including a carriage return alone.
 - A symbol or a group can have only one rule, and a rule for one spelling of an arrow covers all of them.
 - Rules are refused if any two strings of phrases sound the same, even ones that no equation would produce. Case, punctuation and marks that have no letter don't count as a difference.
-- Only the first mistake in an equation or a rule file is reported.
+- Only one mistake in an equation or a rule file is reported, and it isn't always the earliest.
 - Plus signs and counts aren't parts of their own. They're spoken with the side, atom or group that they belong to.

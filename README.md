@@ -50,7 +50,7 @@ Each of `speech.phrases` has its words and their `source`, which counts UTF-8 by
 | Hydrates, states and electrons | `CuSO4·5H2O` or `CuSO4*5H2O`; `(s)`, `(l)`, `(g)`, `(aq)`; `e-` |
 | Arrows | `->` or `→`, `<-` or `←`, `<=>` or `⇌`, `⇄`, `<->` or `↔`, and `=` after a space or a state |
 
-`Fe3+` and `NH4+` are refused, since the number could be a count or a charge. Write `Fe^3+` and `NH4^+`. `Na+Cl-` is refused too, since it could be a sum or a salt. Write `Na + Cl-` or `(Na+)(Cl-)`. Bonds, isotopes and oxidation states are refused too, and there's no way to write a condition over an arrow.
+`Fe3+` and `NH4+` are refused, since the number could be a count or a charge. Write `Fe^3+` and `NH4^+`. `Na+Cl-` is refused too, since it could be a sum or a salt. Write `Na + Cl-` or `(Na+)(Cl-)`. So are bonds, isotopes such as `¹⁴C`, and oxidation states such as `Fe(III)`, but `14C` and `FeIII` are read as they stand. There's no way to write a condition over an arrow.
 
 ## Writing rules
 A rule file is UTF-8 text, with a rule on each line, and `#` begins a comment. A rule gives `brief words | detailed words`, or one wording for both. Whatever has no rule keeps its built-in English words. examples/tutor.rules is a file to start from.
@@ -65,7 +65,7 @@ word count: | subscript
 ```
 `word` is for `count`, `coefficient`, `over`, `positive`, `negative`, `plus`, `dot`, `electron`, and the `start` and `end` around a name. Only a brief count or coefficient can go without words. `element` can also add a symbol, such as `R`.
 
-Rules that could be misheard don't compile. If `C` is "C" and `O` is "O", then `Co` can't be "C O". Words can't have numbers in them, since "iron three" would sound like a count. Nor can they be just a word that sounds like one, so an arrow can be "goes to" but not "to".
+Rules that give two things the same words don't compile. If `C` is "C" and `O` is "O", then `Co` can't be "C O". Words can't have numbers in them, since "iron three" would sound like a count. Nor can they be just a word that sounds like one, so an arrow can be "goes to" but not "to".
 
 A familiar name needs the rule's atoms, counts and brackets, in the rule's order, and:
 - A `group` is named when it's a whole formula or all that's in a pair of brackets, and has no charge.
@@ -79,18 +79,19 @@ A familiar name needs the rule's atoms, counts and brackets, in the rule's order
 - In the detailed style, each symbol is spoken once, in order, and points at its own characters. Counts and charges are spoken with their digits, and no rule can leave a count, a charge or a bracket without words.
 - The brief style speaks each symbol once and in order too, apart from those that a spoken name stands for. Those are the name's atoms, and any round brackets that hold just them and have a count. So every count and charge outside a name is spoken with its digits, and no rule can leave a charge as a bare number.
 - The text for the voice is the phrases' words in order, with only a space, or a comma and a space, between them. This and the last two hold for the whole and for any part.
-- A name is only ever given for the exact atoms, counts and brackets of its rule, with no further count or other charge straight after them, and it points at what it stands for. It's never cut from the middle of a formula. Only a positive ion is cut from the start, and only a negative one from the end, with no charge after it. An ion's name is never given to a whole formula that has neither a charge nor brackets around it.
+- A name is only ever given for the exact atoms, counts and brackets of its rule, with no further count or other charge straight after them, and it points at what it stands for. It's never cut from the middle of a formula. Only a positive ion is cut from the start, and only a negative one from the end, with no charge straight after it. Here what's in a pair of brackets counts as a formula of its own. An ion's name is never given to a whole formula that has neither a charge nor brackets around it.
 - Compiling searches a list of phrases for two strings of them that have the same words. That search misses no such pair, however long.
 - Every part can be reached. Moving in or along can be undone, and moving out ends at the whole.
 
 **Proved, for any input at all:** every call ends, and none panics. C still has to pass valid pointers and enum values, and running out of memory aborts it. No limit on time or memory is proved.
 
 **Only tested:**
-- Which equations are accepted, and which message a refused one gets. The tests try each kind of ending and beginning that a formula can have, around a plus, a dot and each typed arrow, with and without spaces.
+- Which equations are accepted, and which message a refused one gets. The tests try each kind of ending and beginning that a formula can have, around a plus, a dot and each typed arrow, with and without spaces. They also try salts, bonds and oxidation states that could be misread.
 - The table of spellings for brackets, states, dots, arrows, the plus and the electron, and the built-in words. The proofs take those as they are.
-- Reading the rule file, and looking up a symbol's words in it.
+- Reading the rule file, and looking up a symbol's words in it. The proofs only know that words aren't empty, so it's only tested that they can be heard and don't sound like a number.
+- That the detailed style says where a name starts and where it ends.
 - That a name is used wherever it should be, and the other conditions on names, such as what the other half of a salt may be and when an ion is named in brackets. Those are compared with a separate model, on over 30,000 formulas.
-- That different equations get different words. The search above is proved, but not that it's given every phrase, or that the phrases settle the equation. The tests try every small equation from sets of symbols that cover every kind, each pair of kinds of rule with the same words, and generated rule files. The search compares spellings, so it can't know that "sea" sounds like "C".
+- That different equations get different words. The search above is proved, but not that it's given every phrase, that rules are refused when it finds a pair, or that the phrases settle the equation. The tests try every small equation from sets of symbols that cover every kind, each pair of kinds of rule with the same words, and generated rule files. The search compares spellings, so it can't know that "sea" sounds like "C".
 - Where parts begin and end, their labels, and the C reader.
 
 With the sample rules, an equation of 120,000 characters is read in about 0.2 s. That grows with the number of rules for ions and groups, to about 10 s with 10,000. Compiling takes a few milliseconds for the sample, 0.04 s for 1,000 rules and 3 s for 10,000.
