@@ -50,7 +50,7 @@ Each of `speech.phrases` has its words and their `source`, which counts UTF-8 by
 | Hydrates, states and electrons | `CuSO4·5H2O` or `CuSO4*5H2O`; `(s)`, `(l)`, `(g)`, `(aq)`; `e-` |
 | Arrows | `->` or `→`, `<-` or `←`, `<=>` or `⇌`, `⇄`, `<->` or `↔`, and `=` after a space or a state |
 
-`Fe3+` and `NH4+` are refused, since the number could be a count or a charge. Write `Fe^3+` and `NH4^+`. `Na+Cl-` is refused too, since it could be a sum or a salt. Write `Na + Cl-` or `(Na+)(Cl-)`. So are bonds, isotopes such as `¹⁴C`, and oxidation states such as `Fe(III)`, but `14C` and `FeIII` are read as they stand. There's no way to write a condition over an arrow.
+`Fe3+` and `NH4+` are refused, since the number could be a count or a charge. Write `Fe^3+` and `NH4^+`. `Na+Cl-` is refused too, since it could be a sum or a salt. Write `Na + Cl-` or `(Na+)(Cl-)`. Bonds, isotopes such as `¹⁴C` and oxidation states such as `Fe(III)` are refused as well, but `14C` and `FeIII` are read as they stand. There's no way to write a condition over an arrow.
 
 ## Writing rules
 A rule file is UTF-8 text, with a rule on each line, and `#` begins a comment. A rule gives `brief words | detailed words`, or one wording for both. Whatever has no rule keeps its built-in English words. examples/tutor.rules is a file to start from.
