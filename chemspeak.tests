@@ -78,6 +78,33 @@ test tutored {
   "Ca(OH)2", :detailed   => "calcium, open parenthesis, start hydroxide, oxygen, hydrogen, end hydroxide, close parenthesis count 2"
 }
 
+// Gives an equation's flaw, and the bytes that are blamed.
+fn refusal(text: Str) -> Text {
+  rules = compile(tutor_rules)
+  _ = read(rules, text) catch e { return "{e.flaw.name} at {e.source.start} to {e.source.end}" }
+  "accepted"
+}
+
+test "a plus between a plain count and a formula is refused" {
+  expect refusal(each("Fe3+(H2O)6", "Fe3+e-", "Cu2+2e- -> Cu")) == "charge_or_sum at 3 to 4"
+  expect refusal("H2+O2") == "charge_or_sum at 2 to 3"
+  expect refusal("Ca(OH)2+CO2") == "charge_or_sum at 7 to 8"
+  expect refusal("[Fe3+(H2O)6]Cl3") == "charge_or_sum at 4 to 5"
+}
+
+test "a plus that has no formula after it keeps its own message" {
+  expect refusal(each("Fe3+", "Fe3+ O2", "Fe3+(aq)")) == "count_or_charge at 2 to 4"
+  expect refusal("Fe3+>") == "unknown_character at 4 to 5"
+}
+
+test "a plus that touches no plain count can be a sum" {
+  expect tutored(each("H2 + O2", "H2 +O2", "H₂+O₂"), :brief) == "H 2 plus O 2"
+  expect tutored("Zn+2HCl", :brief) == "zinc plus 2 H chlorine"
+  expect tutored("H2(g)+O2(g)", :brief) == "H 2 gas plus O 2 gas"
+  expect tutored("Fe^3++e-", :brief) == "iron charge plus 3 plus electron charge minus 1"
+  expect tutored("Ag+(NH3)2", :brief) == "silver plus ammonia 2"
+}
+
 fn sources(text: Str, style: Style) -> List<Text> {
   phrases = read(compile(tutor_rules), text).all(style).phrases
   phrases.map(phrase => copy text[phrase.source.start..phrase.source.end])
