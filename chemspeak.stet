@@ -20,7 +20,9 @@ import ./src/speech {
 }
 import ./src/tree { Move, Tree }
 import ./src/wording { Style }
-import ./src/writing { is_spelled, leave_no_doubt, skip_only_blanks, suit_their_places }
+import ./src/writing {
+  is_spelled, keep_counts_from_pluses, leave_no_doubt, skip_only_blanks, suit_their_places,
+}
 
 // An equation that's ready to be spoken. It doesn't refer to the text or the rules that it was
 // made from.
@@ -63,6 +65,9 @@ export fn read(rules: Rules, text: [u8]) -> Reading fails EquationError {
     tokens = lexer.tokenize(text)
     suit_their_places(tokens, text) and leave_no_doubt(tokens, text)
   }
+
+  // A plain number that touches a plus after it is never a count, whatever comes next.
+  claim if succeeds { keep_counts_from_pluses(lexer.tokenize(text), text) }
 
   // Every name belongs to a rule that its atoms match exactly, and stands where such a group can.
   claim if succeeds {

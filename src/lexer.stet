@@ -6,8 +6,8 @@ import ./flaws { Flaw }
 import ./notation { Mark, Span, Symbol, Token, lie_in_order, spellings }
 import ./writing {
   Height, are_digits, at_height, glyph, has_digit, is_blank, is_lone_charge, is_lone_sign,
-  is_number, is_plain_count, is_sign, is_signed, is_spelled, leads_on, leave_no_doubt,
-  skip_only_blanks, spells, suit_their_places, suits_its_place,
+  is_number, is_plain_count, is_sign, is_signed, is_spelled, keep_counts_from_pluses, leads_on,
+  leave_no_doubt, skip_only_blanks, spells, suit_their_places, suits_its_place,
 }
 
 const capitals = ascii_set_where(c => c is 'A'..='Z')
@@ -52,6 +52,8 @@ pub fn tokenize(text: [u8]) -> List<Token> {
   claim if succeeds {
     suit_their_places(result, text) and leave_no_doubt(result, text)
   }
+
+  claim if succeeds { keep_counts_from_pluses(result, text) }
 
   var tokens = List<Token>(), at = skip_blanks(text, 0)
   while at < text.size {

@@ -196,6 +196,13 @@ pub spec fn leave_no_doubt(tokens: [Token], text: [u8]) -> Bool {
   }
 }
 
+// Whether no count in plain digits touches a plus after it, which could make it a charge's number.
+pub spec fn keep_counts_from_pluses(tokens: [Token], text: [u8]) -> Bool {
+  every token in tokens {
+    if is_plain_count(token.symbol, text, token.source.start) { text.get(token.source.end) != '+' }
+  }
+}
+
 pub spec fn is_plain_count(symbol: Symbol, text: [u8], start: Int) -> Bool {
   symbol.subject is :mark(:count) and text.get(start) is some('0'..='9')
 }
