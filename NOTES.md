@@ -1,15 +1,13 @@
 # Notes
 
 ## Open questions
-- **Is `Fe3+` a count or a charge?** SPEC.md gives no notation, and `Fe3+` and `NH4+` have the same shape. We refuse both, and ask for `Fe^3+`, `NH4^+` or raised and lowered digits, since a guess is the very mistake that this library is for.
-- **Should `H2+O2` be refused too?** A plus that touches two formulas is read as a sum, unless the second is a negative ion. So `Fe3+(H2O)6`, `Fe2+Fe3+2O4` and `Fe3+e-` are spoken as sums, with "iron 3", though their writers may have meant a charge. That's a hole in rule 1. Closing it would make everyone put a space before every such plus.
 - **Should oxidation states and isotopes that have lost their height be refused?** `FeIII` and `Fe[III]` are spoken with three iodines, `14C` with a coefficient and `U235` with a count. `CuI`, `VI3` and `2H` can't be told from such writing, so we read all of them as they stand.
 - **Does the brief style have to be unambiguous too?** We take it that it does. It leaves out words, but nothing that tells two formulas apart.
 - **Is an exact match enough for a name?** SPEC.md only says that it's needed. We ask for more, as README.md lists, so that `SO3` isn't called sulfite. But a salt doesn't show its ions' charges, and we don't work them out. So `K2MnO4` is called permanganate if the tutor has a rule for that and none for manganate. Nor do we know how atoms are bonded, so with the sample rules `CH3CH(OH)CH3` has hydroxide, `C6H4(NO2)2` has nitrite, and `Fe(SCN)3` has cyanide. Avoiding that would take a list of the metals, or rules that say where a name applies.
 - **Should a charge outside a salt's brackets stop its halves being named?** `HSO4^-` has no sulfate, since a salt has no charge. But only a charge straight after the salt counts, so `[HSO4]^-` has sulfate, `[SCN]^-` has cyanide, and `[FeOH]^2+` has hydroxide. The atoms match exactly and the charge is still spoken, so we left it.
 
 ## Rules that must always hold
-1. I never hear a count as a charge, or a charge as a count. If the writing could mean either, I'm told so.
+1. I never hear a count as a charge, or a charge as a count. If the writing could mean either, I'm told so. A plain number that touches a plus after it is never spoken as a count.
 2. In the detailed style, I hear every element, count, charge and bracket, once and in the order written.
 3. I hear a familiar name only for exactly the atoms, in exactly the arrangement, that my tutor gave it to.
 4. Each phrase points at exactly the characters that it came from.
@@ -18,7 +16,7 @@
 7. No equation or rule file, however broken, crashes my reading program.
 
 ## Other rules that a user would notice
-- A plus that touches the start of another formula joins the two, so `H2+O2` is a sum, and so is `Fe3+e-`. But it's refused between an uncharged formula and a negative ion, since the sum `Cl2+2Br-` has the shape of the salt `Mg2+2Cl-`. Any other plus that touches a formula is a charge.
+- A plus that touches the start of another formula joins the two, so `Zn+2HCl` and `H₂+O₂` are sums. But it's refused if it touches a count in plain digits, or if it touches an uncharged formula and leads to a negative ion, since the sum `HF+OH-` has the shape of the salt `Na+Cl-`. Any other plus that touches a formula is a charge.
 - `Ca++` and `SO4-2` are refused. A charge has one sign, after its number.
 - A Roman numeral in round brackets that touches a formula is always taken for an oxidation state. So `Pb(I)2` is refused like `Cu(I)2O`, and has to be written `PbI2`.
 - A charge is always spoken with its number, so `Na+` is "charge plus 1". A count of 1 is spoken only if it's written.

@@ -50,7 +50,9 @@ Each of `speech.phrases` has its words and their `source`, which counts UTF-8 by
 | Hydrates, states and electrons | `CuSO4·5H2O` or `CuSO4*5H2O`; `(s)`, `(l)`, `(g)`, `(aq)`; `e-` |
 | Arrows | `->` or `→`, `<-` or `←`, `<=>` or `⇌`, `⇄`, `<->` or `↔`, and `=` after a space or a state |
 
-`Fe3+` and `NH4+` are refused, since the number could be a count or a charge. Write `Fe^3+` and `NH4^+`. `Na+Cl-` is refused too, since it could be a sum or a salt. Write `Na + Cl-` or `(Na+)(Cl-)`. Bonds, isotopes such as `¹⁴C` and oxidation states such as `Fe(III)` are refused as well, but `14C` and `FeIII` are read as they stand. There's no way to write a condition over an arrow.
+`Fe3+` and `NH4+` are refused, since the number could be a count or a charge. Write `Fe^3+` and `NH4^+`. `Na+Cl-` is refused too, since it could be a sum or a salt. Write `Na + Cl-` or `(Na+)(Cl-)`. So is any plus that touches both a count in plain digits before it and a formula, coefficient or electron after it, as in `Fe3+(H2O)6` and `H2+O2`. Write `(Fe^3+)(H2O)6` and `H2 + O2`. But `Ag+(NH3)2` has no such count, and is read as a sum.
+
+Bonds, isotopes such as `¹⁴C` and oxidation states such as `Fe(III)` are refused as well, but `14C` and `FeIII` are read as they stand. There's no way to write a condition over an arrow.
 
 ## Writing rules
 A rule file is UTF-8 text, with a rule on each line, and `#` begins a comment. A rule gives `brief words | detailed words`, or one wording for both. Whatever has no rule keeps its built-in English words. examples/tutor.rules is a file to start from.
@@ -75,7 +77,7 @@ A familiar name needs the rule's atoms, counts and brackets, in the rule's order
 ## How sure is it?
 **Proved, for every equation and rule file that's accepted:**
 - Reading skips nothing but blanks. Every other character belongs to one symbol, which is what its characters spell. So a count or a charge has just the digits and the sign that are written, and a sign alone is a charge of 1. src/writing.stet says what each spelling means.
-- Plain digits are read as a count only if they touch a formula, and as a coefficient only if they don't. A bare sign is read as a charge only if it touches a formula, and no other formula or `>` comes straight after it. A plus in that place is never read as a sum. A plain count never runs into a charge that's just a sign, so `Fe3+` is never guessed at.
+- Plain digits are read as a count only if they touch a formula, and as a coefficient only if they don't. A bare sign is read as a charge only if it touches a formula, and no other formula or `>` comes straight after it. A plus in that place is never read as a sum. A plain count never runs into a charge that's just a sign, so `Fe3+` is never guessed at. A plain number that touches a plus after it is never read as a count.
 - In the detailed style, each symbol is spoken once, in order, and points at its own characters. Counts and charges are spoken with their digits, and no rule can leave a count, a charge or a bracket without words.
 - The brief style speaks each symbol once and in order too, apart from those that a spoken name stands for. Those are the name's atoms, and any round brackets that hold just them and have a count. So every count and charge outside a name is spoken with its digits, and no rule can leave a charge as a bare number.
 - The text for the voice is the phrases' words in order, with only a space, or a comma and a space, between them. This and the last two hold for the whole and for any part.

@@ -67,7 +67,7 @@ pub fn parse(text: [u8]) -> Equation {
   Equation { tokens, partners }
 }
 
-// `Mg2+2Cl-` is a salt and `Cl2+2Br-` is a sum. They have the same shape, so neither is guessed at.
+// `Na+Cl-` is a salt and `HF+OH-` is a sum. They have the same shape, so neither is guessed at.
 fn check_pluses(tokens: [Token]) {
   // The plus before this formula, if it's where a charge could be.
   var doubtful: Span? = none

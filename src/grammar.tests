@@ -58,12 +58,13 @@ test "a double bond after a charged atom is refused" {
 
 test "a plus that could be the charge in a salt is refused" {
   expect verdict("Mg2+(Cl-)2") == "charge_or_sum Mg2|+|(Cl-)2"
-  expect verdict("H2+Na+Cl-") == "charge_or_sum H2+Na|+|Cl-"
+  expect verdict("H₂+Na+Cl-") == "charge_or_sum H₂+Na|+|Cl-"
   expect verdict("[Mg]2+2[Cl]-") == "charge_or_sum [Mg]2|+|2[Cl]-"
+  expect verdict("[Mg]₂+2[Cl]-") == "charge_or_sum [Mg]₂|+|2[Cl]-"
 }
 
 test "a plus that can't be the charge in a salt is a sum" {
-  text = each("Cl2 + 2Br-", "Cl2 +2Br-", "Cl2+2e-", "H2O+H+", "H2+O2+H2O + OH-", "Na+Cl2->Cl-")
+  text = each("Cl2 + 2Br-", "Cl2 +2Br-", "Cl₂+2e-", "H2O+H+", "H₂+O₂+H2O + OH-", "Na+Cl2->Cl-")
   expect verdict(text) == "accepted"
 }
 

@@ -64,6 +64,14 @@ pub fn tokenize(text: [u8]) -> List<Token> {
       not has_lone_charge(text, last.source.end)
     }
 
+    // The only plus that a count lets by is in `+>`, and reading never gets past that.
+    invariant every token in tokens {
+      plus = token.source.end
+      if is_plain_count(token.symbol, text, token.source.start) and text.get(plus) == '+' {
+        text.get(plus + 1) == '>' and plus <= at <= plus + 1
+      }
+    }
+
     touches_formula = tokens.last() is some(last)
       and last.source.end == at
       and last.symbol.role() is :element | :electron | :count | :close
@@ -87,6 +95,13 @@ fn read_symbol(text: [u8], at: Size, touches_formula: Bool) -> (Symbol, Size) {
 
   claim if succeeds and is_plain_count(result.0, text, at) { not has_lone_charge(text, result.1) }
   claim if succeeds and is_lone_charge(result.0, text, at, result.1) { has_lone_charge(text, at) }
+  claim if succeeds and is_plain_count(result.0, text, at) and text.get(result.1) == '+' {
+    text.get(result.1 + 1) == '>'
+  }
+
+  claim if succeeds {
+    text[at] != '>' and if text[at] == '+' { result.1 == at + 1 }
+  }
 
   if capitals.has(text[at]) {
     end = text.skip(at + 1, small_letters)
@@ -116,7 +131,8 @@ fn read_symbol(text: [u8], at: Size, touches_formula: Bool) -> (Symbol, Size) {
   (Symbol { subject: :mark(mark) }, end)
 }
 
-// `Fe3+` and `NH4+` have the same shape and mean different things, so neither is guessed at.
+// `Fe3+` and `NH4+` have the same shape and mean different things, so neither is guessed at. Nor
+// are `Fe3+(H2O)6` and `H2+O2`.
 fn read_plain_count(text: [u8], at: Size) -> (Symbol, Size) {
   require at < text.size
   claim if succeeds {
@@ -128,9 +144,13 @@ fn read_plain_count(text: [u8], at: Size) -> (Symbol, Size) {
   }
 
   claim if succeeds { not has_lone_charge(text, result.1) }
+  claim if succeeds and text.get(result.1) == '+' { text.get(result.1 + 1) == '>' }
 
   (symbol, end) = read_number(text, at, at, plain, :count)
   if has_lone_charge(text, end) { fail Flaw.count_or_charge.at(at, character_end(text, end)) }
+  if text.get(end) == '+' and begins_term(text, end + 1) {
+    fail Flaw.charge_or_sum.at(end, end + 1)
+  }
 
   (symbol, end)
 }
@@ -316,6 +336,7 @@ fn read_digits(text: [u8], at: Size, script: Script) -> (Text, Size) {
 fn skip_blanks(text: [u8], at: Size) -> Size {
   require at <= text.size
   claim at <= result <= text.size and is_blank(text, at, result)
+  claim if text.get(at) is some('+' | '>') { result == at }
 
   var end = at
   while read_any(text, end, blanks) is some((_, next)) { end = next }

@@ -41,7 +41,7 @@ test lexed {
   "C₁₂H22"         => "C count12 H count22"
   "Na+ + Cl−"      => "Na positive1 plus Cl negative1"
   "Na+(aq)+OH-(l)" => "Na positive1 aqueous plus O H negative1 liquid"
-  "2H2+O2->2H2O"   => "coefficient2 H count2 plus O count2 forward coefficient2 H count2 O"
+  "2H₂+O2->2H2O"   => "coefficient2 H count2 plus O count2 forward coefficient2 H count2 O"
   "Cl+e-+(H)"      => "Cl plus electron negative1 plus open_round H close_round"
   "1/2 O\u{a0}"    => "coefficient1 over2 O"
   "S·0.50O"        => "S dot coefficient0.50 O"

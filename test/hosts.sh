@@ -84,10 +84,10 @@ formula, with 1 part: $(repeat 'open ' 60000)O H$(repeat ' close' 60000)
 exit 0
 END
 
-check examples/tutor.rules "$(repeat 'Ca(OH)2+' 15000)H2O" "i$(repeat n 15000)" <<END
-equation, with 15,001 parts: $(repeat 'calcium hydroxide 2 plus ' 15000)water
-$(seq 15000 | sed 's/.*/formula, & of 15001, with 2 parts: calcium hydroxide 2/')
-formula, 15001 of 15001, with 1 part: water
+check examples/tutor.rules "$(repeat 'Ca(OH)2 +' 14000)H2O" "i$(repeat n 14000)" <<END
+equation, with 14,001 parts: $(repeat 'calcium hydroxide 2 plus ' 14000)water
+$(seq 14000 | sed 's/.*/formula, & of 14001, with 2 parts: calcium hydroxide 2/')
+formula, 14001 of 14001, with 1 part: water
 exit 0
 END
 

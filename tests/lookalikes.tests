@@ -45,7 +45,7 @@ test "each charge in a salt is heard as a charge, or else the salt is refused" {
   anion = anion_form.replace("_", each("Cl", "NO3", "Al(OH)₄"))
 
   for salt in ["{cation}{anion}", "{cation}2{anion}", "{cation}({anion})2", "({cation})({anion})"] {
-    for text in [salt, "2{salt}(s)", "{salt}·2H2O", "H2+{salt} -> H2", "H2 -> {salt} + O2"] {
+    for text in [salt, "2{salt}(s)", "{salt}·2H2O", "H₂+{salt} -> H2", "H2 -> {salt} + O2"] {
       phrases = spoken(text) else continue
       expect phrases.filter(phrase => phrase.role is :charge).map(phrase => phrase.words)
         == ["positive charge {positive}", "negative charge {negative}"]

@@ -51,6 +51,7 @@ type Ending = atom | plain_count | bare_plus | bare_minus | closed | state
 // Why a joint can't touch the formula before it, by the rules in NOTES.md and README.md.
 table flaw_if_touching(ending: Ending, joint: Joint, after: Gap) -> Flaw? {
   :plain_count | :plus                 | :space or :no_break => :count_or_charge
+  :plain_count | :plus                 | :tight              => :charge_or_sum
   :atom        | :plus                 | :space or :no_break => :stray_space
   :bare_plus   | :plus                 | _                   => :bad_charge
   :plain_count | :long_arrow           | _                   => :count_or_charge
@@ -153,9 +154,8 @@ fn written(terms: [Term]) -> Writer {
   var writer = Writer {}
   for at, term in terms {
     if at > 0 {
-      is_like_salt = writer.ending is :atom | :plain_count
-        and term.joint is :plus
-        and term.charge?.is_positive == false
+      is_like_salt =
+        writer.ending is :atom and term.joint is :plus and term.charge?.is_positive == false
       may_touch =
         flaw_if_touching(writer.ending, term.joint, term.after) is none and not is_like_salt
       before = if term.before is :tight and not may_touch { :space } else { term.before }
