@@ -105,6 +105,21 @@ test "a plus that touches no plain count can be a sum" {
   expect tutored("Ag+(NH3)2", :brief) == "silver plus ammonia 2"
 }
 
+test "an ion in brackets isn't named as if it were a salt" {
+  expect tutored("[HSO4]^-", :brief) == "open square H S O 4 close square charge minus 1"
+  expect tutored("[FeOH]^2+", :brief) == "open square iron O H close square charge plus 2"
+  expect tutored("[Fe(HSO4)]^2+", :brief)
+    == "open square iron open H S O 4 close close square charge plus 2"
+  expect tutored("[NH4Br]^+", :brief) == "open square N H 4 bromine close square charge plus 1"
+}
+
+test "all that's in a pair of brackets is named, and so is a salt in them that has no charge" {
+  expect tutored("[SO4]^2-", :brief) == "open square sulfate close square charge minus 2"
+  expect tutored("[Fe(OH)]^2+", :brief)
+    == "open square iron open hydroxide close close square charge plus 2"
+  expect tutored("Ca(HSO4)2", :brief) == "calcium open H sulfate close 2"
+}
+
 fn sources(text: Str, style: Style) -> List<Text> {
   phrases = read(compile(tutor_rules), text).all(style).phrases
   phrases.map(phrase => copy text[phrase.source.start..phrase.source.end])
