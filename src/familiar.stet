@@ -3,7 +3,7 @@
 // The same symbols in the same order aren't enough. The `SO3` in sulfur trioxide isn't sulfite, and
 // the `H2O` in `CH2O` isn't water. Where there's doubt, the atoms are spoken and the name isn't.
 
-import ./grammar { Equation }
+import ./grammar { Equation, leads_to_charge }
 import ./notation { Mark, Symbol, Token }
 import ./wording { Wording }
 
@@ -41,7 +41,7 @@ pub spec fn is_well_placed(group: Group, tokens: [Token], first: Int, end: Int) 
   match (before is some(:element | :count | :close), after is some(:element | :open)) {
     (true, true) => false
     (false, true) => sign is some(:mark(:positive))
-    (true, false) => sign is some(:mark(:negative)) and after is not some(:charge)
+    (true, false) => sign is some(:mark(:negative)) and not leads_to_charge(tokens, end)
     (false, false) => sign is none or after is some(:charge) or before is some(:open)
   }
 }

@@ -32,6 +32,14 @@ spec fn counts_follow_units(tokens: [Token]) -> Bool {
   }
 }
 
+// Whether there's a charge at `at`, or after nothing but closing brackets from there.
+pub spec fn leads_to_charge(tokens: [Token], at: Int) -> Bool {
+  decreases tokens.size - at
+
+  role = tokens.get(at)?.symbol.role() else return false
+  role is :charge or (role is :close and leads_to_charge(tokens, at + 1))
+}
+
 pub fn parse(text: [u8]) -> Equation {
   claim if succeeds { result.tokens == lexer.tokenize(text) }
 

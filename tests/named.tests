@@ -78,11 +78,11 @@ fn ions_for(units: [Text], sign: Str) -> List<Name> {
 // A name that the units from `first` up to `end` could have.
 type Fit { first: Size, end: Size, name: Name }
 
-fn all_fits(units: [Text], charge: Str, place: Place) -> List<Fit> {
+fn all_fits(units: [Text], charge: Str, place: Place, is_charged: Bool) -> List<Fit> {
   var fits = Name.all
     .filter(name => name.is_whole(units, charge, place))
     .map(name => Fit { first: 0, end: units.size, name })
-  if not charge.is_empty() { return fits }
+  if is_charged { return fits }
 
   // Try each way to cut it into the halves of a salt.
   for cut in 1..units.size {
@@ -95,10 +95,12 @@ fn all_fits(units: [Text], charge: Str, place: Place) -> List<Fit> {
   fits
 }
 
-// Returns the formula with each name in place of its atoms, between angle brackets.
-fn modeled(formula: Str, place: Place) -> Text {
+// Returns the formula with each name in place of its atoms, between angle brackets. `ends_ion` says
+// that only closing brackets stand between it and a charge.
+fn modeled(formula: Str, place: Place, ends_ion: Bool = false) -> Text {
   (units, charge) = taken_apart(formula)
-  fits = all_fits(units, charge, place)
+  is_charged = ends_ion or not charge.is_empty()
+  fits = all_fits(units, charge, place, is_charged)
 
   var marked = "", at: Size = 0
   while at < units.size {
@@ -107,7 +109,8 @@ fn modeled(formula: Str, place: Place) -> Text {
       marked.add("<{longest.name.word()}>")
       at = longest.end
     } else {
-      marked.add(modeled_unit(units[at], if units.size > 1 { :beside } else { :alone(charge) }))
+      inner_place: Place = if units.size > 1 { :beside } else { :alone(charge) }
+      marked.add(modeled_unit(units[at], inner_place, is_charged and at == units.size - 1))
       at += 1
     }
   }
@@ -115,12 +118,13 @@ fn modeled(formula: Str, place: Place) -> Text {
   marked + charge
 }
 
-fn modeled_unit(unit: Str, place: Place) -> Text {
+fn modeled_unit(unit: Str, place: Place, ends_ion: Bool) -> Text {
   close = unit.bytes.find_last_where(letter => letter is ')' | ']') else return unit
 
   // After a count, as in `(OH)2^-`, a charge isn't that of the group.
   has_count = close < unit.size - 1
-  inner = modeled(unit[1..close], if has_count and place is :alone(_) { :alone("") } else { place })
+  inner_place: Place = if has_count and place is :alone(_) { :alone("") } else { place }
+  inner = modeled(unit[1..close], inner_place, ends_ion and not has_count)
   "{unit[..1]}{inner}{unit[close..]}"
 }
 
@@ -181,6 +185,11 @@ test "names are used as the model says, in brackets of every kind" {
     "[(_)]^-",
     "K[(_)2]",
     "[K(_)2]^-",
+    "[K(_)]^+",
+    "[(_)K]^+",
+    "[NH([(_)])]^-",
+    "[([_]2)]^-",
+    "K([_]^-)2",
   )
   for run in runs(["K", "N", "H", "O", "O2", "(OH)2", "[NO]"], 3) {
     for charge in ["", "^+", "^-", "^2-"] { check(setting.replace("_", run + charge)) }
