@@ -4,7 +4,6 @@
 - **Should oxidation states and isotopes that have lost their height be refused?** `FeIII` and `Fe[III]` are spoken with three iodines, `14C` with a coefficient and `U235` with a count. `CuI`, `VI3` and `2H` can't be told from such writing, so we read all of them as they stand.
 - **Does the brief style have to be unambiguous too?** We take it that it does. It leaves out words, but nothing that tells two formulas apart.
 - **Is an exact match enough for a name?** SPEC.md only says that it's needed. We ask for more, as README.md lists, so that `SO3` isn't called sulfite. But a salt doesn't show its ions' charges, and we don't work them out. So `K2MnO4` is called permanganate if the tutor has a rule for that and none for manganate. Nor do we know how atoms are bonded, so with the sample rules `CH3CH(OH)CH3` has hydroxide, `C6H4(NO2)2` has nitrite, and `Fe(SCN)3` has cyanide. Avoiding that would take a list of the metals, or rules that say where a name applies.
-- **Should a charge outside a salt's brackets stop its halves being named?** `HSO4^-` has no sulfate, since a salt has no charge. But only a charge straight after the salt counts, so `[HSO4]^-` has sulfate, `[SCN]^-` has cyanide, and `[FeOH]^2+` has hydroxide. The atoms match exactly and the charge is still spoken, so we left it.
 
 ## Rules that must always hold
 1. I never hear a count as a charge, or a charge as a count. If the writing could mean either, I'm told so. A plain number that touches a plus after it is never spoken as a count.
@@ -26,6 +25,7 @@
 - Numbers are given as digits, for the voice to say in its own language. Parts' labels and error messages are always in English, and so are the number words that a rule can't use.
 - The longest name that fits is used, and there are no names inside it. If two of the same length fit, neither is used.
 - An ion of one element needs its charge to be named, even if its rule writes that element several times, as in `NNN^-`.
+- A count between a salt and a charge leaves the salt's halves their names, so `[Fe(HSO4)2]^+` has sulfate.
 - The brief style leaves out round brackets that hold just a name and have a count.
 - A line of a rule file ends at any of Unicode's line breaks, including a carriage return alone.
 - A symbol or a group can have only one rule, and a rule for one spelling of an arrow covers all of them.

@@ -72,7 +72,7 @@ Rules that give two things the same words don't compile. If `C` is "C" and `O` i
 A familiar name needs the rule's atoms, counts and brackets, in the rule's order, and:
 - A `group` is named when it's a whole formula or all that's in a pair of brackets, and has no charge.
 - An `ion` is named in those places when it has the rule's charge, so `SO3` and `NO2^+` aren't sulfite and nitrite.
-- An ion of several elements is also named without its charge, in brackets that stand beside something else, as in `Al2(SO4)3`, or as half of a salt. A salt is a positive half and then a negative one, each of which is one such ion, one element or one bracketed group. No charge may come straight after it. So `NaOH` has hydroxide, but `CH3OH` doesn't, and `HSO4^-` has no sulfate.
+- An ion of several elements is also named without its charge, in brackets that stand beside something else, as in `Al2(SO4)3`, or as half of a salt. A salt is a positive half and then a negative one, each of which is one such ion, one element or one bracketed group. No charge may come straight after it, or with only closing brackets between. So `NaOH` has hydroxide, but `CH3OH` doesn't, and `HSO4^-` and `[Fe(HSO4)]^2+` have no sulfate.
 
 ## How sure is it?
 **Proved, for every equation and rule file that's accepted:**
@@ -81,7 +81,7 @@ A familiar name needs the rule's atoms, counts and brackets, in the rule's order
 - In the detailed style, each symbol is spoken once, in order, and points at its own characters. Counts and charges are spoken with their digits, and no rule can leave a count, a charge or a bracket without words.
 - The brief style speaks each symbol once and in order too, apart from those that a spoken name stands for. Those are the name's atoms, and any round brackets that hold just them and have a count. So every count and charge outside a name is spoken with its digits, and no rule can leave a charge as a bare number.
 - The text for the voice is the phrases' words in order, with only a space, or a comma and a space, between them. This and the last two hold for the whole and for any part.
-- A name is only ever given for the exact atoms, counts and brackets of its rule, with no further count or other charge straight after them, and it points at what it stands for. It's never cut from the middle of a formula. Only a positive ion is cut from the start, and only a negative one from the end, with no charge straight after it. Here what's in a pair of brackets counts as a formula of its own. An ion's name is never given to a whole formula that has neither a charge nor brackets around it.
+- A name is only ever given for the exact atoms, counts and brackets of its rule, with no further count or other charge straight after them, and it points at what it stands for. It's never cut from the middle of a formula. Only a positive ion is cut from the start, and only a negative one from the end. That negative one has no charge after it, even past closing brackets. Here what's in a pair of brackets counts as a formula of its own. An ion's name is never given to a whole formula that has neither a charge nor brackets around it.
 - Compiling searches a list of phrases for two strings of them that have the same words. That search misses no such pair, however long.
 - Every part can be reached. Moving in or along can be undone, and moving out ends at the whole.
 
@@ -92,7 +92,7 @@ A familiar name needs the rule's atoms, counts and brackets, in the rule's order
 - The table of spellings for brackets, states, dots, arrows, the plus and the electron, and the built-in words. The proofs take those as they are.
 - Reading the rule file, and looking up a symbol's words in it. The proofs only know that words aren't empty, so it's only tested that they can be heard and don't sound like a number.
 - That the detailed style says where a name starts and where it ends.
-- That a name is used wherever it should be, and the other conditions on names, such as what the other half of a salt may be and when an ion is named in brackets. Those are compared with a separate model, on over 30,000 formulas.
+- That a name is used wherever it should be, and the other conditions on names, such as what the other half of a salt may be, that a charge after a salt stops its positive half being named, and when an ion is named in brackets. Those are compared with a separate model, on over 30,000 formulas.
 - That different equations get different words. The search above is proved, but not that it's given every phrase, that rules are refused when it finds a pair, or that the phrases settle the equation. The tests try every small equation from sets of symbols that cover every kind, each pair of kinds of rule with the same words, and generated rule files. The search compares spellings, so it can't know that "sea" sounds like "C".
 - Where parts begin and end, their labels, and the C reader.
 

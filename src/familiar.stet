@@ -148,9 +148,9 @@ fn Group.can_be_half(self, sign: Mark) -> Bool {
   @charge is some(charge) and charge.is_mark(sign) and @has_several_elements()
 }
 
-// A salt as a whole has no charge.
+// A salt as a whole has no charge, even outside its brackets, as in `[HSO4]^-`.
 fn ends_salt(equation: Equation, end: Size) -> Bool {
-  equation.unit_end(end) is none and equation.charge_at(end) is none
+  equation.unit_end(end) is none and not equation.has_charge_ahead(end)
 }
 
 fn is_anion_at(equation: Equation, groups: [Group], first: Size) -> Bool {

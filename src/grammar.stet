@@ -16,10 +16,15 @@ pub type Equation {
   pub readonly tokens: List<Token>,
   // For a bracket, the position of its other half. For any other token, its own position.
   pub readonly partners: List<Size>,
+  // Whether each token is a charge, or in a run of closing brackets that ends at one. Nested salts
+  // share such a run, so searching it for each would take time by the square of their depth.
+  charges_ahead: List<Bool>,
 }
   claim @partners.size == @tokens.size and @tokens.size > 0
   claim every token in @tokens { token.symbol.role() is not :name }
   claim counts_follow_units(@tokens)
+  claim @charges_ahead.size == @tokens.size
+    and every at, is_ahead in @charges_ahead { is_ahead == leads_to_charge(@tokens, at) }
   claim every at, partner in @partners {
     partner < @tokens.size and (at <= partner or @tokens[at].symbol.role() is :close)
   }
@@ -72,7 +77,22 @@ pub fn parse(text: [u8]) -> Equation {
   if unclosed.last() is some(open) { fail Flaw.unclosed_bracket.of(tokens[open].source) }
   if not may_follow(last.symbol.role(), :plus) { fail Flaw.unfinished.of(last.source) }
   check_pluses(tokens)
-  Equation { tokens, partners }
+  Equation { tokens, partners, charges_ahead: find_charges_ahead(tokens) }
+}
+
+fn find_charges_ahead(tokens: [Token]) -> List<Bool> {
+  claim result.size == tokens.size
+  claim every at, is_ahead in result { is_ahead == leads_to_charge(tokens, at) }
+
+  var found = List.filled(tokens.size, false)
+  for at, token in reverse tokens {
+    invariant every later in at..tokens.size { found[later] == leads_to_charge(tokens, later) }
+
+    role = token.symbol.role()
+    found[at] = role is :charge or (role is :close and found.get(at + 1) == true)
+  }
+
+  found
 }
 
 // `Na+Cl-` is a salt and `HF+OH-` is a sum. They have the same shape, so neither is guessed at.
@@ -170,3 +190,5 @@ pub fn Equation.unit_start(self, end: Size) -> Size? {
 pub fn Equation.charge_at(self, at: Size) -> Symbol? {
   if @role_at(at) == :charge { @tokens[at].symbol } else { none }
 }
+
+pub fn Equation.has_charge_ahead(self, at: Size) -> Bool { @charges_ahead.get(at) == true }
