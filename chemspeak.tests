@@ -120,6 +120,20 @@ test "all that's in a pair of brackets is named, and so is a salt in them that h
   expect tutored("Ca(HSO4)2", :brief) == "calcium open H sulfate close 2"
 }
 
+test "an oxidation state is refused in any brackets, or in none" {
+  expect refusal(each("FeIII", "FeIII2O3", "MnVII")) == "oxidation_state at 2 to 5"
+  expect refusal(each("CrVI", "CsVI3")) == "oxidation_state at 2 to 4"
+  expect refusal("VIII") == "oxidation_state at 1 to 4"
+  expect refusal(each("Fe[III]", "Fe\{III}")) == "oxidation_state at 2 to 7"
+}
+
+test "iodine and vanadium are read where they spell no numeral after an element" {
+  expect tutored("CuI", :brief) == "copper iodine"
+  expect tutored("VI3", :brief) == "vanadium iodine 3"
+  expect tutored("BiVO4", :brief) == "bismuth vanadium O 4"
+  expect tutored("Cs(VI3)", :brief) == "caesium open vanadium iodine 3 close"
+}
+
 fn sources(text: Str, style: Style) -> List<Text> {
   phrases = read(compile(tutor_rules), text).all(style).phrases
   phrases.map(phrase => copy text[phrase.source.start..phrase.source.end])
