@@ -3,6 +3,7 @@
 
 import ../chemspeak { compile, read, whole }
 import ../src/flaws { EquationError }
+import ../src/notation { Span }
 import ../src/speech { Phrase }
 
 const rules = compile("")
@@ -58,12 +59,55 @@ expect spoken("(Mg^2+)(Cl-)2") is not none
 // Oxidation states go up to 9.
 const numerals: List<Text> = ["I", "II", "III", "IV", "V", "VI", "VII", "VIII", "IX"]
 
-test "an oxidation state is never heard as atoms, wherever it stands" {
-  atom = "{each("Cu", "Cu2", "Cu₂")}({each(numerals)}){each("", "2", "₂")}"
+fn expect_oxidation_state(atom: Str) {
   for setting in ["_", "_O", "_(SO4)3", "_^2+", "K4[_(CN)6]", "[_]^2+", "2_(aq) + O2", "H -> _"] {
     expect read(rules, setting.replace("_", atom)) fails EquationError {
       flaw: :oxidation_state,
       ..,
+    }
+  }
+}
+
+test "an oxidation state is never heard as atoms, wherever it stands" {
+  state = each("(_)", "[_]", "\{_}").replace("_", each(numerals))
+  expect_oxidation_state("{each("Cu", "Cu2", "Cu₂")}{state}{each("", "2", "₂")}")
+}
+
+// A lone I or V is an element, and X is none.
+const bare_numerals = numerals.filter(numeral => numeral is not "I" | "V" | "IX")
+
+test "nor is one that has no brackets" {
+  expect_oxidation_state("{each("Cu", "U", "V", "I")}{each(bare_numerals)}{each("", "2", "₂")}")
+}
+
+// Tries every run of symbols but those that begin the formula, earliest and then longest first.
+fn find_numeral(symbols: [Text]) -> Span? {
+  for first in 1..symbols.size {
+    for last in reverse first..symbols.size {
+      if bare_numerals.has(symbols[first..last + 1].join("")) {
+        return Span {
+          start: symbols[..first].join("").size,
+          end: symbols[..last + 1].join("").size,
+        }
+      }
+    }
+  }
+
+  none
+}
+
+test "a run of elements is refused just where whole symbols spell a numeral" {
+  symbols: List<Text> = ["Fe", "I", "V", "In"]
+  var formulas: List<List<Text>> = [[]]
+  for _ in 0..6 {
+    formulas = formulas.flat_map(formula => symbols.map(symbol => formula + [symbol]))
+    for formula in formulas {
+      _ = read(rules, formula.join("")) catch e {
+        expect e.flaw == :oxidation_state and e.source == find_numeral(formula)
+        continue
+      }
+
+      expect find_numeral(formula) is none
     }
   }
 }
