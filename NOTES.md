@@ -1,7 +1,6 @@
 # Notes
 
 ## Open questions
-- **Should oxidation states and isotopes that have lost their height be refused?** `FeIII` and `Fe[III]` are spoken with three iodines, `14C` with a coefficient and `U235` with a count. `CuI`, `VI3` and `2H` can't be told from such writing, so we read all of them as they stand.
 - **Does the brief style have to be unambiguous too?** We take it that it does. It leaves out words, but nothing that tells two formulas apart.
 - **Is an exact match enough for a name?** SPEC.md only says that it's needed. We ask for more, as README.md lists, so that `SO3` isn't called sulfite. But a salt doesn't show its ions' charges, and we don't work them out. So `K2MnO4` is called permanganate if the tutor has a rule for that and none for manganate. Nor do we know how atoms are bonded, so with the sample rules `CH3CH(OH)CH3` has hydroxide, `C6H4(NO2)2` has nitrite, and `Fe(SCN)3` has cyanide. Avoiding that would take a list of the metals, or rules that say where a name applies.
 
@@ -17,7 +16,9 @@
 ## Other rules that a user would notice
 - A plus that touches the start of another formula joins the two, so `Zn+2HCl` and `H₂+O₂` are sums. But it's refused if it touches a count in plain digits, or if it touches an uncharged formula and leads to a negative ion, since the sum `HF+OH-` has the shape of the salt `Na+Cl-`. Any other plus that touches a formula is a charge.
 - `Ca++` and `SO4-2` are refused. A charge has one sign, after its number.
-- A Roman numeral in round brackets that touches a formula is always taken for an oxidation state. So `Pb(I)2` is refused like `Cu(I)2O`, and has to be written `PbI2`.
+- A Roman numeral from I to IX, in brackets of any shape that touch a formula, is always taken for an oxidation state. So `Pb(I)2` is refused like `Cu(I)2O`, and has to be written `PbI2`.
+- A numeral without brackets is made of whole symbols, so `FeIIn` is read. The symbol before it may itself be I or V, so `III` and `Fe2III` are refused at their last two letters. `Fe2II` is read, since its numeral follows a count.
+- A formula that's refused in an equation is refused in a rule too, so a `group` can't be `CsVI3`.
 - A charge is always spoken with its number, so `Na+` is "charge plus 1". A count of 1 is spoken only if it's written.
 - A written charge is spoken after a familiar name too, even in the brief style.
 - A number can't be zero or have a leading zero, apart from a coefficient such as `0.5`. That catches `C02`.

@@ -52,7 +52,7 @@ Each of `speech.phrases` has its words and their `source`, which counts UTF-8 by
 
 `Fe3+` and `NH4+` are refused, since the number could be a count or a charge. Write `Fe^3+` and `NH4^+`. `Na+Cl-` is refused too, since it could be a sum or a salt. Write `Na + Cl-` or `(Na+)(Cl-)`. So is any plus that touches both a count in plain digits before it and a formula, coefficient or electron after it, as in `Fe3+(H2O)6` and `H2+O2`. Write `(Fe^3+)(H2O)6` and `H2 + O2`. But `Ag+(NH3)2` has no such count, and is read as a sum.
 
-Bonds, isotopes such as `¹⁴C` and oxidation states such as `Fe(III)` are refused as well, but `14C` and `FeIII` are read as they stand. There's no way to write a condition over an arrow.
+Bonds, isotopes such as `¹⁴C` and oxidation states such as `Fe(III)`, `Fe[III]` and `Fe{III}` are refused as well, but `14C` and `U235` are read as they stand. Without brackets, an oxidation state is any II, III, IV, VI, VII or VIII straight after an element's symbol, as in `FeIII`. So `CuI` is read with iodine, and `CsVI3` has to be written `Cs(VI3)`. There's no way to write a condition over an arrow.
 
 ## Writing rules
 A rule file is UTF-8 text, with a rule on each line, and `#` begins a comment. A rule gives `brief words | detailed words`, or one wording for both. Whatever has no rule keeps its built-in English words. examples/tutor.rules is a file to start from.

@@ -3,7 +3,7 @@
 // It works on bytes, so that text which isn't UTF-8 is refused like any other unknown character.
 
 import ./flaws { Flaw }
-import ./notation { Mark, Span, Symbol, Token, lie_in_order, spellings }
+import ./notation { Mark, Role, Span, Symbol, Token, lie_in_order, spellings }
 import ./writing {
   Height, are_digits, at_height, glyph, has_digit, is_blank, is_lone_charge, is_lone_sign,
   is_number, is_plain_count, is_sign, is_signed, is_spelled, keep_counts_from_pluses, leads_on,
@@ -72,9 +72,14 @@ pub fn tokenize(text: [u8]) -> List<Token> {
       }
     }
 
-    touches_formula = tokens.last() is some(last)
-      and last.source.end == at
-      and last.symbol.role() is :element | :electron | :count | :close
+    touched: Role? = if tokens.last() is some(last) and last.source.end == at {
+      last.symbol.role()
+    } else {
+      none
+    }
+
+    if touched == :element { refuse_bare_numeral(text, at) }
+    touches_formula = touched is some(:element | :electron | :count | :close)
     (symbol, end) = read_symbol(text, at, touches_formula)
     tokens.push(Token { symbol, source: Span { start: at, end } })
     at = skip_blanks(text, end)
@@ -262,16 +267,32 @@ fn is_bare_charge(text: [u8], at: Size) -> Bool {
   text.get(end) != '>' and not begins_term(text, end)
 }
 
-const oxidation_states: List<Text> = [
-  "(I)", "(II)", "(III)", "(IV)", "(V)", "(VI)", "(VII)", "(VIII)", "(IX)",
-]
+// A numeral comes before any other that it begins with.
+const bare_numerals: List<Text> = ["III", "II", "IV", "VIII", "VII", "VI"]
+
+// The others need brackets to be taken for numerals, or `CuI` couldn't be read.
+const numerals: List<Text> = bare_numerals + ["I", "V", "IX"]
+
+const bracketed_numerals: List<Text> =
+  numerals.flat_map(numeral => ["({numeral})", "[{numeral}]", "\{{numeral}}"])
+
+// Refuses the numeral in `FeIII`. It has to be whole symbols, so `FeIIn` has none.
+fn refuse_bare_numeral(text: [u8], at: Size) {
+  require at <= text.size
+
+  for numeral in bare_numerals {
+    if end_of(text, at, numeral) is some(end) and text.get(end) is not some('a'..='z') {
+      fail Flaw.oxidation_state.at(at, end)
+    }
+  }
+}
 
 // Refuses what chemists write straight after an atom, but that would be misread here. `Fe(III)`
 // would have three iodines, and the dash in `CH3-CH3` is no charge.
 fn refuse_other_notations(text: [u8], at: Size) {
   require at < text.size
 
-  if read_any(text, at, oxidation_states) is some((_, end)) {
+  if read_any(text, at, bracketed_numerals) is some((_, end)) {
     fail Flaw.oxidation_state.at(at, end)
   }
 
