@@ -1,5 +1,6 @@
 import ./src/built_in
 import ./src/notation { Span }
+import ./src/speech { Phrase }
 
 fn Reading.all(self, style: Style) -> Speech {
   @speak(whole, style) else panic("every reading has a whole")
@@ -74,6 +75,7 @@ test tutored {
   "Ca[OH]2", :brief      => "calcium open square hydroxide close square 2"
   "Ca(OH^-)2", :brief    => "calcium open hydroxide charge minus 1 close 2"
   "(NH4NO3)2", :brief    => "open ammonium nitrate close 2"
+  "NH4NO3", :detailed    => "start ammonium, nitrogen, hydrogen count 4, end ammonium, start nitrate, nitrogen, oxygen count 3, end nitrate"
   "HCO3^-", :detailed    => "start hydrogen carbonate, hydrogen, carbon, oxygen count 3, end hydrogen carbonate, negative charge 1"
   "Ca(OH)2", :detailed   => "calcium, open parenthesis, start hydroxide, oxygen, hydrogen, end hydroxide, close parenthesis count 2"
 }
@@ -142,6 +144,41 @@ fn sources(text: Str, style: Style) -> List<Text> {
 test "a name points at all the characters that it stands for" {
   expect sources("(NH₄)₂SO₄", :brief) == ["(NH₄)", "₂", "SO₄"]
   expect sources("K₂SO₄", :detailed) == ["K", "₂", "SO₄", "S", "O", "₄", "SO₄"]
+}
+
+// Writes detailed phrases back as their characters, with angle brackets for a name's start and end.
+fn marked(phrases: [Phrase], text: Str) -> Text {
+  var written = ""
+  for phrase in phrases {
+    written.add(match phrase.words.cut(' ') {
+      ("start", some(name)) => "<{name} "
+      ("end", some(name)) => " {name}>"
+      else => copy text[phrase.source.start..phrase.source.end]
+    })
+  }
+
+  written
+}
+
+test "each of many names starts and ends around its own symbols, in the whole and in every part" {
+  (term, expected) = each(
+    ("NH4NO3", "<ammonium NH4 ammonium><nitrate NO3 nitrate>"),
+    ("(NH4)2SO4(s)", "(<ammonium NH4 ammonium>)2<sulfate SO4 sulfate>(s)"),
+    ("CuSO4·5H2O", "Cu<sulfate SO4 sulfate>·5<water H2O water>"),
+    ("2[Al(OH)(H2O)5]^2+", "2[Al(<hydroxide OH hydroxide>)(<water H2O water>)5]^2+"),
+  )
+
+  setting = "_{" + _ -> _".repeat(each(0, 1, 10))}"
+  text = setting.replace("_", term)
+  reading = read(compile(tutor_rules), text)
+  phrases = reading.all(:detailed).phrases
+  expect marked(phrases, text) == setting.replace(" ", "").replace("_", expected)
+
+  for part in 0..reading.tree.nodes.size {
+    Span { start, end } = reading.describe(part)?.source else panic("no such part")
+    expect reading.speak(part, :detailed)?.phrases
+      == phrases.filter(phrase => start <= phrase.source.start and phrase.source.end <= end)
+  }
 }
 
 // Lists each part's label, characters and brief words, as found by moving inward and along.
