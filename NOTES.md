@@ -6,7 +6,7 @@
 
 ## Rules that must always hold
 1. I never hear a count as a charge, or a charge as a count. If the writing could mean either, I'm told so. A plain number that touches a plus after it is never spoken as a count.
-2. In the detailed style, I hear every element, count, charge and bracket, once and in the order written.
+2. In the detailed style, I hear every element, count, charge and bracket, once and in the order written. Each name that starts also ends, with just its own symbols between, in the whole and in every part.
 3. I hear a familiar name only for exactly the atoms, in exactly the arrangement, that my tutor gave it to.
 4. Each phrase points at exactly the characters that it came from.
 5. Two different equations never get the same words, in either style, whatever rules my tutor writes.

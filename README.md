@@ -78,7 +78,7 @@ A familiar name needs the rule's atoms, counts and brackets, in the rule's order
 **Proved, for every equation and rule file that's accepted:**
 - Reading skips nothing but blanks. Every other character belongs to one symbol, which is what its characters spell. So a count or a charge has just the digits and the sign that are written, and a sign alone is a charge of 1. src/writing.stet says what each spelling means.
 - Plain digits are read as a count only if they touch a formula, and as a coefficient only if they don't. A bare sign is read as a charge only if it touches a formula, and no other formula or `>` comes straight after it. A plus in that place is never read as a sum. A plain count never runs into a charge that's just a sign, so `Fe3+` is never guessed at. A plain number that touches a plus after it is never read as a count.
-- In the detailed style, each symbol is spoken once, in order, and points at its own characters. Counts and charges are spoken with their digits, and no rule can leave a count, a charge or a bracket without words.
+- In the detailed style, each symbol is spoken once, in order, and points at its own characters. Counts and charges are spoken with their digits, and no rule can leave a count, a charge or a bracket without words. Each name that starts also ends, with just its own symbols between. That's so of every name that a part holds, unless the part is itself inside a name, and then it has none.
 - The brief style speaks each symbol once and in order too, apart from those that a spoken name stands for. Those are the name's atoms, and any round brackets that hold just them and have a count. So every count and charge outside a name is spoken with its digits, and no rule can leave a charge as a bare number.
 - The text for the voice is the phrases' words in order, with only a space, or a comma and a space, between them. This and the last two hold for the whole and for any part.
 - A name is only ever given for the exact atoms, counts and brackets of its rule, with no further count or other charge straight after them, and it points at what it stands for. It's never cut from the middle of a formula. Only a positive ion is cut from the start, and only a negative one from the end. That negative one has no charge after it, even past closing brackets. Here what's in a pair of brackets counts as a formula of its own. An ion's name is never given to a whole formula that has neither a charge nor brackets around it.
@@ -91,9 +91,8 @@ A familiar name needs the rule's atoms, counts and brackets, in the rule's order
 - Which equations are accepted, and which message a refused one gets. The tests try each kind of ending and beginning that a formula can have, around a plus, a dot and each typed arrow, with and without spaces. They also try salts, bonds and oxidation states that could be misread.
 - The table of spellings for brackets, states, dots, arrows, the plus and the electron, and the built-in words. The proofs take those as they are.
 - Reading the rule file, and looking up a symbol's words in it. The proofs only know that words aren't empty, so it's only tested that they can be heard and don't sound like a number.
-- That the detailed style says where a name starts and where it ends.
 - That a name is used wherever it should be, and the other conditions on names, such as what the other half of a salt may be, that a charge after a salt stops its positive half being named, and when an ion is named in brackets. Those are compared with a separate model, on over 30,000 formulas.
 - That different equations get different words. The search above is proved, but not that it's given every phrase, that rules are refused when it finds a pair, or that the phrases settle the equation. The tests try every small equation from sets of symbols that cover every kind, each pair of kinds of rule with the same words, and generated rule files. The search compares spellings, so it can't know that "sea" sounds like "C".
-- Where parts begin and end, their labels, and the C reader.
+- Where parts begin and end, which of them are inside a name, their labels, and the C reader.
 
 With the sample rules, an equation of 120,000 characters is read in about 0.2 s. That grows with the number of rules for ions and groups, to about 10 s with 10,000. Compiling takes a few milliseconds for the sample, 0.04 s for 1,000 rules and 3 s for 10,000.

@@ -16,7 +16,7 @@ import ./src/notation { Span, lie_in_order }
 import ./src/outline { PartKind }
 import ./src/rules { Rules }
 import ./src/speech {
-  Script, Speech, keeps_numbers, names_only, run_together, says_all, says_briefly,
+  Script, Speech, encloses_names, keeps_numbers, names_only, run_together, says_all, says_briefly,
 }
 import ./src/tree { Move, Tree }
 import ./src/wording { Style }
@@ -96,6 +96,18 @@ export fn Reading.speak(self, part: Int, style: Style) -> Speech? {
   claim if result is some(said) and style is :detailed {
     section = @tree.nodes[part].section
     says_all(said.phrases, @script.cues[section.first..section.end])
+  }
+
+  // Each name in the part starts and ends, with just its own symbols between. A part that's inside
+  // a name has no names.
+  claim if result is some(said) and style is :detailed {
+    node = @tree.nodes[part]
+    (first, end) = (node.section.first, node.section.end)
+    if node.is_inside_name {
+      every phrase in said.phrases { phrase.role is not :name }
+    } else {
+      encloses_names(said.phrases, @script.names, @script.cues[..end], first, end)
+    }
   }
 
   // The brief style leaves out only what a name stands for, so it never drops a count or a charge.

@@ -108,6 +108,39 @@ spec fn in_detail(cues: [Cue]) -> [Phrase] {
   })
 }
 
+// Whether the phrases for the cues from `first` up to `end` start and end each name that's wholly
+// among them, with just its own symbols between, and have no other start or end.
+pub spec fn encloses_names(
+  phrases: [Phrase],
+  names: [Name],
+  cues: [Cue],
+  first: Int,
+  end: Int,
+) -> Bool {
+  encloses_all(phrases, names.filter(name => name.is_within(first, end)), cues, first, end)
+}
+
+spec fn Name.is_within(self, first: Int, end: Int) -> Bool { first <= @first and @end <= end }
+
+// Each name adds two phrases, which says where the next one starts.
+spec fn encloses_all(phrases: [Phrase], names: [Name], cues: [Cue], first: Int, end: Int) -> Bool {
+  phrases.size == end - first + 2 * names.size and every index, name in names {
+    name.is_enclosed_at(phrases, name.first - first + 2 * index, cues)
+  }
+}
+
+spec fn Name.is_enclosed_at(self, phrases: [Phrase], opening: Int, cues: [Cue]) -> Bool {
+  closing = opening + 1 + @end - @first
+  @first < @end <= cues.size
+    and 0 <= opening
+    and closing < phrases.size
+    and phrases[opening].role is :name
+    and phrases[opening].words == @naming.opening
+    and phrases[opening + 1..closing] == in_detail(cues[@first..@end])
+    and phrases[closing].role is :name
+    and phrases[closing].words == @naming.closing
+}
+
 // Whether a phrase is this name, and points at its atoms. A brief one may include their brackets.
 pub spec fn Phrase.is_name_of(self, name: Name, cues: [Cue], style: Style) -> Bool {
   match style {
@@ -200,6 +233,14 @@ pub spec fn run_together(phrases: [Phrase], style: Style) -> [u8] {
 pub fn Script.speak(self, first: Size, end: Size, style: Style, uses_names: Bool) -> Speech {
   require first <= end <= @cues.size
   claim if style is :detailed { says_all(result.phrases, @cues[first..end]) }
+  claim if style is :detailed and uses_names {
+    encloses_names(result.phrases, @names, @cues[..end], first, end)
+  }
+
+  claim if not uses_names {
+    every phrase in result.phrases { phrase.role is not :name }
+  }
+
   claim names_only(result.phrases, @names, @cues, style)
   claim result.words == run_together(result.phrases, style)
   claim if style is :brief {
@@ -235,9 +276,12 @@ pub fn Script.source(self, first: Size, end: Size) -> Span {
 fn Script.names_within(self, first: Size, end: Size) -> [Name] {
   claim are_apart(result, first, end)
   claim every name in result { @names.has(name) }
+  claim result == @names.filter(name => name.is_within(first, end))
 
   later = @names[@names.partition_point(name => name.first < first)..]
-  later[..later.partition_point(name => name.end <= end)]
+  size = later.partition_point(name => name.end <= end)
+  proof are_just_those_within(@names, @names.size - later.size, size, first, end)
+  later[..size]
 }
 
 fn detailed_phrases(cues: [Cue], first: Size, names: [Name]) -> List<Phrase> {
@@ -245,10 +289,12 @@ fn detailed_phrases(cues: [Cue], first: Size, names: [Name]) -> List<Phrase> {
   proved require every cue in cues { cue.token.symbol.role() is not :name }
   claim says_all(result, cues[first..])
   claim names_only(result, names, cues, :detailed)
+  claim encloses_all(result, names, cues, first, cues.size)
 
   var phrases = List<Phrase>(), at = first
-  for name in names {
+  for index, name in names {
     invariant first <= at <= cues.size and says_all(phrases, cues[first..at])
+    invariant encloses_all(phrases, names[..index], cues, first, at)
 
     atoms = cues[name.first..name.end]
     add_cues(edit phrases, cues[at..name.first], :detailed)

@@ -1,4 +1,4 @@
-// Lemmas for the claims about the brief style.
+// Lemmas for the claims about the brief style, and about which names a part has.
 
 part of speech
 
@@ -58,4 +58,22 @@ proof fn loses_no_number(phrases: [Phrase], names: [Name], cues: [Cue], first: I
       loses_no_number(earlier, names, cues, first, start)
     }
   }
+}
+
+proof fn are_just_those_within(names: [Name], skipped: Int, size: Int, first: Int, end: Int) {
+  require 0 <= skipped <= skipped + size <= names.size
+  require every at, name in names {
+    name.is_within(first, end) == (skipped <= at < skipped + size)
+  }
+
+  claim names[skipped..skipped + size] == names.filter(name => name.is_within(first, end))
+
+  (before, within, after) =
+    (names[..skipped], names[skipped..skipped + size], names[skipped + size..])
+  filter_none(before, name => name.is_within(first, end))
+  filter_all(within, name => name.is_within(first, end))
+  filter_none(after, name => name.is_within(first, end))
+  filter_join(before, within, name => name.is_within(first, end))
+  filter_join(before + within, after, name => name.is_within(first, end))
+  prove names == before + within + after
 }
