@@ -102,6 +102,18 @@ test "words that could be misheard are refused, at the last rule that's involved
   expect verdict(file) == "sounds_alike on {line}"
 }
 
+test "one symbol can't sound like four" {
+  // Briefly, `CH3R` would sound just like `CH3COOH`.
+  file = """
+    element H: H | hydrogen
+    element C: C | carbon
+    element O: O | oxygen
+    element R: C O O H | acid group
+    """
+  expect verdict(file) == "sounds_alike on 4"
+  expect message(file).starts_with("two different things would sound the same: in the brief style")
+}
+
 test "a clash is explained" {
   expect message("element C: C\nelement O: O\nelement Co: C O")
     == "two different things would sound the same: in the brief style, "

@@ -125,6 +125,21 @@ test "no two things can have the same words, in either style" {
   }
 }
 
+// The phrases are like "a", "a b", "b c" and "c". Every other one says all the words, and so do
+// the rest, so the shortest clash takes every rule.
+test "rules are refused however many phrases it takes to mishear them" {
+  (size, wording) = (each(1, 2, 3, 4, 5, 8, 40, 200), each("_ | other", "other | _"))
+  words = List.filled_by(size, at => "z{"o".repeat(at)}m")
+  lines = List.filled_by(size + 1, at => {
+    phrase = words[max(at - 1, 0)..min(at + 1, size)].join(" ")
+    symbol = "Q{"q".repeat(at)}"
+    "element {symbol}: {wording.replace("other", symbol).replace("_", phrase)}\n"
+  })
+
+  expect compile(lines[..size].join("")) succeeds
+  expect compile(lines.join("")) fails RuleError { mistake: :sounds_alike, .. }
+}
+
 // With so few words, a careless tutor's rules often overlap.
 type Word = red | green | blue | gold
 type Words = List<Word> where 1 <= it.size <= 3
