@@ -9,7 +9,7 @@
 2. In the detailed style, I hear every element, count, charge and bracket, once and in the order written. Each name that starts also ends, with just its own symbols between, in the whole and in every part.
 3. I hear a familiar name only for exactly the atoms, in exactly the arrangement, that my tutor gave it to.
 4. Each phrase points at exactly the characters that it came from.
-5. Two different equations never get the same words, in either style, whatever rules my tutor writes.
+5. Two different equations never get the same words, in either style, whatever rules my tutor writes. Rules under which two strings of phrases sound alike never compile, however long the strings.
 6. I can reach every part of an equation by exploring, and always get back.
 7. No equation or rule file, however broken, crashes my reading program.
 

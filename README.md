@@ -82,7 +82,7 @@ A familiar name needs the rule's atoms, counts and brackets, in the rule's order
 - The brief style speaks each symbol once and in order too, apart from those that a spoken name stands for. Those are the name's atoms, and any round brackets that hold just them and have a count. So every count and charge outside a name is spoken with its digits, and no rule can leave a charge as a bare number.
 - The text for the voice is the phrases' words in order, with only a space, or a comma and a space, between them. This and the last two hold for the whole and for any part.
 - A name is only ever given for the exact atoms, counts and brackets of its rule, with no further count or other charge straight after them, and it points at what it stands for. It's never cut from the middle of a formula. Only a positive ion is cut from the start, and only a negative one from the end. That negative one has no charge after it, even past closing brackets. Here what's in a pair of brackets counts as a formula of its own. An ion's name is never given to a whole formula that has neither a charge nor brackets around it.
-- Compiling searches a list of phrases for two strings of them that have the same words. That search misses no such pair, however long.
+- In either style, no two different strings of phrases have the same words, however long they are. That covers the words for every symbol and every name, whether they're the tutor's or built in, and leaves out the numbers.
 - Every part can be reached. Moving in or along can be undone, and moving out ends at the whole.
 
 **Proved, for any input at all:** every call ends, and none panics. C still has to pass valid pointers and enum values, and running out of memory aborts it. No limit on time or memory is proved.
@@ -92,7 +92,7 @@ A familiar name needs the rule's atoms, counts and brackets, in the rule's order
 - The table of spellings for brackets, states, dots, arrows, the plus and the electron, and the built-in words. The proofs take those as they are.
 - Reading the rule file, and looking up a symbol's words in it. The proofs only know that words aren't empty, so it's only tested that they can be heard and don't sound like a number.
 - That a name is used wherever it should be, and the other conditions on names, such as what the other half of a salt may be, that a charge after a salt stops its positive half being named, and when an ion is named in brackets. Those are compared with a separate model, on over 30,000 formulas.
-- That different equations get different words. The search above is proved, but not that it's given every phrase, that rules are refused when it finds a pair, or that the phrases settle the equation. The tests try every small equation from sets of symbols that cover every kind, each pair of kinds of rule with the same words, and generated rule files. The search compares spellings, so it can't know that "sea" sounds like "C".
+- That different equations get different words. It's proved that the words settle the phrases, but not that the phrases and numbers settle the equation, or that case and punctuation are dropped before words are compared. The tests try every small equation from sets of symbols that cover every kind, each pair of kinds of rule with the same words, and generated rule files. Words are compared by spelling, so the library can't know that "sea" sounds like "C".
 - Where parts begin and end, which of them are inside a name, their labels, and the C reader.
 
 With the sample rules, an equation of 120,000 characters is read in about 0.2 s. That grows with the number of rules for ions and groups, to about 10 s with 10,000. Compiling takes a few milliseconds for the sample, 0.04 s for 1,000 rules and 3 s for 10,000.

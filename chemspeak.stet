@@ -40,7 +40,14 @@ pub data Part { kind: PartKind, label: Text, source: Span }
 
 // Compiles the contents of a rule file. Whatever it doesn't mention keeps its built-in words, so
 // an empty file will do.
-export fn compile(file: [u8]) -> Rules fails RuleError { Rules.compile(file) }
+export fn compile(file: [u8]) -> Rules fails RuleError {
+  // Rules under which two strings of phrases sound alike never compile, however long the strings.
+  claim if succeeds {
+    result.is_unambiguous(:brief) and result.is_unambiguous(:detailed)
+  }
+
+  Rules.compile(file)
+}
 
 // Reads one formula or equation.
 export fn read(rules: Rules, text: [u8]) -> Reading fails EquationError {

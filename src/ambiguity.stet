@@ -29,7 +29,7 @@ spec fn are_linked(races: [Race], sounds: [Text]) -> Bool {
 pub fn sound_of(words: [Text]) -> Text { words.join(" ") + " " }
 
 // What's heard when the phrases at these positions are said one after another.
-spec fn strung(sounds: [Text], phrases: [Size]) -> [u8] {
+pub spec fn strung(sounds: [Text], phrases: [Size]) -> [u8] {
   phrase = phrases.first() else return []
   sound = sounds.get(phrase) else return []
   sound.bytes + strung(sounds, phrases[1..])

@@ -1,6 +1,8 @@
 // The words to say for each symbol.
 
-import ./ambiguity
+part proofs/rules
+
+import ./ambiguity { can_be_told_apart, strung }
 import ./built_in
 import ./familiar { Group }
 import ./mistakes { Mistake }
@@ -16,6 +18,10 @@ pub type Rules { wordings: Map<Subject, Wording>, pub readonly groups: List<Grou
   }
 
 pub fn Rules.compile(file: [u8]) -> Rules {
+  claim if succeeds {
+    result.is_unambiguous(:brief) and result.is_unambiguous(:detailed)
+  }
+
   var rules = Rules { wordings: Map(), groups: [] }, lines = Map<Target, Size>()
   for rule in rule_file.parse(file) {
     if lines.get(rule.target) is some(earlier) {
@@ -31,7 +37,12 @@ pub fn Rules.compile(file: [u8]) -> Rules {
   }
 
   rules.check_elements(lines)
-  for style in Style.all { check_sounds(rules.vocabulary(style, lines), style) }
+  for at, style in Style.all {
+    invariant every checked in Style.all[..at] { rules.is_unambiguous(checked) }
+
+    rules.check_sounds(style, lines)
+  }
+
   rules
 }
 
@@ -88,34 +99,90 @@ pub fn Rules.naming(self, name: Wording) -> Naming {
   }
 }
 
+// What a phrase stands for. A name is that of the group at this position, and in the detailed style
+// it's said at the group's start.
+type Meaning = symbol(Subject) | name(Size) | end_of_name(Size)
+
+// Whether two strings of phrases, however long, sound the same only if they mean the same.
+pub spec fn Rules.is_unambiguous(self, style: Style) -> Bool {
+  every first: List<Meaning>, second: List<Meaning> {
+    if @can_say(first, style) and @can_say(second, style) and first != second {
+      @said(first, style) != @said(second, style)
+    }
+  }
+}
+
+spec fn Rules.can_say(self, meanings: [Meaning], style: Style) -> Bool {
+  every meaning in meanings { @words_for(meaning, style) is not none }
+}
+
+spec fn Rules.said(self, meanings: [Meaning], style: Style) -> [u8] {
+  meaning = meanings.first() else return []
+  words = @words_for(meaning, style) else return []
+  sound(words).bytes + @said(meanings[1..], style)
+}
+
+// Returns none if the style has no such phrase, or says only its number.
+spec fn Rules.words_for(self, meaning: Meaning, style: Style) -> Text? {
+  match (meaning, style) {
+    (:symbol(:mark(:start | :end)), _) | (:end_of_name(_), :brief) => none
+    (:symbol(subject), _) => {
+      wording = try @wording(subject)
+      if wording.in_style(style).is_empty() { none } else { wording.in_style(style) }
+    }
+    (:name(at), :brief) => @naming((try @groups.get(at)).wording).brief
+    (:name(at), :detailed) => @naming((try @groups.get(at)).wording).opening
+    (:end_of_name(at), :detailed) => @naming((try @groups.get(at)).wording).closing
+  }
+}
+
 // Something that can be said in one style. `line` is 0 if its words are built in.
-type Entry { words: Text, meaning: Text, line: Size }
+type Entry { words: Text, meaning: Meaning, line: Size }
+
+fn Entry.title(self) -> Text {
+  if @meaning is :symbol(subject) { subject.title() } else { "the group on line {@line}" }
+}
 
 // Lists every phrase that a style can say, leaving out the numbers.
 fn Rules.vocabulary(self, style: Style, lines: Map<Target, Size>) -> List<Entry> {
+  claim @is_listed_in(result, style)
+
   var subjects = Set.of(@wordings.keys())
   for mark in Mark.all { subjects.add(:mark(mark)) }
   for symbol, _ in built_in.element_names { subjects.add(:element(symbol)) }
 
+  prove every mark: Mark { subjects.has(:mark(mark)) }
+  prove every subject, _ in @wordings { subjects.has(subject) }
+  prove every symbol, _ in built_in.element_names { subjects.has(:element(symbol)) }
+  prove every subject: Subject { @wording(subject) is none or subjects.has(subject) }
   var entries = List<Entry>()
   for subject in subjects {
+    invariant every done in subjects {
+      _rest.has(done) or @has_entry(entries, :symbol(done), style)
+    }
+
     if subject is :mark(:start | :end) { continue }  // These are only said along with a name.
     if @wording(subject) is some(wording) and not wording.in_style(style).is_empty() {
       line = lines.get(:symbol(subject)) else 0
-      entries.push(Entry { words: wording.in_style(style), meaning: subject.title(), line })
+      entries.push(Entry { words: wording.in_style(style), meaning: :symbol(subject), line })
     }
   }
 
-  for group in @groups {
-    (naming, line) = (@naming(group.wording), group.line)
-    meaning = "the group on line {line}"
-    phrases: List<Text> = if style is :brief {
-      [naming.brief]
-    } else {
-      [naming.opening, naming.closing]
+  for at, group in @groups {
+    invariant every subject: Subject { @has_entry(entries, :symbol(subject), style) }
+    invariant every done: Size {
+      if done < at {
+        @has_entry(entries, :name(done), style) and @has_entry(entries, :end_of_name(done), style)
+      }
     }
 
-    for words in phrases { entries.push(Entry { words, meaning, line }) }
+    (naming, line) = (@naming(group.wording), group.line)
+    if style is :brief {
+      entries.push(Entry { words: naming.brief, meaning: :name(at), line })
+    } else {
+      entries.push(Entry { words: naming.opening, meaning: :name(at), line })
+      entries.push(Entry { words: naming.closing, meaning: :end_of_name(at), line })
+    }
   }
 
   entries
@@ -123,9 +190,15 @@ fn Rules.vocabulary(self, style: Style, lines: Map<Target, Size>) -> List<Entry>
 
 // Speech is these phrases and numbers, and no phrase has a number in it. So if the phrases can
 // always be told apart, a listener can always work out which symbols were spoken.
-fn check_sounds(entries: [Entry], style: Style) {
-  clash =
-    ambiguity.find_clash(entries.map(entry => ambiguity.sound_of(heard(entry.words)))) else return
+fn Rules.check_sounds(self, style: Style, lines: Map<Target, Size>) {
+  claim if succeeds { @is_unambiguous(style) }
+
+  entries = @vocabulary(style, lines)
+  sounds = entries.map(entry => sound(entry.words))
+  clash = ambiguity.find_clash(sounds) else {
+    proof search_covers_all(self, entries, sounds, style)
+    return
+  }
 
   var line: Size = 0
   for at in clash.first + clash.second { line = max(line, entries[at].line) }
@@ -133,8 +206,10 @@ fn check_sounds(entries: [Entry], style: Style) {
   fail Mistake.sounds_alike.with_detail(line, "in the {style.name} style, {first} and {second}")
 }
 
+fn sound(words: Str) -> Text { ambiguity.sound_of(heard(words)) }
+
 fn listed(entries: [Entry], positions: [Size]) -> Text {
   proved require every at in positions { at < entries.size }
 
-  positions.map(at => "\"{entries[at].words}\" for {entries[at].meaning}").join(" then ")
+  positions.map(at => "\"{entries[at].words}\" for {entries[at].title()}").join(" then ")
 }

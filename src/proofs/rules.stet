@@ -1,0 +1,71 @@
+// Shows that a search of the vocabulary covers all that the rules can say.
+
+part of rules
+
+spec fn Rules.is_listed_in(self, entries: [Entry], style: Style) -> Bool {
+  every meaning: Meaning { @has_entry(entries, meaning, style) }
+}
+
+// What's never said needs no entry.
+spec fn Rules.has_entry(self, entries: [Entry], meaning: Meaning, style: Style) -> Bool {
+  if @words_for(meaning, style) is some(words) {
+    any entry in entries { entry.meaning == meaning and entry.words == words }
+  }
+}
+
+// Where each of these phrases is among the entries.
+spec fn Rules.positions(self, entries: [Entry], meanings: [Meaning], style: Style) -> [Size] {
+  meaning = meanings.first() else return []
+  at = entries.find_where(
+    entry => entry.meaning == meaning and @words_for(meaning, style) == entry.words
+  ) else return []
+  position = Size.of(at) else return []
+  [position] + @positions(entries, meanings[1..], style)
+}
+
+spec fn are_sounds_of(sounds: [Text], entries: [Entry]) -> Bool {
+  sounds.size == entries.size
+    and Size.of(entries.size) is not none
+    and every at, entry in entries { sounds[at] == sound(entry.words) }
+}
+
+proof fn positions_sound_the_same(
+  rules: Rules,
+  entries: [Entry],
+  sounds: [Text],
+  meanings: [Meaning],
+  style: Style,
+) {
+  require rules.is_listed_in(entries, style)
+    and are_sounds_of(sounds, entries)
+    and rules.can_say(meanings, style)
+
+  spec positions = rules.positions(entries, meanings, style)
+  claim positions.size == meanings.size
+    and every i, at in positions { at < entries.size and entries[at].meaning == meanings[i] }
+  claim strung(sounds, positions) == rules.said(meanings, style)
+
+  decreases meanings.size
+
+  if meanings.size > 0 {
+    prove rules.has_entry(entries, meanings[0], style)
+    positions_sound_the_same(rules, entries, sounds, meanings[1..], style)
+  }
+}
+
+proof fn search_covers_all(rules: Rules, entries: [Entry], sounds: [Text], style: Style) {
+  require rules.is_listed_in(entries, style)
+    and are_sounds_of(sounds, entries)
+    and can_be_told_apart(sounds)
+  claim rules.is_unambiguous(style)
+
+  prove every first: List<Meaning>, second: List<Meaning> {
+    if rules.can_say(first, style) and rules.can_say(second, style) and first != second {
+      rules.said(first, style) != rules.said(second, style)
+    }
+  } by {
+    positions_sound_the_same(rules, entries, sounds, first, style)
+    positions_sound_the_same(rules, entries, sounds, second, style)
+    prove rules.positions(entries, first, style) != rules.positions(entries, second, style)
+  }
+}
