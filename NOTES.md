@@ -1,8 +1,7 @@
 # Notes
 
 ## Open questions
-- **Does the brief style have to be unambiguous too?** We take it that it does. It leaves out words, but nothing that tells two formulas apart.
-- **Is an exact match enough for a name?** SPEC.md only says that it's needed. We ask for more, as README.md lists, so that `SO3` isn't called sulfite. But a salt doesn't show its ions' charges, and we don't work them out. So `K2MnO4` is called permanganate if the tutor has a rule for that and none for manganate. Nor do we know how atoms are bonded, so with the sample rules `CH3CH(OH)CH3` has hydroxide, `C6H4(NO2)2` has nitrite, and `Fe(SCN)3` has cyanide. Avoiding that would take a list of the metals, or rules that say where a name applies.
+None.
 
 ## Rules that must always hold
 1. I never hear a count as a charge, or a charge as a count. If the writing could mean either, I'm told so. A plain number that touches a plus after it is never spoken as a count.

@@ -74,6 +74,13 @@ A familiar name needs the rule's atoms, counts and brackets, in the rule's order
 - An `ion` is named in those places when it has the rule's charge, so `SO3` and `NO2^+` aren't sulfite and nitrite.
 - An ion of several elements is also named without its charge, in brackets that stand beside something else, as in `Al2(SO4)3`, or as half of a salt. A salt is a positive half and then a negative one, each of which is one such ion, one element or one bracketed group. No charge may come straight after it, or with only closing brackets between. So `NaOH` has hydroxide, but `CH3OH` doesn't, and `HSO4^-` and `[Fe(HSO4)]^2+` have no sulfate.
 
+The library doesn't work out how atoms are bonded, or charges that aren't written, so a name can mislead. With the sample rules, `C6H4(NO2)2` has nitrite. To correct that, name the longer group, since the longest name is the one that's used. The sample has the last two of these, without which `K2MnO4` would have permanganate and `Fe(SCN)3` cyanide.
+```text
+group C6H4(NO2)2: dinitrobenzene
+group K2MnO4: potassium manganate
+ion SCN^-: thiocyanate
+```
+
 ## How sure is it?
 **Proved, for every equation and rule file that's accepted:**
 - Reading skips nothing but blanks. Every other character belongs to one symbol, which is what its characters spell. So a count or a charge has just the digits and the sign that are written, and a sign alone is a charge of 1. src/writing.stet says what each spelling means.

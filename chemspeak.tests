@@ -122,6 +122,17 @@ test "all that's in a pair of brackets is named, and so is a salt in them that h
   expect tutored("Ca(HSO4)2", :brief) == "calcium open H sulfate close 2"
 }
 
+test "naming the longer group corrects a misleading name" {
+  expect tutored("2KMnO4 -> K2MnO4 + MnO2 + O2", :brief)
+    == "2 potassium permanganate makes potassium manganate plus manganese O 2 plus O 2"
+  expect tutored("Fe(SCN)3", :brief) == "iron thiocyanate 3"
+  expect tutored("[SCN]^-", :brief) == "open square thiocyanate close square charge minus 1"
+
+  expect tutored("C6H4(NO2)2", :brief) == "C 6 H 4 nitrite 2"
+  corrected = compile(concat([tutor_rules, "group C6H4(NO2)2: dinitrobenzene"]))
+  expect read(corrected, "C6H4(NO2)2").all(:brief).words == "dinitrobenzene"
+}
+
 test "an oxidation state is refused in any brackets, or in none" {
   expect refusal(each("FeIII", "FeIII2O3", "MnVII")) == "oxidation_state at 2 to 5"
   expect refusal(each("CrVI", "CsVI3")) == "oxidation_state at 2 to 4"

@@ -23,6 +23,7 @@ ion NH4^+: ammonium
 ion H3O^+: hydronium
 ion OH^-: hydroxide
 ion CN^-: cyanide
+ion SCN^-: thiocyanate
 ion NO2^-: nitrite
 ion NO3^-: nitrate
 ion SO3^2-: sulfite
@@ -36,3 +37,4 @@ ion Cr2O7^2-: dichromate
 group H2O: water
 group CO2: carbon dioxide
 group NH3: ammonia
+group K2MnO4: potassium manganate
