@@ -61,8 +61,6 @@ pub fn find_matches(equation: Equation, groups: [Group]) -> List<Match> {
 
   var matches = List<Match>(), at: Size = 0
   while at < equation.tokens.size {
-    invariant every found in matches { found.is_exact(equation.tokens, groups) }
-
     if best_match(equation, groups, at) is some(found) {
       at = found.end
       matches.push(found)

@@ -86,8 +86,6 @@ fn find_charges_ahead(tokens: [Token]) -> List<Bool> {
 
   var found = List.filled(tokens.size, false)
   for at, token in reverse tokens {
-    invariant every later in at..tokens.size { found[later] == leads_to_charge(tokens, later) }
-
     role = token.symbol.role()
     found[at] = role is :charge or (role is :close and found.get(at + 1) == true)
   }

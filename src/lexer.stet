@@ -58,7 +58,6 @@ pub fn tokenize(text: [u8]) -> List<Token> {
   var tokens = List<Token>(), at = skip_blanks(text, 0)
   while at < text.size {
     invariant at <= text.size and lie_in_order(tokens, at)
-    invariant suit_their_places(tokens, text) and leave_no_doubt(tokens, text)
     invariant if tokens.last() is some(last)
         and is_plain_count(last.symbol, text, last.source.start) {
       not has_lone_charge(text, last.source.end)

@@ -151,10 +151,12 @@ fn Rules.vocabulary(self, style: Style, lines: Map<Target, Size>) -> List<Entry>
   for mark in Mark.all { subjects.add(:mark(mark)) }
   for symbol, _ in built_in.element_names { subjects.add(:element(symbol)) }
 
+  // Those are all the subjects that have words.
   prove every mark: Mark { subjects.has(:mark(mark)) }
   prove every subject, _ in @wordings { subjects.has(subject) }
   prove every symbol, _ in built_in.element_names { subjects.has(:element(symbol)) }
   prove every subject: Subject { @wording(subject) is none or subjects.has(subject) }
+
   var entries = List<Entry>()
   for subject in subjects {
     invariant every done in subjects {

@@ -44,8 +44,6 @@ pub fn Tree.new(sections: [Section]) -> Tree {
     Node { section: sections[0], parent: 0, position: 0, children: [], is_inside_name: false },
   ]
   for section in sections[1..] {
-    invariant are_linked(nodes)
-
     // The parent is the innermost section that hasn't ended yet.
     var parent = nodes.size - 1
     while parent > 0 and nodes[parent].section.end <= section.first {

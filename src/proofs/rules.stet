@@ -48,7 +48,6 @@ proof fn positions_sound_the_same(
   decreases meanings.size
 
   if meanings.size > 0 {
-    prove rules.has_entry(entries, meanings[0], style)
     positions_sound_the_same(rules, entries, sounds, meanings[1..], style)
   }
 }

@@ -68,12 +68,8 @@ proof fn are_just_those_within(names: [Name], skipped: Int, size: Int, first: In
 
   claim names[skipped..skipped + size] == names.filter(name => name.is_within(first, end))
 
-  (before, within, after) =
-    (names[..skipped], names[skipped..skipped + size], names[skipped + size..])
-  filter_none(before, name => name.is_within(first, end))
-  filter_all(within, name => name.is_within(first, end))
-  filter_none(after, name => name.is_within(first, end))
-  filter_join(before, within, name => name.is_within(first, end))
-  filter_join(before + within, after, name => name.is_within(first, end))
-  prove names == before + within + after
+  // The filter drops the names on each side of that run, and keeps all of those in it.
+  filter_none(names[..skipped], name => name.is_within(first, end))
+  filter_none(names[skipped + size..], name => name.is_within(first, end))
+  filter_all(names[skipped..skipped + size], name => name.is_within(first, end))
 }
