@@ -99,7 +99,7 @@ ion SCN^-: thiocyanate
 - The table of spellings for brackets, states, dots, arrows, the plus and the electron, and the built-in words. The proofs take those as they are.
 - Reading the rule file, and looking up a symbol's words in it. The proofs only know that words aren't empty, so it's only tested that they can be heard and don't sound like a number.
 - That a name is used wherever it should be, and the other conditions on names, such as what the other half of a salt may be, that a charge after a salt stops its positive half being named, and when an ion is named in brackets. Those are compared with a separate model, on over 30,000 formulas.
-- That different equations get different words. It's proved that the words settle the phrases, but not that the phrases and numbers settle the equation, or that case and punctuation are dropped before words are compared. The tests try every small equation from sets of symbols that cover every kind, each pair of kinds of rule with the same words, and generated rule files. Words are compared by spelling, so the library can't know that "sea" sounds like "C".
+- That different equations get different words. It's proved that the words settle the phrases, but not that the phrases and numbers settle the equation, or that a phrase is split into the right words, without case or punctuation. The tests try every small equation from sets of symbols that cover every kind, each pair of kinds of rule with the same words, and generated rule files. Words are compared by spelling, so the library can't know that "sea" sounds like "C".
 - Where parts begin and end, which of them are inside a name, their labels, and the C reader.
 
 With the sample rules, an equation of 120,000 characters is read in about 0.2 s. That grows with the number of rules for ions and groups, to about 10 s with 10,000. Compiling takes a few milliseconds for the sample, 0.04 s for 1,000 rules and 3 s for 10,000.

@@ -140,6 +140,17 @@ test "rules are refused however many phrases it takes to mishear them" {
   expect compile(lines.join("")) fails RuleError { mistake: :sounds_alike, .. }
 }
 
+// The claim takes it on trust that a phrase is split into the words that are heard.
+test "a phrase of any length can't sound like two others, whatever its case and punctuation" {
+  middle = "red ".repeat(each(0, 3, 8, 40, 1000))
+  long = "pink {middle}gray".upper_ascii().replace(" ", each(" ", "-", ", "))
+  expect compile("element H: pink {middle}\nelement O: gray\nelement R: {long}") fails RuleError {
+    mistake: :sounds_alike,
+    line: 3,
+    ..,
+  }
+}
+
 // With so few words, a careless tutor's rules often overlap.
 type Word = red | green | blue | gold
 type Words = List<Word> where 1 <= it.size <= 3
