@@ -11,6 +11,10 @@ None.
 5. Two different equations never get the same words, in either style, whatever rules my tutor writes. Rules under which two strings of phrases sound alike never compile, however long the strings.
 6. I can reach every part of an equation by exploring, and always get back.
 7. No equation or rule file, however broken, crashes my reading program.
+8. I never hear a condition as a reactant or a product. In either style, under any rules, I hear where an arrow's conditions start and end, and each side sounds just as it would without them.
+9. I never hear a quantity's number or sign as a count, a charge or a coefficient, or its unit as an element.
+
+Rules 1 to 7 cover an arrow's conditions too.
 
 ## Other rules that a user would notice
 - A plus that touches the start of another formula joins the two, so `Zn+2HCl` and `H₂+O₂` are sums. But it's refused if it touches a count in plain digits, or if it touches an uncharged formula and leads to a negative ion, since the sum `HF+OH-` has the shape of the salt `Na+Cl-`. Any other plus that touches a formula is a charge.
@@ -20,7 +24,7 @@ None.
 - A formula that's refused in an equation is refused in a rule too, so a `group` can't be `CsVI3`.
 - A charge is always spoken with its number, so `Na+` is "charge plus 1". A count of 1 is spoken only if it's written.
 - A written charge is spoken after a familiar name too, even in the brief style.
-- A number can't be zero or have a leading zero, apart from a coefficient such as `0.5`. That catches `C02`.
+- A number can't be zero or have a leading zero, apart from a coefficient such as `0.5`. That catches `C02`. A quantity may be zero, as in `0 °C` and `0.0 °C`, but `05 K` is refused.
 - A formula can't have spaces in it. A period is never a hydrate's dot, since it could be a decimal point.
 - Numbers are given as digits, for the voice to say in its own language. Parts' labels and error messages are always in English, and so are the number words that a rule can't use.
 - The longest name that fits is used, and there are no names inside it. If two of the same length fit, neither is used.
@@ -28,7 +32,13 @@ None.
 - A count between a salt and a charge leaves the salt's halves their names, so `[Fe(HSO4)2]^+` has sulfate.
 - The brief style leaves out round brackets that hold just a name and have a count.
 - A line of a rule file ends at any of Unicode's line breaks, including a carriage return alone.
-- A symbol or a group can have only one rule, and a rule for one spelling of an arrow covers all of them.
+- A square bracket that touches an arrow and has no partner is refused as never closed.
+- A pair of brackets with no conditions has to be exactly the `[]` of `[][under]`, without blanks.
+- On an arrow, a word runs up to a blank, a comma or a closing square bracket. So `conc.H2SO4` is one unknown word, and `UV(g)` is a formula. An `e` that no letter or period follows is an electron.
+- A keyword can't go with an electron, a quantity or another keyword, so `e- catalyst` and `UV light` are refused.
+- A quantity's minus is any of `-`, `−` and `–`, and has to touch its number. A number after a hydrate's dot is a coefficient, even on an arrow, so `C·8K` has potassium.
+- A word can be both a keyword and a unit. It's the unit after a number.
+- A symbol, a group, a keyword or a unit can have only one rule, and a rule for one spelling of an arrow covers all of them.
 - Rules are refused if any two strings of phrases sound the same, even ones that no equation would produce. Case, punctuation and marks that have no letter don't count as a difference.
 - Only one mistake in an equation or a rule file is reported, and it isn't always the earliest.
-- Plus signs and counts aren't parts of their own. They're spoken with the side, atom or group that they belong to.
+- Plus signs and counts aren't parts of their own. They're spoken with the side, atom or group that they belong to. Likewise, a keyword is spoken with its condition, and the commas and brackets of conditions with their arrow.
