@@ -2,22 +2,23 @@
 
 import ./notation { Span }
 
-pub table Flaw      | message: Str {
-  unknown_character | "this character isn't part of a formula"
-  count_or_charge   | "this could be a count or a charge, so put a caret where the charge begins"
-  bad_charge        | "a charge needs one plus or minus sign, with any number before it"
-  bad_number        | "a number can't be zero or begin with zero"
-  bond              | "this looks like a bond, and bonds can't be read"
-  oxidation_state   | "this looks like an oxidation state, and those can't be read"
-  empty             | "there's nothing to read"
-  out_of_place      | "this can't follow what comes before it"
-  stray_space       | "a formula can't have a space in it, and two formulas need a plus between them"
-  unfinished        | "a formula is missing after this"
-  unclosed_bracket  | "this bracket is never closed"
-  unopened_bracket  | "this bracket was never opened"
-  wrong_bracket     | "this bracket is of another shape than the one that it closes"
-  unknown_element   | "this isn't the symbol of an element"
-  charge_or_sum     | "this plus could be a charge, so put spaces around it for a sum, or brackets around each ion"
+pub table Flaw          | message: Str {
+  unknown_character     | "this character isn't part of a formula"
+  count_or_charge       | "this could be a count or a charge, so put a caret where the charge begins"
+  bad_charge            | "a charge needs one plus or minus sign, with any number before it"
+  bad_number            | "a number can't be zero or begin with zero"
+  bond                  | "this looks like a bond, and bonds can't be read"
+  oxidation_state       | "this looks like an oxidation state, and those can't be read"
+  empty                 | "there's nothing to read"
+  out_of_place          | "this can't follow what comes before it"
+  stray_space           | "a formula can't have a space in it, and two formulas need a plus between them"
+  unfinished            | "a formula is missing after this"
+  unclosed_bracket      | "this bracket is never closed"
+  unopened_bracket      | "this bracket was never opened"
+  wrong_bracket         | "this bracket is of another shape than the one that it closes"
+  unknown_element       | "this isn't the symbol of an element"
+  charge_or_sum         | "this plus could be a charge, so put spaces around it for a sum, or brackets around each ion"
+  conditions_or_formula | "this bracket could begin a formula or conditions, so put a space before it for a formula, or a space between the conditions and the formula after them"
 }
 
 // `source` is what's wrong, and `message` is the words to say about it.

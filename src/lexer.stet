@@ -2,6 +2,8 @@
 //
 // It works on bytes, so that text which isn't UTF-8 is refused like any other unknown character.
 
+part conditions
+
 import ./flaws { Flaw }
 import ./notation { Mark, Role, Span, Symbol, Token, lie_in_order, spellings }
 import ./writing {
@@ -56,6 +58,10 @@ pub fn tokenize(text: [u8]) -> List<Token> {
   claim if succeeds { keep_counts_from_pluses(result, text) }
 
   var tokens = List<Token>(), at = skip_blanks(text, 0)
+
+  // The arrow's brackets that `at` is in. None are settled inside them, so no text is searched
+  // twice.
+  var brackets: ArrowBrackets? = none
   while at < text.size {
     invariant at <= text.size and lie_in_order(tokens, at)
     invariant if tokens.last() is some(last)
@@ -77,10 +83,15 @@ pub fn tokenize(text: [u8]) -> List<Token> {
       none
     }
 
+    if touched == :arrow and text[at] == '[' and brackets is none {
+      brackets = settle_brackets(text, at)
+    }
+
     if touched == :element { refuse_bare_numeral(text, at) }
     touches_formula = touched is some(:element | :electron | :count | :close)
     (symbol, end) = read_symbol(text, at, touches_formula)
     tokens.push(Token { symbol, source: Span { start: at, end } })
+    if brackets?.last_close == at { brackets = none }
     at = skip_blanks(text, end)
   }
 
@@ -122,9 +133,7 @@ fn read_symbol(text: [u8], at: Size, touches_formula: Bool) -> (Symbol, Size) {
   }
 
   if text[at] == '^' { return read_caret_charge(text, at) }
-  if is_at(text, at, raised.digits) or read_sign(text, at, raised) is not none {
-    return read_charge(text, at, at, raised)
-  }
+  if is_raised(text, at) { return read_charge(text, at, at, raised) }
 
   if touches_formula {
     if is_bare_charge(text, at) { return read_bare_charge(text, at) }
@@ -249,6 +258,12 @@ fn read_charge(text: [u8], start: Size, at: Size, script: Script) -> (Symbol, Si
   (sign, end) = read_sign(text, sign_at, script) else fail Flaw.bad_charge.at(start, sign_at)
   if digits.starts_with("0") { fail Flaw.bad_number.at(start, end) }
   (Symbol { subject: :mark(sign), digits: if digits.is_empty() { "1" } else { digits } }, end)
+}
+
+fn is_raised(text: [u8], at: Size) -> Bool {
+  require at <= text.size
+
+  is_at(text, at, raised.digits) or read_sign(text, at, raised) is not none
 }
 
 // Whether there's a charge here that's just a sign.

@@ -200,6 +200,8 @@ test "a formula gets the same names whatever stands beside it in an equation" {
   set_time_limit(120s)
   setting = each("2_", "1/2_(g)", "K2 +_ +K", "H^+ + _->K", "K·_·2K", "(K)⇌_ + e-")
   for run in runs(["K", "N", "H", "O", "O2", "(OH)2", "[NO]"], 3) {
-    expect named(setting.replace("_", run)) == setting.replace("_", modeled(run, :alone("")))
+    // A square bracket that touched the arrow could begin conditions.
+    spaced = setting.replace("⇌", if run.starts_with("[") { "⇌ " } else { "⇌" })
+    expect named(spaced.replace("_", run)) == spaced.replace("_", modeled(run, :alone("")))
   }
 }

@@ -2,7 +2,7 @@
 // that with what the library says. The expected words are written out here, and not looked up.
 
 import ../chemspeak { Reading, compile, read, whole }
-import ../src/flaws { Flaw }
+import ../src/flaws { EquationError, Flaw }
 import ../src/notation { Span }
 import ../src/speech { Phrase }
 import ../src/wording { Style }
@@ -149,23 +149,44 @@ fn Writer.write_joint(edit self, before: Gap, joint: Joint, after: Gap) {
   @text.add(after.spelling)
 }
 
-// Puts a space before a joint that would be refused without one. The refusals have their own test.
+fn Joint.is_arrow(self) -> Bool { self is not :plus | :dot }
+
+// Whether a term begins with square brackets, and has more than a charge or a state after one or
+// two pairs of them, or nothing.
+fn Term.is_like_conditions(self, has_state: Bool) -> Bool {
+  if @coefficient is not none or @units[0].opens != :square { return false }
+
+  var formula = Writer {}, outermost = "", depth = 0
+  formula.write_formula(@units)
+  for c in formula.text.chars {
+    if c == ']' { depth -= 1 }
+    if depth == 0 { outermost.push_char(c) }
+    if c == '[' { depth += 1 }
+  }
+
+  outermost is not "[]" | "[][]" or (@charge is none and not has_state)
+}
+
+// Puts a space beside a joint that would be refused without one. The refusals have their own test.
 fn written(terms: [Term]) -> Writer {
   var writer = Writer {}
   for at, term in terms {
+    has_state = term.is_gas and terms.get(at + 1)?.joint != :dot
     if at > 0 {
       is_like_salt =
         writer.ending is :atom and term.joint is :plus and term.charge?.is_positive == false
       may_touch =
         flaw_if_touching(writer.ending, term.joint, term.after) is none and not is_like_salt
       before = if term.before is :tight and not may_touch { :space } else { term.before }
-      writer.write_joint(before, term.joint, term.after)
+      is_in_doubt = term.joint.is_arrow() and term.is_like_conditions(has_state)
+      after = if term.after is :tight and is_in_doubt { :space } else { term.after }
+      writer.write_joint(before, term.joint, after)
     }
 
     if term.coefficient is some(number) { writer.write("{number}", "coefficient {number}") }
     writer.write_formula(term.units)
     if term.charge is some(charge) { writer.write_charge(charge) }
-    if term.is_gas and terms.get(at + 1)?.joint != :dot { writer.write("(g)", "as a gas", :state) }
+    if has_state { writer.write("(g)", "as a gas", :state) }
   }
 
   writer
@@ -277,6 +298,13 @@ test "however a plus or an arrow is spaced, it's read as it was meant or else re
       var writer = copy left
       writer.write_joint(before, joint, after)
       for (spelling, words) in right { writer.write(spelling, words) }
+
+      // A doubtful bracket is found before a bond is, but after a doubtful sign.
+      is_in_doubt = joint.is_arrow() and after is :tight and right[0].0 == "["
+      if is_in_doubt and flaw is none | some(:bond) {
+        expect read(rules, writer.text) fails EquationError { flaw: :conditions_or_formula, .. }
+        continue
+      }
 
       reading = read(rules, writer.text) catch e {
         // In `Co+ 2O`, the space is fine, but a coefficient can't follow a charge.

@@ -1,0 +1,45 @@
+// What's heard of the conditions on an arrow, with the sample rules.
+
+import ../chemspeak { compile, read, whole }
+import ../src/flaws { Flaw }
+
+const sample_text: [u8] = embed "../examples/tutor.rules"
+const sample = compile(sample_text)
+
+// Gives an equation's brief words, or else its flaw and the bytes that are blamed.
+fn heard(text: Str) -> Text {
+  reading = read(sample, text) catch e {
+    return "{e.flaw.name} at {e.source.start} to {e.source.end}"
+  }
+
+  reading.speak(whole, :brief)?.words else panic("no whole")
+}
+
+test "brackets that touch an arrow are a formula if a charge or a state follows" {
+  expect heard("Cu^2+ + 4NH3->[Cu(NH3)4]^2+")
+    == "copper charge plus 2 plus 4 ammonia makes "
+      + "open square copper ammonia 4 close square charge plus 2"
+  expect heard("Ni + 4CO ->[Ni(CO)4] (g)")
+    == "nickel plus 4 C O makes open square nickel open C O close 4 close square gas"
+
+  ending = each("+", "-", "−", "^2+", "^\{2-}", "⁺", "²⁻", "(s)", " (aq)")
+  formula = "{each("[Fe]", "[Fe][O]", "[[Fe]2O]")}{ending}{each("", " + H2")}"
+  expect heard("H2 ->{formula}") == "H 2 makes {heard(formula)}"
+}
+
+test "brackets that don't touch the arrow are a formula" {
+  expect heard("CoCl3 + 6NH3 -> [Co(NH3)6]Cl3")
+    == "cobalt chlorine 3 plus 6 ammonia makes open square cobalt ammonia 6 close square chlorine 3"
+}
+
+test "brackets that could be conditions or a formula are refused" {
+  expect heard(each("C2H4 + H2 ->[Ni]C2H6", "N2 + 3H2 <=>[Fe]2NH3"))
+    == "conditions_or_formula at 12 to 13"
+  expect heard("2H2O2 ->[MnO2]") == "conditions_or_formula at 8 to 9"
+  expect Flaw.conditions_or_formula.message.contains("put a space")
+
+  after = each(" ", "2", "₂", "2+", "e-", "(O)", "+O", " + O", "->O", "·O", "[O][O] O", " energy")
+  expect heard("H2 ->{each("[Fe]", "[Fe][O]")}{after}") == "conditions_or_formula at 5 to 6"
+}
+
+expect heard("H2 ->[Pt H2") == "unclosed_bracket at 5 to 6"
