@@ -157,6 +157,11 @@ test "a name points at all the characters that it stands for" {
   expect sources("K₂SO₄", :detailed) == ["K", "₂", "SO₄", "S", "O", "₄", "SO₄"]
 }
 
+test "the words around conditions point at their brackets and commas" {
+  expect sources("C ->[ Pt , K ][O] O ->[][e] S", each(Style.all)).join(" ")
+    == "C -> [ Pt , K ][ O ] O -> [][ e ] S"
+}
+
 // Writes detailed phrases back as their characters, with angle brackets for a name's start and end.
 fn marked(phrases: [Phrase], text: Str) -> Text {
   var written = ""
@@ -234,6 +239,36 @@ test "an equation is explored by sides, formulas, groups and atoms" {
             atom, 1 of 2 | O | O
             atom, 2 of 2 | H | H
           charge, 3 of 3 | - | charge minus 1
+    """
+}
+
+test "an arrow holds its conditions, and each of those holds its formula's parts" {
+  expect tree_of("C ->[Pt, K·O][OH-] O ->[][e] S") == """
+    equation, with 5 parts | C ->[Pt, K·O][OH-] O ->[][e] S | C makes using platinum comma potassium dot O also using hydroxide charge minus 1 end arrow O makes also using electron end arrow S
+      left side, 1 of 5, with 1 part | C | C
+        formula, 1 of 1, with 1 part | C | C
+          atom, 1 of 1 | C | C
+      arrow, 2 of 5, with 3 parts | ->[Pt, K·O][OH-] | makes using platinum comma potassium dot O also using hydroxide charge minus 1 end arrow
+        condition over the arrow, 1 of 3, with 1 part | Pt | platinum
+          atom, 1 of 1 | Pt | platinum
+        condition over the arrow, 2 of 3, with 2 parts | K·O | potassium dot O
+          atom, 1 of 2 | K | potassium
+          attached formula, 2 of 2, with 1 part | ·O | dot O
+            atom, 1 of 1 | O | O
+        condition under the arrow, 3 of 3, with 2 parts | OH- | hydroxide charge minus 1
+          familiar group, 1 of 2, with 2 parts | OH | hydroxide
+            atom, 1 of 2 | O | O
+            atom, 2 of 2 | H | H
+          charge, 2 of 2 | - | charge minus 1
+      middle, 3 of 5, with 1 part | O | O
+        formula, 1 of 1, with 1 part | O | O
+          atom, 1 of 1 | O | O
+      arrow, 4 of 5, with 1 part | ->[][e] | makes also using electron end arrow
+        condition under the arrow, 1 of 1, with 1 part | e | electron
+          electron, 1 of 1 | e | electron
+      right side, 5 of 5, with 1 part | S | S
+        formula, 1 of 1, with 1 part | S | S
+          atom, 1 of 1 | S | S
     """
 }
 

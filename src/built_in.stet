@@ -30,6 +30,10 @@ pub table words_for_mark(mark: Mark) -> (Str, Str) {
   :equals       => ("equals", "is equal to")
   :start        => ("start", "start")
   :end          => ("end", "end")
+  :above        => ("using", "over the arrow")
+  :below        => ("also using", "under the arrow")
+  :comma        => ("comma", "comma")
+  :done         => ("end arrow", "end arrow")
 }
 
 // IUPAC's English names, in order of atomic number.

@@ -38,6 +38,25 @@ fn find_close(text: [u8], open: Size) -> Size? {
   none
 }
 
+// Reads one of the conditions' own brackets, or a comma.
+fn read_punctuation(text: [u8], at: Size, pairs: ArrowBrackets) -> (Symbol, Size)? {
+  require at < text.size
+
+  (mark, spelling): (Mark, Str) = if at == pairs.last_close {
+    (:done, "]")
+  } else if at == pairs.first_close {
+    (:below, "][")
+  } else if at != pairs.open {
+    (:comma, ",")
+  } else if text[at..].starts_with("[][") {
+    (:below, "[][")
+  } else {
+    (:above, "[")
+  }
+
+  (Symbol { subject: :mark(mark) }, try end_of(text, at, spelling))
+}
+
 fn is_state(text: [u8], at: Size) -> Bool {
   require at <= text.size
 

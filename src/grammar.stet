@@ -1,10 +1,15 @@
 // Checks that tokens make an equation, and pairs up their brackets.
 //
-//     equation = term ((plus | arrow) term)*
-//     term     = species (dot species)* state?
-//     species  = (coefficient over?)? (formula | electron charge?)
-//     formula  = unit+ charge?
-//     unit     = (element | open formula close) count?
+//     equation   = term ((plus | arrow conditions?) term)*
+//     conditions = (above list | above list below list | below list) done
+//     list       = condition (comma condition)*
+//     condition  = term
+//     term       = species (dot species)* state?
+//     species    = (coefficient over?)? (formula | electron charge?)
+//     formula    = unit+ charge?
+//     unit       = (element | open formula close) count?
+//
+// A condition's term can't begin with a coefficient.
 //
 // An equation stays a flat list, so brackets can nest to any depth without using the host's stack.
 
@@ -55,10 +60,18 @@ pub fn parse(text: [u8]) -> Equation {
   for at, token in tokens {
     invariant counts_follow_units(tokens[..at])
 
+    // A condition's formula has to end as it would if it stood alone.
+    role = token.symbol.role()
+    if role is :below | :comma | :done
+        and tokens.get(at - 1) is some(previous)
+        and previous.symbol.role() is not :arrow {
+      check_closed(tokens, unclosed)
+      if not may_follow(previous.symbol.role(), role) { fail Flaw.unfinished.of(previous.source) }
+    }
+
     check_order(tokens[..at], token)
     partners.push(at)
 
-    role = token.symbol.role()
     if role is :open {
       unclosed.push(at)
     } else if role is :close {
@@ -69,15 +82,22 @@ pub fn parse(text: [u8]) -> Equation {
 
       partners[open] = at
       partners[at] = open
-    } else if not is_in_formula(role) and unclosed.last() is some(open) {
-      fail Flaw.unclosed_bracket.of(tokens[open].source)
+    } else if not is_in_formula(role) {
+      check_closed(tokens, unclosed)
     }
   }
 
-  if unclosed.last() is some(open) { fail Flaw.unclosed_bracket.of(tokens[open].source) }
+  check_closed(tokens, unclosed)
   if not may_follow(last.symbol.role(), :plus) { fail Flaw.unfinished.of(last.source) }
   check_pluses(tokens)
+  check_conditions(tokens)
   Equation { tokens, partners, charges_ahead: find_charges_ahead(tokens) }
+}
+
+fn check_closed(tokens: [Token], unclosed: [Size]) {
+  proved require every open in unclosed { open < tokens.size }
+
+  if unclosed.last() is some(open) { fail Flaw.unclosed_bracket.of(tokens[open].source) }
 }
 
 fn find_charges_ahead(tokens: [Token]) -> List<Bool> {
@@ -111,6 +131,20 @@ fn check_pluses(tokens: [Token]) {
   }
 }
 
+// A plus or an arrow among conditions would make them sound like a reaction.
+fn check_conditions(tokens: [Token]) {
+  // The bracket or comma before this condition, if the token is in one.
+  var opening: Span? = none
+  for token in tokens {
+    match token.symbol.role() {
+      :above | :below | :comma => opening = token.source
+      :done => opening = none
+      :plus | :arrow if opening is not none => fail Flaw.bad_condition.of(token.source)
+      else => {}
+    }
+  }
+}
+
 fn check_order(before: [Token], token: Token) {
   role = token.symbol.role()
   previous = before.last() else {
@@ -139,20 +173,24 @@ fn is_in_formula(role: Role) -> Bool {
 // An equation begins and ends as if there were a plus on each side of it.
 fn may_follow(previous: Role, next: Role) -> Bool {
   ends_unit = previous is :element | :close | :count
-  begins_species = previous is :plus | :arrow | :dot
+  begins_species = previous is :plus | :arrow | :dot | :done
   is_amount = previous is :coefficient | :over
   ends_formula = ends_unit or previous is :charge | :electron
+  ends_term = ends_formula or previous is :state
+  begins_formula = begins_species or is_amount or previous.leads_to_condition()
 
   match next {
     :coefficient => begins_species
     :over => previous is :coefficient
-    :electron => begins_species or is_amount
-    :element | :open => begins_species or is_amount or ends_unit or previous is :open
+    :electron => begins_formula
+    :element | :open => begins_formula or ends_unit or previous is :open
     :count => previous is :element | :close
     :charge => ends_unit or previous is :electron
     :close => ends_unit or previous is :charge
     :dot | :state => ends_formula
-    :plus | :arrow => ends_formula or previous is :state
+    :plus | :arrow | :comma | :done => ends_term
+    :above => previous is :arrow
+    :below => previous is :arrow or ends_term
     :name => false
   }
 }

@@ -89,7 +89,13 @@ pub fn tokenize(text: [u8]) -> List<Token> {
 
     if touched == :element { refuse_bare_numeral(text, at) }
     touches_formula = touched is some(:element | :electron | :count | :close)
-    (symbol, end) = read_symbol(text, at, touches_formula)
+    on_arrow = if brackets is some(pairs) and pairs.are_conditions {
+      read_punctuation(text, at, pairs)
+    } else {
+      none
+    }
+
+    (symbol, end) = on_arrow else read_symbol(text, at, touches_formula)
     tokens.push(Token { symbol, source: Span { start: at, end } })
     if brackets?.last_close == at { brackets = none }
     at = skip_blanks(text, end)

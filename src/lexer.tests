@@ -97,6 +97,7 @@ test "each mark has just these spellings" {
     :resonance => "<-> ↔ ⟷"
     :equals => "="
     :count | :positive | :negative | :coefficient | :over | :start | :end => ""
+    :above | :below | :comma | :done => ""
   }
 
   expect spellings.filter(entry => entry.1 == mark).map(entry => entry.0).join(" ") == expected

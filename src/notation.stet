@@ -3,7 +3,8 @@
 // A stretch of the caller's text, in UTF-8 bytes, from `start` up to but not including `end`.
 pub data Span { start: Size, end: Size }
 
-// The job that a symbol does in an equation. `name` is for a familiar group's name.
+// The job that a symbol does in an equation. `name` is for a familiar group's name. An arrow's
+// conditions begin at `above` or `below`, have a `comma` between them, and end at `done`.
 pub type Role =
   | element
   | electron
@@ -18,6 +19,13 @@ pub type Role =
   | plus
   | arrow
   | name
+  | above
+  | below
+  | comma
+  | done
+
+// Whether a condition comes straight after a symbol with this role.
+pub fn Role.leads_to_condition(self) -> Bool { self is :above | :below | :comma }
 
 // Every symbol that isn't an element. `start` and `end` are never written, but the detailed style
 // says them on each side of a familiar group.
@@ -48,6 +56,10 @@ pub table Mark | role: Role {
   equals       | :arrow
   start        | :name
   end          | :name
+  above        | :above
+  below        | :below
+  comma        | :comma
+  done         | :done
 }
 
 // What a symbol stands for, apart from its number. Each subject has words of its own.

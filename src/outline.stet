@@ -5,7 +5,7 @@ import ./grammar { Equation }
 import ./notation { Role }
 
 // An atom or a bracketed group includes its count. An adduct is what a dot adds to a formula, such
-// as a crystal's water.
+// as a crystal's water. An arrow includes its conditions.
 pub table PartKind | title: Str {
   equation         | "equation"
   left_side        | "left side"
@@ -21,6 +21,8 @@ pub table PartKind | title: Str {
   charge           | "charge"
   adduct           | "attached formula"
   state            | "state"
+  condition_over   | "condition over the arrow"
+  condition_under  | "condition under the arrow"
 }
 
 // A part that's made of the tokens from `first` up to `end`.
@@ -35,7 +37,7 @@ pub fn sections(equation: Equation, matches: [Match]) -> List<Section> {
   size = equation.tokens.size
   has_arrow = find_role(equation, 0, [:arrow]) < size
 
-  var found = List<Section>(), next_match: Size = 0
+  var found = List<Section>(), next_match: Size = 0, condition = PartKind.condition_over
   if find_role(equation, 0, [:plus, :arrow]) < size {
     found.push(Section { kind: :equation, first: 0, end: size })
   }
@@ -48,13 +50,22 @@ pub fn sections(equation: Equation, matches: [Match]) -> List<Section> {
     }
 
     previous = equation.role_at(first - 1)
-    if has_arrow and previous is none | some(:arrow) { found.push(side_at(equation, first)) }
-    if previous is none | some(:plus | :arrow) {
+    begins_side = previous is none | some(:done)
+      or (previous == :arrow and not begins_conditions(equation, first))
+    if has_arrow and begins_side { found.push(side_at(equation, first)) }
+    if begins_side or previous == :plus {
       found.push(Section {
         kind: :term,
         first,
         end: find_role(equation, first + 1, [:plus, :arrow]),
       })
+    }
+
+    if previous is some(role) and role.leads_to_condition() {
+      if role is :above { condition = :condition_over }
+      if role is :below { condition = :condition_under }
+      end = find_role(equation, first + 1, [:below, :comma, :done])
+      found.push(Section { kind: condition, first, end })
     }
 
     if matches.get(next_match) is some(group) and group.first == first {
@@ -92,15 +103,32 @@ fn piece_at(equation: Equation, first: Size) -> Section? {
     :element => (:atom, try equation.unit_end(first))
     :open => (:bracketed_group, try equation.unit_end(first))
     :coefficient => (:coefficient, if equation.role_at(next) == :over { next + 1 } else { next })
-    :dot => (:adduct, find_role(equation, next, [:dot, :state, :plus, :arrow]))
+    :dot =>
+      (:adduct, find_role(equation, next, [:dot, :state, :plus, :arrow, :below, :comma, :done]))
     :electron => (:electron, next)
     :charge => (:charge, next)
     :state => (:state, next)
-    :arrow => (:arrow, next)
-    :count | :close | :over | :plus | :name => return none
+    :arrow => (:arrow, arrow_end(equation, next))
+    :count | :close | :over | :plus | :name | :above | :below | :comma | :done => return none
   }
 
   Section { kind, first, end }
+}
+
+fn begins_conditions(equation: Equation, at: Size) -> Bool {
+  equation.role_at(at) is some(:above | :below)
+}
+
+// Returns where the arrow before `next` ends, after any conditions.
+fn arrow_end(equation: Equation, next: Size) -> Size {
+  require next <= equation.tokens.size
+
+  if begins_conditions(equation, next)
+      and equation.tokens[next..].find_where(token => token.symbol.role() is :done) is some(done) {
+    return next + done + 1
+  }
+
+  next
 }
 
 // Returns the first position from `start` on that has one of these roles, or else the end.

@@ -28,6 +28,8 @@ test verdict {
   "bracket (: | open"              => "no_words on 1"
   "bracket ): close | - ,"         => "no_words on 1"
   "word negative: | minus"         => "no_words on 1"
+  "word done: | end arrow"         => "no_words on 1"
+  "word comma: plus"               => "sounds_alike on 1"
   "word count:"                    => "no_words on 1"
   "element Fe: iron 3"             => "not_words on 1"
   "element Fe: iron Ⅲ"             => "not_words on 1"

@@ -51,6 +51,10 @@ pub spec fn spells(written: [u8], symbol: Symbol) -> Bool {
       and digits.size > 0
       and every digit in digits { digit is '0'..='9' | '.' }
     :mark(:over) => is_number(digits) and written == ['/'] + digits
+    :mark(:above) => digits.size == 0 and written == "["
+    :mark(:below) => digits.size == 0 and (written == "][" or written == "[][")
+    :mark(:comma) => digits.size == 0 and written == ","
+    :mark(:done) => digits.size == 0 and written == "]"
     :mark(mark) => digits.size == 0
       and any spelling in spellings { written == spelling.0 and mark == spelling.1 }
   }

@@ -43,3 +43,37 @@ test "brackets that could be conditions or a formula are refused" {
 }
 
 expect heard("H2 ->[Pt H2") == "unclosed_bracket at 5 to 6"
+
+// Gives what's heard of conditions that begin at byte 6, or else the refusal.
+fn conditions(text: Str) -> Text {
+  heard("H2 ->[{text}] H2").trim_prefix("H 2 makes using ").trim_suffix(" end arrow H 2")
+}
+
+test "a catalyst is heard between the arrow and the products" {
+  expect heard("2H2O2 ->[MnO2] 2H2O + O2")
+    == "2 H 2 O 2 makes using manganese O 2 end arrow 2 water plus O 2"
+}
+
+test conditions {
+  "NO2"                 => "N O 2"
+  "H2O(g)"              => "water gas"
+  "[Ag(NH3)2]+"         => "open square silver ammonia 2 close square charge plus 1"
+  " e- ,CuSO4 · 5 H2O " => "electron charge minus 1 comma copper sulfate dot 5 water"
+  "Fe][I"               => "iron also using iodine"
+  "Fe3+"                => "count_or_charge at 8 to 10"
+  "2H2O"                => "out_of_place at 6 to 7"
+  "Pt Rh"               => "stray_space at 6 to 11"
+  "Pt + Rh"             => "bad_condition at 9 to 10"
+  "Pt ->[Rh]+"          => "bad_condition at 9 to 11"
+  "Pt,"                 => "unfinished at 8 to 9"
+  ",Pt"                 => "unfinished at 5 to 6"
+  ""                    => "unfinished at 5 to 6"
+  "Pt]["                => "unfinished at 8 to 10"
+  "]["                  => "unfinished at 5 to 8"
+  " ][Pt"               => "unfinished at 5 to 6"
+}
+
+test "a comma means nothing outside conditions" {
+  expect heard("H2 ->[Pt] H, O") == "unknown_character at 11 to 12"
+  expect heard("H2 ->[Pt,O]+") == "unknown_character at 8 to 9"
+}

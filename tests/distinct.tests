@@ -103,6 +103,10 @@ const all_headings: List<Text> = [
   "word plus",
   "word dot",
   "word electron",
+  "word above",
+  "word below",
+  "word comma",
+  "word done",
 ]
 
 test "no two things can have the same words, in either style" {
