@@ -53,32 +53,36 @@ export fn compile(file: [u8]) -> Rules fails RuleError {
 export fn read(rules: Rules, text: [u8]) -> Reading fails EquationError {
   // Every symbol is kept, with its own characters and the words that the rules give it.
   claim if succeeds {
-    tokens = lexer.tokenize(text)
+    tokens = lexer.tokenize(text, rules.glossary)
     lie_in_order(tokens, text.size)
       and result.script.cues.size == tokens.size
       and every at, cue in result.script.cues { cue.token == tokens[at] and cue.follows(rules) }
   }
 
   // Nothing but blanks is left out.
-  claim if succeeds { skip_only_blanks(lexer.tokenize(text), text, text.size) }
+  claim if succeeds {
+    skip_only_blanks(lexer.tokenize(text, rules.glossary), text, text.size)
+  }
 
   // Each symbol is what its characters spell, so a count or a charge has their digits and sign.
   claim if succeeds {
-    every token in lexer.tokenize(text) { is_spelled(token, text) }
+    every token in lexer.tokenize(text, rules.glossary) { is_spelled(token, text) }
   }
 
   // Plain digits and signs are read by what they touch, and `Fe3+` is never guessed at.
   claim if succeeds {
-    tokens = lexer.tokenize(text)
+    tokens = lexer.tokenize(text, rules.glossary)
     suit_their_places(tokens, text) and leave_no_doubt(tokens, text)
   }
 
   // A plain number that touches a plus after it is never a count, whatever comes next.
-  claim if succeeds { keep_counts_from_pluses(lexer.tokenize(text), text) }
+  claim if succeeds {
+    keep_counts_from_pluses(lexer.tokenize(text, rules.glossary), text)
+  }
 
   // Every name belongs to a rule that its atoms match exactly, and stands where such a group can.
   claim if succeeds {
-    tokens = lexer.tokenize(text)
+    tokens = lexer.tokenize(text, rules.glossary)
     every name in result.script.names {
       any group in rules.groups {
         name.naming == rules.naming(group.wording)
@@ -88,7 +92,7 @@ export fn read(rules: Rules, text: [u8]) -> Reading fails EquationError {
     }
   }
 
-  equation = grammar.parse(text)
+  equation = grammar.parse(text, rules.glossary)
   matches = familiar.find_matches(equation, rules.groups)
   Reading {
     script: Script(equation, matches, rules),

@@ -272,6 +272,18 @@ test "an arrow holds its conditions, and each of those holds its formula's parts
     """
 }
 
+test "a keyword is spoken with its condition, and is in no smaller part" {
+  expect tree_of("C ->[conc. K, K·O catalyst, Δ] O").lines()[5..12].map(line => line.trim()) == [
+    "condition over the arrow, 1 of 3, with 1 part | conc. K | concentrated potassium",
+    "atom, 1 of 1 | K | potassium",
+    "condition over the arrow, 2 of 3, with 2 parts | K·O catalyst | potassium dot O catalyst",
+    "atom, 1 of 2 | K | potassium",
+    "attached formula, 2 of 2, with 1 part | ·O | dot O",
+    "atom, 1 of 1 | O | O",
+    "condition over the arrow, 3 of 3 | Δ | heat",
+  ]
+}
+
 test "a formula that stands alone is its own root" {
   expect tree_of(" K·1/2F2 ") == """
     formula, with 2 parts | K·1/2F2 | potassium dot 1 over 2 fluorine 2

@@ -17,6 +17,9 @@ bracket ): close | close parenthesis
 arrow ->: makes | reacts to make
 arrow <=>: in balance with | is in equilibrium with
 
+condition conc.: concentrated
+condition catalyst: catalyst
+
 state (aq): aqueous | dissolved in water
 
 ion NH4^+: ammonium

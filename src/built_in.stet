@@ -1,6 +1,6 @@
 // The words that are used wherever the tutor gives none.
 
-import ./notation { Mark }
+import ./notation { Mark, Subject }
 
 // A mark's brief words, and its detailed ones.
 pub table words_for_mark(mark: Mark) -> (Str, Str) {
@@ -35,6 +35,13 @@ pub table words_for_mark(mark: Mark) -> (Str, Str) {
   :comma        => ("comma", "comma")
   :done         => ("end arrow", "end arrow")
 }
+
+// The words for each keyword, in both styles.
+pub const words_on_arrow: Map<Subject, Text> = Map.of_pairs([
+  (:keyword("heat"), "heat"),
+  (:keyword("light"), "light"),
+  (:keyword("UV"), "ultraviolet"),
+])
 
 // IUPAC's English names, in order of atomic number.
 const periodic_table = """

@@ -57,6 +57,33 @@ fn read_punctuation(text: [u8], at: Size, pairs: ArrowBrackets) -> (Symbol, Size
   (Symbol { subject: :mark(mark) }, try end_of(text, at, spelling))
 }
 
+// Reads a keyword. Returns none for what may be part of a formula.
+fn read_word(text: [u8], at: Size, touched: Role?, glossary: Glossary) -> (Symbol, Size)? {
+  require at < text.size
+
+  if touched is some(role) and not role.leads_to_condition() { return none }
+
+  end = word_end(text, at)
+  if at < end and text[at..end].utf8() is some(word) {
+    keyword = Subject.keyword(main_spelling(word))
+    if glossary.has(keyword) { return (Symbol { subject: keyword }, end) }
+  }
+
+  if begins_small_word(text, at) { fail Flaw.unknown_word.at(at, end) }
+  none
+}
+
+fn word_end(text: [u8], start: Size) -> Size {
+  require start <= text.size
+  claim start <= result <= text.size
+
+  for at in start..text.size {
+    if text[at] is ',' | ']' or is_at(text, at, blanks) { return at }
+  }
+
+  text.size
+}
+
 fn is_state(text: [u8], at: Size) -> Bool {
   require at <= text.size
 

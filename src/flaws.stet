@@ -20,6 +20,7 @@ pub table Flaw          | message: Str {
   charge_or_sum         | "this plus could be a charge, so put spaces around it for a sum, or brackets around each ion"
   conditions_or_formula | "this bracket could begin a formula or conditions, so put a space before it for a formula, or a space between the conditions and the formula after them"
   bad_condition         | "this can't be part of the same condition, and two conditions need a comma between them"
+  unknown_word          | "this word isn't known, so the rules need a line for it"
 }
 
 // `source` is what's wrong, and `message` is the words to say about it.

@@ -3,17 +3,18 @@
 //     equation   = term ((plus | arrow conditions?) term)*
 //     conditions = (above list | above list below list | below list) done
 //     list       = condition (comma condition)*
-//     condition  = term
+//     condition  = term | keyword | keyword term | term keyword
 //     term       = species (dot species)* state?
 //     species    = (coefficient over?)? (formula | electron charge?)
 //     formula    = unit+ charge?
 //     unit       = (element | open formula close) count?
 //
-// A condition's term can't begin with a coefficient.
+// A condition's term can't begin with a coefficient, or with an electron if it has a keyword.
 //
 // An equation stays a flat list, so brackets can nest to any depth without using the host's stack.
 
 import ./flaws { Flaw }
+import ./glossary { Glossary }
 import ./lexer
 import ./notation { Mark, Role, Span, Symbol, Token }
 
@@ -50,10 +51,10 @@ pub spec fn leads_to_charge(tokens: [Token], at: Int) -> Bool {
   role is :charge or (role is :close and leads_to_charge(tokens, at + 1))
 }
 
-pub fn parse(text: [u8]) -> Equation {
-  claim if succeeds { result.tokens == lexer.tokenize(text) }
+pub fn parse(text: [u8], glossary: Glossary = Glossary {}) -> Equation {
+  claim if succeeds { result.tokens == lexer.tokenize(text, glossary) }
 
-  tokens = lexer.tokenize(text)
+  tokens = lexer.tokenize(text, glossary)
   last = tokens.last() else fail Flaw.empty.at(0, text.size)
 
   var partners = List<Size>(), unclosed = List<Size>()
@@ -91,6 +92,7 @@ pub fn parse(text: [u8]) -> Equation {
   if not may_follow(last.symbol.role(), :plus) { fail Flaw.unfinished.of(last.source) }
   check_pluses(tokens)
   check_conditions(tokens)
+  check_keywords(tokens)
   Equation { tokens, partners, charges_ahead: find_charges_ahead(tokens) }
 }
 
@@ -145,6 +147,22 @@ fn check_conditions(tokens: [Token]) {
   }
 }
 
+// A keyword goes with a formula, and not with an electron or another keyword.
+fn check_keywords(tokens: [Token]) {
+  var may_add_keyword = true
+  for at in 1..tokens.size {
+    role = tokens[at].symbol.role()
+    if tokens[at - 1].symbol.role().leads_to_condition() {
+      may_add_keyword = role is :element | :open
+    } else if role is :keyword {
+      if not may_add_keyword { fail Flaw.bad_condition.of(tokens[at].source) }
+      if tokens.get(at + 1) is some(next) and is_in_formula(next.symbol.role()) {
+        fail Flaw.bad_condition.of(next.source)
+      }
+    }
+  }
+}
+
 fn check_order(before: [Token], token: Token) {
   role = token.symbol.role()
   previous = before.last() else {
@@ -177,20 +195,23 @@ fn may_follow(previous: Role, next: Role) -> Bool {
   is_amount = previous is :coefficient | :over
   ends_formula = ends_unit or previous is :charge | :electron
   ends_term = ends_formula or previous is :state
+  ends_condition = ends_term or previous is :keyword
   begins_formula = begins_species or is_amount or previous.leads_to_condition()
 
   match next {
     :coefficient => begins_species
     :over => previous is :coefficient
     :electron => begins_formula
-    :element | :open => begins_formula or ends_unit or previous is :open
+    :element | :open => begins_formula or ends_unit or previous is :open | :keyword
     :count => previous is :element | :close
     :charge => ends_unit or previous is :electron
     :close => ends_unit or previous is :charge
     :dot | :state => ends_formula
-    :plus | :arrow | :comma | :done => ends_term
+    :plus | :arrow => ends_term
     :above => previous is :arrow
-    :below => previous is :arrow or ends_term
+    :below => previous is :arrow or ends_condition
+    :comma | :done => ends_condition
+    :keyword => previous.leads_to_condition() or ends_term
     :name => false
   }
 }

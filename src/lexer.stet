@@ -5,7 +5,10 @@
 part conditions
 
 import ./flaws { Flaw }
-import ./notation { Mark, Role, Span, Symbol, Token, lie_in_order, spellings }
+import ./glossary { Glossary }
+import ./notation {
+  Mark, Role, Span, Subject, Symbol, Token, lie_in_order, main_spelling, spellings,
+}
 import ./writing {
   Height, are_digits, at_height, glyph, has_digit, is_blank, is_lone_charge, is_lone_sign,
   is_number, is_plain_count, is_sign, is_signed, is_spelled, keep_counts_from_pluses, leads_on,
@@ -44,7 +47,7 @@ const lowered = Script {
   digits: ["₀", "₁", "₂", "₃", "₄", "₅", "₆", "₇", "₈", "₉"],
 }
 
-pub fn tokenize(text: [u8]) -> List<Token> {
+pub fn tokenize(text: [u8], glossary: Glossary = Glossary {}) -> List<Token> {
   claim if succeeds { lie_in_order(result, text.size) }
   claim if succeeds { skip_only_blanks(result, text, text.size) }
   claim if succeeds {
@@ -90,7 +93,7 @@ pub fn tokenize(text: [u8]) -> List<Token> {
     if touched == :element { refuse_bare_numeral(text, at) }
     touches_formula = touched is some(:element | :electron | :count | :close)
     on_arrow = if brackets is some(pairs) and pairs.are_conditions {
-      read_punctuation(text, at, pairs)
+      read_punctuation(text, at, pairs) else read_word(text, at, touched, glossary)
     } else {
       none
     }

@@ -8,7 +8,7 @@ fn lexed(text: Str) -> Text {
 
   tokens
     .map(token => match token.symbol.subject {
-      :element(name) => name
+      :element(name) | :keyword(name) => name
       :mark(mark) => "{mark.name}{token.symbol.digits}"
     })
     .join(" ")

@@ -23,6 +23,7 @@ pub type Role =
   | below
   | comma
   | done
+  | keyword
 
 // Whether a condition comes straight after a symbol with this role.
 pub fn Role.leads_to_condition(self) -> Bool { self is :above | :below | :comma }
@@ -63,12 +64,19 @@ pub table Mark | role: Role {
 }
 
 // What a symbol stands for, apart from its number. Each subject has words of its own.
-pub type Subject = element(Text) | mark(Mark)
+pub type Subject = element(Text) | mark(Mark) | keyword(Text)
+
+// A keyword goes by one of its spellings, so that a rule for any of them covers them all.
+pub table main_spelling(keyword: Str) -> Str {
+  "Δ" or "∆"   => "heat"
+  "hν" or "hv" => "light"
+  else         => keyword
+}
 
 // What to call a subject in a message.
 pub fn Subject.title(self) -> Text {
   match self {
-    :element(symbol) => symbol
+    :element(written) | :keyword(written) => written
     :mark(mark) => mark.name.replace("_", " ")
   }
 }
@@ -87,6 +95,7 @@ pub fn Symbol.role(self) -> Role {
   match @subject {
     :element(_) => :element
     :mark(mark) => mark.role
+    :keyword(_) => :keyword
   }
 }
 

@@ -103,13 +103,16 @@ fn piece_at(equation: Equation, first: Size) -> Section? {
     :element => (:atom, try equation.unit_end(first))
     :open => (:bracketed_group, try equation.unit_end(first))
     :coefficient => (:coefficient, if equation.role_at(next) == :over { next + 1 } else { next })
-    :dot =>
-      (:adduct, find_role(equation, next, [:dot, :state, :plus, :arrow, :below, :comma, :done]))
+    :dot => (
+      :adduct,
+      find_role(equation, next, [:dot, :state, :plus, :arrow, :below, :comma, :done, :keyword]),
+    )
     :electron => (:electron, next)
     :charge => (:charge, next)
     :state => (:state, next)
     :arrow => (:arrow, arrow_end(equation, next))
-    :count | :close | :over | :plus | :name | :above | :below | :comma | :done => return none
+    :count | :close | :over | :plus | :name => return none
+    :above | :below | :comma | :done | :keyword => return none
   }
 
   Section { kind, first, end }

@@ -8,7 +8,7 @@ import unicode
 import ./grammar
 import ./lexer
 import ./mistakes { Mistake }
-import ./notation { Mark, Role, Subject, Symbol }
+import ./notation { Mark, Role, Subject, Symbol, main_spelling }
 import ./wording { Wording, find_number, find_unspeakable, heard }
 
 // What a rule gives words to. A group has its atoms, and its charge if it's an ion.
@@ -68,6 +68,7 @@ fn parse_target(kind: Str, name: Str, line: Size) -> Target {
     "bracket" => written_subject(name, [:open, :close])
     "arrow" => written_subject(name, [:arrow])
     "state" => written_subject(name, [:state])
+    "condition" => keyword_subject(name)
     "word" => named_subject(name)
     else => fail Mistake.unknown_kind.on(line)
   }
@@ -102,6 +103,13 @@ fn named_subject(name: Str) -> Subject? {
   mark = try Mark.from_name(name)
   if mark.role is :open | :close | :arrow | :state { none } else { :mark(mark) }
 }
+
+fn keyword_subject(written: Str) -> Subject? {
+  name = main_spelling(written)
+  if are_letters(name.trim_suffix(".")) { :keyword(name) } else { none }
+}
+
+fn are_letters(text: Str) -> Bool { not text.is_empty() and text.bytes.all(c => c.is_letter()) }
 
 fn parse_wording(text: Str, line: Size) -> Wording {
   match text.split('|').list() {

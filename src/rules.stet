@@ -5,13 +5,18 @@ part proofs/rules
 import ./ambiguity { can_be_told_apart, strung }
 import ./built_in
 import ./familiar { Group }
+import ./glossary { Glossary }
 import ./mistakes { Mistake }
 import ./notation { Mark, Subject }
 import ./rule_file { Target }
 import ./wording { Style, Wording, heard }
 
 // A tutor's speaking rules, checked and ready to use.
-pub type Rules { wordings: Map<Subject, Wording>, pub readonly groups: List<Group> }
+pub type Rules {
+  wordings: Map<Subject, Wording>,
+  pub readonly groups: List<Group>,
+  pub readonly glossary: Glossary,
+}
   claim every _, wording in @wordings { not wording.detailed.is_empty() }
   claim every subject, wording in @wordings {
     not wording.brief.is_empty() or subject is :mark(:count | :coefficient)
@@ -22,7 +27,8 @@ pub fn Rules.compile(file: [u8]) -> Rules {
     result.is_unambiguous(:brief) and result.is_unambiguous(:detailed)
   }
 
-  var rules = Rules { wordings: Map(), groups: [] }, lines = Map<Target, Size>()
+  var rules = Rules { wordings: Map(), groups: [], glossary: Glossary {} }
+  var lines = Map<Target, Size>()
   for rule in rule_file.parse(file) {
     if lines.get(rule.target) is some(earlier) {
       fail Mistake.repeated.with_detail(rule.line, "see line {earlier}")
@@ -30,7 +36,10 @@ pub fn Rules.compile(file: [u8]) -> Rules {
 
     lines[rule.target] = rule.line
     match rule.target {
-      :symbol(subject) => rules.wordings[subject] = rule.wording
+      :symbol(subject) => {
+        rules.wordings[subject] = rule.wording
+        if subject is :keyword(_) { rules.glossary.added.add(subject) }
+      }
       :group(atoms, charge) =>
         rules.groups.push(Group { atoms, charge, wording: rule.wording, line: rule.line })
     }
@@ -56,7 +65,7 @@ fn Rules.check_elements(self, lines: Map<Target, Size>) {
   }
 }
 
-// Returns none only for an element that has no name.
+// Returns none only for an element or a keyword that has no words.
 pub fn Rules.wording(self, subject: Subject) -> Wording? {
   // No rule can silence a count, a charge or a bracket in the detailed style.
   claim if subject is :mark(_) { result is some(wording) and not wording.detailed.is_empty() }
@@ -72,6 +81,11 @@ pub fn Rules.wording(self, subject: Subject) -> Wording? {
       if @wordings.get(subject) is some(wording) { return wording }
       name = try built_in.element_names.get(symbol)
       Wording { brief: name, detailed: name }
+    }
+    :keyword(_) => {
+      if @wordings.get(subject) is some(wording) { return wording }
+      words = try built_in.words_on_arrow.get(subject)
+      Wording { brief: words, detailed: words }
     }
   }
 }
@@ -150,11 +164,13 @@ fn Rules.vocabulary(self, style: Style, lines: Map<Target, Size>) -> List<Entry>
   var subjects = Set.of(@wordings.keys())
   for mark in Mark.all { subjects.add(:mark(mark)) }
   for symbol, _ in built_in.element_names { subjects.add(:element(symbol)) }
+  for subject, _ in built_in.words_on_arrow { subjects.add(subject) }
 
   // Those are all the subjects that have words.
   prove every mark: Mark { subjects.has(:mark(mark)) }
   prove every subject, _ in @wordings { subjects.has(subject) }
   prove every symbol, _ in built_in.element_names { subjects.has(:element(symbol)) }
+  prove every subject, _ in built_in.words_on_arrow { subjects.has(subject) }
   prove every subject: Subject { @wording(subject) is none or subjects.has(subject) }
 
   var entries = List<Entry>()

@@ -44,8 +44,8 @@ test message {
 }
 
 test "a file from a Windows editor is read" {
-  rules = Rules.compile("\u{feff}element\u{a0}H :\tlight  gas|hydrogen # A note\r\n\r\n")
-  expect rules.wording(:element("H")) == Wording { brief: "light gas", detailed: "hydrogen" }
+  rules = Rules.compile("\u{feff}element\u{a0}H :\tthin  gas|hydrogen # A note\r\n\r\n")
+  expect rules.wording(:element("H")) == Wording { brief: "thin gas", detailed: "hydrogen" }
 }
 
 test "words that a voice makes a number of are refused" {
@@ -144,4 +144,17 @@ test "a name can't sound like other words" {
   expect verdict("group H2: hydrogen") == "sounds_alike on 1"
   expect verdict("group H2O: water | ice\ngroup H4O2: dimer | ice") == "sounds_alike on 2"
   expect verdict("word end: start\ngroup H2O: water") == "sounds_alike on 2"
+}
+
+test "a keyword is letters, which may end in a period, or else a built-in one" {
+  expect verdict("condition {each("yeast", "dil.", "THF", "Δ", "∆", "hν")}: word") == "accepted"
+  expect verdict("condition {each(".", "r.t.", "dil..", "H2", "o-xylene", "éther", "Δ.")}: word")
+    == "unknown_subject on 1"
+  expect verdict("condition hv: lamp\ncondition light: sun") == "repeated on 2"
+}
+
+test "a keyword's words are checked like any others" {
+  expect verdict("condition yeast: | yeast") == "no_words on 1"
+  expect verdict("condition iron: iron") == "sounds_alike on 1"
+  expect verdict("element H: {each("heat", "light gas", "ultraviolet")}") == "sounds_alike on 1"
 }

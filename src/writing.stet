@@ -43,6 +43,7 @@ pub spec fn spells(written: [u8], symbol: Symbol) -> Bool {
   digits = symbol.digits.bytes
   match symbol.subject {
     :element(letters) => written == letters and is_element(written) and digits.size == 0
+    :keyword(name) => digits.size == 0 and spells_keyword(written, name)
     :mark(:count) => is_number(digits)
       and (written == at_height(digits, :plain) or written == at_height(digits, :lowered))
     :mark(:positive) => spells_charge(written, digits, :positive)
@@ -62,6 +63,12 @@ pub spec fn spells(written: [u8], symbol: Symbol) -> Bool {
 
 spec fn is_element(written: [u8]) -> Bool {
   written.first() is some('A'..='Z') and every at in 1..written.size { written[at] is 'a'..='z' }
+}
+
+spec fn spells_keyword(written: [u8], name: [u8]) -> Bool {
+  written == name
+    or (name == "heat" and (written == "\u{394}" or written == "\u{2206}"))
+    or (name == "light" and (written == "h\u{3bd}" or written == "hv"))
 }
 
 pub spec fn are_digits(digits: [u8]) -> Bool {

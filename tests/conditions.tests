@@ -2,13 +2,14 @@
 
 import ../chemspeak { compile, read, whole }
 import ../src/flaws { Flaw }
+import ../src/rules { Rules }
 
 const sample_text: [u8] = embed "../examples/tutor.rules"
 const sample = compile(sample_text)
 
 // Gives an equation's brief words, or else its flaw and the bytes that are blamed.
-fn heard(text: Str) -> Text {
-  reading = read(sample, text) catch e {
+fn heard(text: Str, rules: Rules = sample) -> Text {
+  reading = read(rules, text) catch e {
     return "{e.flaw.name} at {e.source.start} to {e.source.end}"
   }
 
@@ -76,4 +77,56 @@ test conditions {
 test "a comma means nothing outside conditions" {
   expect heard("H2 ->[Pt] H, O") == "unknown_character at 11 to 12"
   expect heard("H2 ->[Pt,O]+") == "unknown_character at 8 to 9"
+}
+
+test "heat is heard over or under the arrow" {
+  expect heard("CaCO3 {each("->[Δ]", "→[ heat ]")} CaO + CO2")
+    == "calcium carbonate makes using heat end arrow calcium O plus carbon dioxide"
+  expect heard("CaCO3 ->[][Δ] CaO + CO2")
+    == "calcium carbonate makes also using heat end arrow calcium O plus carbon dioxide"
+}
+
+test "a keyword is a whole word in its exact case, and wins over a formula" {
+  expect conditions("\u{394},\u{2206},heat") == "heat comma heat comma heat"
+  expect conditions("h\u{3bd},hv,light") == "light comma light comma light"
+  expect conditions("UV") == "ultraviolet"
+  expect conditions("UV2, KUV") == "uranium vanadium 2 comma potassium uranium vanadium"
+  expect conditions("[UV]") == "open square uranium vanadium close square"
+  expect conditions("Heat") == "unknown_element at 6 to 10"
+  expect conditions("heated") == "unknown_word at 6 to 12"
+}
+
+test "a formula can have one keyword, with a blank between them" {
+  expect conditions("conc.{each(" ", "\u{a0}", " \t")}H2SO4") == "concentrated H 2 sulfate"
+  expect conditions("H+, Ni catalyst") == "H charge plus 1 comma nickel catalyst"
+  expect conditions("K·2 H2O (s) UV") == "potassium dot 2 water solid ultraviolet"
+
+  expect conditions("conc.H2SO4") == "unknown_word at 6 to 16"
+  expect conditions("Ni(s)catalyst") == "unknown_character at 11 to 12"
+  expect conditions("conc. HCl catalyst") == "bad_condition at 16 to 24"
+  expect conditions("Ni catalyst Pt") == "bad_condition at 18 to 20"
+  expect conditions("e- catalyst") == "bad_condition at 9 to 17"
+  expect conditions(each("conc. e-", "conc. 2HCl")) == "out_of_place at 12 to 13"
+  expect conditions("UV light") == "out_of_place at 9 to 14"
+}
+
+test "an unknown word needs a rule" {
+  expect conditions(each("yeast", "ether")) == "unknown_word at 6 to 11"
+  expect conditions("dil. HCl") == "unknown_word at 6 to 10"
+  expect conditions("Ni powder, heat") == "unknown_word at 9 to 15"
+  expect Flaw.unknown_word.message.contains("the rules need a line for it")
+}
+
+test "a keyword means nothing outside conditions" {
+  expect heard("2 K + UV") == "2 potassium plus uranium vanadium"
+  expect heard("UV ->[UV] UV")
+    == "uranium vanadium makes using ultraviolet end arrow uranium vanadium"
+  expect heard("H ->[UV](s)") == "H makes open square uranium vanadium close square solid"
+  expect heard("CaCO3 + heat -> CaO + CO2") == "unknown_character at 8 to 9"
+}
+
+test "a tutor adds keywords, and rewords the built-in ones in every spelling" {
+  rules = compile("condition THF: solvent\ncondition Pt: gauze\ncondition hν: sun")
+  expect heard("Pt ->[THF, Pt][hv, light] O", rules)
+    == "platinum gives using solvent comma gauze also using sun comma sun end arrow oxygen"
 }

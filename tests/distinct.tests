@@ -95,6 +95,8 @@ const all_headings: List<Text> = [
   "arrow ⇄",
   "arrow <->",
   "arrow =",
+  "condition Δ",
+  "condition yeast",
   "word count",
   "word coefficient",
   "word over",
