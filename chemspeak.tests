@@ -284,6 +284,19 @@ test "a keyword is spoken with its condition, and is in no smaller part" {
   ]
 }
 
+test "a quantity is a condition with no parts" {
+  lines = tree_of("N2 + 3H2 <=>[Fe][450 °C, 200 atm] 2NH3").lines().map(line => line.trim())
+  expect lines[1] == "left side, 1 of 3, with 2 parts | N2 + 3H2 | N 2 plus 3 H 2"
+  expect lines[7].starts_with("arrow, 2 of 3, with 3 parts | <=>[Fe][450 °C, 200 atm] | ")
+  expect lines[8..13] == [
+    "condition over the arrow, 1 of 3, with 1 part | Fe | iron",
+    "atom, 1 of 1 | Fe | iron",
+    "condition under the arrow, 2 of 3 | 450 °C | 450 degrees Celsius",
+    "condition under the arrow, 3 of 3 | 200 atm | 200 atmospheres",
+    "right side, 3 of 3, with 1 part | 2NH3 | 2 ammonia",
+  ]
+}
+
 test "a formula that stands alone is its own root" {
   expect tree_of(" K·1/2F2 ") == """
     formula, with 2 parts | K·1/2F2 | potassium dot 1 over 2 fluorine 2

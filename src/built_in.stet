@@ -34,13 +34,19 @@ pub table words_for_mark(mark: Mark) -> (Str, Str) {
   :below        => ("also using", "under the arrow")
   :comma        => ("comma", "comma")
   :done         => ("end arrow", "end arrow")
+  :minus        => ("minus", "minus")
 }
 
-// The words for each keyword, in both styles.
+// The words for each keyword and unit, in both styles.
 pub const words_on_arrow: Map<Subject, Text> = Map.of_pairs([
   (:keyword("heat"), "heat"),
   (:keyword("light"), "light"),
   (:keyword("UV"), "ultraviolet"),
+  (:unit("°C"), "degrees Celsius"),
+  (:unit("K"), "kelvin"),
+  (:unit("atm"), "atmospheres"),
+  (:unit("bar"), "bar"),
+  (:unit("kPa"), "kilopascals"),
 ])
 
 // IUPAC's English names, in order of atomic number.

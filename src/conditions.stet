@@ -57,11 +57,28 @@ fn read_punctuation(text: [u8], at: Size, pairs: ArrowBrackets) -> (Symbol, Size
   (Symbol { subject: :mark(mark) }, try end_of(text, at, spelling))
 }
 
-// Reads a keyword. Returns none for what may be part of a formula.
-fn read_word(text: [u8], at: Size, touched: Role?, glossary: Glossary) -> (Symbol, Size)? {
+// Reads a quantity or a keyword. Returns none for what may be part of a formula.
+fn read_word(text: [u8], at: Size, before: [Token], glossary: Glossary) -> (Symbol, Size)? {
   require at < text.size
 
-  if touched is some(role) and not role.leads_to_condition() { return none }
+  previous = try before.last()
+  role = previous.symbol.role()
+  if previous.source.end == at and not role.leads_to_condition() { return none }
+
+  start = read_any(text, at, plain.minus)?.1 else at
+  if not is_at(text, start, plain.digits) { return read_keyword(text, at, glossary) }
+  if role is :dot { return none }  // It's a hydrate's coefficient.
+
+  quantity = read_quantity(text, at, start, glossary)
+  if quantity is none and role.leads_to_condition() {
+    fail Flaw.bad_quantity.at(at, word_end(text, at))
+  }
+
+  quantity
+}
+
+fn read_keyword(text: [u8], at: Size, glossary: Glossary) -> (Symbol, Size)? {
+  require at <= text.size
 
   end = word_end(text, at)
   if at < end and text[at..end].utf8() is some(word) {
@@ -71,6 +88,33 @@ fn read_word(text: [u8], at: Size, touched: Role?, glossary: Glossary) -> (Symbo
 
   if begins_small_word(text, at) { fail Flaw.unknown_word.at(at, end) }
   none
+}
+
+// The number is at `start`, after any minus sign at `at`. Returns none if it has no unit.
+fn read_quantity(text: [u8], at: Size, start: Size, glossary: Glossary) -> (Symbol, Size)? {
+  require at <= start <= text.size
+
+  (digits, digits_end) = read_decimal(text, start)
+  unit_start = skip_blanks(text, digits_end)
+  end = word_end(text, unit_start)
+  if unit_start < end and text[unit_start..end].utf8() is some(word) and glossary.has(:unit(word)) {
+    return (Symbol { subject: :unit(word), digits, has_minus: at < start }, end)
+  }
+
+  if begins_small_word(text, unit_start) { fail Flaw.unknown_word.at(unit_start, end) }
+  none
+}
+
+// Unlike a coefficient, a quantity's number may be zero.
+fn read_decimal(text: [u8], at: Size) -> (Text, Size) {
+  require at <= text.size
+
+  (whole, point) = read_digits(text, at, plain)
+  if whole.starts_with("0") and whole != "0" { fail Flaw.bad_number.at(at, point) }
+  if text.get(point) != '.' or not is_at(text, point + 1, plain.digits) { return (whole, point) }
+
+  (fraction, end) = read_digits(text, point + 1, plain)
+  ("{whole}.{fraction}", end)
 }
 
 fn word_end(text: [u8], start: Size) -> Size {

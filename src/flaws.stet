@@ -21,6 +21,7 @@ pub table Flaw          | message: Str {
   conditions_or_formula | "this bracket could begin a formula or conditions, so put a space before it for a formula, or a space between the conditions and the formula after them"
   bad_condition         | "this can't be part of the same condition, and two conditions need a comma between them"
   unknown_word          | "this word isn't known, so the rules need a line for it"
+  bad_quantity          | "a number that begins a condition needs a known unit after it"
 }
 
 // `source` is what's wrong, and `message` is the words to say about it.

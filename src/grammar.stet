@@ -3,7 +3,7 @@
 //     equation   = term ((plus | arrow conditions?) term)*
 //     conditions = (above list | above list below list | below list) done
 //     list       = condition (comma condition)*
-//     condition  = term | keyword | keyword term | term keyword
+//     condition  = term | quantity | keyword | keyword term | term keyword
 //     term       = species (dot species)* state?
 //     species    = (coefficient over?)? (formula | electron charge?)
 //     formula    = unit+ charge?
@@ -195,7 +195,7 @@ fn may_follow(previous: Role, next: Role) -> Bool {
   is_amount = previous is :coefficient | :over
   ends_formula = ends_unit or previous is :charge | :electron
   ends_term = ends_formula or previous is :state
-  ends_condition = ends_term or previous is :keyword
+  ends_condition = ends_term or previous is :keyword | :quantity
   begins_formula = begins_species or is_amount or previous.leads_to_condition()
 
   match next {
@@ -212,6 +212,7 @@ fn may_follow(previous: Role, next: Role) -> Bool {
     :below => previous is :arrow or ends_condition
     :comma | :done => ends_condition
     :keyword => previous.leads_to_condition() or ends_term
+    :quantity => previous.leads_to_condition()
     :name => false
   }
 }

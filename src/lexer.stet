@@ -93,7 +93,7 @@ pub fn tokenize(text: [u8], glossary: Glossary = Glossary {}) -> List<Token> {
     if touched == :element { refuse_bare_numeral(text, at) }
     touches_formula = touched is some(:element | :electron | :count | :close)
     on_arrow = if brackets is some(pairs) and pairs.are_conditions {
-      read_punctuation(text, at, pairs) else read_word(text, at, touched, glossary)
+      read_punctuation(text, at, pairs) else read_word(text, at, tokens, glossary)
     } else {
       none
     }

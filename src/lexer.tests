@@ -8,7 +8,7 @@ fn lexed(text: Str) -> Text {
 
   tokens
     .map(token => match token.symbol.subject {
-      :element(name) | :keyword(name) => name
+      :element(name) | :keyword(name) | :unit(name) => name
       :mark(mark) => "{mark.name}{token.symbol.digits}"
     })
     .join(" ")
@@ -97,7 +97,7 @@ test "each mark has just these spellings" {
     :resonance => "<-> ↔ ⟷"
     :equals => "="
     :count | :positive | :negative | :coefficient | :over | :start | :end => ""
-    :above | :below | :comma | :done => ""
+    :above | :below | :comma | :done | :minus => ""
   }
 
   expect spellings.filter(entry => entry.1 == mark).map(entry => entry.0).join(" ") == expected

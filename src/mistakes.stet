@@ -3,7 +3,7 @@
 pub table Mistake | message: Str {
   not_utf8        | "the file has to be saved as UTF-8"
   bad_layout      | "a rule looks like `element Na: sodium` or `element Na: brief words | detailed words`"
-  unknown_kind    | "a rule begins with element, ion, group, bracket, arrow, state, condition or word"
+  unknown_kind    | "a rule begins with element, ion, group, bracket, arrow, state, condition, unit or word"
   unknown_subject | "there's no such symbol or word for this kind of rule"
   bad_formula     | "this isn't the formula of an ion or a group"
   repeated        | "this already has a rule"

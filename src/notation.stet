@@ -24,12 +24,13 @@ pub type Role =
   | comma
   | done
   | keyword
+  | quantity
 
 // Whether a condition comes straight after a symbol with this role.
 pub fn Role.leads_to_condition(self) -> Bool { self is :above | :below | :comma }
 
 // Every symbol that isn't an element. `start` and `end` are never written, but the detailed style
-// says them on each side of a familiar group.
+// says them on each side of a familiar group. `minus` is only said as part of a quantity.
 pub table Mark | role: Role {
   count        | :count
   positive     | :charge
@@ -61,10 +62,11 @@ pub table Mark | role: Role {
   below        | :below
   comma        | :comma
   done         | :done
+  minus        | :quantity
 }
 
 // What a symbol stands for, apart from its number. Each subject has words of its own.
-pub type Subject = element(Text) | mark(Mark) | keyword(Text)
+pub type Subject = element(Text) | mark(Mark) | keyword(Text) | unit(Text)
 
 // A keyword goes by one of its spellings, so that a rule for any of them covers them all.
 pub table main_spelling(keyword: Str) -> Str {
@@ -76,15 +78,16 @@ pub table main_spelling(keyword: Str) -> Str {
 // What to call a subject in a message.
 pub fn Subject.title(self) -> Text {
   match self {
-    :element(written) | :keyword(written) => written
+    :element(written) | :keyword(written) | :unit(written) => written
     :mark(mark) => mark.name.replace("_", " ")
   }
 }
 
 // A symbol is the same however it was written, so `^2-` and `²⁻` are equal. Only counts, charges,
-// coefficients and denominators have digits. Those are only ever spoken and compared, so they stay
-// as text, and can be of any length.
-pub data Symbol { subject: Subject, digits: Text = "" }
+// coefficients, denominators and quantities have digits. Those are only ever spoken and compared,
+// so they stay as text, and can be of any length. A quantity is one symbol, whose subject is its
+// unit, and only a quantity can have a minus.
+pub data Symbol { subject: Subject, digits: Text = "", has_minus: Bool = false }
 
 pub fn Symbol.role(self) -> Role {
   // A voice may tell a count from a charge by its role, and other claims go by it too.
@@ -96,6 +99,7 @@ pub fn Symbol.role(self) -> Role {
     :element(_) => :element
     :mark(mark) => mark.role
     :keyword(_) => :keyword
+    :unit(_) => :quantity
   }
 }
 

@@ -112,7 +112,7 @@ fn piece_at(equation: Equation, first: Size) -> Section? {
     :state => (:state, next)
     :arrow => (:arrow, arrow_end(equation, next))
     :count | :close | :over | :plus | :name => return none
-    :above | :below | :comma | :done | :keyword => return none
+    :above | :below | :comma | :done | :keyword | :quantity => return none
   }
 
   Section { kind, first, end }

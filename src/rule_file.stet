@@ -5,6 +5,7 @@
 
 import unicode
 
+import ./built_in
 import ./grammar
 import ./lexer
 import ./mistakes { Mistake }
@@ -69,6 +70,7 @@ fn parse_target(kind: Str, name: Str, line: Size) -> Target {
     "arrow" => written_subject(name, [:arrow])
     "state" => written_subject(name, [:state])
     "condition" => keyword_subject(name)
+    "unit" => unit_subject(name)
     "word" => named_subject(name)
     else => fail Mistake.unknown_kind.on(line)
   }
@@ -107,6 +109,10 @@ fn named_subject(name: Str) -> Subject? {
 fn keyword_subject(written: Str) -> Subject? {
   name = main_spelling(written)
   if are_letters(name.trim_suffix(".")) { :keyword(name) } else { none }
+}
+
+fn unit_subject(name: Str) -> Subject? {
+  if are_letters(name) or built_in.words_on_arrow.has(:unit(name)) { :unit(name) } else { none }
 }
 
 fn are_letters(text: Str) -> Bool { not text.is_empty() and text.bytes.all(c => c.is_letter()) }

@@ -38,7 +38,7 @@ pub fn Rules.compile(file: [u8]) -> Rules {
     match rule.target {
       :symbol(subject) => {
         rules.wordings[subject] = rule.wording
-        if subject is :keyword(_) { rules.glossary.added.add(subject) }
+        if subject is :keyword(_) | :unit(_) { rules.glossary.added.add(subject) }
       }
       :group(atoms, charge) =>
         rules.groups.push(Group { atoms, charge, wording: rule.wording, line: rule.line })
@@ -65,7 +65,7 @@ fn Rules.check_elements(self, lines: Map<Target, Size>) {
   }
 }
 
-// Returns none only for an element or a keyword that has no words.
+// Returns none only for an element, a keyword or a unit that has no words.
 pub fn Rules.wording(self, subject: Subject) -> Wording? {
   // No rule can silence a count, a charge or a bracket in the detailed style.
   claim if subject is :mark(_) { result is some(wording) and not wording.detailed.is_empty() }
@@ -82,7 +82,7 @@ pub fn Rules.wording(self, subject: Subject) -> Wording? {
       name = try built_in.element_names.get(symbol)
       Wording { brief: name, detailed: name }
     }
-    :keyword(_) => {
+    :keyword(_) | :unit(_) => {
       if @wordings.get(subject) is some(wording) { return wording }
       words = try built_in.words_on_arrow.get(subject)
       Wording { brief: words, detailed: words }
@@ -90,7 +90,7 @@ pub fn Rules.wording(self, subject: Subject) -> Wording? {
   }
 }
 
-fn Rules.mark_wording(self, mark: Mark) -> Wording {
+pub fn Rules.mark_wording(self, mark: Mark) -> Wording {
   if @wordings.get(:mark(mark)) is some(wording) { return wording }
   (brief, detailed) = built_in.words_for_mark(mark)
   Wording { brief, detailed }

@@ -158,3 +158,18 @@ test "a keyword's words are checked like any others" {
   expect verdict("condition iron: iron") == "sounds_alike on 1"
   expect verdict("element H: {each("heat", "light gas", "ultraviolet")}") == "sounds_alike on 1"
 }
+
+test "a unit is letters, or else a built-in one" {
+  expect verdict("unit {each("h", "MPa", "°C")}: word") == "accepted"
+  expect verdict("unit {each("min.", "°F", "cm3", "%")}: word") == "unknown_subject on 1"
+}
+
+test "a unit can't sound like an element, nor a quantity's sign like a charge" {
+  expect verdict(each("unit K: potassium", "element K: kelvin")) == "sounds_alike on 1"
+  expect verdict(each("word negative: minus", "word comma: charge")) == "sounds_alike on 1"
+}
+
+test "nothing on an arrow can go without words" {
+  word = each("word above", "word below", "word comma", "word done", "word minus", "unit K")
+  expect verdict("{word}: {each("| red", "red |")}") == "no_words on 1"
+}

@@ -5,7 +5,7 @@ part proofs/speech
 import ./familiar { Match, are_in_order }
 import ./flaws { Flaw }
 import ./grammar { Equation }
-import ./notation { Role, Span, Token }
+import ./notation { Role, Span, Symbol, Token }
 import ./rules { Naming, Rules }
 import ./wording { Style, Wording }
 
@@ -32,15 +32,22 @@ spec fn are_apart(names: [Name], first: Int, end: Int) -> Bool {
     and every i in 0..names.size, j in i + 1..names.size { names[i].end <= names[j].first }
 }
 
-// Whether a cue has the words that the rules give its symbol, and then all of its number.
+// Whether a cue has the words that the rules give its symbol, and all of its number.
 pub spec fn Cue.follows(self, rules: Rules) -> Bool {
-  digits = @token.symbol.digits
   rules.wording(@token.symbol.subject) is some(given)
-    and is_said(@wording.brief, given.brief, digits)
-    and is_said(@wording.detailed, given.detailed, digits)
+    and rules.wording(:mark(:minus)) is some(minus)
+    and is_said(@wording.brief, @token.symbol, given.brief, minus.brief)
+    and is_said(@wording.detailed, @token.symbol, given.detailed, minus.detailed)
 }
 
-spec fn is_said(said: [u8], words: [u8], digits: [u8]) -> Bool {
+// A quantity's sign and number come before its words. Any other number comes after them.
+spec fn is_said(said: [u8], symbol: Symbol, words: [u8], minus: [u8]) -> Bool {
+  digits = symbol.digits.bytes
+  if symbol.subject is :unit(_) {
+    unsigned = digits + [' '] + words
+    return said == if symbol.has_minus { minus + [' '] + unsigned } else { unsigned }
+  }
+
   said == if words.size > 0 and digits.size > 0 { words + [' '] + digits } else { words + digits }
 }
 
@@ -80,11 +87,17 @@ fn cue_for(token: Token, rules: Rules) -> Cue {
   symbol = token.symbol
   plain = rules.wording(symbol.subject) else fail Flaw.unknown_element.of(token.source)
   wording = Wording {
-    brief: joined(plain.brief, symbol.digits),
-    detailed: joined(plain.detailed, symbol.digits),
+    brief: with_number(plain.brief, symbol, rules, :brief),
+    detailed: with_number(plain.detailed, symbol, rules, :detailed),
   }
 
   Cue { token, wording }
+}
+
+fn with_number(words: Str, symbol: Symbol, rules: Rules, style: Style) -> Text {
+  if symbol.subject is not :unit(_) { return joined(words, symbol.digits) }
+  if not symbol.has_minus { return "{symbol.digits} {words}" }
+  "{rules.mark_wording(:minus).in_style(style)} {symbol.digits} {words}"
 }
 
 fn joined(first: Str, second: Str) -> Text {

@@ -40,17 +40,18 @@ spec fn end_before(tokens: [Token], at: Int) -> Int { tokens.get(at - 1)?.source
 
 // Whether these characters, and no more or fewer, are a way to write the symbol.
 pub spec fn spells(written: [u8], symbol: Symbol) -> Bool {
+  if symbol.has_minus and symbol.subject is not :unit(_) { return false }
+
   digits = symbol.digits.bytes
   match symbol.subject {
     :element(letters) => written == letters and is_element(written) and digits.size == 0
     :keyword(name) => digits.size == 0 and spells_keyword(written, name)
+    :unit(unit) => spells_quantity(written, symbol.has_minus, digits, unit)
     :mark(:count) => is_number(digits)
       and (written == at_height(digits, :plain) or written == at_height(digits, :lowered))
     :mark(:positive) => spells_charge(written, digits, :positive)
     :mark(:negative) => spells_charge(written, digits, :negative)
-    :mark(:coefficient) => written == digits
-      and digits.size > 0
-      and every digit in digits { digit is '0'..='9' | '.' }
+    :mark(:coefficient) => written == digits and is_decimal(digits)
     :mark(:over) => is_number(digits) and written == ['/'] + digits
     :mark(:above) => digits.size == 0 and written == "["
     :mark(:below) => digits.size == 0 and (written == "][" or written == "[][")
@@ -69,6 +70,22 @@ spec fn spells_keyword(written: [u8], name: [u8]) -> Bool {
   written == name
     or (name == "heat" and (written == "\u{394}" or written == "\u{2206}"))
     or (name == "light" and (written == "h\u{3bd}" or written == "hv"))
+}
+
+// A quantity is any minus sign, its number, any blanks and its unit.
+spec fn spells_quantity(written: [u8], has_minus: Bool, digits: [u8], unit: [u8]) -> Bool {
+  start = if not has_minus { 0 } else if written.first() == '-' { 1 } else { 3 }
+  (end, unit_start) = (start + digits.size, written.size - unit.size)
+  end <= unit_start
+    and (not has_minus or is_sign(written[..start], :negative, :plain))
+    and written[start..end] == digits
+    and is_decimal(digits)
+    and is_blank(written, end, unit_start)
+    and written[unit_start..] == unit
+}
+
+pub spec fn is_decimal(digits: [u8]) -> Bool {
+  digits.size > 0 and every digit in digits { digit is '0'..='9' | '.' }
 }
 
 pub spec fn are_digits(digits: [u8]) -> Bool {

@@ -46,8 +46,8 @@ test "brackets that could be conditions or a formula are refused" {
 expect heard("H2 ->[Pt H2") == "unclosed_bracket at 5 to 6"
 
 // Gives what's heard of conditions that begin at byte 6, or else the refusal.
-fn conditions(text: Str) -> Text {
-  heard("H2 ->[{text}] H2").trim_prefix("H 2 makes using ").trim_suffix(" end arrow H 2")
+fn conditions(text: Str, rules: Rules = sample) -> Text {
+  heard("H2 ->[{text}] H2", rules).trim_prefix("H 2 makes using ").trim_suffix(" end arrow H 2")
 }
 
 test "a catalyst is heard between the arrow and the products" {
@@ -62,7 +62,7 @@ test conditions {
   " e- ,CuSO4 · 5 H2O " => "electron charge minus 1 comma copper sulfate dot 5 water"
   "Fe][I"               => "iron also using iodine"
   "Fe3+"                => "count_or_charge at 8 to 10"
-  "2H2O"                => "out_of_place at 6 to 7"
+  "2H2O"                => "bad_quantity at 6 to 10"
   "Pt Rh"               => "stray_space at 6 to 11"
   "Pt + Rh"             => "bad_condition at 9 to 10"
   "Pt ->[Rh]+"          => "bad_condition at 9 to 11"
@@ -129,4 +129,67 @@ test "a tutor adds keywords, and rewords the built-in ones in every spelling" {
   rules = compile("condition THF: solvent\ncondition Pt: gauze\ncondition hν: sun")
   expect heard("Pt ->[THF, Pt][hv, light] O", rules)
     == "platinum gives using solvent comma gauze also using sun comma sun end arrow oxygen"
+}
+
+test "a quantity is heard with its sign, its number and its unit" {
+  expect conditions("K, 298K") == "potassium comma 298 kelvin"
+  expect conditions("OH-,{each("-", "−", "–")}78 °C")
+    == "hydroxide charge minus 1 comma minus 78 degrees Celsius"
+  expect conditions("0 °C, 1.5 bar") == "0 degrees Celsius comma 1.5 bar"
+  expect conditions("0.0\u{202f}atm, 0.50  kPa") == "0.0 atmospheres comma 0.50 kilopascals"
+}
+
+test "a number that isn't a whole quantity is refused" {
+  expect conditions(
+    each("450", "-78", "450 C", "450 °F", "450 KOH", "450 K+", "1/2 K", "45. K", "2e-")
+  ) == "bad_quantity at 6 to 9"
+  expect conditions("1,000 K") == "bad_quantity at 6 to 7"
+  expect conditions("400-450 °C") == "bad_quantity at 6 to 13"
+  expect conditions("05 K") == "bad_number at 6 to 8"
+  expect conditions(each("- 78 K", ".5 K")) == "unknown_character at 6 to 7"
+  expect conditions("+5 K") == "out_of_place at 6 to 7"
+  expect conditions(each("48 h", "-4 h", "0.0h")) == "unknown_word at 9 to 10"
+}
+
+test "a quantity is a condition of its own" {
+  expect conditions(each("Pt 200 atm", "K+ -200  K", "UV 200 kPa")) == "out_of_place at 9 to 16"
+  expect conditions(each("298 K Pt", "298 K UV", "298 K 2K")) == "out_of_place at 12 to 14"
+}
+
+test "a unit means nothing outside conditions, or after a hydrate's dot" {
+  expect heard("2 K ->[2 K] 2 K") == "2 potassium makes using 2 kelvin end arrow 2 potassium"
+  expect heard("H2 -> 2 atm") == "unknown_character at 8 to 9"
+  expect conditions(each("C·8K", "C · 8 K")) == "C dot 8 potassium"
+}
+
+test "a tutor adds units, and rewords what's said around conditions" {
+  more = "condition yeast: yeast\nunit h: hours\ncondition Δ: warmth\nword comma: and"
+  expect conditions("yeast, 48 h, heat", compile(concat([sample_text, more])))
+    == "yeast and 48 hours and warmth"
+
+  rules = compile("word minus: less | below freezing\nunit °C: degrees | centigrade")
+  reading = read(rules, "H ->[-5°C] H")
+  expect reading.speak(5, :brief)?.words == "less 5 degrees"
+  expect reading.speak(5, :detailed)?.words == "below freezing 5 centigrade"
+}
+
+test "each phrase on an arrow has its detailed words, its characters and its role" {
+  said = read(sample, "N2 + 3H2 <=>[Fe][450 °C, 200 atm] 2NH3").speak(whole, :detailed)
+    else panic("no whole")
+  expect said.words
+    == "nitrogen count 2, plus, coefficient 3, hydrogen count 2, is in equilibrium with, "
+      + "over the arrow, iron, under the arrow, 450 degrees Celsius, comma, 200 atmospheres, "
+      + "end arrow, coefficient 2, start ammonia, nitrogen, hydrogen count 3, end ammonia"
+  expect said.phrases[7..14].map(
+    phrase => "{phrase.role.name} {phrase.source.start} to {phrase.source.end}"
+  )
+    == [
+      "above 12 to 13",
+      "element 13 to 15",
+      "below 15 to 17",
+      "quantity 17 to 24",
+      "comma 24 to 25",
+      "quantity 26 to 33",
+      "done 33 to 34",
+    ]
 }

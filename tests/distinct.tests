@@ -97,6 +97,8 @@ const all_headings: List<Text> = [
   "arrow =",
   "condition Δ",
   "condition yeast",
+  "unit K",
+  "unit h",
   "word count",
   "word coefficient",
   "word over",
@@ -109,6 +111,7 @@ const all_headings: List<Text> = [
   "word below",
   "word comma",
   "word done",
+  "word minus",
 ]
 
 test "no two things can have the same words, in either style" {
