@@ -121,7 +121,7 @@ fn check_pluses(tokens: [Token]) {
   var doubtful: Span? = none
   for at in 1..tokens.size {
     (previous, token) = (tokens[at - 1], tokens[at])
-    if token.symbol.role() is :plus | :arrow | :dot {
+    if token.symbol.role() is :plus | :arrow | :dot | :below | :comma | :done {
       could_be_charge = token.symbol.is_mark(:plus)
         and previous.source.end == token.source.start
         and may_follow(previous.symbol.role(), :charge)

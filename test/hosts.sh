@@ -47,6 +47,24 @@ end water, written H2O
 exit 0
 END
 
+check examples/tutor.rules 'C ->[Ni catalyst][-78 °C, hν] O' 'inwin' <<END
+equation, with 3 parts: C makes using nickel catalyst also using minus 78 degrees Celsius comma light end arrow O
+left side, 1 of 3, with 1 part: C
+arrow, 2 of 3, with 3 parts: makes using nickel catalyst also using minus 78 degrees Celsius comma light end arrow
+makes, written ->
+using, written [
+nickel, written Ni
+catalyst, written catalyst
+also using, written ][
+minus 78 degrees Celsius, written -78 °C
+comma, written ,
+light, written hν
+end arrow, written ]
+condition over the arrow, 1 of 3, with 1 part: nickel catalyst
+condition under the arrow, 2 of 3: minus 78 degrees Celsius
+exit 0
+END
+
 # These are the arrow keys down, down, right, left and up, and then Delete.
 check examples/tutor.rules 'NaCl' '\033[B\033[B\033OC\033[D\033[A\033[3~' <<END
 formula, with 2 parts: sodium chlorine
@@ -88,6 +106,16 @@ check examples/tutor.rules "$(repeat 'Ca(OH)2 +' 14000)H2O" "i$(repeat n 14000)"
 equation, with 14,001 parts: $(repeat 'calcium hydroxide 2 plus ' 14000)water
 $(seq 14000 | sed 's/.*/formula, & of 14001, with 2 parts: calcium hydroxide 2/')
 formula, 14001 of 14001, with 1 part: water
+exit 0
+END
+
+check examples/tutor.rules "H ->[$(repeat 'conc. OH-,-5 K,' 8000)UV] H" '' <<END
+equation, with 3 parts: H makes using $(repeat 'concentrated hydroxide charge minus 1 comma minus 5 kelvin comma ' 8000)ultraviolet end arrow H
+exit 0
+END
+
+check examples/tutor.rules "H$(repeat '->[K][UV] H' 11000)" '' <<END
+equation, with 22,001 parts: H$(repeat ' makes using potassium also using ultraviolet end arrow H' 11000)
 exit 0
 END
 

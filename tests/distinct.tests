@@ -198,12 +198,11 @@ const small_reactions =
   equations(["O", "₂", "^2+", " 2", "/2", "e", "·", "(g)", " + ", " -> "], 4, compile(""))
 
 // A rule that's refused is left out, so that every run ends with rules to try.
-test "nor do any for dots, fractions, states, electrons and arrows" (choices: [(Words, Words); 9]) {
-  set_time_limit(120s)
+fn accepted_rules(subjects: [Text], choices: [(Words, Words)]) -> Rules {
   var file = ""
   for at, (brief, detailed) in choices {
     wording = [brief, detailed].map(words => words.map(word => word.name).join(" ")).join(" | ")
-    longer = "{file}{joint_headings[at]}: {wording}\n"
+    longer = "{file}{subjects[at]}: {wording}\n"
     _ = compile(longer) catch e {
       expect e.mistake == :sounds_alike
       continue
@@ -212,9 +211,40 @@ test "nor do any for dots, fractions, states, electrons and arrows" (choices: [(
     file = longer
   }
 
-  for style in Style.all {
-    expect find_twins(small_reactions, compile(file), style) is none
+  compile(file)
+}
+
+test "nor do any for dots, fractions, states, electrons and arrows" (choices: [(Words, Words); 9]) {
+  set_time_limit(120s)
+  rules = accepted_rules(joint_headings, choices)
+  for style in Style.all { expect find_twins(small_reactions, rules, style) is none }
+}
+
+// Every way to put one or two of these on an arrow, before a product with or without a coefficient.
+fn with_conditions() -> List<Text> {
+  conditions = ["K", "K2", "K-", "K·2K", "e", "UV", "UV K", "K UV", "2 K", "-2 K", "2.2 bar"]
+  var arrows: List<Text> = ["->"]
+  for first in conditions {
+    for form in ["->[_]", "->[][_]"] {
+      arrows.push(form.replace("_", first))
+      for second in conditions { arrows.push(form.replace("_", "{first}, {second}")) }
+    }
+
+    for second in conditions { arrows.push("->[{first}][{second}]") }
   }
+
+  arrows.flat_map(arrow => ["K {arrow} K", "K {arrow} 2K", "K {arrow} KK"])
+}
+
+const condition_headings: List<Text> = [
+  "word above", "word below", "word comma", "word done", "word minus", "unit K", "condition UV",
+  "word negative", "element K", "arrow ->",
+]
+
+test "nor do any for conditions" (choices: [(Words, Words); 10]) {
+  set_time_limit(120s)
+  rules = accepted_rules(condition_headings, choices)
+  for style in Style.all { expect find_twins(with_conditions(), rules, style) is none }
 }
 
 // What an English voice says for a count or a coefficient, or says just like one.

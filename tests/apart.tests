@@ -1,0 +1,114 @@
+// Conditions and the sides of their arrow never change how each other are read. These tests compare
+// each with what's read of it alone.
+
+import ../chemspeak { Reading, compile, read, whole }
+import ../src/flaws { EquationError }
+import ../src/notation { Span }
+import ../src/rules { Rules }
+import ../src/speech { Phrase }
+import ../src/wording { Style }
+
+const sample_text: [u8] = embed "../examples/tutor.rules"
+const sample = compile(sample_text)
+
+fn moved(span: Span, offset: Size) -> Span {
+  Span { start: span.start + offset, end: span.end + offset }
+}
+
+// The phrases for a text, as if it began at `offset`.
+fn phrases(rules: Rules, text: Str, style: Style, offset: Size = 0) -> List<Phrase> {
+  said = read(rules, text).speak(whole, style) else panic("no whole")
+  said.phrases.map(phrase => Phrase { ..phrase, source: moved(phrase.source, offset) })
+}
+
+// The label, characters and words of all that's inside a part.
+fn inner_parts(reading: Reading, part: Size, offset: Size) -> List<(Text, Span, Text)> {
+  var parts = List<(Text, Span, Text)>(), child = reading.step(part, :inward)
+  while child is some(id) {
+    (some(about), some(said)) =
+      (reading.describe(id), reading.speak(id, :brief)) else panic("no such part")
+    parts.push((about.label, moved(about.source, offset), said.words))
+    parts.append(inner_parts(reading, id, offset))
+    child = reading.step(id, :next)
+  }
+
+  parts
+}
+
+// `part` is the number of the condition that the formula is in.
+fn expect_as_if_alone(before: Str, formula: Str, after: Str, part: Size) {
+  (text, offset) = ("{before}{formula}{after}", before.size)
+  alone = read(sample, formula) catch e {
+    // `K 2K` is a formula and then a quantity, and all of the quantity is blamed.
+    is_quantity = formula[..e.source.start].ends_with(" ") and formula[e.source.start..] == "2K"
+    blamed = if is_quantity { Span { ..e.source, end: formula.size } } else { e.source }
+    _ = read(sample, text) catch on_arrow {
+      expect on_arrow == EquationError { ..e, source: moved(blamed, offset) }
+      return
+    }
+
+    panic("{text} was accepted")
+  }
+
+  if alone.describe(whole)?.kind == :equation {
+    expect read(sample, text) fails EquationError { flaw: :bad_condition, .. }
+    return
+  }
+
+  reading = read(sample, text)
+  expect inner_parts(reading, part, 0) == inner_parts(alone, whole, offset)
+  for style in Style.all {
+    expect reading.speak(part, style)?.phrases == phrases(sample, formula, style, offset)
+  }
+}
+
+test "a formula on an arrow is read, named, explored and refused as if it stood alone" {
+  set_time_limit(120s)
+  (before, after, part): (Str, Str, Size) =
+    each(("H ->[", "] H", 5), ("H+H ->[", "][OH-] OH-", 7), ("H ->[][NH4^+,", ",-5 K] 2H", 10))
+
+  pieces = ["K", "NH4", "OH", "II", "[OH]", "2", "+", "-", "^-", "(", ")", "·", "(g)", " "]
+  var formulas: List<Text> = ["K", "NH4", "OH", "[OH]", "(", "e-", "+", "₂"]
+  for size in 1..=4 {
+    if size > 1 {
+      formulas = formulas.flat_map(formula => pieces.map(piece => formula + piece))
+    }
+
+    for formula in formulas { expect_as_if_alone(before, formula, after, part) }
+  }
+}
+
+// Each of these keywords and units is spelled like something that's on a side.
+const mischievous = compile(concat([
+  sample_text,
+  "condition K: kiln\ncondition OH: fumes\ncondition e: current\nunit H: henries\nunit e: charges",
+]))
+
+const sides: List<Text> = [
+  "K", "2 K", "UV", "OH", "OH-", "Zn+2H", "[OH]^-", "(NH4)2SO4(s)", "e", "0.5 e",
+]
+
+test "conditions are heard between their own start and end, and each side as it is without them" {
+  set_time_limit(120s)
+  rules = if each(false, true) { mischievous } else { sample }
+  (arrow, style) = (each("->", "-->", "<-", "<=>", "<->", "⇄", "="), each(Style.all))
+  setting = each("[_]", "[][_]", "[_][_]", "[ _ ,_ ]")
+  for condition in [
+    "K", "NH4", "OH-", "[OH]", "e", "UV", "conc. H+", "Ni catalyst", "2 K", "-5°C",
+  ] {
+    brackets = setting.replace("_", condition)
+    for side in sides {
+      start = side.size + 1 + arrow.size
+      end = start + brackets.size
+      said = phrases(rules, "{side} {arrow}{brackets} {side}", style)
+      inside = said.filter(phrase => start <= phrase.source.start < end)
+      expect inside[0].role is :above | :below and inside[0].source.start == start
+      expect inside.last()
+        == Phrase { words: "end arrow", source: Span { start: end - 1, end }, role: :done }
+
+      without = phrases(rules, "{side} {arrow}{" ".repeat(brackets.size)} {side}", style)
+      cut = without.count(phrase => phrase.source.start < start)
+      expect said == without[..cut] + inside + without[cut..]
+    }
+  }
+}
