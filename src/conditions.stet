@@ -41,6 +41,12 @@ fn find_close(text: [u8], open: Size) -> Size? {
 // Reads one of the conditions' own brackets, or a comma.
 fn read_punctuation(text: [u8], at: Size, pairs: ArrowBrackets) -> (Symbol, Size)? {
   require at < text.size
+  claim if result is some((symbol, end)) {
+    at < end <= text.size
+      and spells(text[at..end], symbol)
+      and symbol.subject is :mark(:above | :below | :comma | :done)
+      and text[at] is '[' | ']' | ','
+  }
 
   (mark, spelling): (Mark, Str) = if at == pairs.last_close {
     (:done, "]")
@@ -60,6 +66,16 @@ fn read_punctuation(text: [u8], at: Size, pairs: ArrowBrackets) -> (Symbol, Size
 // Reads a quantity or a keyword. Returns none for what may be part of a formula.
 fn read_word(text: [u8], at: Size, before: [Token], glossary: Glossary) -> (Symbol, Size)? {
   require at < text.size
+  claim if succeeds and result is some((symbol, end)) {
+    at < end <= text.size
+      and spells(text[at..end], symbol)
+      and symbol.subject is :keyword(_) | :unit(_)
+  }
+
+  claim if succeeds and result is not none {
+    before.last() is some(last)
+      and (last.source.end != at or last.symbol.role().leads_to_condition())
+  }
 
   previous = try before.last()
   role = previous.symbol.role()
@@ -79,6 +95,9 @@ fn read_word(text: [u8], at: Size, before: [Token], glossary: Glossary) -> (Symb
 
 fn read_keyword(text: [u8], at: Size, glossary: Glossary) -> (Symbol, Size)? {
   require at <= text.size
+  claim if succeeds and result is some((symbol, end)) {
+    at < end <= text.size and spells(text[at..end], symbol) and symbol.subject is :keyword(_)
+  }
 
   end = word_end(text, at)
   if at < end and text[at..end].utf8() is some(word) {
@@ -93,11 +112,17 @@ fn read_keyword(text: [u8], at: Size, glossary: Glossary) -> (Symbol, Size)? {
 // The number is at `start`, after any minus sign at `at`. Returns none if it has no unit.
 fn read_quantity(text: [u8], at: Size, start: Size, glossary: Glossary) -> (Symbol, Size)? {
   require at <= start <= text.size
+  proved require at == start or is_sign(text[at..start], :negative, :plain)
+  proved require has_digit(text, start, :plain)
+  claim if succeeds and result is some((symbol, end)) {
+    at < end <= text.size and spells(text[at..end], symbol) and symbol.subject is :unit(_)
+  }
 
   (digits, digits_end) = read_decimal(text, start)
   unit_start = skip_blanks(text, digits_end)
   end = word_end(text, unit_start)
   if unit_start < end and text[unit_start..end].utf8() is some(word) and glossary.has(:unit(word)) {
+    proof writing.is_blank_in_slice(text, at, digits_end, unit_start, end)
     return (Symbol { subject: :unit(word), digits, has_minus: at < start }, end)
   }
 
@@ -108,6 +133,10 @@ fn read_quantity(text: [u8], at: Size, start: Size, glossary: Glossary) -> (Symb
 // Unlike a coefficient, a quantity's number may be zero.
 fn read_decimal(text: [u8], at: Size) -> (Text, Size) {
   require at <= text.size
+  proved require has_digit(text, at, :plain)
+  claim if succeeds {
+    at < result.1 <= text.size and text[at..result.1] == result.0 and is_decimal(result.0)
+  }
 
   (whole, point) = read_digits(text, at, plain)
   if whole.starts_with("0") and whole != "0" { fail Flaw.bad_number.at(at, point) }

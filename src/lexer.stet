@@ -10,9 +10,9 @@ import ./notation {
   Mark, Role, Span, Subject, Symbol, Token, lie_in_order, main_spelling, spellings,
 }
 import ./writing {
-  Height, are_digits, at_height, glyph, has_digit, is_blank, is_lone_charge, is_lone_sign,
-  is_number, is_plain_count, is_sign, is_signed, is_spelled, keep_counts_from_pluses, leads_on,
-  leave_no_doubt, skip_only_blanks, spells, suit_their_places, suits_its_place,
+  Height, are_digits, at_height, glyph, has_digit, is_blank, is_decimal, is_lone_charge,
+  is_lone_sign, is_number, is_plain_count, is_sign, is_signed, is_spelled, keep_counts_from_pluses,
+  leads_on, leave_no_doubt, skip_only_blanks, spells, suit_their_places, suits_its_place,
 }
 
 const capitals = ascii_set_where(c => c is 'A'..='Z')
@@ -76,7 +76,11 @@ pub fn tokenize(text: [u8], glossary: Glossary = Glossary {}) -> List<Token> {
     invariant every token in tokens {
       plus = token.source.end
       if is_plain_count(token.symbol, text, token.source.start) and text.get(plus) == '+' {
-        text.get(plus + 1) == '>' and plus <= at <= plus + 1
+        text.get(plus + 1) == '>'
+          and plus <= at <= plus + 1
+          and tokens.last() is some(last)
+          and last.source.end == at
+          and not last.symbol.role().leads_to_condition()
       }
     }
 
@@ -113,6 +117,7 @@ fn read_symbol(text: [u8], at: Size, touches_formula: Bool) -> (Symbol, Size) {
   require at < text.size
   claim if succeeds { at < result.1 <= text.size }
   claim if succeeds { spells(text[at..result.1], result.0) }
+  claim if succeeds { not result.0.role().leads_to_condition() }
   claim if succeeds {
     suits_its_place(result.0, text, at, result.1, touches_formula)
   }

@@ -3,6 +3,8 @@
 // The digits, signs and blanks are written out again here, so that a slip in one of the lexer's
 // tables can't change the claims too.
 
+part proofs/writing
+
 import ./notation { Mark, Symbol, Token, spellings }
 
 // Where digits and signs stand on the line.
