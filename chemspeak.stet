@@ -21,7 +21,8 @@ import ./src/speech {
 import ./src/tree { Move, Tree }
 import ./src/wording { Style }
 import ./src/writing {
-  is_spelled, keep_counts_from_pluses, leave_no_doubt, skip_only_blanks, suit_their_places,
+  is_spelled, keep_counts_from_pluses, keep_quantities_whole, leave_no_doubt,
+  read_numbers_as_quantities, skip_only_blanks, suit_their_places,
 }
 
 // An equation that's ready to be spoken. It doesn't refer to the text or the rules that it was
@@ -78,6 +79,13 @@ export fn read(rules: Rules, text: [u8]) -> Reading fails EquationError {
   // A plain number that touches a plus after it is never a count, whatever comes next.
   claim if succeeds {
     keep_counts_from_pluses(lexer.tokenize(text, rules.glossary), text)
+  }
+
+  // A condition that begins with a number is one quantity, with no count, charge, coefficient or
+  // element in it.
+  claim if succeeds {
+    tokens = lexer.tokenize(text, rules.glossary)
+    read_numbers_as_quantities(tokens, text) and keep_quantities_whole(tokens)
   }
 
   // Every name belongs to a rule that its atoms match exactly, and stands where such a group can.

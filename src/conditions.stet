@@ -77,6 +77,13 @@ fn read_word(text: [u8], at: Size, before: [Token], glossary: Glossary) -> (Symb
       and (last.source.end != at or last.symbol.role().leads_to_condition())
   }
 
+  claim if succeeds
+      and before.last() is some(last)
+      and last.symbol.role().leads_to_condition()
+      and begins_number(text, at) {
+    result is some((symbol, _)) and symbol.subject is :unit(_)
+  }
+
   previous = try before.last()
   role = previous.symbol.role()
   if previous.source.end == at and not role.leads_to_condition() { return none }

@@ -17,6 +17,7 @@ import ./flaws { Flaw }
 import ./glossary { Glossary }
 import ./lexer
 import ./notation { Mark, Role, Span, Symbol, Token }
+import ./writing { keep_quantities_whole }
 
 pub type Equation {
   pub readonly tokens: List<Token>,
@@ -29,6 +30,7 @@ pub type Equation {
   claim @partners.size == @tokens.size and @tokens.size > 0
   claim every token in @tokens { token.symbol.role() is not :name }
   claim counts_follow_units(@tokens)
+  claim keep_quantities_whole(@tokens)
   claim @charges_ahead.size == @tokens.size
     and every at, is_ahead in @charges_ahead { is_ahead == leads_to_charge(@tokens, at) }
   claim every at, partner in @partners {
@@ -60,6 +62,9 @@ pub fn parse(text: [u8], glossary: Glossary = Glossary {}) -> Equation {
   var partners = List<Size>(), unclosed = List<Size>()
   for at, token in tokens {
     invariant counts_follow_units(tokens[..at])
+    invariant every i in 0..at {
+      may_follow(tokens.get(i - 1)?.symbol.role() else :plus, tokens[i].symbol.role())
+    }
 
     // A condition's formula has to end as it would if it stood alone.
     role = token.symbol.role()

@@ -10,9 +10,10 @@ import ./notation {
   Mark, Role, Span, Subject, Symbol, Token, lie_in_order, main_spelling, spellings,
 }
 import ./writing {
-  Height, are_digits, at_height, glyph, has_digit, is_blank, is_decimal, is_lone_charge,
-  is_lone_sign, is_number, is_plain_count, is_sign, is_signed, is_spelled, keep_counts_from_pluses,
-  leads_on, leave_no_doubt, skip_only_blanks, spells, suit_their_places, suits_its_place,
+  Height, are_digits, at_height, begins_number, glyph, has_digit, is_blank, is_decimal,
+  is_lone_charge, is_lone_sign, is_number, is_plain_count, is_sign, is_signed, is_spelled,
+  keep_counts_from_pluses, leads_on, leave_no_doubt, read_numbers_as_quantities, skip_only_blanks,
+  spells, suit_their_places, suits_its_place,
 }
 
 const capitals = ascii_set_where(c => c is 'A'..='Z')
@@ -59,6 +60,7 @@ pub fn tokenize(text: [u8], glossary: Glossary = Glossary {}) -> List<Token> {
   }
 
   claim if succeeds { keep_counts_from_pluses(result, text) }
+  claim if succeeds { read_numbers_as_quantities(result, text) }
 
   var tokens = List<Token>(), at = skip_blanks(text, 0)
 
@@ -82,6 +84,11 @@ pub fn tokenize(text: [u8], glossary: Glossary = Glossary {}) -> List<Token> {
           and last.source.end == at
           and not last.symbol.role().leads_to_condition()
       }
+    }
+
+    invariant read_numbers_as_quantities(tokens, text)
+    invariant if tokens.last() is some(last) and last.symbol.role().leads_to_condition() {
+      brackets?.are_conditions == true
     }
 
     touched: Role? = if tokens.last() is some(last) and last.source.end == at {

@@ -94,6 +94,7 @@ pub fn Symbol.role(self) -> Role {
   claim (result is :count) == (@subject is :mark(:count))
   claim (result is :charge) == (@subject is :mark(:positive | :negative))
   claim (result is :name) == (@subject is :mark(:start | :end))
+  claim (result is :quantity) == (@subject is :unit(_) | :mark(:minus))
 
   match @subject {
     :element(_) => :element

@@ -241,3 +241,32 @@ pub spec fn is_lone_charge(symbol: Symbol, text: [u8], start: Int, end: Int) -> 
   symbol.subject is :mark(:positive | :negative)
     and (is_lone_sign(text, start, end, :plain) or is_lone_sign(text, start, end, :raised))
 }
+
+// Whether each condition that begins with a plain number, after any minus sign, begins with a
+// quantity.
+pub spec fn read_numbers_as_quantities(tokens: [Token], text: [u8]) -> Bool {
+  every at in 1..tokens.size {
+    if tokens[at - 1].symbol.subject is :mark(:above | :below | :comma)
+        and begins_number(text, tokens[at].source.start) {
+      tokens[at].symbol.subject is :unit(_)
+    }
+  }
+}
+
+pub spec fn begins_number(text: [u8], at: Int) -> Bool {
+  has_digit(text, at, :plain)
+    or (appears_at(text, "-", at) and has_digit(text, at + 1, :plain))
+    or (appears_at(text, "\u{2212}", at) and has_digit(text, at + 3, :plain))
+    or (appears_at(text, "\u{2013}", at) and has_digit(text, at + 3, :plain))
+}
+
+// Whether each quantity is all of its condition, so that none of it is left to be read as a
+// formula.
+pub spec fn keep_quantities_whole(tokens: [Token]) -> Bool {
+  every at, token in tokens {
+    if token.symbol.subject is :unit(_) {
+      tokens.get(at - 1)?.symbol.subject is some(:mark(:above | :below | :comma))
+        and tokens.get(at + 1)?.symbol.subject is some(:mark(:below | :comma | :done))
+    }
+  }
+}
