@@ -21,8 +21,9 @@ import ./src/speech {
 import ./src/tree { Move, Tree }
 import ./src/wording { Style }
 import ./src/writing {
-  is_spelled, keep_counts_from_pluses, keep_quantities_whole, leave_no_doubt,
-  read_numbers_as_quantities, skip_only_blanks, suit_their_places,
+  enclose_conditions, is_spelled, keep_counts_from_pluses, keep_quantities_whole,
+  keep_sums_off_arrows, leave_no_doubt, read_numbers_as_quantities, skip_only_blanks,
+  suit_their_places,
 }
 
 // An equation that's ready to be spoken. It doesn't refer to the text or the rules that it was
@@ -79,6 +80,12 @@ export fn read(rules: Rules, text: [u8]) -> Reading fails EquationError {
   // A plain number that touches a plus after it is never a count, whatever comes next.
   claim if succeeds {
     keep_counts_from_pluses(lexer.tokenize(text, rules.glossary), text)
+  }
+
+  // Conditions start only after an arrow, always end, and hold no plus or arrow.
+  claim if succeeds {
+    tokens = lexer.tokenize(text, rules.glossary)
+    enclose_conditions(tokens) and keep_sums_off_arrows(tokens)
   }
 
   // A condition that begins with a number is one quantity, with no count, charge, coefficient or

@@ -6,10 +6,22 @@ part of lexer
 // `first_close` is `last_close`.
 type ArrowBrackets { open: Size, first_close: Size, last_close: Size, are_conditions: Bool }
 
+spec fn ArrowBrackets.are_in(self, text: [u8]) -> Bool {
+  @open < @first_close <= @last_close < text.size
+    and text[@last_close] == ']'
+    and if @are_conditions { text.get(@last_close + 1) != '[' }
+}
+
+// Whether reading from `start` up to `end` stops short of any closing square bracket.
+spec fn is_before_bracket(text: [u8], start: Int, end: Int) -> Bool {
+  every at in start..end { text.get(at) != ']' }
+}
+
 // `->[Ni] C2H6` has a catalyst, and `->[Cu(NH3)4]^2+` a product. `->[Ni]C2H6` has the shape of
 // `->[Co(NH3)6]Cl3`, so neither is guessed at.
 fn settle_brackets(text: [u8], open: Size) -> ArrowBrackets {
   require open < text.size
+  claim if succeeds { result.open == open and result.are_in(text) }
 
   first_close = find_close(text, open) else fail Flaw.unclosed_bracket.at(open, open + 1)
   last_close = find_close(text, first_close + 1) else first_close
@@ -25,7 +37,7 @@ fn settle_brackets(text: [u8], open: Size) -> ArrowBrackets {
 
 // If a square bracket opens at `open`, returns where its partner is.
 fn find_close(text: [u8], open: Size) -> Size? {
-  claim if result is some(close) { open < close < text.size }
+  claim if result is some(close) { open < close < text.size and text[close] == ']' }
 
   if text.get(open) != '[' { return none }
   var depth = 1
@@ -84,6 +96,8 @@ fn read_word(text: [u8], at: Size, before: [Token], glossary: Glossary) -> (Symb
     result is some((symbol, _)) and symbol.subject is :unit(_)
   }
 
+  claim if succeeds and result is some((_, end)) { is_before_bracket(text, at, end) }
+
   previous = try before.last()
   role = previous.symbol.role()
   if previous.source.end == at and not role.leads_to_condition() { return none }
@@ -106,6 +120,8 @@ fn read_keyword(text: [u8], at: Size, glossary: Glossary) -> (Symbol, Size)? {
     at < end <= text.size and spells(text[at..end], symbol) and symbol.subject is :keyword(_)
   }
 
+  claim if succeeds and result is some((_, end)) { is_before_bracket(text, at, end) }
+
   end = word_end(text, at)
   if at < end and text[at..end].utf8() is some(word) {
     keyword = Subject.keyword(main_spelling(word))
@@ -124,6 +140,8 @@ fn read_quantity(text: [u8], at: Size, start: Size, glossary: Glossary) -> (Symb
   claim if succeeds and result is some((symbol, end)) {
     at < end <= text.size and spells(text[at..end], symbol) and symbol.subject is :unit(_)
   }
+
+  claim if succeeds and result is some((_, end)) { is_before_bracket(text, at, end) }
 
   (digits, digits_end) = read_decimal(text, start)
   unit_start = skip_blanks(text, digits_end)
@@ -155,7 +173,7 @@ fn read_decimal(text: [u8], at: Size) -> (Text, Size) {
 
 fn word_end(text: [u8], start: Size) -> Size {
   require start <= text.size
-  claim start <= result <= text.size
+  claim start <= result <= text.size and is_before_bracket(text, start, result)
 
   for at in start..text.size {
     if text[at] is ',' | ']' or is_at(text, at, blanks) { return at }

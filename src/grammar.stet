@@ -17,7 +17,7 @@ import ./flaws { Flaw }
 import ./glossary { Glossary }
 import ./lexer
 import ./notation { Mark, Role, Span, Symbol, Token }
-import ./writing { keep_quantities_whole }
+import ./writing { end_on_arrow, keep_quantities_whole, keep_sums_off_arrows }
 
 pub type Equation {
   pub readonly tokens: List<Token>,
@@ -30,7 +30,7 @@ pub type Equation {
   claim @partners.size == @tokens.size and @tokens.size > 0
   claim every token in @tokens { token.symbol.role() is not :name }
   claim counts_follow_units(@tokens)
-  claim keep_quantities_whole(@tokens)
+  claim keep_quantities_whole(@tokens) and keep_sums_off_arrows(@tokens)
   claim @charges_ahead.size == @tokens.size
     and every at, is_ahead in @charges_ahead { is_ahead == leads_to_charge(@tokens, at) }
   claim every at, partner in @partners {
@@ -140,13 +140,16 @@ fn check_pluses(tokens: [Token]) {
 
 // A plus or an arrow among conditions would make them sound like a reaction.
 fn check_conditions(tokens: [Token]) {
-  // The bracket or comma before this condition, if the token is in one.
-  var opening: Span? = none
-  for token in tokens {
+  claim if succeeds { keep_sums_off_arrows(tokens) }
+
+  var is_on_arrow = false
+  for at, token in tokens {
+    invariant is_on_arrow == end_on_arrow(tokens[..at])
+
     match token.symbol.role() {
-      :above | :below | :comma => opening = token.source
-      :done => opening = none
-      :plus | :arrow if opening is not none => fail Flaw.bad_condition.of(token.source)
+      :above | :below => is_on_arrow = true
+      :done => is_on_arrow = false
+      :plus | :arrow if is_on_arrow => fail Flaw.bad_condition.of(token.source)
       else => {}
     }
   }

@@ -10,10 +10,10 @@ import ./notation {
   Mark, Role, Span, Subject, Symbol, Token, lie_in_order, main_spelling, spellings,
 }
 import ./writing {
-  Height, are_digits, at_height, begins_number, glyph, has_digit, is_blank, is_decimal,
-  is_lone_charge, is_lone_sign, is_number, is_plain_count, is_sign, is_signed, is_spelled,
-  keep_counts_from_pluses, leads_on, leave_no_doubt, read_numbers_as_quantities, skip_only_blanks,
-  spells, suit_their_places, suits_its_place,
+  Height, are_digits, at_height, begins_number, enclose_conditions, end_on_arrow, glyph, has_digit,
+  is_blank, is_decimal, is_lone_charge, is_lone_sign, is_number, is_plain_count, is_sign, is_signed,
+  is_spelled, keep_counts_from_pluses, leads_on, leave_no_doubt, may_stand_after,
+  read_numbers_as_quantities, skip_only_blanks, spells, suit_their_places, suits_its_place,
 }
 
 const capitals = ascii_set_where(c => c is 'A'..='Z')
@@ -61,6 +61,7 @@ pub fn tokenize(text: [u8], glossary: Glossary = Glossary {}) -> List<Token> {
 
   claim if succeeds { keep_counts_from_pluses(result, text) }
   claim if succeeds { read_numbers_as_quantities(result, text) }
+  claim if succeeds { enclose_conditions(result) }
 
   var tokens = List<Token>(), at = skip_blanks(text, 0)
 
@@ -90,6 +91,14 @@ pub fn tokenize(text: [u8], glossary: Glossary = Glossary {}) -> List<Token> {
     invariant if tokens.last() is some(last) and last.symbol.role().leads_to_condition() {
       brackets?.are_conditions == true
     }
+
+    // Reading never steps over the conditions' last bracket.
+    invariant if brackets is some(pairs) and pairs.are_conditions {
+      pairs.are_in(text) and pairs.open < at <= pairs.last_close
+    }
+
+    invariant end_on_arrow(tokens) == (brackets?.are_conditions == true)
+    invariant every i, token in tokens { may_stand_after(tokens[..i], token.symbol) }
 
     touched: Role? = if tokens.last() is some(last) and last.source.end == at {
       last.symbol.role()
@@ -124,7 +133,14 @@ fn read_symbol(text: [u8], at: Size, touches_formula: Bool) -> (Symbol, Size) {
   require at < text.size
   claim if succeeds { at < result.1 <= text.size }
   claim if succeeds { spells(text[at..result.1], result.0) }
-  claim if succeeds { not result.0.role().leads_to_condition() }
+  claim if succeeds {
+    result.0.role() is not :above | :below | :comma | :done | :keyword | :quantity
+  }
+
+  claim if succeeds { is_before_bracket(text, at + 1, result.1) } by {
+    writing.hides_no_bracket(text[at..result.1], result.0)
+  }
+
   claim if succeeds {
     suits_its_place(result.0, text, at, result.1, touches_formula)
   }
@@ -392,7 +408,8 @@ fn read_digits(text: [u8], at: Size, script: Script) -> (Text, Size) {
 fn skip_blanks(text: [u8], at: Size) -> Size {
   require at <= text.size
   claim at <= result <= text.size and is_blank(text, at, result)
-  claim if text.get(at) is some('+' | '>') { result == at }
+  claim if text.get(at) is some('+' | '>' | '[') { result == at }
+  claim is_before_bracket(text, at, result)
 
   var end = at
   while read_any(text, end, blanks) is some((_, next)) { end = next }

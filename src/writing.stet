@@ -133,6 +133,7 @@ pub spec fn is_sign(written: [u8], sign: Mark, height: Height) -> Bool {
 // Writes plain digits at a height.
 pub spec fn at_height(digits: [u8], height: Height) -> [u8] {
   claim if height is :plain { result == digits }
+  claim if are_digits(digits) { not result.has(']') }
 
   last = digits.last() else return []
   at_height(digits[..digits.size - 1], height) + glyph(last, height)
@@ -268,5 +269,39 @@ pub spec fn keep_quantities_whole(tokens: [Token]) -> Bool {
       tokens.get(at - 1)?.symbol.subject is some(:mark(:above | :below | :comma))
         and tokens.get(at + 1)?.symbol.subject is some(:mark(:below | :comma | :done))
     }
+  }
+}
+
+// Whether these tokens start some conditions, and haven't ended them yet.
+pub spec fn end_on_arrow(tokens: [Token]) -> Bool {
+  last = tokens.last() else return false
+  match last.symbol.subject {
+    :mark(:above | :below) => true
+    :mark(:done) => false
+    else => end_on_arrow(tokens[..tokens.size - 1])
+  }
+}
+
+// Whether conditions start only after an arrow and always end, with every keyword, quantity and
+// comma between their start and their end.
+pub spec fn enclose_conditions(tokens: [Token]) -> Bool {
+  not end_on_arrow(tokens)
+    and every at, token in tokens { may_stand_after(tokens[..at], token.symbol) }
+}
+
+pub spec fn may_stand_after(before: [Token], symbol: Symbol) -> Bool {
+  follows_arrow = before.last()?.symbol.role() == :arrow
+  match symbol.subject {
+    :mark(:above) => follows_arrow
+    :mark(:below) => follows_arrow or end_on_arrow(before)
+    :keyword(_) | :unit(_) | :mark(:comma | :done) => end_on_arrow(before)
+    else => true
+  }
+}
+
+// Whether no plus or arrow is among an arrow's conditions.
+pub spec fn keep_sums_off_arrows(tokens: [Token]) -> Bool {
+  every at, token in tokens {
+    if token.symbol.role() is :plus | :arrow { not end_on_arrow(tokens[..at]) }
   }
 }

@@ -15,3 +15,9 @@ pub proof fn is_blank_in_slice(text: [u8], first: Int, start: Int, end: Int, las
     is_blank_in_slice(text, first, start, end - size, last)
   }
 }
+
+// Outside conditions, a closing square bracket is always a symbol of its own.
+pub proof fn hides_no_bracket(written: [u8], symbol: Symbol) {
+  require spells(written, symbol) and symbol.subject is not :keyword(_) | :unit(_) | :mark(:below)
+  claim every at in 1..written.size { written[at] != ']' }
+}
