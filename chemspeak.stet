@@ -16,7 +16,8 @@ import ./src/notation { Span, lie_in_order }
 import ./src/outline { PartKind }
 import ./src/rules { Rules }
 import ./src/speech {
-  Script, Speech, encloses_names, keeps_numbers, names_only, run_together, says_all, says_briefly,
+  Script, Speech, encloses_names, keeps_conditions, keeps_symbols, names_only, run_together,
+  says_all, says_briefly,
 }
 import ./src/tree { Move, Tree }
 import ./src/wording { Style }
@@ -33,6 +34,9 @@ pub type Reading { script: Script, tree: Tree }
   claim @tree.nodes.get(whole) is some(root)
     and root.section.first == 0
     and root.section.end == @script.cues.size
+  claim every name in @script.names, at in name.first..name.end {
+    @script.cues[at].token.symbol.can_be_named()
+  }
 
 // A reading's parts are numbered in reading order, and this one is all of it.
 export const whole = 0
@@ -145,7 +149,13 @@ export fn Reading.speak(self, part: Int, style: Style) -> Speech? {
       @script.cues[..section.end],
       section.first,
       section.end,
-    ) and keeps_numbers(said.phrases, @script.names, @script.cues, section.first, section.end)
+    ) and keeps_symbols(said.phrases, @script.names, @script.cues, section.first, section.end)
+  }
+
+  // No name hides where conditions start or end, or a keyword or a quantity, in either style.
+  claim if result is some(said) {
+    section = @tree.nodes[part].section
+    keeps_conditions(said.phrases, @script.cues[section.first..section.end], style)
   }
 
   // The voice is given just what the phrases say.

@@ -104,6 +104,9 @@ pub fn Symbol.role(self) -> Role {
   }
 }
 
+// Whether a familiar group can have this symbol in it.
+pub fn Symbol.can_be_named(self) -> Bool { @role() is :element | :count | :open | :close | :charge }
+
 pub fn Symbol.is_mark(self, mark: Mark) -> Bool { @subject == :mark(mark) }
 
 pub data Token { symbol: Symbol, source: Span }

@@ -18,6 +18,7 @@ pub type Target = symbol(Subject) | group(List<Symbol>, Symbol?)
 pub data Rule { line: Size, target: Target, wording: Wording }
   where not wording.detailed.is_empty()
     and (not wording.brief.is_empty() or target is :symbol(:mark(:count | :coefficient)))
+    and if target is :group(atoms, _) { atoms.all(atom => atom.can_be_named()) }
 
 // Some editors begin a file with a byte order mark.
 const byte_order_mark = "\u{feff}"
@@ -81,7 +82,7 @@ fn parse_target(kind: Str, name: Str, line: Size) -> Target {
 fn parse_group(text: Str, is_ion: Bool, line: Size) -> Target {
   formula = grammar.parse(text) catch e { fail Mistake.bad_formula.with_detail(line, e.message) }
   var atoms = formula.tokens.map(token => token.symbol)
-  if atoms.any(atom => atom.role() is not :element | :count | :open | :close | :charge) {
+  if atoms.any(atom => not atom.can_be_named()) {
     fail Mistake.bad_formula.with_detail(line, "give only its atoms and its charge")
   }
 

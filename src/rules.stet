@@ -21,6 +21,7 @@ pub type Rules {
   claim every subject, wording in @wordings {
     not wording.brief.is_empty() or subject is :mark(:count | :coefficient)
   }
+  claim every group in @groups { group.atoms.all(atom => atom.can_be_named()) }
 
 pub fn Rules.compile(file: [u8]) -> Rules {
   claim if succeeds {
@@ -73,6 +74,11 @@ pub fn Rules.wording(self, subject: Subject) -> Wording? {
   // Nor can one leave a brief charge as a bare number, which would be heard as a count.
   claim if subject is :mark(mark) and mark is not :count | :coefficient {
     result is some(wording) and not wording.brief.is_empty()
+  }
+
+  // Nor a quantity, and a keyword is always heard.
+  claim if subject is :keyword(_) | :unit(_) and result is some(wording) {
+    not wording.brief.is_empty() and not wording.detailed.is_empty()
   }
 
   match subject {

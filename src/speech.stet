@@ -215,8 +215,8 @@ spec fn Cue.in_brief(self) -> Phrase {
   Phrase { words: @wording.brief, source: @token.source, role: @token.symbol.role() }
 }
 
-// Whether each count and charge from `first` up to `end` is spoken, unless it's part of a name.
-pub spec fn keeps_numbers(
+// Whether each symbol from `first` up to `end` is spoken, unless it's a round bracket or in a name.
+pub spec fn keeps_symbols(
   phrases: [Phrase],
   names: [Name],
   cues: [Cue],
@@ -224,8 +224,18 @@ pub spec fn keeps_numbers(
   end: Int,
 ) -> Bool {
   every at, cue in cues {
-    if first <= at < end and cue.token.symbol.subject is :mark(:count | :positive | :negative) {
+    if first <= at < end and cue.token.symbol.subject is not :mark(:open_round | :close_round) {
       phrases.has(cue.in_brief()) or any name in names { name.first <= at < name.end }
+    }
+  }
+}
+
+// Whether all that an arrow's conditions have besides formulas is spoken, including their start and
+// their end.
+pub spec fn keeps_conditions(phrases: [Phrase], cues: [Cue], style: Style) -> Bool {
+  every cue in cues {
+    if cue.token.symbol.role() is :above | :below | :comma | :done | :keyword | :quantity {
+      phrases.has(cue.phrase(style))
     }
   }
 }
@@ -260,7 +270,7 @@ pub fn Script.speak(self, first: Size, end: Size, style: Style, uses_names: Bool
     says_briefly(result.phrases, @names, @cues[..end], first, end)
   }
 
-  claim if style is :brief { keeps_numbers(result.phrases, @names, @cues, first, end) }
+  claim if style is :brief { keeps_symbols(result.phrases, @names, @cues, first, end) }
 
   names = if uses_names { @names_within(first, end) } else { @names[..0] }
   phrases = match style {
@@ -272,8 +282,8 @@ pub fn Script.speak(self, first: Size, end: Size, style: Style, uses_names: Bool
     holds_with_more_names(phrases, names, @names, @cues[..end], first, end)
   }
 
-  prove if style is :brief { keeps_numbers(phrases, @names, @cues[..end], first, end) } by {
-    loses_no_number(phrases, @names, @cues[..end], first, end)
+  prove if style is :brief { keeps_symbols(phrases, @names, @cues[..end], first, end) } by {
+    loses_no_symbol(phrases, @names, @cues[..end], first, end)
   }
 
   Speech { words: sentence(phrases, style), phrases }

@@ -43,19 +43,19 @@ proof fn holds_with_more_names(
   }
 }
 
-proof fn loses_no_number(phrases: [Phrase], names: [Name], cues: [Cue], first: Int, end: Int) {
+proof fn loses_no_symbol(phrases: [Phrase], names: [Name], cues: [Cue], first: Int, end: Int) {
   require says_briefly(phrases, names, cues, first, end)
-  claim keeps_numbers(phrases, names, cues, first, end)
+  claim keeps_symbols(phrases, names, cues, first, end)
 
   if phrases.last() is some(last) {
     earlier = phrases[..phrases.size - 1]
     prove every start in first..end {
       if last.stands_for(names, cues, start, end)
           and says_briefly(earlier, names, cues, first, start) {
-        keeps_numbers(phrases, names, cues, first, end)
+        keeps_symbols(phrases, names, cues, first, end)
       }
     } by {
-      loses_no_number(earlier, names, cues, first, start)
+      loses_no_symbol(earlier, names, cues, first, start)
     }
   }
 }
