@@ -52,7 +52,21 @@ Each of `speech.phrases` has its words and their `source`, which counts UTF-8 by
 
 `Fe3+` and `NH4+` are refused, since the number could be a count or a charge. Write `Fe^3+` and `NH4^+`. `Na+Cl-` is refused too, since it could be a sum or a salt. Write `Na + Cl-` or `(Na+)(Cl-)`. So is any plus that touches both a count in plain digits before it and a formula, coefficient or electron after it, as in `Fe3+(H2O)6` and `H2+O2`. Write `(Fe^3+)(H2O)6` and `H2 + O2`. But `Ag+(NH3)2` has no such count, and is read as a sum.
 
-Bonds, isotopes such as `¹⁴C` and oxidation states such as `Fe(III)`, `Fe[III]` and `Fe{III}` are refused as well, but `14C` and `U235` are read as they stand. Without brackets, an oxidation state is any II, III, IV, VI, VII or VIII straight after an element's symbol, as in `FeIII`. So `CuI` is read with iodine, and `CsVI3` has to be written `Cs(VI3)`. There's no way to write a condition over an arrow.
+Bonds, isotopes such as `¹⁴C` and oxidation states such as `Fe(III)`, `Fe[III]` and `Fe{III}` are refused as well, but `14C` and `U235` are read as they stand. Without brackets, an oxidation state is any II, III, IV, VI, VII or VIII straight after an element's symbol, as in `FeIII`. So `CuI` is read with iodine, and `CsVI3` has to be written `Cs(VI3)`.
+
+### Conditions on an arrow
+Conditions go in square brackets that touch any arrow: `->[over]`, `->[over][under]` or `->[][under]`. Commas separate them, and each is one of these:
+
+| Condition | Write |
+|-|-|
+| A formula or electron, with no coefficient before it | `MnO2`, `H+`, `H2O(g)`, `e-` |
+| A quantity, in `°C`, `K`, `atm`, `bar` or `kPa` | `298K`, `-78 °C`, `1.5 bar` |
+| A keyword | `Δ`, `∆` or `heat`; `hν`, `hv` or `light`; `UV` |
+| A formula with one keyword, and a blank between | `conc. H2SO4` and `Ni catalyst`, with the sample rules |
+
+A keyword is a whole word in its exact case, and wins over a formula. Rules can add keywords and units, which mean nothing outside conditions. With the sample rules, `->[Fe][450 °C, 200 atm]` is "makes using iron also using 450 degrees Celsius comma 200 atmospheres end arrow". The detailed style says "over the arrow" and "under the arrow". An arrow's part holds a part for each condition, which holds its formula's parts.
+
+A formula can begin with a square bracket too, so what comes after the one or two pairs of brackets settles what they are. Before a blank and then a coefficient, formula or electron, they're conditions. Before a charge or a state, they're a formula, as in `->[Cu(NH3)4]^2+`. Before anything else, or nothing, they're refused, as in `->[Ni]C2H6`, `->[Co(NH3)6]Cl3` and `->[MnO2]`. Write `->[Ni] C2H6` and `-> [Co(NH3)6]Cl3`.
 
 ## Writing rules
 A rule file is UTF-8 text, with a rule on each line, and `#` begins a comment. A rule gives `brief words | detailed words`, or one wording for both. Whatever has no rule keeps its built-in English words. examples/tutor.rules is a file to start from.
@@ -63,9 +77,11 @@ group H2O: water
 bracket (: open | open parenthesis
 arrow ->: makes | reacts to make
 state (aq): aqueous | dissolved in water
+condition conc.: concentrated
+unit h: hours
 word count: | subscript
 ```
-`word` is for `count`, `coefficient`, `over`, `positive`, `negative`, `plus`, `dot`, `electron`, and the `start` and `end` around a name. Only a brief count or coefficient can go without words. `element` can also add a symbol, such as `R`.
+`word` is for `count`, `coefficient`, `over`, `positive`, `negative`, `plus`, `dot`, `electron`, and the `start` and `end` around a name. For conditions, it has `above`, `below`, `comma`, `done` and a quantity's `minus`. Only a brief count or coefficient can go without words. `element` can also add a symbol, such as `R`. `condition` and `unit` add a keyword or a unit, or reword a built-in one in all its spellings. A new one is made of the letters A to Z, in either case, and a keyword may end in a period.
 
 Rules that give two things the same words don't compile. If `C` is "C" and `O` is "O", then `Co` can't be "C O". Words can't have numbers in them, since "iron three" would sound like a count. Nor can they be just a word that sounds like one, so an arrow can be "goes to" but not "to".
 
@@ -89,13 +105,17 @@ ion SCN^-: thiocyanate
 - The brief style speaks each symbol once and in order too, apart from those that a spoken name stands for. Those are the name's atoms, and any round brackets that hold just them and have a count. So every count and charge outside a name is spoken with its digits, and no rule can leave a charge as a bare number.
 - The text for the voice is the phrases' words in order, with only a space, or a comma and a space, between them. This and the last two hold for the whole and for any part.
 - A name is only ever given for the exact atoms, counts and brackets of its rule, with no further count or other charge straight after them, and it points at what it stands for. It's never cut from the middle of a formula. Only a positive ion is cut from the start, and only a negative one from the end. That negative one has no charge after it, even past closing brackets. Here what's in a pair of brackets counts as a formula of its own. An ion's name is never given to a whole formula that has neither a charge nor brackets around it.
-- In either style, no two different strings of phrases have the same words, however long they are. That covers the words for every symbol and every name, whether they're the tutor's or built in, and leaves out the numbers.
+- Conditions start only after an arrow, and always end. Every keyword, quantity and comma is between their start and their end, and every call checks that no plus or arrow is. In either style, the start, the end and each keyword, quantity and comma is spoken in every part that holds it. No name can hide one, and no rule can leave one without words.
+- A condition that begins with a plain number, after any minus sign, is one quantity and nothing else. It's one phrase, with the sign and digits that are written and then its unit's words, so none of it is spoken as a count, a charge, a coefficient or an element.
+- In either style, no two different strings of phrases have the same words, however long they are. That covers the words for every symbol, keyword, unit and name, whether they're the tutor's or built in, and leaves out the numbers.
 - Every part can be reached. Moving in or along can be undone, and moving out ends at the whole.
 
 **Proved, for any input at all:** every call ends, and none panics. C still has to pass valid pointers and enum values, and running out of memory aborts it. No limit on time or memory is proved.
 
 **Only tested:**
 - Which equations are accepted, and which message a refused one gets. The tests try each kind of ending and beginning that a formula can have, around a plus, a dot and each typed arrow, with and without spaces. They also try salts, bonds and oxidation states that could be misread.
+- Whether the brackets on an arrow are conditions or a formula, which closing bracket is their own, and that a keyword wins over a formula.
+- That each side sounds as it would without the conditions, and that a formula on an arrow is read, named, explored and refused as it is alone. The tests compare the two readings, for over 2,000 equations and 20,000 short conditions.
 - The table of spellings for brackets, states, dots, arrows, the plus and the electron, and the built-in words. The proofs take those as they are.
 - Reading the rule file, and looking up a symbol's words in it. The proofs only know that words aren't empty, so it's only tested that they can be heard and don't sound like a number.
 - That a name is used wherever it should be, and the other conditions on names, such as what the other half of a salt may be, that a charge after a salt stops its positive half being named, and when an ion is named in brackets. Those are compared with a separate model, on over 30,000 formulas.
