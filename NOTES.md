@@ -1,7 +1,7 @@
 # Notes
 
 ## Open questions
-None.
+- How should the letter n sound under rules that call nitrogen "N", as the sample does? The ticket asks for a plain "n", but then `nO2` and `NO2` would sound alike in the brief style, which rule 5 forbids. Refusing those rules would silence equations that are read today. So under such rules the brief style says "count n" and "coefficient n", in the tutor's detailed words. If even that could be misheard, an equation with the letter is refused. The same goes for x.
 
 ## Rules that must always hold
 1. I never hear a count as a charge, or a charge as a count. If the writing could mean either, I'm told so. A plain number that touches a plus after it is never spoken as a count.
@@ -13,8 +13,10 @@ None.
 7. No equation or rule file, however broken, crashes my reading program.
 8. I never hear a condition as a reactant or a product. In either style, under any rules, I hear where an arrow's conditions start and end, and each side sounds just as it would without them.
 9. I never hear a quantity's number or sign as a count, a charge or a coefficient, or its unit as an element.
+10. In either style, I hear each n or x that stands for a number once, in its place.
+11. An equation that's read without n or x standing for a number has the words, positions and parts that it would have if they never could.
 
-Rules 1 to 7 cover an arrow's conditions too.
+Rules 1 to 7 cover an arrow's conditions too, and a number in any of these rules may be an n or an x.
 
 ## Other rules that a user would notice
 - A plus that touches the start of another formula joins the two, so `Zn+2HCl` and `H₂+O₂` are sums. But it's refused if it touches a count in plain digits, or if it touches an uncharged formula and leads to a negative ion, since the sum `HF+OH-` has the shape of the salt `Na+Cl-`. Any other plus that touches a formula is a charge.
@@ -25,6 +27,11 @@ Rules 1 to 7 cover an arrow's conditions too.
 - A charge is always spoken with its number, so `Na+` is "charge plus 1". A count of 1 is spoken only if it's written.
 - A written charge is spoken after a familiar name too, even in the brief style.
 - A number can't be zero or have a leading zero, apart from a coefficient such as `0.5`. That catches `C02`. A quantity may be zero, as in `0 °C` and `0.0 °C`, but `05 K` is refused.
+- A plain n or x meets a sign as plain digits do. So `(CH2)n+`, `[Fe(CN)6]n-` and `(CH2)n+O2` are refused, and `Zn+nHCl` is a sum. `->[C2H4]n` is refused like `->[C2H4]2`.
+- A charge's own digits may follow an n or an x, as in `Sₓ²⁻`.
+- An n or an x that begins a word of small letters is no number, as in `neon`, but `ne-` is n electrons.
+- On an arrow, a formula can have an n or an x as a count or after a hydrate's dot, even with a keyword before it, as in `conc. NOₓ`. Anywhere else there, the letter begins a word.
+- How a letter is said depends on the rules, and not on the equation. If n and x could only be misheard together, it's x that gives way.
 - A formula can't have spaces in it. A period is never a hydrate's dot, since it could be a decimal point.
 - Numbers are given as digits, for the voice to say in its own language. Parts' labels and error messages are always in English, and so are the number words that a rule can't use.
 - The longest name that fits is used, and there are no names inside it. If two of the same length fit, neither is used.
