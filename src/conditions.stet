@@ -148,7 +148,7 @@ fn read_quantity(text: [u8], at: Size, start: Size, glossary: Glossary) -> (Symb
   end = word_end(text, unit_start)
   if unit_start < end and text[unit_start..end].utf8() is some(word) and glossary.has(:unit(word)) {
     proof writing.is_blank_in_slice(text, at, digits_end, unit_start, end)
-    return (Symbol { subject: :unit(word), digits, has_minus: at < start }, end)
+    return (Symbol { subject: :unit(word), number: digits, has_minus: at < start }, end)
   }
 
   if begins_small_word(text, unit_start) { fail Flaw.unknown_word.at(unit_start, end) }

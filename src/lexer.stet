@@ -225,7 +225,7 @@ fn read_coefficient(text: [u8], at: Size) -> (Symbol, Size) {
     fail Flaw.bad_number.at(at, end)
   }
 
-  (Symbol { subject: :mark(:coefficient), digits: "{whole}.{fraction}" }, end)
+  (Symbol { subject: :mark(:coefficient), number: "{whole}.{fraction}" }, end)
 }
 
 // A leading zero is refused because it's usually a mistyped letter, as in `C02`.
@@ -235,15 +235,15 @@ fn read_number(text: [u8], start: Size, at: Size, script: Script, mark: Mark) ->
     (symbol, end) = result
     at < end <= text.size
       and symbol.subject == :mark(mark)
-      and is_number(symbol.digits)
-      and text[at..end] == at_height(symbol.digits, script.height)
+      and is_number(symbol.number)
+      and text[at..end] == at_height(symbol.number, script.height)
   }
 
   claim if succeeds { not has_digit(text, result.1, script.height) }
 
   (digits, end) = read_digits(text, at, script)
   if digits.is_empty() or digits.starts_with("0") { fail Flaw.bad_number.at(start, end) }
-  (Symbol { subject: :mark(mark), digits }, end)
+  (Symbol { subject: :mark(mark), number: digits }, end)
 }
 
 // Reads `^2-` or `^{2-}`.
@@ -288,13 +288,13 @@ fn read_charge(text: [u8], start: Size, at: Size, script: Script) -> (Symbol, Si
     (symbol, end) = result
     at < end <= text.size
       and symbol.subject is :mark(sign)
-      and is_signed(text[at..end], symbol.digits, sign, script.height)
+      and is_signed(text[at..end], symbol.number, sign, script.height)
   }
 
   (digits, sign_at) = read_digits(text, at, script)
   (sign, end) = read_sign(text, sign_at, script) else fail Flaw.bad_charge.at(start, sign_at)
   if digits.starts_with("0") { fail Flaw.bad_number.at(start, end) }
-  (Symbol { subject: :mark(sign), digits: if digits.is_empty() { "1" } else { digits } }, end)
+  (Symbol { subject: :mark(sign), number: if digits.is_empty() { "1" } else { digits } }, end)
 }
 
 fn is_raised(text: [u8], at: Size) -> Bool {

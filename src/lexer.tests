@@ -9,7 +9,7 @@ fn lexed(text: Str) -> Text {
   tokens
     .map(token => match token.symbol.subject {
       :element(name) | :keyword(name) | :unit(name) => name
-      :mark(mark) => "{mark.name}{token.symbol.digits}"
+      :mark(mark) => "{mark.name}{token.symbol.number}"
     })
     .join(" ")
 }

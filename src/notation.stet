@@ -84,10 +84,10 @@ pub fn Subject.title(self) -> Text {
 }
 
 // A symbol is the same however it was written, so `^2-` and `²⁻` are equal. Only counts, charges,
-// coefficients, denominators and quantities have digits. Those are only ever spoken and compared,
+// coefficients, denominators and quantities have numbers. Those are only ever spoken and compared,
 // so they stay as text, and can be of any length. A quantity is one symbol, whose subject is its
 // unit, and only a quantity can have a minus.
-pub data Symbol { subject: Subject, digits: Text = "", has_minus: Bool = false }
+pub data Symbol { subject: Subject, number: Text = "", has_minus: Bool = false }
 
 pub fn Symbol.role(self) -> Role {
   // A voice may tell a count from a charge by its role, and other claims go by it too.

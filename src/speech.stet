@@ -42,13 +42,13 @@ pub spec fn Cue.follows(self, rules: Rules) -> Bool {
 
 // A quantity's sign and number come before its words. Any other number comes after them.
 spec fn is_said(said: [u8], symbol: Symbol, words: [u8], minus: [u8]) -> Bool {
-  digits = symbol.digits.bytes
+  number = symbol.number.bytes
   if symbol.subject is :unit(_) {
-    unsigned = digits + [' '] + words
+    unsigned = number + [' '] + words
     return said == if symbol.has_minus { minus + [' '] + unsigned } else { unsigned }
   }
 
-  said == if words.size > 0 and digits.size > 0 { words + [' '] + digits } else { words + digits }
+  said == if words.size > 0 and number.size > 0 { words + [' '] + number } else { words + number }
 }
 
 pub fn Script.new(equation: Equation, matches: [Match], rules: Rules) -> Script {
@@ -95,9 +95,9 @@ fn cue_for(token: Token, rules: Rules) -> Cue {
 }
 
 fn with_number(words: Str, symbol: Symbol, rules: Rules, style: Style) -> Text {
-  if symbol.subject is not :unit(_) { return joined(words, symbol.digits) }
-  if not symbol.has_minus { return "{symbol.digits} {words}" }
-  "{rules.mark_wording(:minus).in_style(style)} {symbol.digits} {words}"
+  if symbol.subject is not :unit(_) { return joined(words, symbol.number) }
+  if not symbol.has_minus { return "{symbol.number} {words}" }
+  "{rules.mark_wording(:minus).in_style(style)} {symbol.number} {words}"
 }
 
 fn joined(first: Str, second: Str) -> Text {

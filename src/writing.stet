@@ -44,7 +44,7 @@ spec fn end_before(tokens: [Token], at: Int) -> Int { tokens.get(at - 1)?.source
 pub spec fn spells(written: [u8], symbol: Symbol) -> Bool {
   if symbol.has_minus and symbol.subject is not :unit(_) { return false }
 
-  digits = symbol.digits.bytes
+  digits = symbol.number.bytes
   match symbol.subject {
     :element(letters) => written == letters and is_element(written) and digits.size == 0
     :keyword(name) => digits.size == 0 and spells_keyword(written, name)
