@@ -7,7 +7,7 @@ part conditions
 import ./flaws { Flaw }
 import ./glossary { Glossary }
 import ./notation {
-  Mark, Role, Span, Subject, Symbol, Token, lie_in_order, main_spelling, spellings,
+  Letter, Mark, Role, Span, Subject, Symbol, Token, lie_in_order, main_spelling, spellings,
 }
 import ./writing {
   Height, are_digits, at_height, begins_number, enclose_conditions, end_on_arrow, glyph, has_digit,
@@ -22,8 +22,14 @@ const small_letters = ascii_set_where(c => c is 'a'..='z')
 // Text that's pasted from a textbook often has no-break and thin spaces.
 const blanks: List<Text> = [" ", "\t", "\r", "\n", "\u{a0}", "\u{2009}", "\u{202f}"]
 
-// The ways to write digits and signs at one height on the line. A digit's position is its value.
-type Script { height: Height, digits: List<Text>, plus: List<Text> = [], minus: List<Text> = [] }
+// The ways to write numbers and signs at one height on the line. A digit's position is its value.
+type Script {
+  height: Height,
+  digits: List<Text>,
+  letters: List<(Text, Letter)> = [],
+  plus: List<Text> = [],
+  minus: List<Text> = [],
+}
   claim @digits.size == 10
     and every value in 0..10 { @digits[value] == glyph(u8('0' + value), @height) }
   claim every sign in @plus { is_sign(sign, :positive, @height) }
@@ -32,6 +38,7 @@ type Script { height: Height, digits: List<Text>, plus: List<Text> = [], minus: 
 const plain = Script {
   height: :plain,
   digits: ["0", "1", "2", "3", "4", "5", "6", "7", "8", "9"],
+  letters: [("n", :n), ("x", :x)],
   plus: ["+"],
   minus: ["-", "−", "–"],
 }
@@ -46,6 +53,7 @@ const raised = Script {
 const lowered = Script {
   height: :lowered,
   digits: ["₀", "₁", "₂", "₃", "₄", "₅", "₆", "₇", "₈", "₉"],
+  letters: [("ₙ", :n), ("ₓ", :x)],
 }
 
 pub fn tokenize(text: [u8], glossary: Glossary = Glossary {}) -> List<Token> {
@@ -111,14 +119,13 @@ pub fn tokenize(text: [u8], glossary: Glossary = Glossary {}) -> List<Token> {
     }
 
     if touched == :element { refuse_bare_numeral(text, at) }
-    touches_formula = touched is some(:element | :electron | :count | :close)
     on_arrow = if brackets is some(pairs) and pairs.are_conditions {
       read_punctuation(text, at, pairs) else read_word(text, at, tokens, glossary)
     } else {
       none
     }
 
-    (symbol, end) = on_arrow else read_symbol(text, at, touches_formula)
+    (symbol, end) = on_arrow else read_symbol(text, at, touched)
     tokens.push(Token { symbol, source: Span { start: at, end } })
     if brackets?.last_close == at { brackets = none }
     at = skip_blanks(text, end)
@@ -127,9 +134,11 @@ pub fn tokenize(text: [u8], glossary: Glossary = Glossary {}) -> List<Token> {
   tokens
 }
 
+fn ends_formula(role: Role?) -> Bool { role is some(:element | :electron | :count | :close) }
+
 // Returns the symbol that begins at `at`, and where it ends. A plain digit or sign is a count or a
-// charge only if it touches the formula before it.
-fn read_symbol(text: [u8], at: Size, touches_formula: Bool) -> (Symbol, Size) {
+// charge only if it touches the formula before it. A plain letter has to touch a closing bracket.
+fn read_symbol(text: [u8], at: Size, touched: Role?) -> (Symbol, Size) {
   require at < text.size
   claim if succeeds { at < result.1 <= text.size }
   claim if succeeds { spells(text[at..result.1], result.0) }
@@ -142,7 +151,7 @@ fn read_symbol(text: [u8], at: Size, touches_formula: Bool) -> (Symbol, Size) {
   }
 
   claim if succeeds {
-    suits_its_place(result.0, text, at, result.1, touches_formula)
+    suits_its_place(result.0, text, at, result.1, ends_formula(touched))
   }
 
   claim if succeeds and is_plain_count(result.0, text, at) { not has_lone_charge(text, result.1) }
@@ -160,11 +169,14 @@ fn read_symbol(text: [u8], at: Size, touches_formula: Bool) -> (Symbol, Size) {
     return (Symbol { subject: :element(text[at..end].utf8_lossy()) }, end)
   }
 
+  touches_formula = ends_formula(touched)
+  if touched == :close and is_plain_letter(text, at) { return read_plain_count(text, at) }
   if text[at].is_digit() {
     return if touches_formula { read_plain_count(text, at) } else { read_coefficient(text, at) }
   }
 
   if is_at(text, at, lowered.digits) { return read_number(text, at, at, lowered, :count) }
+  if read_letter(text, at, lowered, :count) is some(count) { return count }
   if text[at] == '/' and is_at(text, at + 1, plain.digits) {
     return read_number(text, at, at + 1, plain, :over)
   }
@@ -196,7 +208,7 @@ fn read_plain_count(text: [u8], at: Size) -> (Symbol, Size) {
   claim if succeeds { not has_lone_charge(text, result.1) }
   claim if succeeds and text.get(result.1) == '+' { text.get(result.1 + 1) == '>' }
 
-  (symbol, end) = read_number(text, at, at, plain, :count)
+  (symbol, end) = read_letter(text, at, plain, :count) else read_number(text, at, at, plain, :count)
   if has_lone_charge(text, end) { fail Flaw.count_or_charge.at(at, character_end(text, end)) }
   if text.get(end) == '+' and begins_term(text, end + 1) {
     fail Flaw.charge_or_sum.at(end, end + 1)
@@ -244,6 +256,26 @@ fn read_number(text: [u8], start: Size, at: Size, script: Script, mark: Mark) ->
   (digits, end) = read_digits(text, at, script)
   if digits.is_empty() or digits.starts_with("0") { fail Flaw.bad_number.at(start, end) }
   (Symbol { subject: :mark(mark), number: digits }, end)
+}
+
+fn read_letter(text: [u8], at: Size, script: Script, mark: Mark) -> (Symbol, Size)? {
+  require at <= text.size
+
+  for (spelling, letter) in script.letters {
+    if end_of(text, at, spelling) is some(end) {
+      return (Symbol { subject: :mark(mark), number: letter.name }, end)
+    }
+  }
+
+  none
+}
+
+// Whether there's a plain n or x here that could be all of a number, unlike those in `n2`, `nx` and
+// `neon`.
+fn is_plain_letter(text: [u8], at: Size) -> Bool {
+  text.get(at) is some('n' | 'x')
+    and text.get(at + 1) is not some('0'..='9')
+    and not begins_small_word(text, at + 1)
 }
 
 // Reads `^2-` or `^{2-}`.

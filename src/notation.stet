@@ -83,6 +83,9 @@ pub fn Subject.title(self) -> Text {
   }
 }
 
+// The letters that can stand for an unknown number, as all of a count or a coefficient.
+pub type Letter = n | x
+
 // A symbol is the same however it was written, so `^2-` and `²⁻` are equal. Only counts, charges,
 // coefficients, denominators and quantities have numbers. Those are only ever spoken and compared,
 // so they stay as text, and can be of any length. A quantity is one symbol, whose subject is its
@@ -104,8 +107,12 @@ pub fn Symbol.role(self) -> Role {
   }
 }
 
+pub fn Symbol.letter(self) -> Letter? { Letter.from_name(@number) }
+
 // Whether a familiar group can have this symbol in it.
-pub fn Symbol.can_be_named(self) -> Bool { @role() is :element | :count | :open | :close | :charge }
+pub fn Symbol.can_be_named(self) -> Bool {
+  @role() is :element | :count | :open | :close | :charge and @letter() is none
+}
 
 pub fn Symbol.is_mark(self, mark: Mark) -> Bool { @subject == :mark(mark) }
 

@@ -82,6 +82,10 @@ fn parse_target(kind: Str, name: Str, line: Size) -> Target {
 fn parse_group(text: Str, is_ion: Bool, line: Size) -> Target {
   formula = grammar.parse(text) catch e { fail Mistake.bad_formula.with_detail(line, e.message) }
   var atoms = formula.tokens.map(token => token.symbol)
+  if atoms.any(atom => atom.letter() is not none) {
+    fail Mistake.bad_formula.with_detail(line, "a rule can't have n or x for a number")
+  }
+
   if atoms.any(atom => not atom.can_be_named()) {
     fail Mistake.bad_formula.with_detail(line, "give only its atoms and its charge")
   }

@@ -1,0 +1,71 @@
+// What's heard of an n or an x that stands for a number.
+
+import ../chemspeak { compile, read, whole }
+import ../src/mistakes { RuleError }
+import ../src/rules { Rules }
+import ../src/wording { Style }
+
+const two_names = compile("group H2O: water\nion OH^-: hydroxide")
+
+// Gives an equation's words, or else its flaw and the bytes that are blamed.
+fn heard(text: Str, style: Style = :brief, rules: Rules = two_names) -> Text {
+  reading = read(rules, text) catch e {
+    return "{e.flaw.name} at {e.source.start} to {e.source.end}"
+  }
+
+  reading.speak(whole, style)?.words else panic("no whole")
+}
+
+// Gives the role and the bytes of each detailed phrase that has these words.
+fn places(text: Str, words: Str) -> List<Text> {
+  said = read(two_names, text).speak(whole, :detailed) else panic("no whole")
+  said.phrases
+    .filter(phrase => phrase.words == words)
+    .map(phrase => "{phrase.role.name} {phrase.source.start} to {phrase.source.end}")
+}
+
+test "a letter after a closing bracket is its count" {
+  polythene = each("(C2H4)n", "(C₂H₄)ₙ")
+  expect heard(polythene) == "open carbon 2 hydrogen 4 close n"
+  expect heard(polythene, :detailed)
+    == "open round bracket, carbon count 2, hydrogen count 4, close round bracket count n"
+  expect places("(C2H4)n", "count n") == ["count 6 to 7"]
+  expect places("(C₂H₄)ₙ", "count n") == ["count 10 to 13"]
+  expect heard("\{[S]xO}n") == "open curly open square sulfur close square x oxygen close curly n"
+}
+
+test "only a lowered letter is an element's count" {
+  expect heard("NOₓ") == "nitrogen oxygen x"
+  expect heard("SnO2") == "tin oxygen 2"
+  expect heard("NOx") == "unknown_element at 1 to 3"
+}
+
+test "names are as they would be with a number for the count" {
+  expect heard("Fe(OH)x") == "iron hydroxide x"
+  expect heard("H2Oₓ") == "hydrogen 2 oxygen x"
+}
+
+test "a letter is all of its count, and only n and x will do" {
+  expect heard(each("(CH2)2n", "(CH22)y")) == "unknown_character at 6 to 7"
+  expect heard(each("(CH2)nx", "(CH2)n2", "(CH2)y")) == "unknown_character at 5 to 6"
+  expect heard("C2H4n") == "unknown_character at 4 to 5"
+  expect heard("CₙH₂ₙ") == "out_of_place at 8 to 11"
+  expect heard(each("Cₙ₂", "Cₙₓ", "(C)n₂", "(C)nₓ", "(C)2ₓ")) == "out_of_place at 4 to 7"
+  expect heard("Cₘ") == "unknown_character at 1 to 4"
+}
+
+test "a letter is never a charge's number, nor a count where it could be one" {
+  expect heard("Fe^n+") == "bad_charge at 2 to 3"
+  expect heard("Feⁿ⁺") == "unknown_character at 2 to 5"
+  expect heard(each("[Fe]n+", "[Fe]x-", "[Fe]n+(aq)")) == "count_or_charge at 4 to 6"
+  expect heard("[Fe]n⁺") == "count_or_charge at 4 to 8"
+  expect heard("(CH2)n+O2") == "charge_or_sum at 6 to 7"
+  expect heard(each("Sₓ²⁻", "Sₓ^2-")) == "sulfur x charge minus 2"
+  expect heard(each("(S)n^+", "(S)ₙ+")) == "open sulfur close n charge plus 1"
+}
+
+test "a rule's formula can't have a letter for a number" {
+  heading = each("group (C2H4)n", "group NOₓ", "ion Sₓ^2-", "ion [(S)nO]^-")
+  expect compile("{heading}: polythene") fails RuleError { mistake: :bad_formula, line: 1, .. }
+  expect compile("group SnO2: cassiterite") succeeds
+}
