@@ -28,7 +28,8 @@ fn settle_brackets(text: [u8], open: Size) -> ArrowBrackets {
   end = last_close + 1
   next = skip_blanks(text, end)
 
-  are_conditions = end < next and begins_term(text, next) and not begins_small_word(text, next)
+  is_word = begins_small_word(text, next) and not is_plain_letter(text, next)
+  are_conditions = end < next and begins_term(text, next) and not is_word
   has_charge = is_bare_charge(text, end) or text.get(next) == '^' or is_raised(text, next)
   is_formula = has_charge or is_state(text, next)
   if not are_conditions and not is_formula { fail Flaw.conditions_or_formula.at(open, open + 1) }
@@ -103,8 +104,11 @@ fn read_word(text: [u8], at: Size, before: [Token], glossary: Glossary) -> (Symb
   if previous.source.end == at and not role.leads_to_condition() { return none }
 
   start = read_any(text, at, plain.minus)?.1 else at
-  if not is_at(text, start, plain.digits) { return read_keyword(text, at, glossary) }
-  if role is :dot { return none }  // It's a hydrate's coefficient.
+  has_digits = is_at(text, start, plain.digits)
+
+  // After a dot, it's a hydrate's coefficient.
+  if role is :dot and (has_digits or is_plain_letter(text, at)) { return none }
+  if not has_digits { return read_keyword(text, at, glossary) }
 
   quantity = read_quantity(text, at, start, glossary)
   if quantity is none and role.leads_to_condition() {

@@ -10,6 +10,7 @@
 //     unit       = (element | open formula close) count?
 //
 // A condition's term can't begin with a coefficient, or with an electron if it has a keyword.
+// A coefficient that's a letter has no `over`.
 //
 // An equation stays a flat list, so brackets can nest to any depth without using the host's stack.
 
@@ -187,6 +188,10 @@ fn check_order(before: [Token], token: Token) {
   // `CH2=CH2` and `H2N^+=CH2` would be heard as equations.
   if not is_spaced and is_in_formula(previous.symbol.role()) and token.symbol.is_mark(:equals) {
     fail Flaw.bond.of(token.source)
+  }
+
+  if role is :over and previous.symbol.letter() is not none {
+    fail Flaw.out_of_place.of(token.source)
   }
 
   if not may_follow(previous.symbol.role(), role) { fail Flaw.out_of_place.of(token.source) }

@@ -137,7 +137,8 @@ pub fn tokenize(text: [u8], glossary: Glossary = Glossary {}) -> List<Token> {
 fn ends_formula(role: Role?) -> Bool { role is some(:element | :electron | :count | :close) }
 
 // Returns the symbol that begins at `at`, and where it ends. A plain digit or sign is a count or a
-// charge only if it touches the formula before it. A plain letter has to touch a closing bracket.
+// charge only if it touches the formula before it. A plain letter is a count only if it touches a
+// closing bracket.
 fn read_symbol(text: [u8], at: Size, touched: Role?) -> (Symbol, Size) {
   require at < text.size
   claim if succeeds { at < result.1 <= text.size }
@@ -171,6 +172,7 @@ fn read_symbol(text: [u8], at: Size, touched: Role?) -> (Symbol, Size) {
 
   touches_formula = ends_formula(touched)
   if touched == :close and is_plain_letter(text, at) { return read_plain_count(text, at) }
+  if not touches_formula and is_plain_letter(text, at) { return read_coefficient(text, at) }
   if text[at].is_digit() {
     return if touches_formula { read_plain_count(text, at) } else { read_coefficient(text, at) }
   }
@@ -226,6 +228,8 @@ fn read_coefficient(text: [u8], at: Size) -> (Symbol, Size) {
   claim if succeeds {
     result.0.subject is :mark(:coefficient) and not has_digit(text, result.1, :plain)
   }
+
+  if read_letter(text, at, plain, :coefficient) is some(coefficient) { return coefficient }
 
   (whole, point) = read_digits(text, at, plain)
   if text.get(point) != '.' or not is_at(text, point + 1, plain.digits) {
@@ -389,7 +393,7 @@ fn begins_term(text: [u8], at: Size) -> Bool {
   claim (result or text.get(at) == '>') == leads_on(text, at)
 
   first = text.get(at) else return false
-  if capitals.has(first) or first.is_digit() { return true }
+  if capitals.has(first) or first.is_digit() or is_plain_letter(text, at) { return true }
   read_mark(text, at) is some((mark, _)) and mark.role is :open | :electron
 }
 

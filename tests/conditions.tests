@@ -162,6 +162,24 @@ test "a unit means nothing outside conditions, or after a hydrate's dot" {
   expect conditions(each("C·8K", "C · 8 K")) == "C dot 8 potassium"
 }
 
+test "a formula on an arrow can have a letter for a number" {
+  expect conditions("(CH2)x, [S]x") == "open C H 2 close x comma open square S close square x"
+  expect conditions("conc. NOₓ") == "concentrated N O x"
+  expect conditions(each("K·xH2O", "K · xH2O", "K · x H2O")) == "potassium dot x water"
+}
+
+test "a small letter that begins a condition begins a word, even if it's n or x" {
+  expect conditions("nickel") == "unknown_word at 6 to 12"
+  expect conditions(each("n", "x K", "n H2O")) == "unknown_word at 6 to 7"
+  expect conditions("xH2O") == "unknown_word at 6 to 10"
+  expect conditions("2x K") == "unknown_word at 7 to 8"
+  expect conditions("-x K") == "unknown_character at 6 to 7"
+
+  rules = compile(concat([sample_text, "condition x: excess\ncondition nK: base\nunit x: times"]))
+  expect conditions("x K, K x, nK, 2x", rules)
+    == "excess potassium comma potassium excess comma base comma 2 times"
+}
+
 test "a tutor adds units, and rewords what's said around conditions" {
   more = "condition yeast: yeast\nunit h: hours\ncondition Δ: warmth\nword comma: and"
   expect conditions("yeast, 48 h, heat", compile(concat([sample_text, more])))

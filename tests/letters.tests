@@ -2,6 +2,7 @@
 
 import ../chemspeak { compile, read, whole }
 import ../src/mistakes { RuleError }
+import ../src/notation { Span }
 import ../src/rules { Rules }
 import ../src/wording { Style }
 
@@ -68,4 +69,44 @@ test "a rule's formula can't have a letter for a number" {
   heading = each("group (C2H4)n", "group NOₓ", "ion Sₓ^2-", "ion [(S)nO]^-")
   expect compile("{heading}: polythene") fails RuleError { mistake: :bad_formula, line: 1, .. }
   expect compile("group SnO2: cassiterite") succeeds
+}
+
+test "a letter before a formula or an electron is its coefficient" {
+  expect heard("nC2H4 ->[200 atm] [C2H4]n")
+    == "n carbon 2 hydrogen 4 gives using 200 atmospheres end arrow "
+      + "open square carbon 2 hydrogen 4 close square n"
+  expect heard("(C6H10O5)n + n H2O -> nC6H12O6")
+    == "open carbon 6 hydrogen 10 oxygen 5 close n plus n water "
+      + "gives n carbon 6 hydrogen 12 oxygen 6"
+  expect heard("Zn+xHCl") == "zinc plus x hydrogen chlorine"
+  expect heard("Fe ->[UV] ne-")
+    == "iron gives using ultraviolet end arrow n electron charge minus 1"
+}
+
+test "a coefficient that's a letter is a part" {
+  reading = read(two_names, "nC2H4")
+  expect reading.describe(whole)?.label == "formula, with 3 parts"
+  expect reading.describe(1)?.label == "coefficient, 1 of 3"
+  expect reading.describe(1)?.source == Span { start: 0, end: 1 }
+  expect reading.speak(1, :detailed)?.words == "coefficient n"
+}
+
+test "a letter after a hydrate's dot is a coefficient" {
+  expect heard("Fe2O3·xH2O") == "iron 2 oxygen 3 dot x water"
+  expect heard("Fe2O3·xH2O", :detailed)
+    == "iron count 2, oxygen count 3, combined with, coefficient x, "
+      + "start water, hydrogen count 2, oxygen, end water"
+  expect places("Fe2O3·xH2O", "coefficient x") == ["coefficient 7 to 8"]
+}
+
+test "a letter is all of its coefficient, and needs a formula" {
+  expect heard("2nH2O") == "out_of_place at 1 to 2"
+  expect heard(each("n2H2O", "nxH2O", "yH2O", "neon")) == "unknown_character at 0 to 1"
+  expect heard(each("n x H2O", "n 2H2O", "2 n H2O")) == "out_of_place at 2 to 3"
+  expect heard("n/2 O2") == "out_of_place at 1 to 3"
+  expect heard("n /2 O2") == "out_of_place at 2 to 4"
+  expect heard(each("1/n O2", "1.n O2", "n.5 O2")) == "unknown_character at 1 to 2"
+  expect heard(each("1/2n O2", "0.5x O2")) == "out_of_place at 3 to 4"
+  expect heard("(CH2) n") == "out_of_place at 6 to 7"
+  expect heard("n") == "unfinished at 0 to 1"
 }
