@@ -22,6 +22,7 @@ pub table Flaw          | message: Str {
   bad_condition         | "this can't be part of the same condition, and two conditions need a comma between them"
   unknown_word          | "this word isn't known, so the rules need a line for it"
   bad_quantity          | "a number that begins a condition needs a known unit after it"
+  misheard_letter       | "this letter would sound like other words in the rules, so those need to be changed"
 }
 
 // `source` is what's wrong, and `message` is the words to say about it.

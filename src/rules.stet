@@ -1,13 +1,13 @@
 // The words to say for each symbol.
 
-part proofs/rules
+part letters, proofs/rules
 
 import ./ambiguity { can_be_told_apart, strung }
 import ./built_in
 import ./familiar { Group }
 import ./glossary { Glossary }
 import ./mistakes { Mistake }
-import ./notation { Mark, Subject }
+import ./notation { Letter, Mark, Subject, Symbol }
 import ./rule_file { Target }
 import ./wording { Style, Wording, heard }
 
@@ -16,6 +16,8 @@ pub type Rules {
   wordings: Map<Subject, Wording>,
   pub readonly groups: List<Group>,
   pub readonly glossary: Glossary,
+  // A letter that isn't here can't be said.
+  manners: Map<Letter, Manner> = Map(),
 }
   claim every _, wording in @wordings { not wording.detailed.is_empty() }
   claim every subject, wording in @wordings {
@@ -53,6 +55,7 @@ pub fn Rules.compile(file: [u8]) -> Rules {
     rules.check_sounds(style, lines)
   }
 
+  rules.choose_manners()
   rules
 }
 
@@ -120,8 +123,9 @@ pub fn Rules.naming(self, name: Wording) -> Naming {
 }
 
 // What a phrase stands for. A name is that of the group at this position, and in the detailed style
-// it's said at the group's start.
-type Meaning = symbol(Subject) | name(Size) | end_of_name(Size)
+// it's said at the group's start. An amount is a count or a coefficient along with its number,
+// which is a letter or else digits.
+type Meaning = symbol(Subject) | name(Size) | end_of_name(Size) | amount(Mark, Letter?)
 
 // Whether two strings of phrases, however long, sound the same only if they mean the same.
 pub spec fn Rules.is_unambiguous(self, style: Style) -> Bool {
@@ -133,7 +137,9 @@ pub spec fn Rules.is_unambiguous(self, style: Style) -> Bool {
 }
 
 spec fn Rules.can_say(self, meanings: [Meaning], style: Style) -> Bool {
-  every meaning in meanings { @words_for(meaning, style) is not none }
+  every meaning in meanings {
+    meaning is not :amount(_, _) and @words_for(meaning, style) is not none
+  }
 }
 
 spec fn Rules.said(self, meanings: [Meaning], style: Style) -> [u8] {
@@ -153,6 +159,7 @@ spec fn Rules.words_for(self, meaning: Meaning, style: Style) -> Text? {
     (:name(at), :brief) => @naming((try @groups.get(at)).wording).brief
     (:name(at), :detailed) => @naming((try @groups.get(at)).wording).opening
     (:end_of_name(at), :detailed) => @naming((try @groups.get(at)).wording).closing
+    (:amount(mark, letter), _) => @amount_words(mark, letter, style)
   }
 }
 

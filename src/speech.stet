@@ -34,7 +34,7 @@ spec fn are_apart(names: [Name], first: Int, end: Int) -> Bool {
 
 // Whether a cue has the words that the rules give its symbol, and all of its number.
 pub spec fn Cue.follows(self, rules: Rules) -> Bool {
-  rules.wording(@token.symbol.subject) is some(given)
+  rules.symbol_wording(@token.symbol) is some(given)
     and rules.wording(:mark(:minus)) is some(minus)
     and is_said(@wording.brief, @token.symbol, given.brief, minus.brief)
     and is_said(@wording.detailed, @token.symbol, given.detailed, minus.detailed)
@@ -85,7 +85,11 @@ fn cue_for(token: Token, rules: Rules) -> Cue {
   claim if succeeds { result.token == token and result.follows(rules) }
 
   symbol = token.symbol
-  plain = rules.wording(symbol.subject) else fail Flaw.unknown_element.of(token.source)
+  plain = rules.symbol_wording(symbol) else {
+    flaw: Flaw = if symbol.letter() is none { :unknown_element } else { :misheard_letter }
+    fail flaw.of(token.source)
+  }
+
   wording = Wording {
     brief: with_number(plain.brief, symbol, rules, :brief),
     detailed: with_number(plain.detailed, symbol, rules, :detailed),

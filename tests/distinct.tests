@@ -247,6 +247,55 @@ test "nor do any for conditions" (choices: [(Words, Words); 10]) {
   for style in Style.all { expect find_twins(with_conditions(), rules, style) is none }
 }
 
+type LetterWord = n | x | count | red
+type LetterWords = List<LetterWord> where 1 <= it.size <= 2
+
+const letter_headings: List<Text> = [
+  "element H", "element O", "group OH", "word plus", "word count", "word coefficient",
+]
+
+const letter_equations =
+  equations(["H", "O", "₂", "ₙ", "ₓ", " 2", " n", " x", " + "], 4, compile(""))
+
+fn is_read(rules: Rules, text: Str) -> Bool {
+  _ = read(rules, text) catch e {
+    expect e.flaw == :misheard_letter
+    expect text[e.source.start..e.source.end] is "n" | "x" | "ₙ" | "ₓ"
+    return false
+  }
+
+  true
+}
+
+fn compiles(file: Str) -> Bool {
+  _ = compile(file) catch _ { return false }
+  true
+}
+
+test "nor do any that have n or x among their words" (choices: [(LetterWords, LetterWords)?; 6]) {
+  set_time_limit(120s)
+  var file = ""
+  for at, choice in choices {
+    (brief, detailed) = choice else continue
+    wording = [brief, detailed].map(words => words.map(word => word.name).join(" ")).join(" | ")
+    longer = "{file}{letter_headings[at]}: {wording.upper_ascii()}\n"
+
+    // The rules compile, or not, just as they would with any other letters.
+    expect compiles(longer) == compiles(longer.replace(" N", " Q").replace(" X", " Z"))
+    if compiles(longer) { file = longer }
+  }
+
+  rules = compile(file)
+  texts = letter_equations.filter(text => is_read(rules, text))
+  for style in Style.all { expect find_twins(texts, rules, style) is none }
+}
+
+test "a letter is read, and can't be misheard, whatever else is called by it" {
+  set_time_limit(120s)
+  rules = compile("{each(all_headings)}: {each("N", "x", "𝐍,")}")
+  for style in Style.all { expect find_twins(letter_equations, rules, style) is none }
+}
+
 // What an English voice says for a count or a coefficient, or says just like one.
 const heard_as_numbers = """
   zero one two three four five six seven eight nine ten eleven twelve thirteen fourteen fifteen

@@ -110,3 +110,28 @@ test "a letter is all of its coefficient, and needs a formula" {
   expect heard("(CH2) n") == "out_of_place at 6 to 7"
   expect heard("n") == "unfinished at 0 to 1"
 }
+
+const sample_text: [u8] = embed "../examples/tutor.rules"
+const sample = compile(sample_text)
+
+test "the brief style says what an n is for, if nitrogen would sound the same" {
+  expect heard("NO2 -> (C2H4)N", :brief, sample) == "N O 2 makes open C 2 H 4 close N"
+  expect heard("nO2 -> (C2H4)n", :brief, sample)
+    == "coefficient n O 2 makes open C 2 H 4 close count n"
+  expect heard("2NOₓ·xH2O", :brief, sample) == "2 N O x dot x water"
+}
+
+fn heard_under(file: Str, text: Str) -> Text { heard(text, :brief, compile(file)) }
+
+test heard_under {
+  "element X: X", "nX·xOₓ"                                     => "n X dot coefficient x oxygen count x"
+  "element N: N\nword count: | sub", "Nₙ"                      => "N sub n"
+  "element N: N\nword count: sub | below", "nNₙ"               => "coefficient n N sub n"
+  "element N: nitrogen | N", "nNₙ"                             => "n nitrogen n"
+  "group C4H10: n-butane", "nC4H10"                            => "n n-butane"
+  "group C4H10: n-butane\ngroup CH(CH3)3: butane", "nCH(CH3)3" => "coefficient n butane"
+  "element Q: n x", "nOₓ"                                      => "n oxygen count x"
+  "element Q: q | count n", "xQₙ"                              => "misheard_letter at 2 to 5"
+  "element Q: q | count n", "xQ2"                              => "x q 2"
+  "element X: X\nelement Q: coefficient | q", "xO"             => "misheard_letter at 0 to 1"
+}

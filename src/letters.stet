@@ -1,0 +1,76 @@
+// Chooses how to say an n or an x that stands for a number.
+//
+// No rule's words can have a number in them, but they can have these letters. If nitrogen is "N",
+// then a brief `nO2` would sound like `NO2`.
+
+part of rules
+
+// A letter that's `labeled` has a count's or a coefficient's detailed words before it wherever
+// digits would stand alone.
+type Manner = like_digits | labeled
+
+// The words that go with a symbol's number. Returns none if its subject has no words, or its letter
+// can't be said.
+pub fn Rules.symbol_wording(self, symbol: Symbol) -> Wording? {
+  wording = try @wording(symbol.subject)
+  letter = symbol.letter() else return wording
+  manner = try @manners.get(letter)
+  if manner is :like_digits or not wording.brief.is_empty() { return wording }
+  Wording { ..wording, brief: wording.detailed }
+}
+
+const manners_by_preference: List<Manner?> = [Manner.like_digits, Manner.labeled, none]
+
+// Takes the first manners that can't be misheard. The last that's tried says neither letter.
+fn Rules.choose_manners(edit self) {
+  for for_n in manners_by_preference {
+    for for_x in manners_by_preference {
+      @manners = Map()
+      if for_n is some(manner) { @manners[:n] = manner }
+      if for_x is some(manner) { @manners[:x] = manner }
+      if @are_amounts_clear(:brief) and @are_amounts_clear(:detailed) { return }
+    }
+  }
+}
+
+fn Rules.are_amounts_clear(self, style: Style) -> Bool {
+  // A letter that's in no phrase is as distinct as a digit, and needs no search.
+  phrases = @vocabulary(style, Map())
+  if not phrases.any(entry => has_letter(entry.words)) { return true }
+
+  // A count's or a coefficient's words are never said without a number, so "count n" can't be taken
+  // for "count" and then "N".
+  others = phrases.filter(entry => entry.meaning is not :symbol(:mark(:count | :coefficient)))
+  entries = @amounts(style) + others
+  sounds = entries.map(entry => sound(entry.words))
+  ambiguity.find_clash(sounds) is none
+}
+
+fn has_letter(words: Str) -> Bool { heard(words).any(word => Letter.from_name(word) is not none) }
+
+fn Rules.amounts(self, style: Style) -> List<Entry> {
+  var entries = List<Entry>()
+  for mark in [Mark.count, Mark.coefficient] {
+    for letter in [none, some(Letter.n), some(Letter.x)] {
+      if @amount_words(mark, letter, style) is some(words) {
+        entries.push(Entry { words, meaning: :amount(mark, letter), line: 0 })
+      }
+    }
+  }
+
+  entries
+}
+
+// "One" stands in for any digits, since no rule can have it. Where a count and a coefficient are
+// both just their number, only its place says which it is, and the phrase is listed as the count.
+fn Rules.amount_words(self, mark: Mark, letter: Letter?, style: Style) -> Text? {
+  number = letter?.name else "one"
+  count = try @symbol_wording(Symbol { subject: :mark(:count), number })
+  coefficient = try @symbol_wording(Symbol { subject: :mark(:coefficient), number })
+  are_bare = count.in_style(style).is_empty() and coefficient.in_style(style).is_empty()
+  match mark {
+    :count => "{count.in_style(style)} {number}"
+    :coefficient if not are_bare => "{coefficient.in_style(style)} {number}"
+    else => none
+  }
+}
