@@ -65,6 +65,19 @@ condition under the arrow, 2 of 3: minus 78 degrees Celsius
 exit 0
 END
 
+check examples/tutor.rules '(CH₂)ₙ·xH2O' 'isw' <<END
+formula, with 2 parts: open C H 2 close count n dot x water
+bracketed group, 1 of 2, with 2 parts: open C H 2 close count n
+bracketed group, 1 of 2, with 2 parts: open parenthesis, carbon, hydrogen count 2, close parenthesis count n
+open parenthesis, written (
+carbon, written C
+hydrogen, written H
+count 2, written ₂
+close parenthesis, written )
+count n, written ₙ
+exit 0
+END
+
 # These are the arrow keys down, down, right, left and up, and then Delete.
 check examples/tutor.rules 'NaCl' '\033[B\033[B\033OC\033[D\033[A\033[3~' <<END
 formula, with 2 parts: sodium chlorine
@@ -116,6 +129,11 @@ END
 
 check examples/tutor.rules "H$(repeat '->[K][UV] H' 11000)" '' <<END
 equation, with 22,001 parts: H$(repeat ' makes using potassium also using ultraviolet end arrow H' 11000)
+exit 0
+END
+
+check examples/tutor.rules "$(repeat 'n(OH)x +' 15000)H" '' <<END
+equation, with 15,001 parts: $(repeat 'coefficient n open O H close x plus ' 15000)H
 exit 0
 END
 

@@ -1,6 +1,7 @@
 // What's heard of an n or an x that stands for a number.
 
 import ../chemspeak { compile, read, whole }
+import ../src/flaws { EquationError }
 import ../src/mistakes { RuleError }
 import ../src/notation { Span }
 import ../src/rules { Rules }
@@ -134,4 +135,52 @@ test heard_under {
   "element Q: q | count n", "xQₙ"                              => "misheard_letter at 2 to 5"
   "element Q: q | count n", "xQ2"                              => "x q 2"
   "element X: X\nelement Q: coefficient | q", "xO"             => "misheard_letter at 0 to 1"
+}
+
+// Lists each part, and its phrases in both styles. Returns none if the text is refused.
+fn explored(text: Str) -> List<(Text, Span)>? {
+  reading = read(sample, text) catch _ { return none }
+  var found = List<(Text, Span)>(), part = whole
+  while reading.describe(part) is some(about) {
+    found.push((about.label, about.source))
+    for style in Style.all {
+      said = reading.speak(part, style) else panic("no such part")
+      found.push((said.words, about.source))
+      for phrase in said.phrases {
+        found.push(("{phrase.role.name}: {phrase.words}", phrase.source))
+      }
+    }
+
+    part += 1
+  }
+
+  found
+}
+
+// Whether an x is part of an element's symbol, of a longer number or of a fraction.
+fn breaks_a_limit(text: Str) -> Bool {
+  ["Kx", "Hx", "2x", "x2", "xx", "ₓₓ"].any(pair => text.contains(pair))
+    or text.replace(" ", "").contains("x/")
+}
+
+test "within its limits, a letter is read, named, explored and refused just as a digit is" {
+  set_time_limit(120s)
+  setting = each("_", "_OH", "K_", "K(OH)_", "[_OH]", "H ->[K] _H", "H ->[K_H] H", "H ->[OH]_")
+  pieces = ["x", "ₓ", "K", "(OH)", "[NH4]", "e", "2", "/2", "+", "-", "^-", "·", "(g)", " "]
+  var runs: List<Text> = [""], accepted = 0
+  for _ in 0..4 {
+    runs = runs.flat_map(run => pieces.map(piece => run + piece))
+    for run in runs.filter(run => run.contains("x") or run.contains("ₓ")) {
+      text = setting.replace("_", run)
+      with_digits = explored(text.replace("x", "9").replace("ₓ", "₉"))
+      if with_digits is some(parts) and not breaks_a_limit(text) {
+        expect explored(text) == parts.map(((words, source)) => (words.replace("9", "x"), source))
+        accepted += 1
+      } else {
+        expect read(sample, text) fails EquationError { .. }
+      }
+    }
+  }
+
+  expect accepted > 0
 }

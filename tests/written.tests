@@ -253,6 +253,12 @@ fn endings() -> List<Writer> {
     }
   }
 
+  for (spelling, ending) in [("n", Ending.plain_count), ("ₙ", Ending.atom)] {
+    var counted = copy group
+    counted.write(spelling, "count n", ending)
+    neutral.push(counted)
+  }
+
   var all = copy neutral
   for formula in neutral {
     var gas = copy formula
@@ -275,6 +281,8 @@ const beginnings: List<List<(Text, Text)>> = [
   [("O", "oxygen")],
   [("e", "electron"), ("-", "negative charge 1")],
   [("2", "coefficient 2"), ("O", "oxygen")],
+  [("x", "coefficient x"), ("O", "oxygen")],
+  [("n", "coefficient n"), ("e", "electron"), ("-", "negative charge 1")],
   [("0.5", "coefficient 0.5"), ("O", "oxygen")],
   [("1", "coefficient 1"), ("/2", "over 2"), ("O", "oxygen")],
   [("(", "open round bracket"), ("O", "oxygen"), (")", "close round bracket")],
