@@ -13,7 +13,8 @@ import ./writing {
   Height, are_digits, at_height, begins_number, enclose_conditions, end_on_arrow, glyph, has_digit,
   is_blank, is_decimal, is_lone_charge, is_lone_sign, is_number, is_plain_count, is_sign, is_signed,
   is_spelled, keep_counts_from_pluses, leads_on, leave_no_doubt, may_stand_after,
-  read_numbers_as_quantities, skip_only_blanks, spells, suit_their_places, suits_its_place,
+  read_numbers_as_quantities, skip_only_blanks, spells, spells_letter, suit_their_places,
+  suits_its_place,
 }
 
 const capitals = ascii_set_where(c => c is 'A'..='Z')
@@ -32,6 +33,7 @@ type Script {
 }
   claim @digits.size == 10
     and every value in 0..10 { @digits[value] == glyph(u8('0' + value), @height) }
+  claim every entry in @letters { spells_letter(entry.0, entry.1.name, @height) }
   claim every sign in @plus { is_sign(sign, :positive, @height) }
   claim every sign in @minus { is_sign(sign, :negative, @height) }
 
@@ -199,6 +201,7 @@ fn read_symbol(text: [u8], at: Size, touched: Role?) -> (Symbol, Size) {
 // are `Fe3+(H2O)6` and `H2+O2`.
 fn read_plain_count(text: [u8], at: Size) -> (Symbol, Size) {
   require at < text.size
+  proved require text[at].is_digit() or is_plain_letter(text, at)
   claim if succeeds {
     at < result.1 <= text.size and spells(text[at..result.1], result.0)
   }
@@ -221,6 +224,7 @@ fn read_plain_count(text: [u8], at: Size) -> (Symbol, Size) {
 
 fn read_coefficient(text: [u8], at: Size) -> (Symbol, Size) {
   require at < text.size
+  proved require text[at].is_digit() or is_plain_letter(text, at)
   claim if succeeds {
     at < result.1 <= text.size and spells(text[at..result.1], result.0)
   }
@@ -264,6 +268,12 @@ fn read_number(text: [u8], start: Size, at: Size, script: Script, mark: Mark) ->
 
 fn read_letter(text: [u8], at: Size, script: Script, mark: Mark) -> (Symbol, Size)? {
   require at <= text.size
+  claim if result is some((symbol, end)) {
+    at < end <= text.size
+      and symbol.subject == :mark(mark)
+      and not symbol.has_minus
+      and spells_letter(text[at..end], symbol.number, script.height)
+  }
 
   for (spelling, letter) in script.letters {
     if end_of(text, at, spelling) is some(end) {

@@ -216,6 +216,12 @@ fn Rules.vocabulary(self, style: Style, lines: Map<Target, Size>) -> List<Entry>
     }
   }
 
+  prove every subject: Subject { @has_entry(entries, :symbol(subject), style) }
+  prove every at: Size { @has_entry(entries, :name(at), style) } by { cases at < @groups.size }
+  prove every at: Size { @has_entry(entries, :end_of_name(at), style) } by {
+    cases at < @groups.size
+  }
+
   entries
 }
 

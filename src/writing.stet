@@ -49,11 +49,13 @@ pub spec fn spells(written: [u8], symbol: Symbol) -> Bool {
     :element(letters) => written == letters and is_element(written) and digits.size == 0
     :keyword(name) => digits.size == 0 and spells_keyword(written, name)
     :unit(unit) => spells_quantity(written, symbol.has_minus, digits, unit)
+    :mark(:count) if is_letter(digits) =>
+      spells_letter(written, digits, :plain) or spells_letter(written, digits, :lowered)
     :mark(:count) => is_number(digits)
       and (written == at_height(digits, :plain) or written == at_height(digits, :lowered))
     :mark(:positive) => spells_charge(written, digits, :positive)
     :mark(:negative) => spells_charge(written, digits, :negative)
-    :mark(:coefficient) => written == digits and is_decimal(digits)
+    :mark(:coefficient) => written == digits and (is_decimal(digits) or is_letter(digits))
     :mark(:over) => is_number(digits) and written == ['/'] + digits
     :mark(:above) => digits.size == 0 and written == "["
     :mark(:below) => digits.size == 0 and (written == "][" or written == "[][")
@@ -84,6 +86,18 @@ spec fn spells_quantity(written: [u8], has_minus: Bool, digits: [u8], unit: [u8]
     and is_decimal(digits)
     and is_blank(written, end, unit_start)
     and written[unit_start..] == unit
+}
+
+// Whether this number is one of the letters that stand for an unknown one.
+pub spec fn is_letter(number: [u8]) -> Bool { number == "n" or number == "x" }
+
+pub spec fn spells_letter(written: [u8], letter: [u8], height: Height) -> Bool {
+  match height {
+    :plain => is_letter(letter) and written == letter
+    :lowered =>
+      (letter == "n" and written == "\u{2099}") or (letter == "x" and written == "\u{2093}")
+    :raised => false
+  }
 }
 
 pub spec fn is_decimal(digits: [u8]) -> Bool {
@@ -174,8 +188,8 @@ pub spec fn suit_their_places(tokens: [Token], text: [u8]) -> Bool {
   }
 }
 
-// Plain digits are a count if they touch a formula, and otherwise a coefficient. A plain sign is a
-// charge if it touches a formula and leads nowhere. No number or element is cut short.
+// A plain number is a count if it touches a formula, and otherwise a coefficient. A plain sign is a
+// charge if it touches a formula and leads nowhere. No element or run of digits is cut short.
 pub spec fn suits_its_place(
   symbol: Symbol,
   text: [u8],
@@ -185,8 +199,9 @@ pub spec fn suits_its_place(
 ) -> Bool {
   match (symbol.subject, text.get(start)) {
     (:element(_), _) => text.get(end) is not some('a'..='z')
-    (:mark(:count), some('0'..='9')) => touches_formula and not has_digit(text, end, :plain)
-    (:mark(:count), _) => not has_digit(text, end, :lowered)
+    (:mark(:count), some('0'..='9' | 'n' | 'x')) =>
+      touches_formula and not has_digit(text, end, :plain)
+    (:mark(:count), _) => is_letter(symbol.number) or not has_digit(text, end, :lowered)
     (:mark(:coefficient), _) => not touches_formula and not has_digit(text, end, :plain)
     (:mark(:over), _) => not has_digit(text, end, :plain)
     (:mark(:plus), _) => not touches_formula or leads_on(text, end)
@@ -207,7 +222,16 @@ pub spec fn leads_on(text: [u8], at: Int) -> Bool {
     or appears_at(text, "(l)", at)
     or appears_at(text, "(g)", at)
     or appears_at(text, "(aq)", at)
-  text.get(at) is some('A'..='Z' | '0'..='9' | 'e' | '(' | '[' | '{' | '>') and not is_state
+  is_lone_letter(text, at)
+    or (text.get(at) is some('A'..='Z' | '0'..='9' | 'e' | '(' | '[' | '{' | '>') and not is_state)
+}
+
+// Whether there's an n or an x here with no digit or small letter after it, but for an electron.
+spec fn is_lone_letter(text: [u8], at: Int) -> Bool {
+  is_electron =
+    text.get(at + 1) == 'e' and text.get(at + 2) is not some('a'..='z' | 'A'..='Z' | '.')
+  text.get(at) is some('n' | 'x')
+    and (is_electron or text.get(at + 1) is not some('0'..='9' | 'a'..='z'))
 }
 
 pub spec fn is_lone_sign(text: [u8], start: Int, end: Int, height: Height) -> Bool {
@@ -216,7 +240,7 @@ pub spec fn is_lone_sign(text: [u8], start: Int, end: Int, height: Height) -> Bo
       or is_sign(text[start..end], :negative, height))
 }
 
-// Whether no count in plain digits runs into a charge that's just a sign, as it would in `Fe3+`.
+// Whether no plain count runs into a charge that's just a sign, as it would in `Fe3+`.
 pub spec fn leave_no_doubt(tokens: [Token], text: [u8]) -> Bool {
   every at in 1..tokens.size {
     (before, token) = (tokens[at - 1], tokens[at])
@@ -227,7 +251,7 @@ pub spec fn leave_no_doubt(tokens: [Token], text: [u8]) -> Bool {
   }
 }
 
-// Whether no count in plain digits touches a plus after it, which could make it a charge's number.
+// Whether no plain count touches a plus after it, which could make it a charge's number.
 pub spec fn keep_counts_from_pluses(tokens: [Token], text: [u8]) -> Bool {
   every token in tokens {
     if is_plain_count(token.symbol, text, token.source.start) { text.get(token.source.end) != '+' }
@@ -235,7 +259,7 @@ pub spec fn keep_counts_from_pluses(tokens: [Token], text: [u8]) -> Bool {
 }
 
 pub spec fn is_plain_count(symbol: Symbol, text: [u8], start: Int) -> Bool {
-  symbol.subject is :mark(:count) and text.get(start) is some('0'..='9')
+  symbol.subject is :mark(:count) and text.get(start) is some('0'..='9' | 'n' | 'x')
 }
 
 pub spec fn is_lone_charge(symbol: Symbol, text: [u8], start: Int, end: Int) -> Bool {

@@ -3,11 +3,15 @@
 part of rules
 
 spec fn Rules.is_listed_in(self, entries: [Entry], style: Style) -> Bool {
-  every meaning: Meaning { @has_entry(entries, meaning, style) }
+  (every subject: Subject { @has_entry(entries, :symbol(subject), style) }) and every at: Size {
+    @has_entry(entries, :name(at), style) and @has_entry(entries, :end_of_name(at), style)
+  }
 }
 
 // What's never said needs no entry.
 spec fn Rules.has_entry(self, entries: [Entry], meaning: Meaning, style: Style) -> Bool {
+  opaque
+
   if @words_for(meaning, style) is some(words) {
     any entry in entries { entry.meaning == meaning and entry.words == words }
   }
