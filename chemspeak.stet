@@ -16,15 +16,15 @@ import ./src/notation { Span, lie_in_order }
 import ./src/outline { PartKind }
 import ./src/rules { Rules }
 import ./src/speech {
-  Script, Speech, encloses_names, keeps_conditions, keeps_symbols, names_only, run_together,
-  says_all, says_briefly,
+  Script, Speech, encloses_names, keeps_conditions, keeps_letters, keeps_symbols, names_only,
+  run_together, says_all, says_briefly,
 }
 import ./src/tree { Move, Tree }
 import ./src/wording { Style }
 import ./src/writing {
-  enclose_conditions, is_spelled, keep_counts_from_pluses, keep_quantities_whole,
-  keep_sums_off_arrows, leave_no_doubt, read_numbers_as_quantities, skip_only_blanks,
-  suit_their_places,
+  enclose_conditions, is_spelled, keep_counts_from_pluses, keep_letters_whole,
+  keep_quantities_whole, keep_sums_off_arrows, leave_no_doubt, read_numbers_as_quantities,
+  skip_only_blanks, suit_their_places,
 }
 
 // An equation that's ready to be spoken. It doesn't refer to the text or the rules that it was
@@ -85,6 +85,9 @@ export fn read(rules: Rules, text: [u8]) -> Reading fails EquationError {
   claim if succeeds {
     keep_counts_from_pluses(lexer.tokenize(text, rules.glossary), text)
   }
+
+  // An n or an x is never beside digits or another letter, or in a fraction.
+  claim if succeeds { keep_letters_whole(lexer.tokenize(text, rules.glossary)) }
 
   // Conditions start only after an arrow, always end, and hold no plus or arrow.
   claim if succeeds {
@@ -156,6 +159,12 @@ export fn Reading.speak(self, part: Int, style: Style) -> Speech? {
   claim if result is some(said) {
     section = @tree.nodes[part].section
     keeps_conditions(said.phrases, @script.cues[section.first..section.end], style)
+  }
+
+  // Nor does one hide an n or an x.
+  claim if result is some(said) {
+    section = @tree.nodes[part].section
+    keeps_letters(said.phrases, @script.cues[section.first..section.end], style)
   }
 
   // The voice is given just what the phrases say.

@@ -18,7 +18,7 @@ import ./flaws { Flaw }
 import ./glossary { Glossary }
 import ./lexer
 import ./notation { Mark, Role, Span, Symbol, Token }
-import ./writing { end_on_arrow, keep_quantities_whole, keep_sums_off_arrows }
+import ./writing { end_on_arrow, keep_letters_whole, keep_quantities_whole, keep_sums_off_arrows }
 
 pub type Equation {
   pub readonly tokens: List<Token>,
@@ -31,6 +31,7 @@ pub type Equation {
   claim @partners.size == @tokens.size and @tokens.size > 0
   claim every token in @tokens { token.symbol.role() is not :name }
   claim counts_follow_units(@tokens)
+  claim keep_letters_whole(@tokens)
   claim keep_quantities_whole(@tokens) and keep_sums_off_arrows(@tokens)
   claim @charges_ahead.size == @tokens.size
     and every at, is_ahead in @charges_ahead { is_ahead == leads_to_charge(@tokens, at) }
@@ -63,6 +64,7 @@ pub fn parse(text: [u8], glossary: Glossary = Glossary {}) -> Equation {
   var partners = List<Size>(), unclosed = List<Size>()
   for at, token in tokens {
     invariant counts_follow_units(tokens[..at])
+    invariant keep_letters_whole(tokens[..at])
     invariant every i in 0..at {
       may_follow(tokens.get(i - 1)?.symbol.role() else :plus, tokens[i].symbol.role())
     }

@@ -12,6 +12,14 @@ type Manner = like_digits | labeled
 // The words that go with a symbol's number. Returns none if its subject has no words, or its letter
 // can't be said.
 pub fn Rules.symbol_wording(self, symbol: Symbol) -> Wording? {
+  // Only a letter changes a subject's words, and only by filling in brief ones that are empty.
+  claim if not is_letter(symbol.number) { result == @wording(symbol.subject) }
+  claim if result is some(said) {
+    @wording(symbol.subject) is some(given)
+      and said.detailed == given.detailed
+      and (said.brief == given.brief or (given.brief.is_empty() and said.brief == given.detailed))
+  }
+
   wording = try @wording(symbol.subject)
   letter = symbol.letter() else return wording
   manner = try @manners.get(letter)

@@ -10,6 +10,7 @@ import ./mistakes { Mistake }
 import ./notation { Letter, Mark, Subject, Symbol }
 import ./rule_file { Target }
 import ./wording { Style, Wording, heard }
+import ./writing { is_letter }
 
 // A tutor's speaking rules, checked and ready to use.
 pub type Rules {

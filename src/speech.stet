@@ -8,6 +8,7 @@ import ./grammar { Equation }
 import ./notation { Role, Span, Symbol, Token }
 import ./rules { Naming, Rules }
 import ./wording { Style, Wording }
+import ./writing { is_letter }
 
 // Some words, and the characters of the equation that they came from. A voice can use `role` to
 // change its pitch for a count or a charge.
@@ -239,6 +240,16 @@ pub spec fn keeps_symbols(
 pub spec fn keeps_conditions(phrases: [Phrase], cues: [Cue], style: Style) -> Bool {
   every cue in cues {
     if cue.token.symbol.role() is :above | :below | :comma | :done | :keyword | :quantity {
+      phrases.has(cue.phrase(style))
+    }
+  }
+}
+
+// Whether each n or x that stands for a number has a phrase of its own.
+pub spec fn keeps_letters(phrases: [Phrase], cues: [Cue], style: Style) -> Bool {
+  every cue in cues {
+    symbol = cue.token.symbol
+    if symbol.subject is :mark(:count | :coefficient) and is_letter(symbol.number) {
       phrases.has(cue.phrase(style))
     }
   }

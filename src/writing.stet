@@ -267,6 +267,18 @@ pub spec fn is_lone_charge(symbol: Symbol, text: [u8], start: Int, end: Int) -> 
     and (is_lone_sign(text, start, end, :plain) or is_lone_sign(text, start, end, :raised))
 }
 
+// Whether each n or x is all of its number, with no digits, letter or fraction bar on either side.
+pub spec fn keep_letters_whole(tokens: [Token]) -> Bool {
+  every at in 1..tokens.size {
+    (before, symbol) = (tokens[at - 1].symbol, tokens[at].symbol)
+    if is_letter(before.number) or is_letter(symbol.number) {
+      not (is_amount(before) and is_amount(symbol))
+    }
+  }
+}
+
+spec fn is_amount(symbol: Symbol) -> Bool { symbol.subject is :mark(:count | :coefficient | :over) }
+
 // Whether each condition that begins with a plain number, after any minus sign, begins with a
 // quantity.
 pub spec fn read_numbers_as_quantities(tokens: [Token], text: [u8]) -> Bool {
