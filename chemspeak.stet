@@ -52,6 +52,11 @@ export fn compile(file: [u8]) -> Rules fails RuleError {
     result.is_unambiguous(:brief) and result.is_unambiguous(:detailed)
   }
 
+  // Nor can an n or an x be misheard, in the way that these rules say it.
+  claim if succeeds {
+    result.tells_letters_apart(:brief) and result.tells_letters_apart(:detailed)
+  }
+
   Rules.compile(file)
 }
 

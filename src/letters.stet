@@ -27,10 +27,26 @@ pub fn Rules.symbol_wording(self, symbol: Symbol) -> Wording? {
   Wording { ..wording, brief: wording.detailed }
 }
 
+// Whether no letter can be misheard. Either none is ever said, or it's a word that no other phrase
+// has, or else two strings of phrases and their numbers sound the same only if they mean the same.
+pub spec fn Rules.tells_letters_apart(self, style: Style) -> Bool {
+  @manners.is_empty() or @has_no_letters(style) or @tells_phrases_apart(style, with_amounts: true)
+}
+
+spec fn Rules.has_no_letters(self, style: Style) -> Bool {
+  every meaning: Meaning {
+    if meaning is not :amount(_, _) and @words_for(meaning, style) is some(words) {
+      not has_letter(words)
+    }
+  }
+}
+
 const manners_by_preference: List<Manner?> = [Manner.like_digits, Manner.labeled, none]
 
 // Takes the first manners that can't be misheard. The last that's tried says neither letter.
 fn Rules.choose_manners(edit self) {
+  claim @tells_letters_apart(:brief) and @tells_letters_apart(:detailed)
+
   for for_n in manners_by_preference {
     for for_x in manners_by_preference {
       @manners = Map()
@@ -42,6 +58,8 @@ fn Rules.choose_manners(edit self) {
 }
 
 fn Rules.are_amounts_clear(self, style: Style) -> Bool {
+  claim if result { @tells_letters_apart(style) }
+
   // A letter that's in no phrase is as distinct as a digit, and needs no search.
   phrases = @vocabulary(style, Map())
   if not phrases.any(entry => has_letter(entry.words)) { return true }
@@ -51,12 +69,23 @@ fn Rules.are_amounts_clear(self, style: Style) -> Bool {
   others = phrases.filter(entry => entry.meaning is not :symbol(:mark(:count | :coefficient)))
   entries = @amounts(style) + others
   sounds = entries.map(entry => sound(entry.words))
-  ambiguity.find_clash(sounds) is none
+  if ambiguity.find_clash(sounds) is not none { return false }
+
+  prove every meaning: Meaning {
+    if meaning.is_included(true) { @has_entry(entries, meaning, style) }
+  } by {
+    cases meaning is :amount(_, _)
+  }
+
+  proof search_covers_all(self, entries, sounds, style, with_amounts: true)
+  true
 }
 
 fn has_letter(words: Str) -> Bool { heard(words).any(word => Letter.from_name(word) is not none) }
 
 fn Rules.amounts(self, style: Style) -> List<Entry> {
+  claim every mark: Mark, letter: Letter? { @has_entry(result, :amount(mark, letter), style) }
+
   var entries = List<Entry>()
   for mark in [Mark.count, Mark.coefficient] {
     for letter in [none, some(Letter.n), some(Letter.x)] {

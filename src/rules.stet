@@ -31,6 +31,10 @@ pub fn Rules.compile(file: [u8]) -> Rules {
     result.is_unambiguous(:brief) and result.is_unambiguous(:detailed)
   }
 
+  claim if succeeds {
+    result.tells_letters_apart(:brief) and result.tells_letters_apart(:detailed)
+  }
+
   var rules = Rules { wordings: Map(), groups: [], glossary: Glossary {} }
   var lines = Map<Target, Size>()
   for rule in rule_file.parse(file) {
@@ -56,7 +60,10 @@ pub fn Rules.compile(file: [u8]) -> Rules {
     rules.check_sounds(style, lines)
   }
 
+  spec checked = rules
   rules.choose_manners()
+  proof manners_change_no_phrase(checked, rules, :brief)
+  proof manners_change_no_phrase(checked, rules, :detailed)
   rules
 }
 
@@ -128,18 +135,33 @@ pub fn Rules.naming(self, name: Wording) -> Naming {
 // which is a letter or else digits.
 type Meaning = symbol(Subject) | name(Size) | end_of_name(Size) | amount(Mark, Letter?)
 
+// A string of phrases has the numbers of all its counts and coefficients, or of none.
+spec fn Meaning.is_included(self, with_amounts: Bool) -> Bool {
+  match self {
+    :amount(_, _) => with_amounts
+    :symbol(:mark(:count | :coefficient)) => not with_amounts
+    else => true
+  }
+}
+
 // Whether two strings of phrases, however long, sound the same only if they mean the same.
 pub spec fn Rules.is_unambiguous(self, style: Style) -> Bool {
+  @tells_phrases_apart(style, with_amounts: false)
+}
+
+spec fn Rules.tells_phrases_apart(self, style: Style, with_amounts: Bool) -> Bool {
   every first: List<Meaning>, second: List<Meaning> {
-    if @can_say(first, style) and @can_say(second, style) and first != second {
+    if @can_say(first, style, with_amounts)
+        and @can_say(second, style, with_amounts)
+        and first != second {
       @said(first, style) != @said(second, style)
     }
   }
 }
 
-spec fn Rules.can_say(self, meanings: [Meaning], style: Style) -> Bool {
+spec fn Rules.can_say(self, meanings: [Meaning], style: Style, with_amounts: Bool) -> Bool {
   every meaning in meanings {
-    meaning is not :amount(_, _) and @words_for(meaning, style) is not none
+    meaning.is_included(with_amounts) and @words_for(meaning, style) is not none
   }
 }
 
@@ -173,7 +195,7 @@ fn Entry.title(self) -> Text {
 
 // Lists every phrase that a style can say, leaving out the numbers.
 fn Rules.vocabulary(self, style: Style, lines: Map<Target, Size>) -> List<Entry> {
-  claim @is_listed_in(result, style)
+  claim @is_listed_in(result, style, with_amounts: false)
 
   var subjects = Set.of(@wordings.keys())
   for mark in Mark.all { subjects.add(:mark(mark)) }
@@ -234,7 +256,7 @@ fn Rules.check_sounds(self, style: Style, lines: Map<Target, Size>) {
   entries = @vocabulary(style, lines)
   sounds = entries.map(entry => sound(entry.words))
   clash = ambiguity.find_clash(sounds) else {
-    proof search_covers_all(self, entries, sounds, style)
+    proof search_covers_all(self, entries, sounds, style, with_amounts: false)
     return
   }
 

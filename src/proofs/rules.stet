@@ -2,9 +2,9 @@
 
 part of rules
 
-spec fn Rules.is_listed_in(self, entries: [Entry], style: Style) -> Bool {
-  (every subject: Subject { @has_entry(entries, :symbol(subject), style) }) and every at: Size {
-    @has_entry(entries, :name(at), style) and @has_entry(entries, :end_of_name(at), style)
+spec fn Rules.is_listed_in(self, entries: [Entry], style: Style, with_amounts: Bool) -> Bool {
+  every meaning: Meaning {
+    if meaning.is_included(with_amounts) { @has_entry(entries, meaning, style) }
   }
 }
 
@@ -39,10 +39,11 @@ proof fn positions_sound_the_same(
   sounds: [Text],
   meanings: [Meaning],
   style: Style,
+  with_amounts: Bool,
 ) {
-  require rules.is_listed_in(entries, style)
+  require rules.is_listed_in(entries, style, with_amounts)
     and are_sounds_of(sounds, entries)
-    and rules.can_say(meanings, style)
+    and rules.can_say(meanings, style, with_amounts)
 
   spec positions = rules.positions(entries, meanings, style)
   claim positions.size == meanings.size
@@ -52,23 +53,59 @@ proof fn positions_sound_the_same(
   decreases meanings.size
 
   if meanings.size > 0 {
-    positions_sound_the_same(rules, entries, sounds, meanings[1..], style)
+    positions_sound_the_same(rules, entries, sounds, meanings[1..], style, with_amounts)
   }
 }
 
-proof fn search_covers_all(rules: Rules, entries: [Entry], sounds: [Text], style: Style) {
-  require rules.is_listed_in(entries, style)
+proof fn search_covers_all(
+  rules: Rules,
+  entries: [Entry],
+  sounds: [Text],
+  style: Style,
+  with_amounts: Bool,
+) {
+  require rules.is_listed_in(entries, style, with_amounts)
     and are_sounds_of(sounds, entries)
     and can_be_told_apart(sounds)
-  claim rules.is_unambiguous(style)
+  claim rules.tells_phrases_apart(style, with_amounts)
 
   prove every first: List<Meaning>, second: List<Meaning> {
-    if rules.can_say(first, style) and rules.can_say(second, style) and first != second {
+    if rules.can_say(first, style, with_amounts)
+        and rules.can_say(second, style, with_amounts)
+        and first != second {
       rules.said(first, style) != rules.said(second, style)
     }
   } by {
-    positions_sound_the_same(rules, entries, sounds, first, style)
-    positions_sound_the_same(rules, entries, sounds, second, style)
+    positions_sound_the_same(rules, entries, sounds, first, style, with_amounts)
+    positions_sound_the_same(rules, entries, sounds, second, style, with_amounts)
     prove rules.positions(entries, first, style) != rules.positions(entries, second, style)
+  }
+}
+
+proof fn manners_change_no_phrase(before: Rules, after: Rules, style: Style) {
+  require identical(before.wordings, after.wordings) and identical(before.groups, after.groups)
+  require before.is_unambiguous(style)
+  claim after.is_unambiguous(style)
+
+  prove every meanings: List<Meaning> {
+    if after.can_say(meanings, style, false) {
+      before.can_say(meanings, style, false)
+        and before.said(meanings, style) == after.said(meanings, style)
+    }
+  } by {
+    say_the_same(before, after, meanings, style)
+  }
+}
+
+proof fn say_the_same(before: Rules, after: Rules, meanings: [Meaning], style: Style) {
+  require identical(before.wordings, after.wordings) and identical(before.groups, after.groups)
+  require after.can_say(meanings, style, false)
+  claim before.can_say(meanings, style, false)
+  claim before.said(meanings, style) == after.said(meanings, style)
+  decreases meanings.size
+
+  if meanings.size > 0 {
+    prove before.words_for(meanings[0], style) == after.words_for(meanings[0], style)
+    say_the_same(before, after, meanings[1..], style)
   }
 }
