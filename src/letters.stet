@@ -73,8 +73,6 @@ fn Rules.are_amounts_clear(self, style: Style) -> Bool {
 
   prove every meaning: Meaning {
     if meaning.is_included(true) { @has_entry(entries, meaning, style) }
-  } by {
-    cases meaning is :amount(_, _)
   }
 
   proof search_covers_all(self, entries, sounds, style, with_amounts: true)

@@ -79,6 +79,7 @@ pub fn tokenize(text: [u8], glossary: Glossary = Glossary {}) -> List<Token> {
   // twice.
   var brackets: ArrowBrackets? = none
   while at < text.size {
+    // The tokens so far are all behind `at`.
     invariant at <= text.size and lie_in_order(tokens, at)
     invariant if tokens.last() is some(last)
         and is_plain_count(last.symbol, text, last.source.start) {
@@ -98,6 +99,8 @@ pub fn tokenize(text: [u8], glossary: Glossary = Glossary {}) -> List<Token> {
     }
 
     invariant read_numbers_as_quantities(tokens, text)
+
+    // So that it stays true, each condition's start is offered to `read_word`.
     invariant if tokens.last() is some(last) and last.symbol.role().leads_to_condition() {
       brackets?.are_conditions == true
     }

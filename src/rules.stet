@@ -60,6 +60,7 @@ pub fn Rules.compile(file: [u8]) -> Rules {
     rules.check_sounds(style, lines)
   }
 
+  // What was checked in each style stays true, since manners change only how a letter is said.
   spec checked = rules
   rules.choose_manners()
   proof manners_change_no_phrase(checked, rules, :brief)

@@ -104,8 +104,5 @@ proof fn say_the_same(before: Rules, after: Rules, meanings: [Meaning], style: S
   claim before.said(meanings, style) == after.said(meanings, style)
   decreases meanings.size
 
-  if meanings.size > 0 {
-    prove before.words_for(meanings[0], style) == after.words_for(meanings[0], style)
-    say_the_same(before, after, meanings[1..], style)
-  }
+  if meanings.size > 0 { say_the_same(before, after, meanings[1..], style) }
 }
