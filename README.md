@@ -124,7 +124,7 @@ ion SCN^-: thiocyanate
 - Which equations are accepted, and which message a refused one gets. The tests try each kind of ending and beginning that a formula can have, around a plus, a dot and each typed arrow, with and without spaces. They also try salts, bonds and oxidation states that could be misread.
 - Whether the brackets on an arrow are conditions or a formula, which closing bracket is their own, and that a keyword wins over a formula.
 - That each side sounds as it would without the conditions, and that a formula on an arrow is read, named, explored and refused as it is alone. The tests compare the two readings, for over 2,000 equations and 20,000 short conditions.
-- That an n or an x is accepted just where it should be, with the names and parts that a digit would have. The tests compare the two readings, for over 150,000 short texts. Which rules leave a letter plain, give it a label or refuse it is only tested too, as is the list of phrases with a letter that's searched for clashes.
+- That an n or an x is accepted just where it should be, with the names and parts that a digit would have. The tests compare the two readings, for about 150,000 short texts. Which rules leave a letter plain, give it a label or refuse it is only tested too, as is the list of phrases with a letter that's searched for clashes.
 - The table of spellings for brackets, states, dots, arrows, the plus and the electron, and the built-in words. The proofs take those as they are.
 - Reading the rule file, and looking up a symbol's words in it. The proofs only know that words aren't empty, so it's only tested that they can be heard and don't sound like a number.
 - That a name is used wherever it should be, and the other conditions on names, such as what the other half of a salt may be, that a charge after a salt stops its positive half being named, and when an ion is named in brackets. Those are compared with a separate model, on over 30,000 formulas.
