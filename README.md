@@ -106,16 +106,17 @@ ion SCN^-: thiocyanate
 ## How sure is it?
 **Proved, for every equation and rule file that's accepted:**
 - Reading skips nothing but blanks. Every other character belongs to one symbol, which is what its characters spell. So a count or a charge has just the number and the sign that are written, and a sign alone is a charge of 1. src/writing.stet says what each spelling means.
-- Plain digits, or a plain n or x, are read as a count only if they touch a formula, and as a coefficient only if they don't. A bare sign is read as a charge only if it touches a formula, and no other formula or `>` comes straight after it. A plus in that place is never read as a sum. A plain count never runs into a charge that's just a sign, so `Fe3+` is never guessed at. A plain number that touches a plus after it is never read as a count.
-- In the detailed style, each symbol is spoken once, in order, and points at its own characters. Counts and charges are spoken with their numbers, and no rule can leave a count, a charge or a bracket without words. Each name that starts also ends, with just its own symbols between. That's so of every name that a part holds, unless the part is itself inside a name, and then it has none.
+- Plain digits, or a plain n or x, are a count only if they touch a formula, and a coefficient only if they don't. They're never a count if a plus or a charge that's just a sign comes straight after them, so `Fe3+` is never guessed at.
+- A bare sign is a charge only if it touches a formula and has no other formula or `>` straight after it. Such a plus is never read as a sum.
+- In the detailed style, each symbol is spoken once, in order, and points at its own characters. Counts and charges are spoken with their numbers, and no rule can leave a count, a charge or a bracket without words. Each name in a part starts and ends, with just its own symbols between. A part that's inside a name is spoken without names.
 - The brief style speaks each symbol once and in order too, apart from those that a spoken name stands for. Those are the name's atoms, and any round brackets that hold just them and have a count. So every count and charge outside a name is spoken with its number, and no rule can leave a charge as a bare number.
 - The text for the voice is the phrases' words in order, with only a space, or a comma and a space, between them. This and the last two hold for the whole and for any part.
 - A name is only ever given for the exact atoms, counts and brackets of its rule, with no further count or other charge straight after them, and it points at what it stands for. It's never cut from the middle of a formula. Only a positive ion is cut from the start, and only a negative one from the end. That negative one has no charge after it, even past closing brackets. Here what's in a pair of brackets counts as a formula of its own. An ion's name is never given to a whole formula that has neither a charge nor brackets around it.
-- Conditions start only after an arrow, and always end. Every keyword, quantity and comma is between their start and their end, and every call checks that no plus or arrow is. In either style, the start, the end and each keyword, quantity and comma is spoken in every part that holds it. No name can hide one, and no rule can leave one without words.
+- Conditions start only after an arrow, and always end. Every keyword, quantity and comma is between their start and their end. Every call checks that they hold no sum or arrow. In either style, the start, the end and each keyword, quantity and comma is spoken in every part that holds it. No name can hide one, and no rule can leave one without words.
 - A condition that begins with a plain number, after any minus sign, is one quantity and nothing else. It's one phrase, with the sign and digits that are written and then its unit's words, so none of it is spoken as a count, a charge, a coefficient or an element.
-- In either style, no two different strings of phrases have the same words, however long they are. That covers the words for every symbol, keyword, unit and name, whether they're the tutor's or built in, and leaves out the numbers.
 - The only letters that are read as a number are n and x, and only as all of a count or a coefficient, never in a fraction. In either style, each is spoken once and in its place, in every part that holds it. No name can hide one.
-- If any phrase of a style has "n" or "x" as a word, then either equations with those letters for numbers are refused, or strings of phrases still can't sound alike with their counts and coefficients left in. If none has, a letter is as distinct as a digit.
+- In either style, no two different strings of phrases have the same words, however long they are, once their numbers are left out. That covers the words for every symbol, keyword, unit and name, whether they're the tutor's or built in.
+- If a style has "n" or "x" among its words, and either letter can still be read as a number, the same holds with counts and coefficients left in. The numbers of charges, fractions' denominators and quantities are still left out.
 - Every part can be reached. Moving in or along can be undone, and moving out ends at the whole.
 
 **Proved, for any input at all:** every call ends, and none panics. C still has to pass valid pointers and enum values, and running out of memory aborts it. No limit on time or memory is proved.
@@ -124,11 +125,11 @@ ion SCN^-: thiocyanate
 - Which equations are accepted, and which message a refused one gets. The tests try each kind of ending and beginning that a formula can have, around a plus, a dot and each typed arrow, with and without spaces. They also try salts, bonds and oxidation states that could be misread.
 - Whether the brackets on an arrow are conditions or a formula, which closing bracket is their own, and that a keyword wins over a formula.
 - That each side sounds as it would without the conditions, and that a formula on an arrow is read, named, explored and refused as it is alone. The tests compare the two readings, for over 2,000 equations and 20,000 short conditions.
-- That an n or an x is accepted just where it should be, with the names and parts that a digit would have. The tests compare the two readings, for about 150,000 short texts. Which rules leave a letter plain, give it a label or refuse it is only tested too, as is the list of phrases with a letter that's searched for clashes.
+- That an n or an x is accepted just where it should be, with the names and parts that a digit would have. The tests compare the two readings, for about 150,000 short texts. Which rules leave a letter plain, give it a label or refuse it is only tested too.
 - The table of spellings for brackets, states, dots, arrows, the plus and the electron, and the built-in words. The proofs take those as they are.
 - Reading the rule file, and looking up a symbol's words in it. The proofs only know that words aren't empty, so it's only tested that they can be heard and don't sound like a number.
-- That a name is used wherever it should be, and the other conditions on names, such as what the other half of a salt may be, that a charge after a salt stops its positive half being named, and when an ion is named in brackets. Those are compared with a separate model, on over 30,000 formulas.
-- That different equations get different words. It's proved that the words settle the phrases, but not that the phrases and numbers settle the equation, or that a phrase is split into the right words, without case or punctuation. The tests try every small equation from sets of symbols that cover every kind, each pair of kinds of rule with the same words, and generated rule files. Words are compared by spelling, so the library can't know that "sea" sounds like "C".
+- That a name is used wherever it should be, and the other conditions on names, such as what the other half of a salt may be, that a charge after a salt stops its positive half being named, and when an ion is named in brackets. Those are compared with a separate model, on over 30,000 formulas. Where two names overlap, the one that starts first is used even if it's shorter, which is bug 2 in REVIEWS.md.
+- That different equations get different words. The proofs above leave out numbers, and don't show that a string of phrases has only one equation. They also trust how a phrase is split into words, and how a letter is said. The tests try every small equation from sets of symbols that cover every kind, each pair of kinds of rule with the same words, and generated rule files. There's one known exception, which is bug 1 in REVIEWS.md: odd rules can make a charge or a fraction sound like part of an equation that has an n or an x. Words are compared by spelling, so the library can't know that "sea" sounds like "C".
 - Where parts begin and end, which of them are inside a name, their labels, and the C reader.
 
 With the sample rules, an equation of 120,000 characters is read in about 0.2 s. That grows with the number of rules for ions and groups, to about 10 s with 10,000. Compiling takes a few milliseconds for the sample, 0.04 s for 1,000 rules and 3 s for 10,000. Rules that have "n" or "x" as a word are searched again, which can about double that, or more if a letter has to be refused.
