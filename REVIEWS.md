@@ -44,3 +44,22 @@ These follow from limits in README.md or NOTES.md, but a student gets no warning
 - **A name can mislead.** `RNO2` is "R nitrite", `CH3CH(OH)CH3` has hydroxide, and `(SCN)2` has cyanide despite the rule for thiocyanate.
 - **Some bonds, oxidation states and isotopes are read.** `CH2 = CH2` is an equation, `Fe2IIO3` is "iron 2 iodine iodine O 3", and `14CO2` is "14 carbon dioxide".
 - **Words that are spelled differently count as different.** `element Co: CO` compiles beside "C" and "O". So does `element Co: car-bon` beside "carbon", since a hyphen counts as a space.
+
+## 2027-01-07, at 81b4a2e
+A second review of the same code, through the released C library, looking where the first didn't. I found no new bug. The two above are still there.
+
+### What I tried
+- The tree. For 30,000 equations built from a known answer, with conditions, hydrates, n and x, all 1.4 million parts had the right kind, parent, label and position. Each part's detailed phrases were its share of the whole's, without names if it was inside one.
+- NOTES.md's rule 11, against a build of 3aaec97, from before n and x. I gave both 780,000 short texts under three rule files, one with keywords and units such as `n`, `x` and `nH`. The old build read about 23,000 under each, and all kept their words, positions and parts. Every refusal pointed at whole characters.
+- About 80 rule files by hand, with other line ends, other scripts, hidden characters, the sample twice over, keywords that look like elements, and ions that have brackets or tie. About 150 texts by hand, with typing slips and notations that aren't supported.
+- Freeing the text, the rule file and the rules before speaking a reading, under valgrind. There were no errors or leaks.
+- The reader on a terminal, with arrow keys, Escape, Control-C and Control-D. It put the terminal back each time. It also coped with a piped or missing rule file, and README.md's C example runs.
+- Speaking every part of five shapes of equation, of up to 640 KB. Time grew with the size, and stayed under 2 s. 8,000 keywords and units, or 8,000 names with words in common, compiled in under 3 s.
+
+### For the owner to decide
+Nobody is warned of these. They use the sample rules, unless others are given.
+- **A condition can be heard as part of a product.** In `Ag+ + 2NH3 ->[UV][Ag(NH3)2]+`, the product begins "open square uranium vanadium close square", and `Fe^3+ + SCN- <=>[H+][Fe(SCN)]^2+` has its acid in the product. A space between the two pairs of brackets puts that right. The ticket for conditions asked for this, but it's at odds with NOTES.md's rule 8, and the same slip in `->[Ni]C2H6` is refused.
+- **A second pair of brackets hides a charge from a name.** With `group NO2: nitrogen dioxide`, `[NO2]^+` has no name, but `[(NO2)]^+` has nitrogen dioxide. The charge is still spoken. README.md says that a group is named when it "has no charge".
+- **Some Roman numerals get into words.** `ion Cu^2+: copper II` is refused as sounding like a count, but `ion Cu^+: copper I`, `group V2O5: vanadium V oxide` and `element Fe: iron XII` compile. Whether they mislead depends on the voice.
+- **A state in capitals is an element.** `H2O(S)` is "H 2 O open S close", with sulfur.
+- **A rule's mistake can be put on another line.** With `word start: begin` and `word end: begin`, the file is refused at an ion's line, and the message compares that ion with itself.
