@@ -43,6 +43,25 @@ test "brackets that could be conditions or a formula are refused" {
   expect heard("H2 ->{each("[Fe]", "[Fe][O]")}{after}") == "conditions_or_formula at 5 to 6"
 }
 
+test "two pairs of brackets are refused before a charge or a state" {
+  expect heard("Ag+ + 2NH3 ->[UV][Ag(NH3)2]+") == "conditions_or_formula at 13 to 14"
+  expect heard("Fe^3+ + SCN- <=>[H+][Fe(SCN)]^2+") == "conditions_or_formula at 16 to 17"
+  expect heard("Pt ->[Cu(NH3)4][PtCl4](s)") == "conditions_or_formula at 5 to 6"
+  expect heard("Ni + 4CO ->{each("[heat][Ni(CO)4](g)", "[Fe][Ni(CO)4] (g)")}")
+    == "conditions_or_formula at 11 to 12"
+}
+
+test "a space says what two pairs of brackets are" {
+  expect heard("Ag+ + 2NH3 ->[UV] [Ag(NH3)2]+")
+    == "silver charge plus 1 plus 2 ammonia makes using ultraviolet end arrow "
+      + "open square silver ammonia 2 close square charge plus 1"
+  expect heard("Pt -> [Cu(NH3)4][PtCl4](s)")
+    == "platinum makes open square copper ammonia 4 close square "
+      + "open square platinum chlorine 4 close square solid"
+  expect heard("N2 + 3H2 <=>[Fe][450 °C] 2NH3")
+    == "N 2 plus 3 H 2 in balance with using iron also using 450 degrees Celsius end arrow 2 ammonia"
+}
+
 expect heard("H2 ->[Pt H2") == "unclosed_bracket at 5 to 6"
 
 // Gives what's heard of conditions that begin at byte 6, or else the refusal.
