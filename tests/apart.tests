@@ -112,3 +112,24 @@ test "conditions are heard between their own start and end, and each side as it 
     }
   }
 }
+
+// Each pair can be a formula, a condition, both or neither.
+const pairs: List<Text> = ["[K]", "[UV]", "[H+]", "[[OH]2K]", "[heat]", "[2 K]", "[]"]
+
+test "two pairs of brackets that touch an arrow are conditions or refused, whatever follows" {
+  set_time_limit(120s)
+  arrow = each("->", "→", "<-", "<=>", "<->", "⇄", "=")
+  pieces = ["", " ", "K", "[K]", "2", "ₙ", "e", "+", "-", "^2+", "⁻", "(s)", "(aq)", "·"]
+  var accepted = 0
+  for brackets in pairs.flat_map(first => pairs.map(second => first + second)) {
+    before = "H {arrow}{brackets}"
+    for after in pieces.flat_map(first => pieces.map(second => first + second)) {
+      said = phrases(sample, before + after, :detailed) catch _ { continue }
+      inside = said.filter(phrase => phrase.source.end <= before.size)[2..]
+      expect inside[0].role is :above | :below and inside.last()?.role == :done
+      accepted += 1
+    }
+  }
+
+  expect accepted > 0
+}
