@@ -11,7 +11,7 @@
 5. Two different equations never get the same words, in either style, whatever rules my tutor writes. Rules under which two strings of phrases sound alike never compile, however long the strings.
 6. I can reach every part of an equation by exploring, and always get back.
 7. No equation or rule file, however broken, crashes my reading program.
-8. I never hear a condition as a reactant or a product. In either style, under any rules, I hear where an arrow's conditions start and end, and each side sounds just as it would without them.
+8. I never hear a condition as a reactant or a product. In either style, under any rules, I hear where an arrow's conditions start and end, and each side sounds just as it would without them. Two pairs of square brackets that touch an arrow are never heard as part of a product.
 9. I never hear a quantity's number or sign as a count, a charge or a coefficient, or its unit as an element.
 10. In either style, I hear each n or x that stands for a number once, in its place.
 11. An equation that's read without n or x standing for a number has the words, positions and parts that it would have if they never could.

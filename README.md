@@ -72,7 +72,7 @@ Conditions go in square brackets that touch any arrow: `->[over]`, `->[over][und
 
 A keyword is a whole word in its exact case, and wins over a formula. An `n` or an `x` that begins a condition begins a word. Rules can add keywords and units, which mean nothing outside conditions. With the sample rules, `->[Fe][450 °C, 200 atm]` is "makes using iron also using 450 degrees Celsius comma 200 atmospheres end arrow". The detailed style says "over the arrow" and "under the arrow". An arrow's part holds a part for each condition, which holds its formula's parts.
 
-A formula can begin with a square bracket too, so what comes after the one or two pairs of brackets settles what they are. Before a blank and then a coefficient, formula or electron, they're conditions. Before a charge or a state, they're a formula, as in `->[Cu(NH3)4]^2+`. Before anything else, or nothing, they're refused, as in `->[Ni]C2H6`, `->[Co(NH3)6]Cl3` and `->[MnO2]`. Write `->[Ni] C2H6` and `-> [Co(NH3)6]Cl3`.
+A formula can begin with a square bracket too, so what comes after the one or two pairs of brackets settles what they are. Before a blank and then a coefficient, formula or electron, they're conditions. One pair before a charge or a state is a formula, as in `->[Cu(NH3)4]^2+`. Anything else is refused, as in `->[Ni]C2H6`, `->[UV][Ag(NH3)2]+`, `->[Co(NH3)6]Cl3` and `->[MnO2]`. Write `->[Ni] C2H6`, `->[UV] [Ag(NH3)2]+` and `-> [Co(NH3)6]Cl3`. So `->[Cu(NH3)4][PtCl4](s)` needs a space after its arrow too.
 
 ## Writing rules
 A rule file is UTF-8 text, with a rule on each line, and `#` begins a comment. A rule gives `brief words | detailed words`, or one wording for both. Whatever has no rule keeps its built-in English words. examples/tutor.rules is a file to start from.
@@ -123,7 +123,7 @@ ion SCN^-: thiocyanate
 
 **Only tested:**
 - Which equations are accepted, and which message a refused one gets. The tests try each kind of ending and beginning that a formula can have, around a plus, a dot and each typed arrow, with and without spaces. They also try salts, bonds and oxidation states that could be misread.
-- Whether the brackets on an arrow are conditions or a formula, which closing bracket is their own, and that a keyword wins over a formula.
+- Whether the brackets on an arrow are conditions or a formula, which closing bracket is their own, and that a keyword wins over a formula. That two pairs are never heard as part of a product is tried on over 60,000 texts.
 - That each side sounds as it would without the conditions, and that a formula on an arrow is read, named, explored and refused as it is alone. The tests compare the two readings, for over 2,000 equations and 20,000 short conditions.
 - That an n or an x is accepted just where it should be, with the names and parts that a digit would have. The tests compare the two readings, for about 150,000 short texts. Which rules leave a letter plain, give it a label or refuse it is only tested too.
 - The table of spellings for brackets, states, dots, arrows, the plus and the electron, and the built-in words. The proofs take those as they are.

@@ -18,7 +18,8 @@ spec fn is_before_bracket(text: [u8], start: Int, end: Int) -> Bool {
 }
 
 // `->[Ni] C2H6` has a catalyst, and `->[Cu(NH3)4]^2+` a product. `->[Ni]C2H6` has the shape of
-// `->[Co(NH3)6]Cl3`, so neither is guessed at.
+// `->[Co(NH3)6]Cl3`, and `->[UV][Ag(NH3)2]+` that of `->[Cu(NH3)4][PtCl4](s)`, so none of those is
+// guessed at.
 fn settle_brackets(text: [u8], open: Size) -> ArrowBrackets {
   require open < text.size
   claim if succeeds { result.open == open and result.are_in(text) }
@@ -31,7 +32,7 @@ fn settle_brackets(text: [u8], open: Size) -> ArrowBrackets {
   is_word = begins_small_word(text, next) and not is_plain_letter(text, next)
   are_conditions = end < next and begins_term(text, next) and not is_word
   has_charge = is_bare_charge(text, end) or text.get(next) == '^' or is_raised(text, next)
-  is_formula = has_charge or is_state(text, next)
+  is_formula = first_close == last_close and (has_charge or is_state(text, next))
   if not are_conditions and not is_formula { fail Flaw.conditions_or_formula.at(open, open + 1) }
   ArrowBrackets { open, first_close, last_close, are_conditions }
 }

@@ -16,7 +16,7 @@ fn heard(text: Str, rules: Rules = sample) -> Text {
   reading.speak(whole, :brief)?.words else panic("no whole")
 }
 
-test "brackets that touch an arrow are a formula if a charge or a state follows" {
+test "one pair of brackets that touches an arrow is a formula if a charge or a state follows" {
   expect heard("Cu^2+ + 4NH3->[Cu(NH3)4]^2+")
     == "copper charge plus 2 plus 4 ammonia makes "
       + "open square copper ammonia 4 close square charge plus 2"
@@ -24,8 +24,9 @@ test "brackets that touch an arrow are a formula if a charge or a state follows"
     == "nickel plus 4 C O makes open square nickel open C O close 4 close square gas"
 
   ending = each("+", "-", "−", "^2+", "^\{2-}", "⁺", "²⁻", "(s)", " (aq)")
-  formula = "{each("[Fe]", "[Fe][O]", "[[Fe]2O]")}{ending}{each("", " + H2")}"
+  formula = "{each("[Fe]", "[[Fe][O]]", "[[Fe]2O]")}{ending}{each("", " + H2")}"
   expect heard("H2 ->{formula}") == "H 2 makes {heard(formula)}"
+  expect heard("H2 ->[Fe]{formula}") == "conditions_or_formula at 5 to 6"
 }
 
 test "brackets that don't touch the arrow are a formula" {

@@ -151,8 +151,8 @@ fn Writer.write_joint(edit self, before: Gap, joint: Joint, after: Gap) {
 
 fn Joint.is_arrow(self) -> Bool { self is not :plus | :dot }
 
-// Whether a term begins with square brackets, and has more than a charge or a state after one or
-// two pairs of them, or nothing.
+// Whether a term begins with square brackets, and has more than a charge or a state after the
+// first pair, or nothing.
 fn Term.is_like_conditions(self, has_state: Bool) -> Bool {
   if @coefficient is not none or @units[0].opens != :square { return false }
 
@@ -164,7 +164,7 @@ fn Term.is_like_conditions(self, has_state: Bool) -> Bool {
     if c == '[' { depth += 1 }
   }
 
-  outermost is not "[]" | "[][]" or (@charge is none and not has_state)
+  outermost != "[]" or (@charge is none and not has_state)
 }
 
 // Puts a space beside a joint that would be refused without one. The refusals have their own test.
