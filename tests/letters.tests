@@ -122,6 +122,35 @@ test "the brief style says what an n is for, if nitrogen would sound the same" {
   expect heard("2NOₓ·xH2O", :brief, sample) == "2 N O x dot x water"
 }
 
+// Gives the bytes that are blamed, if the text is refused with these words in its message.
+fn told(words: Str, text: Str, rules: Rules = sample) -> Text {
+  _ = read(rules, text) catch e {
+    return if e.message.contains(words) { "{e.source.start} to {e.source.end}" } else { e.message }
+  }
+
+  "accepted"
+}
+
+test "Cn is refused in a formula that has an unknown number" {
+  expect told("Cₙ", each("Cn(H2O)n", "Cn(H2O)x", "Cn·nH2O")) == "0 to 2"
+  expect told("Cₙ", "nCO2 + nH2O -> Cn(H2O)n + nO2") == "15 to 17"
+  expect told("Cₙ", "H2 ->[Cn(H2O)n] H2") == "6 to 8"
+}
+
+test "copernicium is read in any other formula, and so are other symbols that end in n" {
+  expect heard("Cₙ(H2O)n", :brief, sample) == "C count n water count n"
+  expect heard("Zn(OH)n", :brief, sample) == "zinc hydroxide count n"
+  expect heard("CnF4", :brief, sample) == "copernicium fluorine 4"
+  expect heard("nCn", :brief, sample) == "coefficient n copernicium"
+}
+
+test "a rule isn't told to write Cₙ, which it can't have either" {
+  expect compile("group Cn(H2O)n: carbohydrate") fails RuleError {
+    message: "this isn't the formula of an ion or a group: a rule can't have n or x for a number",
+    ..,
+  }
+}
+
 fn heard_under(file: Str, text: Str) -> Text { heard(text, :brief, compile(file)) }
 
 test heard_under {
