@@ -144,6 +144,46 @@ test "copernicium is read in any other formula, and so are other symbols that en
   expect heard("nCn", :brief, sample) == "coefficient n copernicium"
 }
 
+// Every formula of up to `size` of these pieces. Only the last three have an unknown number.
+fn formulas_with_n(size: Size) -> List<Text> {
+  pieces = ["Cn", "Zn", "(Cn)2", "·2Cn", "Kₙ", "[K]x", "·nK"]
+  var found = List<Text>(), latest: List<Text> = [""]
+  for _ in 0..size {
+    latest = latest.flat_map(run => pieces.map(piece => run + piece))
+    found.extend(latest.filter(run => not run.starts_with("·")))
+  }
+
+  found
+}
+
+// Where a formula's first Cn is, if that could be n carbons.
+fn find_doubtful(formula: Str) -> Int? {
+  has_letter = ["Kₙ", "[K]x", "·nK"].any(piece => formula.contains(piece))
+  if has_letter { formula.find_bytes("Cn") } else { none }
+}
+
+test "copernicium and an unknown number are refused together only if they're in one formula" {
+  set_time_limit(120s)
+  (before, between, after): (Str, Str, Str) = each(
+    ("n", " + x", ""),
+    ("", "^+(aq) -> ", "^-"),
+    ("", " ->[", "] nK"),
+    ("Cn ->[", ", ", "] Kₙ"),
+    ("Kₙ ->[", "][", "] Cn"),
+    ("K ->[][UV ", "] n", "(s)"),
+  )
+
+  for first in formulas_with_n(3) {
+    for second in formulas_with_n(2) {
+      start = before + first + between
+      blamed = find_doubtful(first).map(at => before.size + at)
+        else find_doubtful(second).map(at => start.size + at)
+      expect told("Cₙ", start + second + after)
+        == if blamed is some(at) { "{at} to {at + 2}" } else { "accepted" }
+    }
+  }
+}
+
 test "a rule isn't told to write Cₙ, which it can't have either" {
   expect compile("group Cn(H2O)n: carbohydrate") fails RuleError {
     message: "this isn't the formula of an ion or a group: a rule can't have n or x for a number",
