@@ -28,6 +28,7 @@ Rules 1 to 7 cover an arrow's conditions too, and a number in any of these rules
 - A written charge is spoken after a familiar name too, even in the brief style.
 - A number can't be zero or have a leading zero, apart from a coefficient such as `0.5`. That catches `C02`. A quantity may be zero, as in `0 °C` and `0.0 °C`, but `05 K` is refused.
 - A plain n or x meets a sign as plain digits do. So `(CH2)n+`, `[Fe(CN)6]n-` and `(CH2)n+O2` are refused, and `Zn+nHCl` is a sum. `->[C2H4]n` is refused like `->[C2H4]2`.
+- For refusing `Cn`, a formula includes all that dots attach to it, so `H2O·nCn` is refused. Each condition on an arrow is a formula of its own.
 - A charge's own digits may follow an n or an x, as in `Sₓ²⁻`.
 - An n or an x that begins a word of small letters is no number, as in `neon`, but `ne-` is n electrons.
 - On an arrow, a formula can have an n or an x as a count or after a hydrate's dot, even with a keyword before it, as in `conc. NOₓ`. Anywhere else there, the letter begins a word.

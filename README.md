@@ -58,6 +58,8 @@ Bonds, isotopes such as `¹⁴C` and oxidation states such as `Fe(III)`, `Fe[III
 ### n and x for a number
 A plain `n` or `x` can be any coefficient, or the count straight after a closing bracket. A lowered `ₙ` or `ₓ` can be any count. A plain letter straight after an element's symbol is part of that symbol, so `Sn` is tin and `NOx` is refused. Write `NOₓ`. The letter is all of its number, so `2nH2O`, `CₙH₂ₙ` and `n/2 O2` are refused. It's never the number of a charge or a quantity, and a `group` or `ion` rule can't have one.
 
+`Cn` is copernicium, so it's refused in a formula that also has an n or an x as a count or after a hydrate's dot, as in `Cn(H2O)n`. Write `Cₙ(H2O)n`. Copernicium itself can't be in such a formula. Other symbols that end in n are read as they stand, as in `Zn(OH)n`.
+
 The letter is spoken where its number would be, unless the rules have words that it could be taken for. The sample rules call nitrogen "N", so with them a brief `(C2H4)n` ends in "close count n", and `nO2` is "coefficient n O 2". If the rules clash even with those words, an equation with that letter is refused as `misheard_letter`.
 
 ### Conditions on an arrow
@@ -125,7 +127,7 @@ ion SCN^-: thiocyanate
 - Which equations are accepted, and which message a refused one gets. The tests try each kind of ending and beginning that a formula can have, around a plus, a dot and each typed arrow, with and without spaces. They also try salts, bonds and oxidation states that could be misread.
 - Whether the brackets on an arrow are conditions or a formula, which closing bracket is their own, and that a keyword wins over a formula. That two pairs are never heard as part of a product is tried on over 60,000 texts.
 - That each side sounds as it would without the conditions, and that a formula on an arrow is read, named, explored and refused as it is alone. The tests compare the two readings, for over 2,000 equations and 20,000 short conditions.
-- That an n or an x is accepted just where it should be, with the names and parts that a digit would have. The tests compare the two readings, for about 150,000 short texts. Which rules leave a letter plain, give it a label or refuse it is only tested too.
+- That an n or an x is accepted just where it should be, with the names and parts that a digit would have. The tests compare the two readings, for about 150,000 short texts. Where `Cn` is refused is tried on over 50,000 pairs of formulas. Which rules leave a letter plain, give it a label or refuse it is only tested too.
 - The table of spellings for brackets, states, dots, arrows, the plus and the electron, and the built-in words. The proofs take those as they are.
 - Reading the rule file, and looking up a symbol's words in it. The proofs only know that words aren't empty, so it's only tested that they can be heard and don't sound like a number.
 - That a name is used wherever it should be, and the other conditions on names, such as what the other half of a salt may be, that a charge after a salt stops its positive half being named, and when an ion is named in brackets. Those are compared with a separate model, on over 30,000 formulas. Where two names overlap, the one that starts first is used even if it's shorter, which is bug 2 in REVIEWS.md.

@@ -1,4 +1,5 @@
-// Why an equation can't be read. The messages are meant to be spoken, so they hold no symbols.
+// Why an equation can't be read. The messages are meant to be spoken, so they say in words what to
+// write.
 
 import ./notation { Span }
 
@@ -23,6 +24,7 @@ pub table Flaw          | message: Str {
   unknown_word          | "this word isn't known, so the rules need a line for it"
   bad_quantity          | "a number that begins a condition needs a known unit after it"
   misheard_letter       | "this letter would sound like other words in the rules, so those need to be changed"
+  copernicium_or_carbon | "this is the symbol of copernicium, so for n carbons write Cₙ, with a lowered n"
 }
 
 // `source` is what's wrong, and `message` is the words to say about it.

@@ -101,6 +101,7 @@ pub fn parse(text: [u8], glossary: Glossary = Glossary {}) -> Equation {
   check_pluses(tokens)
   check_conditions(tokens)
   check_keywords(tokens)
+  check_copernicium(tokens)
   Equation { tokens, partners, charges_ahead: find_charges_ahead(tokens) }
 }
 
@@ -171,6 +172,26 @@ fn check_keywords(tokens: [Token]) {
         fail Flaw.bad_condition.of(next.source)
       }
     }
+  }
+}
+
+// In a formula that has an unknown number, such as `Cn(H2O)n`, `Cn` could be n carbons. A
+// coefficient before the formula is no part of it.
+fn check_copernicium(tokens: [Token]) {
+  var copernicium: Span? = none, has_letter = false
+  for at, token in tokens {
+    symbol = token.symbol
+    if symbol.role() is :plus | :arrow | :below | :comma | :done {
+      (copernicium, has_letter) = (none, false)
+    }
+
+    if copernicium is none and symbol.subject is :element("Cn") { copernicium = token.source }
+    is_after_dot = tokens.get(at - 1)?.symbol.role() == :dot
+    if (symbol.role() is :count or is_after_dot) and symbol.letter() is not none {
+      has_letter = true
+    }
+
+    if has_letter and copernicium is some(source) { fail Flaw.copernicium_or_carbon.of(source) }
   }
 }
 

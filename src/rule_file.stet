@@ -80,10 +80,16 @@ fn parse_target(kind: Str, name: Str, line: Size) -> Target {
 }
 
 fn parse_group(text: Str, is_ion: Bool, line: Size) -> Target {
-  formula = grammar.parse(text) catch e { fail Mistake.bad_formula.with_detail(line, e.message) }
+  no_letters = "a rule can't have n or x for a number"
+  formula = grammar.parse(text) catch e {
+    // The advice to write `Cₙ` is no use in a rule.
+    detail: Str = if e.flaw is :copernicium_or_carbon { no_letters } else { e.message }
+    fail Mistake.bad_formula.with_detail(line, detail)
+  }
+
   var atoms = formula.tokens.map(token => token.symbol)
   if atoms.any(atom => atom.letter() is not none) {
-    fail Mistake.bad_formula.with_detail(line, "a rule can't have n or x for a number")
+    fail Mistake.bad_formula.with_detail(line, no_letters)
   }
 
   if atoms.any(atom => not atom.can_be_named()) {
