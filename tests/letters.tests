@@ -206,6 +206,34 @@ test heard_under {
   "element X: X\nelement Q: coefficient | q", "xO"             => "misheard_letter at 0 to 1"
 }
 
+test "a letter is refused if a charge and its number would sound like it" {
+  rules = compile("word count: sub\nword coefficient: times\nword positive: sub n hydrogen sub")
+  expect heard("O^2+", :brief, rules) == "oxygen sub n hydrogen sub 2"
+  expect heard("OₓH2", :brief, rules) == "oxygen sub x hydrogen sub 2"
+  expect heard("OₙH2", :brief, rules) == "misheard_letter at 1 to 4"
+}
+
+test "so it is in the detailed style, and with a fraction or a quantity" {
+  (letter, lowered) = each(("n", "ₙ"), ("x", "ₓ"))
+  charge = "word positive: charge plus | count {letter} hydrogen count"
+  expect heard_under(charge, "O{lowered}H2") == "misheard_letter at 1 to 4"
+  expect heard_under(charge, "O^2+") == "oxygen charge plus 2"
+
+  fraction = "word over: over | hydrogen plus coefficient {letter} hydrogen plus coefficient"
+  expect heard_under(fraction, "1H + {letter}H + 2O") == "misheard_letter at 5 to 6"
+  expect heard_under(fraction, "1/2 O") == "1 over 2 oxygen"
+
+  quantity = "word below: under | over the arrow oxygen count {letter} oxygen count\n"
+    + "unit K: kelvin | hydrogen count {letter}"
+  expect heard_under(quantity, "H ->[O{lowered}O2H{lowered}] H") == "misheard_letter at 6 to 9"
+  expect heard_under(quantity, "H ->[][2 K] H")
+    == "hydrogen gives under 2 kelvin end arrow hydrogen"
+}
+
+test "a letter is refused if it sounds like a charge's words without their number" {
+  expect heard_under("word positive: charge plus | count n", "Oₙ") == "misheard_letter at 1 to 4"
+}
+
 // Lists each part, and its phrases in both styles. Returns none if the text is refused.
 fn explored(text: Str) -> List<(Text, Span)>? {
   reading = read(sample, text) catch _ { return none }
