@@ -29,13 +29,16 @@ pub fn Rules.symbol_wording(self, symbol: Symbol) -> Wording? {
 
 // Whether no letter can be misheard. Either none is ever said, or it's a word that no other phrase
 // has, or else two strings of phrases and their numbers sound the same only if they mean the same.
+// That holds even if just the numbers of counts and coefficients are heard.
 pub spec fn Rules.tells_letters_apart(self, style: Style) -> Bool {
-  @manners.is_empty() or @has_no_letters(style) or @tells_phrases_apart(style, with_amounts: true)
+  @manners.is_empty()
+    or @has_no_letters(style)
+    or (@tells_phrases_apart(style, :all) and @tells_phrases_apart(style, :amounts))
 }
 
 spec fn Rules.has_no_letters(self, style: Style) -> Bool {
   every meaning: Meaning {
-    if meaning is not :amount(_, _) and @words_for(meaning, style) is some(words) {
+    if meaning.is_included(:left_out) and @words_for(meaning, style) is some(words) {
       not has_letter(words)
     }
   }
@@ -72,10 +75,10 @@ fn Rules.are_amounts_clear(self, style: Style) -> Bool {
   if ambiguity.find_clash(sounds) is not none { return false }
 
   prove every meaning: Meaning {
-    if meaning.is_included(true) { @has_entry(entries, meaning, style) }
+    if meaning.is_included(:amounts) { @has_entry(entries, meaning, style) }
   }
 
-  proof search_covers_all(self, entries, sounds, style, with_amounts: true)
+  proof search_covers_all(self, entries, sounds, style, :amounts)
   true
 }
 
@@ -108,4 +111,33 @@ fn Rules.amount_words(self, mark: Mark, letter: Letter?, style: Style) -> Text? 
     :coefficient if not are_bare => "{coefficient.in_style(style)} {number}"
     else => none
   }
+}
+
+// The phrase for a charge, a denominator or a quantity, with "one" for its digits. A quantity's
+// minus is a phrase of its own.
+fn Rules.words_with_digits(self, subject: Subject, style: Style) -> Text? {
+  claim (result is not none) == (has_digits(subject) and @wording(subject) is not none)
+
+  // The digits are where the voice says them.
+  claim if result is some(words) and @wording(subject) is some(given) {
+    is_said(words, Symbol { subject, number: "one" }, given.in_style(style), "")
+  }
+
+  wording = try @wording(subject)
+  match subject {
+    :mark(:positive | :negative | :over) => "{wording.in_style(style)} one"
+    :unit(_) => "one {wording.in_style(style)}"
+    else => none
+  }
+}
+
+// Whether this subject has a number that's never a letter.
+spec fn has_digits(subject: Subject) -> Bool {
+  subject is :mark(:positive | :negative | :over) | :unit(_)
+}
+
+// No other symbol can be written with a number, so `:all` leaves none out.
+pub proof fn no_number_is_forgotten(written: [u8], symbol: Symbol) {
+  require spells(written, symbol) and not symbol.number.is_empty()
+  claim symbol.subject is :mark(:count | :coefficient) or has_digits(symbol.subject)
 }

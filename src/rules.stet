@@ -9,8 +9,9 @@ import ./glossary { Glossary }
 import ./mistakes { Mistake }
 import ./notation { Letter, Mark, Subject, Symbol }
 import ./rule_file { Target }
+import ./speech { is_said }
 import ./wording { Style, Wording, heard }
-import ./writing { is_letter }
+import ./writing { is_letter, spells }
 
 // A tutor's speaking rules, checked and ready to use.
 pub type Rules {
@@ -133,36 +134,43 @@ pub fn Rules.naming(self, name: Wording) -> Naming {
 
 // What a phrase stands for. A name is that of the group at this position, and in the detailed style
 // it's said at the group's start. An amount is a count or a coefficient along with its number,
-// which is a letter or else digits.
-type Meaning = symbol(Subject) | name(Size) | end_of_name(Size) | amount(Mark, Letter?)
+// which is a letter or else digits. Any other symbol that has a number is `with_digits`.
+type Meaning =
+  | symbol(Subject)
+  | name(Size)
+  | end_of_name(Size)
+  | amount(Mark, Letter?)
+  | with_digits(Subject)
 
-// A string of phrases has the numbers of all its counts and coefficients, or of none.
-spec fn Meaning.is_included(self, with_amounts: Bool) -> Bool {
+// Which numbers a string of phrases has: none, only those of counts and coefficients, or all.
+type Numbers = left_out | amounts | all
+
+spec fn Meaning.is_included(self, numbers: Numbers) -> Bool {
   match self {
-    :amount(_, _) => with_amounts
-    :symbol(:mark(:count | :coefficient)) => not with_amounts
-    else => true
+    :amount(_, _) => numbers is not :left_out
+    :with_digits(_) => numbers is :all
+    :symbol(:mark(:count | :coefficient)) => numbers is :left_out
+    :symbol(subject) => numbers is not :all or not has_digits(subject)
+    :name(_) | :end_of_name(_) => true
   }
 }
 
 // Whether two strings of phrases, however long, sound the same only if they mean the same.
 pub spec fn Rules.is_unambiguous(self, style: Style) -> Bool {
-  @tells_phrases_apart(style, with_amounts: false)
+  @tells_phrases_apart(style, :left_out)
 }
 
-spec fn Rules.tells_phrases_apart(self, style: Style, with_amounts: Bool) -> Bool {
+spec fn Rules.tells_phrases_apart(self, style: Style, numbers: Numbers) -> Bool {
   every first: List<Meaning>, second: List<Meaning> {
-    if @can_say(first, style, with_amounts)
-        and @can_say(second, style, with_amounts)
-        and first != second {
+    if @can_say(first, style, numbers) and @can_say(second, style, numbers) and first != second {
       @said(first, style) != @said(second, style)
     }
   }
 }
 
-spec fn Rules.can_say(self, meanings: [Meaning], style: Style, with_amounts: Bool) -> Bool {
+spec fn Rules.can_say(self, meanings: [Meaning], style: Style, numbers: Numbers) -> Bool {
   every meaning in meanings {
-    meaning.is_included(with_amounts) and @words_for(meaning, style) is not none
+    meaning.is_included(numbers) and @words_for(meaning, style) is not none
   }
 }
 
@@ -184,6 +192,7 @@ spec fn Rules.words_for(self, meaning: Meaning, style: Style) -> Text? {
     (:name(at), :detailed) => @naming((try @groups.get(at)).wording).opening
     (:end_of_name(at), :detailed) => @naming((try @groups.get(at)).wording).closing
     (:amount(mark, letter), _) => @amount_words(mark, letter, style)
+    (:with_digits(subject), _) => @words_with_digits(subject, style)
   }
 }
 
@@ -196,7 +205,7 @@ fn Entry.title(self) -> Text {
 
 // Lists every phrase that a style can say, leaving out the numbers.
 fn Rules.vocabulary(self, style: Style, lines: Map<Target, Size>) -> List<Entry> {
-  claim @is_listed_in(result, style, with_amounts: false)
+  claim @is_listed_in(result, style, :left_out)
 
   var subjects = Set.of(@wordings.keys())
   for mark in Mark.all { subjects.add(:mark(mark)) }
@@ -257,7 +266,7 @@ fn Rules.check_sounds(self, style: Style, lines: Map<Target, Size>) {
   entries = @vocabulary(style, lines)
   sounds = entries.map(entry => sound(entry.words))
   clash = ambiguity.find_clash(sounds) else {
-    proof search_covers_all(self, entries, sounds, style, with_amounts: false)
+    proof search_covers_all(self, entries, sounds, style, :left_out)
     return
   }
 

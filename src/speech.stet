@@ -42,7 +42,7 @@ pub spec fn Cue.follows(self, rules: Rules) -> Bool {
 }
 
 // A quantity's sign and number come before its words. Any other number comes after them.
-spec fn is_said(said: [u8], symbol: Symbol, words: [u8], minus: [u8]) -> Bool {
+pub spec fn is_said(said: [u8], symbol: Symbol, words: [u8], minus: [u8]) -> Bool {
   number = symbol.number.bytes
   if symbol.subject is :unit(_) {
     unsigned = number + [' '] + words

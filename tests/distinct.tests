@@ -296,6 +296,55 @@ test "a letter is read, and can't be misheard, whatever else is called by it" {
   for style in Style.all { expect find_twins(letter_equations, rules, style) is none }
 }
 
+// Equations with every kind of number, and with a letter or digits on each side of it.
+const numbered_formulas: List<Text> = [
+  "O", "O₂", "Oₙ", "OₙH", "OₙH₂", "O₂Hₙ", "OₓH₂", "O^2+", "O^2-",
+]
+
+const numbered_equations: List<Text> = numbered_formulas
+  + numbered_formulas.map(formula => "H ->[{formula}] H")
+  + ["2H", "2/2H", "2/2O", "2H + nH + 2O", "2H·xH·2O"]
+  + ["H ->[2 K] H", "H ->[-2 K] H", "H ->[][2 K] H"]
+
+// Every stretch of an equation's words that has a letter in it, and no digits.
+fn stretches(rules: Rules, style: Style) -> Set<Text> {
+  var found = Set<Text>()
+  for text in numbered_equations {
+    speech = read(rules, text).speak(whole, style) else panic("no whole")
+    words = speech.words.replace(",", "").words().map(word => copy word)
+    for first in 0..words.size {
+      for end in first + 1..=words.size {
+        stretch = words[first..end]
+        if (stretch.has("n") or stretch.has("x")) and not stretch.has("2") {
+          found.add(stretch.join(" "))
+        }
+      }
+    }
+  }
+
+  found
+}
+
+test "no number makes two equations sound the same, if a rule borrows the words around a letter" {
+  set_time_limit(120s)
+  heading =
+    each("word positive", "word negative", "word over", "word minus", "unit K", "word below")
+  (file, style): (Str, Style) = each(
+    ("", :brief),
+    ("", :detailed),
+    ("word count: sub", :brief),
+    ("word coefficient: times", :brief),
+    ("word count: sub\nword coefficient: times", :brief),
+  )
+
+  for stretch in stretches(compile(file), style) {
+    wording = if style is :brief { "{stretch} | red" } else { "red | {stretch}" }
+    rules = compile("{file}\n{heading}: {wording}")
+    texts = numbered_equations.filter(text => is_read(rules, text))
+    expect find_twins(texts, rules, style) is none
+  }
+}
+
 // What an English voice says for a count or a coefficient, or says just like one.
 const heard_as_numbers = """
   zero one two three four five six seven eight nine ten eleven twelve thirteen fourteen fifteen

@@ -2,9 +2,9 @@
 
 part of rules
 
-spec fn Rules.is_listed_in(self, entries: [Entry], style: Style, with_amounts: Bool) -> Bool {
+spec fn Rules.is_listed_in(self, entries: [Entry], style: Style, numbers: Numbers) -> Bool {
   every meaning: Meaning {
-    if meaning.is_included(with_amounts) { @has_entry(entries, meaning, style) }
+    if meaning.is_included(numbers) { @has_entry(entries, meaning, style) }
   }
 }
 
@@ -39,11 +39,11 @@ proof fn positions_sound_the_same(
   sounds: [Text],
   meanings: [Meaning],
   style: Style,
-  with_amounts: Bool,
+  numbers: Numbers,
 ) {
-  require rules.is_listed_in(entries, style, with_amounts)
+  require rules.is_listed_in(entries, style, numbers)
     and are_sounds_of(sounds, entries)
-    and rules.can_say(meanings, style, with_amounts)
+    and rules.can_say(meanings, style, numbers)
 
   spec positions = rules.positions(entries, meanings, style)
   claim positions.size == meanings.size
@@ -53,7 +53,7 @@ proof fn positions_sound_the_same(
   decreases meanings.size
 
   if meanings.size > 0 {
-    positions_sound_the_same(rules, entries, sounds, meanings[1..], style, with_amounts)
+    positions_sound_the_same(rules, entries, sounds, meanings[1..], style, numbers)
   }
 }
 
@@ -62,22 +62,22 @@ proof fn search_covers_all(
   entries: [Entry],
   sounds: [Text],
   style: Style,
-  with_amounts: Bool,
+  numbers: Numbers,
 ) {
-  require rules.is_listed_in(entries, style, with_amounts)
+  require rules.is_listed_in(entries, style, numbers)
     and are_sounds_of(sounds, entries)
     and can_be_told_apart(sounds)
-  claim rules.tells_phrases_apart(style, with_amounts)
+  claim rules.tells_phrases_apart(style, numbers)
 
   prove every first: List<Meaning>, second: List<Meaning> {
-    if rules.can_say(first, style, with_amounts)
-        and rules.can_say(second, style, with_amounts)
+    if rules.can_say(first, style, numbers)
+        and rules.can_say(second, style, numbers)
         and first != second {
       rules.said(first, style) != rules.said(second, style)
     }
   } by {
-    positions_sound_the_same(rules, entries, sounds, first, style, with_amounts)
-    positions_sound_the_same(rules, entries, sounds, second, style, with_amounts)
+    positions_sound_the_same(rules, entries, sounds, first, style, numbers)
+    positions_sound_the_same(rules, entries, sounds, second, style, numbers)
     prove rules.positions(entries, first, style) != rules.positions(entries, second, style)
   }
 }
@@ -88,8 +88,8 @@ proof fn manners_change_no_phrase(before: Rules, after: Rules, style: Style) {
   claim after.is_unambiguous(style)
 
   prove every meanings: List<Meaning> {
-    if after.can_say(meanings, style, false) {
-      before.can_say(meanings, style, false)
+    if after.can_say(meanings, style, :left_out) {
+      before.can_say(meanings, style, :left_out)
         and before.said(meanings, style) == after.said(meanings, style)
     }
   } by {
@@ -99,8 +99,8 @@ proof fn manners_change_no_phrase(before: Rules, after: Rules, style: Style) {
 
 proof fn say_the_same(before: Rules, after: Rules, meanings: [Meaning], style: Style) {
   require identical(before.wordings, after.wordings) and identical(before.groups, after.groups)
-  require after.can_say(meanings, style, false)
-  claim before.can_say(meanings, style, false)
+  require after.can_say(meanings, style, :left_out)
+  claim before.can_say(meanings, style, :left_out)
   claim before.said(meanings, style) == after.said(meanings, style)
   decreases meanings.size
 
