@@ -8,7 +8,7 @@
 2. In the detailed style, I hear every element, count, charge and bracket, once and in the order written. Each name that starts also ends, with just its own symbols between, in the whole and in every part.
 3. I hear a familiar name only for exactly the atoms, in exactly the arrangement, that my tutor gave it to.
 4. Each phrase points at exactly the characters that it came from.
-5. Two different equations never get the same words, in either style, whatever rules my tutor writes. Rules under which two strings of phrases sound alike never compile, however long the strings.
+5. Two different equations never get the same words, in either style, whatever rules my tutor writes and whatever numbers they hold. Rules under which two strings of phrases sound alike never compile, however long the strings.
 6. I can reach every part of an equation by exploring, and always get back.
 7. No equation or rule file, however broken, crashes my reading program.
 8. I never hear a condition as a reactant or a product. In either style, under any rules, I hear where an arrow's conditions start and end, and each side sounds just as it would without them. Two pairs of square brackets that touch an arrow are never heard as part of a product.
@@ -32,7 +32,7 @@ Rules 1 to 7 cover an arrow's conditions too, and a number in any of these rules
 - A charge's own digits may follow an n or an x, as in `Sₓ²⁻`.
 - An n or an x that begins a word of small letters is no number, as in `neon`, but `ne-` is n electrons.
 - On an arrow, a formula can have an n or an x as a count or after a hydrate's dot, even with a keyword before it, as in `conc. NOₓ`. Anywhere else there, the letter begins a word.
-- How a letter is said depends on the rules, and not on the equation. If n and x could only be misheard together, it's x that gives way.
+- How a letter is said depends on the rules, and not on the equation. If n and x could only be misheard together, it's x that gives way. The words for a charge, a fraction or a quantity can clash with a letter either with their number or without it.
 - A formula can't have spaces in it. A period is never a hydrate's dot, since it could be a decimal point.
 - Numbers are given as digits, for the voice to say in its own language. Parts' labels and error messages are always in English, and so are the number words that a rule can't use.
 - The longest name that fits is used, and there are no names inside it. If two of the same length fit, neither is used.

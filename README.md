@@ -118,7 +118,7 @@ ion SCN^-: thiocyanate
 - A condition that begins with a plain number, after any minus sign, is one quantity and nothing else. It's one phrase, with the sign and digits that are written and then its unit's words, so none of it is spoken as a count, a charge, a coefficient or an element.
 - The only letters that are read as a number are n and x, and only as all of a count or a coefficient, never in a fraction. In either style, each is spoken once and in its place, in every part that holds it. No name can hide one.
 - In either style, no two different strings of phrases have the same words, however long they are, once their numbers are left out. That covers the words for every symbol, keyword, unit and name, whether they're the tutor's or built in.
-- If a style has "n" or "x" among its words, and either letter can still be read as a number, the same holds with counts and coefficients left in. The numbers of charges, fractions' denominators and quantities are still left out.
+- If a style has "n" or "x" among its words, and either letter can still be read as a number, the same holds with every number left in: those of counts, coefficients, charges, fractions and quantities. There, all digits are taken to sound alike.
 - Every part can be reached. Moving in or along can be undone, and moving out ends at the whole.
 
 **Proved, for any input at all:** every call ends, and none panics. C still has to pass valid pointers and enum values, and running out of memory aborts it. No limit on time or memory is proved.
@@ -131,7 +131,7 @@ ion SCN^-: thiocyanate
 - The table of spellings for brackets, states, dots, arrows, the plus and the electron, and the built-in words. The proofs take those as they are.
 - Reading the rule file, and looking up a symbol's words in it. The proofs only know that words aren't empty, so it's only tested that they can be heard and don't sound like a number.
 - That a name is used wherever it should be, and the other conditions on names, such as what the other half of a salt may be, that a charge after a salt stops its positive half being named, and when an ion is named in brackets. Those are compared with a separate model, on over 30,000 formulas. Where two names overlap, the one that starts first is used even if it's shorter, which is bug 2 in REVIEWS.md.
-- That different equations get different words. The proofs above leave out numbers, and don't show that a string of phrases has only one equation. They also trust how a phrase is split into words, and how a letter is said. The tests try every small equation from sets of symbols that cover every kind, each pair of kinds of rule with the same words, and generated rule files. There's one known exception, which is bug 1 in REVIEWS.md: odd rules can make a charge or a fraction sound like part of an equation that has an n or an x. Words are compared by spelling, so the library can't know that "sea" sounds like "C".
+- That different equations get different words. The proofs above don't tell one run of digits from another, or show that a string of phrases has only one equation. They also trust how a phrase is split into words, and how a letter is said. The tests try every small equation from sets of symbols that cover every kind, each pair of kinds of rule with the same words, generated rule files, and rules that borrow the words around an n or an x. Words are compared by spelling, so the library can't know that "sea" sounds like "C".
 - Where parts begin and end, which of them are inside a name, their labels, and the C reader.
 
 With the sample rules, an equation of 120,000 characters is read in about 0.2 s. That grows with the number of rules for ions and groups, to about 10 s with 10,000. Compiling takes a few milliseconds for the sample, 0.04 s for 1,000 rules and 3 s for 10,000. Rules that have "n" or "x" as a word are searched again, which can about double that, or more if a letter has to be refused.

@@ -55,12 +55,12 @@ fn Rules.choose_manners(edit self) {
       @manners = Map()
       if for_n is some(manner) { @manners[:n] = manner }
       if for_x is some(manner) { @manners[:x] = manner }
-      if @are_amounts_clear(:brief) and @are_amounts_clear(:detailed) { return }
+      if @are_letters_clear(:brief) and @are_letters_clear(:detailed) { return }
     }
   }
 }
 
-fn Rules.are_amounts_clear(self, style: Style) -> Bool {
+fn Rules.are_letters_clear(self, style: Style) -> Bool {
   claim if result { @tells_letters_apart(style) }
 
   // A letter that's in no phrase is as distinct as a digit, and needs no search.
@@ -71,15 +71,42 @@ fn Rules.are_amounts_clear(self, style: Style) -> Bool {
   // for "count" and then "N".
   others = phrases.filter(entry => entry.meaning is not :symbol(:mark(:count | :coefficient)))
   entries = @amounts(style) + others
-  sounds = entries.map(entry => sound(entry.words))
-  if ambiguity.find_clash(sounds) is not none { return false }
-
   prove every meaning: Meaning {
     if meaning.is_included(:amounts) { @has_entry(entries, meaning, style) }
   }
 
-  proof search_covers_all(self, entries, sounds, style, :amounts)
+  // Neither search finds all that the other does. Without their digits, a charge's words can be a
+  // letter's. With them, a charge can sound like a letter and then a count.
+  @are_distinct(entries, style, :amounts)
+    and @are_distinct(@add_digits(entries, style), style, :all)
+}
+
+fn Rules.are_distinct(self, entries: [Entry], style: Style, numbers: Numbers) -> Bool {
+  proved require @is_listed_in(entries, style, numbers)
+  claim if result { @tells_phrases_apart(style, numbers) }
+
+  sounds = entries.map(entry => sound(entry.words))
+  if ambiguity.find_clash(sounds) is not none { return false }
+
+  proof search_covers_all(self, entries, sounds, style, numbers)
   true
+}
+
+fn Rules.add_digits(self, entries: [Entry], style: Style) -> List<Entry> {
+  proved require @is_listed_in(entries, style, :amounts)
+  claim @is_listed_in(result, style, :all)
+
+  numbered = entries.map(entry => {
+    :symbol(subject) = entry.meaning else return entry
+    words = @words_with_digits(subject, style) else return entry
+    Entry { words, meaning: :with_digits(subject), line: entry.line }
+  })
+
+  prove every subject: Subject { @has_entry(numbered, :with_digits(subject), style) } by {
+    prove if has_digits(subject) { @has_entry(entries, :symbol(subject), style) }
+  }
+
+  numbered
 }
 
 fn has_letter(words: Str) -> Bool { heard(words).any(word => Letter.from_name(word) is not none) }

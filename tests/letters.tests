@@ -194,16 +194,17 @@ test "a rule isn't told to write Cₙ, which it can't have either" {
 fn heard_under(file: Str, text: Str) -> Text { heard(text, :brief, compile(file)) }
 
 test heard_under {
-  "element X: X", "nX·xOₓ"                                     => "n X dot coefficient x oxygen count x"
-  "element N: N\nword count: | sub", "Nₙ"                      => "N sub n"
-  "element N: N\nword count: sub | below", "nNₙ"               => "coefficient n N sub n"
-  "element N: nitrogen | N", "nNₙ"                             => "n nitrogen n"
-  "group C4H10: n-butane", "nC4H10"                            => "n n-butane"
-  "group C4H10: n-butane\ngroup CH(CH3)3: butane", "nCH(CH3)3" => "coefficient n butane"
-  "element Q: n x", "nOₓ"                                      => "n oxygen count x"
-  "element Q: q | count n", "xQₙ"                              => "misheard_letter at 2 to 5"
-  "element Q: q | count n", "xQ2"                              => "x q 2"
-  "element X: X\nelement Q: coefficient | q", "xO"             => "misheard_letter at 0 to 1"
+  "element X: X", "nX·xOₓ"                                       => "n X dot coefficient x oxygen count x"
+  "element N: N\nword count: | sub", "Nₙ"                        => "N sub n"
+  "element N: N\nword count: sub | below", "nNₙ"                 => "coefficient n N sub n"
+  "element N: nitrogen | N", "nNₙ"                               => "n nitrogen n"
+  "group C4H10: n-butane", "nC4H10"                              => "n n-butane"
+  "group C4H10: n-butane\ngroup CH(CH3)3: butane", "nCH(CH3)3"   => "coefficient n butane"
+  "element Q: n x", "nOₓ"                                        => "n oxygen count x"
+  "element Q: q | count n", "xQₙ"                                => "misheard_letter at 2 to 5"
+  "word coefficient: times\nword over: n oxygen dot times", "Oₙ" => "oxygen count n"
+  "element Q: q | count n", "xQ2"                                => "x q 2"
+  "element X: X\nelement Q: coefficient | q", "xO"               => "misheard_letter at 0 to 1"
 }
 
 test "a letter is refused if a charge and its number would sound like it" {
