@@ -22,10 +22,10 @@ const rule_text = """
   """
 
 // Replaces each match with its name, between angle brackets.
-fn named(text: Str) -> Text {
+fn named(text: Str, file: Str = rule_text) -> Text {
   equation = grammar.parse(text)
   var marked = copy text
-  for found in reverse find_matches(equation, Rules.compile(rule_text).groups) {
+  for found in reverse find_matches(equation, Rules.compile(file).groups) {
     (first, last) = (equation.tokens[found.first], equation.tokens[found.end - 1])
     marked.replace_range(first.source.start, last.source.end, "<{found.wording.brief}>")
   }
@@ -103,4 +103,32 @@ test "an ion of one element needs its charge, even if that element is written se
 test "two ions that differ only in an unwritten charge get no name" {
   text = each("KMnO4", "Ca(MnO4)2")
   expect named(text) == text
+}
+
+test "the longer of two names that overlap is used, wherever it starts" {
+  (first, second) = ("ion ClO4^-: perchlorate", "ion CuCl^+: chlorocopper")
+  file = each("{first}\n{second}", "{second}\n{first}")
+  expect named("CuClO4", file) == "Cu<perchlorate>"
+  expect named("CuClF", file) == "<chlorocopper>F"
+}
+
+test "neither of two names that overlap is used if they're the same length" {
+  file = "ion BiO^+: bismuthyl\nion OCl^-: hypochlorite"
+  expect named("BiOCl + BiOBr + NaOCl", file) == "BiOCl + <bismuthyl>Br + Na<hypochlorite>"
+}
+
+test "a charge inside a name adds nothing to its length" {
+  file = "ion (K^+)N^+: cation\nion N(O)^-: equal\nion N(O)2^-: longer"
+  expect named("(K^+)N(O) + (K^+)N(O)2", file) == "(K^+)N(O) + (K^+)<longer>"
+}
+
+test "a name that gives way to a longer one leaves room for a shorter one" {
+  file = "{rule_text}\nion BiO^+: bismuthyl\nion BiOH^+: hydroxybismuth\nion HSO4^-: bisulfate"
+  expect named("BiOHSO4", file) == "<bismuthyl><bisulfate>"
+  expect named("N2H5HSO4", "{file}\nion N2H5H^+: cation") == "<cation><sulfate>"
+}
+
+test "so do two names that tie, except where they begin" {
+  expect named("K4[Fe(CN)6]", "{rule_text}\nion [Fe(CN)6]^3-: ferricyanide") == "K4[Fe(<cyanide>)6]"
+  expect named("K(NH4Br)", "{rule_text}\nion NH4Br^+: low\nion NH4Br^2+: high") == "K(NH4Br)"
 }
