@@ -3,39 +3,47 @@
 // library.
 
 import ../chemspeak { compile, read, whole }
+import ../src/rules { Rules }
+
+type Name { word: Text, atoms: Text, charge: Text }
 
 // These overlap in every way: one begins or ends another, some differ only in their charge, some
 // have brackets, and some have only one element.
-table Name      | atoms: Str | charge: Str {
-  cation        | "NH"       | "^+"
-  long_cation   | "NHO"      | "^+"
-  anion         | "OH"       | "^-"
-  long_anion    | "HOH"      | "^-"
-  counted_anion | "NO2"      | "^-"
-  single        | "KO"       | "^-"
-  double        | "KO"       | "^2-"
-  lower         | "ON"       | "^+"
-  higher        | "ON"       | "^2+"
-  longer        | "ONK"      | ""
-  complex       | "K(OH)2"   | "^-"
-  boxed         | "[NO]"     | "^+"
-  metal         | "K"        | "^+"
-  peroxide      | "O2"       | "^2-"
-  chain         | "OO"       | "^-"
-  radical       | "HO"       | ""
-  salt          | "NHK"      | ""
+const usual_names: List<Name> = [
+  Name { word: "cation", atoms: "NH", charge: "^+" },
+  Name { word: "longcation", atoms: "NHO", charge: "^+" },
+  Name { word: "anion", atoms: "OH", charge: "^-" },
+  Name { word: "longanion", atoms: "HOH", charge: "^-" },
+  Name { word: "countedanion", atoms: "NO2", charge: "^-" },
+  Name { word: "single", atoms: "KO", charge: "^-" },
+  Name { word: "double", atoms: "KO", charge: "^2-" },
+  Name { word: "lower", atoms: "ON", charge: "^+" },
+  Name { word: "higher", atoms: "ON", charge: "^2+" },
+  Name { word: "longer", atoms: "ONK", charge: "" },
+  Name { word: "complex", atoms: "K(OH)2", charge: "^-" },
+  Name { word: "boxed", atoms: "[NO]", charge: "^+" },
+  Name { word: "metal", atoms: "K", charge: "^+" },
+  Name { word: "peroxide", atoms: "O2", charge: "^2-" },
+  Name { word: "chain", atoms: "OO", charge: "^-" },
+  Name { word: "radical", atoms: "HO", charge: "" },
+  Name { word: "salt", atoms: "NHK", charge: "" },
+]
+
+fn rules_for(names: [Name]) -> Rules {
+  lines = names.map(name => {
+    kind = if name.charge.is_empty() { "group" } else { "ion" }
+    "{kind} {name.atoms}{name.charge}: {name.word}\n"
+  })
+
+  compile(lines.join(""))
 }
 
-const rules = compile(
-  Name.all
-    .map(name => {
-      kind = if name.charge.is_empty() { "group" } else { "ion" }
-      "{kind} {name.atoms}{name.charge}: {name.word()}\n"
-    })
-    .join("")
-)
+const usual_rules = rules_for(usual_names)
 
-fn Name.word(self) -> Text { @name.replace("_", "") }
+// Its elements, counts and brackets. No count here has two digits.
+fn Name.length(self) -> Int {
+  @atoms.bytes.count(letter => letter is 'A'..='Z' | '0'..='9' | '(' | ')' | '[' | ']')
+}
 
 fn Name.has_several_elements(self) -> Bool {
   Set.of(@atoms.bytes.filter(letter => letter is 'A'..='Z')).size > 1
@@ -68,9 +76,9 @@ fn Name.is_whole(self, units: [Text], charge: Str, place: Place) -> Bool {
   }
 }
 
-fn ions_for(units: [Text], sign: Str) -> List<Name> {
+fn ions_for(names: [Name], units: [Text], sign: Str) -> List<Name> {
   atoms = units.join("")
-  Name.all.filter(
+  names.filter(
     name => name.atoms == atoms and name.charge.ends_with(sign) and name.has_several_elements()
   )
 }
@@ -78,15 +86,21 @@ fn ions_for(units: [Text], sign: Str) -> List<Name> {
 // A name that the units from `first` up to `end` could have.
 type Fit { first: Size, end: Size, name: Name }
 
-fn all_fits(units: [Text], charge: Str, place: Place, is_charged: Bool) -> List<Fit> {
-  var fits = Name.all
+fn all_fits(
+  names: [Name],
+  units: [Text],
+  charge: Str,
+  place: Place,
+  is_charged: Bool,
+) -> List<Fit> {
+  var fits = names
     .filter(name => name.is_whole(units, charge, place))
     .map(name => Fit { first: 0, end: units.size, name })
   if is_charged { return fits }
 
   // Try each way to cut it into the halves of a salt.
   for cut in 1..units.size {
-    (cations, anions) = (ions_for(units[..cut], "+"), ions_for(units[cut..], "-"))
+    (cations, anions) = (ions_for(names, units[..cut], "+"), ions_for(names, units[cut..], "-"))
     if (cut > 1 and cations.is_empty()) or (cut < units.size - 1 and anions.is_empty()) { continue }
     for name in cations { fits.push(Fit { first: 0, end: cut, name }) }
     for name in anions { fits.push(Fit { first: cut, end: units.size, name }) }
@@ -95,22 +109,35 @@ fn all_fits(units: [Text], charge: Str, place: Place, is_charged: Bool) -> List<
   fits
 }
 
+fn Fit.overlaps(self, other: Fit) -> Bool { @first < other.end and other.first < @end }
+
+fn Fit.is_tied(self, fits: [Fit]) -> Bool {
+  fits.any(other => other != self and @overlaps(other) and other.name.length() == @name.length())
+}
+
+// A name gives way to a longer one that overlaps it and is used, or that's tied and begins with it.
+fn Fit.is_used(self, fits: [Fit]) -> Bool {
+  longer = fits.filter(other => @overlaps(other) and other.name.length() > @name.length())
+  not @is_tied(fits)
+    and not longer.any(other => other.is_used(fits))
+    and not longer.any(other => other.first == @first and other.is_tied(fits))
+}
+
 // Returns the formula with each name in place of its atoms, between angle brackets. `ends_ion` says
 // that only closing brackets stand between it and a charge.
-fn modeled(formula: Str, place: Place, ends_ion: Bool = false) -> Text {
+fn modeled(names: [Name], formula: Str, place: Place, ends_ion: Bool = false) -> Text {
   (units, charge) = taken_apart(formula)
   is_charged = ends_ion or not charge.is_empty()
-  fits = all_fits(units, charge, place, is_charged)
+  fits = all_fits(names, units, charge, place, is_charged)
 
   var marked = "", at: Size = 0
   while at < units.size {
-    here = fits.filter(fit => fit.first == at)
-    if here.filter(fit => here.all(other => other.end <= fit.end)) is [longest] {
-      marked.add("<{longest.name.word()}>")
-      at = longest.end
+    if fits.first_where(fit => fit.first == at and fit.is_used(fits)) is some(used) {
+      marked.add("<{used.name.word}>")
+      at = used.end
     } else {
       inner_place: Place = if units.size > 1 { :beside } else { :alone(charge) }
-      marked.add(modeled_unit(units[at], inner_place, is_charged and at == units.size - 1))
+      marked.add(modeled_unit(names, units[at], inner_place, is_charged and at == units.size - 1))
       at += 1
     }
   }
@@ -118,18 +145,18 @@ fn modeled(formula: Str, place: Place, ends_ion: Bool = false) -> Text {
   marked + charge
 }
 
-fn modeled_unit(unit: Str, place: Place, ends_ion: Bool) -> Text {
+fn modeled_unit(names: [Name], unit: Str, place: Place, ends_ion: Bool) -> Text {
   close = unit.bytes.find_last_where(letter => letter is ')' | ']') else return unit
 
   // After a count, as in `(OH)2^-`, a charge isn't that of the group.
   has_count = close < unit.size - 1
   inner_place: Place = if has_count and place is :alone(_) { :alone("") } else { place }
-  inner = modeled(unit[1..close], inner_place, ends_ion and not has_count)
+  inner = modeled(names, unit[1..close], inner_place, ends_ion and not has_count)
   "{unit[..1]}{inner}{unit[close..]}"
 }
 
 // The same, by what the detailed style says.
-fn named(text: Str) -> Text {
+fn named(rules: Rules, text: Str) -> Text {
   said = read(rules, text).speak(whole, :detailed) else panic("no whole")
   var marked = copy text
   for phrase in reverse said.phrases {
@@ -141,7 +168,9 @@ fn named(text: Str) -> Text {
   marked
 }
 
-fn check(formula: Str) { expect named(formula) == modeled(formula, :alone("")) }
+fn check(formula: Str) {
+  expect named(usual_rules, formula) == modeled(usual_names, formula, :alone(""))
+}
 
 // Lists every run of up to `size` units.
 fn runs(units: [Str], size: Size) -> List<Text> {
@@ -154,8 +183,8 @@ fn runs(units: [Str], size: Size) -> List<Text> {
   found
 }
 
-expect modeled("NHOH", :alone("")) == "<longcation>H"
-expect modeled("K2[(NH)2NO2]", :alone("")) == "K2[(<cation>)2<countedanion>]"
+expect modeled(usual_names, "NHOH", :alone("")) == "NH<anion>"
+expect modeled(usual_names, "K2[(NH)2NO2]", :alone("")) == "K2[(<cation>)2<countedanion>]"
 
 test "names are used as the model says, in every short formula" {
   set_time_limit(120s)
@@ -202,6 +231,38 @@ test "a formula gets the same names whatever stands beside it in an equation" {
   for run in runs(["K", "N", "H", "O", "O2", "(OH)2", "[NO]"], 3) {
     // A square bracket that touched the arrow could begin conditions.
     spaced = setting.replace("⇌", if run.starts_with("[") { "⇌ " } else { "⇌" })
-    expect named(spaced.replace("_", run)) == spaced.replace("_", modeled(run, :alone("")))
+    expect named(usual_rules, spaced.replace("_", run))
+      == spaced.replace("_", modeled(usual_names, run, :alone("")))
+  }
+}
+
+// How many rules there are for some atoms. Two differ only in their charge.
+type RuleCount = Int where 0 <= it <= 2
+type Unit = Int where 0 <= it < 6
+type Units = List<Unit> where 3 <= it.size <= 6
+
+const unit_spellings: List<Text> = ["K", "N", "O2", "(OH)", "[NO]2", "(K^+)"]
+
+test "names are used as the model says, whichever starts and ends of a formula have rules" (
+  drawn: Units,
+  counts: [(RuleCount, RuleCount); 6],
+) {
+  set_time_limit(120s)
+  units = drawn.map(unit => copy unit_spellings[unit])
+  var names: List<Name> = [Name { word: "inner", atoms: "OH", charge: "^-" }]
+  for size in 1..=units.size {
+    (starts, ends) = counts[size - 1]
+    for (count, part, sign) in [(starts, units[..size], "+"), (ends, units.last_items(size), "-")] {
+      for charge in 1..=count {
+        word = "z{"o".repeat(names.size)}m"
+        names.push(Name { word, atoms: part.join(""), charge: "^{charge}{sign}" })
+      }
+    }
+  }
+
+  rules = rules_for(names)
+  for setting in ["_", "H(_)2", "[_]^1+"] {
+    formula = setting.replace("_", units.join(""))
+    expect named(rules, formula) == modeled(names, formula, :alone(""))
   }
 }
