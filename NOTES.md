@@ -6,7 +6,7 @@
 ## Rules that must always hold
 1. I never hear a count as a charge, or a charge as a count. If the writing could mean either, I'm told so. A plain number that touches a plus after it is never spoken as a count.
 2. In the detailed style, I hear every element, count, charge and bracket, once and in the order written. Each name that starts also ends, with just its own symbols between, in the whole and in every part.
-3. I hear a familiar name only for exactly the atoms, in exactly the arrangement, that my tutor gave it to.
+3. I hear a familiar name only for exactly the atoms, in exactly the arrangement, that my tutor gave it to. I never hear a name when a longer name that overlaps it could be used instead.
 4. Each phrase points at exactly the characters that it came from.
 5. Two different equations never get the same words, in either style, whatever rules my tutor writes and whatever numbers they hold. Rules under which two strings of phrases sound alike never compile, however long the strings.
 6. I can reach every part of an equation by exploring, and always get back.
@@ -35,7 +35,8 @@ Rules 1 to 7 cover an arrow's conditions too, and a number in any of these rules
 - How a letter is said depends on the rules, and not on the equation. If n and x could only be misheard together, it's x that gives way. The words for a charge, a fraction or a quantity can clash with a letter either with their number or without it.
 - A formula can't have spaces in it. A period is never a hydrate's dot, since it could be a decimal point.
 - Numbers are given as digits, for the voice to say in its own language. Parts' labels and error messages are always in English, and so are the number words that a rule can't use.
-- The longest name that fits is used, and there are no names inside it. If two of the same length fit, neither is used.
+- There are no names inside a name. A name that isn't used leaves room for shorter ones, so `BiOHSO4` can have names for `BiO` and `HSO4` despite one for `BiOH`. But no name begins where one that ties with another does.
+- A charge inside a name's brackets adds nothing to its length.
 - An ion of one element needs its charge to be named, even if its rule writes that element several times, as in `NNN^-`.
 - A count between a salt and a charge leaves the salt's halves their names, so `[Fe(HSO4)2]^+` has sulfate.
 - The brief style leaves out round brackets that hold just a name and have a count.

@@ -98,6 +98,8 @@ A familiar name needs the rule's atoms, counts and brackets, in the rule's order
 - An `ion` is named in those places when it has the rule's charge, so `SO3` and `NO2^+` aren't sulfite and nitrite.
 - An ion of several elements is also named without its charge, in brackets that stand beside something else, as in `Al2(SO4)3`, or as half of a salt. A salt is a positive half and then a negative one, each of which is one such ion, one element or one bracketed group. No charge may come straight after it, or with only closing brackets between. So `NaOH` has hydroxide, but `CH3OH` doesn't, and `HSO4^-` and `[Fe(HSO4)]^2+` have no sulfate.
 
+Where two names fit and overlap, the longer is used, wherever it starts. Length is the number of elements, counts and brackets. If they're the same length, neither is used.
+
 The library doesn't work out how atoms are bonded, or charges that aren't written, so a name can mislead. With the sample rules, `C6H4(NO2)2` has nitrite. To correct that, name the longer group, since the longest name is the one that's used. The sample has the last two of these, without which `K2MnO4` would have permanganate and `Fe(SCN)3` cyanide.
 ```text
 group C6H4(NO2)2: dinitrobenzene
@@ -130,7 +132,7 @@ ion SCN^-: thiocyanate
 - That an n or an x is accepted just where it should be, with the names and parts that a digit would have. The tests compare the two readings, for about 150,000 short texts. Where `Cn` is refused is tried on over 50,000 pairs of formulas. Which rules leave a letter plain, give it a label or refuse it is only tested too.
 - The table of spellings for brackets, states, dots, arrows, the plus and the electron, and the built-in words. The proofs take those as they are.
 - Reading the rule file, and looking up a symbol's words in it. The proofs only know that words aren't empty, so it's only tested that they can be heard and don't sound like a number.
-- That a name is used wherever it should be, and the other conditions on names, such as what the other half of a salt may be, that a charge after a salt stops its positive half being named, and when an ion is named in brackets. Those are compared with a separate model, on over 30,000 formulas. Where two names overlap, the one that starts first is used even if it's shorter, which is bug 2 in REVIEWS.md.
+- That a name is used wherever it should be, and the other conditions on names, such as what the other half of a salt may be, that a charge after a salt stops its positive half being named, and when an ion is named in brackets. Those, and which of two names that overlap is used, are compared with a separate model, on over 30,000 formulas and on generated rules.
 - That different equations get different words. The proofs above don't tell one run of digits from another, or show that a string of phrases has only one equation. They also trust how a phrase is split into words, and how a letter is said. The tests try every small equation from sets of symbols that cover every kind, each pair of kinds of rule with the same words, generated rule files, and rules that borrow the words around an n or an x. Words are compared by spelling, so the library can't know that "sea" sounds like "C".
 - Where parts begin and end, which of them are inside a name, their labels, and the C reader.
 

@@ -54,44 +54,86 @@ pub spec fn Match.is_exact(self, tokens: [Token], groups: [Group]) -> Bool {
   }
 }
 
+// A name that fits. `length` is how many elements, counts and brackets it has. It has a twin if
+// another fits the same atoms, as manganate does wherever permanganate's charge isn't written.
+type Candidate { found: Match, length: Size, has_twin: Bool }
+
+fn Match.overlaps(self, other: Match) -> Bool { @first < other.end and other.first < @end }
+
+fn Candidate.ties(self, other: Candidate) -> Bool {
+  @length == other.length and @found.overlaps(other.found)
+}
+
 // Returns matches in order. They don't overlap, so there are no names inside a named group.
 pub fn find_matches(equation: Equation, groups: [Group]) -> List<Match> {
   claim are_in_order(result, equation.tokens.size)
   claim every found in result { found.is_exact(equation.tokens, groups) }
 
-  var matches = List<Match>(), at: Size = 0
-  while at < equation.tokens.size {
-    if best_match(equation, groups, at) is some(found) {
-      at = found.end
-      matches.push(found)
-    } else {
-      at += 1
-    }
-  }
+  var candidates = List<Candidate>()
+  for first in 0..equation.tokens.size { candidates.append(candidates_at(equation, groups, first)) }
 
-  matches
+  candidates.sort_by(candidate => (-candidate.length, candidate.found.first))
+  choose(candidates, equation.tokens.size).sorted_by(found => found.first)
 }
 
-// Returns the longest group that fits at `first`, unless another fits just as well. That happens
-// when two differ only in a charge that isn't written, as permanganate and manganate do.
-fn best_match(equation: Equation, groups: [Group], first: Size) -> Match? {
-  claim if result is some(found) { first == found.first < found.end <= equation.tokens.size }
-  claim if result is some(found) { found.is_exact(equation.tokens, groups) }
+fn candidates_at(equation: Equation, groups: [Group], first: Size) -> List<Candidate> {
+  claim every candidate in result { candidate.found.is_exact(equation.tokens, groups) }
 
-  var best: Match? = none, is_tied = false
+  var candidates = List<Candidate>()
+  if equation.unit_end(first) is none { return candidates }
+
   for group in groups {
     if not group.is_written_at(equation, first) { continue }
     end = first + group.atoms.size
     if not fits(equation, groups, group, first, end) { continue }
 
-    best_end = best?.end else first
-    if end == best_end { is_tied = true }
-    if end > best_end {
-      (best, is_tied) = (Match { first, end, wording: group.wording }, false)
+    if candidates.find_where(candidate => candidate.found.end == end) is some(twin) {
+      candidates[twin].has_twin = true
+    } else {
+      candidates.push(Candidate {
+        found: Match { first, end, wording: group.wording },
+        length: group.atoms.count(atom => atom.role() is not :charge),
+        has_twin: false,
+      })
     }
   }
 
-  if is_tied { none } else { best }
+  candidates
+}
+
+// Takes the candidates longest first, and in reading order within a length, so those that tie are
+// side by side. One that isn't used leaves room for shorter ones, but none begins where a tie does.
+fn choose(ranked: [Candidate], size: Size) -> List<Match> {
+  proved require every candidate in ranked { candidate.found.first < candidate.found.end <= size }
+  claim every found in result {
+    any candidate in ranked { candidate.found == found }
+  }
+
+  claim every i in 0..result.size, j in 0..result.size {
+    i == j or not result[i].overlaps(result[j])
+  }
+
+  var chosen = List<Match>()
+  var is_named = List.filled(size, false)
+  var begins_tie = List.filled(size, false)
+  for at, candidate in ranked {
+    invariant every found in chosen {
+      found.first < found.end <= size and every token in found.first..found.end { is_named[token] }
+    }
+
+    (first, end) = (candidate.found.first, candidate.found.end)
+    if candidate.has_twin
+        or (ranked.get(at - 1) is some(before) and candidate.ties(before))
+        or (ranked.get(at + 1) is some(after) and candidate.ties(after)) {
+      begins_tie[first] = true
+    }
+
+    if begins_tie[first] or is_named[first..end].has(true) { continue }
+    is_named[first..end].fill(true)
+    chosen.push(candidate.found)
+  }
+
+  chosen
 }
 
 // A count after the last atom would make it another group, as in `OH2`.

@@ -253,15 +253,15 @@ test "names are used as the model says, whichever starts and ends of a formula h
   for size in 1..=units.size {
     (starts, ends) = counts[size - 1]
     for (count, part, sign) in [(starts, units[..size], "+"), (ends, units.last_items(size), "-")] {
-      for charge in 1..=count {
+      for number in ["", "2"][..count] {
         word = "z{"o".repeat(names.size)}m"
-        names.push(Name { word, atoms: part.join(""), charge: "^{charge}{sign}" })
+        names.push(Name { word, atoms: part.join(""), charge: "^{number}{sign}" })
       }
     }
   }
 
   rules = rules_for(names)
-  for setting in ["_", "H(_)2", "[_]^1+"] {
+  for setting in ["_", "H(_)2", "[_]^+"] {
     formula = setting.replace("_", units.join(""))
     expect named(rules, formula) == modeled(names, formula, :alone(""))
   }
