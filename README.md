@@ -116,6 +116,7 @@ ion SCN^-: thiocyanate
 - The brief style speaks each symbol once and in order too, apart from those that a spoken name stands for. Those are the name's atoms, and any round brackets that hold just them and have a count. So every count and charge outside a name is spoken with its number, and no rule can leave a charge as a bare number.
 - The text for the voice is the phrases' words in order, with only a space, or a comma and a space, between them. This and the last two hold for the whole and for any part.
 - A name is only ever given for the exact atoms, counts and brackets of its rule, with no further count or other charge straight after them, and it points at what it stands for. It's never cut from the middle of a formula. Only a positive ion is cut from the start, and only a negative one from the end. That negative one has no charge after it, even past closing brackets. Here what's in a pair of brackets counts as a formula of its own. An ion's name is never given to a whole formula that has neither a charge nor brackets around it.
+- Names never overlap. In choosing among those that were found to fit, none is left out for the sake of a shorter one: only for a name that overlaps it and is at least as long, or for a tie that begins where it does. Finding them, measuring them, and that neither of two that tie is used are only tested.
 - Conditions start only after an arrow, and always end. Every keyword, quantity and comma is between their start and their end. Every call checks that they hold no sum or arrow. In either style, the start, the end and each keyword, quantity and comma is spoken in every part that holds it. No name can hide one, and no rule can leave one without words.
 - A condition that begins with a plain number, after any minus sign, is one quantity and nothing else. It's one phrase, with the sign and digits that are written and then its unit's words, so none of it is spoken as a count, a charge, a coefficient or an element.
 - The only letters that are read as a number are n and x, and only as all of a count or a coefficient, never in a fraction. In either style, each is spoken once and in its place, in every part that holds it. No name can hide one.
@@ -132,7 +133,7 @@ ion SCN^-: thiocyanate
 - That an n or an x is accepted just where it should be, with the names and parts that a digit would have. The tests compare the two readings, for about 150,000 short texts. Where `Cn` is refused is tried on over 50,000 pairs of formulas. Which rules leave a letter plain, give it a label or refuse it is only tested too.
 - The table of spellings for brackets, states, dots, arrows, the plus and the electron, and the built-in words. The proofs take those as they are.
 - Reading the rule file, and looking up a symbol's words in it. The proofs only know that words aren't empty, so it's only tested that they can be heard and don't sound like a number.
-- That a name is used wherever it should be, and the other conditions on names, such as what the other half of a salt may be, that a charge after a salt stops its positive half being named, and when an ion is named in brackets. Those, and which of two names that overlap is used, are compared with a separate model, on over 30,000 formulas and on generated rules.
+- That a name is used wherever it should be, and the other conditions on names, such as what the other half of a salt may be, that a charge after a salt stops its positive half being named, and when an ion is named in brackets. Those, and which names are heard where several overlap, are compared with a separate model, on over 30,000 formulas and on generated rules.
 - That different equations get different words. The proofs above don't tell one run of digits from another, or show that a string of phrases has only one equation. They also trust how a phrase is split into words, and how a letter is said. The tests try every small equation from sets of symbols that cover every kind, each pair of kinds of rule with the same words, generated rule files, and rules that borrow the words around an n or an x. Words are compared by spelling, so the library can't know that "sea" sounds like "C".
 - Where parts begin and end, which of them are inside a name, their labels, and the C reader.
 

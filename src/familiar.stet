@@ -73,7 +73,7 @@ pub fn find_matches(equation: Equation, groups: [Group]) -> List<Match> {
   for first in 0..equation.tokens.size { candidates.append(candidates_at(equation, groups, first)) }
 
   candidates.sort_by(candidate => (-candidate.length, candidate.found.first))
-  choose(candidates, equation.tokens.size).sorted_by(found => found.first)
+  choose(candidates, equation.tokens.size).map(used => used.found).sorted_by(found => found.first)
 }
 
 fn candidates_at(equation: Equation, groups: [Group], first: Size) -> List<Candidate> {
@@ -101,24 +101,60 @@ fn candidates_at(equation: Equation, groups: [Group], first: Size) -> List<Candi
   candidates
 }
 
+// Whether a candidate that begins at `first` overlaps another of the same length.
+spec fn has_tie_at(candidates: [Candidate], first: Int) -> Bool {
+  any at, candidate in candidates {
+    candidate.found.first == first
+      and (candidate.has_twin
+        or any other_at, other in candidates { other_at != at and candidate.ties(other) })
+  }
+}
+
+// Whether this candidate is used, or else one that overlaps it and is at least as long.
+spec fn is_covered(candidate: Candidate, chosen: [Candidate]) -> Bool {
+  any used in chosen {
+    used.found.overlaps(candidate.found) and used.length >= candidate.length
+  }
+}
+
 // Takes the candidates longest first, and in reading order within a length, so those that tie are
 // side by side. One that isn't used leaves room for shorter ones, but none begins where a tie does.
-fn choose(ranked: [Candidate], size: Size) -> List<Match> {
+fn choose(ranked: [Candidate], size: Size) -> List<Candidate> {
   proved require every candidate in ranked { candidate.found.first < candidate.found.end <= size }
-  claim every found in result {
-    any candidate in ranked { candidate.found == found }
+  proved require every i in 0..ranked.size, j in i..ranked.size {
+    ranked[i].length >= ranked[j].length
   }
 
+  claim every used in result { ranked.has(used) }
   claim every i in 0..result.size, j in 0..result.size {
-    i == j or not result[i].overlaps(result[j])
+    i == j or not result[i].found.overlaps(result[j].found)
   }
 
-  var chosen = List<Match>()
+  // No name is left out for the sake of a shorter one.
+  claim every candidate in ranked {
+    has_tie_at(ranked, candidate.found.first) or is_covered(candidate, result)
+  }
+
+  var chosen = List<Candidate>()
   var is_named = List.filled(size, false)
   var begins_tie = List.filled(size, false)
   for at, candidate in ranked {
-    invariant every found in chosen {
-      found.first < found.end <= size and every token in found.first..found.end { is_named[token] }
+    invariant every used in chosen {
+      ranked[..at].has(used) and every token in used.found.first..used.found.end { is_named[token] }
+    }
+
+    invariant every token in 0..size {
+      if is_named[token] {
+        any used in chosen { used.found.first <= token < used.found.end }
+      }
+    }
+
+    invariant every token in 0..size {
+      if begins_tie[token] { has_tie_at(ranked, token) }
+    }
+
+    invariant every done in ranked[..at] {
+      begins_tie[done.found.first] or is_covered(done, chosen)
     }
 
     (first, end) = (candidate.found.first, candidate.found.end)
@@ -130,7 +166,7 @@ fn choose(ranked: [Candidate], size: Size) -> List<Match> {
 
     if begins_tie[first] or is_named[first..end].has(true) { continue }
     is_named[first..end].fill(true)
-    chosen.push(candidate.found)
+    chosen.push(candidate)
   }
 
   chosen
