@@ -94,6 +94,17 @@ test conditions {
   " ][Pt"               => "unfinished at 5 to 6"
 }
 
+fn message(text: Str) -> Text {
+  _ = read(sample, text) catch e { return e.message }
+  "accepted"
+}
+
+test "two formulas need a comma between them on an arrow, and a plus anywhere else" {
+  on_arrow = message("H2 ->[Pt Rh] H2")
+  expect on_arrow.contains("comma") and not on_arrow.contains("plus")
+  expect message("H2 O").contains("plus")
+}
+
 test "a comma means nothing outside conditions" {
   expect heard("H2 ->[Pt] H, O") == "unknown_character at 11 to 12"
   expect heard("H2 ->[Pt,O]+") == "unknown_character at 8 to 9"
