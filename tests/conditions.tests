@@ -105,6 +105,26 @@ test "two formulas need a comma between them on an arrow, and a plus anywhere el
   expect message("H2 O").contains("plus")
 }
 
+test "what a message asks for between two formulas is accepted there" {
+  setting = each(
+    "_",
+    "_ ->[K] H",
+    "H ->[_] H",
+    "H ->[][_] H",
+    "H ->[K][UV, _] H",
+    "H ->[conc. K, _][K] H",
+    "H ->[K][K] _",
+    "H ->[K] H ->[_] H",
+    "H ->[K]^+ + _",
+  )
+
+  (first, second) = (each("Pt", "H2", "(OH)", "Na+", "e-"), each("Rh", "[OH]^-", "e-"))
+  said = message(setting.replace("_", "{first} {second}"))
+  expect said.contains("comma") != said.contains("plus")
+  joint = if said.contains("comma") { "," } else { " +" }
+  expect message(setting.replace("_", "{first}{joint} {second}")) == "accepted"
+}
+
 test "a comma means nothing outside conditions" {
   expect heard("H2 ->[Pt] H, O") == "unknown_character at 11 to 12"
   expect heard("H2 ->[Pt,O]+") == "unknown_character at 8 to 9"
