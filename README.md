@@ -129,7 +129,7 @@ ion SCN^-: thiocyanate
 **Only tested:**
 - Which equations are accepted, and which message a refused one gets. The tests try each kind of ending and beginning that a formula can have, around a plus, a dot and each typed arrow, with and without spaces. They also try salts, bonds and oxidation states that could be misread.
 - Whether the brackets on an arrow are conditions or a formula, which closing bracket is their own, and that a keyword wins over a formula. That two pairs are never heard as part of a product is tried on over 60,000 texts.
-- That each side sounds as it would without the conditions, and that a formula on an arrow is read, named, explored and refused as it is alone. The tests compare the two readings, for over 2,000 equations and 20,000 short conditions.
+- That each side sounds as it would without the conditions, and that a formula on an arrow is read, named, explored and refused as it is alone, except that the message for a stray space asks for a comma. The tests compare the two readings, for over 2,000 equations and 20,000 short conditions.
 - That an n or an x is accepted just where it should be, with the names and parts that a digit would have. The tests compare the two readings, for about 150,000 short texts. Where `Cn` is refused is tried on over 50,000 pairs of formulas. Which rules leave a letter plain, give it a label or refuse it is only tested too.
 - The table of spellings for brackets, states, dots, arrows, the plus and the electron, and the built-in words. The proofs take those as they are.
 - Reading the rule file, and looking up a symbol's words in it. The proofs only know that words aren't empty, so it's only tested that they can be heard and don't sound like a number.

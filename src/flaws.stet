@@ -25,6 +25,7 @@ pub table Flaw          | message: Str {
   bad_quantity          | "a number that begins a condition needs a known unit after it"
   misheard_letter       | "this letter would sound like other words in the rules, so those need to be changed"
   copernicium_or_carbon | "this is the symbol of copernicium, so for n carbons write Cₙ, with a lowered n"
+  stray_space_on_arrow  | "a formula can't have a space in it, and two conditions need a comma between them"
 }
 
 // `source` is what's wrong, and `message` is the words to say about it.

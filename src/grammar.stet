@@ -205,7 +205,8 @@ fn check_order(before: [Token], token: Token) {
   // `Fe 3+` and `H2 O` could each be one formula or the start of two.
   is_spaced = previous.source.end < token.source.start
   if is_spaced and is_in_formula(previous.symbol.role()) and is_in_formula(role) {
-    fail Flaw.stray_space.at(previous.source.start, token.source.end)
+    flaw: Flaw = if is_among_conditions(before) { :stray_space_on_arrow } else { :stray_space }
+    fail flaw.at(previous.source.start, token.source.end)
   }
 
   // `CH2=CH2` and `H2N^+=CH2` would be heard as equations.
@@ -218,6 +219,12 @@ fn check_order(before: [Token], token: Token) {
   }
 
   if not may_follow(previous.symbol.role(), role) { fail Flaw.out_of_place.of(token.source) }
+}
+
+// Whether the token after these is on an arrow.
+fn is_among_conditions(before: [Token]) -> Bool {
+  edge = before.last_where(token => token.symbol.role() is :above | :below | :done)
+  edge?.symbol.role() is some(:above | :below)
 }
 
 fn is_in_formula(role: Role) -> Bool {

@@ -42,8 +42,9 @@ fn expect_as_if_alone(before: Str, formula: Str, after: Str, part: Size) {
     // `K 2K` is a formula and then a quantity, and all of the quantity is blamed.
     is_quantity = formula[..e.source.start].ends_with(" ") and formula[e.source.start..] == "2K"
     blamed = if is_quantity { Span { ..e.source, end: formula.size } } else { e.source }
+    flaw = if e.flaw is :stray_space { :stray_space_on_arrow } else { e.flaw }
     _ = read(sample, text) catch on_arrow {
-      expect on_arrow == EquationError { ..e, source: moved(blamed, offset) }
+      expect on_arrow == flaw.of(moved(blamed, offset))
       return
     }
 

@@ -83,7 +83,7 @@ test conditions {
   "Fe][I"               => "iron also using iodine"
   "Fe3+"                => "count_or_charge at 8 to 10"
   "2H2O"                => "bad_quantity at 6 to 10"
-  "Pt Rh"               => "stray_space at 6 to 11"
+  "Pt Rh"               => "stray_space_on_arrow at 6 to 11"
   "Pt + Rh"             => "bad_condition at 9 to 10"
   "Pt ->[Rh]+"          => "bad_condition at 9 to 11"
   "Pt,"                 => "unfinished at 8 to 9"
