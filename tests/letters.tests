@@ -131,6 +131,13 @@ fn told(words: Str, text: Str, rules: Rules = sample) -> Text {
   "accepted"
 }
 
+test "a letter that touches a digit is told to be all of its number" {
+  expect told("whole count or coefficient", "C2H4n") == "4 to 5"
+  expect told("whole count or coefficient", "(CH2)2n") == "6 to 7"
+  expect told("whole count or coefficient", "n2H2O") == "0 to 1"
+  expect told("isn't part of a formula", "(CH2)y") == "5 to 6"
+}
+
 test "Cn is refused in a formula that has an unknown number" {
   expect told("Cₙ", each("Cn(H2O)n", "Cn(H2O)x", "Cn·nH2O")) == "0 to 2"
   expect told("Cₙ", "nCO2 + nH2O -> Cn(H2O)n + nO2") == "15 to 17"
