@@ -138,6 +138,21 @@ test "a letter that touches a digit is told to be all of its number" {
   expect told("isn't part of a formula", "(CH2)y") == "5 to 6"
 }
 
+test "a letter that can be read isn't told otherwise for having a digit beside it" {
+  setting = each("(K)_", "[K]_O", "(K)_^+", "_K", "_ K", "_e-", "K + _K", "K·_K", "K ->[(K)_] K")
+  letter = each("n", "x")
+  expect read(sample, setting.replace("_", letter)) succeeds
+  for number in ["2_", "_2", "2_2", "10_", "₂_", "_₂", "₂_₂"] {
+    text = setting.replace("_", number.replace("_", letter))
+    expect read(sample, text) fails EquationError { flaw, .. } and flaw != :unknown_character
+  }
+}
+
+test "a word or any other letter beside a digit still isn't part of a formula" {
+  text = each("C2H4y", "y2H", "C2H4nx", "C2H4neon", "xn2H", "[Co(en2)]", "Hₙn")
+  expect read(sample, text) fails EquationError { flaw: :unknown_character, .. }
+}
+
 test "Cn is refused in a formula that has an unknown number" {
   expect told("Cₙ", each("Cn(H2O)n", "Cn(H2O)x", "Cn·nH2O")) == "0 to 2"
   expect told("Cₙ", "nCO2 + nH2O -> Cn(H2O)n + nO2") == "15 to 17"
