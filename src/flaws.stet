@@ -26,6 +26,7 @@ pub table Flaw          | message: Str {
   misheard_letter       | "this letter would sound like other words in the rules, so those need to be changed"
   copernicium_or_carbon | "this is the symbol of copernicium, so for n carbons write Cₙ, with a lowered n"
   stray_space_on_arrow  | "a formula can't have a space in it, and two conditions need a comma between them"
+  letter_beside_digit   | "this letter has to be a whole count or coefficient, with no digit beside it"
 }
 
 // `source` is what's wrong, and `message` is the words to say about it.

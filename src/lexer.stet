@@ -196,7 +196,16 @@ fn read_symbol(text: [u8], at: Size, touched: Role?) -> (Symbol, Size) {
     refuse_other_notations(text, at)
   }
 
-  (mark, end) = read_mark(text, at) else fail Flaw.unknown_character.at(at, character_end(text, at))
+  (mark, end) = read_mark(text, at) else {
+    flaw: Flaw = if is_letter_beside_digit(text, at) {
+      :letter_beside_digit
+    } else {
+      :unknown_character
+    }
+
+    fail flaw.at(at, character_end(text, at))
+  }
+
   (Symbol { subject: :mark(mark) }, end)
 }
 
@@ -293,6 +302,17 @@ fn is_plain_letter(text: [u8], at: Size) -> Bool {
   text.get(at) is some('n' | 'x')
     and text.get(at + 1) is not some('0'..='9')
     and not begins_small_word(text, at + 1)
+}
+
+// Whether there's a plain n or x here that touches a digit and isn't in a word, as in `C2H4n`.
+fn is_letter_beside_digit(text: [u8], at: Size) -> Bool {
+  require at < text.size
+
+  is_in_word = text.get(at - 1) is some('a'..='z') or begins_small_word(text, at + 1)
+  if text[at] is not 'n' | 'x' or is_in_word { return false }
+  (plain.digits + lowered.digits + raised.digits).any(
+    digit => text[..at].ends_with(digit) or text[at + 1..].starts_with(digit)
+  )
 }
 
 // Reads `^2-` or `^{2-}`.

@@ -48,9 +48,11 @@ test "names are as they would be with a number for the count" {
 }
 
 test "a letter is all of its count, and only n and x will do" {
-  expect heard(each("(CH2)2n", "(CH22)y")) == "unknown_character at 6 to 7"
-  expect heard(each("(CH2)nx", "(CH2)n2", "(CH2)y")) == "unknown_character at 5 to 6"
-  expect heard("C2H4n") == "unknown_character at 4 to 5"
+  expect heard("(CH2)2n") == "letter_beside_digit at 6 to 7"
+  expect heard("(CH2)n2") == "letter_beside_digit at 5 to 6"
+  expect heard("C2H4n") == "letter_beside_digit at 4 to 5"
+  expect heard("(CH22)y") == "unknown_character at 6 to 7"
+  expect heard(each("(CH2)nx", "(CH2)y")) == "unknown_character at 5 to 6"
   expect heard("CₙH₂ₙ") == "out_of_place at 8 to 11"
   expect heard(each("Cₙ₂", "Cₙₓ", "(C)n₂", "(C)nₓ", "(C)2ₓ")) == "out_of_place at 4 to 7"
   expect heard("Cₘ") == "unknown_character at 1 to 4"
@@ -102,7 +104,8 @@ test "a letter after a hydrate's dot is a coefficient" {
 
 test "a letter is all of its coefficient, and needs a formula" {
   expect heard("2nH2O") == "out_of_place at 1 to 2"
-  expect heard(each("n2H2O", "nxH2O", "yH2O", "neon")) == "unknown_character at 0 to 1"
+  expect heard("n2H2O") == "letter_beside_digit at 0 to 1"
+  expect heard(each("nxH2O", "yH2O", "neon")) == "unknown_character at 0 to 1"
   expect heard(each("n x H2O", "n 2H2O", "2 n H2O")) == "out_of_place at 2 to 3"
   expect heard("n/2 O2") == "out_of_place at 1 to 3"
   expect heard("n /2 O2") == "out_of_place at 2 to 4"
