@@ -146,6 +146,23 @@ test "a name can't sound like other words" {
   expect verdict("word end: start\ngroup H2O: water") == "sounds_alike on 2"
 }
 
+test "the same words for a name's start and end are refused at the last line that gives them" {
+  (file, line) = each(
+    ("word start: begin\nword end: begin\nion OH^-: hydroxide", 2),
+    ("ion OH^-: hydroxide\nword start: begin\nword end: begin", 3),
+    ("word start: end\nion OH^-: hydroxide", 1),
+  )
+
+  expect verdict(file) == "sounds_alike on {line}"
+  expect message(file).contains("for start") and message(file).contains("for end")
+}
+
+test "start and end can have the same words where those are never said" {
+  expect verdict("word start: begin\nword end: begin") == "accepted"
+  expect verdict("word start: mark | begin\nword end: mark | finish\ngroup H2O: water")
+    == "accepted"
+}
+
 test "a keyword is letters, which may end in a period, or else a built-in one" {
   expect verdict("condition {each("yeast", "dil.", "THF", "Δ", "∆", "hν")}: word") == "accepted"
   expect verdict("condition {each(".", "r.t.", "dil..", "H2", "o-xylene", "éther", "Δ.")}: word")
