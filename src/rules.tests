@@ -157,6 +157,25 @@ test "the same words for a name's start and end are refused at the last line tha
   expect message(file).contains("for start") and message(file).contains("for end")
 }
 
+test "that line is blamed wherever the other rules are, and however the words are written" {
+  clashing: List<Text> = each(
+    ["word start: End,"],
+    ["word end: finish | start"],
+    ["word start: now here", "word end: NOW-HERE"],
+    ["word end: stop | mark", "word start: go | mark"],
+  )
+
+  var lines: List<Text> = ["ion OH^-: hydroxide", "element H: H", "group H2O: water"], at = -1
+  for rule in clashing {
+    at = each(at + 1..=lines.size)
+    lines.insert(at, rule)
+  }
+
+  file = lines.join("\n")
+  expect verdict(file) == "sounds_alike on {at + 1}"
+  expect message(file).contains("for start") and message(file).contains("for end")
+}
+
 test "start and end can have the same words where those are never said" {
   expect verdict("word start: begin\nword end: begin") == "accepted"
   expect verdict("word start: mark | begin\nword end: mark | finish\ngroup H2O: water")
