@@ -49,5 +49,6 @@ Rules 1 to 7 cover an arrow's conditions too, and a number in any of these rules
 - A word can be both a keyword and a unit. It's the unit after a number.
 - A symbol, a group, a keyword or a unit can have only one rule, and a rule for one spelling of an arrow covers all of them.
 - Rules are refused if any two strings of phrases sound the same, even ones that no equation would produce. Case, punctuation and marks that have no letter don't count as a difference.
+- `start` and `end` can have the same words only if no rule names an ion or a group, or if just their brief words are the same. Otherwise the last line that gives either is blamed.
 - Only one mistake in an equation or a rule file is reported, and it isn't always the earliest.
 - Plus signs and counts aren't parts of their own. They're spoken with the side, atom or group that they belong to. Likewise, a keyword is spoken with its condition, and the commas and brackets of conditions with their arrow.

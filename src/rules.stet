@@ -55,6 +55,7 @@ pub fn Rules.compile(file: [u8]) -> Rules {
   }
 
   rules.check_elements(lines)
+  rules.check_start_and_end(lines)
   for at, style in Style.all {
     invariant every checked in Style.all[..at] { rules.is_unambiguous(checked) }
 
@@ -77,6 +78,19 @@ fn Rules.check_elements(self, lines: Map<Target, Size>) {
       fail Mistake.bad_formula.with_detail(line, "{atom.subject.title()} isn't an element")
     }
   }
+}
+
+// The search for phrases that sound alike would find this too, but would blame a group. These words
+// are only said around a name, in the detailed style.
+fn Rules.check_start_and_end(self, lines: Map<Target, Size>) {
+  (start, end) = (@mark_wording(:start).detailed, @mark_wording(:end).detailed)
+  if @groups.is_empty() or heard(start) != heard(end) { return }
+
+  line = max(lines.get(:symbol(:mark(:start))) else 0, lines.get(:symbol(:mark(:end))) else 0)
+  fail Mistake.sounds_alike.with_detail(
+    line,
+    "in the detailed style, \"{start}\" for start and \"{end}\" for end",
+  )
 }
 
 // Returns none only for an element, a keyword or a unit that has no words.

@@ -143,7 +143,7 @@ test "a name can't sound like other words" {
     == "accepted"
   expect verdict("group H2: hydrogen") == "sounds_alike on 1"
   expect verdict("group H2O: water | ice\ngroup H4O2: dimer | ice") == "sounds_alike on 2"
-  expect verdict("word end: start\ngroup H2O: water") == "sounds_alike on 2"
+  expect verdict("word end: start\ngroup H2O: water") == "sounds_alike on 1"
 }
 
 test "the same words for a name's start and end are refused at the last line that gives them" {
