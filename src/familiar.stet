@@ -60,6 +60,10 @@ type Candidate { found: Match, length: Size, has_twin: Bool }
 
 fn Match.overlaps(self, other: Match) -> Bool { @first < other.end and other.first < @end }
 
+fn Match.is_whole_formula(self, equation: Equation) -> Bool {
+  equation.unit_start(@first) is none and equation.unit_end(@end) is none
+}
+
 fn Candidate.ties(self, other: Candidate) -> Bool {
   @length == other.length and @found.overlaps(other.found)
 }
@@ -69,15 +73,24 @@ pub fn find_matches(equation: Equation, groups: [Group]) -> List<Match> {
   claim are_in_order(result, equation.tokens.size)
   claim every found in result { found.is_exact(equation.tokens, groups) }
 
-  var candidates = List<Candidate>()
-  for first in 0..equation.tokens.size { candidates.append(candidates_at(equation, groups, first)) }
+  var candidates = List<Candidate>(), at: Size = 0
+  while at < equation.tokens.size {
+    here = candidates_at(equation, groups, at)
+    candidates.extend(here)
+
+    // Whatever is inside a whole formula's name would give way to it, so it needn't be searched.
+    whole = here.first_where(one => not one.has_twin and one.found.is_whole_formula(equation))
+    at = whole?.found.end else at + 1
+  }
 
   candidates.sort_by(candidate => (-candidate.length, candidate.found.first))
   choose(candidates, equation.tokens.size).map(used => used.found).sorted_by(found => found.first)
 }
 
 fn candidates_at(equation: Equation, groups: [Group], first: Size) -> List<Candidate> {
-  claim every candidate in result { candidate.found.is_exact(equation.tokens, groups) }
+  claim every candidate in result {
+    candidate.found.first == first and candidate.found.is_exact(equation.tokens, groups)
+  }
 
   var candidates = List<Candidate>()
   if equation.unit_end(first) is none { return candidates }

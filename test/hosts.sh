@@ -137,6 +137,18 @@ equation, with 15,001 parts: $(repeat 'coefficient n open O H close x plus ' 150
 exit 0
 END
 
+# Each formula has two names that overlap, and the second is the longer.
+printf 'ion CuCl^+: chlorocopper\nion ClO4^-: perchlorate\n' > dist/overlap.rules
+check dist/overlap.rules "$(repeat 'CuClO4 +' 15000)CuClF" '' <<END
+equation, with 15,001 parts: $(repeat 'copper perchlorate plus ' 15000)chlorocopper fluorine
+exit 0
+END
+
+check examples/tutor.rules "$(repeat 'Cn +(K)n +' 12000)Cn(H2O)n" '' <<END
+at character 120001, this is the symbol of copernicium, so for n carbons write Cₙ, with a lowered n
+exit 1
+END
+
 # One rule's words are another's, over and over, so they only differ at the very end.
 printf 'element H: a\nelement O: %s b\n' "$(repeat 'a ' 200000)" > dist/long.rules
 check dist/long.rules 'H' '' <<END
