@@ -1,7 +1,7 @@
 # Notes
 
 ## Open questions
-- How should the letter n sound under rules that call nitrogen "N", as the sample does? The ticket asks for a plain "n", but then `nO2` and `NO2` would sound alike in the brief style, which rule 5 forbids. Refusing those rules would silence equations that are read today. So under such rules the brief style says "count n" and "coefficient n", in the tutor's detailed words. If even that could be misheard, an equation with the letter is refused. The same goes for x.
+- Should a name that can't be used still silence the shorter ones that it overlaps? For now it doesn't, since it couldn't be used instead. So `BiOHSO4` has names for `BiO` and `HSO4` despite one for `BiOH`, and `K4[Fe(CN)6]` has cyanide if two names for `[Fe(CN)6]` tie. The exception is that no name begins where a tied one does.
 
 ## Rules that must always hold
 1. I never hear a count as a charge, or a charge as a count. If the writing could mean either, I'm told so. A plain number that touches a plus after it is never spoken as a count.
@@ -32,11 +32,11 @@ Rules 1 to 7 cover an arrow's conditions too, and a number in any of these rules
 - A charge's own digits may follow an n or an x, as in `Sₓ²⁻`.
 - An n or an x that begins a word of small letters is no number, as in `neon`, but `ne-` is n electrons.
 - On an arrow, a formula can have an n or an x as a count or after a hydrate's dot, even with a keyword before it, as in `conc. NOₓ`. Anywhere else there, the letter begins a word.
+- Under rules that clash with a letter, it keeps its label in the brief style, in the tutor's detailed words, as in "count n" and "coefficient n". If even that could be misheard, an equation with the letter is refused.
 - How a letter is said depends on the rules, and not on the equation. If n and x could only be misheard together, it's x that gives way. The words for a charge, a fraction or a quantity can clash with a letter either with their number or without it.
 - A formula can't have spaces in it. A period is never a hydrate's dot, since it could be a decimal point.
 - Numbers are given as digits, for the voice to say in its own language. Parts' labels and error messages are always in English, and so are the number words that a rule can't use.
-- There are no names inside a name. A name that isn't used leaves room for shorter ones, so `BiOHSO4` can have names for `BiO` and `HSO4` despite one for `BiOH`. But no name begins where one that ties with another does.
-- A charge inside a name's brackets adds nothing to its length.
+- There are no names inside a name. A charge inside a name's brackets adds nothing to its length.
 - An ion of one element needs its charge to be named, even if its rule writes that element several times, as in `NNN^-`.
 - A count between a salt and a charge leaves the salt's halves their names, so `[Fe(HSO4)2]^+` has sulfate.
 - The brief style leaves out round brackets that hold just a name and have a count.

@@ -107,6 +107,19 @@ group K2MnO4: potassium manganate
 ion SCN^-: thiocyanate
 ```
 
+## Limits
+Besides those above, a student gets no warning of these:
+- `Mn+` is manganese with a charge of 1, and never a metal of charge n.
+- A charge that's written sign first can be heard as a sum, as in `Fe+3(H2O)6`.
+- A space decides between a catalyst and a product, so `->[Co(NH3)6] Cl3` has a catalyst, and `-> [Pt]H2` has platinum in its product.
+- An abbreviation that spells elements is heard as those, as in `->[NBS]` and `AcOH`.
+- A bond with a space before it is an arrow, so `CH2 = CH2` is an equation.
+- An oxidation state after a count is heard as elements, so `Fe2IIO3` has iodine.
+- A state in capitals is an element, so `H2O(S)` has sulfur.
+- A second pair of brackets hides a charge from a name, so a `group NO2` is named in `[(NO2)]^+`.
+- Words that are spelled differently count as different, so "CO" compiles beside "C" and "O", and "car-bon" beside "carbon".
+- Some Roman numerals are let into a rule's words, as in "copper I" and "iron XII", and a voice may say them as numbers.
+
 ## How sure is it?
 **Proved, for every equation and rule file that's accepted:**
 - Reading skips nothing but blanks. Every other character belongs to one symbol, which is what its characters spell. So a count or a charge has just the number and the sign that are written, and a sign alone is a charge of 1. src/writing.stet says what each spelling means.
@@ -137,4 +150,4 @@ ion SCN^-: thiocyanate
 - That different equations get different words. The proofs above don't tell one run of digits from another, or show that a string of phrases has only one equation. They also trust how a phrase is split into words, and how a letter is said. The tests try every small equation from sets of symbols that cover every kind, each pair of kinds of rule with the same words, generated rule files, and rules that borrow the words around an n or an x. Words are compared by spelling, so the library can't know that "sea" sounds like "C".
 - Where parts begin and end, which of them are inside a name, their labels, and the C reader.
 
-With the sample rules, an equation of 120,000 characters is read in about 0.2 s. That grows with the number of rules for ions and groups, to about 10 s with 10,000. Compiling takes a few milliseconds for the sample, 0.04 s for 1,000 rules and 3 s for 10,000. Rules that have "n" or "x" as a word are searched again, which can about double that, or more if a letter has to be refused.
+With the sample rules, an equation of 120,000 characters is read in about 0.2 s. That grows with the number of rules for ions and groups, to about 10 s with 10,000. Compiling takes a few milliseconds for the sample, 0.04 s for 1,000 rules and 3 s for 10,000. Rules that have "n" or "x" as a word are searched again, which can about triple that, or more if a letter has to be refused.
