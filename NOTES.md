@@ -33,7 +33,7 @@ Rules 1 to 7 cover an arrow's conditions too, and a number in any of these rules
 - An n or an x that begins a word of small letters is no number, as in `neon`, but `ne-` is n electrons.
 - On an arrow, a formula can have an n or an x as a count or after a hydrate's dot, even with a keyword before it, as in `conc. NOₓ`. Anywhere else there, the letter begins a word.
 - Under rules that clash with a letter, it keeps its label in the brief style, in the tutor's detailed words, as in "count n" and "coefficient n". If even that could be misheard, an equation with the letter is refused.
-- How a letter is said depends on the rules, and not on the equation. If n and x could only be misheard together, it's x that gives way. The words for a charge, a fraction or a quantity can clash with a letter either with their number or without it.
+- How a letter is said depends on the rules, and not on the equation. If n and x could only be misheard together, it's x that gives way. The words for a charge, a fraction or a quantity can clash with a letter either with their number or without it, and even in a string of phrases that no equation would produce.
 - A formula can't have spaces in it. A period is never a hydrate's dot, since it could be a decimal point.
 - Numbers are given as digits, for the voice to say in its own language. Parts' labels and error messages are always in English, and so are the number words that a rule can't use.
 - There are no names inside a name. A charge inside a name's brackets adds nothing to its length.

@@ -166,6 +166,7 @@ fn choose(ranked: [Candidate], size: Size) -> List<Candidate> {
       if begins_tie[token] { has_tie_at(ranked, token) }
     }
 
+    // Whatever took a candidate's atoms came earlier, so it's at least as long.
     invariant every done in ranked[..at] {
       begins_tie[done.found.first] or is_covered(done, chosen)
     }
