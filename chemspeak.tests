@@ -1,13 +1,10 @@
 import ./src/built_in
 import ./src/notation { Span }
 import ./src/speech { Phrase }
+import ./tests/helpers { answer, no_rules, part_speech, sample, sample_with, whole_speech }
 
-fn Reading.all(self, style: Style) -> Speech {
-  @speak(whole, style) else panic("every reading has a whole")
-}
-
-fn brief(text: Str) -> Text { read(compile(""), text).all(:brief).words }
-fn detailed(text: Str) -> Text { read(compile(""), text).all(:detailed).words }
+fn brief(text: Str) -> Text { answer(text, no_rules, :brief) }
+fn detailed(text: Str) -> Text { answer(text, no_rules, :detailed) }
 
 test brief {
   "CO + Co"              => "carbon oxygen plus cobalt"
@@ -44,7 +41,7 @@ test "each phrase points at the characters that it came from" {
 }
 
 test "an unknown element is refused" {
-  expect read(compile(""), "NaCL") fails EquationError {
+  expect read(no_rules, "NaCL") fails EquationError {
     flaw: :unknown_element,
     source: Span { start: 3, end: 4 },
     ..,
@@ -56,16 +53,14 @@ test "every element has a name" {
   expect brief("HKAgWOg") == "hydrogen potassium silver tungsten oganesson"
 }
 
-const tutor_rules: [u8] = embed "examples/tutor.rules"
-
 test "a tutor's words replace the built-in ones, in every spelling" {
-  reading = read(compile(tutor_rules), "R(O)2 {each("->", "→")} Fe")
-  expect reading.all(:brief).words == "R open O close 2 makes iron"
-  expect reading.all(:detailed).words
+  text = "R(O)2 {each("->", "→")} Fe"
+  expect answer(text) == "R open O close 2 makes iron"
+  expect answer(text, sample, :detailed)
     == "R group, open parenthesis, oxygen, close parenthesis count 2, reacts to make, iron"
 }
 
-fn tutored(text: Str, style: Style) -> Text { read(compile(tutor_rules), text).all(style).words }
+fn tutored(text: Str, style: Style) -> Text { answer(text, sample, style) }
 
 test tutored {
   "NH4NO3", :brief       => "ammonium nitrate"
@@ -80,75 +75,66 @@ test tutored {
   "Ca(OH)2", :detailed   => "calcium, open parenthesis, start hydroxide, oxygen, hydrogen, end hydroxide, close parenthesis count 2"
 }
 
-// Gives an equation's flaw, and the bytes that are blamed.
-fn refusal(text: Str) -> Text {
-  rules = compile(tutor_rules)
-  _ = read(rules, text) catch e { return "{e.flaw.name} at {e.source.start} to {e.source.end}" }
-  "accepted"
-}
-
 test "a plus between a plain count and a formula is refused" {
-  expect refusal(each("Fe3+(H2O)6", "Fe3+e-", "Cu2+2e- -> Cu")) == "charge_or_sum at 3 to 4"
-  expect refusal("H2+O2") == "charge_or_sum at 2 to 3"
-  expect refusal("Ca(OH)2+CO2") == "charge_or_sum at 7 to 8"
-  expect refusal("[Fe3+(H2O)6]Cl3") == "charge_or_sum at 4 to 5"
+  expect answer(each("Fe3+(H2O)6", "Fe3+e-", "Cu2+2e- -> Cu")) == "charge_or_sum at 3 to 4"
+  expect answer("H2+O2") == "charge_or_sum at 2 to 3"
+  expect answer("Ca(OH)2+CO2") == "charge_or_sum at 7 to 8"
+  expect answer("[Fe3+(H2O)6]Cl3") == "charge_or_sum at 4 to 5"
 }
 
 test "a plus that has no formula after it keeps its own message" {
-  expect refusal(each("Fe3+", "Fe3+ O2", "Fe3+(aq)")) == "count_or_charge at 2 to 4"
-  expect refusal("Fe3+>") == "unknown_character at 4 to 5"
+  expect answer(each("Fe3+", "Fe3+ O2", "Fe3+(aq)")) == "count_or_charge at 2 to 4"
+  expect answer("Fe3+>") == "unknown_character at 4 to 5"
 }
 
 test "a plus that touches no plain count can be a sum" {
-  expect tutored(each("H2 + O2", "H2 +O2", "H₂+O₂"), :brief) == "H 2 plus O 2"
-  expect tutored("Zn+2HCl", :brief) == "zinc plus 2 H chlorine"
-  expect tutored("H2(g)+O2(g)", :brief) == "H 2 gas plus O 2 gas"
-  expect tutored("Fe^3++e-", :brief) == "iron charge plus 3 plus electron charge minus 1"
-  expect tutored("Ag+(NH3)2", :brief) == "silver plus ammonia 2"
+  expect answer(each("H2 + O2", "H2 +O2", "H₂+O₂")) == "H 2 plus O 2"
+  expect answer("Zn+2HCl") == "zinc plus 2 H chlorine"
+  expect answer("H2(g)+O2(g)") == "H 2 gas plus O 2 gas"
+  expect answer("Fe^3++e-") == "iron charge plus 3 plus electron charge minus 1"
+  expect answer("Ag+(NH3)2") == "silver plus ammonia 2"
 }
 
 test "an ion in brackets isn't named as if it were a salt" {
-  expect tutored("[HSO4]^-", :brief) == "open square H S O 4 close square charge minus 1"
-  expect tutored("[FeOH]^2+", :brief) == "open square iron O H close square charge plus 2"
-  expect tutored("[Fe(HSO4)]^2+", :brief)
-    == "open square iron open H S O 4 close close square charge plus 2"
-  expect tutored("[NH4Br]^+", :brief) == "open square N H 4 bromine close square charge plus 1"
+  expect answer("[HSO4]^-") == "open square H S O 4 close square charge minus 1"
+  expect answer("[FeOH]^2+") == "open square iron O H close square charge plus 2"
+  expect answer("[Fe(HSO4)]^2+") == "open square iron open H S O 4 close close square charge plus 2"
+  expect answer("[NH4Br]^+") == "open square N H 4 bromine close square charge plus 1"
 }
 
 test "all that's in a pair of brackets is named, and so is a salt in them that has no charge" {
-  expect tutored("[SO4]^2-", :brief) == "open square sulfate close square charge minus 2"
-  expect tutored("[Fe(OH)]^2+", :brief)
-    == "open square iron open hydroxide close close square charge plus 2"
-  expect tutored("Ca(HSO4)2", :brief) == "calcium open H sulfate close 2"
+  expect answer("[SO4]^2-") == "open square sulfate close square charge minus 2"
+  expect answer("[Fe(OH)]^2+") == "open square iron open hydroxide close close square charge plus 2"
+  expect answer("Ca(HSO4)2") == "calcium open H sulfate close 2"
 }
 
 test "naming the longer group corrects a misleading name" {
-  expect tutored("2KMnO4 -> K2MnO4 + MnO2 + O2", :brief)
+  expect answer("2KMnO4 -> K2MnO4 + MnO2 + O2")
     == "2 potassium permanganate makes potassium manganate plus manganese O 2 plus O 2"
-  expect tutored("Fe(SCN)3", :brief) == "iron thiocyanate 3"
-  expect tutored("[SCN]^-", :brief) == "open square thiocyanate close square charge minus 1"
+  expect answer("Fe(SCN)3") == "iron thiocyanate 3"
+  expect answer("[SCN]^-") == "open square thiocyanate close square charge minus 1"
 
-  expect tutored("C6H4(NO2)2", :brief) == "C 6 H 4 nitrite 2"
-  corrected = compile(concat([tutor_rules, "group C6H4(NO2)2: dinitrobenzene"]))
-  expect read(corrected, "C6H4(NO2)2").all(:brief).words == "dinitrobenzene"
+  expect answer("C6H4(NO2)2") == "C 6 H 4 nitrite 2"
+  corrected = sample_with("group C6H4(NO2)2: dinitrobenzene")
+  expect answer("C6H4(NO2)2", corrected) == "dinitrobenzene"
 }
 
 test "an oxidation state is refused in any brackets, or in none" {
-  expect refusal(each("FeIII", "FeIII2O3", "MnVII")) == "oxidation_state at 2 to 5"
-  expect refusal(each("CrVI", "CsVI3")) == "oxidation_state at 2 to 4"
-  expect refusal("VIII") == "oxidation_state at 1 to 4"
-  expect refusal(each("Fe[III]", "Fe\{III}")) == "oxidation_state at 2 to 7"
+  expect answer(each("FeIII", "FeIII2O3", "MnVII")) == "oxidation_state at 2 to 5"
+  expect answer(each("CrVI", "CsVI3")) == "oxidation_state at 2 to 4"
+  expect answer("VIII") == "oxidation_state at 1 to 4"
+  expect answer(each("Fe[III]", "Fe\{III}")) == "oxidation_state at 2 to 7"
 }
 
 test "iodine and vanadium are read where they spell no numeral after an element" {
-  expect tutored("CuI", :brief) == "copper iodine"
-  expect tutored("VI3", :brief) == "vanadium iodine 3"
-  expect tutored("BiVO4", :brief) == "bismuth vanadium O 4"
-  expect tutored("Cs(VI3)", :brief) == "caesium open vanadium iodine 3 close"
+  expect answer("CuI") == "copper iodine"
+  expect answer("VI3") == "vanadium iodine 3"
+  expect answer("BiVO4") == "bismuth vanadium O 4"
+  expect answer("Cs(VI3)") == "caesium open vanadium iodine 3 close"
 }
 
 fn sources(text: Str, style: Style) -> List<Text> {
-  phrases = read(compile(tutor_rules), text).all(style).phrases
+  phrases = whole_speech(text, sample, style).phrases
   phrases.map(phrase => copy text[phrase.source.start..phrase.source.end])
 }
 
@@ -186,8 +172,8 @@ test "each of many names starts and ends around its own symbols, in the whole an
 
   setting = "_{" + _ -> _".repeat(each(0, 1, 10))}"
   text = setting.replace("_", term)
-  reading = read(compile(tutor_rules), text)
-  phrases = reading.all(:detailed).phrases
+  reading = read(sample, text)
+  phrases = part_speech(reading, whole, :detailed).phrases
   expect marked(phrases, text) == setting.replace(" ", "").replace("_", expected)
 
   for part in 0..reading.tree.nodes.size {
@@ -213,9 +199,7 @@ fn explored(reading: Reading, text: Str, part: Size, indent: Str) -> List<Text> 
   lines
 }
 
-fn tree_of(text: Str) -> Text {
-  explored(read(compile(tutor_rules), text), text, whole, "").join("\n")
-}
+fn tree_of(text: Str) -> Text { explored(read(sample, text), text, whole, "").join("\n") }
 
 test "an equation is explored by sides, formulas, groups and atoms" {
   expect tree_of("Ca(OH)2(s) -> Ca^2+ + 2OH-") == """
@@ -309,14 +293,14 @@ test "a formula that stands alone is its own root" {
 
 test "an attached formula ends at the next dot, state, plus or arrow" {
   text = "K·2H₂O{each("·O", "(s)", " + O", " -> O")}"
-  reading = read(compile(""), text)
+  reading = read(no_rules, text)
   parts = List.filled_by(8, id => id).filter_map(id => reading.describe(id))
   expect parts.first_where(part => part.kind is :adduct) is some(about)
     and text[about.source.start..about.source.end] == "·2H₂O"
 }
 
 test "a chain of reactions has a middle" {
-  reading = read(compile(""), "C -> e -> O")
+  reading = read(no_rules, "C -> e -> O")
   kinds = [1, 4, 5, 7, 8, 9].filter_map(part => reading.describe(part)?.kind)
   expect kinds == [:left_side, :arrow, :middle, :electron, :arrow, :right_side]
 }
@@ -328,7 +312,7 @@ test "inside a name, the atoms are spoken even if they're all of it" {
 }
 
 test "a part that doesn't exist has nothing" {
-  (reading, part) = (read(compile(""), "H"), each(-1, 2, Int.max_value()))
+  (reading, part) = (read(no_rules, "H"), each(-1, 2, Int.max_value()))
   expect reading.speak(part, :brief) is none and reading.describe(part) is none
   expect reading.step(part, each(Move.all)) is none
 }

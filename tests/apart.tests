@@ -1,15 +1,13 @@
 // Conditions and the sides of their arrow never change how each other are read. These tests compare
 // each with what's read of it alone.
 
-import ../chemspeak { Reading, compile, read, whole }
+import ../chemspeak { Reading, read, whole }
 import ../src/flaws { EquationError }
 import ../src/notation { Span }
 import ../src/rules { Rules }
 import ../src/speech { Phrase }
 import ../src/wording { Style }
-
-const sample_text: [u8] = embed "../examples/tutor.rules"
-const sample = compile(sample_text)
+import ./helpers { sample, sample_with, whole_speech }
 
 fn moved(span: Span, offset: Size) -> Span {
   Span { start: span.start + offset, end: span.end + offset }
@@ -17,7 +15,7 @@ fn moved(span: Span, offset: Size) -> Span {
 
 // The phrases for a text, as if it began at `offset`.
 fn phrases(rules: Rules, text: Str, style: Style, offset: Size = 0) -> List<Phrase> {
-  said = read(rules, text).speak(whole, style) else panic("no whole")
+  said = whole_speech(text, rules, style)
   said.phrases.map(phrase => Phrase { ..phrase, source: moved(phrase.source, offset) })
 }
 
@@ -80,10 +78,9 @@ test "a formula on an arrow is read, named, explored and refused as if it stood 
 }
 
 // Each of these keywords and units is spelled like something that's on a side.
-const mischievous = compile(concat([
-  sample_text,
-  "condition K: kiln\ncondition OH: fumes\ncondition e: current\nunit H: henries\nunit e: charges",
-]))
+const mischievous = sample_with(
+  "condition K: kiln\ncondition OH: fumes\ncondition e: current\nunit H: henries\nunit e: charges"
+)
 
 const sides: List<Text> = [
   "K", "2 K", "UV", "OH", "OH-", "Zn+2H", "[OH]^-", "(NH4)2SO4(s)", "e", "0.5 e",

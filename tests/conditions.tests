@@ -1,77 +1,66 @@
 // What's heard of the conditions on an arrow, with the sample rules.
 
-import ../chemspeak { compile, read, whole }
+import ../chemspeak { compile, read }
 import ../src/flaws { Flaw }
 import ../src/rules { Rules }
-
-const sample_text: [u8] = embed "../examples/tutor.rules"
-const sample = compile(sample_text)
-
-// Gives an equation's brief words, or else its flaw and the bytes that are blamed.
-fn heard(text: Str, rules: Rules = sample) -> Text {
-  reading = read(rules, text) catch e {
-    return "{e.flaw.name} at {e.source.start} to {e.source.end}"
-  }
-
-  reading.speak(whole, :brief)?.words else panic("no whole")
-}
+import ./helpers { answer, refusal, sample, sample_with, whole_speech }
 
 test "one pair of brackets that touches an arrow is a formula if a charge or a state follows" {
-  expect heard("Cu^2+ + 4NH3->[Cu(NH3)4]^2+")
+  expect answer("Cu^2+ + 4NH3->[Cu(NH3)4]^2+")
     == "copper charge plus 2 plus 4 ammonia makes "
       + "open square copper ammonia 4 close square charge plus 2"
-  expect heard("Ni + 4CO ->[Ni(CO)4] (g)")
+  expect answer("Ni + 4CO ->[Ni(CO)4] (g)")
     == "nickel plus 4 C O makes open square nickel open C O close 4 close square gas"
 
   ending = each("+", "-", "−", "^2+", "^\{2-}", "⁺", "²⁻", "(s)", " (aq)")
   formula = "{each("[Fe]", "[[Fe][O]]", "[[Fe]2O]")}{ending}{each("", " + H2")}"
-  expect heard("H2 ->{formula}") == "H 2 makes {heard(formula)}"
-  expect heard("H2 ->[Fe]{formula}") == "conditions_or_formula at 5 to 6"
+  expect answer("H2 ->{formula}") == "H 2 makes {answer(formula)}"
+  expect answer("H2 ->[Fe]{formula}") == "conditions_or_formula at 5 to 6"
 }
 
 test "brackets that don't touch the arrow are a formula" {
-  expect heard("CoCl3 + 6NH3 -> [Co(NH3)6]Cl3")
+  expect answer("CoCl3 + 6NH3 -> [Co(NH3)6]Cl3")
     == "cobalt chlorine 3 plus 6 ammonia makes open square cobalt ammonia 6 close square chlorine 3"
 }
 
 test "brackets that could be conditions or a formula are refused" {
-  expect heard(each("C2H4 + H2 ->[Ni]C2H6", "N2 + 3H2 <=>[Fe]2NH3"))
+  expect answer(each("C2H4 + H2 ->[Ni]C2H6", "N2 + 3H2 <=>[Fe]2NH3"))
     == "conditions_or_formula at 12 to 13"
-  expect heard("2H2O2 ->[MnO2]") == "conditions_or_formula at 8 to 9"
+  expect answer("2H2O2 ->[MnO2]") == "conditions_or_formula at 8 to 9"
   expect Flaw.conditions_or_formula.message.contains("put a space")
 
   after = each(" ", "2", "₂", "2+", "e-", "(O)", "+O", " + O", "->O", "·O", "[O][O] O", " energy")
-  expect heard("H2 ->{each("[Fe]", "[Fe][O]")}{after}") == "conditions_or_formula at 5 to 6"
+  expect answer("H2 ->{each("[Fe]", "[Fe][O]")}{after}") == "conditions_or_formula at 5 to 6"
 }
 
 test "two pairs of brackets are refused before a charge or a state" {
-  expect heard("Ag+ + 2NH3 ->[UV][Ag(NH3)2]+") == "conditions_or_formula at 13 to 14"
-  expect heard("Fe^3+ + SCN- <=>[H+][Fe(SCN)]^2+") == "conditions_or_formula at 16 to 17"
-  expect heard("Pt ->[Cu(NH3)4][PtCl4](s)") == "conditions_or_formula at 5 to 6"
-  expect heard("Ni + 4CO ->{each("[heat][Ni(CO)4](g)", "[Fe][Ni(CO)4] (g)")}")
+  expect answer("Ag+ + 2NH3 ->[UV][Ag(NH3)2]+") == "conditions_or_formula at 13 to 14"
+  expect answer("Fe^3+ + SCN- <=>[H+][Fe(SCN)]^2+") == "conditions_or_formula at 16 to 17"
+  expect answer("Pt ->[Cu(NH3)4][PtCl4](s)") == "conditions_or_formula at 5 to 6"
+  expect answer("Ni + 4CO ->{each("[heat][Ni(CO)4](g)", "[Fe][Ni(CO)4] (g)")}")
     == "conditions_or_formula at 11 to 12"
 }
 
 test "a space says what two pairs of brackets are" {
-  expect heard("Ag+ + 2NH3 ->[UV] [Ag(NH3)2]+")
+  expect answer("Ag+ + 2NH3 ->[UV] [Ag(NH3)2]+")
     == "silver charge plus 1 plus 2 ammonia makes using ultraviolet end arrow "
       + "open square silver ammonia 2 close square charge plus 1"
-  expect heard("Pt -> [Cu(NH3)4][PtCl4](s)")
+  expect answer("Pt -> [Cu(NH3)4][PtCl4](s)")
     == "platinum makes open square copper ammonia 4 close square "
       + "open square platinum chlorine 4 close square solid"
-  expect heard("N2 + 3H2 <=>[Fe][450 °C] 2NH3")
+  expect answer("N2 + 3H2 <=>[Fe][450 °C] 2NH3")
     == "N 2 plus 3 H 2 in balance with using iron also using 450 degrees Celsius end arrow 2 ammonia"
 }
 
-expect heard("H2 ->[Pt H2") == "unclosed_bracket at 5 to 6"
+expect answer("H2 ->[Pt H2") == "unclosed_bracket at 5 to 6"
 
 // Gives what's heard of conditions that begin at byte 6, or else the refusal.
 fn conditions(text: Str, rules: Rules = sample) -> Text {
-  heard("H2 ->[{text}] H2", rules).trim_prefix("H 2 makes using ").trim_suffix(" end arrow H 2")
+  answer("H2 ->[{text}] H2", rules).trim_prefix("H 2 makes using ").trim_suffix(" end arrow H 2")
 }
 
 test "a catalyst is heard between the arrow and the products" {
-  expect heard("2H2O2 ->[MnO2] 2H2O + O2")
+  expect answer("2H2O2 ->[MnO2] 2H2O + O2")
     == "2 H 2 O 2 makes using manganese O 2 end arrow 2 water plus O 2"
 }
 
@@ -94,15 +83,11 @@ test conditions {
   " ][Pt"               => "unfinished at 5 to 6"
 }
 
-fn message(text: Str) -> Text {
-  _ = read(sample, text) catch e { return e.message }
-  "accepted"
-}
-
 test "two formulas need a comma between them on an arrow, and a plus anywhere else" {
-  on_arrow = message("H2 ->[Pt Rh] H2")
-  expect on_arrow.contains("comma") and not on_arrow.contains("plus")
-  expect message("H2 O").contains("plus")
+  expect refusal("H2 ->[Pt Rh] H2")?.message is some(on_arrow)
+    and on_arrow.contains("comma")
+    and not on_arrow.contains("plus")
+  expect refusal("H2 O")?.message is some(elsewhere) and elsewhere.contains("plus")
 }
 
 test "what a message asks for between two formulas is accepted there" {
@@ -119,21 +104,21 @@ test "what a message asks for between two formulas is accepted there" {
   )
 
   (first, second) = (each("Pt", "H2", "(OH)", "Na+", "e-"), each("Rh", "[OH]^-", "e-"))
-  said = message(setting.replace("_", "{first} {second}"))
+  said = refusal(setting.replace("_", "{first} {second}"))?.message else panic("it was accepted")
   expect said.contains("comma") != said.contains("plus")
   joint = if said.contains("comma") { "," } else { " +" }
-  expect message(setting.replace("_", "{first}{joint} {second}")) == "accepted"
+  expect refusal(setting.replace("_", "{first}{joint} {second}")) is none
 }
 
 test "a comma means nothing outside conditions" {
-  expect heard("H2 ->[Pt] H, O") == "unknown_character at 11 to 12"
-  expect heard("H2 ->[Pt,O]+") == "unknown_character at 8 to 9"
+  expect answer("H2 ->[Pt] H, O") == "unknown_character at 11 to 12"
+  expect answer("H2 ->[Pt,O]+") == "unknown_character at 8 to 9"
 }
 
 test "heat is heard over or under the arrow" {
-  expect heard("CaCO3 {each("->[Δ]", "→[ heat ]")} CaO + CO2")
+  expect answer("CaCO3 {each("->[Δ]", "→[ heat ]")} CaO + CO2")
     == "calcium carbonate makes using heat end arrow calcium O plus carbon dioxide"
-  expect heard("CaCO3 ->[][Δ] CaO + CO2")
+  expect answer("CaCO3 ->[][Δ] CaO + CO2")
     == "calcium carbonate makes also using heat end arrow calcium O plus carbon dioxide"
 }
 
@@ -169,16 +154,16 @@ test "an unknown word needs a rule" {
 }
 
 test "a keyword means nothing outside conditions" {
-  expect heard("2 K + UV") == "2 potassium plus uranium vanadium"
-  expect heard("UV ->[UV] UV")
+  expect answer("2 K + UV") == "2 potassium plus uranium vanadium"
+  expect answer("UV ->[UV] UV")
     == "uranium vanadium makes using ultraviolet end arrow uranium vanadium"
-  expect heard("H ->[UV](s)") == "H makes open square uranium vanadium close square solid"
-  expect heard("CaCO3 + heat -> CaO + CO2") == "unknown_character at 8 to 9"
+  expect answer("H ->[UV](s)") == "H makes open square uranium vanadium close square solid"
+  expect answer("CaCO3 + heat -> CaO + CO2") == "unknown_character at 8 to 9"
 }
 
 test "a tutor adds keywords, and rewords the built-in ones in every spelling" {
   rules = compile("condition THF: solvent\ncondition Pt: gauze\ncondition hν: sun")
-  expect heard("Pt ->[THF, Pt][hv, light] O", rules)
+  expect answer("Pt ->[THF, Pt][hv, light] O", rules)
     == "platinum gives using solvent comma gauze also using sun comma sun end arrow oxygen"
 }
 
@@ -208,8 +193,8 @@ test "a quantity is a condition of its own" {
 }
 
 test "a unit means nothing outside conditions, or after a hydrate's dot" {
-  expect heard("2 K ->[2 K] 2 K") == "2 potassium makes using 2 kelvin end arrow 2 potassium"
-  expect heard("H2 -> 2 atm") == "unknown_character at 8 to 9"
+  expect answer("2 K ->[2 K] 2 K") == "2 potassium makes using 2 kelvin end arrow 2 potassium"
+  expect answer("H2 -> 2 atm") == "unknown_character at 8 to 9"
   expect conditions(each("C·8K", "C · 8 K")) == "C dot 8 potassium"
 }
 
@@ -226,15 +211,14 @@ test "a small letter that begins a condition begins a word, even if it's n or x"
   expect conditions("2x K") == "unknown_word at 7 to 8"
   expect conditions("-x K") == "unknown_character at 6 to 7"
 
-  rules = compile(concat([sample_text, "condition x: excess\ncondition nK: base\nunit x: times"]))
+  rules = sample_with("condition x: excess\ncondition nK: base\nunit x: times")
   expect conditions("x K, K x, nK, 2x", rules)
     == "excess potassium comma potassium excess comma base comma 2 times"
 }
 
 test "a tutor adds units, and rewords what's said around conditions" {
   more = "condition yeast: yeast\nunit h: hours\ncondition Δ: warmth\nword comma: and"
-  expect conditions("yeast, 48 h, heat", compile(concat([sample_text, more])))
-    == "yeast and 48 hours and warmth"
+  expect conditions("yeast, 48 h, heat", sample_with(more)) == "yeast and 48 hours and warmth"
 
   rules = compile("word minus: less | below freezing\nunit °C: degrees | centigrade")
   reading = read(rules, "H ->[-5°C] H")
@@ -243,8 +227,7 @@ test "a tutor adds units, and rewords what's said around conditions" {
 }
 
 test "each phrase on an arrow has its detailed words, its characters and its role" {
-  said = read(sample, "N2 + 3H2 <=>[Fe][450 °C, 200 atm] 2NH3").speak(whole, :detailed)
-    else panic("no whole")
+  said = whole_speech("N2 + 3H2 <=>[Fe][450 °C, 200 atm] 2NH3", sample, :detailed)
   expect said.words
     == "nitrogen count 2, plus, coefficient 3, hydrogen count 2, is in equilibrium with, "
       + "over the arrow, iron, under the arrow, 450 degrees Celsius, comma, 200 atmospheres, "

@@ -1,9 +1,10 @@
 // Two different equations never get the same words. These tests try every small one.
 
-import ../chemspeak { compile, read, whole }
+import ../chemspeak { compile, read }
 import ../src/mistakes { RuleError }
 import ../src/rules { Rules }
 import ../src/wording { Style }
+import ./helpers { no_rules, whole_speech }
 
 // Lists every equation of up to `size` pieces. No two of the pieces mean the same, so no two of
 // the equations do.
@@ -35,7 +36,7 @@ fn equations(pieces: [Str], size: Size, rules: Rules) -> List<Text> {
 fn find_twins(texts: [Text], rules: Rules, style: Style) -> (Text, Text)? {
   var heard = Map<Text, Text>()
   for text in texts {
-    speech = read(rules, text).speak(whole, style) else panic("no whole")
+    speech = whole_speech(text, rules, style)
     sound = speech.words.replace(",", "").lower_ascii()
     if heard.get(sound) is some(other) { return (other, text) }
     heard[sound] = text
@@ -170,7 +171,7 @@ const headings: List<Text> = [
   "word start",
 ]
 
-const small_equations = equations(["H", "O", "₂", "(", ")", "^2-"], 5, compile(""))
+const small_equations = equations(["H", "O", "₂", "(", ")", "^2-"], 5, no_rules)
 
 test "no rules that compile make two equations sound the same" (choices: [Choice; 8]) {
   set_time_limit(120s)
@@ -195,7 +196,7 @@ const joint_headings: List<Text> = [
 ]
 
 const small_reactions =
-  equations(["O", "₂", "^2+", " 2", "/2", "e", "·", "(g)", " + ", " -> "], 4, compile(""))
+  equations(["O", "₂", "^2+", " 2", "/2", "e", "·", "(g)", " + ", " -> "], 4, no_rules)
 
 // A rule that's refused is left out, so that every run ends with rules to try.
 fn accepted_rules(subjects: [Text], choices: [(Words, Words)]) -> Rules {
@@ -254,8 +255,7 @@ const letter_headings: List<Text> = [
   "element H", "element O", "group OH", "word plus", "word count", "word coefficient",
 ]
 
-const letter_equations =
-  equations(["H", "O", "₂", "ₙ", "ₓ", " 2", " n", " x", " + "], 4, compile(""))
+const letter_equations = equations(["H", "O", "₂", "ₙ", "ₓ", " 2", " n", " x", " + "], 4, no_rules)
 
 fn is_read(rules: Rules, text: Str) -> Bool {
   _ = read(rules, text) catch e {
@@ -310,7 +310,7 @@ const numbered_equations: List<Text> = numbered_formulas
 fn stretches(rules: Rules, style: Style) -> Set<Text> {
   var found = Set<Text>()
   for text in numbered_equations {
-    speech = read(rules, text).speak(whole, style) else panic("no whole")
+    speech = whole_speech(text, rules, style)
     words = speech.words.replace(",", "").words().map(word => copy word)
     for first in 0..words.size {
       for end in first + 1..=words.size {

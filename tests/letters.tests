@@ -1,26 +1,18 @@
 // What's heard of an n or an x that stands for a number.
 
 import ../chemspeak { compile, read, whole }
-import ../src/flaws { EquationError }
+import ../src/flaws { EquationError, Flaw }
 import ../src/mistakes { RuleError }
 import ../src/notation { Span }
-import ../src/rules { Rules }
 import ../src/wording { Style }
+import ./helpers { answer, part_speech, refusal, sample, whole_speech }
 
+// Unlike the sample, these have no "N", so they leave a letter without a label.
 const two_names = compile("group H2O: water\nion OH^-: hydroxide")
-
-// Gives an equation's words, or else its flaw and the bytes that are blamed.
-fn heard(text: Str, style: Style = :brief, rules: Rules = two_names) -> Text {
-  reading = read(rules, text) catch e {
-    return "{e.flaw.name} at {e.source.start} to {e.source.end}"
-  }
-
-  reading.speak(whole, style)?.words else panic("no whole")
-}
 
 // Gives the role and the bytes of each detailed phrase that has these words.
 fn places(text: Str, words: Str) -> List<Text> {
-  said = read(two_names, text).speak(whole, :detailed) else panic("no whole")
+  said = whole_speech(text, two_names, :detailed)
   said.phrases
     .filter(phrase => phrase.words == words)
     .map(phrase => "{phrase.role.name} {phrase.source.start} to {phrase.source.end}")
@@ -28,44 +20,46 @@ fn places(text: Str, words: Str) -> List<Text> {
 
 test "a letter after a closing bracket is its count" {
   polythene = each("(C2H4)n", "(C₂H₄)ₙ")
-  expect heard(polythene) == "open carbon 2 hydrogen 4 close n"
-  expect heard(polythene, :detailed)
+  expect answer(polythene, two_names) == "open carbon 2 hydrogen 4 close n"
+  expect answer(polythene, two_names, :detailed)
     == "open round bracket, carbon count 2, hydrogen count 4, close round bracket count n"
   expect places("(C2H4)n", "count n") == ["count 6 to 7"]
   expect places("(C₂H₄)ₙ", "count n") == ["count 10 to 13"]
-  expect heard("\{[S]xO}n") == "open curly open square sulfur close square x oxygen close curly n"
+  expect answer("\{[S]xO}n", two_names)
+    == "open curly open square sulfur close square x oxygen close curly n"
 }
 
 test "only a lowered letter is an element's count" {
-  expect heard("NOₓ") == "nitrogen oxygen x"
-  expect heard("SnO2") == "tin oxygen 2"
-  expect heard("NOx") == "unknown_element at 1 to 3"
+  expect answer("NOₓ", two_names) == "nitrogen oxygen x"
+  expect answer("SnO2", two_names) == "tin oxygen 2"
+  expect answer("NOx", two_names) == "unknown_element at 1 to 3"
 }
 
 test "names are as they would be with a number for the count" {
-  expect heard("Fe(OH)x") == "iron hydroxide x"
-  expect heard("H2Oₓ") == "hydrogen 2 oxygen x"
+  expect answer("Fe(OH)x", two_names) == "iron hydroxide x"
+  expect answer("H2Oₓ", two_names) == "hydrogen 2 oxygen x"
 }
 
 test "a letter is all of its count, and only n and x will do" {
-  expect heard("(CH2)2n") == "letter_beside_digit at 6 to 7"
-  expect heard("(CH2)n2") == "letter_beside_digit at 5 to 6"
-  expect heard("C2H4n") == "letter_beside_digit at 4 to 5"
-  expect heard("(CH22)y") == "unknown_character at 6 to 7"
-  expect heard(each("(CH2)nx", "(CH2)y")) == "unknown_character at 5 to 6"
-  expect heard("CₙH₂ₙ") == "out_of_place at 8 to 11"
-  expect heard(each("Cₙ₂", "Cₙₓ", "(C)n₂", "(C)nₓ", "(C)2ₓ")) == "out_of_place at 4 to 7"
-  expect heard("Cₘ") == "unknown_character at 1 to 4"
+  expect answer("(CH2)2n", two_names) == "letter_beside_digit at 6 to 7"
+  expect answer("(CH2)n2", two_names) == "letter_beside_digit at 5 to 6"
+  expect answer("C2H4n", two_names) == "letter_beside_digit at 4 to 5"
+  expect answer("(CH22)y", two_names) == "unknown_character at 6 to 7"
+  expect answer(each("(CH2)nx", "(CH2)y"), two_names) == "unknown_character at 5 to 6"
+  expect answer("CₙH₂ₙ", two_names) == "out_of_place at 8 to 11"
+  expect answer(each("Cₙ₂", "Cₙₓ", "(C)n₂", "(C)nₓ", "(C)2ₓ"), two_names)
+    == "out_of_place at 4 to 7"
+  expect answer("Cₘ", two_names) == "unknown_character at 1 to 4"
 }
 
 test "a letter is never a charge's number, nor a count where it could be one" {
-  expect heard("Fe^n+") == "bad_charge at 2 to 3"
-  expect heard("Feⁿ⁺") == "unknown_character at 2 to 5"
-  expect heard(each("[Fe]n+", "[Fe]x-", "[Fe]n+(aq)")) == "count_or_charge at 4 to 6"
-  expect heard("[Fe]n⁺") == "count_or_charge at 4 to 8"
-  expect heard("(CH2)n+O2") == "charge_or_sum at 6 to 7"
-  expect heard(each("Sₓ²⁻", "Sₓ^2-")) == "sulfur x charge minus 2"
-  expect heard(each("(S)n^+", "(S)ₙ+")) == "open sulfur close n charge plus 1"
+  expect answer("Fe^n+", two_names) == "bad_charge at 2 to 3"
+  expect answer("Feⁿ⁺", two_names) == "unknown_character at 2 to 5"
+  expect answer(each("[Fe]n+", "[Fe]x-", "[Fe]n+(aq)"), two_names) == "count_or_charge at 4 to 6"
+  expect answer("[Fe]n⁺", two_names) == "count_or_charge at 4 to 8"
+  expect answer("(CH2)n+O2", two_names) == "charge_or_sum at 6 to 7"
+  expect answer(each("Sₓ²⁻", "Sₓ^2-"), two_names) == "sulfur x charge minus 2"
+  expect answer(each("(S)n^+", "(S)ₙ+"), two_names) == "open sulfur close n charge plus 1"
 }
 
 test "a rule's formula can't have a letter for a number" {
@@ -75,14 +69,14 @@ test "a rule's formula can't have a letter for a number" {
 }
 
 test "a letter before a formula or an electron is its coefficient" {
-  expect heard("nC2H4 ->[200 atm] [C2H4]n")
+  expect answer("nC2H4 ->[200 atm] [C2H4]n", two_names)
     == "n carbon 2 hydrogen 4 gives using 200 atmospheres end arrow "
       + "open square carbon 2 hydrogen 4 close square n"
-  expect heard("(C6H10O5)n + n H2O -> nC6H12O6")
+  expect answer("(C6H10O5)n + n H2O -> nC6H12O6", two_names)
     == "open carbon 6 hydrogen 10 oxygen 5 close n plus n water "
       + "gives n carbon 6 hydrogen 12 oxygen 6"
-  expect heard("Zn+xHCl") == "zinc plus x hydrogen chlorine"
-  expect heard("Fe ->[UV] ne-")
+  expect answer("Zn+xHCl", two_names) == "zinc plus x hydrogen chlorine"
+  expect answer("Fe ->[UV] ne-", two_names)
     == "iron gives using ultraviolet end arrow n electron charge minus 1"
 }
 
@@ -95,50 +89,40 @@ test "a coefficient that's a letter is a part" {
 }
 
 test "a letter after a hydrate's dot is a coefficient" {
-  expect heard("Fe2O3·xH2O") == "iron 2 oxygen 3 dot x water"
-  expect heard("Fe2O3·xH2O", :detailed)
+  expect answer("Fe2O3·xH2O", two_names) == "iron 2 oxygen 3 dot x water"
+  expect answer("Fe2O3·xH2O", two_names, :detailed)
     == "iron count 2, oxygen count 3, combined with, coefficient x, "
       + "start water, hydrogen count 2, oxygen, end water"
   expect places("Fe2O3·xH2O", "coefficient x") == ["coefficient 7 to 8"]
 }
 
 test "a letter is all of its coefficient, and needs a formula" {
-  expect heard("2nH2O") == "out_of_place at 1 to 2"
-  expect heard("n2H2O") == "letter_beside_digit at 0 to 1"
-  expect heard(each("nxH2O", "yH2O", "neon")) == "unknown_character at 0 to 1"
-  expect heard(each("n x H2O", "n 2H2O", "2 n H2O")) == "out_of_place at 2 to 3"
-  expect heard("n/2 O2") == "out_of_place at 1 to 3"
-  expect heard("n /2 O2") == "out_of_place at 2 to 4"
-  expect heard(each("1/n O2", "1.n O2", "n.5 O2")) == "unknown_character at 1 to 2"
-  expect heard(each("1/2n O2", "0.5x O2")) == "out_of_place at 3 to 4"
-  expect heard("(CH2) n") == "out_of_place at 6 to 7"
-  expect heard("n") == "unfinished at 0 to 1"
+  expect answer("2nH2O", two_names) == "out_of_place at 1 to 2"
+  expect answer("n2H2O", two_names) == "letter_beside_digit at 0 to 1"
+  expect answer(each("nxH2O", "yH2O", "neon"), two_names) == "unknown_character at 0 to 1"
+  expect answer(each("n x H2O", "n 2H2O", "2 n H2O"), two_names) == "out_of_place at 2 to 3"
+  expect answer("n/2 O2", two_names) == "out_of_place at 1 to 3"
+  expect answer("n /2 O2", two_names) == "out_of_place at 2 to 4"
+  expect answer(each("1/n O2", "1.n O2", "n.5 O2"), two_names) == "unknown_character at 1 to 2"
+  expect answer(each("1/2n O2", "0.5x O2"), two_names) == "out_of_place at 3 to 4"
+  expect answer("(CH2) n", two_names) == "out_of_place at 6 to 7"
+  expect answer("n", two_names) == "unfinished at 0 to 1"
 }
-
-const sample_text: [u8] = embed "../examples/tutor.rules"
-const sample = compile(sample_text)
 
 test "the brief style says what an n is for, if nitrogen would sound the same" {
-  expect heard("NO2 -> (C2H4)N", :brief, sample) == "N O 2 makes open C 2 H 4 close N"
-  expect heard("nO2 -> (C2H4)n", :brief, sample)
-    == "coefficient n O 2 makes open C 2 H 4 close count n"
-  expect heard("2NOₓ·xH2O", :brief, sample) == "2 N O x dot x water"
-}
-
-// Gives the bytes that are blamed, if the text is refused with these words in its message.
-fn told(words: Str, text: Str, rules: Rules = sample) -> Text {
-  _ = read(rules, text) catch e {
-    return if e.message.contains(words) { "{e.source.start} to {e.source.end}" } else { e.message }
-  }
-
-  "accepted"
+  expect answer("NO2 -> (C2H4)N") == "N O 2 makes open C 2 H 4 close N"
+  expect answer("nO2 -> (C2H4)n") == "coefficient n O 2 makes open C 2 H 4 close count n"
+  expect answer("2NOₓ·xH2O") == "2 N O x dot x water"
 }
 
 test "a letter that touches a digit is told to be all of its number" {
-  expect told("whole count or coefficient", "C2H4n") == "4 to 5"
-  expect told("whole count or coefficient", "(CH2)2n") == "6 to 7"
-  expect told("whole count or coefficient", "n2H2O") == "0 to 1"
-  expect told("isn't part of a formula", "(CH2)y") == "5 to 6"
+  expect refusal("C2H4n") == Flaw.letter_beside_digit.at(4, 5)
+  expect refusal("(CH2)2n") == Flaw.letter_beside_digit.at(6, 7)
+  expect refusal("n2H2O") == Flaw.letter_beside_digit.at(0, 1)
+  expect refusal("C2H4n") is some(digit) and digit.message.contains("whole count or coefficient")
+
+  expect refusal("(CH2)y") == Flaw.unknown_character.at(5, 6)
+  expect refusal("(CH2)y") is some(other) and other.message.contains("isn't part of a formula")
 }
 
 test "a letter that can be read isn't told otherwise for having a digit beside it" {
@@ -157,16 +141,17 @@ test "a word or any other letter beside a digit still isn't part of a formula" {
 }
 
 test "Cn is refused in a formula that has an unknown number" {
-  expect told("Cₙ", each("Cn(H2O)n", "Cn(H2O)x", "Cn·nH2O")) == "0 to 2"
-  expect told("Cₙ", "nCO2 + nH2O -> Cn(H2O)n + nO2") == "15 to 17"
-  expect told("Cₙ", "H2 ->[Cn(H2O)n] H2") == "6 to 8"
+  expect refusal(each("Cn(H2O)n", "Cn(H2O)x", "Cn·nH2O")) == Flaw.copernicium_or_carbon.at(0, 2)
+  expect refusal("nCO2 + nH2O -> Cn(H2O)n + nO2") == Flaw.copernicium_or_carbon.at(15, 17)
+  expect refusal("H2 ->[Cn(H2O)n] H2") == Flaw.copernicium_or_carbon.at(6, 8)
+  expect refusal("Cn(H2O)n") is some(error) and error.message.contains("Cₙ")
 }
 
 test "copernicium is read in any other formula, and so are other symbols that end in n" {
-  expect heard("Cₙ(H2O)n", :brief, sample) == "C count n water count n"
-  expect heard("Zn(OH)n", :brief, sample) == "zinc hydroxide count n"
-  expect heard("CnF4", :brief, sample) == "copernicium fluorine 4"
-  expect heard("nCn", :brief, sample) == "coefficient n copernicium"
+  expect answer("Cₙ(H2O)n") == "C count n water count n"
+  expect answer("Zn(OH)n") == "zinc hydroxide count n"
+  expect answer("CnF4") == "copernicium fluorine 4"
+  expect answer("nCn") == "coefficient n copernicium"
 }
 
 // Every formula of up to `size` of these pieces. Only the last three have an unknown number.
@@ -203,8 +188,8 @@ test "copernicium and an unknown number are refused together only if they're in 
       start = before + first + between
       blamed = find_doubtful(first).map(at => before.size + at)
         else find_doubtful(second).map(at => start.size + at)
-      expect told("Cₙ", start + second + after)
-        == if blamed is some(at) { "{at} to {at + 2}" } else { "accepted" }
+      expect refusal(start + second + after)
+        == blamed.map(at => Flaw.copernicium_or_carbon.at(at, at + 2))
     }
   }
 }
@@ -216,7 +201,7 @@ test "a rule isn't told to write Cₙ, which it can't have either" {
   }
 }
 
-fn heard_under(file: Str, text: Str) -> Text { heard(text, :brief, compile(file)) }
+fn heard_under(file: Str, text: Str) -> Text { answer(text, compile(file)) }
 
 test heard_under {
   "element X: X", "nX·xOₓ"                                       => "n X dot coefficient x oxygen count x"
@@ -234,9 +219,9 @@ test heard_under {
 
 test "a letter is refused if a charge and its number would sound like it" {
   rules = compile("word count: sub\nword coefficient: times\nword positive: sub n hydrogen sub")
-  expect heard("O^2+", :brief, rules) == "oxygen sub n hydrogen sub 2"
-  expect heard("OₓH2", :brief, rules) == "oxygen sub x hydrogen sub 2"
-  expect heard("OₙH2", :brief, rules) == "misheard_letter at 1 to 4"
+  expect answer("O^2+", rules) == "oxygen sub n hydrogen sub 2"
+  expect answer("OₓH2", rules) == "oxygen sub x hydrogen sub 2"
+  expect answer("OₙH2", rules) == "misheard_letter at 1 to 4"
 }
 
 test "so it is in the detailed style, and with a fraction or a quantity" {
@@ -267,7 +252,7 @@ fn explored(text: Str) -> List<(Text, Span)>? {
   while reading.describe(part) is some(about) {
     found.push((about.label, about.source))
     for style in Style.all {
-      said = reading.speak(part, style) else panic("no such part")
+      said = part_speech(reading, part, style)
       found.push((said.words, about.source))
       for phrase in said.phrases {
         found.push(("{phrase.role.name}: {phrase.words}", phrase.source))

@@ -1,18 +1,10 @@
 // Chemists write things that the library has no notation for, and some of them look like things
 // that it has. These tests start from what was meant, and expect it to be spoken or else refused.
 
-import ../chemspeak { compile, read, whole }
+import ../chemspeak { read }
 import ../src/flaws { EquationError }
 import ../src/notation { Span }
-import ../src/speech { Phrase }
-
-const rules = compile("")
-
-// Returns none if the text is refused.
-fn spoken(text: Str) -> List<Phrase>? {
-  reading = read(rules, text) catch _ { return none }
-  reading.speak(whole, :detailed)?.phrases else panic("no whole")
-}
+import ./helpers { no_rules, refusal, whole_speech }
 
 // A charge's size, and each way that people write it, with `_` for the ion's atoms.
 const positive_forms: List<(Int, Text)> = [
@@ -47,21 +39,21 @@ test "each charge in a salt is heard as a charge, or else the salt is refused" {
 
   for salt in ["{cation}{anion}", "{cation}2{anion}", "{cation}({anion})2", "({cation})({anion})"] {
     for text in [salt, "2{salt}(s)", "{salt}·2H2O", "H₂+{salt} -> H2", "H2 -> {salt} + O2"] {
-      phrases = spoken(text) else continue
-      expect phrases.filter(phrase => phrase.role is :charge).map(phrase => phrase.words)
+      said = whole_speech(text, no_rules, :detailed) catch _ { continue }
+      expect said.phrases.filter(phrase => phrase.role is :charge).map(phrase => phrase.words)
         == ["positive charge {positive}", "negative charge {negative}"]
     }
   }
 }
 
-expect spoken("(Mg^2+)(Cl-)2") is not none
+expect refusal("(Mg^2+)(Cl-)2", no_rules) is none
 
 // Oxidation states go up to 9.
 const numerals: List<Text> = ["I", "II", "III", "IV", "V", "VI", "VII", "VIII", "IX"]
 
 fn expect_oxidation_state(atom: Str) {
   for setting in ["_", "_O", "_(SO4)3", "_^2+", "K4[_(CN)6]", "[_]^2+", "2_(aq) + O2", "H -> _"] {
-    expect read(rules, setting.replace("_", atom)) fails EquationError {
+    expect read(no_rules, setting.replace("_", atom)) fails EquationError {
       flaw: :oxidation_state,
       ..,
     }
@@ -102,7 +94,7 @@ test "a run of elements is refused just where whole symbols spell a numeral" {
   for _ in 0..6 {
     formulas = formulas.flat_map(formula => symbols.map(symbol => formula + [symbol]))
     for formula in formulas {
-      _ = read(rules, formula.join("")) catch e {
+      _ = read(no_rules, formula.join("")) catch e {
         expect e.flaw == :oxidation_state and e.source == find_numeral(formula)
         continue
       }
@@ -118,7 +110,7 @@ test "a bond is never heard as an arrow or a charge, whatever it joins" {
   forms = positive_forms + negative_forms
   for left in [copy atoms] + forms.map(((_, form)) => form.replace("_", atoms)) {
     for right in ["O", "O⁻", "CH2", "(CH2)2", "[N]"] {
-      expect spoken("{left}{bond}{right}") is none
+      expect refusal("{left}{bond}{right}", no_rules) is not none
     }
   }
 }

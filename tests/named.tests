@@ -2,8 +2,9 @@
 // formula's text apart by itself, one pair of brackets at a time, and shares no code with the
 // library.
 
-import ../chemspeak { compile, read, whole }
+import ../chemspeak { compile }
 import ../src/rules { Rules }
+import ./helpers { whole_speech }
 
 type Name { word: Text, atoms: Text, charge: Text }
 
@@ -157,7 +158,7 @@ fn modeled_unit(names: [Name], unit: Str, place: Place, ends_ion: Bool) -> Text 
 
 // The same, by what the detailed style says.
 fn named(rules: Rules, text: Str) -> Text {
-  said = read(rules, text).speak(whole, :detailed) else panic("no whole")
+  said = whole_speech(text, rules, :detailed)
   var marked = copy text
   for phrase in reverse said.phrases {
     if phrase.words.strip_prefix("start ") is some(name) {

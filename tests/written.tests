@@ -6,6 +6,7 @@ import ../src/flaws { EquationError, Flaw }
 import ../src/notation { Span }
 import ../src/speech { Phrase }
 import ../src/wording { Style }
+import ./helpers { no_rules, part_speech, whole_speech }
 
 const rule_text = """
   ion OH^-: hydroxide
@@ -194,7 +195,7 @@ fn written(terms: [Term]) -> Writer {
 
 // The words and source of each phrase, apart from familiar names.
 fn symbols_spoken(reading: Reading, part: Size, style: Style) -> List<(Text, Span)> {
-  said = reading.speak(part, style) else panic("no such part")
+  said = part_speech(reading, part, style)
   said.phrases
     .filter(phrase => phrase.role is not :name)
     .map(phrase => (phrase.words, phrase.source))
@@ -219,7 +220,6 @@ fn source_of(reading: Reading, part: Size) -> Span {
 }
 
 const rules = compile(rule_text)
-const no_rules = compile("")
 
 test "the detailed style says just what was written, for the whole and for each part" (
   terms: Terms,
@@ -329,7 +329,7 @@ test "however a plus or an arrow is spaced, it's read as it was meant or else re
 
 test "in the brief style, each thing written is in exactly one phrase" (terms: Terms) {
   writer = written(terms)
-  said = read(rules, writer.text).speak(whole, :brief) else panic("no whole")
+  said = whole_speech(writer.text, rules, :brief)
   for (_, span) in writer.expected {
     expect said.phrases.count(phrase => is_within(span, phrase.source)) == 1
   }
@@ -399,7 +399,7 @@ fn check_brief(phrases: [Phrase], expected: [(Text, Span)]) {
 fn check_brief_parts(writer: Writer) {
   reading = read(rules, writer.text)
   for part in parts_from(reading, whole) {
-    said = reading.speak(part, :brief) else panic("no such part")
+    said = part_speech(reading, part, :brief)
     source = source_of(reading, part)
     check_brief(said.phrases, writer.expected.filter(((_, span)) => is_within(span, source)))
   }
