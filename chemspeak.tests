@@ -1,7 +1,7 @@
 import ./src/built_in
 import ./src/notation { Span }
 import ./src/speech { Phrase }
-import ./tests/helpers { answer, no_rules, part_speech, sample, sample_with, whole_speech }
+import ./tests/helpers { answer, no_rules, part_speech, sample, sample_with, walk, whole_speech }
 
 fn brief(text: Str) -> Text { answer(text, no_rules, :brief) }
 fn detailed(text: Str) -> Text { answer(text, no_rules, :detailed) }
@@ -183,23 +183,17 @@ test "each of many names starts and ends around its own symbols, in the whole an
   }
 }
 
-// Lists each part's label, characters and brief words, as found by moving inward and along.
-fn explored(reading: Reading, text: Str, part: Size, indent: Str) -> List<Text> {
-  (some(about), some(speech)) =
-    (reading.describe(part), reading.speak(part, :brief)) else panic("no such part")
-  var lines: List<Text> = [
-    "{indent}{about.label} | {text[about.source.start..about.source.end]} | {speech.words}",
-  ]
-  var child = reading.step(part, :inward)
-  while child is some(id) {
-    lines.append(explored(reading, text, id, "{indent}  "))
-    child = reading.step(id, :next)
-  }
+// Lists each part's label, characters and brief words.
+fn tree_of(text: Str) -> Text {
+  reading = read(sample, text)
+  lines = walk(reading).map(visit => {
+    Span { start, end } = visit.about.source
+    words = part_speech(reading, visit.part, :brief).words
+    "{"  ".repeat(visit.depth)}{visit.about.label} | {text[start..end]} | {words}"
+  })
 
-  lines
+  lines.join("\n")
 }
-
-fn tree_of(text: Str) -> Text { explored(read(sample, text), text, whole, "").join("\n") }
 
 test "an equation is explored by sides, formulas, groups and atoms" {
   expect tree_of("Ca(OH)2(s) -> Ca^2+ + 2OH-") == """

@@ -7,7 +7,7 @@ import ../src/notation { Span }
 import ../src/rules { Rules }
 import ../src/speech { Phrase }
 import ../src/wording { Style }
-import ./helpers { sample, sample_with, whole_speech }
+import ./helpers { part_speech, runs, sample, sample_with, walk, whole_speech }
 
 fn moved(span: Span, offset: Size) -> Span {
   Span { start: span.start + offset, end: span.end + offset }
@@ -21,16 +21,10 @@ fn phrases(rules: Rules, text: Str, style: Style, offset: Size = 0) -> List<Phra
 
 // The label, characters and words of all that's inside a part.
 fn inner_parts(reading: Reading, part: Size, offset: Size) -> List<(Text, Span, Text)> {
-  var parts = List<(Text, Span, Text)>(), child = reading.step(part, :inward)
-  while child is some(id) {
-    (some(about), some(said)) =
-      (reading.describe(id), reading.speak(id, :brief)) else panic("no such part")
-    parts.push((about.label, moved(about.source, offset), said.words))
-    parts.append(inner_parts(reading, id, offset))
-    child = reading.step(id, :next)
-  }
-
-  parts
+  walk(reading, part)[1..].map(visit => {
+    words = part_speech(reading, visit.part, :brief).words
+    (visit.about.label, moved(visit.about.source, offset), words)
+  })
 }
 
 // `part` is the number of the condition that the formula is in.
@@ -67,13 +61,9 @@ test "a formula on an arrow is read, named, explored and refused as if it stood 
     each(("H ->[", "] H", 5), ("H+H ->[", "][OH-] OH-", 7), ("H ->[][NH4^+,", ",-5 K] 2H", 10))
 
   pieces = ["K", "NH4", "OH", "II", "[OH]", "2", "+", "-", "^-", "(", ")", "·", "(g)", " "]
-  var formulas: List<Text> = ["K", "NH4", "OH", "[OH]", "(", "e-", "+", "₂"]
-  for size in 1..=4 {
-    if size > 1 {
-      formulas = formulas.flat_map(formula => pieces.map(piece => formula + piece))
-    }
-
-    for formula in formulas { expect_as_if_alone(before, formula, after, part) }
+  for start in ["K", "NH4", "OH", "[OH]", "(", "e-", "+", "₂"] {
+    expect_as_if_alone(before, start, after, part)
+    for rest in runs(pieces, 3) { expect_as_if_alone(before, start + rest, after, part) }
   }
 }
 

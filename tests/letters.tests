@@ -5,7 +5,7 @@ import ../src/flaws { EquationError, Flaw }
 import ../src/mistakes { RuleError }
 import ../src/notation { Span }
 import ../src/wording { Style }
-import ./helpers { answer, part_speech, refusal, sample, whole_speech }
+import ./helpers { Visit, answer, part_speech, refusal, runs, sample, walk, whole_speech }
 
 // Unlike the sample, these have no "N", so they leave a letter without a label.
 const two_names = compile("group H2O: water\nion OH^-: hydroxide")
@@ -157,13 +157,7 @@ test "copernicium is read in any other formula, and so are other symbols that en
 // Every formula of up to `size` of these pieces. Only the last three have an unknown number.
 fn formulas_with_n(size: Size) -> List<Text> {
   pieces = ["Cn", "Zn", "(Cn)2", "·2Cn", "Kₙ", "[K]x", "·nK"]
-  var found = List<Text>(), latest: List<Text> = [""]
-  for _ in 0..size {
-    latest = latest.flat_map(run => pieces.map(piece => run + piece))
-    found.extend(latest.filter(run => not run.starts_with("·")))
-  }
-
-  found
+  runs(pieces, size).filter(run => not run.starts_with("·"))
 }
 
 // Where a formula's first Cn is, if that could be n carbons.
@@ -246,10 +240,11 @@ test "a letter is refused if it sounds like a charge's words without their numbe
 }
 
 // Lists each part, and its phrases in both styles. Returns none if the text is refused.
-fn explored(text: Str) -> List<(Text, Span)>? {
+fn all_that_is_said(text: Str) -> List<(Text, Span)>? {
   reading = read(sample, text) catch _ { return none }
-  var found = List<(Text, Span)>(), part = whole
-  while reading.describe(part) is some(about) {
+  var found = List<(Text, Span)>()
+  for visit in walk(reading) {
+    Visit { part, about, .. } = visit
     found.push((about.label, about.source))
     for style in Style.all {
       said = part_speech(reading, part, style)
@@ -258,8 +253,6 @@ fn explored(text: Str) -> List<(Text, Span)>? {
         found.push(("{phrase.role.name}: {phrase.words}", phrase.source))
       }
     }
-
-    part += 1
   }
 
   found
@@ -275,18 +268,16 @@ test "within its limits, a letter is read, named, explored and refused just as a
   set_time_limit(120s)
   setting = each("_", "_OH", "K_", "K(OH)_", "[_OH]", "H ->[K] _H", "H ->[K_H] H", "H ->[OH]_")
   pieces = ["x", "ₓ", "K", "(OH)", "[NH4]", "e", "2", "/2", "+", "-", "^-", "·", "(g)", " "]
-  var runs: List<Text> = [""], accepted = 0
-  for _ in 0..4 {
-    runs = runs.flat_map(run => pieces.map(piece => run + piece))
-    for run in runs.filter(run => run.contains("x") or run.contains("ₓ")) {
-      text = setting.replace("_", run)
-      with_digits = explored(text.replace("x", "9").replace("ₓ", "₉"))
-      if with_digits is some(parts) and not breaks_a_limit(text) {
-        expect explored(text) == parts.map(((words, source)) => (words.replace("9", "x"), source))
-        accepted += 1
-      } else {
-        expect read(sample, text) fails EquationError { .. }
-      }
+  var accepted = 0
+  for run in runs(pieces, 4).filter(run => run.contains("x") or run.contains("ₓ")) {
+    text = setting.replace("_", run)
+    with_digits = all_that_is_said(text.replace("x", "9").replace("ₓ", "₉"))
+    if with_digits is some(parts) and not breaks_a_limit(text) {
+      expect all_that_is_said(text)
+        == parts.map(((words, source)) => (words.replace("9", "x"), source))
+      accepted += 1
+    } else {
+      expect read(sample, text) fails EquationError { .. }
     }
   }
 

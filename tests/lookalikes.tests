@@ -2,9 +2,9 @@
 // that it has. These tests start from what was meant, and expect it to be spoken or else refused.
 
 import ../chemspeak { read }
-import ../src/flaws { EquationError }
+import ../src/flaws { EquationError, Flaw }
 import ../src/notation { Span }
-import ./helpers { no_rules, refusal, whole_speech }
+import ./helpers { no_rules, refusal, sequences, whole_speech }
 
 // A charge's size, and each way that people write it, with `_` for the ion's atoms.
 const positive_forms: List<(Int, Text)> = [
@@ -89,18 +89,9 @@ fn find_numeral(symbols: [Text]) -> Span? {
 }
 
 test "a run of elements is refused just where whole symbols spell a numeral" {
-  symbols: List<Text> = ["Fe", "I", "V", "In"]
-  var formulas: List<List<Text>> = [[]]
-  for _ in 0..6 {
-    formulas = formulas.flat_map(formula => symbols.map(symbol => formula + [symbol]))
-    for formula in formulas {
-      _ = read(no_rules, formula.join("")) catch e {
-        expect e.flaw == :oxidation_state and e.source == find_numeral(formula)
-        continue
-      }
-
-      expect find_numeral(formula) is none
-    }
+  for symbols in sequences(["Fe", "I", "V", "In"], 6) {
+    expect refusal(symbols.join(""), no_rules)
+      == find_numeral(symbols).map(numeral => Flaw.oxidation_state.of(numeral))
   }
 }
 

@@ -4,7 +4,7 @@
 
 import ../chemspeak { compile }
 import ../src/rules { Rules }
-import ./helpers { whole_speech }
+import ./helpers { runs, whole_speech }
 
 type Name { word: Text, atoms: Text, charge: Text }
 
@@ -171,17 +171,6 @@ fn named(rules: Rules, text: Str) -> Text {
 
 fn check(formula: Str) {
   expect named(usual_rules, formula) == modeled(usual_names, formula, :alone(""))
-}
-
-// Lists every run of up to `size` units.
-fn runs(units: [Str], size: Size) -> List<Text> {
-  var found = List<Text>(), latest: List<Text> = [""]
-  for _ in 0..size {
-    latest = latest.flat_map(run => units.map(unit => run + unit))
-    found.extend(latest)
-  }
-
-  found
 }
 
 expect modeled(usual_names, "NHOH", :alone("")) == "NH<anion>"

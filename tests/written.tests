@@ -6,7 +6,7 @@ import ../src/flaws { EquationError, Flaw }
 import ../src/notation { Span }
 import ../src/speech { Phrase }
 import ../src/wording { Style }
-import ./helpers { no_rules, part_speech, whole_speech }
+import ./helpers { no_rules, part_speech, walk, whole_speech }
 
 const rule_text = """
   ion OH^-: hydroxide
@@ -205,16 +205,6 @@ fn is_within(inner: Span, outer: Span) -> Bool {
   outer.start <= inner.start and inner.end <= outer.end
 }
 
-fn parts_from(reading: Reading, part: Size) -> List<Size> {
-  var parts: List<Size> = [part], child = reading.step(part, :inward)
-  while child is some(id) {
-    parts.append(parts_from(reading, id))
-    child = reading.step(id, :next)
-  }
-
-  parts
-}
-
 fn source_of(reading: Reading, part: Size) -> Span {
   reading.describe(part)?.source else panic("no such part")
 }
@@ -228,10 +218,9 @@ test "the detailed style says just what was written, for the whole and for each 
   reading = read(rules, writer.text)
   expect symbols_spoken(reading, whole, :detailed) == writer.expected
 
-  for part in parts_from(reading, whole) {
-    source = source_of(reading, part)
-    expect symbols_spoken(reading, part, :detailed)
-      == writer.expected.filter(((_, span)) => is_within(span, source))
+  for visit in walk(reading) {
+    expect symbols_spoken(reading, visit.part, :detailed)
+      == writer.expected.filter(((_, span)) => is_within(span, visit.about.source))
   }
 }
 
@@ -398,9 +387,9 @@ fn check_brief(phrases: [Phrase], expected: [(Text, Span)]) {
 
 fn check_brief_parts(writer: Writer) {
   reading = read(rules, writer.text)
-  for part in parts_from(reading, whole) {
-    said = part_speech(reading, part, :brief)
-    source = source_of(reading, part)
+  for visit in walk(reading) {
+    said = part_speech(reading, visit.part, :brief)
+    source = visit.about.source
     check_brief(said.phrases, writer.expected.filter(((_, span)) => is_within(span, source)))
   }
 }
@@ -452,7 +441,7 @@ test "exploring reaches every part once, and every atom, and each move can be un
 ) {
   writer = written(terms)
   reading = read(rules, writer.text)
-  parts = parts_from(reading, whole)
+  parts = walk(reading).map(visit => visit.part)
   expect parts == List.filled_by(parts.size, at => at) and reading.describe(parts.size) is none
   expect parts.count(part => reading.describe(part)?.kind == :atom)
     == terms.sum(term => term.units.size)
