@@ -133,6 +133,29 @@ test "iodine and vanadium are read where they spell no numeral after an element"
   expect answer("Cs(VI3)") == "caesium open vanadium iodine 3 close"
 }
 
+test "the limits are as README.md gives them" {
+  expect answer("Mn+") == "manganese charge plus 1"
+  expect answer("Fe+3(H2O)6") == "iron plus 3 water 6"
+  expect answer("AcOH") == "actinium hydroxide"
+  expect answer("CH2 = CH2") == "C H 2 equals C H 2"
+  expect answer("Fe2IIO3") == "iron 2 iodine iodine O 3"
+  expect answer("H2O(S)") == "H 2 O open S close"
+}
+
+test "of two mistakes, the one that's reported isn't always the earlier" {
+  expect answer("Cn(O)n + Na+Cl-") == "charge_or_sum at 11 to 12"
+  expect answer("Xx + Cn(O)n") == "copernicium_or_carbon at 5 to 7"
+  expect answer("Cn(O)n ->[K + O] H") == "bad_condition at 12 to 13"
+  expect answer("H ->[e- UV, K + O] H") == "bad_condition at 14 to 15"
+  expect answer("H2 O + Fe3+") == "count_or_charge at 9 to 11"
+}
+
+test "only the detailed words for start and end are said around a name" {
+  rules = compile("word start: a | begin\nword end: b | finish\ngroup H2O: water")
+  expect answer("H2O", rules) == "water"
+  expect answer("H2O", rules, :detailed) == "begin water, hydrogen count 2, oxygen, finish water"
+}
+
 fn sources(text: Str, style: Style) -> List<Text> {
   phrases = whole_speech(text, sample, style).phrases
   phrases.map(phrase => copy text[phrase.source.start..phrase.source.end])

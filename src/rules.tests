@@ -133,6 +133,16 @@ test "a group's formula is checked" {
   expect verdict("{heading}: name") == "bad_formula on 1"
 }
 
+test "a group's formula is refused with its reason, and before any words that sound alike" {
+  (file, line, reason): (Str, Size, Str) = each(
+    ("group CsVI3: salt", 1, "this looks like an oxidation state, and those can't be read"),
+    ("word start: begin\nword end: begin\ngroup Xx2: thing", 3, "Xx isn't an element"),
+  )
+
+  expect verdict(file) == "bad_formula on {line}"
+  expect message(file) == "this isn't the formula of an ion or a group: {reason}"
+}
+
 expect verdict("ion SO4^2-: sulfate\nion SO₄²⁻: sulphate") == "repeated on 2"
 expect verdict("group ROH: alcohol\nelement R: R") == "accepted"
 

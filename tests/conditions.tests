@@ -110,6 +110,18 @@ test "what a message asks for between two formulas is accepted there" {
   expect refusal(setting.replace("_", "{first}{joint} {second}")) is none
 }
 
+test "neither a doubtful plus nor a bracket reaches past the end of its formula" {
+  expect answer("K+H ->[Cl-] H")
+    == "potassium plus H makes using chlorine charge minus 1 end arrow H"
+  expect answer("H ->[H2+O2] H") == "charge_or_sum at 7 to 8"
+  expect answer("H2 ->[(K, O)] H2") == "unclosed_bracket at 6 to 7"
+  expect answer("(H ->[K] O)") == "unclosed_bracket at 0 to 1"
+}
+
+test "a space in a product's brackets isn't on the arrow that they touch" {
+  expect answer("H ->[K O]+") == "stray_space at 5 to 8"
+}
+
 test "a comma means nothing outside conditions" {
   expect answer("H2 ->[Pt] H, O") == "unknown_character at 11 to 12"
   expect answer("H2 ->[Pt,O]+") == "unknown_character at 8 to 9"
@@ -128,6 +140,7 @@ test "a keyword is a whole word in its exact case, and wins over a formula" {
   expect conditions("UV") == "ultraviolet"
   expect conditions("UV2, KUV") == "uranium vanadium 2 comma potassium uranium vanadium"
   expect conditions("[UV]") == "open square uranium vanadium close square"
+  expect answer("H2 ->[UV(g)] H2") == "H 2 makes using uranium vanadium gas end arrow H 2"
   expect conditions("Heat") == "unknown_element at 6 to 10"
   expect conditions("heated") == "unknown_word at 6 to 12"
 }
@@ -187,6 +200,13 @@ test "a number that isn't a whole quantity is refused" {
   expect conditions(each("48 h", "-4 h", "0.0h")) == "unknown_word at 9 to 10"
 }
 
+test "a quantity can be zero, unlike a coefficient, and only its whole part is blamed" {
+  expect answer("0.05H2") == "0.05 H 2"
+  expect answer(each("0.00H2", "00.5H2")) == "bad_number at 0 to 4"
+  expect answer("H2 ->[0.00 K] H2") == "H 2 makes using 0.00 kelvin end arrow H 2"
+  expect conditions(each("00.5 K", "01.5 K")) == "bad_number at 6 to 8"
+}
+
 test "a quantity is a condition of its own" {
   expect conditions(each("Pt 200 atm", "K+ -200  K", "UV 200 kPa")) == "out_of_place at 9 to 16"
   expect conditions(each("298 K Pt", "298 K UV", "298 K 2K")) == "out_of_place at 12 to 14"
@@ -196,6 +216,11 @@ test "a unit means nothing outside conditions, or after a hydrate's dot" {
   expect answer("2 K ->[2 K] 2 K") == "2 potassium makes using 2 kelvin end arrow 2 potassium"
   expect answer("H2 -> 2 atm") == "unknown_character at 8 to 9"
   expect conditions(each("C·8K", "C · 8 K")) == "C dot 8 potassium"
+}
+
+test "a word that's both a keyword and a unit is the unit after a number" {
+  expect answer("H ->[h, 2 h, K h] H", compile("condition h: hot\nunit h: hours"))
+    == "hydrogen gives using hot comma 2 hours comma potassium hot end arrow hydrogen"
 }
 
 test "a formula on an arrow can have a letter for a number" {
