@@ -71,7 +71,7 @@ pub fn parse(text: [u8], glossary: Glossary = Glossary {}) -> Equation {
 
     // A condition's formula has to end as it would if it stood alone.
     role = token.symbol.role()
-    if role is :below | :comma | :done
+    if role.follows_condition()
         and tokens.get(at - 1) is some(previous)
         and previous.symbol.role() is not :arrow {
       check_closed(tokens, unclosed)
@@ -125,12 +125,13 @@ fn find_charges_ahead(tokens: [Token]) -> List<Bool> {
 }
 
 // `Na+Cl-` is a salt and `HF+OH-` is a sum. They have the same shape, so neither is guessed at.
+// Only the species straight after the plus could be the salt's other half, so a dot ends the doubt.
 fn check_pluses(tokens: [Token]) {
-  // The plus before this formula, if it's where a charge could be.
+  // The plus before this species, if it's where a charge could be.
   var doubtful: Span? = none
   for at in 1..tokens.size {
     (previous, token) = (tokens[at - 1], tokens[at])
-    if token.symbol.role() is :plus | :arrow | :dot | :below | :comma | :done {
+    if token.symbol.role().follows_species() {
       could_be_charge = token.symbol.is_mark(:plus)
         and previous.source.end == token.source.start
         and may_follow(previous.symbol.role(), :charge)
@@ -175,15 +176,13 @@ fn check_keywords(tokens: [Token]) {
   }
 }
 
-// In a formula that has an unknown number, such as `Cn(H2O)n`, `Cn` could be n carbons. A
-// coefficient before the formula is no part of it.
+// In a term that has an unknown number, `Cn` could be n carbons. That holds across a dot, since
+// `Cn·nH2O` is another way to write `Cn(H2O)n`. A coefficient before the term is no part of it.
 fn check_copernicium(tokens: [Token]) {
   var copernicium: Span? = none, has_letter = false
   for at, token in tokens {
     symbol = token.symbol
-    if symbol.role() is :plus | :arrow | :below | :comma | :done {
-      (copernicium, has_letter) = (none, false)
-    }
+    if symbol.role().follows_term() { (copernicium, has_letter) = (none, false) }
 
     if copernicium is none and symbol.subject is :element("Cn") { copernicium = token.source }
     is_after_dot = tokens.get(at - 1)?.symbol.role() == :dot
@@ -233,28 +232,28 @@ fn is_in_formula(role: Role) -> Bool {
 
 // An equation begins and ends as if there were a plus on each side of it.
 fn may_follow(previous: Role, next: Role) -> Bool {
-  ends_unit = previous is :element | :close | :count
+  may_end_unit = previous is :element | :close | :count
   begins_species = previous is :plus | :arrow | :dot | :done
   is_amount = previous is :coefficient | :over
-  ends_formula = ends_unit or previous is :charge | :electron
-  ends_term = ends_formula or previous is :state
-  ends_condition = ends_term or previous is :keyword | :quantity
+  may_end_formula = may_end_unit or previous is :charge | :electron
+  may_end_term = may_end_formula or previous is :state
+  may_end_condition = may_end_term or previous is :keyword | :quantity
   begins_formula = begins_species or is_amount or previous.leads_to_condition()
 
   match next {
     :coefficient => begins_species
     :over => previous is :coefficient
     :electron => begins_formula
-    :element | :open => begins_formula or ends_unit or previous is :open | :keyword
+    :element | :open => begins_formula or may_end_unit or previous is :open | :keyword
     :count => previous is :element | :close
-    :charge => ends_unit or previous is :electron
-    :close => ends_unit or previous is :charge
-    :dot | :state => ends_formula
-    :plus | :arrow => ends_term
+    :charge => may_end_unit or previous is :electron
+    :close => may_end_unit or previous is :charge
+    :dot | :state => may_end_formula
+    :plus | :arrow => may_end_term
     :above => previous is :arrow
-    :below => previous is :arrow or ends_condition
-    :comma | :done => ends_condition
-    :keyword => previous.leads_to_condition() or ends_term
+    :below => previous is :arrow or may_end_condition
+    :comma | :done => may_end_condition
+    :keyword => previous.leads_to_condition() or may_end_term
     :quantity => previous.leads_to_condition()
     :name => false
   }

@@ -26,8 +26,21 @@ pub type Role =
   | keyword
   | quantity
 
+// Whether this role starts the conditions that are over an arrow, or those that are under it.
+pub fn Role.starts_conditions(self) -> Bool { self is :above | :below }
+
 // Whether a condition comes straight after a symbol with this role.
-pub fn Role.leads_to_condition(self) -> Bool { self is :above | :below | :comma }
+pub fn Role.leads_to_condition(self) -> Bool { @starts_conditions() or self is :comma }
+
+// A condition runs up to the next symbol with one of these roles.
+pub fn Role.follows_condition(self) -> Bool { self is :below | :comma | :done }
+
+// A term runs up to the next of these. It's a formula with all that dots attach to it, such as
+// `CuSO4·5H2O(s)`, and may be on a side or on an arrow.
+pub fn Role.follows_term(self) -> Bool { self is :plus | :arrow or @follows_condition() }
+
+// A species is what has a charge of its own, so it also stops at a dot. `CuSO4·5H2O` has two.
+pub fn Role.follows_species(self) -> Bool { self is :dot or @follows_term() }
 
 // Every symbol that isn't an element. `start` and `end` are never written, but the detailed style
 // says them on each side of a familiar group. `minus` is only said as part of a quantity.

@@ -35,10 +35,10 @@ pub fn sections(equation: Equation, matches: [Match]) -> List<Section> {
   claim every section in result { section.first < section.end <= equation.tokens.size }
 
   size = equation.tokens.size
-  has_arrow = find_role(equation, 0, [:arrow]) < size
+  has_arrow = find_role(equation, 0, role => role is :arrow) < size
 
   var found = List<Section>(), next_match: Size = 0, condition = PartKind.condition_over
-  if find_role(equation, 0, [:plus, :arrow]) < size {
+  if find_role(equation, 0, role => role.follows_term()) < size {
     found.push(Section { kind: :equation, first: 0, end: size })
   }
 
@@ -46,7 +46,7 @@ pub fn sections(equation: Equation, matches: [Match]) -> List<Section> {
     invariant if found.first() is some(all) {
       all.first == 0 and all.end == size
     } else {
-      first == 0 and not has_arrow and find_role(equation, 0, [:plus, :arrow]) == size
+      first == 0 and not has_arrow and find_role(equation, 0, role => role.follows_term()) == size
     }
 
     previous = equation.role_at(first - 1)
@@ -57,14 +57,14 @@ pub fn sections(equation: Equation, matches: [Match]) -> List<Section> {
       found.push(Section {
         kind: :term,
         first,
-        end: find_role(equation, first + 1, [:plus, :arrow]),
+        end: find_role(equation, first + 1, role => role.follows_term()),
       })
     }
 
     if previous is some(role) and role.leads_to_condition() {
       if role is :above { condition = :condition_over }
       if role is :below { condition = :condition_under }
-      end = find_role(equation, first + 1, [:below, :comma, :done])
+      end = find_role(equation, first + 1, next => next.follows_condition())
       found.push(Section { kind: condition, first, end })
     }
 
@@ -82,7 +82,7 @@ pub fn sections(equation: Equation, matches: [Match]) -> List<Section> {
 fn side_at(equation: Equation, first: Size) -> Section {
   require first < equation.tokens.size
 
-  end = find_role(equation, first + 1, [:arrow])
+  end = find_role(equation, first + 1, role => role is :arrow)
   kind: PartKind = if first == 0 {
     :left_side
   } else if end == equation.tokens.size {
@@ -103,10 +103,7 @@ fn piece_at(equation: Equation, first: Size) -> Section? {
     :element => (:atom, try equation.unit_end(first))
     :open => (:bracketed_group, try equation.unit_end(first))
     :coefficient => (:coefficient, if equation.role_at(next) == :over { next + 1 } else { next })
-    :dot => (
-      :adduct,
-      find_role(equation, next, [:dot, :state, :plus, :arrow, :below, :comma, :done, :keyword]),
-    )
+    :dot => (:adduct, find_role(equation, next, follows_adduct))
     :electron => (:electron, next)
     :charge => (:charge, next)
     :state => (:state, next)
@@ -118,8 +115,11 @@ fn piece_at(equation: Equation, first: Size) -> Section? {
   Section { kind, first, end }
 }
 
+// A state or a keyword is about the whole term, so it's no part of the last adduct.
+fn follows_adduct(role: Role) -> Bool { role.follows_species() or role is :state | :keyword }
+
 fn begins_conditions(equation: Equation, at: Size) -> Bool {
-  equation.role_at(at) is some(:above | :below)
+  equation.role_at(at) is some(role) and role.starts_conditions()
 }
 
 // Returns where the arrow before `next` ends, after any conditions.
@@ -134,15 +134,15 @@ fn arrow_end(equation: Equation, next: Size) -> Size {
   next
 }
 
-// Returns the first position from `start` on that has one of these roles, or else the end.
-fn find_role(equation: Equation, start: Size, roles: [Role]) -> Size {
+// Returns the first position from `start` on whose role is wanted, or else the end.
+fn find_role(equation: Equation, start: Size, is_wanted: pure fn(Role) -> Bool) -> Size {
   require start <= equation.tokens.size
   claim start <= result <= equation.tokens.size
-  claim every at in start..result { not roles.has(equation.tokens[at].symbol.role()) }
-  claim if equation.tokens.get(result) is some(token) { roles.has(token.symbol.role()) }
+  claim every at in start..result { not is_wanted(equation.tokens[at].symbol.role()) }
+  claim if equation.tokens.get(result) is some(token) { is_wanted(token.symbol.role()) }
 
   for at in start..equation.tokens.size {
-    if roles.has(equation.tokens[at].symbol.role()) { return at }
+    if is_wanted(equation.tokens[at].symbol.role()) { return at }
   }
 
   equation.tokens.size
