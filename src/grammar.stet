@@ -14,6 +14,8 @@
 //
 // An equation stays a flat list, so brackets can nest to any depth without using the host's stack.
 
+part brackets
+
 import ./flaws { Flaw }
 import ./glossary { Glossary }
 import ./lexer
@@ -28,16 +30,19 @@ pub type Equation {
   // share such a run, so searching it for each would take time by the square of their depth.
   charges_ahead: List<Bool>,
 }
-  claim @partners.size == @tokens.size and @tokens.size > 0
+  claim @tokens.size > 0 and are_partners(@partners, @tokens)
   claim every token in @tokens { token.symbol.role() is not :name }
   claim counts_follow_units(@tokens)
   claim keep_letters_whole(@tokens)
   claim keep_quantities_whole(@tokens) and keep_sums_off_arrows(@tokens)
   claim @charges_ahead.size == @tokens.size
     and every at, is_ahead in @charges_ahead { is_ahead == leads_to_charge(@tokens, at) }
-  claim every at, partner in @partners {
-    partner < @tokens.size and (at <= partner or @tokens[at].symbol.role() is :close)
+
+spec fn are_partners(partners: [Size], tokens: [Token]) -> Bool {
+  partners.size == tokens.size and every at, partner in partners {
+    partner < tokens.size and (at <= partner or tokens[at].symbol.role() is :close)
   }
+}
 
 spec fn counts_follow_units(tokens: [Token]) -> Bool {
   every at, token in tokens {
@@ -59,45 +64,10 @@ pub fn parse(text: [u8], glossary: Glossary = Glossary {}) -> Equation {
   claim if succeeds { result.tokens == lexer.tokenize(text, glossary) }
 
   tokens = lexer.tokenize(text, glossary)
-  last = tokens.last() else fail Flaw.empty.at(0, text.size)
+  if tokens.is_empty() { fail Flaw.empty.at(0, text.size) }
 
-  var partners = List<Size>(), unclosed = List<Size>()
-  for at, token in tokens {
-    invariant counts_follow_units(tokens[..at])
-    invariant keep_letters_whole(tokens[..at])
-    invariant every i in 0..at {
-      may_follow(tokens.get(i - 1)?.symbol.role() else :plus, tokens[i].symbol.role())
-    }
-
-    // A condition's formula has to end as it would if it stood alone.
-    role = token.symbol.role()
-    if role.follows_condition()
-        and tokens.get(at - 1) is some(previous)
-        and previous.symbol.role() is not :arrow {
-      check_closed(tokens, unclosed)
-      if not may_follow(previous.symbol.role(), role) { fail Flaw.unfinished.of(previous.source) }
-    }
-
-    check_order(tokens[..at], token)
-    partners.push(at)
-
-    if role is :open {
-      unclosed.push(at)
-    } else if role is :close {
-      open = unclosed.pop() else fail Flaw.unopened_bracket.of(token.source)
-      if not are_a_pair(tokens[open].symbol, token.symbol) {
-        fail Flaw.wrong_bracket.of(token.source)
-      }
-
-      partners[open] = at
-      partners[at] = open
-    } else if not is_in_formula(role) {
-      check_closed(tokens, unclosed)
-    }
-  }
-
-  check_closed(tokens, unclosed)
-  if not may_follow(last.symbol.role(), :plus) { fail Flaw.unfinished.of(last.source) }
+  // The order of these checks decides which of two mistakes is reported.
+  partners = check_structure(tokens)
   check_pluses(tokens)
   check_conditions(tokens)
   check_keywords(tokens)
@@ -105,10 +75,73 @@ pub fn parse(text: [u8], glossary: Glossary = Glossary {}) -> Equation {
   Equation { tokens, partners, charges_ahead: find_charges_ahead(tokens) }
 }
 
-fn check_closed(tokens: [Token], unclosed: [Size]) {
-  proved require every open in unclosed { open < tokens.size }
+// Returns each token's partner. These checks share a pass so that, of the mistakes that they find,
+// the one that's met first is reported.
+fn check_structure(tokens: [Token]) -> List<Size> {
+  proved require every token in tokens {
+    if token.symbol.is_mark(:over) { token.symbol.letter() is none }
+  }
 
-  if unclosed.last() is some(open) { fail Flaw.unclosed_bracket.of(tokens[open].source) }
+  claim if succeeds { are_partners(result, tokens) }
+  claim if succeeds {
+    counts_follow_units(tokens) and keep_letters_whole(tokens) and keep_quantities_whole(tokens)
+  }
+
+  var pairing = Pairing(tokens.size)
+  for at, token in tokens {
+    invariant counts_follow_units(tokens[..at])
+    invariant keep_letters_whole(tokens[..at])
+    invariant every i in 0..at {
+      may_follow(tokens.get(i - 1)?.symbol.role() else :plus, tokens[i].symbol.role())
+    }
+
+    // Straight after an arrow, as in `->[][K]`, there's no condition to finish.
+    role = token.symbol.role()
+    if role.follows_condition() and tokens.get(at - 1)?.symbol.role() != :arrow {
+      check_finished(tokens[..at], pairing, role)
+    }
+
+    check_spacing(tokens[..at], token)
+    check_order(tokens[..at], token)
+    pairing.add(tokens, at)
+  }
+
+  check_finished(tokens, pairing, :plus)
+  pairing.partners
+}
+
+// Checks that a condition, or the whole equation, can end with these tokens, before `next`.
+fn check_finished(tokens: [Token], pairing: Pairing, next: Role) {
+  proved require every open in pairing.unclosed { open < tokens.size }
+
+  pairing.check_closed(tokens)
+  if tokens.last() is some(last) and not may_follow(last.symbol.role(), next) {
+    fail Flaw.unfinished.of(last.source)
+  }
+}
+
+fn check_spacing(before: [Token], token: Token) {
+  previous = before.last() else return
+  if not is_in_formula(previous.symbol.role()) { return }
+
+  // `Fe 3+` and `H2 O` could each be one formula or the start of two.
+  is_spaced = previous.source.end < token.source.start
+  if is_spaced and is_in_formula(token.symbol.role()) {
+    flaw: Flaw = if is_among_conditions(before) { :stray_space_on_arrow } else { :stray_space }
+    fail flaw.at(previous.source.start, token.source.end)
+  }
+
+  // `CH2=CH2` and `H2N^+=CH2` would be heard as equations.
+  if not is_spaced and token.symbol.is_mark(:equals) { fail Flaw.bond.of(token.source) }
+}
+
+fn check_order(before: [Token], token: Token) {
+  role = token.symbol.role()
+  divides_letter =
+    role is :over and before.last() is some(last) and last.symbol.letter() is not none
+  if divides_letter or not may_follow(before.last()?.symbol.role() else :plus, role) {
+    fail Flaw.out_of_place.of(token.source)
+  }
 }
 
 fn find_charges_ahead(tokens: [Token]) -> List<Bool> {
@@ -194,32 +227,6 @@ fn check_copernicium(tokens: [Token]) {
   }
 }
 
-fn check_order(before: [Token], token: Token) {
-  role = token.symbol.role()
-  previous = before.last() else {
-    if not may_follow(:plus, role) { fail Flaw.out_of_place.of(token.source) }
-    return
-  }
-
-  // `Fe 3+` and `H2 O` could each be one formula or the start of two.
-  is_spaced = previous.source.end < token.source.start
-  if is_spaced and is_in_formula(previous.symbol.role()) and is_in_formula(role) {
-    flaw: Flaw = if is_among_conditions(before) { :stray_space_on_arrow } else { :stray_space }
-    fail flaw.at(previous.source.start, token.source.end)
-  }
-
-  // `CH2=CH2` and `H2N^+=CH2` would be heard as equations.
-  if not is_spaced and is_in_formula(previous.symbol.role()) and token.symbol.is_mark(:equals) {
-    fail Flaw.bond.of(token.source)
-  }
-
-  if role is :over and previous.symbol.letter() is not none {
-    fail Flaw.out_of_place.of(token.source)
-  }
-
-  if not may_follow(previous.symbol.role(), role) { fail Flaw.out_of_place.of(token.source) }
-}
-
 // Whether the token after these is on an arrow.
 fn is_among_conditions(before: [Token]) -> Bool {
   edge = before.last_where(token => token.symbol.role() is :above | :below | :done)
@@ -257,16 +264,6 @@ fn may_follow(previous: Role, next: Role) -> Bool {
     :quantity => previous.leads_to_condition()
     :name => false
   }
-}
-
-const bracket_pairs: List<(Mark, Mark)> = [
-  (:open_round, :close_round),
-  (:open_square, :close_square),
-  (:open_curly, :close_curly),
-]
-
-fn are_a_pair(open: Symbol, close: Symbol) -> Bool {
-  bracket_pairs.any(((left, right)) => open.is_mark(left) and close.is_mark(right))
 }
 
 // Returns none before the first token and after the last.

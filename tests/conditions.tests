@@ -75,6 +75,7 @@ test conditions {
   "Pt Rh"               => "stray_space_on_arrow at 6 to 11"
   "Pt + Rh"             => "bad_condition at 9 to 10"
   "Pt ->[Rh]+"          => "bad_condition at 9 to 11"
+  "Pt ->"               => "out_of_place at 11 to 12"
   "Pt,"                 => "unfinished at 8 to 9"
   ",Pt"                 => "unfinished at 5 to 6"
   ""                    => "unfinished at 5 to 6"
