@@ -68,8 +68,8 @@ pub fn parse(text: [u8], glossary: Glossary = Glossary {}) -> Equation {
 
   // The order of these checks decides which of two mistakes is reported.
   partners = check_structure(tokens)
-  check_pluses(tokens)
-  check_conditions(tokens)
+  check_pluses_in_salts(tokens)
+  check_sums_on_arrows(tokens)
   check_keywords(tokens)
   check_copernicium(tokens)
   Equation { tokens, partners, charges_ahead: find_charges_ahead(tokens) }
@@ -87,7 +87,7 @@ fn check_structure(tokens: [Token]) -> List<Size> {
     counts_follow_units(tokens) and keep_letters_whole(tokens) and keep_quantities_whole(tokens)
   }
 
-  var pairing = Pairing(tokens.size)
+  var pairing = Pairing(tokens.size), is_on_arrow = false
   for at, token in tokens {
     invariant counts_follow_units(tokens[..at])
     invariant keep_letters_whole(tokens[..at])
@@ -101,9 +101,10 @@ fn check_structure(tokens: [Token]) -> List<Size> {
       check_finished(tokens[..at], pairing, role)
     }
 
-    check_spacing(tokens[..at], token)
+    check_spacing(tokens[..at], token, is_on_arrow)
     check_order(tokens[..at], token)
     pairing.add(tokens, at)
+    is_on_arrow = is_next_on_arrow(role, is_on_arrow)
   }
 
   check_finished(tokens, pairing, :plus)
@@ -120,14 +121,14 @@ fn check_finished(tokens: [Token], pairing: Pairing, next: Role) {
   }
 }
 
-fn check_spacing(before: [Token], token: Token) {
+fn check_spacing(before: [Token], token: Token, is_on_arrow: Bool) {
   previous = before.last() else return
   if not is_in_formula(previous.symbol.role()) { return }
 
   // `Fe 3+` and `H2 O` could each be one formula or the start of two.
   is_spaced = previous.source.end < token.source.start
   if is_spaced and is_in_formula(token.symbol.role()) {
-    flaw: Flaw = if is_among_conditions(before) { :stray_space_on_arrow } else { :stray_space }
+    flaw: Flaw = if is_on_arrow { :stray_space_on_arrow } else { :stray_space }
     fail flaw.at(previous.source.start, token.source.end)
   }
 
@@ -159,7 +160,7 @@ fn find_charges_ahead(tokens: [Token]) -> List<Bool> {
 
 // `Na+Cl-` is a salt and `HF+OH-` is a sum. They have the same shape, so neither is guessed at.
 // Only the species straight after the plus could be the salt's other half, so a dot ends the doubt.
-fn check_pluses(tokens: [Token]) {
+fn check_pluses_in_salts(tokens: [Token]) {
   // The plus before this species, if it's where a charge could be.
   var doubtful: Span? = none
   for at in 1..tokens.size {
@@ -177,19 +178,16 @@ fn check_pluses(tokens: [Token]) {
 }
 
 // A plus or an arrow among conditions would make them sound like a reaction.
-fn check_conditions(tokens: [Token]) {
+fn check_sums_on_arrows(tokens: [Token]) {
   claim if succeeds { keep_sums_off_arrows(tokens) }
 
   var is_on_arrow = false
   for at, token in tokens {
     invariant is_on_arrow == end_on_arrow(tokens[..at])
 
-    match token.symbol.role() {
-      :above | :below => is_on_arrow = true
-      :done => is_on_arrow = false
-      :plus | :arrow if is_on_arrow => fail Flaw.bad_condition.of(token.source)
-      else => {}
-    }
+    role = token.symbol.role()
+    if is_on_arrow and role is :plus | :arrow { fail Flaw.bad_condition.of(token.source) }
+    is_on_arrow = is_next_on_arrow(role, is_on_arrow)
   }
 }
 
@@ -227,10 +225,9 @@ fn check_copernicium(tokens: [Token]) {
   }
 }
 
-// Whether the token after these is on an arrow.
-fn is_among_conditions(before: [Token]) -> Bool {
-  edge = before.last_where(token => token.symbol.role() is :above | :below | :done)
-  edge?.symbol.role() is some(:above | :below)
+// Whether the next token is on an arrow, given this one's role and whether this one is.
+fn is_next_on_arrow(role: Role, is_on_arrow: Bool) -> Bool {
+  role.starts_conditions() or (is_on_arrow and role is not :done)
 }
 
 fn is_in_formula(role: Role) -> Bool {
