@@ -148,7 +148,12 @@ fn read_quantity(text: [u8], at: Size, start: Size, glossary: Glossary) -> (Symb
 
   claim if succeeds and result is some((_, end)) { is_before_bracket(text, at, end) }
 
+  // Unlike a coefficient, it may be zero, and only its whole part is blamed for a leading zero.
   (digits, digits_end) = read_decimal(text, start)
+  if has_leading_zero(digits) {
+    fail Flaw.bad_number.at(start, start + digits.find_or_end('.'))
+  }
+
   unit_start = skip_blanks(text, digits_end)
   end = word_end(text, unit_start)
   if unit_start < end and text[unit_start..end].utf8() is some(word) and glossary.has(:unit(word)) {
@@ -158,22 +163,6 @@ fn read_quantity(text: [u8], at: Size, start: Size, glossary: Glossary) -> (Symb
 
   if begins_small_word(text, unit_start) { fail Flaw.unknown_word.at(unit_start, end) }
   none
-}
-
-// Unlike a coefficient, a quantity's number may be zero.
-fn read_decimal(text: [u8], at: Size) -> (Text, Size) {
-  require at <= text.size
-  proved require has_digit(text, at, :plain)
-  claim if succeeds {
-    at < result.1 <= text.size and text[at..result.1] == result.0 and is_decimal(result.0)
-  }
-
-  (whole, point) = read_digits(text, at, plain)
-  if whole.starts_with("0") and whole != "0" { fail Flaw.bad_number.at(at, point) }
-  if text.get(point) != '.' or not is_at(text, point + 1, plain.digits) { return (whole, point) }
-
-  (fraction, end) = read_digits(text, point + 1, plain)
-  ("{whole}.{fraction}", end)
 }
 
 fn word_end(text: [u8], start: Size) -> Size {
@@ -191,13 +180,4 @@ fn is_state(text: [u8], at: Size) -> Bool {
   require at <= text.size
 
   read_mark(text, at) is some((mark, _)) and mark.role is :state
-}
-
-// Whether there's a small letter here that isn't an electron, as in `ether` but not `e-`.
-fn begins_small_word(text: [u8], at: Size) -> Bool {
-  match text.get(at) {
-    some('e') => text.get(at + 1) is some('a'..='z' | 'A'..='Z' | '.')
-    some('a'..='z') => true
-    else => false
-  }
 }

@@ -247,18 +247,29 @@ fn read_coefficient(text: [u8], at: Size) -> (Symbol, Size) {
 
   if read_letter(text, at, plain, :coefficient) is some(coefficient) { return coefficient }
 
+  (number, end) = read_decimal(text, at)
+  if has_leading_zero(number) or is_zero(number) { fail Flaw.bad_number.at(at, end) }
+  (Symbol { subject: :mark(:coefficient), number }, end)
+}
+
+// Reads plain digits, and any point that has more digits after it.
+fn read_decimal(text: [u8], at: Size) -> (Text, Size) {
+  require at <= text.size
+  proved require has_digit(text, at, :plain)
+  claim at < result.1 <= text.size and text[at..result.1] == result.0 and is_decimal(result.0)
+  claim not has_digit(text, result.1, :plain)
+
   (whole, point) = read_digits(text, at, plain)
-  if text.get(point) != '.' or not is_at(text, point + 1, plain.digits) {
-    return read_number(text, at, at, plain, :coefficient)
-  }
+  if text.get(point) != '.' or not is_at(text, point + 1, plain.digits) { return (whole, point) }
 
   (fraction, end) = read_digits(text, point + 1, plain)
-  if whole.starts_with("0") and (whole != "0" or fraction.bytes.all(digit => digit == '0')) {
-    fail Flaw.bad_number.at(at, end)
-  }
-
-  (Symbol { subject: :mark(:coefficient), number: "{whole}.{fraction}" }, end)
+  ("{whole}.{fraction}", end)
 }
+
+// `05` has one, and `0.5` doesn't.
+fn has_leading_zero(decimal: Str) -> Bool { decimal.bytes is ['0', '0'..='9', ..] }
+
+fn is_zero(decimal: Str) -> Bool { decimal.bytes.all(c => c is '0' | '.') }
 
 // A leading zero is refused because it's usually a mistyped letter, as in `C02`.
 fn read_number(text: [u8], start: Size, at: Size, script: Script, mark: Mark) -> (Symbol, Size) {
@@ -302,6 +313,15 @@ fn is_plain_letter(text: [u8], at: Size) -> Bool {
   text.get(at) is some('n' | 'x')
     and text.get(at + 1) is not some('0'..='9')
     and not begins_small_word(text, at + 1)
+}
+
+// Whether there's a small letter here that isn't an electron, as in `ether` but not `e-`.
+fn begins_small_word(text: [u8], at: Size) -> Bool {
+  match text.get(at) {
+    some('e') => text.get(at + 1) is some('a'..='z' | 'A'..='Z' | '.')
+    some('a'..='z') => true
+    else => false
+  }
 }
 
 // Whether there's a plain n or x here that touches a digit and isn't in a word, as in `C2H4n`.
