@@ -54,18 +54,45 @@ pub spec fn Match.is_exact(self, tokens: [Token], groups: [Group]) -> Bool {
   }
 }
 
-// A name that fits. `length` is how many elements, counts and brackets it has. It has a twin if
-// another fits the same atoms, as manganate does wherever permanganate's charge isn't written.
-type Candidate { found: Match, length: Size, has_twin: Bool }
+// The group at position `group` fits the tokens from `first` up to `end`. `length` is how many
+// elements, counts and brackets it has.
+type Candidate { group: Size, first: Size, end: Size, length: Size }
 
-fn Match.overlaps(self, other: Match) -> Bool { @first < other.end and other.first < @end }
+spec fn Candidate.is_exact(self, tokens: [Token], groups: [Group]) -> Bool {
+  groups.get(@group) is some(group)
+    and is_exactly(group, tokens, @first, @end)
+    and is_well_placed(group, tokens, @first, @end)
+}
 
-fn Match.is_whole_formula(self, equation: Equation) -> Bool {
+fn Candidate.to_match(self, groups: [Group]) -> Match {
+  require @group < groups.size
+  claim every tokens: List<Token> {
+    if @is_exact(tokens, groups) { result.is_exact(tokens, groups) }
+  }
+
+  Match { first: @first, end: @end, wording: groups[@group].wording }
+}
+
+fn Candidate.overlaps(self, other: Candidate) -> Bool { @first < other.end and other.first < @end }
+
+// Two that tie may share some of their atoms, as `BiO` and `OCl` do in `BiOCl`, or all of them, as
+// manganate and permanganate do in `KMnO4`.
+fn Candidate.ties(self, other: Candidate) -> Bool { @length == other.length and @overlaps(other) }
+
+fn Candidate.is_whole_formula(self, equation: Equation) -> Bool {
   equation.unit_start(@first) is none and equation.unit_end(@end) is none
 }
 
-fn Candidate.ties(self, other: Candidate) -> Bool {
-  @length == other.length and @found.overlaps(other.found)
+// Puts the longest first, and those of one length in reading order, so ties are side by side.
+fn rank(edit candidates: List<Candidate>) {
+  candidates.sort_by(candidate => (-candidate.length, candidate.first))
+}
+
+fn is_tied(ranked: [Candidate], at: Size) -> Bool {
+  require at < ranked.size
+
+  (ranked.get(at - 1) is some(before) and ranked[at].ties(before))
+    or (ranked.get(at + 1) is some(after) and ranked[at].ties(after))
 }
 
 // Returns matches in order. They don't overlap, so there are no names inside a named group.
@@ -75,77 +102,80 @@ pub fn find_matches(equation: Equation, groups: [Group]) -> List<Match> {
 
   var candidates = List<Candidate>(), at: Size = 0
   while at < equation.tokens.size {
+    invariant every candidate in candidates { candidate.is_exact(equation.tokens, groups) }
+
     here = candidates_at(equation, groups, at)
     candidates.extend(here)
 
-    // Whatever is inside a whole formula's name would give way to it, so it needn't be searched.
-    whole = here.first_where(one => not one.has_twin and one.found.is_whole_formula(equation))
-    at = whole?.found.end else at + 1
+    // This only saves time, since `choose` would use no name inside that of a whole formula.
+    is_settled = not here.is_empty() and here[0].is_whole_formula(equation) and not is_tied(here, 0)
+    at = if is_settled { here[0].end } else { at + 1 }
   }
 
-  candidates.sort_by(candidate => (-candidate.length, candidate.found.first))
-  choose(candidates, equation.tokens.size).map(used => used.found).sorted_by(found => found.first)
+  rank(edit candidates)
+  choose(candidates, equation.tokens.size)
+    .sorted_by(used => used.first)
+    .map(used => used.to_match(groups))
 }
 
+// Returns the candidates that begin at `first`, ranked.
 fn candidates_at(equation: Equation, groups: [Group], first: Size) -> List<Candidate> {
   claim every candidate in result {
-    candidate.found.first == first and candidate.found.is_exact(equation.tokens, groups)
+    candidate.first == first and candidate.is_exact(equation.tokens, groups)
   }
 
   var candidates = List<Candidate>()
   if equation.unit_end(first) is none { return candidates }
 
-  for group in groups {
+  for at, group in groups {
     if not group.is_written_at(equation, first) { continue }
+
+    // Two for the same atoms make a tie, and keeping more could take a great deal of memory.
     end = first + group.atoms.size
+    if candidates.count(candidate => candidate.end == end) == 2 { continue }
     if not fits(equation, groups, group, first, end) { continue }
 
-    if candidates.find_where(candidate => candidate.found.end == end) is some(twin) {
-      candidates[twin].has_twin = true
-    } else {
-      candidates.push(Candidate {
-        found: Match { first, end, wording: group.wording },
-        length: group.atoms.count(atom => atom.role() is not :charge),
-        has_twin: false,
-      })
-    }
+    length = group.atoms.count(atom => atom.role() is not :charge)
+    candidates.push(Candidate { group: at, first, end, length })
   }
 
+  rank(edit candidates)
   candidates
 }
 
 // Whether a candidate that begins at `first` overlaps another of the same length.
 spec fn has_tie_at(candidates: [Candidate], first: Int) -> Bool {
   any at, candidate in candidates {
-    candidate.found.first == first
-      and (candidate.has_twin
-        or any other_at, other in candidates { other_at != at and candidate.ties(other) })
+    candidate.first == first
+      and any other_at, other in candidates { other_at != at and candidate.ties(other) }
   }
 }
 
 // Whether this candidate is used, or else one that overlaps it and is at least as long.
 spec fn is_covered(candidate: Candidate, chosen: [Candidate]) -> Bool {
-  any used in chosen {
-    used.found.overlaps(candidate.found) and used.length >= candidate.length
-  }
+  any used in chosen { used.overlaps(candidate) and used.length >= candidate.length }
 }
 
-// Takes the candidates longest first, and in reading order within a length, so those that tie are
-// side by side. One that isn't used leaves room for shorter ones, but none begins where a tie does.
+// This is the whole rule for choosing names. A candidate is used unless it ties, a longer one that
+// overlaps it is used, or it begins where a tie does.
+//
+// One of the tied names may well be right, and a shorter name at their start would tell the student
+// that another group begins there. So `K(NH4Br)` has no ammonium if two names for `NH4Br` tie. A
+// name that gave way to a longer one is ruled out, so it leaves room even at its start.
 fn choose(ranked: [Candidate], size: Size) -> List<Candidate> {
-  proved require every candidate in ranked { candidate.found.first < candidate.found.end <= size }
+  proved require every candidate in ranked { candidate.first < candidate.end <= size }
   proved require every i in 0..ranked.size, j in i..ranked.size {
     ranked[i].length >= ranked[j].length
   }
 
   claim every used in result { ranked.has(used) }
   claim every i in 0..result.size, j in 0..result.size {
-    i == j or not result[i].found.overlaps(result[j].found)
+    i == j or not result[i].overlaps(result[j])
   }
 
   // No name is left out for the sake of a shorter one.
   claim every candidate in ranked {
-    has_tie_at(ranked, candidate.found.first) or is_covered(candidate, result)
+    has_tie_at(ranked, candidate.first) or is_covered(candidate, result)
   }
 
   var chosen = List<Candidate>()
@@ -153,12 +183,12 @@ fn choose(ranked: [Candidate], size: Size) -> List<Candidate> {
   var begins_tie = List.filled(size, false)
   for at, candidate in ranked {
     invariant every used in chosen {
-      ranked[..at].has(used) and every token in used.found.first..used.found.end { is_named[token] }
+      ranked[..at].has(used) and every token in used.first..used.end { is_named[token] }
     }
 
     invariant every token in 0..size {
       if is_named[token] {
-        any used in chosen { used.found.first <= token < used.found.end }
+        any used in chosen { used.first <= token < used.end }
       }
     }
 
@@ -167,17 +197,10 @@ fn choose(ranked: [Candidate], size: Size) -> List<Candidate> {
     }
 
     // Whatever took a candidate's atoms came earlier, so it's at least as long.
-    invariant every done in ranked[..at] {
-      begins_tie[done.found.first] or is_covered(done, chosen)
-    }
+    invariant every done in ranked[..at] { begins_tie[done.first] or is_covered(done, chosen) }
 
-    (first, end) = (candidate.found.first, candidate.found.end)
-    if candidate.has_twin
-        or (ranked.get(at - 1) is some(before) and candidate.ties(before))
-        or (ranked.get(at + 1) is some(after) and candidate.ties(after)) {
-      begins_tie[first] = true
-    }
-
+    (first, end) = (candidate.first, candidate.end)
+    if is_tied(ranked, at) { begins_tie[first] = true }
     if begins_tie[first] or is_named[first..end].has(true) { continue }
     is_named[first..end].fill(true)
     chosen.push(candidate)

@@ -105,6 +105,12 @@ test "two ions that differ only in an unwritten charge get no name" {
   expect named(text) == text
 }
 
+test "nor do more than two, whether there's an odd or an even number of them" {
+  lines = List.filled_by(each(3..=6), at => "ion MnO4^{at + 1}-: z{"o".repeat(at)}m")
+  text = each("KMnO4", "Ca(MnO4)2")
+  expect named(text, lines.join("\n")) == text
+}
+
 test "the longer of two names that overlap is used, wherever it starts" {
   (first, second) = ("ion ClO4^-: perchlorate", "ion CuCl^+: chlorocopper")
   file = each("{first}\n{second}", "{second}\n{first}")
