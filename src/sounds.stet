@@ -1,0 +1,295 @@
+// Searches the rules for phrases that sound alike. This lists what each style can say, and
+// ambiguity.stet finds any two strings of those phrases that have the same words.
+
+part of rules
+
+// What a phrase stands for. A name is that of the group at this position, and in the detailed style
+// it's said at the group's start. An amount is a count or a coefficient along with its number,
+// which is a letter or else digits. Any other symbol that has a number is `with_digits`.
+type Meaning =
+  | symbol(Subject)
+  | name(Size)
+  | end_of_name(Size)
+  | amount(Mark, Letter?)
+  | with_digits(Subject)
+
+// Which numbers a string of phrases has: none, only those of counts and coefficients, or all.
+type Numbers = left_out | amounts | all
+
+spec fn Meaning.is_included(self, numbers: Numbers) -> Bool {
+  match self {
+    :amount(_, _) => numbers is not :left_out
+    :with_digits(_) => numbers is :all
+    :symbol(:mark(:count | :coefficient)) => numbers is :left_out
+    :symbol(subject) => numbers is not :all or not has_digits(subject)
+    :name(_) | :end_of_name(_) => true
+  }
+}
+
+// Whether two strings of phrases, however long, sound the same only if they mean the same.
+pub spec fn Rules.is_unambiguous(self, style: Style) -> Bool {
+  @tells_phrases_apart(style, :left_out)
+}
+
+spec fn Rules.tells_phrases_apart(self, style: Style, numbers: Numbers) -> Bool {
+  every first: List<Meaning>, second: List<Meaning> {
+    if @can_say(first, style, numbers) and @can_say(second, style, numbers) and first != second {
+      @said(first, style) != @said(second, style)
+    }
+  }
+}
+
+spec fn Rules.can_say(self, meanings: [Meaning], style: Style, numbers: Numbers) -> Bool {
+  every meaning in meanings {
+    meaning.is_included(numbers) and @words_for(meaning, style) is not none
+  }
+}
+
+spec fn Rules.said(self, meanings: [Meaning], style: Style) -> [u8] {
+  meaning = meanings.first() else return []
+  words = @words_for(meaning, style) else return []
+  sound(words).bytes + @said(meanings[1..], style)
+}
+
+// Returns none if the style has no such phrase, or says only its number.
+spec fn Rules.words_for(self, meaning: Meaning, style: Style) -> Text? {
+  match (meaning, style) {
+    (:symbol(:mark(:start | :end)), _) | (:end_of_name(_), :brief) => none
+    (:symbol(subject), _) => {
+      wording = try @wording(subject)
+      if wording.in_style(style).is_empty() { none } else { wording.in_style(style) }
+    }
+    (:name(at), :brief) => @naming((try @groups.get(at)).wording).brief
+    (:name(at), :detailed) => @naming((try @groups.get(at)).wording).opening
+    (:end_of_name(at), :detailed) => @naming((try @groups.get(at)).wording).closing
+    (:amount(mark, letter), _) => @amount_words(mark, letter, style)
+    (:with_digits(subject), _) => @words_with_digits(subject, style)
+  }
+}
+
+// Whether no letter can be misheard. Either none is ever said, or it's a word that no other phrase
+// has, or else two strings of phrases and their numbers sound the same only if they mean the same.
+// That holds even if just the numbers of counts and coefficients are heard.
+pub spec fn Rules.tells_letters_apart(self, style: Style) -> Bool {
+  @manners.is_empty()
+    or @has_no_letters(style)
+    or (@tells_phrases_apart(style, :all) and @tells_phrases_apart(style, :amounts))
+}
+
+spec fn Rules.has_no_letters(self, style: Style) -> Bool {
+  every meaning: Meaning {
+    if meaning.is_included(:left_out) and @words_for(meaning, style) is some(words) {
+      not has_letter(words)
+    }
+  }
+}
+
+// Something that can be said in one style. `line` is 0 if its words are built in.
+type Entry { words: Text, meaning: Meaning, line: Size }
+
+fn Entry.title(self) -> Text {
+  if @meaning is :symbol(subject) { subject.title() } else { "the group on line {@line}" }
+}
+
+// Lists every phrase that a style can say, leaving out the numbers.
+fn Rules.vocabulary(self, style: Style, lines: Map<Target, Size>) -> List<Entry> {
+  claim @is_listed_in(result, style, :left_out)
+
+  var subjects = Set.of(@wordings.keys())
+  for mark in Mark.all { subjects.add(:mark(mark)) }
+  for symbol, _ in built_in.element_names { subjects.add(:element(symbol)) }
+  for subject, _ in built_in.words_on_arrow { subjects.add(subject) }
+
+  // Those are all the subjects that have words.
+  prove every mark: Mark { subjects.has(:mark(mark)) }
+  prove every subject, _ in @wordings { subjects.has(subject) }
+  prove every symbol, _ in built_in.element_names { subjects.has(:element(symbol)) }
+  prove every subject, _ in built_in.words_on_arrow { subjects.has(subject) }
+  prove every subject: Subject { @wording(subject) is none or subjects.has(subject) }
+
+  var entries = List<Entry>()
+  for subject in subjects {
+    invariant every done in subjects {
+      _rest.has(done) or @has_entry(entries, :symbol(done), style)
+    }
+
+    if subject is :mark(:start | :end) { continue }  // These are only said along with a name.
+    if @wording(subject) is some(wording) and not wording.in_style(style).is_empty() {
+      line = lines.get(:symbol(subject)) else 0
+      entries.push(Entry { words: wording.in_style(style), meaning: :symbol(subject), line })
+    }
+  }
+
+  for at, group in @groups {
+    invariant every subject: Subject { @has_entry(entries, :symbol(subject), style) }
+    invariant every done: Size {
+      if done < at {
+        @has_entry(entries, :name(done), style) and @has_entry(entries, :end_of_name(done), style)
+      }
+    }
+
+    (naming, line) = (@naming(group.wording), group.line)
+    if style is :brief {
+      entries.push(Entry { words: naming.brief, meaning: :name(at), line })
+    } else {
+      entries.push(Entry { words: naming.opening, meaning: :name(at), line })
+      entries.push(Entry { words: naming.closing, meaning: :end_of_name(at), line })
+    }
+  }
+
+  prove every subject: Subject { @has_entry(entries, :symbol(subject), style) }
+  prove every at: Size { @has_entry(entries, :name(at), style) } by { cases at < @groups.size }
+  prove every at: Size { @has_entry(entries, :end_of_name(at), style) } by {
+    cases at < @groups.size
+  }
+
+  entries
+}
+
+// The search for phrases that sound alike would find this too, but would blame a group. These words
+// are only said around a name, in the detailed style.
+fn Rules.check_start_and_end(self, lines: Map<Target, Size>) {
+  (start, end) = (@mark_wording(:start).detailed, @mark_wording(:end).detailed)
+  if @groups.is_empty() or heard(start) != heard(end) { return }
+
+  line = max(lines.get(:symbol(:mark(:start))) else 0, lines.get(:symbol(:mark(:end))) else 0)
+  fail Mistake.sounds_alike.with_detail(
+    line,
+    "in the detailed style, \"{start}\" for start and \"{end}\" for end",
+  )
+}
+
+// Speech is these phrases and numbers, and no phrase has a number in it. So if the phrases can
+// always be told apart, a listener can always work out which symbols were spoken.
+fn Rules.check_sounds(self, style: Style, lines: Map<Target, Size>) {
+  claim if succeeds { @is_unambiguous(style) }
+
+  entries = @vocabulary(style, lines)
+  sounds = entries.map(entry => sound(entry.words))
+  clash = ambiguity.find_clash(sounds) else {
+    proof search_covers_all(self, entries, sounds, style, :left_out)
+    return
+  }
+
+  var line: Size = 0
+  for at in clash.first + clash.second { line = max(line, entries[at].line) }
+  (first, second) = (listed(entries, clash.first), listed(entries, clash.second))
+  fail Mistake.sounds_alike.with_detail(line, "in the {style.name} style, {first} and {second}")
+}
+
+fn sound(words: Str) -> Text { ambiguity.sound_of(heard(words)) }
+
+fn listed(entries: [Entry], positions: [Size]) -> Text {
+  proved require every at in positions { at < entries.size }
+
+  positions.map(at => "\"{entries[at].words}\" for {entries[at].title()}").join(" then ")
+}
+
+fn Rules.are_letters_clear(self, style: Style) -> Bool {
+  claim if result { @tells_letters_apart(style) }
+
+  // A letter that's in no phrase is as distinct as a digit, and needs no search.
+  phrases = @vocabulary(style, Map())
+  if not phrases.any(entry => has_letter(entry.words)) { return true }
+
+  // A count's or a coefficient's words are never said without a number, so "count n" can't be taken
+  // for "count" and then "N".
+  others = phrases.filter(entry => entry.meaning is not :symbol(:mark(:count | :coefficient)))
+  entries = @amounts(style) + others
+  prove every meaning: Meaning {
+    if meaning.is_included(:amounts) { @has_entry(entries, meaning, style) }
+  }
+
+  // Neither search finds all that the other does. Without their digits, a charge's words can be a
+  // letter's. With them, a charge can sound like a letter and then a count.
+  @are_distinct(entries, style, :amounts)
+    and @are_distinct(@add_digits(entries, style), style, :all)
+}
+
+fn Rules.are_distinct(self, entries: [Entry], style: Style, numbers: Numbers) -> Bool {
+  proved require @is_listed_in(entries, style, numbers)
+  claim if result { @tells_phrases_apart(style, numbers) }
+
+  sounds = entries.map(entry => sound(entry.words))
+  if ambiguity.find_clash(sounds) is not none { return false }
+
+  proof search_covers_all(self, entries, sounds, style, numbers)
+  true
+}
+
+fn Rules.add_digits(self, entries: [Entry], style: Style) -> List<Entry> {
+  proved require @is_listed_in(entries, style, :amounts)
+  claim @is_listed_in(result, style, :all)
+
+  numbered = entries.map(entry => {
+    :symbol(subject) = entry.meaning else return entry
+    words = @words_with_digits(subject, style) else return entry
+    Entry { words, meaning: :with_digits(subject), line: entry.line }
+  })
+
+  prove every subject: Subject { @has_entry(numbered, :with_digits(subject), style) } by {
+    prove if has_digits(subject) { @has_entry(entries, :symbol(subject), style) }
+  }
+
+  numbered
+}
+
+fn has_letter(words: Str) -> Bool { heard(words).any(word => Letter.from_name(word) is not none) }
+
+fn Rules.amounts(self, style: Style) -> List<Entry> {
+  claim every mark: Mark, letter: Letter? { @has_entry(result, :amount(mark, letter), style) }
+
+  var entries = List<Entry>()
+  for mark in [Mark.count, Mark.coefficient] {
+    for letter in [none, some(Letter.n), some(Letter.x)] {
+      if @amount_words(mark, letter, style) is some(words) {
+        entries.push(Entry { words, meaning: :amount(mark, letter), line: 0 })
+      }
+    }
+  }
+
+  entries
+}
+
+// "One" stands in for any digits, since no rule can have it. Where a count and a coefficient are
+// both just their number, only its place says which it is, and the phrase is listed as the count.
+fn Rules.amount_words(self, mark: Mark, letter: Letter?, style: Style) -> Text? {
+  number = letter?.name else "one"
+  count = try @symbol_wording(Symbol { subject: :mark(:count), number })
+  coefficient = try @symbol_wording(Symbol { subject: :mark(:coefficient), number })
+  are_bare = count.in_style(style).is_empty() and coefficient.in_style(style).is_empty()
+  match mark {
+    :count => "{count.in_style(style)} {number}"
+    :coefficient if not are_bare => "{coefficient.in_style(style)} {number}"
+    else => none
+  }
+}
+
+// The phrase for a charge, a denominator or a quantity, with "one" for its digits. A quantity's
+// minus is a phrase of its own.
+fn Rules.words_with_digits(self, subject: Subject, style: Style) -> Text? {
+  claim (result is not none) == (has_digits(subject) and @wording(subject) is not none)
+
+  // The digits are where the voice says them.
+  claim if result is some(words) and @wording(subject) is some(given) {
+    is_said(words, Symbol { subject, number: "one" }, given.in_style(style), "")
+  }
+
+  wording = try @wording(subject)
+  match subject {
+    :mark(:positive | :negative | :over) => "{wording.in_style(style)} one"
+    :unit(_) => "one {wording.in_style(style)}"
+    else => none
+  }
+}
+
+// Whether this subject has a number that's never a letter.
+spec fn has_digits(subject: Subject) -> Bool {
+  subject is :mark(:positive | :negative | :over) | :unit(_)
+}
+
+// No other symbol can be written with a number, so `:all` leaves none out.
+pub proof fn no_number_is_forgotten(written: [u8], symbol: Symbol) {
+  require spells(written, symbol) and not symbol.number.is_empty()
+  claim symbol.subject is :mark(:count | :coefficient) or has_digits(symbol.subject)
+}
