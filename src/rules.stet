@@ -2,7 +2,7 @@
 
 part letters, sounds, proofs/sounds
 
-import ./ambiguity { can_be_told_apart, strung }
+import ./ambiguity { Clash, can_be_told_apart, strung }
 import ./built_in
 import ./familiar { Group }
 import ./glossary { Glossary }

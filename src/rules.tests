@@ -120,6 +120,9 @@ test "a clash is explained" {
   expect message("element C: C\nelement O: O\nelement Co: C O")
     == "two different things would sound the same: in the brief style, "
       + `"C O" for Co and "C" for C then "O" for O`
+  expect message("element O: O\ngroup H2: hydrogen")
+    == "two different things would sound the same: in the brief style, "
+      + `"hydrogen" for H and "hydrogen" for the group on line 2`
 }
 
 test "words are free once their symbol has others, or if they're in the other style" {

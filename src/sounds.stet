@@ -84,16 +84,13 @@ spec fn Rules.has_no_letters(self, style: Style) -> Bool {
   }
 }
 
-// Something that can be said in one style. `line` is 0 if its words are built in.
-type Entry { words: Text, meaning: Meaning, line: Size }
-
-fn Entry.title(self) -> Text {
-  if @meaning is :symbol(subject) { subject.title() } else { "the group on line {@line}" }
-}
+// Something that can be said in one style.
+type Entry { words: Text, meaning: Meaning }
 
 // Lists every phrase that a style can say, leaving out the numbers.
-fn Rules.vocabulary(self, style: Style, lines: Map<Target, Size>) -> List<Entry> {
+fn Rules.vocabulary(self, style: Style) -> List<Entry> {
   claim @is_listed_in(result, style, :left_out)
+  claim every entry in result { @has_group_for(entry.meaning) }
 
   var subjects = Set.of(@wordings.keys())
   for mark in Mark.all { subjects.add(:mark(mark)) }
@@ -115,8 +112,7 @@ fn Rules.vocabulary(self, style: Style, lines: Map<Target, Size>) -> List<Entry>
 
     if subject is :mark(:start | :end) { continue }  // These are only said along with a name.
     if @wording(subject) is some(wording) and not wording.in_style(style).is_empty() {
-      line = lines.get(:symbol(subject)) else 0
-      entries.push(Entry { words: wording.in_style(style), meaning: :symbol(subject), line })
+      entries.push(Entry { words: wording.in_style(style), meaning: :symbol(subject) })
     }
   }
 
@@ -128,12 +124,12 @@ fn Rules.vocabulary(self, style: Style, lines: Map<Target, Size>) -> List<Entry>
       }
     }
 
-    (naming, line) = (@naming(group.wording), group.line)
+    naming = @naming(group.wording)
     if style is :brief {
-      entries.push(Entry { words: naming.brief, meaning: :name(at), line })
+      entries.push(Entry { words: naming.brief, meaning: :name(at) })
     } else {
-      entries.push(Entry { words: naming.opening, meaning: :name(at), line })
-      entries.push(Entry { words: naming.closing, meaning: :end_of_name(at), line })
+      entries.push(Entry { words: naming.opening, meaning: :name(at) })
+      entries.push(Entry { words: naming.closing, meaning: :end_of_name(at) })
     }
   }
 
@@ -146,13 +142,31 @@ fn Rules.vocabulary(self, style: Style, lines: Map<Target, Size>) -> List<Entry>
   entries
 }
 
-// The search for phrases that sound alike would find this too, but would blame a group. These words
-// are only said around a name, in the detailed style.
+// Returns two strings of these entries that sound the same, if there are any. `style` and `numbers`
+// say what the entries are a list of, for the claim.
+fn Rules.find_clash(self, entries: [Entry], style: Style, numbers: Numbers) -> Clash? {
+  proved require @is_listed_in(entries, style, numbers)
+  claim if result is none { @tells_phrases_apart(style, numbers) }
+  claim if result is some(clash) {
+    every at in clash.first + clash.second { at < entries.size }
+  }
+
+  sounds = entries.map(entry => sound(entry.words))
+  if ambiguity.find_clash(sounds) is some(clash) { return clash }
+
+  proof search_covers_all(self, entries, sounds, style, numbers)
+  none
+}
+
+fn sound(words: Str) -> Text { ambiguity.sound_of(heard(words)) }
+
+// `check_sounds` would find this too, but would blame a group. These words are only said around a
+// name, in the detailed style.
 fn Rules.check_start_and_end(self, lines: Map<Target, Size>) {
   (start, end) = (@mark_wording(:start).detailed, @mark_wording(:end).detailed)
   if @groups.is_empty() or heard(start) != heard(end) { return }
 
-  line = max(lines.get(:symbol(:mark(:start))) else 0, lines.get(:symbol(:mark(:end))) else 0)
+  line = max(@line_of(:symbol(:mark(:start)), lines), @line_of(:symbol(:mark(:end)), lines))
   fail Mistake.sounds_alike.with_detail(
     line,
     "in the detailed style, \"{start}\" for start and \"{end}\" for end",
@@ -164,32 +178,53 @@ fn Rules.check_start_and_end(self, lines: Map<Target, Size>) {
 fn Rules.check_sounds(self, style: Style, lines: Map<Target, Size>) {
   claim if succeeds { @is_unambiguous(style) }
 
-  entries = @vocabulary(style, lines)
-  sounds = entries.map(entry => sound(entry.words))
-  clash = ambiguity.find_clash(sounds) else {
-    proof search_covers_all(self, entries, sounds, style, :left_out)
-    return
-  }
+  entries = @vocabulary(style)
+  clash = @find_clash(entries, style, :left_out) else return
 
   var line: Size = 0
-  for at in clash.first + clash.second { line = max(line, entries[at].line) }
-  (first, second) = (listed(entries, clash.first), listed(entries, clash.second))
+  for at in clash.first + clash.second { line = max(line, @line_of(entries[at].meaning, lines)) }
+  (first, second) = (@listed(entries, clash.first), @listed(entries, clash.second))
   fail Mistake.sounds_alike.with_detail(line, "in the {style.name} style, {first} and {second}")
 }
 
-fn sound(words: Str) -> Text { ambiguity.sound_of(heard(words)) }
+// Whether this is no name, or else that of a group that the rules have.
+spec fn Rules.has_group_for(self, meaning: Meaning) -> Bool {
+  if meaning is :name(at) | :end_of_name(at) { at < @groups.size }
+}
 
-fn listed(entries: [Entry], positions: [Size]) -> Text {
-  proved require every at in positions { at < entries.size }
+// Returns 0 if the words are built in.
+fn Rules.line_of(self, meaning: Meaning, lines: Map<Target, Size>) -> Size {
+  proved require @has_group_for(meaning)
 
-  positions.map(at => "\"{entries[at].words}\" for {entries[at].title()}").join(" then ")
+  match meaning {
+    :symbol(subject) | :with_digits(subject) => lines.get(:symbol(subject)) else 0
+    :amount(mark, _) => lines.get(:symbol(:mark(mark))) else 0
+    :name(at) | :end_of_name(at) => @groups[at].line
+  }
+}
+
+// What to call a phrase in a message.
+fn Rules.title_of(self, meaning: Meaning) -> Text {
+  proved require @has_group_for(meaning)
+
+  match meaning {
+    :symbol(subject) | :with_digits(subject) => subject.title()
+    :amount(mark, _) => Subject.mark(mark).title()
+    :name(at) | :end_of_name(at) => "the group on line {@groups[at].line}"
+  }
+}
+
+fn Rules.listed(self, entries: [Entry], positions: [Size]) -> Text {
+  proved require every at in positions { at < entries.size and @has_group_for(entries[at].meaning) }
+
+  positions.map(at => "\"{entries[at].words}\" for {@title_of(entries[at].meaning)}").join(" then ")
 }
 
 fn Rules.are_letters_clear(self, style: Style) -> Bool {
   claim if result { @tells_letters_apart(style) }
 
   // A letter that's in no phrase is as distinct as a digit, and needs no search.
-  phrases = @vocabulary(style, Map())
+  phrases = @vocabulary(style)
   if not phrases.any(entry => has_letter(entry.words)) { return true }
 
   // A count's or a coefficient's words are never said without a number, so "count n" can't be taken
@@ -202,19 +237,8 @@ fn Rules.are_letters_clear(self, style: Style) -> Bool {
 
   // Neither search finds all that the other does. Without their digits, a charge's words can be a
   // letter's. With them, a charge can sound like a letter and then a count.
-  @are_distinct(entries, style, :amounts)
-    and @are_distinct(@add_digits(entries, style), style, :all)
-}
-
-fn Rules.are_distinct(self, entries: [Entry], style: Style, numbers: Numbers) -> Bool {
-  proved require @is_listed_in(entries, style, numbers)
-  claim if result { @tells_phrases_apart(style, numbers) }
-
-  sounds = entries.map(entry => sound(entry.words))
-  if ambiguity.find_clash(sounds) is not none { return false }
-
-  proof search_covers_all(self, entries, sounds, style, numbers)
-  true
+  @find_clash(entries, style, :amounts) is none
+    and @find_clash(@add_digits(entries, style), style, :all) is none
 }
 
 fn Rules.add_digits(self, entries: [Entry], style: Style) -> List<Entry> {
@@ -224,7 +248,7 @@ fn Rules.add_digits(self, entries: [Entry], style: Style) -> List<Entry> {
   numbered = entries.map(entry => {
     :symbol(subject) = entry.meaning else return entry
     words = @words_with_digits(subject, style) else return entry
-    Entry { words, meaning: :with_digits(subject), line: entry.line }
+    Entry { words, meaning: :with_digits(subject) }
   })
 
   prove every subject: Subject { @has_entry(numbered, :with_digits(subject), style) } by {
@@ -243,7 +267,7 @@ fn Rules.amounts(self, style: Style) -> List<Entry> {
   for mark in [Mark.count, Mark.coefficient] {
     for letter in [none, some(Letter.n), some(Letter.x)] {
       if @amount_words(mark, letter, style) is some(words) {
-        entries.push(Entry { words, meaning: :amount(mark, letter), line: 0 })
+        entries.push(Entry { words, meaning: :amount(mark, letter) })
       }
     }
   }
