@@ -9,7 +9,7 @@ import ./glossary { Glossary }
 import ./mistakes { Mistake }
 import ./notation { Letter, Mark, Subject, Symbol }
 import ./rule_file { Target }
-import ./speech { is_said }
+import ./speech { is_said, with_number }
 import ./wording { Style, Wording, heard }
 import ./writing { is_letter, spells }
 

@@ -3,25 +3,44 @@
 
 part of rules
 
-// What a phrase stands for. A name is that of the group at this position, and in the detailed style
-// it's said at the group's start. An amount is a count or a coefficient along with its number,
-// which is a letter or else digits. Any other symbol that has a number is `with_digits`.
-type Meaning =
-  | symbol(Subject)
-  | name(Size)
-  | end_of_name(Size)
-  | amount(Mark, Letter?)
-  | with_digits(Subject)
+// What a phrase stands for. A `symbol` is without its number, and a `numbered` one has a letter or
+// else digits. A name is that of the group at this position, and in the detailed style it's said at
+// the group's start.
+type Meaning = symbol(Subject) | numbered(Subject, Letter?) | name(Size) | end_of_name(Size)
 
-// Which numbers a string of phrases has: none, only those of counts and coefficients, or all.
+// Which numbers are in the phrases that are searched. No search finds all that the others do.
+//
+// - `left_out` is enough for digits, since no rule's words can have a number in them.
+// - `amounts` has those of counts and coefficients, which may be n or x. It finds a charge whose
+//   words alone are "count n". But "count" and then "N" isn't a clash, since "count" is never said
+//   without a number.
+// - `all` adds the digits of charges, fractions and quantities. It finds a charge whose words are
+//   "count n hydrogen count", which sounds like `ₙH2` only once its 2 is said.
 type Numbers = left_out | amounts | all
+
+// Whether this subject is searched along with its number. A quantity's minus never is, since it's a
+// phrase of its own.
+spec fn Numbers.cover(self, subject: Subject) -> Bool {
+  match self {
+    :left_out => false
+    :amounts => can_have_letter(subject)
+    :all => can_have_letter(subject) or subject is :mark(:positive | :negative | :over) | :unit(_)
+  }
+}
+
+spec fn can_have_letter(subject: Subject) -> Bool { subject is :mark(:count | :coefficient) }
+
+// No other symbol can be written with a number, so `:all` leaves none out.
+pub proof fn no_number_is_forgotten(written: [u8], symbol: Symbol) {
+  require spells(written, symbol) and not symbol.number.is_empty()
+  claim Numbers.all.cover(symbol.subject)
+}
 
 spec fn Meaning.is_included(self, numbers: Numbers) -> Bool {
   match self {
-    :amount(_, _) => numbers is not :left_out
-    :with_digits(_) => numbers is :all
-    :symbol(:mark(:count | :coefficient)) => numbers is :left_out
-    :symbol(subject) => numbers is not :all or not has_digits(subject)
+    :symbol(subject) => not numbers.cover(subject)
+    :numbered(subject, letter) =>
+      numbers.cover(subject) and (letter is none or can_have_letter(subject))
     :name(_) | :end_of_name(_) => true
   }
 }
@@ -62,8 +81,7 @@ spec fn Rules.words_for(self, meaning: Meaning, style: Style) -> Text? {
     (:name(at), :brief) => @naming((try @groups.get(at)).wording).brief
     (:name(at), :detailed) => @naming((try @groups.get(at)).wording).opening
     (:end_of_name(at), :detailed) => @naming((try @groups.get(at)).wording).closing
-    (:amount(mark, letter), _) => @amount_words(mark, letter, style)
-    (:with_digits(subject), _) => @words_with_digits(subject, style)
+    (:numbered(subject, letter), _) => @numbered_words(subject, letter, style)
   }
 }
 
@@ -142,6 +160,104 @@ fn Rules.vocabulary(self, style: Style) -> List<Entry> {
   entries
 }
 
+// Puts numbers into the `vocabulary`.
+fn Rules.add_numbers(self, phrases: [Entry], style: Style, numbers: Numbers) -> List<Entry> {
+  proved require @is_listed_in(phrases, style, :left_out) and numbers is not :left_out
+  claim @is_listed_in(result, style, numbers)
+
+  // These two are listed apart, since one that's just its number isn't among the phrases.
+  var entries = @numbered(:mark(:count), style) + @numbered(:mark(:coefficient), style)
+  for at, phrase in phrases {
+    invariant every subject: Subject, letter: Letter? {
+      if can_have_letter(subject) { @has_entry(entries, :numbered(subject, letter), style) }
+    }
+
+    // Each phrase so far has been given its number, or else kept.
+    invariant every done in phrases[..at] {
+      if done.meaning is :symbol(subject) and numbers.cover(subject) {
+        @has_entry(entries, :numbered(subject, none), style)
+      } else {
+        entries.has(done)
+      }
+    }
+
+    match phrase.meaning {
+      :symbol(:mark(:count | :coefficient)) => {}
+      :symbol(subject) if numbers is :all and is_said_with_digits(subject) =>
+        entries.append(@numbered(subject, style))
+      else => entries.push(phrase)
+    }
+  }
+
+  prove every subject: Subject {
+    if numbers.cover(subject) and not can_have_letter(subject) {
+      @has_entry(entries, :numbered(subject, none), style)
+    }
+  } by {
+    prove @has_entry(phrases, :symbol(subject), style)
+  }
+
+  prove every meaning: Meaning {
+    if meaning.is_included(numbers) and meaning.is_included(:left_out) {
+      @has_entry(entries, meaning, style)
+    }
+  }
+
+  entries
+}
+
+// Whether this subject always has a number, and that's never a letter.
+fn is_said_with_digits(subject: Subject) -> Bool {
+  subject is :mark(:positive | :negative | :over) | :unit(_)
+}
+
+// Lists a subject's phrase with digits, and with each letter that it can have.
+fn Rules.numbered(self, subject: Subject, style: Style) -> List<Entry> {
+  claim every letter: Letter? {
+    if letter is none or can_have_letter(subject) {
+      @has_entry(result, :numbered(subject, letter), style)
+    }
+  }
+
+  var entries = List<Entry>()
+  for letter in [none, some(Letter.n), some(Letter.x)] {
+    if letter is not none and is_said_with_digits(subject) { continue }
+    if @numbered_words(subject, letter, style) is some(words) {
+      entries.push(Entry { words, meaning: :numbered(subject, letter) })
+    }
+  }
+
+  entries
+}
+
+// This stands in for any digits, since no rule's words can have it.
+const any_digits = "one"
+
+// Returns none if the phrase can't be said, or is listed as another.
+fn Rules.numbered_words(self, subject: Subject, letter: Letter?, style: Style) -> Text? {
+  spec said = Symbol { subject, number: letter?.name else any_digits }
+  claim if subject is not :mark(:coefficient) {
+    (result is none) == (@symbol_wording(said) is none)
+  }
+
+  // The number is where the voice says it.
+  claim if result is some(words) {
+    @symbol_wording(said) is some(given) and is_said(words, said, given.in_style(style), "")
+  }
+
+  symbol = Symbol { subject, number: letter?.name else any_digits }
+  wording = try @symbol_wording(symbol)
+
+  // Where a count and a coefficient are both just their number, only its place says which it is,
+  // and the phrase is listed as the count.
+  if subject is :mark(:coefficient) and wording.in_style(style).is_empty() {
+    count = try @symbol_wording(Symbol { ..symbol, subject: :mark(:count) })
+    if count.in_style(style).is_empty() { return none }
+  }
+
+  with_number(wording.in_style(style), symbol, self, style)
+}
+
 // Returns two strings of these entries that sound the same, if there are any. `style` and `numbers`
 // say what the entries are a list of, for the claim.
 fn Rules.find_clash(self, entries: [Entry], style: Style, numbers: Numbers) -> Clash? {
@@ -197,8 +313,7 @@ fn Rules.line_of(self, meaning: Meaning, lines: Map<Target, Size>) -> Size {
   proved require @has_group_for(meaning)
 
   match meaning {
-    :symbol(subject) | :with_digits(subject) => lines.get(:symbol(subject)) else 0
-    :amount(mark, _) => lines.get(:symbol(:mark(mark))) else 0
+    :symbol(subject) | :numbered(subject, _) => lines.get(:symbol(subject)) else 0
     :name(at) | :end_of_name(at) => @groups[at].line
   }
 }
@@ -208,8 +323,7 @@ fn Rules.title_of(self, meaning: Meaning) -> Text {
   proved require @has_group_for(meaning)
 
   match meaning {
-    :symbol(subject) | :with_digits(subject) => subject.title()
-    :amount(mark, _) => Subject.mark(mark).title()
+    :symbol(subject) | :numbered(subject, _) => subject.title()
     :name(at) | :end_of_name(at) => "the group on line {@groups[at].line}"
   }
 }
@@ -227,93 +341,8 @@ fn Rules.are_letters_clear(self, style: Style) -> Bool {
   phrases = @vocabulary(style)
   if not phrases.any(entry => has_letter(entry.words)) { return true }
 
-  // A count's or a coefficient's words are never said without a number, so "count n" can't be taken
-  // for "count" and then "N".
-  others = phrases.filter(entry => entry.meaning is not :symbol(:mark(:count | :coefficient)))
-  entries = @amounts(style) + others
-  prove every meaning: Meaning {
-    if meaning.is_included(:amounts) { @has_entry(entries, meaning, style) }
-  }
-
-  // Neither search finds all that the other does. Without their digits, a charge's words can be a
-  // letter's. With them, a charge can sound like a letter and then a count.
-  @find_clash(entries, style, :amounts) is none
-    and @find_clash(@add_digits(entries, style), style, :all) is none
-}
-
-fn Rules.add_digits(self, entries: [Entry], style: Style) -> List<Entry> {
-  proved require @is_listed_in(entries, style, :amounts)
-  claim @is_listed_in(result, style, :all)
-
-  numbered = entries.map(entry => {
-    :symbol(subject) = entry.meaning else return entry
-    words = @words_with_digits(subject, style) else return entry
-    Entry { words, meaning: :with_digits(subject) }
-  })
-
-  prove every subject: Subject { @has_entry(numbered, :with_digits(subject), style) } by {
-    prove if has_digits(subject) { @has_entry(entries, :symbol(subject), style) }
-  }
-
-  numbered
+  @find_clash(@add_numbers(phrases, style, :amounts), style, :amounts) is none
+    and @find_clash(@add_numbers(phrases, style, :all), style, :all) is none
 }
 
 fn has_letter(words: Str) -> Bool { heard(words).any(word => Letter.from_name(word) is not none) }
-
-fn Rules.amounts(self, style: Style) -> List<Entry> {
-  claim every mark: Mark, letter: Letter? { @has_entry(result, :amount(mark, letter), style) }
-
-  var entries = List<Entry>()
-  for mark in [Mark.count, Mark.coefficient] {
-    for letter in [none, some(Letter.n), some(Letter.x)] {
-      if @amount_words(mark, letter, style) is some(words) {
-        entries.push(Entry { words, meaning: :amount(mark, letter) })
-      }
-    }
-  }
-
-  entries
-}
-
-// "One" stands in for any digits, since no rule can have it. Where a count and a coefficient are
-// both just their number, only its place says which it is, and the phrase is listed as the count.
-fn Rules.amount_words(self, mark: Mark, letter: Letter?, style: Style) -> Text? {
-  number = letter?.name else "one"
-  count = try @symbol_wording(Symbol { subject: :mark(:count), number })
-  coefficient = try @symbol_wording(Symbol { subject: :mark(:coefficient), number })
-  are_bare = count.in_style(style).is_empty() and coefficient.in_style(style).is_empty()
-  match mark {
-    :count => "{count.in_style(style)} {number}"
-    :coefficient if not are_bare => "{coefficient.in_style(style)} {number}"
-    else => none
-  }
-}
-
-// The phrase for a charge, a denominator or a quantity, with "one" for its digits. A quantity's
-// minus is a phrase of its own.
-fn Rules.words_with_digits(self, subject: Subject, style: Style) -> Text? {
-  claim (result is not none) == (has_digits(subject) and @wording(subject) is not none)
-
-  // The digits are where the voice says them.
-  claim if result is some(words) and @wording(subject) is some(given) {
-    is_said(words, Symbol { subject, number: "one" }, given.in_style(style), "")
-  }
-
-  wording = try @wording(subject)
-  match subject {
-    :mark(:positive | :negative | :over) => "{wording.in_style(style)} one"
-    :unit(_) => "one {wording.in_style(style)}"
-    else => none
-  }
-}
-
-// Whether this subject has a number that's never a letter.
-spec fn has_digits(subject: Subject) -> Bool {
-  subject is :mark(:positive | :negative | :over) | :unit(_)
-}
-
-// No other symbol can be written with a number, so `:all` leaves none out.
-pub proof fn no_number_is_forgotten(written: [u8], symbol: Symbol) {
-  require spells(written, symbol) and not symbol.number.is_empty()
-  claim symbol.subject is :mark(:count | :coefficient) or has_digits(symbol.subject)
-}

@@ -99,7 +99,8 @@ fn cue_for(token: Token, rules: Rules) -> Cue {
   Cue { token, wording }
 }
 
-fn with_number(words: Str, symbol: Symbol, rules: Rules, style: Style) -> Text {
+// Puts a symbol's number, and any minus, in their place among its words.
+pub fn with_number(words: Str, symbol: Symbol, rules: Rules, style: Style) -> Text {
   if symbol.subject is not :unit(_) { return joined(words, symbol.number) }
   if not symbol.has_minus { return "{symbol.number} {words}" }
   "{rules.mark_wording(:minus).in_style(style)} {symbol.number} {words}"
