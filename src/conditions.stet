@@ -105,11 +105,11 @@ fn read_word(text: [u8], at: Size, before: [Token], glossary: Glossary) -> (Symb
   if previous.source.end == at and not role.leads_to_condition() { return none }
 
   start = read_any(text, at, plain.minus)?.1 else at
-  has_digits = is_at(text, start, plain.digits)
+  starts_with_digit = is_at(text, start, plain.digits)
 
   // After a dot, it's a hydrate's coefficient.
-  if role is :dot and (has_digits or is_plain_letter(text, at)) { return none }
-  if not has_digits { return read_keyword(text, at, glossary) }
+  if role is :dot and (starts_with_digit or is_plain_letter(text, at)) { return none }
+  if not starts_with_digit { return read_keyword(text, at, glossary) }
 
   quantity = read_quantity(text, at, start, glossary)
   if quantity is none and role.leads_to_condition() {
@@ -141,7 +141,7 @@ fn read_keyword(text: [u8], at: Size, glossary: Glossary) -> (Symbol, Size)? {
 fn read_quantity(text: [u8], at: Size, start: Size, glossary: Glossary) -> (Symbol, Size)? {
   require at <= start <= text.size
   proved require at == start or is_sign(text[at..start], :negative, :plain)
-  proved require has_digit(text, start, :plain)
+  proved require is_digit_at(text, start, :plain)
   claim if succeeds and result is some((symbol, end)) {
     at < end <= text.size and spells(text[at..end], symbol) and symbol.subject is :unit(_)
   }

@@ -210,18 +210,20 @@ fn check_keywords(tokens: [Token]) {
 // In a term that has an unknown number, `Cn` could be n carbons. That holds across a dot, since
 // `Cn·nH2O` is another way to write `Cn(H2O)n`. A coefficient before the term is no part of it.
 fn check_copernicium(tokens: [Token]) {
-  var copernicium: Span? = none, has_letter = false
+  var copernicium: Span? = none, has_unknown_number = false
   for at, token in tokens {
     symbol = token.symbol
-    if symbol.role().follows_term() { (copernicium, has_letter) = (none, false) }
+    if symbol.role().follows_term() { (copernicium, has_unknown_number) = (none, false) }
 
     if copernicium is none and symbol.subject is :element("Cn") { copernicium = token.source }
     is_after_dot = tokens.get(at - 1)?.symbol.role() == :dot
     if (symbol.role() is :count or is_after_dot) and symbol.letter() is not none {
-      has_letter = true
+      has_unknown_number = true
     }
 
-    if has_letter and copernicium is some(source) { fail Flaw.copernicium_or_carbon.of(source) }
+    if has_unknown_number and copernicium is some(source) {
+      fail Flaw.copernicium_or_carbon.of(source)
+    }
   }
 }
 

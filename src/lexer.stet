@@ -10,21 +10,21 @@ import ./notation {
   Letter, Mark, Role, Span, Subject, Symbol, Token, lie_in_order, main_spelling, spellings,
 }
 import ./writing {
-  Height, are_digits, at_height, begins_number, enclose_conditions, end_on_arrow, glyph, has_digit,
-  is_blank, is_decimal, is_lone_charge, is_lone_sign, is_number, is_plain_count, is_sign, is_signed,
-  is_spelled, keep_counts_from_pluses, leads_on, leave_no_doubt, may_stand_after,
-  read_numbers_as_quantities, skip_only_blanks, spells, spells_letter, suit_their_places,
-  suits_its_place,
+  Height, are_digits, at_height, begins_number, enclose_conditions, end_on_arrow, glyph,
+  is_digit_at, is_blank, is_decimal, is_lone_charge, is_lone_sign, is_number, is_plain_count,
+  is_sign, is_signed, is_spelled, keep_counts_from_pluses, leads_on, leave_no_doubt,
+  may_stand_after, read_numbers_as_quantities, skip_only_blanks, spells, spells_letter,
+  suit_their_places, suits_its_place,
 }
 
 const capitals = ascii_set_where(c => c is 'A'..='Z')
-const small_letters = ascii_set_where(c => c is 'a'..='z')
+const lowercase = ascii_set_where(c => c is 'a'..='z')
 
 // Text that's pasted from a textbook often has no-break and thin spaces.
 const blanks: List<Text> = [" ", "\t", "\r", "\n", "\u{a0}", "\u{2009}", "\u{202f}"]
 
 // The ways to write numbers and signs at one height on the line. A digit's position is its value.
-type Script {
+type Glyphs {
   height: Height,
   digits: List<Text>,
   letters: List<(Text, Letter)> = [],
@@ -37,7 +37,7 @@ type Script {
   claim every sign in @plus { is_sign(sign, :positive, @height) }
   claim every sign in @minus { is_sign(sign, :negative, @height) }
 
-const plain = Script {
+const plain = Glyphs {
   height: :plain,
   digits: ["0", "1", "2", "3", "4", "5", "6", "7", "8", "9"],
   letters: [("n", :n), ("x", :x)],
@@ -45,14 +45,14 @@ const plain = Script {
   minus: ["-", "−", "–"],
 }
 
-const raised = Script {
+const raised = Glyphs {
   height: :raised,
   digits: ["⁰", "¹", "²", "³", "⁴", "⁵", "⁶", "⁷", "⁸", "⁹"],
   plus: ["⁺"],
   minus: ["⁻"],
 }
 
-const lowered = Script {
+const lowered = Glyphs {
   height: :lowered,
   digits: ["₀", "₁", "₂", "₃", "₄", "₅", "₆", "₇", "₈", "₉"],
   letters: [("ₙ", :n), ("ₓ", :x)],
@@ -171,7 +171,7 @@ fn read_symbol(text: [u8], at: Size, touched: Role?) -> (Symbol, Size) {
   }
 
   if capitals.has(text[at]) {
-    end = text.skip(at + 1, small_letters)
+    end = text.skip(at + 1, lowercase)
     return (Symbol { subject: :element(text[at..end].utf8_lossy()) }, end)
   }
 
@@ -219,7 +219,7 @@ fn read_plain_count(text: [u8], at: Size) -> (Symbol, Size) {
   }
 
   claim if succeeds {
-    result.0.subject is :mark(:count) and not has_digit(text, result.1, :plain)
+    result.0.subject is :mark(:count) and not is_digit_at(text, result.1, :plain)
   }
 
   claim if succeeds { not has_lone_charge(text, result.1) }
@@ -242,7 +242,7 @@ fn read_coefficient(text: [u8], at: Size) -> (Symbol, Size) {
   }
 
   claim if succeeds {
-    result.0.subject is :mark(:coefficient) and not has_digit(text, result.1, :plain)
+    result.0.subject is :mark(:coefficient) and not is_digit_at(text, result.1, :plain)
   }
 
   if read_letter(text, at, plain, :coefficient) is some(coefficient) { return coefficient }
@@ -255,9 +255,9 @@ fn read_coefficient(text: [u8], at: Size) -> (Symbol, Size) {
 // Reads plain digits, and any point that has more digits after it.
 fn read_decimal(text: [u8], at: Size) -> (Text, Size) {
   require at <= text.size
-  proved require has_digit(text, at, :plain)
+  proved require is_digit_at(text, at, :plain)
   claim at < result.1 <= text.size and text[at..result.1] == result.0 and is_decimal(result.0)
-  claim not has_digit(text, result.1, :plain)
+  claim not is_digit_at(text, result.1, :plain)
 
   (whole, point) = read_digits(text, at, plain)
   if text.get(point) != '.' or not is_at(text, point + 1, plain.digits) { return (whole, point) }
@@ -272,33 +272,33 @@ fn has_leading_zero(decimal: Str) -> Bool { decimal.bytes is ['0', '0'..='9', ..
 fn is_zero(decimal: Str) -> Bool { decimal.bytes.all(c => c is '0' | '.') }
 
 // A leading zero is refused because it's usually a mistyped letter, as in `C02`.
-fn read_number(text: [u8], start: Size, at: Size, script: Script, mark: Mark) -> (Symbol, Size) {
+fn read_number(text: [u8], start: Size, at: Size, glyphs: Glyphs, mark: Mark) -> (Symbol, Size) {
   require at <= text.size
   claim if succeeds {
     (symbol, end) = result
     at < end <= text.size
       and symbol.subject == :mark(mark)
       and is_number(symbol.number)
-      and text[at..end] == at_height(symbol.number, script.height)
+      and text[at..end] == at_height(symbol.number, glyphs.height)
   }
 
-  claim if succeeds { not has_digit(text, result.1, script.height) }
+  claim if succeeds { not is_digit_at(text, result.1, glyphs.height) }
 
-  (digits, end) = read_digits(text, at, script)
+  (digits, end) = read_digits(text, at, glyphs)
   if digits.is_empty() or digits.starts_with("0") { fail Flaw.bad_number.at(start, end) }
   (Symbol { subject: :mark(mark), number: digits }, end)
 }
 
-fn read_letter(text: [u8], at: Size, script: Script, mark: Mark) -> (Symbol, Size)? {
+fn read_letter(text: [u8], at: Size, glyphs: Glyphs, mark: Mark) -> (Symbol, Size)? {
   require at <= text.size
   claim if result is some((symbol, end)) {
     at < end <= text.size
       and symbol.subject == :mark(mark)
       and not symbol.has_minus
-      and spells_letter(text[at..end], symbol.number, script.height)
+      and spells_letter(text[at..end], symbol.number, glyphs.height)
   }
 
-  for (spelling, letter) in script.letters {
+  for (spelling, letter) in glyphs.letters {
     if end_of(text, at, spelling) is some(end) {
       return (Symbol { subject: :mark(mark), number: letter.name }, end)
     }
@@ -371,17 +371,17 @@ fn read_bare_charge(text: [u8], at: Size) -> (Symbol, Size) {
 }
 
 // Reads a number and then a sign, from `at`. A sign alone is a charge of 1.
-fn read_charge(text: [u8], start: Size, at: Size, script: Script) -> (Symbol, Size) {
+fn read_charge(text: [u8], start: Size, at: Size, glyphs: Glyphs) -> (Symbol, Size) {
   require at <= text.size
   claim if succeeds {
     (symbol, end) = result
     at < end <= text.size
       and symbol.subject is :mark(sign)
-      and is_signed(text[at..end], symbol.number, sign, script.height)
+      and is_signed(text[at..end], symbol.number, sign, glyphs.height)
   }
 
-  (digits, sign_at) = read_digits(text, at, script)
-  (sign, end) = read_sign(text, sign_at, script) else fail Flaw.bad_charge.at(start, sign_at)
+  (digits, sign_at) = read_digits(text, at, glyphs)
+  (sign, end) = read_sign(text, sign_at, glyphs) else fail Flaw.bad_charge.at(start, sign_at)
   if digits.starts_with("0") { fail Flaw.bad_number.at(start, end) }
   (Symbol { subject: :mark(sign), number: if digits.is_empty() { "1" } else { digits } }, end)
 }
@@ -464,28 +464,28 @@ fn read_mark(text: [u8], at: Size) -> (Mark, Size)? {
   none
 }
 
-fn read_sign(text: [u8], at: Size, script: Script) -> (Mark, Size)? {
+fn read_sign(text: [u8], at: Size, glyphs: Glyphs) -> (Mark, Size)? {
   require at <= text.size
   claim if result is some((sign, end)) {
-    at < end <= text.size and is_sign(text[at..end], sign, script.height)
+    at < end <= text.size and is_sign(text[at..end], sign, glyphs.height)
   }
 
-  if read_any(text, at, script.plus) is some((_, end)) { return (:positive, end) }
-  (_, end) = try read_any(text, at, script.minus)
+  if read_any(text, at, glyphs.plus) is some((_, end)) { return (:positive, end) }
+  (_, end) = try read_any(text, at, glyphs.minus)
   (:negative, end)
 }
 
 // Returns a run of digits as plain ones, and where it ends. It may be empty.
-fn read_digits(text: [u8], at: Size, script: Script) -> (Text, Size) {
+fn read_digits(text: [u8], at: Size, glyphs: Glyphs) -> (Text, Size) {
   require at <= text.size
   claim at <= result.1 <= text.size
-  claim are_digits(result.0) and text[at..result.1] == at_height(result.0, script.height)
-  claim not has_digit(text, result.1, script.height)
+  claim are_digits(result.0) and text[at..result.1] == at_height(result.0, glyphs.height)
+  claim not is_digit_at(text, result.1, glyphs.height)
 
   var digits = "", end = at
-  while read_any(text, end, script.digits) is some((value, next)) {
+  while read_any(text, end, glyphs.digits) is some((value, next)) {
     // Writing the digits back at their height gives the characters that were read.
-    invariant at <= end <= text.size and text[at..end] == at_height(digits, script.height)
+    invariant at <= end <= text.size and text[at..end] == at_height(digits, glyphs.height)
 
     digits.add_int(value)
     end = next

@@ -42,8 +42,9 @@ pub fn Role.follows_term(self) -> Bool { self is :plus | :arrow or @follows_cond
 // A species is what has a charge of its own, so it also stops at a dot. `CuSO4·5H2O` has two.
 pub fn Role.follows_species(self) -> Bool { self is :dot or @follows_term() }
 
-// Every symbol that isn't an element. `start` and `end` are never written, but the detailed style
-// says them on each side of a familiar group. `minus` is only said as part of a quantity.
+// The fixed subjects, which are all but the elements, keywords and units that a tutor can add to.
+// `start` and `end` are never written, but the detailed style says them on each side of a familiar
+// group. `minus` is only said as part of a quantity.
 pub table Mark | role: Role {
   count        | :count
   positive     | :charge

@@ -119,14 +119,14 @@ fn named_subject(name: Str) -> Subject? {
 
 fn keyword_subject(written: Str) -> Subject? {
   name = main_spelling(written)
-  if are_letters(name.trim_suffix(".")) { :keyword(name) } else { none }
+  if is_alphabetic(name.trim_suffix(".")) { :keyword(name) } else { none }
 }
 
 fn unit_subject(name: Str) -> Subject? {
-  if are_letters(name) or built_in.words_on_arrow.has(:unit(name)) { :unit(name) } else { none }
+  if is_alphabetic(name) or built_in.words_on_arrow.has(:unit(name)) { :unit(name) } else { none }
 }
 
-fn are_letters(text: Str) -> Bool { not text.is_empty() and text.bytes.all(c => c.is_letter()) }
+fn is_alphabetic(text: Str) -> Bool { not text.is_empty() and text.bytes.all(c => c.is_letter()) }
 
 fn parse_wording(text: Str, line: Size) -> Wording {
   match text.split('|').list() {

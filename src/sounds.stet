@@ -90,14 +90,14 @@ spec fn Rules.words_for(self, meaning: Meaning, style: Style) -> Text? {
 // That holds even if just the numbers of counts and coefficients are heard.
 pub spec fn Rules.tells_letters_apart(self, style: Style) -> Bool {
   @manners.is_empty()
-    or @has_no_letters(style)
+    or @never_mentions_n_or_x(style)
     or (@tells_phrases_apart(style, :all) and @tells_phrases_apart(style, :amounts))
 }
 
-spec fn Rules.has_no_letters(self, style: Style) -> Bool {
+spec fn Rules.never_mentions_n_or_x(self, style: Style) -> Bool {
   every meaning: Meaning {
     if meaning.is_included(:left_out) and @words_for(meaning, style) is some(words) {
-      not has_letter(words)
+      not mentions_n_or_x(words)
     }
   }
 }
@@ -339,10 +339,12 @@ fn Rules.are_letters_clear(self, style: Style) -> Bool {
 
   // A letter that's in no phrase is as distinct as a digit, and needs no search.
   phrases = @vocabulary(style)
-  if not phrases.any(entry => has_letter(entry.words)) { return true }
+  if not phrases.any(entry => mentions_n_or_x(entry.words)) { return true }
 
   @find_clash(@add_numbers(phrases, style, :amounts), style, :amounts) is none
     and @find_clash(@add_numbers(phrases, style, :all), style, :all) is none
 }
 
-fn has_letter(words: Str) -> Bool { heard(words).any(word => Letter.from_name(word) is not none) }
+fn mentions_n_or_x(words: Str) -> Bool {
+  heard(words).any(word => Letter.from_name(word) is not none)
+}

@@ -46,7 +46,7 @@ pub spec fn spells(written: [u8], symbol: Symbol) -> Bool {
 
   digits = symbol.number.bytes
   match symbol.subject {
-    :element(letters) => written == letters and is_element(written) and digits.size == 0
+    :element(name) => written == name and is_element(written) and digits.size == 0
     :keyword(name) => digits.size == 0 and spells_keyword(written, name)
     :unit(unit) => spells_quantity(written, symbol.has_minus, digits, unit)
     :mark(:count) if is_letter(digits) =>
@@ -200,10 +200,10 @@ pub spec fn suits_its_place(
   match (symbol.subject, text.get(start)) {
     (:element(_), _) => text.get(end) is not some('a'..='z')
     (:mark(:count), some('0'..='9' | 'n' | 'x')) =>
-      touches_formula and not has_digit(text, end, :plain)
-    (:mark(:count), _) => is_letter(symbol.number) or not has_digit(text, end, :lowered)
-    (:mark(:coefficient), _) => not touches_formula and not has_digit(text, end, :plain)
-    (:mark(:over), _) => not has_digit(text, end, :plain)
+      touches_formula and not is_digit_at(text, end, :plain)
+    (:mark(:count), _) => is_letter(symbol.number) or not is_digit_at(text, end, :lowered)
+    (:mark(:coefficient), _) => not touches_formula and not is_digit_at(text, end, :plain)
+    (:mark(:over), _) => not is_digit_at(text, end, :plain)
     (:mark(:plus), _) => not touches_formula or leads_on(text, end)
     (:mark(:positive | :negative), _) => if is_lone_sign(text, start, end, :plain) {
       touches_formula and not leads_on(text, end)
@@ -212,7 +212,7 @@ pub spec fn suits_its_place(
   }
 }
 
-pub spec fn has_digit(text: [u8], at: Int, height: Height) -> Bool {
+pub spec fn is_digit_at(text: [u8], at: Int, height: Height) -> Bool {
   any value in 0..10 { appears_at(text, glyph(u8('0' + value), height), at) }
 }
 
@@ -291,10 +291,10 @@ pub spec fn read_numbers_as_quantities(tokens: [Token], text: [u8]) -> Bool {
 }
 
 pub spec fn begins_number(text: [u8], at: Int) -> Bool {
-  has_digit(text, at, :plain)
-    or (appears_at(text, "-", at) and has_digit(text, at + 1, :plain))
-    or (appears_at(text, "\u{2212}", at) and has_digit(text, at + 3, :plain))
-    or (appears_at(text, "\u{2013}", at) and has_digit(text, at + 3, :plain))
+  is_digit_at(text, at, :plain)
+    or (appears_at(text, "-", at) and is_digit_at(text, at + 1, :plain))
+    or (appears_at(text, "\u{2212}", at) and is_digit_at(text, at + 3, :plain))
+    or (appears_at(text, "\u{2013}", at) and is_digit_at(text, at + 3, :plain))
 }
 
 // Whether each quantity is all of its condition, so that none of it is left to be read as a

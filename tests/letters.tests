@@ -162,8 +162,8 @@ fn formulas_with_n(size: Size) -> List<Text> {
 
 // Where a formula's first Cn is, if that could be n carbons.
 fn find_doubtful(formula: Str) -> Int? {
-  has_letter = ["Kₙ", "[K]x", "·nK"].any(piece => formula.contains(piece))
-  if has_letter { formula.find_bytes("Cn") } else { none }
+  has_unknown_number = ["Kₙ", "[K]x", "·nK"].any(piece => formula.contains(piece))
+  if has_unknown_number { formula.find_bytes("Cn") } else { none }
 }
 
 test "copernicium and an unknown number are refused together only if they're in one formula" {
