@@ -139,7 +139,8 @@ fn candidates_at(equation: Equation, groups: [Group], first: Size) -> List<Candi
     candidates.push(Candidate { group: at, first, end, length })
   }
 
-  rank(edit candidates)
+  // Most atoms begin no name, and even an empty sort for each of them would slow reading.
+  if candidates.size > 1 { rank(edit candidates) }
   candidates
 }
 
