@@ -1,5 +1,9 @@
 # Chemistry Read Aloud
-A library for C programs. It compiles a tutor's speaking rules, and turns chemical formulas and equations into unambiguous words, with a tree for exploring them part by part. Your program keeps the keyboard and the voice.
+This library turns chemical formulas and equations into unambiguous words for a blind student. Screen readers tend to garble formulas, and lose the difference between a count and a charge.
+
+The student's tutor writes rules for how to say each element, bracket, familiar ion and arrow, in a brief style and a detailed one. The student's reading program, which is written in C, gives the library those rules and an equation. It gets back the words to say, with a tree for exploring the equation part by part. The program keeps the keyboard and the voice.
+
+These are the words with the sample rules in examples/tutor.rules:
 
 | Written | Brief | Detailed |
 |-|-|-|
@@ -8,14 +12,27 @@ A library for C programs. It compiles a tutor's speaking rules, and turns chemic
 | `Ca(OH)2` | calcium hydroxide 2 | calcium, open parenthesis, start hydroxide, oxygen, hydrogen, end hydroxide, close parenthesis count 2 |
 
 ## Try it
+hosts/c/reader.c is a small reading program, which prints a line for each thing to say. Run these commands in the top folder to build it, give it an equation and press the keys `innisw`. The first can take a minute or two, since it checks the proofs and runs the tests.
 ```sh
 stet release chemspeak.stet --lib c -o out
 cc -O2 -iquote out hosts/c/reader.c out/libchemspeak.a -o out/reader
-out/reader examples/tutor.rules 'Ca(OH)2(s) -> Ca^2+ + 2OH-'
+echo innisw | out/reader examples/tutor.rules 'Ca(OH)2(s) -> Ca^2+ + 2OH-'
 ```
-The reader prints a line for each thing to say. The down arrow goes into a part, up goes out, and left and right go along. `s` switches the style, `w` gives each phrase with its writing, and `q` quits.
+The reader says the whole equation, and then answers each key:
+```text
+equation, with 3 parts: calcium hydroxide 2 solid makes calcium charge plus 2 plus 2 hydroxide charge minus 1
+left side, 1 of 3, with 1 part: calcium hydroxide 2 solid
+arrow, 2 of 3: makes
+right side, 3 of 3, with 2 parts: calcium charge plus 2 plus 2 hydroxide charge minus 1
+formula, 1 of 2, with 2 parts: calcium charge plus 2
+formula, 1 of 2, with 2 parts: calcium, positive charge 2
+calcium, written Ca
+positive charge 2, written ^2+
+```
+Leave out `echo innisw |` to press the keys yourself. The down arrow or `i` goes into a part, and up or `o` goes out. Right or `n` goes to the next part, and left or `p` to the previous one. `s` switches the style, `w` gives each phrase with its writing, and `q` quits.
 
 ## Call it from C
+This program compiles one rule, reads `Na2SO4` and prints `sodium 2 sulfate`. Build it in the same way as the reader.
 ```c
 #include <stdio.h>
 #include <string.h>
@@ -121,33 +138,63 @@ Besides those above, a student gets no warning of these:
 - Some Roman numerals are let into a rule's words, as in "copper I" and "iron XII", and a voice may say them as numbers.
 
 ## How sure is it?
-**Proved, for every equation and rule file that's accepted:**
-- Reading skips nothing but blanks. Every other character belongs to one symbol, which is what its characters spell. So a count or a charge has just the number and the sign that are written, and a sign alone is a charge of 1. src/writing.stet says what each spelling means.
-- Plain digits, or a plain n or x, are a count only if they touch a formula, and a coefficient only if they don't. They're never a count if a plus or a charge that's just a sign comes straight after them, so `Fe3+` is never guessed at.
-- A bare sign is a charge only if it touches a formula and has no other formula or `>` straight after it. Such a plus is never read as a sum.
-- In the detailed style, each symbol is spoken once, in order, and points at its own characters. Counts and charges are spoken with their numbers, and no rule can leave a count, a charge or a bracket without words. Each name in a part starts and ends, with just its own symbols between. A part that's inside a name is spoken without names.
-- The brief style speaks each symbol once and in order too, apart from those that a spoken name stands for. Those are the name's atoms, and any round brackets that hold just them and have a count. So every count and charge outside a name is spoken with its number, and no rule can leave a charge as a bare number.
-- The text for the voice is the phrases' words in order, with only a space, or a comma and a space, between them. This and the last two hold for the whole and for any part.
-- A name is only ever given for the exact atoms, counts and brackets of its rule, with no further count or other charge straight after them, and it points at what it stands for. It's never cut from the middle of a formula. Only a positive ion is cut from the start, and only a negative one from the end. That negative one has no charge after it, even past closing brackets. Here what's in a pair of brackets counts as a formula of its own. An ion's name is never given to a whole formula that has neither a charge nor brackets around it.
-- Names never overlap. In choosing among those that were found to fit, none is left out for the sake of a shorter one: only for a name that overlaps it and is at least as long, or for a tie that begins where it does. Finding them, measuring them, and that neither of two that tie is used are only tested.
-- Conditions start only after an arrow, and always end. Every keyword, quantity and comma is between their start and their end. Every call checks that they hold no sum or arrow. In either style, the start, the end and each keyword, quantity and comma is spoken in every part that holds it. No name can hide one, and no rule can leave one without words.
-- A condition that begins with a plain number, after any minus sign, is one quantity and nothing else. It's one phrase, with the sign and digits that are written and then its unit's words, so none of it is spoken as a count, a charge, a coefficient or an element.
-- The only letters that are read as a number are n and x, and only as all of a count or a coefficient, never in a fraction. In either style, each is spoken once and in its place, in every part that holds it. No name can hide one.
-- In either style, no two different strings of phrases have the same words, however long they are, once their numbers are left out. That covers the words for every symbol, keyword, unit and name, whether they're the tutor's or built in.
-- If a style has "n" or "x" among its words, and either letter can still be read as a number, the same holds with every number left in: those of counts, coefficients, charges, fractions and quantities. There, all digits are taken to sound alike.
-- Every part can be reached. Moving in or along can be undone, and moving out ends at the whole.
+Each heading is something that a student relies on. What's **proved** holds for every equation and rule file that the library accepts. What's **only tested** has been tried on examples, and could be wrong for others.
 
-**Proved, for any input at all:** every call ends, and none panics. C still has to pass valid pointers and enum values, and running out of memory aborts it. No limit on time or memory is proved.
+### I hear all that's written
+**Proved:**
+- Reading skips nothing but blanks. Every other character belongs to one symbol, which is what its characters spell.
+- In the detailed style, each symbol is spoken once, in order, and points at its own characters. No rule can leave a count, a charge or a bracket without detailed words.
+- The brief style speaks each symbol once and in order too, apart from those that a spoken name stands for. Those are the name's atoms, and any round brackets that hold just them and have a count.
+- The only letters that are read as a number are n and x, and only as all of a count or a coefficient, never in a fraction. Each is spoken once and in its place in either style, and no name can hide one.
+- The voice is given just those phrases, in order, with a space, or a comma and a space, between them. All of this holds for any part, as well as for the whole.
+
+**Only tested:** The proofs take on trust the built-in words, and the spellings of brackets, states, dots, arrows, the plus and the electron. They don't cover reading the rule file, or looking up a symbol's words in it. They know that words aren't empty, but not that they can be heard and don't sound like a number.
+
+### I don't hear a count as a charge
+**Proved:**
+- A count or a charge has just the number and the sign that are written, and a sign alone is a charge of 1. Each is spoken with its number, unless a brief name stands for it, and no rule can leave a charge as a bare number.
+- Plain digits, or a plain n or x, are a count only if they touch a formula, and a coefficient only if they don't. They're never a count if a plus, or a charge that's just a sign, comes straight after them. So `Fe3+` is never guessed at.
+- A bare sign is a charge only if it touches a formula and has no other formula or `>` straight after it. Such a plus is never read as a sum.
+
+**Only tested:** The tests try salts, bonds and oxidation states that could be misread, such as `Na+Cl-`, and expect each to be spoken as it was meant or else refused.
+
+### A familiar name means just its own atoms
+**Proved:**
+- A name is given only for the exact atoms, counts and brackets of its rule, with no further count or other charge straight after them. It points at what it stands for.
+- A name is never cut from the middle of a formula, and what's in a pair of brackets counts as a formula here. Only a positive ion is cut from the start. Only a negative one is cut from the end, and it has no charge after it, even past closing brackets.
+- An ion's name is never given to a whole formula that has neither a charge nor brackets around it.
+- Names never overlap. Of those that were found to fit, one is left out only for a name that overlaps it and is at least as long, or for a tie that begins where it does.
+- In the detailed style, each name in a part starts and ends, with just its own symbols between. A part that's inside a name is spoken without names.
+
+**Only tested:** The proofs don't show that a name is found wherever it should be, that its length is measured rightly, or that neither of two that tie is used. Nor do they cover the other conditions on names, such as what the other half of a salt may be, that a charge after a salt stops its positive half being named, and when an ion is named in brackets. The tests compare all of those with a separate model, on over 30,000 formulas and on generated rules.
+
+### I don't hear a condition as a reactant or a product
+**Proved:**
+- Conditions start only after an arrow, and always end. Every keyword, quantity and comma is between their start and their end. Every call checks that they hold no sum or arrow.
+- In either style, the start, the end and each keyword, quantity and comma is spoken in every part that holds it. No name can hide one, and no rule can leave one without words.
+- A condition that begins with a plain number, after any minus sign, is one quantity and nothing else. It's one phrase, with the sign and digits that are written and then its unit's words. So none of it is spoken as a count, a charge, a coefficient or an element.
+
+**Only tested:** The proofs don't cover whether the brackets on an arrow are conditions or a formula, which closing bracket is their own, or that a keyword wins over a formula. Two pairs are never heard as part of a product in over 60,000 texts, and each side sounds as it would without the conditions in over 2,000 equations. In over 20,000 short conditions, a formula is read, named, explored and refused as it is alone, except that the message for a stray space asks for a comma.
+
+### Different equations sound different
+**Proved:**
+- In either style, no two different strings of phrases have the same words, however long they are, once their numbers are left out. That covers every symbol, keyword, unit and name, whether its words are the tutor's or built in.
+- If a style has "n" or "x" among its words, and either letter can still be read as a number, the same holds with every number left in. There, all digits are taken to sound alike.
+
+**Only tested:** That different equations get different words isn't itself proved. The proofs don't tell one run of digits from another, or show that a string of phrases has only one equation. They also trust how a phrase is split into words, and how a letter is said. The tests try every small equation from sets of symbols that cover every kind, each pair of kinds of rule with the same words, generated rule files, and rules that borrow the words around an n or an x. Words are compared by spelling, so the library can't know that "sea" sounds like "C".
+
+### I can't get lost while I explore
+**Proved:** Every part can be reached. Moving in or along can be undone, and moving out ends at the whole.
+
+**Only tested:** The proofs don't cover where parts begin and end, which of them are inside a name, or their labels.
+
+### My equation is read, or I'm told why not
+**Proved:** Every call ends and none panics, even for input that's refused. C still has to pass valid pointers and enum values, and running out of memory aborts it. No limit on time or memory is proved.
 
 **Only tested:**
-- Which equations are accepted, and which message a refused one gets. The tests try each kind of ending and beginning that a formula can have, around a plus, a dot and each typed arrow, with and without spaces. They also try salts, bonds and oxidation states that could be misread.
-- Whether the brackets on an arrow are conditions or a formula, which closing bracket is their own, and that a keyword wins over a formula. That two pairs are never heard as part of a product is tried on over 60,000 texts.
-- That each side sounds as it would without the conditions, and that a formula on an arrow is read, named, explored and refused as it is alone, except that the message for a stray space asks for a comma. The tests compare the two readings, for over 2,000 equations and 20,000 short conditions.
-- That an n or an x is accepted just where it should be, with the names and parts that a digit would have. The tests compare the two readings, for about 150,000 short texts. Where `Cn` is refused is tried on over 50,000 pairs of formulas. Which rules leave a letter plain, give it a label or refuse it is only tested too.
-- The table of spellings for brackets, states, dots, arrows, the plus and the electron, and the built-in words. The proofs take those as they are.
-- Reading the rule file, and looking up a symbol's words in it. The proofs only know that words aren't empty, so it's only tested that they can be heard and don't sound like a number.
-- That a name is used wherever it should be, and the other conditions on names, such as what the other half of a salt may be, that a charge after a salt stops its positive half being named, and when an ion is named in brackets. Those, and which names are heard where several overlap, are compared with a separate model, on over 30,000 formulas and on generated rules.
-- That different equations get different words. The proofs above don't tell one run of digits from another, or show that a string of phrases has only one equation. They also trust how a phrase is split into words, and how a letter is said. The tests try every small equation from sets of symbols that cover every kind, each pair of kinds of rule with the same words, generated rule files, and rules that borrow the words around an n or an x. Words are compared by spelling, so the library can't know that "sea" sounds like "C".
-- Where parts begin and end, which of them are inside a name, their labels, and the C reader.
+- The proofs don't say which equations are accepted, or which message a refused one gets. The tests try each kind of ending and beginning that a formula can have, around a plus, a dot and each typed arrow, with and without spaces.
+- In about 150,000 short texts, an n or an x is accepted just where it should be, with the names and parts that a digit would have. Where `Cn` is refused is tried on over 50,000 pairs of formulas. Other tests cover which rules leave a letter plain, give it a label or refuse it.
+- The C reader is tested by a script that presses its keys.
 
+## How fast is it?
 With the sample rules, an equation of 120,000 characters is read in about 0.2 s. That grows with the number of rules for ions and groups, to about 10 s with 10,000. Compiling takes a few milliseconds for the sample, 0.04 s for 1,000 rules and 3 s for 10,000. Rules that have "n" or "x" as a word are searched again, which can about triple that, or more if a letter has to be refused.

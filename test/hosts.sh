@@ -17,6 +17,19 @@ check() {
   diff -u - dist/said.txt
 }
 
+# This is the example in README.md.
+check examples/tutor.rules 'Ca(OH)2(s) -> Ca^2+ + 2OH-' 'innisw\n' <<END
+equation, with 3 parts: calcium hydroxide 2 solid makes calcium charge plus 2 plus 2 hydroxide charge minus 1
+left side, 1 of 3, with 1 part: calcium hydroxide 2 solid
+arrow, 2 of 3: makes
+right side, 3 of 3, with 2 parts: calcium charge plus 2 plus 2 hydroxide charge minus 1
+formula, 1 of 2, with 2 parts: calcium charge plus 2
+formula, 1 of 2, with 2 parts: calcium, positive charge 2
+calcium, written Ca
+positive charge 2, written ^2+
+exit 0
+END
+
 check /dev/null 'SO₄²⁻' 'sw' <<END
 formula, with 3 parts: sulfur oxygen 4 charge minus 2
 formula, with 3 parts: sulfur, oxygen count 4, negative charge 2
