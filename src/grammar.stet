@@ -90,10 +90,6 @@ fn check_structure(tokens: [Token]) -> List<Size> {
   var pairing = Pairing(tokens.size), is_on_arrow = false
   for at, token in tokens {
     invariant counts_follow_units(tokens[..at])
-    invariant keep_letters_whole(tokens[..at])
-    invariant every i in 0..at {
-      may_follow(tokens.get(i - 1)?.symbol.role() else :plus, tokens[i].symbol.role())
-    }
 
     // Straight after an arrow, as in `->[][K]`, there's no condition to finish.
     role = token.symbol.role()

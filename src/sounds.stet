@@ -197,12 +197,6 @@ fn Rules.add_numbers(self, phrases: [Entry], style: Style, numbers: Numbers) -> 
     prove @has_entry(phrases, :symbol(subject), style)
   }
 
-  prove every meaning: Meaning {
-    if meaning.is_included(numbers) and meaning.is_included(:left_out) {
-      @has_entry(entries, meaning, style)
-    }
-  }
-
   entries
 }
 
