@@ -146,7 +146,7 @@ Each heading is something that a student relies on. What's **proved** holds for 
 - In the detailed style, each symbol is spoken once, in order, and points at its own characters. No rule can leave a count, a charge or a bracket without detailed words.
 - The brief style speaks each symbol once and in order too, apart from those that a spoken name stands for. Those are the name's atoms, and any round brackets that hold just them and have a count.
 - The only letters that are read as a number are n and x, and only as all of a count or a coefficient, never in a fraction. Each is spoken once and in its place in either style, and no name can hide one.
-- The voice is given just those phrases, in order, with a space, or a comma and a space, between them. All of this holds for any part, as well as for the whole.
+- The voice is given just those phrases, in order, with a space, or a comma and a space, between them. What is said here about speaking holds for any part, as well as for the whole.
 
 **Only tested:** The proofs take on trust the built-in words, and the spellings of brackets, states, dots, arrows, the plus and the electron. They don't cover reading the rule file, or looking up a symbol's words in it. They know that words aren't empty, but not that they can be heard and don't sound like a number.
 
